@@ -1,6 +1,23 @@
 // Builds flat OpenDocument files for the tests.
 
-pub fn file(body: Str, styles: Str = "") -> Text {
+// Every file has these automatic styles.
+const hand_formatting = """
+  <style:style style:name="i" style:family="text"><style:text-properties fo:font-style="italic"/></style:style>
+  <style:style style:name="roman" style:family="text"><style:text-properties fo:font-style="normal"/></style:style>
+  <style:style style:name="b" style:family="text"><style:text-properties fo:font-weight="bold"/></style:style>
+  <style:style style:name="u" style:family="text"><style:text-properties style:text-underline-style="solid"/></style:style>
+  <style:style style:name="struck" style:family="text"><style:text-properties style:text-line-through-style="solid"/></style:style>
+  <style:style style:name="hidden" style:family="text"><style:text-properties text:display="none"/></style:style>
+  <style:style style:name="large" style:family="text"><style:text-properties fo:font-size="150%"/></style:style>
+  <style:style style:name="italic" style:family="paragraph"><style:text-properties fo:font-style="italic"/></style:style>
+  <style:style style:name="center" style:family="paragraph"><style:paragraph-properties fo:text-align="center"/></style:style>
+  <style:style style:name="right" style:family="paragraph"><style:paragraph-properties fo:text-align="end"/></style:style>
+  <style:style style:name="inset" style:family="paragraph"><style:paragraph-properties fo:margin-left="0.5in"/></style:style>
+  <style:style style:name="page" style:family="paragraph"><style:paragraph-properties fo:break-before="page"/></style:style>
+  <style:style style:name="last" style:family="paragraph"><style:paragraph-properties fo:break-after="page"/></style:style>
+  """
+
+pub fn file(body: Str, named_styles: Str = "") -> Text {
   """
     <?xml version="1.0" encoding="UTF-8"?>
     <office:document xmlns:office="urn:oasis:names:tc:opendocument:xmlns:office:1.0"
@@ -10,7 +27,8 @@ pub fn file(body: Str, styles: Str = "") -> Text {
       xmlns:draw="urn:oasis:names:tc:opendocument:xmlns:drawing:1.0"
       xmlns:fo="urn:oasis:names:tc:opendocument:xmlns:xsl-fo-compatible:1.0"
       xmlns:dc="http://purl.org/dc/elements/1.1/">
-    <office:automatic-styles>{styles}</office:automatic-styles>
+    <office:styles>{named_styles}</office:styles>
+    <office:automatic-styles>{hand_formatting}</office:automatic-styles>
     <office:body><office:text>{body}</office:text></office:body>
     </office:document>
     """
