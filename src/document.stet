@@ -9,6 +9,7 @@ const prefixes: Map<Text, Text> = Map.of_pairs([
   ("urn:oasis:names:tc:opendocument:xmlns:table:1.0", "table"),
   ("urn:oasis:names:tc:opendocument:xmlns:drawing:1.0", "draw"),
   ("urn:oasis:names:tc:opendocument:xmlns:xsl-fo-compatible:1.0", "fo"),
+  ("urn:org:documentfoundation:names:experimental:office:xmlns:loext:1.0", "loext"),
   ("http://purl.org/dc/elements/1.1/", "dc"),
   ("http://www.w3.org/XML/1998/namespace", "xml"),
 ])

@@ -36,6 +36,14 @@ pub fn file(body: Str, named_styles: Str = "") -> Text {
 
 pub fn p(content: Str) -> Text { "<text:p>{content}</text:p>" }
 
+pub fn styled(style: Str, content: Str) -> Text {
+  "<text:p text:style-name='{style}'>{content}</text:p>"
+}
+
+pub fn span(style: Str, content: Str) -> Text {
+  "<text:span text:style-name='{style}'>{content}</text:span>"
+}
+
 pub fn comment(text: Str) -> Text {
   "<office:annotation><dc:creator>Ann</dc:creator>{p(text)}</office:annotation>"
 }

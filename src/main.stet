@@ -2,6 +2,8 @@
 import cli
 import io
 import ./document { Document }
+import ./paragraphs
+import ./pieces
 
 // Prints a manuscript's paragraphs.
 data Options {
@@ -12,8 +14,8 @@ Options is cli.Cli { manuscript as "MANUSCRIPT" }
 
 fn run(options: Options) {
   source = Document.parse(io.read(options.manuscript.path()))
-  for node in source.body().children {
-    if node is :element(paragraph) { Console.print(paragraph.text()) }
+  for paragraph in paragraphs.gather(pieces.of_document(source)) {
+    Console.print(paragraphs.plain_text(paragraph.glyphs))
   }
 }
 

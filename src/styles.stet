@@ -22,6 +22,7 @@ pub data Layout {
   ends_page: Bool = false,
   is_heading: Bool = false,  // She told her word processor that it's a heading.
   is_title: Bool = false,
+  is_in_table: Bool = false,
 }
 
 pub type Family = paragraph | text

@@ -1,0 +1,78 @@
+import ./document { Document }
+import ./fodt { comment, file, p, span, styled }
+
+fn read_body(body: Str) -> List<Paragraph> {
+  gather(pieces.of_document(Document.parse(file(body))))
+}
+
+// Each paragraph's text, with its italic letters in capitals.
+fn texts(body: Str) -> List<Text> {
+  read_body(body).map(paragraph => plain_text(paragraph.glyphs.map(glyph => {
+    Glyph { char: if glyph.is_italic { unicode.upper_char(glyph.char) } else { glyph.char } }
+  })))
+}
+
+test "italics come from spans and from paragraphs" {
+  expect texts(p("a {span("i", "b {span("roman", "c")} {span("b", "d")}")} e")) == ["a B c D e"]
+  expect texts(styled("italic", "a {span("roman", "b")}") + p("c")) == ["A b", "c"]
+}
+
+test "spaces are tidied, and never lost between words" {
+  expect texts(p("\n  a \n b<text:s text:c='3'/>c<text:tab/>d {span("b", " e")} ")) == ["a b c d e"]
+  expect texts(p("a <text:line-break/> b\u{a0}c<text:line-break/>")) == ["a\nb\u{a0}c"]
+  expect texts(p("un{comment("hm")}broken<text:soft-page-break/>ly")) == ["unbrokenly"]
+}
+
+test "a paragraph that only has spaces or a comment is blank" {
+  content = each("", "<text:s/><text:tab/>", "\u{a0}", "\u{200b}", comment("hm"))
+  [blank] = read_body(p(content)) else panic("one paragraph")
+  expect blank.glyphs.is_empty() and blank.losses.is_empty()
+}
+
+test "typed spaces and tabs are measured" {
+  expect read_body(p("  <text:tab/><text:s text:c='7'/>a<text:tab/>b"))[0].typed_indent == 12
+  expect read_body(p("<text:s text:c='{each("-1", "x", "4294967296")}'/>")) fails :bad_space_count
+}
+
+test "a large initial doesn't make a paragraph large" {
+  all = read_body(p("{span("large", "O")}nce") + p(span("large", "Once")))
+  expect all[0].points == 12 and all[1].points == 18
+}
+
+test "sections, lists, tables, links and fields are read in order" {
+  body = "<text:section>{p("a <text:date>today</text:date>")}</text:section>"
+    + "<text:list><text:list-item>{p("b")}</text:list-item></text:list>"
+    + "<table:table><table:table-row><table:table-cell>{p("c")}</table:table-cell>"
+    + "</table:table-row></table:table>{p("<text:a>{span("u", "d")}</text:a>")}"
+
+  all = read_body(body)
+  expect texts(body) == ["a today", "b", "c", "d"]
+  expect all[1].losses == [:list_marker]
+  expect all.map(paragraph => paragraph.layout.is_in_table) == [false, false, true, false]
+  expect not all[3].glyphs[0].is_underlined
+}
+
+test "what isn't the story is left out, and remembered" {
+  (content, loss) = each(
+    (span("hidden", "secret"), Loss.hidden_text),
+    (span("struck", "secret"), Loss.struck_text),
+    ("<text:hidden-text>secret</text:hidden-text>", Loss.hidden_text),
+    ("<text:note><text:note-body>{p("secret")}</text:note-body></text:note>", Loss.footnote),
+    ("<draw:frame><draw:text-box>{p("secret")}</draw:text-box></draw:frame>", Loss.picture),
+    ("<draw:frame><draw:image/></draw:frame>", Loss.picture),
+    ("<x:memo xmlns:x='urn:x'>secret</x:memo>", Loss.other_text),
+  )
+
+  expect texts(p("a {content} b")) == ["a b"]
+  expect read_body(p("a {content} b"))[0].losses == [loss]
+}
+
+test "hidden sections and paragraphs are left out whole" {
+  hidden = each(
+    "<text:section text:display='none'>{p("secret")}{p("")}</text:section>",
+    p("secret{span("i", "<text:hidden-paragraph text:is-hidden='true'/>")}"),
+  )
+
+  expect texts(p("a") + hidden + p("b")) == ["a", "b"]
+  expect read_body(p("a") + hidden + p("b"))[1].losses == [:hidden_text]
+}

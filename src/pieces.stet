@@ -1,0 +1,136 @@
+// Flattens a document's body into pieces, in reading order.
+import ./document { Document }
+import ./etree { Element }
+import ./styles { Format, Layout, Styles }
+
+// Something in the manuscript that the pages won't have. Only its kind is kept, never its text.
+pub type Loss = footnote | picture | hidden_text | struck_text | list_marker | other_text
+
+pub type Content =
+  | text(Text, Format)
+  | spaces(columns: u32)
+  | line_break
+  | paragraph_end
+  | loss(Loss)
+
+// `layout` is that of the paragraph in which the piece was written.
+pub data Piece { content: Content, layout: Layout }
+
+pub type Damage = bad_space_count
+
+pub Damage is Shown {
+  fn text(self) -> LogLine {
+    match self {
+      :bad_space_count => "the file is damaged: a run of spaces has no valid length"
+    }
+  }
+}
+
+const tab_columns = 5
+
+// What an element takes from the ones around it.
+type Scope {
+  format: Format,
+  layout: Layout = Layout {},
+  is_in_paragraph: Bool = false,
+  is_in_link: Bool = false,
+  left_out_as: Loss? = none,
+}
+
+type Reader { styles: Styles, pieces: List<Piece> = [] }
+
+pub fn of_document(source: Document) -> List<Piece> {
+  var reader = Reader { styles: Styles.of(source) }
+  reader.read_children(source.body(), Scope { format: reader.styles.default_format })
+  reader.pieces
+}
+
+fn Reader.read_children(edit self, parent: Element, scope: Scope) {
+  for node in parent.children {
+    match node {
+      :text(text) => if scope.is_in_paragraph { @add_text(text, scope) }
+      :element(element) => @read_element(element, scope)
+    }
+  }
+}
+
+fn Reader.read_element(edit self, element: Element, around: Scope) {
+  var scope = around
+  if scope.left_out_as is none { scope.left_out_as = reason_to_leave_out(element) }
+
+  match element.name {
+    "text:p" | "text:h" => return @read_paragraph(element, scope)
+    "text:tracked-changes" => return
+    "text:s" => @add(:spaces(space_count(element)), scope)
+    "text:tab" => @add(:spaces(tab_columns), scope)
+    "text:line-break" => @add(:line_break, scope)
+    "text:span" => scope.format = @styles.format(:text, style_name(element), scope.format)
+    "text:a" => scope.is_in_link = true
+    "text:list-item" => @add(:loss(:list_marker), scope)
+    "table:table" => scope.layout.is_in_table = true
+    else => if element.name.starts_with("draw:") { @add(:loss(:picture), around) }
+  }
+
+  @read_children(element, scope)
+}
+
+fn Reader.read_paragraph(edit self, element: Element, around: Scope) {
+  var scope = Scope { ..around, is_in_paragraph: true }
+  if scope.left_out_as is none {
+    name = style_name(element)
+    scope.format = @styles.format(:paragraph, name, @styles.default_format)
+    scope.layout = Layout {
+      ..@styles.layout(name),
+      is_heading: element.name == "text:h",
+      is_in_table: around.layout.is_in_table,
+    }
+  }
+
+  @read_children(element, scope)
+  @add(:paragraph_end, scope)
+}
+
+fn Reader.add(edit self, take content: Content, scope: Scope) {
+  if scope.left_out_as is none { @pieces.push(Piece { content, layout: scope.layout }) }
+}
+
+fn Reader.add_text(edit self, text: Str, scope: Scope) {
+  if not text.is_blank() and scope.text_loss() is some(loss) {
+    return @add(:loss(loss), Scope { ..scope, left_out_as: none })
+  }
+
+  // A link is underlined because it's a link, and not for emphasis.
+  is_underlined = scope.format.is_underlined and not scope.is_in_link
+  @add(:text(text, Format { ..scope.format, is_underlined }), scope)
+}
+
+fn Scope.text_loss(self) -> Loss? {
+  if @left_out_as is some(loss) { return loss }
+  if @format.is_hidden { :hidden_text } else if @format.is_struck { :struck_text } else { none }
+}
+
+// Only elements that are known to hold the story are read. Anything else might be private.
+fn reason_to_leave_out(element: Element) -> Loss? {
+  match element.name {
+    "text:note" => :footnote
+    "text:hidden-text" => :hidden_text
+    "text:section" if (element.attribute("text:display") else "true") != "true" => :hidden_text
+    "text:p" | "text:h" if element.encloses(hides_its_paragraph) => :hidden_text
+    "text:index-body" | "text:script" | "text:execute-macro" | "text:ruby-text" => :other_text
+    "loext:content-control" => none
+    _ if element.name.starts_with("draw:") => :picture
+    _ if element.name.starts_with("text:") or element.name.starts_with("table:") => none
+    else => :other_text
+  }
+}
+
+fn hides_its_paragraph(field: Element) -> Bool {
+  field.name == "text:hidden-paragraph" and field.attribute("text:is-hidden") != "false"
+}
+
+fn style_name(element: Element) -> Str { element.attribute("text:style-name") else "" }
+
+fn space_count(element: Element) -> u32 {
+  count = (element.attribute("text:c") else "1").to_int() else fail Damage.bad_space_count
+  u32.of(count) else fail Damage.bad_space_count
+}
