@@ -47,3 +47,17 @@ pub fn span(style: Str, content: Str) -> Text {
 pub fn comment(text: Str) -> Text {
   "<office:annotation><dc:creator>Ann</dc:creator>{p(text)}</office:annotation>"
 }
+
+// One change, for `region`. Its author has left a private remark on it.
+pub fn change(kind: Str, author: Str, deleted: Str = "") -> Text {
+  info = "<office:change-info><dc:creator>{author}</dc:creator>{p("secret")}</office:change-info>"
+  "<text:{kind}>\n {info}\n {deleted}\n</text:{kind}>"
+}
+
+pub fn region(id: Str, changes: Str) -> Text {
+  "<text:tracked-changes><text:changed-region text:id='{id}'>{changes}</text:changed-region></text:tracked-changes>"
+}
+
+pub fn start(id: Str) -> Text { "<text:change-start text:change-id='{id}'/>" }
+pub fn end(id: Str) -> Text { "<text:change-end text:change-id='{id}'/>" }
+pub fn mark(id: Str) -> Text { "<text:change text:change-id='{id}'/>" }

@@ -2,19 +2,36 @@
 import cli
 import io
 import ./document { Document }
+import ./edits { Directions, Verdict }
 import ./paragraphs
 import ./pieces
 
 // Prints a manuscript's paragraphs.
 data Options {
-  manuscript: cli.File,  // a flat OpenDocument text (.fodt)
+  manuscript: cli.File,   // a flat OpenDocument text (.fodt)
+  edits: Verdict?,        // what to do with the tracked edits of anyone who isn't named
+  accept: List<Text>,     // accept this person's tracked edits
+  reject: List<Text>,     // reject this person's tracked edits
+  keep_formatting: Bool,  // keep tracked changes of formatting, whoever made them
 }
 
-Options is cli.Cli { manuscript as "MANUSCRIPT" }
+Options is cli.Cli {
+  manuscript as "MANUSCRIPT",
+  edits as "--edits",
+  accept as "--accept NAME",
+  reject as "--reject NAME"
+}
 
 fn run(options: Options) {
   source = Document.parse(io.read(options.manuscript.path()))
-  for paragraph in paragraphs.gather(pieces.of_document(source)) {
+  directions = Directions {
+    accepted: options.accept,
+    rejected: options.reject,
+    others: options.edits,
+    keeps_formatting: options.keep_formatting,
+  }
+
+  for paragraph in paragraphs.gather(edits.settle(pieces.of_document(source), directions)) {
     Console.print(paragraphs.plain_text(paragraph.glyphs))
   }
 }

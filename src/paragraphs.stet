@@ -17,6 +17,7 @@ pub data Paragraph {
   points: F32 = 0,        // the size of its smallest text, so that a large initial doesn't count
   typed_indent: Int = 0,  // how many columns of spaces and tabs it began with
   losses: List<Loss> = [],
+  is_reformatted: Bool = false,  // by a tracked change
 }
 
 pub fn plain_text(glyphs: [Glyph]) -> Text {
@@ -26,17 +27,23 @@ pub fn plain_text(glyphs: [Glyph]) -> Text {
 }
 
 pub fn gather(all: [Piece]) -> List<Paragraph> {
-  var paragraphs = List<Paragraph>(), open = Paragraph {}
+  var paragraphs = List<Paragraph>(), open = Paragraph {}, is_rejoined = false
   for piece in all {
     // A paragraph has the layout that its first words were written in.
-    if open.glyphs.is_empty() { open.layout = piece.layout }
+    if open.glyphs.is_empty() and not is_rejoined { open.layout = piece.layout }
+
+    if piece.changes.any(change => change.kind == :formatting) { open.is_reformatted = true }
 
     match piece.content {
       :text(text, format) => open.add_text(text, format)
       :spaces(columns) => open.add_space(Glyph { char: ' ' }, columns)
       :line_break => open.add_line_break()
       :loss(loss) => _ = open.losses.push_unique(loss)
-      :paragraph_end => paragraphs.push(replace(edit open, Paragraph {}).finished())
+      :rejoin => is_rejoined = true
+      :paragraph_end => {
+        paragraphs.push(replace(edit open, Paragraph {}).finished())
+        is_rejoined = false
+      }
     }
   }
 

@@ -1,4 +1,6 @@
-// Flattens a document's body into pieces, in reading order.
+// Flattens a document's body into pieces, in reading order. Deleted text is put back in its place,
+// and each piece lists the tracked changes that cover it, so that they can be settled either way.
+import ./changes { Change, Tracker }
 import ./document { Document }
 import ./etree { Element }
 import ./styles { Format, Layout, Styles }
@@ -11,17 +13,19 @@ pub type Content =
   | spaces(columns: u32)
   | line_break
   | paragraph_end
+  | rejoin  // Deleted paragraphs end here, and what follows belongs to the last of them.
   | loss(Loss)
 
 // `layout` is that of the paragraph in which the piece was written.
-pub data Piece { content: Content, layout: Layout }
+pub data Piece { content: Content, layout: Layout, changes: List<Change> }
 
-pub type Damage = bad_space_count
+pub type Damage = bad_space_count | nested_too_deeply
 
 pub Damage is Shown {
   fn text(self) -> LogLine {
     match self {
       :bad_space_count => "the file is damaged: a run of spaces has no valid length"
+      :nested_too_deeply => "the file is damaged: its deletions nest too deeply"
     }
   }
 }
@@ -37,15 +41,22 @@ type Scope {
   left_out_as: Loss? = none,
 }
 
-type Reader { styles: Styles, pieces: List<Piece> = [] }
+type Reader { styles: Styles, tracker: Tracker, pieces: List<Piece> = [] }
 
 pub fn of_document(source: Document) -> List<Piece> {
-  var reader = Reader { styles: Styles.of(source) }
-  reader.read_children(source.body(), Scope { format: reader.styles.default_format })
+  body = source.body()
+  var reader = Reader { styles: Styles.of(source), tracker: Tracker.of(body) }
+  reader.read_children(body, Scope { format: reader.styles.default_format }) catch TooDeep(_) {
+    fail Damage.nested_too_deeply
+  }
+
+  reader.tracker.finish()
   reader.pieces
 }
 
 fn Reader.read_children(edit self, parent: Element, scope: Scope) {
+  max_depth 500
+
   for node in parent.children {
     match node {
       :text(text) => if scope.is_in_paragraph { @add_text(text, scope) }
@@ -60,7 +71,10 @@ fn Reader.read_element(edit self, element: Element, around: Scope) {
 
   match element.name {
     "text:p" | "text:h" => return @read_paragraph(element, scope)
-    "text:tracked-changes" => return
+    "text:tracked-changes" | "office:change-info" => return
+    "text:change-start" => @tracker.start(change_id(element))
+    "text:change-end" => @tracker.end(change_id(element))
+    "text:change" => @read_deletion(change_id(element), scope)
     "text:s" => @add(:spaces(space_count(element)), scope)
     "text:tab" => @add(:spaces(tab_columns), scope)
     "text:line-break" => @add(:line_break, scope)
@@ -90,8 +104,37 @@ fn Reader.read_paragraph(edit self, element: Element, around: Scope) {
   @add(:paragraph_end, scope)
 }
 
+fn Reader.read_deletion(edit self, id: Str, scope: Scope) {
+  deleted = @tracker.take_deleted(id) else return
+  @tracker.start(id)
+  if not scope.is_in_paragraph {
+    @read_children(deleted, scope)
+  } else if only_paragraph(deleted) is some(part) {
+    format = @styles.format(:paragraph, style_name(part), scope.format)
+    @read_children(part, Scope { ..scope, format })
+  } else {
+    // The first deleted paragraph continues the text before the mark, and the last runs on into
+    // the text after it.
+    first = @pieces.size
+    @read_children(deleted, Scope { ..scope, is_in_paragraph: false })
+    if edit @pieces[first..].last() is some(last) and last.content is :paragraph_end {
+      last.content = :rejoin
+    }
+  }
+
+  @tracker.end(id)
+}
+
+// Returns the paragraph that holds a deletion's text, if it was all within one.
+fn only_paragraph(deleted: Element) -> read Element? {
+  count = deleted.children.count(node => node is :element(e) and e.name != "office:change-info")
+  if count != 1 { return none }
+  deleted.child("text:p") else deleted.child("text:h")
+}
+
 fn Reader.add(edit self, take content: Content, scope: Scope) {
-  if scope.left_out_as is none { @pieces.push(Piece { content, layout: scope.layout }) }
+  if scope.left_out_as is not none { return }
+  @pieces.push(Piece { content, layout: scope.layout, changes: @tracker.current() })
 }
 
 fn Reader.add_text(edit self, text: Str, scope: Scope) {
@@ -129,6 +172,8 @@ fn hides_its_paragraph(field: Element) -> Bool {
 }
 
 fn style_name(element: Element) -> Str { element.attribute("text:style-name") else "" }
+
+fn change_id(mark: Element) -> Str { mark.attribute("text:change-id") else "" }
 
 fn space_count(element: Element) -> u32 {
   count = (element.attribute("text:c") else "1").to_int() else fail Damage.bad_space_count

@@ -1,0 +1,121 @@
+import unicode
+import ./changes { BadMark }
+import ./document { Document }
+import ./fodt { change, end, file, mark, p, region, span, start, styled }
+import ./paragraphs { Paragraph }
+
+// Italic letters are in capitals, and a centered paragraph begins with ^.
+fn shown(paragraph: Paragraph) -> Text {
+  var text = if paragraph.layout.align == :center { "^" } else { "" }
+  for glyph in paragraph.glyphs {
+    text.push_char(if glyph.is_italic { unicode.upper_char(glyph.char) } else { glyph.char })
+  }
+
+  text
+}
+
+fn settled(body: Str, directions: Directions) -> Text {
+  kept = settle(pieces.of_document(Document.parse(file(body))), directions)
+  paragraphs.gather(kept).map(shown).join("|")
+}
+
+fn both_ways(body: Str) -> (Text, Text) {
+  (settled(body, Directions { others: :accept }), settled(body, Directions { others: :reject }))
+}
+
+fn added() -> Text { region("new", change("insertion", "Ed")) }
+fn removed(content: Str) -> Text { region("old", change("deletion", "Bo", content)) }
+
+fn replacement() -> Text {
+  added() + removed(p(span("i", "red"))) + p("a {mark("old")}{start("new")}blue{end("new")} door")
+}
+
+test "a replaced word is settled either way, with its italics" {
+  expect both_ways(replacement()) == ("a blue door", "a RED door")
+  expect both_ways(removed(p("b")) + p(span("i", "a{mark("old")}c"))) == ("AC", "ABC")
+}
+
+test "each person's edits can be settled differently" {
+  expect settled(replacement(), Directions { accepted: ["Bo"], rejected: ["Ed"] }) == "a door"
+  expect settled(replacement(), Directions { rejected: ["Bo"], others: :accept })
+    == "a REDblue door"
+}
+
+test "directions have to be complete and make sense" {
+  expect settled(replacement(), Directions { accepted: ["Bo"] }) fails :undirected("Ed")
+  expect settled(replacement(), Directions {
+    rejected: ["Edd"],
+    others: :accept,
+  }) fails :no_such_author("Edd", ["Bo", "Ed"])
+
+  expect settled(replacement(), Directions {
+    accepted: ["Ed"],
+    rejected: ["Ed"],
+  }) fails :contradicted("Ed")
+}
+
+test "an insertion may split a paragraph or add a whole one" {
+  expect both_ways(added() + p("a{start("new")}b") + p("c{end("new")}d")) == ("ab|cd", "ad")
+  expect both_ways(added() + styled("center", "{start("new")}a") + p("{end("new")}b"))
+    == ("^a|b", "b")
+  expect both_ways(added() + start("new") + p("a") + end("new") + p("b")) == ("a|b", "b")
+}
+
+test "a deletion may join paragraphs or remove whole ones" {
+  middle = styled("center", "c")
+  expect both_ways(removed(p("b") + middle + p("d")) + p("a{mark("old")}e")) == ("ae", "ab|^c|de")
+  expect both_ways(removed(middle) + p("a") + mark("old") + p("e")) == ("a|e", "a|^c|e")
+}
+
+test "restored paragraphs have the layouts that they had" {
+  joined = removed(styled("center", "") + p("")) + styled("center", "a{mark("old")}b")
+  expect both_ways(joined) == ("^ab", "^a|b")
+}
+
+test "deleted text may be left in place, between two marks" {
+  expect both_ways(removed("") + p("a{start("old")}b{end("old")}c")) == ("ac", "abc")
+}
+
+test "text that one person added and another deleted needs both to be settled its way" {
+  stacked =
+    region("x", change("deletion", "Bo", p("b")) + change("insertion", "Ed")) + p("a{mark("x")}")
+  expect both_ways(stacked) == ("a", "a")
+  expect settled(stacked, Directions { accepted: ["Ed"], rejected: ["Bo"] }) == "ab"
+}
+
+test "marks count even where the text is left out, and deleted text stays left out there" {
+  note = "<text:note>{p("{start("new")}x{mark("old")}")}</text:note>"
+  expect both_ways(added() + removed(p("y") + p("z")) + p("a{note}b{end("new")}")) == ("ab", "a")
+}
+
+test "a change of formatting can't be rejected" {
+  body = region("f", change("format-change", "Ed")) + p("{start("f")}{span("i", "a")}{end("f")}")
+  expect settled(body, Directions { others: :reject }) fails :formatting_rejected("Ed")
+  expect settled(body, Directions { others: :reject, keeps_formatting: true }) == "A"
+  expect settled(body, Directions { others: :accept }) == "A"
+}
+
+test "marks that don't match are refused" {
+  body = each(
+    p("{start("new")}a"),
+    p("a{end("new")}"),
+    p("{start("new")}{start("new")}a{end("new")}"),
+    p("{start("x")}a{end("x")}"),
+    p(mark("x")),
+    added(),
+    region("empty", ""),
+  )
+
+  expect both_ways(added() + body) fails BadMark { .. }
+}
+
+test "deletions can't recurse without end" {
+  expect both_ways(removed(p("b{mark("old")}")) + p("a{mark("old")}")) == ("a", "ab")
+
+  var chain = p(mark("0"))
+  for id in 0..600 {
+    chain.add(region("{id}", change("deletion", "Bo", p(mark("{id + 1}")))))
+  }
+
+  expect both_ways(chain) fails :nested_too_deeply
+}
