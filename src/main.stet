@@ -3,6 +3,7 @@ import cli
 import io
 import ./document { Document }
 import ./edits { Directions, Verdict }
+import ./emphasis
 import ./paragraphs
 import ./pieces
 
@@ -32,7 +33,7 @@ fn run(options: Options) {
   }
 
   for paragraph in paragraphs.gather(edits.settle(pieces.of_document(source), directions)) {
-    Console.print(paragraphs.plain_text(paragraph.glyphs))
+    Console.print(paragraphs.plain_text(emphasis.infer(paragraph.glyphs, true)))
   }
 }
 
