@@ -1,0 +1,40 @@
+// Counts words. Word processors disagree on what one is, so this takes the higher count.
+import unicode
+import ./paragraphs { Glyph }
+
+fn is_dash(char: Char) -> Bool { char is '–' | '—' }
+
+// Chinese and Japanese have no spaces, and each of their characters is counted as a word.
+fn is_a_word_alone(char: Char) -> Bool {
+  not char.is_space() and unicode.script(char) is :han | :hiragana | :katakana
+}
+
+fn starts_word(before: Char, char: Char) -> Bool {
+  claim if before.is_space() and not char.is_space() { result }
+
+  if char.is_space() { return false }
+  before.is_space()
+    or (is_dash(before) and not is_dash(char))
+    or is_a_word_alone(before)
+    or is_a_word_alone(char)
+}
+
+// How many runs of characters there are between the spaces.
+spec fn spaced_words(glyphs: [Glyph]) -> Int {
+  range_list(0, glyphs.size).count(at => {
+    not glyphs[at].char.is_space() and (at == 0 or glyphs[at - 1].char.is_space())
+  })
+}
+
+pub fn count(glyphs: [Glyph]) -> Size {
+  // A publisher who counts by the spaces never finds more.
+  claim result >= spaced_words(glyphs)
+
+  var total = 0
+  for at, glyph in glyphs {
+    before = if at == 0 { ' ' } else { glyphs[at - 1].char }
+    if starts_word(before, glyph.char) { total += 1 }
+  }
+
+  total
+}

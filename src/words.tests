@@ -1,0 +1,12 @@
+fn counted(text: Str) -> Int { count(text.char_list().map(char => Glyph { char })) }
+
+test counted {
+  ""                       => 0
+  " \n"                    => 0
+  "It’s a well-worn path." => 4
+  "one\ntwo\u{a0}three"    => 3
+  "wait—no"                => 2
+  "wait——no"               => 2
+  "wait – no"              => 3
+  "吾輩は猫 cat"           => 5
+}
