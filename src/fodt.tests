@@ -61,3 +61,27 @@ pub fn region(id: Str, changes: Str) -> Text {
 pub fn start(id: Str) -> Text { "<text:change-start text:change-id='{id}'/>" }
 pub fn end(id: Str) -> Text { "<text:change-end text:change-id='{id}'/>" }
 pub fn mark(id: Str) -> Text { "<text:change text:change-id='{id}'/>" }
+
+const sketch_signs = ascii_set("^>:/+!%")
+
+// Writes a body from a sketch, whose paragraphs are separated by |. Signs at the start of one say
+// how it looks: ^ centered, > on the right, : inset, / on a new page, + large, ! bold, % a heading.
+pub fn sketch(paragraphs: Str) -> Text {
+  var body = ""
+  for paragraph in paragraphs.split('|') {
+    signs = paragraph[..paragraph.skip(0, sketch_signs)]
+    var content = "{paragraph[signs.size..]}"
+    if signs.has('+') { content = span("large", content) }
+    if signs.has('!') { content = span("b", content) }
+    if signs.has('/') { body.add(styled("page", "")) }
+    tag = if signs.has('%') { "text:h" } else { "text:p" }
+    body.add("<{tag} text:style-name='{style_for(signs)}'>{content}</{tag}>")
+  }
+
+  body
+}
+
+fn style_for(signs: Str) -> Str {
+  if signs.has('^') { return "center" }
+  if signs.has('>') { "right" } else if signs.has(':') { "inset" } else { "" }
+}

@@ -14,7 +14,7 @@ pub data Glyph {
 pub data Paragraph {
   glyphs: List<Glyph> = [],  // It has no space at either end, so a blank paragraph has none at all.
   layout: Layout = Layout {},
-  points: F32 = 0,        // the size of its smallest text, so that a large initial doesn't count
+  points: Int = 0,        // the size of its smallest text, so that a large initial doesn't count
   typed_indent: Int = 0,  // how many columns of spaces and tabs it began with
   losses: List<Loss> = [],
   is_reformatted: Bool = false,  // by a tracked change

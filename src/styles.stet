@@ -9,7 +9,7 @@ pub data Format {
   is_underlined: Bool = false,
   is_struck: Bool = false,
   is_hidden: Bool = false,
-  points: F32 = 12,
+  points: Int = 12,
 }
 
 pub type Align = start | center | end
@@ -17,7 +17,7 @@ pub type Align = start | center | end
 // Where a paragraph sits on the page.
 pub data Layout {
   align: Align = :start,
-  margin: F32 = 0,  // on the left, in points
+  margin: Int = 0,  // on the left, in points
   starts_page: Bool = false,
   ends_page: Bool = false,
   is_heading: Bool = false,  // She told her word processor that it's a heading.
@@ -142,7 +142,7 @@ table alignment(value: Str) -> Align {
   else             => :start
 }
 
-table Unit   | suffix: Str | points: F32 {
+table Unit   | suffix: Str | points: F64 {
   point      | "pt"        | 1
   pica       | "pc"        | 12
   pixel      | "px"        | 0.75
@@ -151,14 +151,14 @@ table Unit   | suffix: Str | points: F32 {
   millimeter | "mm"        | 2.83465
 }
 
-// Returns a length such as "0.5in" in points.
-fn length(value: Str) -> F32? {
+// Returns a length such as "0.5in" in whole points, since smaller differences don't show.
+fn length(value: Str) -> Int? {
   unit = try Unit.all.first_where(unit => value.ends_with(unit.suffix))
-  number = try value.trim_suffix(unit.suffix).to_f32()
-  number * unit.points
+  number = try value.trim_suffix(unit.suffix).to_float()
+  (number * unit.points).round().to_int()
 }
 
-fn font_size(value: Str, inherited: F32) -> F32? {
+fn font_size(value: Str, inherited: Int) -> Int? {
   percent = value.strip_suffix("%") else return length(value)
-  inherited * (try percent.to_f32()) / 100
+  (F64(inherited) * (try percent.to_float()) / 100).round().to_int()
 }

@@ -1,0 +1,134 @@
+// Describes each paragraph that has text by how it differs from the manuscript's ordinary prose.
+import unicode
+import ./emphasis { is_alphanumeric }
+import ./labels { Label }
+import ./paragraphs { Paragraph }
+import ./pieces { Loss }
+import ./styles { Align }
+import ./words
+
+// Paragraphs that look alike are likely to have the same role. Italics aren't part of a look,
+// since they're emphasis.
+pub data Look {
+  align: Align = :start,  // `start` is however the prose is aligned.
+  is_inset: Bool = false,
+  larger_points: Int? = none,  // its size, if that's larger than the prose's
+  is_bold: Bool = false,
+  is_capitals: Bool = false,
+  is_heading: Bool = false,
+}
+
+pub data Line {
+  paragraph: Paragraph,
+  text: Text,
+  word_count: Size,
+  look: Look,
+  label: Label?,
+  blanks_before: Int,
+  starts_page: Bool,
+  losses: List<Loss>,  // its own, and those of the empty paragraphs before it
+}
+
+const max_short_words = 12
+const min_centering_columns = 15  // Three tabs push a short line toward the middle.
+
+pub fn Look.stands_out(self) -> Bool {
+  @align == :center or @larger_points is not none or @is_bold or @is_heading
+}
+
+pub fn Look.is_displayed(self) -> Bool { @align != :start or @is_inset }
+
+pub fn Line.is_short(self) -> Bool { @word_count <= max_short_words }
+pub fn Line.has_words(self) -> Bool { @text.chars.any(is_alphanumeric) }
+
+// The last character that isn't a closing quote, a bracket or a marker of emphasis.
+pub fn Line.ending(self) -> Char? {
+  @paragraph.glyphs.last_where(glyph => not "\"'”’»)]*_".chars.has(glyph.char))?.char
+}
+
+pub fn Line.is_prose(self) -> Bool {
+  @look.align == :start and (not @is_short() or @ending() is some('.' | '?' | '!' | '…' | '—'))
+}
+
+// Whether nothing comes between this line and the one before it.
+pub fn Line.follows_closely(self) -> Bool { @blanks_before == 0 and not @starts_page }
+
+pub fn describe(all: [Paragraph]) -> List<Line> {
+  prose = commonest_setting(all)
+  var lines = List<Line>(), blanks_before = 0, starts_page = false, losses = List<Loss>()
+  for paragraph in all {
+    if paragraph.layout.starts_page { starts_page = true }
+    for loss in paragraph.losses { _ = losses.push_unique(loss) }
+
+    if not paragraph.glyphs.is_empty() {
+      text = paragraphs.plain_text(paragraph.glyphs)
+      word_count = words.count(paragraph.glyphs)
+      lines.push(Line {
+        paragraph,
+        text,
+        word_count,
+        look: look_of(paragraph, word_count, prose),
+        label: labels.of_line(text),
+        blanks_before: replace(edit blanks_before, 0),
+        starts_page: replace(edit starts_page, false),
+        losses: replace(edit losses, []),
+      })
+    } else if paragraph.losses.is_empty() and not paragraph.layout.is_in_table {
+      // A paragraph whose text was all left out wasn't meant as a gap.
+      blanks_before += 1
+    }
+
+    if paragraph.layout.ends_page { starts_page = true }
+  }
+
+  if edit lines.last() is some(last) {
+    for loss in losses { _ = last.losses.push_unique(loss) }
+  }
+
+  lines
+}
+
+data Setting { align: Align, margin: Int, points: Int, is_bold: Bool }
+
+fn Setting.of(paragraph: Paragraph) -> Setting {
+  Setting {
+    align: paragraph.layout.align,
+    margin: paragraph.layout.margin,
+    points: paragraph.points,
+    is_bold: paragraph.glyphs.all(glyph => glyph.is_bold or glyph.char.is_space()),
+  }
+}
+
+// The prose is set in whichever way most of the text is, leaving aside what's centered.
+fn commonest_setting(all: [Paragraph]) -> Setting {
+  var sizes = Map<Setting, Int>()
+  for paragraph in all {
+    if paragraph.glyphs.is_empty() or paragraph.layout.align == :center { continue }
+    sizes.get_or_insert(Setting.of(paragraph), 0) += paragraph.glyphs.size
+  }
+
+  entries = sizes.entry_list()
+  entries.max_by(entry => entry.value)?.key
+    else Setting { align: :start, margin: 0, points: 12, is_bold: false }
+}
+
+fn look_of(paragraph: Paragraph, word_count: Size, prose: Setting) -> Look {
+  own = Setting.of(paragraph)
+  is_pushed_over = paragraph.typed_indent >= min_centering_columns and word_count <= max_short_words
+  align: Align = if own.align != prose.align {
+    own.align
+  } else if is_pushed_over {
+    :center
+  } else {
+    :start
+  }
+
+  Look {
+    align,
+    is_inset: align == :start and own.margin > prose.margin,
+    larger_points: if own.points > prose.points { own.points } else { none },
+    is_bold: own.is_bold and not prose.is_bold,
+    is_capitals: paragraph.glyphs.all(glyph => not unicode.is_lower(glyph.char)),
+    is_heading: paragraph.layout.is_heading,
+  }
+}

@@ -1,0 +1,45 @@
+import ./document { Document }
+import ./fodt { file, p, sketch, span, styled }
+
+fn lines_of(body: Str) -> List<Line> {
+  describe(paragraphs.gather(pieces.of_document(Document.parse(file(body)))))
+}
+
+fn looks(paragraphs: Str) -> List<Look> { lines_of(sketch(paragraphs)).map(line => line.look) }
+
+test "a look is how a paragraph differs from the prose" {
+  expect looks("The rain had not let up for a week.|^+!ONE|:a|>a|%a") == [
+    Look {},
+    Look { align: :center, larger_points: 18, is_bold: true, is_capitals: true },
+    Look { is_inset: true },
+    Look { align: :end },
+    Look { is_heading: true },
+  ]
+}
+
+test "the prose may itself be large, bold, inset or on the right" {
+  signs = each("+", "!", ":", ">")
+  expect looks("{signs}The rain had not let up.|{signs}No.") == [Look {}, Look {}]
+}
+
+test "tabs center a short line, and only indent a long one" {
+  tabs = "<text:tab/>".repeat(3)
+  expect looks("{tabs}One|<text:tab/>Two|{tabs}{"word ".repeat(13)}").map(look => look.align)
+    == [:center, :start, :start]
+}
+
+test "blank paragraphs and page breaks belong to the next line" {
+  all = lines_of(sketch("a|||b|/c") + styled("last", "d") + p("e") + p("f"))
+  expect all.map(line => line.blanks_before) == [0, 2, 1, 0, 0, 0]
+  expect all.map(line => line.starts_page) == [false, false, true, false, true, false]
+}
+
+test "a paragraph that was left out isn't a gap, and isn't forgotten" {
+  all = lines_of(p("a") + p(span("struck", "x")) + p("b") + p(span("hidden", "y")))
+  expect all[1].blanks_before == 0 and all[1].losses == [:struck_text, :hidden_text]
+}
+
+test "prose is long, or ends as a sentence does" {
+  all = lines_of(sketch("“Run!”|*No.*|{"word ".repeat(13)}|Jane Doe|^For my mother."))
+  expect all.map(line => line.is_prose()) == [true, true, true, false, false]
+}
