@@ -1,0 +1,179 @@
+// Finds the headings. Lines that could be one are grouped by their look, and the likeliest group
+// shows what this manuscript's chapter headings look like.
+import ./doubts { Doubt }
+import ./lines { Line, Look }
+
+pub type Role = chapter | subtitle | scene_heading | text
+
+pub data Cast { line: Line, role: Role, doubt: Doubt? = none }
+
+// The lines that have one look and could be headings.
+type Group {
+  size: Int = 0,
+  chapter_labels: Int = 0,  // as in "Chapter 1"
+  bare_numbers: Int = 0,
+  page_starts: Int = 0,
+}
+
+type Habit { look: Look, group: Group }
+
+pub fn cast(all: [Line]) -> List<Cast> {
+  candidates = find_candidates(all)
+  habit = chapter_habit(all, candidates)
+  var casts = List<Cast>()
+  for at, line in all {
+    (role, doubt) = if not candidates[at] {
+      (Role.text, if begins_a_standout(all, at) { Doubt.not_a_heading } else { none })
+    } else if casts.last() is some(above) and is_subtitle(line, above, habit) {
+      (Role.subtitle, if above.line.label is none { Doubt.guessed_subtitle } else { none })
+    } else {
+      judge(line, habit)
+    }
+
+    casts.push(Cast { line, role, doubt })
+  }
+
+  casts
+}
+
+// Whether the line has a label such as "Chapter 1", "Part Two" or "Prologue", and not just a
+// number.
+pub fn is_named(line: Line) -> Bool {
+  line.label is some(label)
+    and label.kind != :number
+    and (label.tail != :run_on or line.look.stands_out() or line.look.is_capitals)
+}
+
+fn begins_a_standout(all: [Line], at: Int) -> Bool {
+  line = all[at]
+  if at > 0 and is_one_block(all[at - 1], line) { return false }
+  line.has_words() and (line.look.stands_out() or (line.is_short() and is_named(line)))
+}
+
+// As the lines of a verse or an address are.
+fn is_one_block(above: Line, below: Line) -> Bool {
+  below.follows_closely()
+    and above.look == below.look
+    and not is_named(above)
+    and not is_named(below)
+    and above.label?.tail != :nothing
+}
+
+fn find_candidates(all: [Line]) -> List<Bool> {
+  var candidates = List.filled_by(all.size, at => could_be_heading(all, at))
+
+  // Chapter labels in a row, with nothing between them, are a typed table of contents.
+  var start = 0
+  for end in 1..=all.size {
+    if end < all.size and is_listed_after(all[end - 1], all[end]) { continue }
+    if all[start..end].count(line => line.label?.kind == :chapter) > 1 {
+      for at in start..end { candidates[at] = false }
+    }
+
+    start = end
+  }
+
+  candidates
+}
+
+fn is_listed_after(above: Line, below: Line) -> Bool {
+  above.label is not none
+    and below.label is not none
+    and below.follows_closely()
+    and above.look.align == below.look.align
+}
+
+fn could_be_heading(all: [Line], at: Int) -> Bool {
+  line = all[at]
+  layout = line.paragraph.layout
+  if not line.has_words() or layout.is_in_table or layout.is_title { return false }
+  if layout.is_heading { return true }
+  if not line.is_short() { return false }
+
+  stands_out = line.look.stands_out()
+  has_full_stop = line.ending() is some('.' | ',' | ';' | ':')
+  is_after_gap = at == 0 or not line.follows_closely()
+  if is_named(line) {
+    return stands_out or not line.is_prose() or (is_after_gap and line.label?.kind == :chapter)
+  }
+
+  // The last line has nothing to head, as with THE END.
+  next = all.get(at + 1) else return false
+  if is_one_block(line, next) and stands_out { return false }
+  if at > 0 and is_one_block(all[at - 1], line) and stands_out { return false }
+  if line.label?.tail == :nothing {
+    return stands_out or (is_after_gap and line.text.chars.all(char => char.is_digit()))
+  }
+
+  if stands_out { not has_full_stop } else { line.starts_page and not line.is_prose() }
+}
+
+fn chapter_habit(all: [Line], candidates: [Bool]) -> Habit? {
+  var groups = Map<Look, Group>()
+  for at, line in all {
+    if not candidates[at]
+        or (at > 0 and candidates[at - 1] and is_named(all[at - 1]) and not is_named(line)) {
+      continue
+    }
+
+    edit group = groups.get_or_insert(line.look, Group {})
+    group.size += 1
+    if line.starts_page { group.page_starts += 1 }
+    if line.label?.kind == :chapter { group.chapter_labels += 1 }
+    if line.label?.kind == :number { group.bare_numbers += 1 }
+  }
+
+  habits = groups
+    .map((look, group) => Habit { look, group })
+    .filter(
+      habit => habit.group.size > 1 or habit.group.chapter_labels > 0 or habit.look.is_heading
+    )
+
+  habits.max_by(habit => habit.likelihood())
+}
+
+// The earlier signs outweigh the later ones.
+fn Habit.likelihood(self) -> List<Int> {
+  [
+    @group.chapter_labels,
+    min(@group.size, 2),
+    if @look.is_heading { 1 } else { 0 },
+    @group.page_starts,
+    @look.larger_points else 0,
+    @group.bare_numbers,
+    if @look.is_bold { 1 } else { 0 },
+    @group.size,
+  ]
+}
+
+fn Habit.is_numbered(self) -> Bool { @group.chapter_labels > 0 or @group.bare_numbers > 1 }
+
+fn is_subtitle(line: Line, above: Cast, habit: Habit?) -> Bool {
+  if above.role != :chapter or line.starts_page or is_named(line) { return false }
+  above.line.label is not none or line.look != habit?.look
+}
+
+fn judge(line: Line, habit: Habit?) -> (Role, Doubt?) {
+  stands_out = line.look.stands_out()
+  if is_named(line) {
+    return (:chapter, if stands_out or line.starts_page { none } else { :guessed_chapter })
+  }
+
+  has_chapter_look = line.look == habit?.look
+  is_number = line.label?.kind == :number
+  if has_chapter_look and habit is some(usual) {
+    if line.look.is_heading { return (:chapter, none) }
+    if is_number and usual.group.chapter_labels == 0 {
+      return (:chapter, if stands_out { none } else { :guessed_chapter })
+    }
+
+    // If she numbers her chapters, a line that's merely centered as they are is more likely a sign.
+    if line.starts_page or line.look.larger_points is not none or not usual.is_numbered() {
+      return (:chapter, :guessed_chapter)
+    }
+  }
+
+  if line.starts_page and stands_out { return (:chapter, :guessed_chapter) }
+  if line.look.is_heading or is_number { return (:scene_heading, :guessed_scene_heading) }
+  (:text, :not_a_heading)
+}

@@ -1,0 +1,69 @@
+import ./document { Document }
+import ./fodt { file, sketch }
+import ./paragraphs
+import ./pieces
+
+table letter(role: Role) -> Str {
+  :chapter       => "C"
+  :subtitle      => "s"
+  :scene_heading => "h"
+  :text          => "."
+}
+
+// A letter for each line's role, with a ? if it's in doubt. In the sketch, P is a paragraph of
+// prose.
+fn roles(outline: Str) -> Text {
+  prose = "The rain had not let up for a week, and the road was gone."
+  body = sketch(outline.split('|').map(part => if part == "P" { prose } else { part }).join("|"))
+  all = lines.describe(paragraphs.gather(pieces.of_document(Document.parse(file(body)))))
+  cast(all).map(each => letter(each.role) + if each.doubt is none { "" } else { "?" }).join(" ")
+}
+
+test "a label makes a heading, unless it's part of a sentence" {
+  expect roles("^Prologue|P|^CHAPTER ONE|P|!Chapter 2: Home|P") == "C . C . C ."
+  expect roles("Chapter 1|P||Chapter 2.|P") == "C? . C? ."
+  expect roles("P|Chapter 11 was their only hope.|P|Part two.|P") == ". . . .? ."
+}
+
+test "a line under a heading is its subtitle" {
+  expect roles("^Chapter 1|^The Storm|P|^Chapter 2||^The Calm|P") == "C s . C s ."
+  expect roles("^1|^THE STORM|P|^2|^THE CALM|P") == "C s . C s ."
+  expect roles("^+The Storm|^Spring|P|^+The Calm|^Fall|P") == "C? s? . C? s? ."
+  expect roles("^Chapter 1|^All things pass.|P") == "C .? ."
+}
+
+test "lines that look alike are the headings of a manuscript without labels" {
+  expect roles("^The Storm|P|^The Calm|P") == "C? . C? ."
+  expect roles("^+The Storm|P|^No Entry|P|^Wet Paint|P|^+The Calm|P") == "C? . .? . .? . C? ."
+  expect roles("/The Storm|P|No Entry|P|/The Calm|P") == "C? . . . C? ."
+  expect roles("^Prologue|P|^The Storm|P|^The Calm|P") == "C . C? . C? ."
+}
+
+test "a line by itself is no habit" { expect roles("P|^NO ENTRY|P|^THE END") == ". .? . .?" }
+
+test "signs and verses aren't headings, even if they look like the numbered ones" {
+  expect roles("^CHAPTER 1|P|^NO ENTRY|P|^WET PAINT|P") == "C . .? . .? ."
+  expect roles("^The Storm|P|^Row the boat|^Row it home|P|^The Calm|P") == "C? . .? . . C? ."
+  expect roles("^CHAPTER 1|P|/^AFTERWARD|P") == "C . C? ."
+}
+
+test "numbers head chapters, or else the scenes of labeled chapters" {
+  expect roles("^I|P|^II|P") == "C . C ."
+  expect roles("1|P||2|P|3|P") == "C? . C? . . ."
+  expect roles("^Chapter 1|P|^2|P|^Chapter 2|P") == "C . h? . C ."
+}
+
+test "a word processor's own headings are trusted" {
+  expect roles("%+The Storm|P|%Noon|P|%+The Calm|P") == "C . h? . C ."
+}
+
+test "a typed table of contents has no headings" {
+  expect roles("Part One|Chapter 1 ... 1|Chapter 2 ... 9|/^Part One|^Chapter 1|P")
+    == ".? .? .? C C ."
+}
+
+test "nothing in a table is a heading" {
+  body = "<table:table>{sketch("^Chapter 1|^1")}</table:table>"
+  all = lines.describe(paragraphs.gather(pieces.of_document(Document.parse(file(body)))))
+  expect cast(all).all(each => each.role == :text)
+}
