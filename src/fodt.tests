@@ -1,4 +1,8 @@
 // Builds flat OpenDocument files for the tests.
+import ./document { Document }
+import ./lines { Line }
+import ./paragraphs
+import ./pieces
 
 // Every file has these automatic styles.
 const hand_formatting = """
@@ -62,15 +66,19 @@ pub fn start(id: Str) -> Text { "<text:change-start text:change-id='{id}'/>" }
 pub fn end(id: Str) -> Text { "<text:change-end text:change-id='{id}'/>" }
 pub fn mark(id: Str) -> Text { "<text:change text:change-id='{id}'/>" }
 
+pub const prose = "The rain had not let up for a week now."  // ten words
+
 const sketch_signs = ascii_set("^>:/+!%")
 
 // Writes a body from a sketch, whose paragraphs are separated by |. Signs at the start of one say
 // how it looks: ^ centered, > on the right, : inset, / on a new page, + large, ! bold, % a heading.
+// A paragraph that's just P is a sentence of prose.
 pub fn sketch(paragraphs: Str) -> Text {
   var body = ""
   for paragraph in paragraphs.split('|') {
     signs = paragraph[..paragraph.skip(0, sketch_signs)]
-    var content = "{paragraph[signs.size..]}"
+    text = paragraph[signs.size..]
+    var content = if text == "P" { "{prose}" } else { "{text}" }
     if signs.has('+') { content = span("large", content) }
     if signs.has('!') { content = span("b", content) }
     if signs.has('/') { body.add(styled("page", "")) }
@@ -84,4 +92,8 @@ pub fn sketch(paragraphs: Str) -> Text {
 fn style_for(signs: Str) -> Str {
   if signs.has('^') { return "center" }
   if signs.has('>') { "right" } else if signs.has(':') { "inset" } else { "" }
+}
+
+pub fn lines_of(body: Str) -> List<Line> {
+  lines.describe(paragraphs.gather(pieces.of_document(Document.parse(file(body)))))
 }

@@ -1,7 +1,4 @@
-import ./document { Document }
-import ./fodt { file, sketch }
-import ./paragraphs
-import ./pieces
+import ./fodt { lines_of, sketch }
 
 table letter(role: Role) -> Str {
   :chapter       => "C"
@@ -10,13 +7,10 @@ table letter(role: Role) -> Str {
   :text          => "."
 }
 
-// A letter for each line's role, with a ? if it's in doubt. In the sketch, P is a paragraph of
-// prose.
+// A letter for each line's role, with a ? if it's in doubt.
 fn roles(outline: Str) -> Text {
-  prose = "The rain had not let up for a week, and the road was gone."
-  body = sketch(outline.split('|').map(part => if part == "P" { prose } else { part }).join("|"))
-  all = lines.describe(paragraphs.gather(pieces.of_document(Document.parse(file(body)))))
-  cast(all).map(each => letter(each.role) + if each.doubt is none { "" } else { "?" }).join(" ")
+  casts = cast(lines_of(sketch(outline)))
+  casts.map(each => letter(each.role) + if each.doubt is none { "" } else { "?" }).join(" ")
 }
 
 test "a label makes a heading, unless it's part of a sentence" {
@@ -64,6 +58,5 @@ test "a typed table of contents has no headings" {
 
 test "nothing in a table is a heading" {
   body = "<table:table>{sketch("^Chapter 1|^1")}</table:table>"
-  all = lines.describe(paragraphs.gather(pieces.of_document(Document.parse(file(body)))))
-  expect cast(all).all(each => each.role == :text)
+  expect cast(lines_of(body)).all(each => each.role == :text)
 }

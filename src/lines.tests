@@ -1,9 +1,4 @@
-import ./document { Document }
-import ./fodt { file, p, sketch, span, styled }
-
-fn lines_of(body: Str) -> List<Line> {
-  describe(paragraphs.gather(pieces.of_document(Document.parse(file(body)))))
-}
+import ./fodt { lines_of, p, sketch, span, styled }
 
 fn looks(paragraphs: Str) -> List<Look> { lines_of(sketch(paragraphs)).map(line => line.look) }
 

@@ -1,0 +1,74 @@
+// Decides where one scene ends and the next begins.
+import unicode
+import ./doubts { Doubt }
+import ./lines { Line }
+
+pub data Decision { is_break: Bool, doubt: Doubt? = none }
+
+const ornament_chars = "*#~-–—_=+•·§⁂⁎∗＊✱✦◆◇❖❦❧"
+const min_gaps_for_a_habit = 3
+
+// A line such as "* * *". One that has only "…" or a dash is speech, unless it's centered.
+pub fn is_ornament(line: Line) -> Bool {
+  claim if result { not line.has_words() }
+
+  if line.has_words() or line.paragraph.layout.is_in_table { return false }
+  line.look.align == :center or (is_usual_ornament(line) and line.text is not "-" | "–" | "—")
+}
+
+fn is_usual_ornament(line: Line) -> Bool {
+  line.text.chars.all(char => char.is_space() or ornament_chars.chars.has(char))
+}
+
+// Some writers leave blank lines between all of their paragraphs. Returns how many, if most
+// paragraphs of prose have the same number before them.
+pub fn usual_gap(all: [Line]) -> Int {
+  var tally = Map<Int, Int>(), total = 0
+  for at in 1..all.size {
+    if not all[at - 1].is_prose() or not all[at].is_prose() { continue }
+    tally.increment(all[at].blanks_before)
+    total += 1
+  }
+
+  for gap, count in tally {
+    if count >= min_gaps_for_a_habit and count > total / 2 { return gap }
+  }
+
+  0
+}
+
+pub fn at_ornament(ornament: Line) -> Decision {
+  Decision { is_break: true, doubt: if is_usual_ornament(ornament) { none } else { :odd_ornament } }
+}
+
+// For two lines of text with no ornament between them.
+pub fn between(above: Line, below: Line, usual_blanks: Int) -> Decision {
+  claim if result.is_break { below.starts_page or below.blanks_before > usual_blanks }
+
+  // Only an ornament or a heading is certain, so she's told of every other break.
+  claim if result.is_break { result.doubt is not none }
+
+  if not below.starts_page and below.blanks_before <= usual_blanks {
+    return Decision { is_break: false }
+  }
+
+  if is_mid_sentence(above, below) { return Decision { is_break: false, doubt: :gap_in_sentence } }
+  if below.starts_page { return Decision { is_break: true, doubt: :page_break } }
+  if is_displayed(above) or is_displayed(below) {
+    return Decision { is_break: false, doubt: :gap_at_display }
+  }
+
+  Decision { is_break: true, doubt: :blank_break }
+}
+
+fn is_displayed(line: Line) -> Bool {
+  line.look.is_displayed() or line.paragraph.layout.is_in_table
+}
+
+fn is_mid_sentence(above: Line, below: Line) -> Bool {
+  ending = above.ending() else return false
+  ending is ',' | ':' | ';'
+    or (unicode.is_letter(ending)
+      and below.text.chars.first() is some(first)
+      and unicode.is_lower(first))
+}

@@ -1,0 +1,38 @@
+import ./fodt { lines_of, sketch }
+
+fn line_of(outline: Str) -> Line { lines_of(sketch(outline))[0] }
+
+test "what counts as an ornament" {
+  expect is_ornament(line_of(each("* * *", "#", "^***", "---", "~ ⁂ ~", "^. . .", "^☙")))
+  expect not is_ornament(line_of(each("…", "“?”", "—", "😀", "^*a*", "^7")))
+  expect at_ornament(line_of("^* * *")) == Decision { is_break: true }
+  expect at_ornament(line_of("^. . .")) == Decision { is_break: true, doubt: :odd_ornament }
+}
+
+test "blank lines are only a habit if most paragraphs have them" {
+  expect usual_gap(lines_of(sketch("P||P||P||P||||P"))) == 1
+  expect usual_gap(lines_of(sketch(each("P||P||P", "P|P||P|P||P|P||P", "P", "")))) == 0
+}
+
+fn decided(outline: Str, usual_blanks: Int = 0) -> Decision {
+  all = lines_of(sketch("P|P|{outline}"))
+  between(all[2], all[3], usual_blanks)
+}
+
+test "an unusual gap or a page break ends a scene" {
+  expect decided("P|P") == Decision { is_break: false }
+  expect decided("P||P") == Decision { is_break: true, doubt: :blank_break }
+  expect decided("P||P", 1) == Decision { is_break: false }
+  expect decided("P|||P", 1) == Decision { is_break: true, doubt: :blank_break }
+  expect decided("P|/P") == Decision { is_break: true, doubt: :page_break }
+}
+
+test "a gap around a letter or a verse doesn't" {
+  expect decided(each("P||:Dear Tom.", ":Yours.||P", "P||^Row the boat."))
+    == Decision { is_break: false, doubt: :gap_at_display }
+}
+
+test "nor does a gap inside a sentence" {
+  expect decided(each("The note said:||P", "“Listen,”||P", "She ran to|/the door."))
+    == Decision { is_break: false, doubt: :gap_in_sentence }
+}
