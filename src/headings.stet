@@ -88,7 +88,7 @@ fn could_be_heading(all: [Line], at: Int) -> Bool {
   layout = line.paragraph.layout
   if not line.has_words() or layout.is_in_table or layout.is_title { return false }
   if layout.is_heading { return true }
-  if not line.is_short() { return false }
+  if not line.is_short() or line.is_byline() { return false }
 
   stands_out = line.look.stands_out()
   has_full_stop = line.ending() is some('.' | ',' | ';' | ':')

@@ -50,6 +50,8 @@ pub fn Line.is_prose(self) -> Bool {
   @look.align == :start and (not @is_short() or @ending() is some('.' | '?' | '!' | '…' | '—'))
 }
 
+pub fn Line.is_byline(self) -> Bool { @text.starts_with("by ") or @text == "by" }
+
 // Whether nothing comes between this line and the one before it.
 pub fn Line.follows_closely(self) -> Bool { @blanks_before == 0 and not @starts_page }
 

@@ -1,0 +1,49 @@
+import ./fodt { lines_of, prose, sketch }
+
+// The title, and the story's first line.
+fn opening(outline: Str) -> Text {
+  casts = headings.cast(lines_of(sketch(outline)))
+  start = story_start(casts)
+  first = casts.get(start)?.line.text else "-"
+  "{title(casts[..start])?.text else "-"} / {if first == prose { "P" } else { first }}"
+}
+
+test "a title page isn't part of the story" {
+  page = "Jane Doe|12 Elm St.|>About 90,000 words||^THE LIGHT||^by Jane Doe"
+  expect opening("{page}|/^CHAPTER 1|P") == "THE LIGHT / CHAPTER 1"
+  expect opening("{page}|/For my mother, who read it all and said nothing.|/^1|P")
+    == "THE LIGHT / 1"
+  expect opening("{page}||“Run!”|P") == "THE LIGHT / “Run!”"
+}
+
+test "a title that looks like the headings isn't one" {
+  expect opening("^+The Light||^+The Storm|P|^+The Calm|P") == "The Light / The Storm"
+  expect opening("/^+The Light|All rights reserved.|/^Chapter 1|P") == "The Light / Chapter 1"
+  expect opening("^The Light||^by Jane Doe||P") == "The Light / P"
+}
+
+test "the largest line is the title, unless one has the title's style" {
+  expect opening("^Jane Doe||^+The Light|/^Chapter 1|P") == "The Light / Chapter 1"
+  expect opening("^jane@example.com|/^Chapter 1|P") == "- / Chapter 1"
+
+  var casts = headings.cast(lines_of(sketch("The Light|^+Jane Doe")))
+  casts[0].line.paragraph.layout.is_title = true
+  expect title(casts)?.text == "The Light"
+}
+
+test "a table of contents is passed over, and a part's heading isn't" {
+  expect opening("Chapter 1|Chapter 2|/^Part One|/^Chapter 1|P") == "- / Part One"
+  expect opening("Chapter 1||Chapter 2||^Chapter One|P") == "- / Chapter One"
+}
+
+test "an opening with no label is kept" {
+  expect opening("^The Light|{"P|".repeat(10)}^Chapter 1|P") == "The Light / P"
+  expect opening("/^+Before|{"P|".repeat(10)}/^Chapter 1|P") == "- / Before"
+  expect opening("^The Storm|P|^The Calm|P|^Epilogue|P") == "- / The Storm"
+  expect opening("^1||^+The Storm|P|^2||^+The Calm|P") == "- / 1"
+}
+
+test "a manuscript with no prose is all story" {
+  expect opening("one|two") == "- / one"
+  expect opening("") == "- / -"
+}
