@@ -1,4 +1,5 @@
 // The formatting decisions that the novelist should check.
+import ./pieces { Loss }
 
 pub table Doubt         | message: Str {
   guessed_chapter       | "taken as a chapter's heading, from how it looks"
@@ -10,4 +11,25 @@ pub table Doubt         | message: Str {
   odd_ornament          | "taken as the start of a scene, since an unusual ornament comes before it"
   gap_at_display        | "not taken as a new scene, since the gap before it sets off centered or indented text"
   gap_in_sentence       | "not taken as a new scene, since the gap before it is in the middle of a sentence"
+  typed_emphasis        | "asterisks or underscores were taken as emphasis"
+  stray_marker          | "an asterisk or an underscore has no partner, and was kept as typed"
+  underlining           | "underlining was taken as italics"
+  reformatted           | "a tracked change of formatting was kept"
+  note_to_self          | "published as written, though it has brackets, TK or TODO, as a note to yourself might"
+  table_cell            | "a table starts here, and its cells were published as paragraphs"
+  list_marker           | "a list's bullet or number was left out"
+  footnote              | "a footnote was left out"
+  picture               | "a picture or a text box was left out, here or just before"
+  hidden_text           | "hidden text was left out, here or just before"
+  struck_text           | "struck-through text was left out, here or just before"
+  other_text            | "text that isn't part of the story, such as an index, was left out, here or just before"
+}
+
+pub table of_loss(loss: Loss) -> Doubt {
+  :footnote    => :footnote
+  :picture     => :picture
+  :hidden_text => :hidden_text
+  :struck_text => :struck_text
+  :list_marker => :list_marker
+  :other_text  => :other_text
 }

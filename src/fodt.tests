@@ -1,4 +1,5 @@
 // Builds flat OpenDocument files for the tests.
+import ./book { Book }
 import ./document { Document }
 import ./lines { Line }
 import ./paragraphs
@@ -97,3 +98,5 @@ fn style_for(signs: Str) -> Str {
 pub fn lines_of(body: Str) -> List<Line> {
   lines.describe(paragraphs.gather(pieces.of_document(Document.parse(file(body)))))
 }
+
+pub fn book_of(body: Str) -> Book { Book.of(lines_of(body)) }

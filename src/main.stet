@@ -1,9 +1,10 @@
 // sample-chapters MANUSCRIPT
 import cli
 import io
+import ./book { Book }
 import ./document { Document }
 import ./edits { Directions, Verdict }
-import ./emphasis
+import ./lines
 import ./paragraphs
 import ./pieces
 
@@ -32,8 +33,9 @@ fn run(options: Options) {
     keeps_formatting: options.keep_formatting,
   }
 
-  for paragraph in paragraphs.gather(edits.settle(pieces.of_document(source), directions)) {
-    Console.print(paragraphs.plain_text(emphasis.infer(paragraph.glyphs, true)))
+  settled = edits.settle(pieces.of_document(source), directions)
+  for block in Book.of(lines.describe(paragraphs.gather(settled))).blocks {
+    Console.print(paragraphs.plain_text(block.glyphs))
   }
 }
 

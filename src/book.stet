@@ -1,0 +1,106 @@
+// Puts the decisions about each line together into chapters and scenes.
+import unicode
+import ./breaks { Decision }
+import ./doubts { Doubt }
+import ./emphasis
+import ./front_matter
+import ./headings { Cast }
+import ./lines { Line }
+import ./paragraphs { Glyph }
+
+pub type Kind = heading | subtitle | prose | centered | flush_right | inset
+pub type Opening = nothing | scene | chapter
+
+// One paragraph as it will be published. Ornaments and blank lines have become `opens`.
+pub data Block { kind: Kind, opens: Opening, glyphs: List<Glyph>, doubts: List<Doubt> = [] }
+
+pub data Book {
+  title: List<Glyph>,        // It's empty if none was found.
+  front_matter: List<Line>,  // what came before the story, including the title
+  blocks: List<Block>,
+}
+
+pub fn Book.of(all: [Line]) -> Book {
+  casts = headings.cast(all)
+  start = front_matter.story_start(casts)
+  title =
+    front_matter.title(casts[..start]).map(line => emphasis.infer(line.paragraph.glyphs, false))
+  Book { title: title else [], front_matter: all[..start], blocks: blocks_of(casts[start..]) }
+}
+
+fn blocks_of(story: [Cast]) -> List<Block> {
+  usual_blanks = breaks.usual_gap(story.map(cast => cast.line))
+  var blocks = List<Block>(), after_last = 0
+  for at, cast in story {
+    if breaks.is_ornament(cast.line) { continue }
+    above = story.get(after_last - 1)
+    ornaments = story[after_last..at]
+    after_last = at + 1
+
+    var block = block_of(cast)
+    if above is not some(previous) {
+      block.opens = :chapter
+    } else if previous.role != :text {
+      // Headings in a row are one heading, and their text follows with no pause.
+      if cast.role != :text { block.kind = :subtitle }
+    } else if cast.role != :text {
+      block.opens = if leads_to_chapter(story[at..]) { :chapter } else { :scene }
+    } else {
+      decision = if ornaments.first() is some(ornament) {
+        breaks.at_ornament(ornament.line)
+      } else {
+        breaks.between(previous.line, cast.line, usual_blanks)
+      }
+
+      if decision.is_break { block.opens = :scene }
+      if decision.doubt is some(doubt) { block.doubts.insert(0, doubt) }
+    }
+
+    if cast.line.paragraph.layout.is_in_table and above?.line.paragraph.layout.is_in_table != true {
+      block.doubts.push(:table_cell)
+    }
+
+    for skipped in ornaments { block.doubts.append(skipped.line.losses.map(doubts.of_loss)) }
+    blocks.push(block)
+  }
+
+  blocks
+}
+
+// Whether the headings that `rest` begins with include a chapter's.
+fn leads_to_chapter(rest: [Cast]) -> Bool {
+  rest.first_where(cast => cast.role is :chapter | :text)?.role == :chapter
+}
+
+fn block_of(cast: Cast) -> Block {
+  typed = cast.line.paragraph.glyphs
+  is_text = cast.role == :text
+  glyphs = emphasis.infer(typed, underlining_is_emphasis: is_text)
+
+  var found = cast.line.losses.map(doubts.of_loss)
+  if cast.doubt is some(doubt) { found.insert(0, doubt) }
+  if glyphs.size < typed.size { found.push(:typed_emphasis) }
+  if glyphs.any(glyph => emphasis.is_marker(glyph.char)) { found.push(:stray_marker) }
+  if is_text and typed.any(glyph => glyph.is_underlined) { found.push(:underlining) }
+  if cast.line.paragraph.is_reformatted { found.push(:reformatted) }
+  if may_have_note(cast.line.text) { found.push(:note_to_self) }
+
+  kind: Kind = if is_text { text_kind(cast.line.look) } else { :heading }
+  Block { kind, opens: :nothing, glyphs, doubts: found }
+}
+
+fn text_kind(look: lines.Look) -> Kind {
+  match look.align {
+    :center => :centered
+    :end => :flush_right
+    :start => if look.is_inset { :inset } else { :prose }
+  }
+}
+
+fn may_have_note(text: Str) -> Bool {
+  text.has('[')
+    or text.has('{')
+    or unicode
+      .split_where(text, char => not unicode.is_letter(char))
+      .any(word => word is "TK" | "TODO")
+}
