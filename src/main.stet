@@ -4,6 +4,7 @@ import io
 import ./book { Book }
 import ./document { Document }
 import ./edits { Directions, Verdict }
+import ./excerpt { Allowance, Excerpt }
 import ./lines
 import ./paragraphs
 import ./pieces
@@ -11,6 +12,7 @@ import ./pieces
 // Prints a manuscript's paragraphs.
 data Options {
   manuscript: cli.File,   // a flat OpenDocument text (.fodt)
+  words: Allowance,       // the most words that may be published
   edits: Verdict?,        // what to do with the tracked edits of anyone who isn't named
   accept: List<Text>,     // accept this person's tracked edits
   reject: List<Text>,     // reject this person's tracked edits
@@ -19,6 +21,7 @@ data Options {
 
 Options is cli.Cli {
   manuscript as "MANUSCRIPT",
+  words as "--words N",
   edits as "--edits",
   accept as "--accept NAME",
   reject as "--reject NAME"
@@ -34,7 +37,8 @@ fn run(options: Options) {
   }
 
   settled = edits.settle(pieces.of_document(source), directions)
-  for block in Book.of(lines.describe(paragraphs.gather(settled))).blocks {
+  whole = Book.of(lines.describe(paragraphs.gather(settled)))
+  for block in Excerpt.of(whole.title, whole.blocks, options.words).blocks {
     Console.print(paragraphs.plain_text(block.glyphs))
   }
 }

@@ -14,8 +14,8 @@ fn refusal(message: Str) -> CommandResult {
 
 test "a manuscript is read, and other files are refused" with scenarios {
   with_book(p("It began.{comment("Too flat?")}"), () => {
-    expect run_command("book.fodt") == CommandResult { stdout: "It began.\n" }
-    expect run_command("other") == refusal("this isn't a flat OpenDocument text (.fodt)")
-    expect run_command("x") == refusal("\"x\": no such file or folder")
+    expect run_command("book.fodt --words 9") == CommandResult { stdout: "It began.\n" }
+    expect run_command("other --words 9") == refusal("this isn't a flat OpenDocument text (.fodt)")
+    expect run_command("x --words 9") == refusal("\"x\": no such file or folder")
   })
 }

@@ -7,4 +7,4 @@ cat > book.fodt <<'END'
 <p xmlns="urn:oasis:names:tc:opendocument:xmlns:text:1.0">It began.</p>
 </text></body></document>
 END
-test "$("$PROGRAM" book.fodt)" = 'It began.'
+test "$("$PROGRAM" book.fodt --words 9)" = 'It began.'
