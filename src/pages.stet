@@ -1,0 +1,140 @@
+// Lays an excerpt out as linked web pages: one for each chapter, and an index.
+import markup
+import ./book { Block }
+import ./excerpt { Excerpt }
+import ./paragraphs { Glyph }
+
+pub data Page { name: Text, html: Text }
+
+pub const index_name = "index.html"
+
+// Every page has this, which is how a later run tells these pages from the novelist's own.
+pub const signature = `<meta name="generator" content="sample-chapters">`
+
+const style: Html = embed "style.html"
+
+pub fn chapter_name(number: Int) -> Text { "chapter-{number}.html" }
+
+// Returns the chapters' pages in order, and then the index.
+pub fn render(sample: Excerpt) -> List<Page> {
+  all = chapters(sample.blocks)
+  title = if sample.title.is_empty() { "Sample chapters" } else { one_line(sample.title) }
+  var pages = List<Page>(), entries = List<Html>()
+  for at, chapter in all {
+    name = chapter_name(at + 1)
+    label = chapter_label(chapter)
+    body: Html = "<main>\n{chapter.map(block_html)}</main>\n{footer(at + 1, all.size)}"
+    pages.push(Page { name, html: page_html("{label} | {title}", body) })
+    entries.push("<li><a href=\"./{name}\">{label_html(chapter)}</a></li>\n")
+  }
+
+  heading: Html = if sample.title.is_empty() { "{title}" } else { glyphs_html(sample.title, false) }
+  contents: Html = "<main>\n<h1>{heading}</h1>\n<ol>\n{entries}</ol>\n</main>\n"
+  pages.push(Page { name: index_name, html: page_html(title, contents) })
+  pages
+}
+
+pub fn chapters(blocks: [Block]) -> List<List<Block>> {
+  // Each paragraph is on one page, in the order that it was written.
+  claim result.flat_map(chapter => chapter) == blocks
+
+  var all = List<List<Block>>(), start = 0
+  for end in 1..blocks.size {
+    invariant start < end and all.flat_map(chapter => chapter) == blocks[..start]
+
+    if blocks[end].opens == :chapter {
+      all.push(blocks[start..end])
+      start = end
+    }
+  }
+
+  if start < blocks.size { all.push(blocks[start..]) }
+  all
+}
+
+fn heading_of(chapter: [Block]) -> [Block] {
+  chapter[..chapter.find_where(block => block.kind is not :heading | :subtitle) else chapter.size]
+}
+
+const unheaded_label = "Opening"
+
+pub fn chapter_label(chapter: [Block]) -> Text {
+  heading = heading_of(chapter)
+  if heading.is_empty() { return unheaded_label }
+  heading.map(block => one_line(block.glyphs)).join(" · ")
+}
+
+fn label_html(chapter: [Block]) -> Html {
+  [first, ..] = heading_of(chapter) else return "{unheaded_label}"
+  var html = glyphs_html(first.glyphs, false)
+  for block in heading_of(chapter)[1..] { html.add(" · {glyphs_html(block.glyphs, false)}") }
+  html
+}
+
+fn one_line(glyphs: [Glyph]) -> Text { paragraphs.plain_text(glyphs).replace("\n", " ") }
+
+fn page_html(title: Str, body: Html) -> Text {
+  page: Html = """
+    <!doctype html>
+    <html>
+    <head>
+    <meta charset="utf-8">
+    <meta name="generator" content="sample-chapters">
+    <meta name="viewport" content="width=device-width, initial-scale=1">
+    <title>{title}</title>
+    {style}</head>
+    <body>
+    {body}</body>
+    </html>
+
+    """
+
+  page.into_text()
+}
+
+fn footer(number: Int, count: Int) -> Html {
+  var links = List<Html>()
+  if number > 1 {
+    links.push("<a rel=\"prev\" href=\"./{chapter_name(number - 1)}\">Previous</a>\n")
+  }
+
+  links.push("<a href=\"./{index_name}\">Contents</a>\n")
+  if number < count {
+    links.push("<a rel=\"next\" href=\"./{chapter_name(number + 1)}\">Next</a>\n")
+  }
+
+  ending: Html = if number == count { "<p class=\"end\">End of the sample</p>\n" } else { "" }
+  "{ending}<nav>\n{links}</nav>\n"
+}
+
+fn block_html(block: Block) -> Html {
+  text = glyphs_html(block.glyphs, shows_bold: block.kind is not :heading | :subtitle)
+  if block.kind == :heading {
+    return if block.opens == :chapter { "<h1>{text}</h1>\n" } else { "<h2>{text}</h2>\n" }
+  }
+
+  rule: Html = if block.opens == :scene { "<hr>\n" } else { "" }
+  "{rule}<p class=\"{block.kind.name}\">{text}</p>\n"
+}
+
+fn glyphs_html(glyphs: [Glyph], shows_bold: Bool) -> Html {
+  var html: Html = ""
+  for run in glyphs.chunks_by(glyph => (glyph.is_italic, glyph.is_bold and shows_bold)) {
+    var part = text_html(paragraphs.plain_text(run))
+    if run[0].is_italic { part = "<em>{part}</em>" }
+    if run[0].is_bold and shows_bold { part = "<strong>{part}</strong>" }
+    html.add(part)
+  }
+
+  html
+}
+
+fn text_html(text: Str) -> Html {
+  var html: Html = ""
+  for at, line in text.split('\n').list() {
+    if at > 0 { html.add("<br>\n") }
+    html.add("{line}")
+  }
+
+  html
+}
