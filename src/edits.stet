@@ -27,7 +27,8 @@ pub Unsettled is Shown {
       :no_such_author(name, []) => "{name} has no tracked edits, and nor has anyone else"
       :no_such_author(name, authors) =>
         "{name} has no tracked edits. Those who do: {authors.join(", ")}"
-      :formatting_rejected(author) => "the file can't undo {author}'s changes of formatting. Undo them by hand, or add --keep-formatting"
+      :formatting_rejected(author) =>
+        "the file can't undo the formatting by {author}. Undo it by hand, or add --keep-formatting"
     }
   }
 }

@@ -1,21 +1,106 @@
 // These tests run the real main on a simulated machine.
-import server/scenarios { CommandResult, run_command }
-import ./fodt { comment, file, p }
+import server/scenarios {
+  CommandResult, check_concurrent, read_file, run_command, set_disk_fault, write_file,
+}
+import ./fodt { change, comment, end, file, p, region, sketch, start }
 
 // Runs a test's commands on a machine where book.fodt has this body.
 fn with_book(body: Str, scene: fn()) {
   source = file(body)
-  scenarios.run(main, autostart: false, files: [("book.fodt", source), ("other", "<a/>")], scene)
+  files: List<(Str, [u8])> = [("book.fodt", source), ("other", "<a/>"), ("site/cover.png", "hers")]
+  scenarios.run(main, autostart: false, files: files, scene)
 }
+
+// Each chapter has 12 words, and the first has two more if Ed's edit is accepted.
+fn three_chapters() -> Text {
+  region("new", change("insertion", "Ed"))
+    + sketch("^Chapter 1|P")
+    + p("{start("new")}Ed's words.{end("new")}{comment("Too flat?")}")
+    + sketch("^Chapter 2|P|^Chapter 3|P")
+}
+
+fn publish(options: Str) -> CommandResult { run_command("book.fodt --out site {options}") }
 
 fn refusal(message: Str) -> CommandResult {
   CommandResult { exit_code: 1, stderr: "sample-chapters: {message}\n" }
 }
 
-test "a manuscript is read, and other files are refused" with scenarios {
-  with_book(p("It began.{comment("Too flat?")}"), () => {
-    expect run_command("book.fodt --words 9") == CommandResult { stdout: "It began.\n" }
-    expect run_command("other --words 9") == refusal("this isn't a flat OpenDocument text (.fodt)")
-    expect run_command("x --words 9") == refusal("\"x\": no such file or folder")
+fn chapters_present() -> List<Bool> {
+  [1, 2, 3].map(number => read_file("site/chapter-{number}.html") is not none)
+}
+
+fn page(name: Str) -> Text { read_file("site/{name}.html") else "" }
+
+test "publishing again leaves nothing of the earlier excerpt" with scenarios {
+  with_book(three_chapters(), () => {
+    expect publish("--words 38 --accept Ed").exit_code == 0
+    expect chapters_present() == [true, true, true] and page("chapter-1").contains("s words.")
+    expect not page("chapter-1").contains("flat")
+
+    expect publish("--words 23 --reject Ed").exit_code == 0
+    expect chapters_present() == [true, false, false] and not page("chapter-1").contains("s words.")
+    expect not page("index").contains("Chapter 2") and read_file("site/cover.png") == "hers"
   })
+}
+
+test "a page of her own is neither replaced nor removed" with scenarios {
+  with_book(three_chapters(), () => {
+    write_file("site/chapter-3.html", "hers")
+    expect publish("--words 24 --edits reject").exit_code == 0
+    before = page("chapter-2")
+
+    expect publish("--words 99 --edits reject") == refusal(
+      "the folder has its own chapter-3.html, which won't be replaced. Give the pages a folder to themselves"
+    )
+
+    expect page("chapter-3") == "hers" and page("chapter-2") == before
+  })
+}
+
+test "a refusal says why, and writes nothing" with scenarios {
+  with_book(three_chapters(), () => {
+    expect publish("--words 99") == refusal(
+      "\"Ed\" has tracked edits. Settle them with --accept NAME, --reject NAME or --edits"
+    )
+
+    expect publish("--words 99 --edits accept --reject Edd")
+      == refusal("\"Edd\" has no tracked edits. Those who do: Ed")
+
+    expect publish("--words 13 --edits accept") == refusal(
+      "the allowance is too small. It takes 14 words to reach the end of the first scene"
+    )
+
+    expect run_command("other --words 9 --out site")
+      == refusal("this isn't a flat OpenDocument text (.fodt)")
+
+    expect run_command("x --words 9 --out site") == refusal("\"x\": no such file or folder")
+    expect publish("--words 0").exit_code == 2 and publish("--edits accept").exit_code == 2
+    expect chapters_present() == [false, false, false] and page("index") == ""
+  })
+}
+
+test "a run that fails partway leaves the first chapters of one excerpt" with scenarios {
+  with_book(three_chapters(), () => {
+    expect publish("--words 38 --accept Ed").exit_code == 0
+    set_disk_fault(:error_after(each(0..24)), optional: true)
+    outcome = publish("--words 24 --reject Ed")
+    set_disk_fault(:ok)
+
+    present = chapters_present()
+    is_old = page("chapter-1").contains("s words.")
+    expect present.reversed().is_sorted()
+    expect is_old or not present[2]
+    expect page("index") == "" or present == [true, true, is_old]
+    expect outcome.exit_code == 1 or (outcome.exit_code == 0 and not is_old and page("index") != "")
+  })
+}
+
+test "two runs at once act as if one ran after the other" with scenarios {
+  with_book(
+    three_chapters(),
+    () => check_concurrent(
+      "book.fodt --out site --words 38 --accept Ed",
+      "book.fodt --out site --words 12 --reject Ed",
+    ),
+  )
 }

@@ -7,4 +7,5 @@ cat > book.fodt <<'END'
 <p xmlns="urn:oasis:names:tc:opendocument:xmlns:text:1.0">It began.</p>
 </text></body></document>
 END
-test "$("$PROGRAM" book.fodt --words 9)" = 'It began.'
+"$PROGRAM" book.fodt --words 9 --out site
+grep -q 'It began.' site/chapter-1.html
