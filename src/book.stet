@@ -15,21 +15,34 @@ pub type Opening = nothing | scene | chapter
 pub data Block { kind: Kind, opens: Opening, glyphs: List<Glyph>, doubts: List<Doubt> = [] }
 
 pub data Book {
-  title: List<Glyph>,        // It's empty if none was found.
-  front_matter: List<Line>,  // what came before the story, including the title
+  title: List<Glyph>,  // It's empty if there's none.
+  is_title_guessed: Bool,
+  left_out: List<List<Glyph>>,  // the other lines that came before the story
+  usual_blanks: Int,            // between paragraphs of one scene
   blocks: List<Block>,
 }
 
-pub fn Book.of(all: [Line]) -> Book {
+pub fn Book.of(all: [Line], given_title: Str? = none) -> Book {
   casts = headings.cast(all)
   start = front_matter.story_start(casts)
-  title =
-    front_matter.title(casts[..start]).map(line => emphasis.infer(line.paragraph.glyphs, false))
-  Book { title: title else [], front_matter: all[..start], blocks: blocks_of(casts[start..]) }
+  found = if given_title is none { front_matter.title(casts[..start]) } else { none }
+  title: List<Glyph> = if found is some(line) {
+    emphasis.infer(line.paragraph.glyphs, underlining_is_emphasis: false)
+  } else {
+    (given_title else "").chars.map(char => Glyph { char })
+  }
+
+  usual_blanks = breaks.usual_gap(all[start..])
+  Book {
+    title,
+    is_title_guessed: found is not none,
+    left_out: all[..start].filter(line => line != found).map(line => line.paragraph.glyphs),
+    usual_blanks,
+    blocks: blocks_of(casts[start..], usual_blanks),
+  }
 }
 
-fn blocks_of(story: [Cast]) -> List<Block> {
-  usual_blanks = breaks.usual_gap(story.map(cast => cast.line))
+fn blocks_of(story: [Cast], usual_blanks: Int) -> List<Block> {
   var blocks = List<Block>(), after_last = 0
   for at, cast in story {
     if breaks.is_ornament(cast.line) { continue }

@@ -26,7 +26,7 @@ test "an ornament that's not between two scenes opens nothing" {
 test "the title is kept apart from the story" {
   found = book_of(sketch("Jane Doe|^*The Light*|/^Chapter 1|P"))
   expect paragraphs.plain_text(found.title) == "The Light" and found.title[0].is_italic
-  expect found.front_matter.size == 2 and found.blocks.size == 2
+  expect found.left_out.size == 1 and found.blocks.size == 2
 }
 
 test "an underlined heading isn't italic, and underlined prose is" {

@@ -25,7 +25,7 @@ fn is_usual_ornament(line: Line) -> Bool {
 pub fn usual_gap(all: [Line]) -> Int {
   var tally = Map<Int, Int>(), total = 0
   for at in 1..all.size {
-    if not all[at - 1].is_prose() or not all[at].is_prose() { continue }
+    if all[at - 1..=at].any(line => not line.is_prose() or is_displayed(line)) { continue }
     tally.increment(all[at].blanks_before)
     total += 1
   }

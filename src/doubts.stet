@@ -25,6 +25,12 @@ pub table Doubt         | message: Str {
   other_text            | "text that isn't part of the story, such as an index, was left out, here or just before"
 }
 
+// Whether deciding otherwise would add or remove a place where the excerpt can stop.
+pub fn Doubt.is_about_a_break(self) -> Bool {
+  self is :guessed_chapter | :guessed_scene_heading | :not_a_heading
+    or self is :blank_break | :page_break | :odd_ornament | :gap_at_display | :gap_in_sentence
+}
+
 pub table of_loss(loss: Loss) -> Doubt {
   :footnote    => :footnote
   :picture     => :picture

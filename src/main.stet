@@ -1,5 +1,6 @@
 // sample-chapters MANUSCRIPT --words N --out FOLDER
 import cli
+import error
 import io
 import ./book { Book }
 import ./document { Document }
@@ -9,6 +10,7 @@ import ./lines
 import ./pages
 import ./paragraphs
 import ./pieces
+import ./review
 import ./site
 
 // Publishes the opening of a manuscript (.fodt) as web pages, ending at a scene or chapter break.
@@ -16,6 +18,8 @@ data Options {
   manuscript: cli.File,
   words: Allowance,       // the most words that may be published
   out: cli.File,          // the folder for the pages
+  review: cli.File?,      // save the list of uncertain decisions here, and don't print it
+  title: Text?,           // the book's title, in place of the one on its title page
   edits: Verdict?,        // what to do with the tracked edits of anyone who isn't named
   accept: List<Text>,     // accept this person's tracked edits
   reject: List<Text>,     // reject this person's tracked edits
@@ -26,6 +30,8 @@ Options is cli.Cli {
   manuscript as "MANUSCRIPT",
   words as "--words N",
   out as "--out FOLDER",
+  review as "--review FILE",
+  title as "--title TITLE",
   edits as "--edits",
   accept as "--accept NAME",
   reject as "--reject NAME"
@@ -41,13 +47,28 @@ fn read_book(options: Options) -> Book {
 
   source = Document.parse(io.read(options.manuscript.path()))
   settled = edits.settle(pieces.of_document(source), directions)
-  Book.of(lines.describe(paragraphs.gather(settled)))
+  Book.of(lines.describe(paragraphs.gather(settled)), options.title)
+}
+
+// The review quotes her title page and unpublished text, so it mustn't be uploaded with the pages.
+fn check_review_path(path: Path, options: Options) {
+  if io.is_within(path, options.out.path()) {
+    fail error.other("--review is private, so it can't be in the folder for the pages")
+  }
+
+  if io.is_same_file(path, options.manuscript.path()) {
+    fail error.other("--review would replace the manuscript")
+  }
 }
 
 fn run(options: Options) {
+  review_path = options.review?.path()
+  if review_path is some(path) { check_review_path(path, options) }
+
   whole = read_book(options)
   sample = Excerpt.of(whole.title, whole.blocks, options.words)
   site.publish(options.out.path(), pages.render(sample))
+  io.save_or_print(review_path, add => add(review.write(whole, sample)))
 }
 
 fn main() -> u8 {

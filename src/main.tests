@@ -79,6 +79,30 @@ test "a refusal says why, and writes nothing" with scenarios {
   })
 }
 
+test "the review is printed, or saved away from the pages and the manuscript" with scenarios {
+  with_book(three_chapters(), () => {
+    expected = """
+      Published 14 of the 20 words allowed, in 1 chapter.
+      It stops at the end of a chapter: [… had not let up for a week now.]
+
+      0 decisions to check.
+
+      """
+
+    options = "--words 20 --edits reject --title 'The Light'"
+    expect publish(options) == CommandResult { stdout: expected }
+    expect page("index").contains("<h1>The Light</h1>")
+    expect publish("{options} --review list.txt") == CommandResult {}
+    expect read_file("list.txt") == expected
+
+    expect publish("{options} --review site/list.txt")
+      == refusal("--review is private, so it can't be in the folder for the pages")
+
+    expect publish("{options} --review ./book.fodt")
+      == refusal("--review would replace the manuscript")
+  })
+}
+
 test "a run that fails partway leaves the first chapters of one excerpt" with scenarios {
   with_book(three_chapters(), () => {
     expect publish("--words 38 --accept Ed").exit_code == 0

@@ -1,0 +1,44 @@
+import ./fodt { book_of, sketch }
+
+fn reviewed(outline: Str, allowance: Int) -> Text {
+  whole = book_of(sketch(outline))
+  write(whole, Excerpt.of(whole.title, whole.blocks, allowance))
+}
+
+test "the review lists the decisions that shaped the excerpt, and no later ones" {
+  outline =
+    "Jane Doe|^+The Light|/^Chapter 1|It was *late*.||P||Next day.||:Dear Tom.|P||:Dear Ann."
+  expect reviewed(outline, 25) == """
+    Published 17 of the 25 words allowed, in 1 chapter.
+    It stops at the end of a scene: [… had not let up for a week now.]
+    That break is a guess. [Next day.]: taken as the start of a scene, since blank lines come before it
+
+    5 decisions to check.
+
+    Before the story
+      [The Light]: taken as the title. --title sets another
+      [Jane Doe]: left out, as part of the title page
+
+    Chapter 1
+      [It was late.]: asterisks or underscores were taken as emphasis
+      [The rain had not let up for a …]: taken as the start of a scene, since blank lines come before it
+
+    After the excerpt, where a break may have been missed
+      [Dear Tom.]: not taken as a new scene, since the gap before it sets off centered or indented text
+
+    """
+}
+
+test "she's told if the whole manuscript fits, and how its blank lines were read" {
+  expect reviewed("P||P||P||P", 1000) == """
+    Published 40 of the 1,000 words allowed, in 1 chapter.
+    It stops at the end of the manuscript: [… had not let up for a week now.]
+
+    2 decisions to check.
+
+    Before the story
+      [The rain had not let up for a …]: taken as the start of the story, though it has no heading
+      Most paragraphs have 1 blank line between them, so only a longer gap ends a scene
+
+    """
+}
