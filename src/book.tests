@@ -1,4 +1,4 @@
-import ./fodt { book_of, p, sketch, span }
+import ./fodt { book_of, lines_of, p, prose, sketch, span }
 
 table sign(opening: Opening) -> Str {
   :nothing => ""
@@ -46,4 +46,43 @@ test "each guess is recorded with its paragraph" {
   expect doubts_after_prose(p("No.<text:note>{p("x")}</text:note>")) == [:footnote]
   expect doubts_after_prose(p("***{span("hidden", "x")}") + p("No.")) == [:hidden_text]
   expect doubts_after_prose("<table:table>{p("")}{p("No.")}</table:table>") == [:table_cell]
+}
+
+table Fragment | outline: Str {
+  sentence     | "P"
+  blank        | ""
+  label        | "Chapter 1"
+  part         | "Part Two"
+  number       | "7"
+  name         | "The Storm"
+  stars        | "* * *"
+}
+
+table Styling | signs: Str {
+  plain       | ""
+  centered    | "^"
+  large       | "^+"
+  new_page    | "/"
+  inset       | ":"
+  heading     | "%"
+}
+
+test "however it's formatted, no line is lost or moved, and no heading ends a scene" (
+  written: List<(Styling, Fragment)>,
+) {
+  outline = written.map(((styling, fragment)) => "{styling.signs}{fragment.outline}").join("|")
+  found = Book.of(lines_of(sketch(outline)), "A title")
+  seen = (found.left_out + found.blocks.map(block => block.glyphs)).map(
+    glyphs => paragraphs.plain_text(glyphs)
+  )
+  expected = written
+    .filter(((_, fragment)) => fragment is not :blank | :stars)
+    .map(((_, fragment)) => if fragment == :sentence { "{prose}" } else { "{fragment.outline}" })
+
+  expect seen.filter(text => text != "* * *") == expected
+  for at in 1..found.blocks.size {
+    if found.blocks[at - 1].kind is :heading | :subtitle {
+      expect found.blocks[at].opens == :nothing
+    }
+  }
 }

@@ -3,6 +3,7 @@ import server/scenarios {
   CommandResult, check_concurrent, read_file, run_command, set_disk_fault, write_file,
 }
 import ./fodt { change, comment, end, file, p, region, sketch, start }
+import ./model { Person, Step, Token }
 
 // Runs a test's commands on a machine where book.fodt has this body.
 fn with_book(body: Str, scene: fn()) {
@@ -127,4 +128,35 @@ test "two runs at once act as if one ran after the other" with scenarios {
       "book.fodt --out site --words 12 --reject Ed",
     ),
   )
+}
+
+// The allowance is a share of the manuscript, so that it usually ends partway through.
+type Percent = Int where 0 <= it <= 110
+
+test "the pages are what a plain model says" (
+  steps: List<Step>,
+  accepted: List<Person>,
+  share: Percent,
+) with scenarios {
+  draft = model.write(steps, accepted)
+  allowance = 1 + draft.tokens.size * share / 100
+  expected = model.excerpt(draft.tokens, allowance)
+  directions = draft.editors.map(person => {
+    "--{if accepted.has(person) { "accept" } else { "reject" }} '{person.full_name}'"
+  })
+
+  with_book(draft.body, () => {
+    outcome = publish("--words {allowance} {directions.join(" ")}")
+    expect outcome.exit_code == if expected.is_empty() { 1 } else { 0 }
+
+    var published = List<Token>(), everything = outcome.stdout + outcome.stderr + page("index")
+    for number in 1..=steps.size + 1 {
+      html = read_file("site/chapter-{number}.html") else continue
+      published.append(model.tokens_on(html))
+      everything.add(html)
+    }
+
+    expect published == expected
+    expect not everything.contains("secret")
+  })
 }
