@@ -32,7 +32,7 @@ Options is cli.Cli {
   out as "--out FOLDER",
   review as "--review FILE",
   title as "--title TITLE",
-  edits as "--edits",
+  edits as "--edits CHOICE",
   accept as "--accept NAME",
   reject as "--reject NAME"
 }

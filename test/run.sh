@@ -1,11 +1,14 @@
 #!/bin/sh
-# Runs the built program, $PROGRAM, with the Python that ships beside it.
+# Runs the built program, $PROGRAM, on the README's example, with the Python that ships beside it.
 set -eu
+manuscript=$(dirname "$0")/../examples/lighthouse.fodt
 
-cat > book.fodt <<'END'
-<document xmlns="urn:oasis:names:tc:opendocument:xmlns:office:1.0"><body><text>
-<p xmlns="urn:oasis:names:tc:opendocument:xmlns:text:1.0">It began.</p>
-</text></body></document>
-END
-"$PROGRAM" book.fodt --words 9 --out site
-grep -q 'It began.' site/chapter-1.html
+"$PROGRAM" "$manuscript" --words 120 --out site --edits accept --reject "Ed Marsh" > review
+grep -qF 'Published 94 of the 120 words allowed, in 2 chapters.' review
+grep -qF '<em>Marguerite</em> put Ida ashore at dusk, with one trunk and a stubborn goat.</p>' site/chapter-1.html
+grep -qF 'She counted the cans twice.' site/chapter-1.html
+test "$(cat site/* | grep -cE 'recalcitrant|finds the body|Harbor|Morning')" = 0
+
+"$PROGRAM" "$manuscript" --words 50 --out site --edits accept --review review
+grep -qF 'recalcitrant' site/chapter-1.html
+test "$(ls -A site | tr '\n' ' ')" = 'chapter-1.html index.html '

@@ -1,0 +1,78 @@
+#!/usr/bin/env python3
+"""Publishes most of a million-word manuscript, and reads the pages back with Python's HTML parser."""
+import os
+import subprocess
+from html.parser import HTMLParser
+from pathlib import Path
+
+CHAPTERS, SCENES, PARAGRAPHS, WORDS = 200, 5, 20, 50
+ALLOWANCE = 950_000
+
+# Each scene is a list of the words that a reader should see, and whether they're italic.
+scenes, regions, body = [], [], []
+for chapter in range(1, CHAPTERS + 1):
+    for scene in range(SCENES):
+        divider = "* * *" if scene else f"Chapter {chapter}"
+        body.append(f'<text:p text:style-name="C">{divider}</text:p>')
+        scenes.append([] if scene else [("Chapter", False), (str(chapter), False)])
+        for _ in range(PARAGRAPHS):
+            key = len(body)
+            italic, *rest = [f"w{key}x{at}" for at in range(WORDS)]
+            scenes[-1] += [(italic, True), *((word, False) for word in rest)]
+            regions.append(
+                f'<text:changed-region text:id="c{key}"><text:deletion><text:p> cut</text:p>'
+                "</text:deletion></text:changed-region>"
+            )
+            body.append(
+                f'<text:p><text:span text:style-name="I">{italic}</text:span> {" ".join(rest)}'
+                f'<text:change text:change-id="c{key}"/>'
+                "<office:annotation><text:p> private</text:p></office:annotation></text:p>"
+            )
+
+namespaces = {"office": "office", "text": "text", "style": "style", "fo": "xsl-fo-compatible"}
+declarations = " ".join(
+    f'xmlns:{prefix}="urn:oasis:names:tc:opendocument:xmlns:{name}:1.0"' for prefix, name in namespaces.items()
+)
+Path("large.fodt").write_text(f"""<office:document {declarations}><office:automatic-styles>
+<style:style style:name="C" style:family="paragraph"><style:paragraph-properties fo:text-align="center"/></style:style>
+<style:style style:name="I" style:family="text"><style:text-properties fo:font-style="italic"/></style:style>
+</office:automatic-styles><office:body><office:text>
+<text:tracked-changes>{"".join(regions)}</text:tracked-changes>{"".join(body)}
+</office:text></office:body></office:document>""")
+
+command = [os.environ["PROGRAM"], "large.fodt", "--words", str(ALLOWANCE), "--out", "site", "--edits", "accept"]
+subprocess.run(command, check=True, stdout=subprocess.DEVNULL)
+
+
+class Page(HTMLParser):
+    def __init__(self, name):
+        super().__init__()
+        self.words, self.next, self.open = [], None, set()
+        self.feed(Path("site", name).read_text(encoding="utf-8"))
+
+    def handle_starttag(self, tag, attributes):
+        self.open.add(tag)
+        if ("rel", "next") in attributes:
+            self.next = dict(attributes)["href"]
+
+    def handle_endtag(self, tag):
+        self.open.discard(tag)
+
+    def handle_data(self, data):
+        if "main" in self.open:
+            self.words += [(word, "em" in self.open) for word in data.split()]
+
+
+expected = []
+for scene in scenes:
+    if len(expected) + len(scene) > ALLOWANCE:
+        break
+    expected += scene
+
+published, name = [], "chapter-1.html"
+while name:
+    page = Page(name)
+    published += page.words
+    name = page.next
+
+assert published == expected, f"published {len(published)} words, and expected {len(expected)}"
