@@ -11,6 +11,7 @@ pub table Doubt         | message: Str {
   odd_ornament          | "taken as the start of a scene, since an unusual ornament comes before it"
   gap_at_display        | "not taken as a new scene, since the gap before it sets off centered or indented text"
   gap_in_sentence       | "not taken as a new scene, since the gap before it is in the middle of a sentence"
+  emptied_paragraph     | "settling the edits emptied the paragraph before this, which wasn't taken as a gap"
   typed_emphasis        | "asterisks or underscores were taken as emphasis"
   stray_marker          | "an asterisk or an underscore has no partner, and was kept as typed"
   underlining           | "underlining was taken as italics"
@@ -25,17 +26,22 @@ pub table Doubt         | message: Str {
   other_text            | "text that isn't part of the story, such as an index, was left out, here or just before"
 }
 
-// Whether deciding otherwise would add or remove a place where the excerpt can stop.
-pub fn Doubt.is_about_a_break(self) -> Bool {
-  self is :guessed_chapter | :guessed_scene_heading | :not_a_heading
-    or self is :blank_break | :page_break | :odd_ornament | :gap_at_display | :gap_in_sentence
+// Whether this decision made a place where the excerpt can stop.
+pub fn Doubt.made_a_break(self) -> Bool {
+  self is :guessed_chapter | :guessed_scene_heading | :blank_break | :page_break | :odd_ornament
+}
+
+// Whether deciding otherwise would have made one.
+pub fn Doubt.withheld_a_break(self) -> Bool {
+  self is :not_a_heading | :gap_at_display | :gap_in_sentence | :emptied_paragraph
 }
 
 pub table of_loss(loss: Loss) -> Doubt {
-  :footnote    => :footnote
-  :picture     => :picture
-  :hidden_text => :hidden_text
-  :struck_text => :struck_text
-  :list_marker => :list_marker
-  :other_text  => :other_text
+  :footnote          => :footnote
+  :picture           => :picture
+  :hidden_text       => :hidden_text
+  :struck_text       => :struck_text
+  :list_marker       => :list_marker
+  :other_text        => :other_text
+  :emptied_paragraph => :emptied_paragraph
 }

@@ -2,6 +2,7 @@ import unicode
 import ./changes { BadMark }
 import ./document { Document }
 import ./fodt { change, end, file, mark, p, region, span, start, styled }
+import ./lines
 import ./paragraphs { Paragraph }
 
 // Italic letters are in capitals, and a centered paragraph begins with ^.
@@ -65,6 +66,20 @@ test "a deletion may join paragraphs or remove whole ones" {
   middle = styled("center", "c")
   expect both_ways(removed(p("b") + middle + p("d")) + p("a{mark("old")}e")) == ("ae", "ab|^c|de")
   expect both_ways(removed(middle) + p("a") + mark("old") + p("e")) == ("a|e", "a|^c|e")
+}
+
+fn blanks_before_last(body: Str, verdict: Verdict) -> Int? {
+  kept = settle(pieces.of_document(Document.parse(file(body))), Directions { others: verdict })
+  all = lines.describe(paragraphs.gather(kept))
+  all.last()?.blanks_before
+}
+
+test "a paragraph that settling emptied isn't a blank line, and a blank line beside an edit still is" {
+  expect blanks_before_last(added() + p("{start("new")}a{end("new")}") + p("b"), :reject) == 0
+  expect blanks_before_last(removed(p("a")) + p(mark("old")) + p("b"), :accept) == 0
+  expect blanks_before_last(removed(p("a") + p("a")) + p(mark("old")) + p("b"), :accept) == 0
+  expect blanks_before_last(added() + p("{start("new")}a") + p(end("new")) + p("b"), :reject) == 1
+  expect blanks_before_last(removed(p("a") + p("")) + p(mark("old")) + p("b"), :accept) == 1
 }
 
 test "restored paragraphs have the layouts that they had" {

@@ -40,7 +40,8 @@ pub fn gather(all: [Piece]) -> List<Paragraph> {
       :line_break => open.add_line_break()
       :loss(loss) => _ = open.losses.push_unique(loss)
       :rejoin => is_rejoined = true
-      :paragraph_end => {
+      :paragraph_end(had_text) => {
+        if had_text and open.glyphs.is_empty() { open.losses.push(:emptied_paragraph) }
         paragraphs.push(replace(edit open, Paragraph {}).finished())
         is_rejoined = false
       }

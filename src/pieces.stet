@@ -1,18 +1,26 @@
 // Flattens a document's body into pieces, in reading order. Deleted text is put back in its place,
 // and each piece lists the tracked changes that cover it, so that they can be settled either way.
+import unicode
 import ./changes { Change, Tracker }
 import ./document { Document }
 import ./etree { Element }
 import ./styles { Format, Layout, Styles }
 
 // Something in the manuscript that the pages won't have. Only its kind is kept, never its text.
-pub type Loss = footnote | picture | hidden_text | struck_text | list_marker | other_text
+pub type Loss =
+  | footnote
+  | picture
+  | hidden_text
+  | struck_text
+  | list_marker
+  | other_text
+  | emptied_paragraph  // Settling its edits took all of its text.
 
 pub type Content =
   | text(Text, Format)
   | spaces(columns: u32)
   | line_break
-  | paragraph_end
+  | paragraph_end(had_text: Bool)  // before any edits were settled
   | rejoin  // Deleted paragraphs end here, and what follows belongs to the last of them.
   | loss(Loss)
 
@@ -41,7 +49,12 @@ type Scope {
   left_out_as: Loss? = none,
 }
 
-type Reader { styles: Styles, tracker: Tracker, pieces: List<Piece> = [] }
+type Reader {
+  styles: Styles,
+  tracker: Tracker,
+  pieces: List<Piece> = [],
+  paragraph_has_text: Bool = false,
+}
 
 pub fn of_document(source: Document) -> List<Piece> {
   body = source.body()
@@ -101,7 +114,9 @@ fn Reader.read_paragraph(edit self, element: Element, around: Scope) {
   }
 
   @read_children(element, scope)
-  @add(:paragraph_end, scope)
+  if scope.left_out_as is none {
+    @add(:paragraph_end(replace(edit @paragraph_has_text, false)), scope)
+  }
 }
 
 fn Reader.read_deletion(edit self, id: Str, scope: Scope) {
@@ -117,7 +132,8 @@ fn Reader.read_deletion(edit self, id: Str, scope: Scope) {
     // the text after it.
     first = @pieces.size
     @read_children(deleted, Scope { ..scope, is_in_paragraph: false })
-    if edit @pieces[first..].last() is some(last) and last.content is :paragraph_end {
+    if edit @pieces[first..].last() is some(last) and last.content is :paragraph_end(had_text) {
+      @paragraph_has_text = had_text
       last.content = :rejoin
     }
   }
@@ -134,6 +150,7 @@ fn only_paragraph(deleted: Element) -> read Element? {
 
 fn Reader.add(edit self, take content: Content, scope: Scope) {
   if scope.left_out_as is not none { return }
+  if content is :text(text, _) and text.chars.any(is_visible) { @paragraph_has_text = true }
   @pieces.push(Piece { content, layout: scope.layout, changes: @tracker.current() })
 }
 
@@ -169,6 +186,10 @@ fn reason_to_leave_out(element: Element) -> Loss? {
 
 fn hides_its_paragraph(field: Element) -> Bool {
   field.name == "text:hidden-paragraph" and field.attribute("text:is-hidden") != "false"
+}
+
+fn is_visible(char: Char) -> Bool {
+  not char.is_space() and not unicode.is_default_ignorable(char)
 }
 
 fn style_name(element: Element) -> Str { element.attribute("text:style-name") else "" }

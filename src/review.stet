@@ -49,7 +49,7 @@ fn summary(whole: Book, sample: Excerpt) -> Text {
     + "It stops at the end of {place}: {printf.replace_control_chars(last_words(last.glyphs))}\n"
 
   if next is some(block)
-      and block.doubts.first_where(doubt => doubt.is_about_a_break()) is some(doubt) {
+      and block.doubts.first_where(doubt => doubt.made_a_break()) is some(doubt) {
     text.add(
       "That break is a guess. {printf.replace_control_chars(note(block.glyphs, doubt.message))}\n"
     )
@@ -87,7 +87,7 @@ fn missed_break_notes(whole: Book, sample: Excerpt) -> List<Text> {
     if total > sample.allowance { break }
     total += words.count(block.glyphs)
     for doubt in block.doubts {
-      if doubt.is_about_a_break() and block.opens == :nothing {
+      if doubt.withheld_a_break() and block.opens == :nothing {
         notes.push(note(block.glyphs, doubt.message))
       }
     }
