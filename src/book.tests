@@ -1,4 +1,4 @@
-import ./fodt { book_of, lines_of, p, prose, sketch, span }
+import ./fodt { book_of, change, end, lines_of, p, prose, region, sketch, span, start }
 
 table sign(opening: Opening) -> Str {
   :nothing => ""
@@ -45,6 +45,10 @@ test "each guess is recorded with its paragraph" {
   expect doubts_after_prose(p("It cost TK.")) == [:note_to_self]
   expect doubts_after_prose(p("No.<text:note>{p("x")}</text:note>")) == [:footnote]
   expect doubts_after_prose(p("***{span("hidden", "x")}") + p("No.")) == [:hidden_text]
+  expect doubts_after_prose(p("No.<draw:frame/>{span("struck", "x")}")) == [:picture, :struck_text]
+  expect doubts_after_prose(
+    region("f", change("format-change", "Ed")) + p("{start("f")}No.{end("f")}")
+  ) == [:reformatted]
   expect doubts_after_prose("<table:table>{p("")}{p("No.")}</table:table>") == [:table_cell]
 }
 

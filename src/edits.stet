@@ -82,6 +82,13 @@ pub fn settle(all: [Piece], directions: Directions) -> List<Piece> {
     }
   }
 
+  // Accepting everything always works.
+  claim if directions.others == :accept
+      and directions.accepted.is_empty()
+      and directions.rejected.is_empty() {
+    succeeds
+  }
+
   // The harm: nothing is left that was added by someone whose edits she rejected.
   claim if succeeds {
     every piece in result {

@@ -110,6 +110,12 @@ test "a change of formatting can't be rejected" {
   expect settled(body, Directions { others: :accept }) == "A"
 }
 
+test "a change may have only an xml:id, and no author" {
+  body = region("x", change("insertion", " ")).replace("text:id", "xml:id")
+    + p("a{start("x")}b{end("x")}")
+  expect settled(body, Directions { rejected: ["Unknown Author"] }) == "a"
+}
+
 test "marks that don't match are refused" {
   body = each(
     p("{start("new")}a"),

@@ -60,11 +60,17 @@ test "what isn't the story is left out, and remembered" {
     ("<text:note><text:note-body>{p("secret")}</text:note-body></text:note>", Loss.footnote),
     ("<draw:frame><draw:text-box>{p("secret")}</draw:text-box></draw:frame>", Loss.picture),
     ("<draw:frame><draw:image/></draw:frame>", Loss.picture),
+    ("<text:script>secret</text:script>", Loss.other_text),
     ("<x:memo xmlns:x='urn:x'>secret</x:memo>", Loss.other_text),
   )
 
   expect texts(p("a {content} b")) == ["a b"]
   expect read_body(p("a {content} b"))[0].losses == [loss]
+}
+
+test "text in a content control is part of the story" {
+  namespace = "urn:org:documentfoundation:names:experimental:office:xmlns:loext:1.0"
+  expect texts(p("a <x:content-control xmlns:x='{namespace}'>b</x:content-control>")) == ["a b"]
 }
 
 test "hidden sections and paragraphs are left out whole" {
