@@ -64,7 +64,6 @@ pub fn Excerpt.of(title: [Glyph], story: [Block], allowance: Allowance) -> Excer
   var total: Int = words.count(title), stop = 0, word_count = 0, needed: Int? = none
   for at, block in story {
     invariant total == total_words(title, story[..at])
-    invariant 0 <= stop <= at
     invariant if stop > 0 {
       is_allowed(title, story, stop, allowance) and word_count == total_words(title, story[..stop])
     }

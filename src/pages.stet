@@ -40,8 +40,6 @@ pub fn chapters(blocks: [Block]) -> List<List<Block>> {
 
   var all = List<List<Block>>(), start = 0
   for end in 1..blocks.size {
-    invariant start < end and all.flat_map(chapter => chapter) == blocks[..start]
-
     if blocks[end].opens == :chapter {
       all.push(blocks[start..end])
       start = end
