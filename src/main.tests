@@ -2,7 +2,7 @@
 import server/scenarios {
   CommandResult, check_concurrent, read_file, run_command, set_disk_fault, write_file,
 }
-import ./fodt { change, comment, end, file, p, region, sketch, start }
+import ./fodt { change, comment, end, file, p, region, sketch, start, styled }
 import ./model { Person, Step, Token }
 
 // Runs a test's commands on a machine where book.fodt has this body.
@@ -128,6 +128,160 @@ test "two runs at once act as if one ran after the other" with scenarios {
       "book.fodt --out site --words 12 --reject Ed",
     ),
   )
+}
+
+// These have 20 words each.
+const boat = "The boat put Ida ashore at dusk, with one trunk and a goat, and turned back before she could wave."
+const climb = "She climbed the path to the lighthouse, knocked twice on the salt-stained door, and found that nobody was at home."
+const ship = "At midnight there was a ship, and it was making straight for the rocks below the tower where she stood."
+
+const too_short = "not taken as a new scene, since the scene before it would have under 40 words"
+
+fn book_with_dateline() -> Text {
+  sketch("^Chapter One|{boat}|{climb}|^Chapter Two")
+    + styled("italic", "Paris, 1942")
+    + sketch("|{ship}")
+}
+
+test "the sample doesn't end on a chapter's dateline" with scenarios {
+  with_book(book_with_dateline(), () => {
+    expected = """
+      Published 42 of the 50 words allowed, in 1 chapter.
+      It stops at the end of a chapter: [… door, and found that nobody was at home.]
+
+      1 decision to check.
+
+      After the excerpt, where a break may have been missed
+        [At midnight there was a ship, and it …]: {too_short}
+
+      """
+
+    expect publish("--words 50") == CommandResult { stdout: expected }
+    expect chapters_present() == [true, false, false]
+  })
+}
+
+test "a dateline is an ordinary paragraph, with no scene break under it" with scenarios {
+  with_book(book_with_dateline(), () => {
+    expected = """
+      <h1>Chapter Two</h1>
+      <p class="prose"><em>Paris, 1942</em></p>
+      <p class="prose">{ship}</p>
+      """
+
+    expect publish("--words 100").exit_code == 0
+    expect page("chapter-2").contains(expected)
+  })
+}
+
+test "a plainly typed chapter title isn't a first scene" with scenarios {
+  with_book(sketch("^Chapter One|Landfall||{boat}|{climb}"), () => {
+    expect publish("--words 10") == refusal(
+      "the allowance is too small. It takes 43 words to reach the end of the first scene"
+    )
+  })
+}
+
+test "the gap under a narrator's name is listed with its chapter" with scenarios {
+  with_book(sketch("^Chapter One|IDA||{boat}|{climb}|^Chapter Two|TOM||{ship}"), () => {
+    expected = """
+      Published 66 of the 100 words allowed, in 2 chapters.
+      It stops at the end of the manuscript: [… the rocks below the tower where she stood.]
+
+      2 decisions to check.
+
+      Chapter One
+        [The boat put Ida ashore at dusk, with …]: {too_short}
+
+      Chapter Two
+        [At midnight there was a ship, and it …]: {too_short}
+
+      """
+
+    expect publish("--words 100") == CommandResult { stdout: expected }
+  })
+}
+
+test "an ornament ends a short scene, and a name after it isn't another" with scenarios {
+  with_book(sketch("^Chapter One|{boat}|^* * *|TOM||{ship}"), () => {
+    expected = """
+      Published 22 of the 30 words allowed, in 1 chapter.
+      It stops at the end of a scene: [… goat, and turned back before she could wave.]
+
+      1 decision to check.
+
+      After the excerpt, where a break may have been missed
+        [At midnight there was a ship, and it …]: {too_short}
+
+      """
+
+    expect publish("--words 30") == CommandResult { stdout: expected }
+  })
+}
+
+test "a blank line ends a scene of 40 words" with scenarios {
+  with_book(sketch("^Chapter One|{boat}|{climb}||{ship}"), () => {
+    expected = """
+      Published 42 of the 50 words allowed, in 1 chapter.
+      It stops at the end of a scene: [… door, and found that nobody was at home.]
+      That break is a guess. [At midnight there was a ship, and it …]: taken as the start of a scene, since blank lines come before it
+
+      0 decisions to check.
+
+      """
+
+    expect publish("--words 50") == CommandResult { stdout: expected }
+  })
+}
+
+test "a blank line doesn't end a scene of 39 words and a heading" with scenarios {
+  with_book(sketch("^Chapter One|{boat}|{climb.replace(" twice", "")}||{ship}"), () => {
+    expect publish("--words 50") == refusal(
+      "the allowance is too small. It takes 61 words to reach the end of the first scene"
+    )
+  })
+}
+
+test "a gap that ends no scene doesn't restart the count" with scenarios {
+  shorter = climb.replace("twice on the salt-stained", "on the")
+  body =
+    sketch("^Chapter One") + styled("italic", "London, 1941") + sketch("|{boat}|{shorter}||{ship}")
+  with_book(body, () => {
+    expected = """
+      Published 42 of the 50 words allowed, in 1 chapter.
+      It stops at the end of a scene: [… door, and found that nobody was at home.]
+      That break is a guess. [At midnight there was a ship, and it …]: taken as the start of a scene, since blank lines come before it
+
+      1 decision to check.
+
+      Chapter One
+        [The boat put Ida ashore at dusk, with …]: {too_short}
+
+      """
+
+    expect publish("--words 50") == CommandResult { stdout: expected }
+  })
+}
+
+test "the sample doesn't end at a page break after a short epigraph" with scenarios {
+  body = sketch("^Chapter One|{boat}|^Chapter Two")
+    + styled("italic", "The sea has no memory of the ships it takes.")
+    + styled("page", ship)
+
+  with_book(body, () => {
+    expected = """
+      Published 22 of the 40 words allowed, in 1 chapter.
+      It stops at the end of a chapter: [… goat, and turned back before she could wave.]
+
+      1 decision to check.
+
+      After the excerpt, where a break may have been missed
+        [At midnight there was a ship, and it …]: {too_short}
+
+      """
+
+    expect publish("--words 40") == CommandResult { stdout: expected }
+  })
 }
 
 // The allowance is a share of the manuscript, so that it usually ends partway through.
