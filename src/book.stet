@@ -7,6 +7,7 @@ import ./front_matter
 import ./headings { Cast }
 import ./lines { Line }
 import ./paragraphs { Glyph }
+import ./words
 
 pub type Kind = heading | subtitle | prose | centered | flush_right | inset
 pub type Opening = nothing | scene | chapter
@@ -42,7 +43,32 @@ pub fn Book.of(all: [Line], given_title: Str? = none) -> Book {
   }
 }
 
+// For each line that's published, whether it's a heading or comes just after an ornament.
+spec fn marked_starts(story: [Cast]) -> [Bool] {
+  last = story.last() else return []
+  earlier = story[..story.size - 1]
+  if breaks.is_ornament(last.line) { return marked_starts(earlier) }
+  follows_ornament = earlier.last() is some(above) and breaks.is_ornament(above.line)
+  marked_starts(earlier) + [last.role != :text or follows_ornament]
+}
+
+// How many words the scene that these blocks end with has, without its headings.
+spec fn last_scene_words(blocks: [Block]) -> Int {
+  last = blocks.last() else return 0
+  own = if last.kind is :heading | :subtitle { 0 } else { words.count(last.glyphs) }
+  if last.opens == :nothing { last_scene_words(blocks[..blocks.size - 1]) + own } else { own }
+}
+
 fn blocks_of(story: [Cast], usual_blanks: Int) -> List<Block> {
+  claim result.size == marked_starts(story).size
+
+  // Within the story, nothing but an ornament or a heading ends a scene of under 40 words.
+  claim every at in 1..result.size {
+    if result[at].opens != :nothing {
+      marked_starts(story)[at] or last_scene_words(result[..at]) >= 40
+    }
+  }
+
   var blocks = List<Block>(), after_last = 0
   for at, cast in story {
     if breaks.is_ornament(cast.line) { continue }

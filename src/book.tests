@@ -90,3 +90,53 @@ test "however it's formatted, no line is lost or moved, and no heading ends a sc
     }
   }
 }
+
+// What can come between two passages of prose.
+table Join      | outline: Str          | marks: Opening | guess: Doubt? {
+  nothing       | "|"                   | :nothing       | none
+  blank_line    | "||"                  | :nothing       | :blank_break
+  blank_lines   | "||||"                | :nothing       | :blank_break
+  page_break    | "|/"                  | :nothing       | :page_break
+  ornament      | "||^* * *||"          | :scene         | none
+  scene_heading | "|^7||"               | :scene         | none
+  chapter       | "|^Chapter 2|^Home||" | :chapter       | none
+}
+
+// These often add up to 39, 40 or 41.
+table Passage | words: Int {
+  brief       | 3
+  short       | 18
+  medium      | 19
+  long        | 37
+  nearly      | 39
+  enough      | 40
+}
+
+// It has three paragraphs, so that blank lines don't become this writer's habit.
+fn Passage.outline(self) -> Text { "Yes.|No.|Go{" on".repeat(@words - 3)}." }
+
+test "a gap ends a scene just if it has 40 words, and she's told either way" (
+  first: Passage,
+  rest: List<(Join, Passage)>,
+) {
+  outline = rest.map(((join, passage)) => "{join.outline}{passage.outline()}").join("")
+  found = book_of(sketch("^+The Light|/^Chapter 1|{first.outline()}{outline}"))
+  var at = 4, scene_words = first.words
+  for (join, passage) in rest {
+    block = found.blocks[at]
+    if join.guess is not some(guess) {
+      expect block.opens == join.marks and not block.doubts.any(doubt => doubt.withheld_a_break())
+    } else if scene_words >= 40 {
+      expect block.opens == :scene and block.doubts == [guess]
+    } else {
+      expect block.opens == :nothing
+      expect block.doubts.map(doubt => doubt.message)
+        == ["not taken as a new scene, since the scene before it would have under 40 words"]
+    }
+
+    if block.opens != :nothing { scene_words = 0 }
+    scene_words += passage.words
+    while found.blocks[at].kind != :prose { at += 1 }
+    at += 3
+  }
+}

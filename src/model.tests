@@ -9,8 +9,11 @@ pub table Person | full_name: Str {
 
 pub type Edit = untracked | inserted(Person) | deleted(Person)
 pub type Lettering = roman | italic | asterisks | underlined
-pub type Divider = paragraph | ornament | blank_line | chapter
-pub type Step = word(Lettering, Edit) | divider(Divider, Edit) | comment | hidden
+pub type Divider = paragraph | ornament | blank_line | page_break | chapter
+
+// A passage is this many plain words, so that scenes fall on both sides of 40.
+pub type Length = Int where 1 <= it <= 45
+pub type Step = word(Lettering, Edit) | passage(Length) | divider(Divider, Edit) | comment | hidden
 
 // A word, with / before it if it's italic, or else the start of a scene or a chapter.
 pub type Token = word(Text) | scene | chapter
@@ -36,13 +39,20 @@ pub fn write(steps: [Step], accepted: [Person]) -> Manuscript {
           draft.tokens.push(:word(if lettering == :roman { "w{at}" } else { "/w{at}" }))
         }
       }
+      :passage(length) => for number in 0..length {
+        draft.body.add(" w{at}x{number}")
+        draft.tokens.push(:word("w{at}x{number}"))
+      }
       :divider(divider, tracking) => {
         xml = divider_xml(divider)
         draft.body.add(" end.")
         regions.add(draft.track("c{at}", tracking, "</text:p>{xml}<text:p>", p("") + xml + p("")))
         draft.body.add(" Then")
         draft.tokens.push(:word("end."))
-        if is_kept(tracking, accepted) { draft.tokens.append(divider_tokens(divider)) }
+        if is_kept(tracking, accepted) {
+          draft.tokens.append(divider_tokens(divider, draft.tokens))
+        }
+
         draft.tokens.push(:word("Then"))
       }
     }
@@ -96,17 +106,26 @@ fn divider_xml(divider: Divider) -> Text {
     :paragraph => ""
     :ornament => styled("center", "* * *")
     :blank_line => p("") + p("Later.") + p("Still.")
+    :page_break => styled("page", "Later.") + p("Still.")
     :chapter => styled("center", "Chapter 2")
   }
 }
 
-fn divider_tokens(divider: Divider) -> List<Token> {
+fn divider_tokens(divider: Divider, before: [Token]) -> List<Token> {
   match divider {
     :paragraph => []
     :ornament => [:scene]
-    :blank_line => [:scene, :word("Later."), :word("Still.")]
+    :blank_line | :page_break if scene_length(before) < 40 => [:word("Later."), :word("Still.")]
+    :blank_line | :page_break => [:scene, :word("Later."), :word("Still.")]
     :chapter => [:chapter, :word("Chapter"), :word("2")]
   }
+}
+
+// The words since the last scene or chapter began, without the two of a chapter's heading.
+fn scene_length(tokens: [Token]) -> Int {
+  opening =
+    tokens.find_last_where(token => token is not :word(_)) else panic("a chapter comes first")
+  tokens[opening + 1..].size - if tokens[opening] == :chapter { 2 } else { 0 }
 }
 
 // The longest run of whole scenes that's within the allowance.
