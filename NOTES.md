@@ -13,6 +13,7 @@
 4. An edit that I discarded never reaches the pages, and no edit is settled without my say.
 5. Published words keep their order and their italics.
 6. Publishing again leaves nothing of the earlier excerpt, and never harms a file of my own.
+7. Blank lines or a page break alone never end a scene of under 40 words.
 
 ## Other rules
 - If the whole manuscript fits the allowance, all of it is published, and the list says so.
@@ -25,6 +26,8 @@
 - If chapters are labeled, a bare number between them heads a scene, and a line that's merely centered stays text.
 - Three tabs or 15 spaces before a line of up to 12 words center it.
 - Blank lines don't end a scene if they're beside centered or indented text, or in the middle of a sentence. They're ordinary spacing if at least three gaps, and more than half of them, have the same number.
+- A gap is only listed as coming before 40 words if nothing else kept it from ending the scene.
+- A heading that's only a guess, such as a short line on a new page, still ends a scene of any length. A plainly typed chapter title that's kept as text counts toward its scene's 40 words.
 - What comes before the first chapter is the title page, unless it has 100 words of prose, which are then published as an opening.
 - Bold is kept outside headings, and `**this**` becomes bold. Underlining in a heading or a link isn't emphasis. An asterisk with no partner is published as typed.
 - A note typed into the text, as in [fix this] or TK, is published and listed.

@@ -55,7 +55,7 @@
    <text:p text:style-name="P1"/>
    <text:p text:style-name="P1">At midnight there was a ship, and it was making straight for the rocks.</text:p>
    <text:p text:style-name="P1">Ida stood with the matches in her hand.</text:p>
-   <text:p text:style-name="P1"/>
+   <text:p text:style-name="P2">* * *</text:p>
    <text:p text:style-name="P1">Morning came up clean and empty. There was no wreck on the rocks, and no rope or plank on the shore, but a line of wet footprints led from the water to her door.</text:p>
    <text:p text:style-name="P1">They did not lead away.</text:p>
   </office:text>

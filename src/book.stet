@@ -69,8 +69,18 @@ fn blocks_of(story: [Cast], usual_blanks: Int) -> List<Block> {
     }
   }
 
-  var blocks = List<Block>(), after_last = 0
+  var blocks = List<Block>(), after_last = 0, scene_words = 0
   for at, cast in story {
+    invariant blocks.size == marked_starts(story[..at]).size
+    invariant 0 <= after_last <= at and (after_last == 0) == blocks.is_empty()
+    invariant after_last == at or breaks.is_ornament(story[at - 1].line)
+    invariant scene_words == last_scene_words(blocks)
+    invariant every i in 1..blocks.size {
+      if blocks[i].opens != :nothing {
+        marked_starts(story[..at])[i] or last_scene_words(blocks[..i]) >= 40
+      }
+    }
+
     if breaks.is_ornament(cast.line) { continue }
     above = story.get(after_last - 1)
     ornaments = story[after_last..at]
@@ -88,7 +98,7 @@ fn blocks_of(story: [Cast], usual_blanks: Int) -> List<Block> {
       decision = if ornaments.first() is some(ornament) {
         breaks.at_ornament(ornament.line)
       } else {
-        breaks.between(previous.line, cast.line, usual_blanks)
+        breaks.between(previous.line, cast.line, usual_blanks, scene_words)
       }
 
       if decision.is_break { block.opens = :scene }
@@ -100,6 +110,10 @@ fn blocks_of(story: [Cast], usual_blanks: Int) -> List<Block> {
     }
 
     for skipped in ornaments { block.doubts.append(skipped.line.losses.map(doubts.of_loss)) }
+    if block.opens != :nothing { scene_words = 0 }
+
+    // The allowance counts what's published, which can have fewer words than the line as typed.
+    if cast.role == :text { scene_words += words.count(block.glyphs) }
     blocks.push(block)
   }
 

@@ -11,7 +11,8 @@ fn shape(outline: Str) -> Text {
 }
 
 test shape {
-  "^Chapter 1|P|P|^* * *|P||P|^Chapter 2|P" => "#heading prose prose ~prose ~prose #heading prose"
+  "^Chapter 1|P|P|^* * *|P||P|^Chapter 2|P" => "#heading prose prose ~prose prose #heading prose"
+  "P|^* * *|P|P|P|P||P"                     => "#prose ~prose prose prose prose ~prose"
   "P|:P|^A sign.|>Tom"                      => "#prose inset centered flush_right"
   "^Part One|/^Chapter 1|^Home||P"          => "#heading subtitle subtitle prose"
   "^Chapter 1|P|^2|P"                       => "#heading prose ~heading prose"
@@ -21,6 +22,13 @@ test shape {
 test "an ornament that's not between two scenes opens nothing" {
   expect shape("^Chapter 1|^***|P|^***||^***|P|^***|^Chapter 2|P|^# # #")
     == "#heading prose ~prose #heading prose"
+}
+
+test "a scene's words are counted as they're published" {
+  expect shape("P|P|P|He had a thing to say, but said wait—no.||P")
+    == "#prose prose prose prose ~prose"
+  expect shape("P|P|P|He had a thing to say, but said *wait—*||P")
+    == "#prose prose prose prose prose"
 }
 
 test "the title is kept apart from the story" {
@@ -34,7 +42,9 @@ test "an underlined heading isn't italic, and underlined prose is" {
   expect blocks.map(block => block.glyphs[0].is_italic) == [false, true]
 }
 
-fn doubts_after_prose(body: Str) -> List<Doubt> { book_of(sketch("P") + body).blocks[1].doubts }
+fn doubts_after_prose(body: Str) -> List<Doubt> {
+  book_of(sketch("P|P|P|P") + body).blocks[4].doubts
+}
 
 test "each guess is recorded with its paragraph" {
   expect doubts_after_prose(p("Plain.")) == []
@@ -129,9 +139,7 @@ test "a gap ends a scene just if it has 40 words, and she's told either way" (
     } else if scene_words >= 40 {
       expect block.opens == :scene and block.doubts == [guess]
     } else {
-      expect block.opens == :nothing
-      expect block.doubts.map(doubt => doubt.message)
-        == ["not taken as a new scene, since the scene before it would have under 40 words"]
+      expect block.opens == :nothing and block.doubts == [:gap_in_short_scene]
     }
 
     if block.opens != :nothing { scene_words = 0 }

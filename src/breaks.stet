@@ -8,6 +8,9 @@ pub data Decision { is_break: Bool, doubt: Doubt? = none }
 const ornament_chars = "*#~-–—_=+•·§⁂⁎∗＊✱✦◆◇❖❦❧"
 const min_gaps_for_a_habit = 3
 
+// Less than this before a gap may be just a dateline, a narrator's name or an epigraph.
+const min_scene_words = 40
+
 // A line such as "* * *". One that has only "…" or a dash is speech, unless it's centered.
 pub fn is_ornament(line: Line) -> Bool {
   claim if result { not line.has_words() }
@@ -41,8 +44,9 @@ pub fn at_ornament(ornament: Line) -> Decision {
   Decision { is_break: true, doubt: if is_usual_ornament(ornament) { none } else { :odd_ornament } }
 }
 
-// For two lines of text with no ornament between them.
-pub fn between(above: Line, below: Line, usual_blanks: Int) -> Decision {
+// For two lines of text with no ornament between them. The scene has `scene_words` by the end of
+// the first.
+pub fn between(above: Line, below: Line, usual_blanks: Int, scene_words: Int) -> Decision {
   claim if result.is_break { below.starts_page or below.blanks_before > usual_blanks }
 
   // Only an ornament or a heading is certain, so she's told of every other break.
@@ -53,12 +57,16 @@ pub fn between(above: Line, below: Line, usual_blanks: Int) -> Decision {
   }
 
   if is_mid_sentence(above, below) { return Decision { is_break: false, doubt: :gap_in_sentence } }
-  if below.starts_page { return Decision { is_break: true, doubt: :page_break } }
-  if is_displayed(above) or is_displayed(below) {
+  if not below.starts_page and (is_displayed(above) or is_displayed(below)) {
     return Decision { is_break: false, doubt: :gap_at_display }
   }
 
-  Decision { is_break: true, doubt: :blank_break }
+  // This comes last, since she's only given this reason if there's no other.
+  if scene_words < min_scene_words {
+    return Decision { is_break: false, doubt: :gap_in_short_scene }
+  }
+
+  Decision { is_break: true, doubt: if below.starts_page { :page_break } else { :blank_break } }
 }
 
 fn is_displayed(line: Line) -> Bool {

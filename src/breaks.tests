@@ -14,9 +14,9 @@ test "blank lines are only a habit if most paragraphs have them" {
   expect usual_gap(lines_of(sketch(each("P||P||P", "P|P||P|P||P|P||P", "P", "")))) == 0
 }
 
-fn decided(outline: Str, usual_blanks: Int = 0) -> Decision {
+fn decided(outline: Str, usual_blanks: Int = 0, scene_words: Int = 40) -> Decision {
   all = lines_of(sketch("P|P|{outline}"))
-  between(all[2], all[3], usual_blanks)
+  between(all[2], all[3], usual_blanks, scene_words)
 }
 
 test "an unusual gap or a page break ends a scene" {
@@ -24,15 +24,27 @@ test "an unusual gap or a page break ends a scene" {
   expect decided("P||P") == Decision { is_break: true, doubt: :blank_break }
   expect decided("P||P", 1) == Decision { is_break: false }
   expect decided("P|||P", 1) == Decision { is_break: true, doubt: :blank_break }
-  expect decided("P|/P") == Decision { is_break: true, doubt: :page_break }
+  expect decided(each("P|/P", ":Yours.|/P")) == Decision { is_break: true, doubt: :page_break }
 }
 
 test "a gap around a letter or a verse doesn't" {
-  expect decided(each("P||:Dear Tom.", ":Yours.||P", "P||^Row the boat."))
-    == Decision { is_break: false, doubt: :gap_at_display }
+  expect decided(
+    each("P||:Dear Tom.", ":Yours.||P", "P||^Row the boat."),
+    scene_words: each(39, 40),
+  ) == Decision { is_break: false, doubt: :gap_at_display }
 }
 
 test "nor does a gap inside a sentence" {
-  expect decided(each("The note said:||P", "“Listen,”||P", "She ran to|/the door."))
-    == Decision { is_break: false, doubt: :gap_in_sentence }
+  expect decided(
+    each("The note said:||P", "“Listen,”||P", "She ran to|/the door."),
+    scene_words: each(39, 40),
+  ) == Decision { is_break: false, doubt: :gap_in_sentence }
+}
+
+test "nor does a gap in a scene of under 40 words" {
+  expect decided(each("P||P", "P|/P", ":Yours.|/P"), scene_words: 39)
+    == Decision { is_break: false, doubt: :gap_in_short_scene }
+
+  // Her usual spacing isn't a gap, so there's nothing to list.
+  expect decided("P||P", 1, scene_words: 39) == Decision { is_break: false }
 }

@@ -11,6 +11,7 @@ pub table Doubt         | message: Str {
   odd_ornament          | "taken as the start of a scene, since an unusual ornament comes before it"
   gap_at_display        | "not taken as a new scene, since the gap before it sets off centered or indented text"
   gap_in_sentence       | "not taken as a new scene, since the gap before it is in the middle of a sentence"
+  gap_in_short_scene    | "not taken as a new scene, since the scene before it would have under 40 words"
   emptied_paragraph     | "settling the edits emptied the paragraph before this, which wasn't taken as a gap"
   typed_emphasis        | "asterisks or underscores were taken as emphasis"
   stray_marker          | "an asterisk or an underscore has no partner, and was kept as typed"
@@ -33,7 +34,8 @@ pub fn Doubt.made_a_break(self) -> Bool {
 
 // Whether deciding otherwise would have made one.
 pub fn Doubt.withheld_a_break(self) -> Bool {
-  self is :not_a_heading | :gap_at_display | :gap_in_sentence | :emptied_paragraph
+  self is :not_a_heading | :gap_at_display | :gap_in_sentence | :gap_in_short_scene
+    | :emptied_paragraph
 }
 
 pub table of_loss(loss: Loss) -> Doubt {

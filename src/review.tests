@@ -6,10 +6,10 @@ fn reviewed(outline: Str, allowance: Int) -> Text {
 }
 
 test "the review lists the decisions that shaped the excerpt, and no later ones" {
-  outline =
-    "Jane Doe|^+The Light|/^Chapter 1|It was *late*.||P||Next day.||:Dear Tom.|P||:Dear Ann."
-  expect reviewed(outline, 25) == """
-    Published 17 of the 25 words allowed, in 1 chapter.
+  outline = "Jane Doe|^+The Light|/^Chapter 1|It was *late*.|P|P|P|P"
+    + "||P|P|P|P||Next day.||:Dear Tom.|P||:Dear Ann."
+  expect reviewed(outline, 95) == """
+    Published 87 of the 95 words allowed, in 1 chapter.
     It stops at the end of a scene: [… had not let up for a week now.]
     That break is a guess. [Next day.]: taken as the start of a scene, since blank lines come before it
 

@@ -5,6 +5,7 @@ manuscript=$(dirname "$0")/../examples/lighthouse.fodt
 
 "$PROGRAM" "$manuscript" --words 120 --out site --edits accept --reject "Ed Marsh" > review
 grep -qF 'Published 94 of the 120 words allowed, in 2 chapters.' review
+grep -qF 'It stops at the end of a scene: [Ida stood with the matches in her hand.]' review
 grep -qF '<em>Marguerite</em> put Ida ashore at dusk, with one trunk and a stubborn goat.</p>' site/chapter-1.html
 grep -qF 'She counted the cans twice.' site/chapter-1.html
 test "$(cat site/* | grep -cE 'recalcitrant|finds the body|Harbor|Morning')" = 0
