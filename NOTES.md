@@ -1,10 +1,7 @@
 # Notes
 
 ## Open questions
-- **What is a word to the publisher?** The spec doesn't say, so the count errs on the high side. The title and the headings count, and so do both halves of `wait—no` and each Chinese or Japanese character. A title or a heading counts once, though the index and the browser's tab repeat it. Ornaments and the links between pages don't count.
-- **Can a tracked change of formatting be rejected?** The file doesn't record the earlier formatting, so it can't be put back. The command refuses, unless she says to keep such changes.
-- **May the excerpt stop at a break that's only a guess,** such as one blank line? It does, since the spec names blank paragraphs as a sign of structure. The list then says so at its top.
-- **Is text that she struck through by hand a discarded edit?** It's taken as one, so it's left out and listed, even where it's meant as an effect.
+- **Should indenting also protect a long epigraph that has a page to itself?** Indenting only keeps blank lines from ending a scene. A page break after 40 words or more still ends one, so the excerpt can stop after such an epigraph, and the list then calls that break a guess.
 
 ## Rules that must always hold
 1. The excerpt never has more words than my publisher allows.
@@ -16,6 +13,9 @@
 7. Blank lines or a page break alone never end a scene of under 40 words.
 
 ## Other rules
+- Words are counted on the high side. The title and the headings count toward the allowance, and so do both halves of `wait—no` and each Chinese or Japanese character. A title or a heading counts once, though the index and the browser's tab repeat it. Ornaments and the links between pages don't count.
+- The excerpt may stop at a break that's only a guess, such as one blank line. The list then says so at its top.
+- Text that she struck through by hand is left out and listed, even where it's meant as an effect.
 - If the whole manuscript fits the allowance, all of it is published, and the list says so.
 - A name after `--accept` or `--reject` has to be spelled exactly as the file has it, and has to have edits. Edits with no author belong to "Unknown Author".
 - Text that one person inserted and another deleted is published only if the insertion is accepted and the deletion is rejected.
