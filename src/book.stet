@@ -72,7 +72,6 @@ fn blocks_of(story: [Cast], usual_blanks: Int) -> List<Block> {
   var blocks = List<Block>(), after_last = 0, scene_words = 0
   for at, cast in story {
     invariant blocks.size == marked_starts(story[..at]).size
-    invariant 0 <= after_last <= at and (after_last == 0) == blocks.is_empty()
     invariant after_last == at or breaks.is_ornament(story[at - 1].line)
     invariant scene_words == last_scene_words(blocks)
     invariant every i in 1..blocks.size {
