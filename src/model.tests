@@ -7,87 +7,154 @@ pub table Person | full_name: Str {
   author         | "Ann Author"
 }
 
-pub type Edit = untracked | inserted(Person) | deleted(Person)
+// Deleted text is either moved to the list of changes, or left between two marks.
+pub type Marking = moved | in_place
+
+// One person's deletion of another's insertion is listed as one region, or as one inside another.
+pub type Listing = together | nested
+
+pub type Edit =
+  | untracked
+  | inserted(Person)
+  | deleted(Person, Marking)
+  | overruled(inserter: Person, deleter: Person, Marking, Listing)
+
 pub type Lettering = roman | italic | asterisks | underlined
 pub type Divider = paragraph | ornament | blank_line | page_break | chapter
 
 // A passage is this many plain words, so that scenes fall on both sides of 40.
 pub type Length = Int where 1 <= it <= 45
-pub type Step = word(Lettering, Edit) | passage(Length) | divider(Divider, Edit) | comment | hidden
+
+pub type Step =
+  | word(Lettering, Edit)
+  | revision(outer: Edit, inner: Edit)  // three words, with another edit to the middle one
+  | passage(Length)
+  | divider(Divider, Edit)
+  | comment
+  | hidden
 
 // A word, with / before it if it's italic, or else the start of a scene or a chapter.
 pub type Token = word(Text) | scene | chapter
 
-pub data Manuscript { body: Text, tokens: List<Token>, editors: Set<Person> }
+pub data Manuscript {
+  body: Text = "",
+  tokens: List<Token> = [],
+  editors: Set<Person> = Set(),
+  regions: List<Text> = [],
+}
 
 pub fn write(steps: [Step], accepted: [Person]) -> Manuscript {
   var draft = Manuscript {
     body: styled("center", "Chapter 1") + "<text:p>First",
     tokens: [:chapter, :word("Chapter"), :word("1"), :word("First")],
-    editors: Set(),
   }
 
-  var regions = ""
   for at, step in steps {
-    match step {
-      :comment => draft.body.add(comment("secret"))
-      :hidden => draft.body.add(span("hidden", " secret"))
-      :word(lettering, tracking) => {
-        xml = " " + word_xml("w{at}", lettering)
-        regions.add(draft.track("c{at}", tracking, xml, p(xml)))
-        if is_kept(tracking, accepted) {
-          draft.tokens.push(:word(if lettering == :roman { "w{at}" } else { "/w{at}" }))
-        }
-      }
-      :passage(length) => for number in 0..length {
-        draft.body.add(" w{at}x{number}")
-        draft.tokens.push(:word("w{at}x{number}"))
-      }
-      :divider(divider, tracking) => {
-        xml = divider_xml(divider)
-        draft.body.add(" end.")
-        regions.add(draft.track("c{at}", tracking, "</text:p>{xml}<text:p>", p("") + xml + p("")))
-        draft.body.add(" Then")
-        draft.tokens.push(:word("end."))
-        if is_kept(tracking, accepted) {
-          draft.tokens.append(divider_tokens(divider, draft.tokens))
-        }
-
-        draft.tokens.push(:word("Then"))
-      }
-    }
+    xml = draft.take_step(step, "w{at}", accepted)
+    draft.body.add(xml)
   }
 
-  draft.body = regions + draft.body + " last.</text:p>"
+  draft.body = draft.regions.join("") + draft.body + " last.</text:p>"
   draft.tokens.push(:word("last."))
   draft
 }
 
-// Adds to the body, and returns the tracked change's region.
-fn Manuscript.track(edit self, id: Str, tracking: Edit, in_place: Str, when_deleted: Str) -> Text {
-  match tracking {
-    :untracked => {
-      @body.add(in_place)
-      ""
+// Adds the step's tokens, and returns its XML. Its words begin with `name`.
+fn Manuscript.take_step(edit self, step: Step, name: Str, accepted: [Person]) -> Text {
+  match step {
+    :comment => comment("secret")
+    :hidden => span("hidden", " secret")
+    :word(lettering, tracking) => {
+      if is_kept(tracking, accepted) {
+        @tokens.push(:word(if lettering == :roman { name } else { "/{name}" }))
+      }
+
+      @track_words(tracking, " " + word_xml(name, lettering))
     }
-    :inserted(person) => {
-      @editors.add(person)
-      @body.add(start(id) + in_place + end(id))
-      region(id, change("insertion", person.full_name))
+    :revision(outer, inner) => {
+      if is_kept(outer, accepted) {
+        @tokens.push(:word("{name}a"))
+        if is_kept(inner, accepted) { @tokens.push(:word("/{name}b")) }
+        @tokens.push(:word("{name}c"))
+      }
+
+      middle = @track_words(inner, span("i", " {name}b"))
+      @track_words(outer, " {name}a{middle}{comment("secret")} {name}c")
     }
-    :deleted(person) => {
-      @editors.add(person)
-      @body.add(mark(id))
-      region(id, change("deletion", person.full_name, when_deleted))
+    :passage(length) => {
+      words = List.filled_by(length, number => "{name}x{number}")
+      for word in words { @tokens.push(:word(word)) }
+      " " + words.join(" ")
+    }
+    :divider(divider, tracking) => {
+      @tokens.push(:word("end."))
+      if is_kept(tracking, accepted) { @tokens.append(divider_tokens(divider, @tokens)) }
+      @tokens.push(:word("Then"))
+
+      xml = divider_xml(divider)
+      " end.{@track(tracking, "</text:p>{xml}<text:p>", p("") + xml + p(""))} Then"
     }
   }
+}
+
+fn Manuscript.track_words(edit self, tracking: Edit, xml: Str) -> Text {
+  @track(tracking, xml, p(xml))
+}
+
+// Returns what stands in the body for some text, which is `in_place` there or `moved` in a region.
+fn Manuscript.track(edit self, tracking: Edit, in_place: Str, moved: Str) -> Text {
+  match tracking {
+    :untracked => in_place
+    :inserted(person) => @enclose(in_place, @change_by(person, "insertion"))
+    :deleted(person, marking) => @delete(person, marking, in_place, moved, earlier: "")
+    :overruled(inserter, deleter, marking, listing) => {
+      insertion = @change_by(inserter, "insertion")
+      match listing {
+        :together => @delete(deleter, marking, in_place, moved, earlier: insertion)
+        :nested => @enclose(@delete(deleter, marking, in_place, moved, earlier: ""), insertion)
+      }
+    }
+  }
+}
+
+// `earlier` is a change that's listed in the same region.
+fn Manuscript.delete(
+  edit self,
+  person: Person,
+  marking: Marking,
+  in_place: Str,
+  moved: Str,
+  earlier: Str,
+) -> Text {
+  match marking {
+    :in_place => @enclose(in_place, @change_by(person, "deletion") + earlier)
+    :moved => mark(@add_region(@change_by(person, "deletion", moved) + earlier))
+  }
+}
+
+fn Manuscript.enclose(edit self, xml: Str, changes: Str) -> Text {
+  id = @add_region(changes)
+  start(id) + xml + end(id)
+}
+
+// Returns its id.
+fn Manuscript.add_region(edit self, changes: Str) -> Text {
+  id = "c{@regions.size}"
+  @regions.push(region(id, changes))
+  id
+}
+
+fn Manuscript.change_by(edit self, person: Person, kind: Str, deleted: Str = "") -> Text {
+  @editors.add(person)
+  change(kind, person.full_name, deleted)
 }
 
 fn is_kept(tracking: Edit, accepted: [Person]) -> Bool {
   match tracking {
     :untracked => true
     :inserted(person) => accepted.has(person)
-    :deleted(person) => not accepted.has(person)
+    :deleted(person, _) => not accepted.has(person)
+    :overruled(inserter, deleter, _, _) => accepted.has(inserter) and not accepted.has(deleter)
   }
 }
 
