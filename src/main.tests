@@ -3,7 +3,7 @@ import server/scenarios {
   CommandResult, check_concurrent, read_file, run_command, set_disk_fault, write_file,
 }
 import ./fodt { change, comment, end, file, p, region, sketch, start, styled }
-import ./model { Person, Step, Token }
+import ./model { Opening, Person, Step, View }
 
 // Runs a test's commands on a machine where book.fodt has this body.
 fn with_book(body: Str, scene: fn()) {
@@ -288,13 +288,14 @@ test "the sample doesn't end at a page break after a short epigraph" with scenar
 type Percent = Int where 0 <= it <= 110
 
 test "the pages are what a plain model says" (
+  opening: Opening,
   steps: List<Step>,
   accepted: List<Person>,
   share: Percent,
 ) with scenarios {
-  draft = model.write(steps, accepted)
-  allowance = 1 + draft.tokens.size * share / 100
-  expected = model.excerpt(draft.tokens, allowance)
+  draft = model.write(opening, steps, accepted)
+  allowance = 1 + (draft.title.size + draft.tokens.size) * share / 100
+  expected = draft.views(model.excerpt(draft.tokens, allowance - draft.title.size))
   directions = draft.editors.map(person => {
     "--{if accepted.has(person) { "accept" } else { "reject" }} '{person.full_name}'"
   })
@@ -303,14 +304,12 @@ test "the pages are what a plain model says" (
     outcome = publish("--words {allowance} {directions.join(" ")}")
     expect outcome.exit_code == if expected.is_empty() { 1 } else { 0 }
 
-    var published = List<Token>(), everything = outcome.stdout + outcome.stderr + page("index")
-    for number in 1..=steps.size + 1 {
-      html = read_file("site/chapter-{number}.html") else continue
-      published.append(model.tokens_on(html))
-      everything.add(html)
-    }
+    names = List.filled_by(steps.size + 1, at => "chapter-{at + 1}") + ["index"]
+    published = names.filter_map(name => read_file("site/{name}.html"))
+    expect published.map(html => View.of(html)) == expected
 
-    expect published == expected
-    expect not everything.contains("secret")
+    everything = published.join("")
+    expect not (everything + outcome.stdout + outcome.stderr).contains("secret")
+    expect not everything.contains("Jane") and not everything.contains("Elm")
   })
 }

@@ -20,7 +20,15 @@ pub type Edit =
   | overruled(inserter: Person, deleter: Person, Marking, Listing)
 
 pub type Lettering = roman | italic | asterisks | underlined
-pub type Divider = paragraph | ornament | blank_line | page_break | chapter
+
+// What a title or a heading is made of. A comment or hidden text may come before each word.
+pub type Aside = nothing | comment | hidden
+pub type Phrase = List<(Aside, Lettering, Edit)> where it.size <= 3
+
+// The label comes after "Chapter" and its number. A subtitle has a line to itself.
+pub data Heading { label: Phrase, subtitle: Phrase? }
+pub data Opening { title: Phrase?, heading: Heading }
+pub type Divider = paragraph | ornament | blank_line | page_break | chapter(Heading)
 
 // A passage is this many plain words, so that scenes fall on both sides of 40.
 pub type Length = Int where 1 <= it <= 45
@@ -30,40 +38,88 @@ pub type Step =
   | revision(outer: Edit, inner: Edit)  // three words, with another edit to the middle one
   | passage(Length)
   | divider(Divider, Edit)
-  | comment
-  | hidden
+  | aside(Aside)
 
 // A word, with / before it if it's italic, or else the start of a scene or a chapter.
 pub type Token = word(Text) | scene | chapter
 
 pub data Manuscript {
   body: Text = "",
+  title: List<Token> = [],
   tokens: List<Token> = [],
+  headings: List<List<List<Token>>> = [],  // the lines of each chapter's
   editors: Set<Person> = Set(),
   regions: List<Text> = [],
 }
 
-pub fn write(steps: [Step], accepted: [Person]) -> Manuscript {
-  var draft = Manuscript {
-    body: styled("center", "Chapter 1") + "<text:p>First",
-    tokens: [:chapter, :word("Chapter"), :word("1"), :word("First")],
+pub fn write(opening: Opening, steps: [Step], accepted: [Person]) -> Manuscript {
+  var draft = Manuscript {}, body = ""
+  if opening.title is some(title) {
+    (xml, words) = draft.phrase(title, "t", accepted)
+    draft.title = words
+    body.add(p("Jane Doe") + p("12 Elm St.") + styled("center", span("large", xml)))
+    body.add(styled("center", "by Jane Doe") + styled("page", ""))
   }
 
-  for at, step in steps {
-    xml = draft.take_step(step, "w{at}", accepted)
-    draft.body.add(xml)
-  }
+  body.add(draft.begin_chapter(opening.heading, "h", accepted, is_published: true))
+  body.add("<text:p>First")
+  draft.tokens.push(:word("First"))
+  for at, step in steps { body.add(draft.take_step(step, "w{at}", accepted)) }
 
-  draft.body = draft.regions.join("") + draft.body + " last.</text:p>"
+  draft.body = draft.regions.join("") + body + " last.</text:p>"
   draft.tokens.push(:word("last."))
   draft
+}
+
+// Returns the XML, and the words that are kept. Underlining isn't emphasis here.
+fn Manuscript.phrase(
+  edit self,
+  phrase: Phrase,
+  name: Str,
+  accepted: [Person],
+) -> (Text, List<Token>) {
+  var xml = "", words = List<Token>()
+  for at, (aside, lettering, tracking) in phrase {
+    word = "{name}p{at}"
+    xml.add(@track_words(tracking, aside_xml(aside) + " " + word_xml(word, lettering)))
+    if is_kept(tracking, accepted) {
+      words.push(:word(if lettering is :italic | :asterisks { "/{word}" } else { word }))
+    }
+  }
+
+  (xml, words)
+}
+
+fn Manuscript.begin_chapter(
+  edit self,
+  heading: Heading,
+  name: Str,
+  accepted: [Person],
+  is_published: Bool,
+) -> Text {
+  number = "{@headings.size + 1}"
+  (label_xml, label) = @phrase(heading.label, name, accepted)
+  var xml = styled("center", "Chapter {number}{label_xml}")
+  var lines: List<List<Token>> = [[Token.word("Chapter"), Token.word(number)] + label]
+  if heading.subtitle is some(phrase) {
+    (subtitle_xml, subtitle) = @phrase(phrase, "{name}s", accepted)
+    xml.add(styled("center", subtitle_xml))
+    if not subtitle.is_empty() { lines.push(subtitle) }
+  }
+
+  if is_published {
+    @tokens.push(:chapter)
+    for line in lines { @tokens.extend(line) }
+    @headings.push(lines)
+  }
+
+  xml
 }
 
 // Adds the step's tokens, and returns its XML. Its words begin with `name`.
 fn Manuscript.take_step(edit self, step: Step, name: Str, accepted: [Person]) -> Text {
   match step {
-    :comment => comment("secret")
-    :hidden => span("hidden", " secret")
+    :aside(aside) => aside_xml(aside)
     :word(lettering, tracking) => {
       if is_kept(tracking, accepted) {
         @tokens.push(:word(if lettering == :roman { name } else { "/{name}" }))
@@ -88,10 +144,8 @@ fn Manuscript.take_step(edit self, step: Step, name: Str, accepted: [Person]) ->
     }
     :divider(divider, tracking) => {
       @tokens.push(:word("end."))
-      if is_kept(tracking, accepted) { @tokens.append(divider_tokens(divider, @tokens)) }
+      xml = @divide(divider, name, accepted, is_published: is_kept(tracking, accepted))
       @tokens.push(:word("Then"))
-
-      xml = divider_xml(divider)
       " end.{@track(tracking, "</text:p>{xml}<text:p>", p("") + xml + p(""))} Then"
     }
   }
@@ -167,32 +221,43 @@ fn word_xml(word: Str, lettering: Lettering) -> Text {
   }
 }
 
+fn aside_xml(aside: Aside) -> Text {
+  match aside {
+    :nothing => ""
+    :comment => comment("secret")
+    :hidden => span("hidden", " secret")
+  }
+}
+
 // Two paragraphs follow a blank line, so that blank lines don't become this writer's habit.
-fn divider_xml(divider: Divider) -> Text {
-  match divider {
-    :paragraph => ""
-    :ornament => styled("center", "* * *")
-    :blank_line => p("") + p("Later.") + p("Still.")
-    :page_break => styled("page", "Later.") + p("Still.")
-    :chapter => styled("center", "Chapter 2")
+fn Manuscript.divide(
+  edit self,
+  divider: Divider,
+  name: Str,
+  accepted: [Person],
+  is_published: Bool,
+) -> Text {
+  after_gap: List<Token> = [:word("Later."), :word("Still.")]
+  gap = if @scene_length() < 40 { after_gap } else { [Token.scene] + after_gap }
+  (xml, tokens): (Text, List<Token>) = match divider {
+    :paragraph => ("", [])
+    :ornament => (styled("center", "* * *"), [:scene])
+    :blank_line => (p("") + p("Later.") + p("Still."), gap)
+    :page_break => (styled("page", "Later.") + p("Still."), gap)
+    :chapter(heading) => return @begin_chapter(heading, name, accepted, is_published)
   }
+
+  if is_published { @tokens.append(tokens) }
+  xml
 }
 
-fn divider_tokens(divider: Divider, before: [Token]) -> List<Token> {
-  match divider {
-    :paragraph => []
-    :ornament => [:scene]
-    :blank_line | :page_break if scene_length(before) < 40 => [:word("Later."), :word("Still.")]
-    :blank_line | :page_break => [:scene, :word("Later."), :word("Still.")]
-    :chapter => [:chapter, :word("Chapter"), :word("2")]
-  }
-}
-
-// The words since the last scene or chapter began, without the two of a chapter's heading.
-fn scene_length(tokens: [Token]) -> Int {
+// The words since the last scene or chapter began, without those of a chapter's heading.
+fn Manuscript.scene_length(self) -> Int {
   opening =
-    tokens.find_last_where(token => token is not :word(_)) else panic("a chapter comes first")
-  tokens[opening + 1..].size - if tokens[opening] == :chapter { 2 } else { 0 }
+    @tokens.find_last_where(token => token is not :word(_)) else panic("a chapter comes first")
+  heading = @headings.last() else panic("a chapter has a heading")
+  heading_words = if @tokens[opening] == :chapter { heading.sum(line => line.size) } else { 0 }
+  @tokens[opening + 1..].size - heading_words
 }
 
 // The longest run of whole scenes that's within the allowance.
@@ -207,11 +272,70 @@ pub fn excerpt(tokens: [Token], allowance: Int) -> [Token] {
   []
 }
 
-// Reads a chapter's page back.
-pub fn tokens_on(page: Str) -> List<Token> {
-  (_, some(rest)) = page.cut_text("<main>") else panic("a page has a main element")
-  var tokens: List<Token> = [:chapter], is_italic = false
-  for part in rest.cut_text("</main>").0.split('<') {
+pub fn words_of(text: Str) -> List<Token> { text.words().map(word => Token.word(word)) }
+
+fn Manuscript.shown_title(self) -> List<Token> {
+  if @title.is_empty() { words_of("Sample chapters") } else { @title }
+}
+
+fn Manuscript.label(self, chapter: Int) -> List<Token> { @headings[chapter].join(words_of("·")) }
+
+// A browser's tab has no italics.
+fn in_roman(tokens: [Token]) -> List<Token> {
+  tokens.map(token => if token is :word(word) { :word(word.trim_prefix("/")) } else { token })
+}
+
+// All that's on one page.
+pub data View { tab: List<Token>, main: List<Token>, footer: List<Token>, links: List<Text> }
+
+// The page of each chapter in an excerpt, and then the index.
+pub fn Manuscript.views(self, published: [Token]) -> List<View> {
+  chapters = published.split_where(token => token == :chapter)[1..]
+  if chapters.is_empty() { return [] }
+
+  var views = List<View>()
+  var index = View { tab: in_roman(@shown_title()), main: @shown_title(), footer: [], links: [] }
+  for at, chapter in chapters {
+    is_last = at + 1 == chapters.size
+    var footer = if is_last { "End of the sample" } else { "" }, links = List<Text>()
+    for (is_there, text, name) in [
+      (at > 0, "Previous", "chapter-{at}"),
+      (true, "Contents", "index"),
+      (not is_last, "Next", "chapter-{at + 2}"),
+    ] {
+      if not is_there { continue }
+      footer.add(" {text}")
+      links.push("./{name}.html")
+    }
+
+    tab = in_roman(@label(at) + words_of("|") + @shown_title())
+    views.push(View { tab, main: chapter, footer: words_of(footer), links })
+    index.main.append(@label(at))
+    index.links.push("./chapter-{at + 1}.html")
+  }
+
+  views + [index]
+}
+
+// Reads a page back.
+pub fn View.of(page: Str) -> View {
+  View {
+    tab: words_of(between(page, "<title>", "</title>")),
+    main: tokens_in(between(page, "<body>", "</main>")),
+    footer: tokens_in(between(page, "</main>", "</html>")),
+    links: page.split_text("href=\"").list()[1..].map(rest => "{rest.cut('"').0}"),
+  }
+}
+
+fn between(page: Str, start: Str, end: Str) -> Str {
+  (_, some(rest)) = page.cut_text(start) else panic("a page has {start}")
+  rest.cut_text(end).0
+}
+
+fn tokens_in(html: Str) -> List<Token> {
+  parts = html.split('<').list()
+  var tokens = words_of(parts[0]), is_italic = false
+  for part in parts[1..] {
     (tag, text) = part.cut('>')
     if tag == "hr" { tokens.push(:scene) }
     if tag is "em" | "/em" { is_italic = tag == "em" }
