@@ -18,6 +18,8 @@ type Group {
 type Habit { look: Look, group: Group }
 
 pub fn cast(all: [Line]) -> List<Cast> {
+  claim result.map(cast => cast.line) == all
+
   candidates = find_candidates(all)
   habit = chapter_habit(all, candidates)
   var casts = List<Cast>()

@@ -56,9 +56,14 @@ pub fn Line.is_byline(self) -> Bool { @text.starts_with("by ") or @text == "by" 
 pub fn Line.follows_closely(self) -> Bool { @blanks_before == 0 and not @starts_page }
 
 pub fn describe(all: [Paragraph]) -> List<Line> {
+  // Each paragraph that has text is one line, unchanged and in order.
+  claim result.map(line => line.paragraph) == all.filter(paragraph => paragraph.glyphs.size > 0)
+
   prose = commonest_setting(all)
   var lines = List<Line>(), blanks_before = 0, starts_page = false, losses = List<Loss>()
-  for paragraph in all {
+  for at, paragraph in all {
+    invariant lines.map(line => line.paragraph) == all[..at].filter(done => done.glyphs.size > 0)
+
     if paragraph.layout.starts_page { starts_page = true }
     for loss in paragraph.losses { _ = losses.push_unique(loss) }
 

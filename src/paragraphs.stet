@@ -26,9 +26,85 @@ pub fn plain_text(glyphs: [Glyph]) -> Text {
   text
 }
 
+// The words that these spell, with their italics, and with one space after each but an unfinished
+// last one. Invisible characters are left out.
+pub spec fn wording(glyphs: [Glyph]) -> [Glyph] {
+  last = glyphs.last() else return []
+  earlier = wording(glyphs[..glyphs.size - 1])
+  if last.char.is_space() { return with_space(earlier) }
+  if unicode.is_default_ignorable(last.char) { earlier } else { earlier + [last] }
+}
+
+pub spec fn with_space(words: [Glyph]) -> [Glyph] {
+  if words.last() is some(last) and last.char != ' ' {
+    words + [Glyph { char: ' ' }]
+  } else {
+    words
+  }
+}
+
+// Whether these differ only in how wide their spaces are, and in invisible characters.
+pub spec fn has_same_words(a: [Glyph], b: [Glyph]) -> Bool {
+  with_space(wording(a)) == with_space(wording(b))
+}
+
+spec fn in_format(chars: [Char], format: Format) -> [Glyph] {
+  chars.map(char => Glyph {
+    char,
+    is_italic: format.is_italic,
+    is_bold: format.is_bold,
+    is_underlined: format.is_underlined,
+  })
+}
+
+// What she typed in these pieces. A tab or a line break is a space.
+pub spec fn typed(all: [Piece]) -> [Glyph] {
+  last = all.last() else return []
+  earlier = typed(all[..all.size - 1])
+  match last.content {
+    :text(text, format) => earlier + in_format(text.chars.remaining(), format)
+    :spaces(_) | :line_break => earlier + [Glyph { char: ' ' }]
+    :loss(_) | :rejoin | :paragraph_end(_) => earlier
+  }
+}
+
+// The pieces of each paragraph, up to and including its end.
+pub spec fn ended(all: [Piece]) -> [[Piece]] {
+  last = all.last() else return []
+  earlier = all[..all.size - 1]
+  if last.content is not :paragraph_end(_) { return ended(earlier) }
+  ended(earlier) + [unended(earlier) + [last]]
+}
+
+// The pieces after the last paragraph's end.
+pub spec fn unended(all: [Piece]) -> [Piece] {
+  last = all.last() else return []
+  if last.content is :paragraph_end(_) { [] } else { unended(all[..all.size - 1]) + [last] }
+}
+
 pub fn gather(all: [Piece]) -> List<Paragraph> {
+  // Each paragraph has the words that she typed in it, in order and with their italics. No word is
+  // split in two or joined to the next.
+  claim ended(all).size <= result.size <= ended(all).size + 1
+  claim every at, own in ended(all) { has_same_words(result[at].glyphs, typed(own)) }
+
+  // Settling can take away the last paragraph's end, and that doesn't lose its words.
+  claim has_same_words(result.get(ended(all).size)?.glyphs else [], typed(unended(all)))
+
   var paragraphs = List<Paragraph>(), open = Paragraph {}, is_rejoined = false
-  for piece in all {
+  for at, piece in all {
+    invariant paragraphs.size == ended(all[..at]).size
+    invariant every i, own in ended(all[..at]) { has_same_words(paragraphs[i].glyphs, typed(own)) }
+    invariant wording(open.glyphs) == wording(typed(unended(all[..at])))
+
+    if piece.content is :text(text, format) {
+      proof same_start(
+        open.glyphs,
+        typed(unended(all[..at])),
+        in_format(text.chars.remaining(), format),
+      )
+    }
+
     // A paragraph has the layout that its first words were written in.
     if open.glyphs.is_empty() and not is_rejoined { open.layout = piece.layout }
 
@@ -53,8 +129,16 @@ pub fn gather(all: [Piece]) -> List<Paragraph> {
 }
 
 fn Paragraph.add_text(edit self, text: Str, format: Format) {
+  claim wording(@glyphs) == wording(old @glyphs + in_format(text.chars.remaining(), format))
+
   Format { is_italic, is_bold, is_underlined, .. } = format
+  spec var done: [Char] = []
   for char in text.chars {
+    invariant done + _rest.chars.remaining() == text.chars.remaining()
+    invariant wording(@glyphs) == wording(old @glyphs + in_format(done, format))
+
+    spec done = done + [char]
+
     glyph = Glyph { char, is_italic, is_bold, is_underlined }
     if char is ' ' | '\t' | '\r' | '\n' {
       // In OpenDocument, any run of these is one space, and it doesn't indent a paragraph.
@@ -72,6 +156,8 @@ fn Paragraph.add_text(edit self, text: Str, format: Format) {
 }
 
 fn Paragraph.add_space(edit self, space: Glyph, columns: u32) {
+  claim if space.char.is_space() { wording(@glyphs) == with_space(wording(old @glyphs)) }
+
   match @glyphs.last() {
     none => @typed_indent += columns
     some(last) => if space.char != ' ' or not last.char.is_space() { @glyphs.push(space) }
@@ -79,11 +165,27 @@ fn Paragraph.add_space(edit self, space: Glyph, columns: u32) {
 }
 
 fn Paragraph.add_line_break(edit self) {
+  claim wording(@glyphs) == with_space(wording(old @glyphs))
+
   if @glyphs.last()?.char == ' ' { _ = @glyphs.pop() }
   if not @glyphs.is_empty() { @glyphs.push(Glyph { char: '\n' }) }
 }
 
 fn Paragraph.finished(take self) -> Paragraph {
-  while @glyphs.last() is some(last) and last.char.is_space() { _ = @glyphs.pop() }
+  claim has_same_words(result.glyphs, old @glyphs)
+
+  while @glyphs.last() is some(last) and last.char.is_space() {
+    invariant has_same_words(@glyphs, old @glyphs)
+
+    _ = @glyphs.pop()
+  }
+
   self
+}
+
+proof fn same_start(a: [Glyph], b: [Glyph], more: [Glyph]) {
+  require wording(a) == wording(b)
+  claim wording(a + more) == wording(b + more)
+
+  if more.size > 0 { same_start(a, b, more[..more.size - 1]) }
 }
