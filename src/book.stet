@@ -24,13 +24,26 @@ pub data Book {
 }
 
 pub fn Book.of(all: [Line], given_title: Str? = none) -> Book {
+  // The blocks are the story's lines, from where it was found to start.
+  claim if headings.cast(all) returns casts {
+    has_own_words(result.blocks, without_ornaments(casts[front_matter.story_start(casts)..]))
+  }
+
+  // The title is the one that she gave, or else has the words of one of her lines.
+  claim if given_title is some(given) {
+    result.title.map(glyph => glyph.char) == given.chars.remaining()
+  } else {
+    result.title.size == 0
+      or any line in all { emphasis.keeps_words(result.title, line.paragraph.glyphs) }
+  }
+
   casts = headings.cast(all)
   start = front_matter.story_start(casts)
   found = if given_title is none { front_matter.title(casts[..start]) } else { none }
   title: List<Glyph> = if found is some(line) {
     emphasis.infer(line.paragraph.glyphs, underlining_is_emphasis: false)
   } else {
-    (given_title else "").chars.map(char => Glyph { char })
+    (given_title else "").char_list().map(char => Glyph { char })
   }
 
   usual_blanks = breaks.usual_gap(all[start..])
@@ -40,6 +53,18 @@ pub fn Book.of(all: [Line], given_title: Str? = none) -> Book {
     left_out: all[..start].filter(line => line != found).map(line => line.paragraph.glyphs),
     usual_blanks,
     blocks: blocks_of(casts[start..], usual_blanks),
+  }
+}
+
+spec fn without_ornaments(story: [Cast]) -> [Cast] {
+  story.filter(cast => not breaks.is_ornament(cast.line))
+}
+
+// Whether each block has its own line's words and italics, and is a heading just if that line is.
+spec fn has_own_words(blocks: [Block], published: [Cast]) -> Bool {
+  blocks.size == published.size and every at, block in blocks {
+    emphasis.keeps_words(block.glyphs, published[at].line.paragraph.glyphs)
+      and (block.kind is :heading | :subtitle) == (published[at].role != :text)
   }
 }
 
@@ -60,6 +85,7 @@ spec fn last_scene_words(blocks: [Block]) -> Int {
 }
 
 fn blocks_of(story: [Cast], usual_blanks: Int) -> List<Block> {
+  claim has_own_words(result, without_ornaments(story))
   claim result.size == marked_starts(story).size
 
   // Within the story, nothing but an ornament or a heading ends a scene of under 40 words.
@@ -71,6 +97,7 @@ fn blocks_of(story: [Cast], usual_blanks: Int) -> List<Block> {
 
   var blocks = List<Block>(), after_last = 0, scene_words = 0
   for at, cast in story {
+    invariant has_own_words(blocks, without_ornaments(story[..at]))
     invariant blocks.size == marked_starts(story[..at]).size
     invariant after_last == at or breaks.is_ornament(story[at - 1].line)
     invariant scene_words == last_scene_words(blocks)
@@ -125,6 +152,8 @@ fn leads_to_chapter(rest: [Cast]) -> Bool {
 }
 
 fn block_of(cast: Cast) -> Block {
+  claim emphasis.keeps_words(result.glyphs, cast.line.paragraph.glyphs)
+
   typed = cast.line.paragraph.glyphs
   is_text = cast.role == :text
   glyphs = emphasis.infer(typed, underlining_is_emphasis: is_text)

@@ -21,14 +21,26 @@ spec fn is_faithful(after: [Glyph], before: [Glyph]) -> Bool {
   }
 }
 
+// Whether nothing but markers was removed, nothing was added or moved, and no italics were lost.
+// Where she typed no marker and underlined nothing, no italics were added either.
+pub spec fn keeps_words(after: [Glyph], before: [Glyph]) -> Bool {
+  is_faithful(without_markers(after), without_markers(before))
+    and if every glyph in before { is_plain(glyph) } { after == before }
+}
+
+spec fn is_plain(glyph: Glyph) -> Bool {
+  glyph.char != '*' and glyph.char != '_' and not glyph.is_underlined
+}
+
 // Markers that aren't in a pair are left as they were typed.
 pub fn infer(glyphs: [Glyph], underlining_is_emphasis: Bool) -> List<Glyph> {
-  claim is_faithful(without_markers(result), without_markers(glyphs))
+  claim keeps_words(result, glyphs)
 
   meanings = find_meanings(glyphs)
   var emphasized = List<Glyph>()
   for at, glyph in glyphs {
     invariant is_faithful(without_markers(emphasized), without_markers(glyphs[..at]))
+    invariant if every typed in glyphs { is_plain(typed) } { emphasized == glyphs[..at] }
 
     meaning = meanings[at]
     if meaning.is_paired and is_marker(glyph.char) { continue }
@@ -45,8 +57,16 @@ pub fn infer(glyphs: [Glyph], underlining_is_emphasis: Bool) -> List<Glyph> {
 
 // A pair is two equal runs of up to three markers, at the start of a word and at the end of one.
 fn find_meanings(glyphs: [Glyph]) -> List<Meaning> {
+  claim if every glyph in glyphs { is_plain(glyph) } {
+    every meaning in result { meaning == Meaning {} }
+  }
+
   var meanings = List.filled(glyphs.size, Meaning {}), openers = Map<(Char, Int), Int>(), end = 0
   while end < glyphs.size {
+    invariant if every glyph in glyphs { is_plain(glyph) } {
+      every meaning in meanings { meaning == Meaning {} }
+    }
+
     start = end
     char = glyphs[start].char
     while end < glyphs.size and glyphs[end].char == char { end += 1 }

@@ -62,6 +62,10 @@ fn first_chapter(casts: [Cast]) -> Size? {
 
 // The title has the word processor's style for one, or else is the largest line that stands out.
 pub fn title(front: [Cast]) -> Line? {
+  claim if result is some(line) {
+    any cast in front { cast.line == line }
+  }
+
   all = front.map(cast => cast.line)
   if all.first_where(line => line.paragraph.layout.is_title) is some(line) { return line }
   all.filter(could_be_title).min_by(line => -(line.look.larger_points else 0))
