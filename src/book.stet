@@ -19,7 +19,7 @@ pub data Book {
   title: List<Glyph>,  // It's empty if there's none.
   is_title_guessed: Bool,
   left_out: List<List<Glyph>>,  // the other lines that came before the story
-  usual_blanks: Int,            // between paragraphs of one scene
+  usual_blanks: Size,           // between paragraphs of one scene
   blocks: List<Block>,
 }
 
@@ -27,6 +27,10 @@ pub fn Book.of(all: [Line], given_title: Str? = none) -> Book {
   // The blocks are the story's lines, from where it was found to start.
   claim if headings.cast(all) returns casts {
     has_own_words(result.blocks, without_ornaments(casts[front_matter.story_start(casts)..]))
+  }
+
+  claim if headings.cast(all) returns casts {
+    opens_at_pauses(result.blocks, casts[front_matter.story_start(casts)..], result.usual_blanks)
   }
 
   // The title is the one that she gave, or else has the words of one of her lines.
@@ -84,9 +88,26 @@ spec fn last_scene_words(blocks: [Block]) -> Int {
   if last.opens == :nothing { last_scene_words(blocks[..blocks.size - 1]) + own } else { own }
 }
 
+// Whether scenes and chapters open where the manuscript pauses, and nowhere else.
+spec fn opens_at_pauses(blocks: [Block], story: [Cast], usual_blanks: Int) -> Bool {
+  published = without_ornaments(story)
+  is_marked = marked_starts(story)
+  blocks.size == published.size and blocks.size == is_marked.size and every at in 1..blocks.size {
+    line = published[at].line
+    follows_gap = line.starts_page or line.blanks_before > usual_blanks
+    follows_text = published[at - 1].role == :text
+    match blocks[at].opens {
+      :chapter => follows_text and published[at].role != :text
+      :scene =>
+        follows_text and (is_marked[at] or (follows_gap and last_scene_words(blocks[..at]) >= 40))
+      :nothing => not (follows_text and is_marked[at])
+    }
+  }
+}
+
 fn blocks_of(story: [Cast], usual_blanks: Int) -> List<Block> {
   claim has_own_words(result, without_ornaments(story))
-  claim result.size == marked_starts(story).size
+  claim opens_at_pauses(result, story, usual_blanks)
 
   // Within the story, nothing but an ornament or a heading ends a scene of under 40 words.
   claim every at in 1..result.size {
@@ -98,7 +119,13 @@ fn blocks_of(story: [Cast], usual_blanks: Int) -> List<Block> {
   var blocks = List<Block>(), after_last = 0, scene_words = 0
   for at, cast in story {
     invariant has_own_words(blocks, without_ornaments(story[..at]))
-    invariant blocks.size == marked_starts(story[..at]).size
+    invariant opens_at_pauses(blocks, story[..at], usual_blanks)
+    invariant (after_last == 0) == (blocks.size == 0)
+    invariant if after_last > 0 {
+      identical(without_ornaments(story[..at])[blocks.size - 1], story[after_last - 1])
+    }
+
+    invariant if after_last == at and at > 0 { not breaks.is_ornament(story[at - 1].line) }
     invariant after_last == at or breaks.is_ornament(story[at - 1].line)
     invariant scene_words == last_scene_words(blocks)
     invariant every i in 1..blocks.size {

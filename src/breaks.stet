@@ -13,7 +13,10 @@ const min_scene_words = 40
 
 // A line such as "* * *". One that has only "…" or a dash is speech, unless it's centered.
 pub fn is_ornament(line: Line) -> Bool {
-  claim if result { not line.has_words() }
+  // An ornament isn't published, so it mustn't have a word in it.
+  claim if result {
+    every char in line.text.chars { not unicode.is_letter(char) and not unicode.is_digit(char) }
+  }
 
   if line.has_words() or line.paragraph.layout.is_in_table { return false }
   line.look.align == :center or (is_usual_ornament(line) and line.text is not "-" | "–" | "—")
@@ -25,8 +28,8 @@ fn is_usual_ornament(line: Line) -> Bool {
 
 // Some writers leave blank lines between all of their paragraphs. Returns how many, if most
 // paragraphs of prose have the same number before them.
-pub fn usual_gap(all: [Line]) -> Int {
-  var tally = Map<Int, Int>(), total = 0
+pub fn usual_gap(all: [Line]) -> Size {
+  var tally = Map<Size, Int>(), total = 0
   for at in 1..all.size {
     if all[at - 1..=at].any(line => not line.is_prose() or is_displayed(line)) { continue }
     tally.increment(all[at].blanks_before)

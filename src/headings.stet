@@ -17,8 +17,24 @@ type Group {
 
 type Habit { look: Look, group: Group }
 
+// Whether she made it a heading, or it's short and something sets it apart from the prose.
+spec fn is_set_apart(line: Line) -> Bool {
+  look = line.look
+  has_sign = look.align == :center
+    or look.larger_points is not none
+    or look.is_bold
+    or look.is_heading
+    or line.label is not none
+    or line.starts_page
+
+  line.paragraph.layout.is_heading or (line.word_count <= 12 and has_sign)
+}
+
 pub fn cast(all: [Line]) -> List<Cast> {
   claim result.map(cast => cast.line) == all
+
+  // The harm: the excerpt could stop before an ordinary paragraph that was taken for a heading.
+  claim every cast in result { cast.role == :text or is_set_apart(cast.line) }
 
   candidates = find_candidates(all)
   habit = chapter_habit(all, candidates)
@@ -62,6 +78,10 @@ fn is_one_block(above: Line, below: Line) -> Bool {
 }
 
 fn find_candidates(all: [Line]) -> List<Bool> {
+  claim result.size == all.size and every at, line in all {
+    if result[at] { is_set_apart(line) }
+  }
+
   var candidates = List.filled_by(all.size, at => could_be_heading(all, at))
 
   // Chapter labels in a row, with nothing between them, are a typed table of contents.
@@ -86,6 +106,8 @@ fn is_listed_after(above: Line, below: Line) -> Bool {
 }
 
 fn could_be_heading(all: [Line], at: Int) -> Bool {
+  claim if result { is_set_apart(all[at]) }
+
   line = all[at]
   layout = line.paragraph.layout
   if not line.has_words() or layout.is_in_table or layout.is_title { return false }

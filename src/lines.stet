@@ -24,7 +24,7 @@ pub data Line {
   word_count: Size,
   look: Look,
   label: Label?,
-  blanks_before: Int,
+  blanks_before: Size,
   starts_page: Bool,
   losses: List<Loss>,  // its own, and those of the empty paragraphs before it
 }
@@ -55,14 +55,52 @@ pub fn Line.is_byline(self) -> Bool { @text.starts_with("by ") or @text == "by" 
 // Whether nothing comes between this line and the one before it.
 pub fn Line.follows_closely(self) -> Bool { @blanks_before == 0 and not @starts_page }
 
+spec data Gap { blanks: Int, has_page_break: Bool }
+
+// What comes after the last of these paragraphs that has text.
+spec fn gap_after(all: [Paragraph]) -> Gap {
+  last = all.last() else return Gap { blanks: 0, has_page_break: false }
+  if last.glyphs.size > 0 {
+    return Gap { blanks: 0, has_page_break: last.layout.ends_page }
+  }
+
+  earlier = gap_after(all[..all.size - 1])
+  is_blank = last.losses.size == 0 and not last.layout.is_in_table
+  Gap {
+    blanks: earlier.blanks + if is_blank { 1 } else { 0 },
+    has_page_break: earlier.has_page_break or last.layout.starts_page or last.layout.ends_page,
+  }
+}
+
+// What comes before each paragraph that has text.
+spec fn gaps(all: [Paragraph]) -> [Gap] {
+  last = all.last() else return []
+  earlier = all[..all.size - 1]
+  if last.glyphs.size == 0 { gaps(earlier) } else { gaps(earlier) + [gap_after(earlier)] }
+}
+
+spec fn describes(line: Line, gap: Gap) -> Bool {
+  line.text.chars.remaining() == line.paragraph.glyphs.map(glyph => glyph.char)
+    and line.word_count == words.count(line.paragraph.glyphs)
+    and line.blanks_before == gap.blanks
+    and line.starts_page == (gap.has_page_break or line.paragraph.layout.starts_page)
+}
+
 pub fn describe(all: [Paragraph]) -> List<Line> {
   // Each paragraph that has text is one line, unchanged and in order.
   claim result.map(line => line.paragraph) == all.filter(paragraph => paragraph.glyphs.size > 0)
+
+  // A line has its own text, and just the blank lines and page breaks that come before it.
+  claim result.size == gaps(all).size
+    and every at, line in result { describes(line, gaps(all)[at]) }
 
   prose = commonest_setting(all)
   var lines = List<Line>(), blanks_before = 0, starts_page = false, losses = List<Loss>()
   for at, paragraph in all {
     invariant lines.map(line => line.paragraph) == all[..at].filter(done => done.glyphs.size > 0)
+    invariant lines.size == gaps(all[..at]).size
+    invariant every i, line in lines { describes(line, gaps(all[..at])[i]) }
+    invariant gap_after(all[..at]) == Gap { blanks: blanks_before, has_page_break: starts_page }
 
     if paragraph.layout.starts_page { starts_page = true }
     for loss in paragraph.losses { _ = losses.push_unique(loss) }

@@ -21,8 +21,15 @@ pub data Paragraph {
 }
 
 pub fn plain_text(glyphs: [Glyph]) -> Text {
+  claim result.chars.remaining() == glyphs.map(glyph => glyph.char)
+
   var text = ""
-  for glyph in glyphs { text.push_char(glyph.char) }
+  for at, glyph in glyphs {
+    invariant text.chars.remaining() == glyphs[..at].map(done => done.char)
+
+    text.push_char(glyph.char)
+  }
+
   text
 }
 
@@ -82,6 +89,13 @@ pub spec fn unended(all: [Piece]) -> [Piece] {
   if last.content is :paragraph_end(_) { [] } else { unended(all[..all.size - 1]) + [last] }
 }
 
+// Whether the paragraph makes no gap that its pieces don't have. Its page breaks are in its layout.
+spec fn adds_no_gap(paragraph: Paragraph, own: [Piece]) -> Bool {
+  is_blank = paragraph.glyphs.size == 0 and paragraph.losses.size == 0
+  (any piece in own { piece.layout == paragraph.layout })
+    and if is_blank { own.last()?.content == :paragraph_end(false) }
+}
+
 pub fn gather(all: [Piece]) -> List<Paragraph> {
   // Each paragraph has the words that she typed in it, in order and with their italics. No word is
   // split in two or joined to the next.
@@ -91,11 +105,24 @@ pub fn gather(all: [Piece]) -> List<Paragraph> {
   // Settling can take away the last paragraph's end, and that doesn't lose its words.
   claim has_same_words(result.get(ended(all).size)?.glyphs else [], typed(unended(all)))
 
+  // A paragraph that had text before settling is never taken for a blank line.
+  claim every at, paragraph in result {
+    adds_no_gap(paragraph, ended(all).get(at) else unended(all))
+  }
+
   var paragraphs = List<Paragraph>(), open = Paragraph {}, is_rejoined = false
   for at, piece in all {
     invariant paragraphs.size == ended(all[..at]).size
     invariant every i, own in ended(all[..at]) { has_same_words(paragraphs[i].glyphs, typed(own)) }
     invariant wording(open.glyphs) == wording(typed(unended(all[..at])))
+    invariant every i, own in ended(all[..at]) { adds_no_gap(paragraphs[i], own) }
+    invariant if unended(all[..at]).size == 0 {
+      open.glyphs.size == 0 and open.losses.size == 0 and not is_rejoined
+    } else {
+      any earlier in unended(all[..at]) { earlier.layout == open.layout }
+    }
+
+    invariant open.glyphs.size == 0 or not open.glyphs[0].char.is_space()
 
     if piece.content is :text(text, format) {
       proof same_start(
@@ -173,6 +200,9 @@ fn Paragraph.add_line_break(edit self) {
 
 fn Paragraph.finished(take self) -> Paragraph {
   claim has_same_words(result.glyphs, old @glyphs)
+  claim if (old @glyphs).first() is some(first) and not first.char.is_space() {
+    result.glyphs.size > 0
+  }
 
   while @glyphs.last() is some(last) and last.char.is_space() {
     invariant has_same_words(@glyphs, old @glyphs)
