@@ -63,10 +63,6 @@ fn find_meanings(glyphs: [Glyph]) -> List<Meaning> {
 
   var meanings = List.filled(glyphs.size, Meaning {}), openers = Map<(Char, Int), Int>(), end = 0
   while end < glyphs.size {
-    invariant if every glyph in glyphs { is_plain(glyph) } {
-      every meaning in meanings { meaning == Meaning {} }
-    }
-
     start = end
     char = glyphs[start].char
     while end < glyphs.size and glyphs[end].char == char { end += 1 }

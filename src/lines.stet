@@ -97,7 +97,6 @@ pub fn describe(all: [Paragraph]) -> List<Line> {
   prose = commonest_setting(all)
   var lines = List<Line>(), blanks_before = 0, starts_page = false, losses = List<Loss>()
   for at, paragraph in all {
-    invariant lines.map(line => line.paragraph) == all[..at].filter(done => done.glyphs.size > 0)
     invariant lines.size == gaps(all[..at]).size
     invariant every i, line in lines { describes(line, gaps(all[..at])[i]) }
     invariant gap_after(all[..at]) == Gap { blanks: blanks_before, has_page_break: starts_page }

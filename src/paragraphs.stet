@@ -22,13 +22,10 @@ pub data Paragraph {
 
 pub fn plain_text(glyphs: [Glyph]) -> Text {
   claim result.chars.remaining() == glyphs.map(glyph => glyph.char)
+  claim result.bytes == glyphs.flat_map(glyph => "{glyph.char}".bytes)
 
   var text = ""
-  for at, glyph in glyphs {
-    invariant text.chars.remaining() == glyphs[..at].map(done => done.char)
-
-    text.push_char(glyph.char)
-  }
+  for glyph in glyphs { text.push_char(glyph.char) }
 
   text
 }
