@@ -5,7 +5,8 @@ import ./excerpt { Excerpt }
 import ./paragraphs { Glyph }
 import ./screen { Mark, roman, shows }
 
-pub data Page { name: Text, html: Text }
+// The title is for the browser's tab.
+pub data Page { name: Text, title: Text, body: Html }
 
 pub const index_name = "index.html"
 
@@ -16,28 +17,72 @@ const style: Html = embed "style.html"
 
 pub fn chapter_name(number: Int) -> Text { "chapter-{number}.html" }
 
+// A paragraph has a line to itself, after a row of asterisks if nothing else marks its new scene.
+spec fn block_text(block: Block) -> [Mark] {
+  has_rule = block.opens == :scene and block.kind != :heading
+  roman(if has_rule { "* * *\n" } else { "" }) + lettered(block.glyphs) + roman("\n")
+}
+
+spec fn navigation_text(number: Int, count: Int) -> [Mark] {
+  roman(if number > 1 { "Previous\n" } else { "" })
+    + roman("Contents\n")
+    + roman(if number < count { "Next\n" } else { "" })
+}
+
+spec fn ending_text(is_last: Bool) -> [Mark] {
+  roman(if is_last { "End of the sample\n" } else { "" })
+}
+
+spec fn on_own_lines(text: [Mark]) -> [Mark] { roman("\n") + text + roman("\n") }
+
+// All that's on a chapter's page.
+spec fn chapter_text(chapter: [Block], number: Int, count: Int) -> [Mark] {
+  on_own_lines(chapter.flat_map(block => block_text(block)))
+    + ending_text(number == count)
+    + on_own_lines(navigation_text(number, count))
+}
+
 // Returns the chapters' pages in order, and then the index.
 pub fn render(sample: Excerpt) -> List<Page> {
+  // Each chapter's page shows its paragraphs, and no other words but those of the footer.
+  claim if chapters(sample.blocks) returns all {
+    result.size == all.size + 1 and every at, chapter in all {
+      result[at].name == "chapter-{at + 1}.html"
+        and shows(result[at].body.text(), chapter_text(chapter, at + 1, all.size))
+    }
+  }
+
   all = chapters(sample.blocks)
   title = if sample.title.is_empty() { "Sample chapters" } else { one_line(sample.title) }
   var pages = List<Page>(), entries = List<Html>()
   for at, chapter in all {
+    invariant pages.size == at and every i in 0..at {
+      pages[i].name == "chapter-{i + 1}.html"
+        and shows(pages[i].body.text(), chapter_text(all[i], i + 1, all.size))
+    }
+
     name = chapter_name(at + 1)
-    label = chapter_label(chapter)
-    body: Html = "<main>\n{chapter.map(block_html)}</main>\n{footer(at + 1, all.size)}"
-    pages.push(Page { name, html: page_html("{label} | {title}", body) })
+    body = chapter_html(chapter, at + 1, all.size)
+    pages.push(Page { name, title: "{chapter_label(chapter)} | {title}", body })
     entries.push("<li><a href=\"./{name}\">{label_html(chapter)}</a></li>\n")
   }
 
   heading: Html = if sample.title.is_empty() { "{title}" } else { glyphs_html(sample.title, false) }
   contents: Html = "<main>\n<h1>{heading}</h1>\n<ol>\n{entries}</ol>\n</main>\n"
-  pages.push(Page { name: index_name, html: page_html(title, contents) })
+  pages.push(Page { name: index_name, title, body: contents })
   pages
 }
 
 pub fn chapters(blocks: [Block]) -> List<List<Block>> {
   // Each paragraph is on one page, in the order that it was written.
   claim result.flat_map(chapter => chapter) == blocks
+
+  // A new page begins where a chapter opens, and nowhere else.
+  claim every number, chapter in result {
+    chapter.size > 0
+      and (number == 0 or chapter[0].opens == :chapter)
+      and every at in 1..chapter.size { chapter[at].opens != :chapter }
+  }
 
   var all = List<List<Block>>(), start = 0
   for end in 1..blocks.size {
@@ -72,8 +117,20 @@ fn label_html(chapter: [Block]) -> Html {
 
 fn one_line(glyphs: [Glyph]) -> Text { paragraphs.plain_text(glyphs).replace("\n", " ") }
 
-fn page_html(title: Str, body: Html) -> Text {
-  page: Html = """
+// The whole file.
+pub fn Page.html(self) -> Text {
+  claim result.bytes
+    == head(@title).text().bytes
+      + "<body>\n".bytes
+      + @body.text().bytes
+      + "</body>\n</html>\n".bytes
+
+  page: Html = "{head(@title)}<body>\n{@body}</body>\n</html>\n"
+  page.into_text()
+}
+
+fn head(title: Str) -> Html {
+  """
     <!doctype html>
     <html>
     <head>
@@ -82,38 +139,117 @@ fn page_html(title: Str, body: Html) -> Text {
     <meta name="viewport" content="width=device-width, initial-scale=1">
     <title>{title}</title>
     {style}</head>
-    <body>
-    {body}</body>
-    </html>
 
     """
-
-  page.into_text()
 }
 
-fn footer(number: Int, count: Int) -> Html {
-  var links = List<Html>()
+fn chapter_html(chapter: [Block], number: Int, count: Int) -> Html {
+  claim shows(result.text(), chapter_text(chapter, number, count))
+
+  var html = enclose("<main>\n", blocks_html(chapter), "</main>\n")
+  append(edit html, ending(number == count))
+  append(edit html, enclose("<nav>\n", navigation(number, count), "</nav>\n"))
+  html
+}
+
+fn blocks_html(blocks: [Block]) -> Html {
+  claim shows(result.text(), blocks.flat_map(block => block_text(block)))
+
+  var html: Html = ""
+  for at, block in blocks {
+    invariant shows(html.text(), blocks[..at].flat_map(done => block_text(done)))
+
+    append(edit html, block_html(block))
+  }
+
+  html
+}
+
+fn ending(is_last: Bool) -> Html {
+  claim shows(result.text(), ending_text(is_last))
+
+  if is_last { "<p class=\"end\">End of the sample</p>\n" } else { "" }
+}
+
+fn navigation(number: Int, count: Int) -> Html {
+  claim shows(result.text(), navigation_text(number, count))
+
+  var html: Html = ""
   if number > 1 {
-    links.push("<a rel=\"prev\" href=\"./{chapter_name(number - 1)}\">Previous</a>\n")
+    append(edit html, link(chapter_name(number - 1), "Previous", rel: "prev"))
   }
 
-  links.push("<a href=\"./{index_name}\">Contents</a>\n")
+  append(edit html, link(index_name, "Contents"))
   if number < count {
-    links.push("<a rel=\"next\" href=\"./{chapter_name(number + 1)}\">Next</a>\n")
+    append(edit html, link(chapter_name(number + 1), "Next", rel: "next"))
   }
 
-  ending: Html = if number == count { "<p class=\"end\">End of the sample</p>\n" } else { "" }
-  "{ending}<nav>\n{links}</nav>\n"
+  html
+}
+
+fn link(name: Str, label: Str, rel: Str? = none) -> Html {
+  claim shows(result.text(), roman(label) + roman("\n"))
+
+  enclose(link_tag(name, rel), text_html(label), "</a>\n")
+}
+
+fn link_tag(name: Str, rel: Str?) -> Html {
+  claim shows(result.text(), [])
+
+  tag: Html = if rel is some(kind) {
+    "<a rel=\"{kind}\" href=\"./{name}\">"
+  } else {
+    "<a href=\"./{name}\">"
+  }
+
+  proof screen.silent(tag.text())
+  tag
 }
 
 fn block_html(block: Block) -> Html {
+  claim shows(result.text(), block_text(block))
+
   text = glyphs_html(block.glyphs, shows_bold: block.kind is not :heading | :subtitle)
   if block.kind == :heading {
-    return if block.opens == :chapter { "<h1>{text}</h1>\n" } else { "<h2>{text}</h2>\n" }
+    return if block.opens == :chapter {
+      enclose("<h1>", text, "</h1>\n")
+    } else {
+      enclose("<h2>", text, "</h2>\n")
+    }
   }
 
-  rule: Html = if block.opens == :scene { "<hr>\n" } else { "" }
-  "{rule}<p class=\"{block.kind.name}\">{text}</p>\n"
+  var html: Html = if block.opens == :scene { "<hr>\n" } else { "" }
+  append(edit html, enclose(paragraph_tag(block.kind), text, "</p>\n"))
+  html
+}
+
+fn paragraph_tag(kind: book.Kind) -> Html {
+  claim shows(result.text(), [])
+
+  tag: Html = "<p class=\"{kind.name}\">"
+  proof screen.silent(tag.text())
+  tag
+}
+
+fn append(edit html: Html, more: Html) {
+  proved require screen.is_closed(html.text()), screen.is_closed(more.text())
+  claim shows(html.text(), screen.shown((old html).text()) + screen.shown(more.text()))
+
+  proof screen.joined(html.text(), more.text())
+  html.add(more)
+}
+
+fn enclose(before: Html, inside: Html, after: Html) -> Html {
+  proved require screen.is_closed(before.text()),
+    screen.is_closed(inside.text()),
+    screen.is_closed(after.text())
+  claim shows(
+    result.text(),
+    screen.shown(before.text()) + screen.shown(inside.text()) + screen.shown(after.text()),
+  )
+
+  proof screen.framed(before.text(), inside.text(), after.text())
+  "{before}{inside}{after}"
 }
 
 // Each character in order, and italic just if it's meant to be.

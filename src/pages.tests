@@ -13,7 +13,7 @@ fn between(html: Str, start: Str, end: Str) -> Str {
 test "a chapter's page has its headings, scenes and emphasis" {
   middle = "It was {span("i", "not")} **so**.<text:line-break/>No."
   [page, _] = rendered("^!Chapter 1|^Home|{middle}|^***|P|:Dear Tom.|^2|P") else panic("two pages")
-  expect between(page.html, "<main>", "</main>") == """
+  expect between(page.html(), "<main>", "</main>") == """
     <h1>Chapter 1</h1>
     <p class="subtitle">Home</p>
     <p class="prose">It was <em>not</em> <strong>so</strong>.<br>
@@ -29,20 +29,20 @@ test "a chapter's page has its headings, scenes and emphasis" {
 test "the pages link to each other, and the last says that it's the end" {
   all = rendered("^+The Light|/^Chapter 1|^*Home*|P|^Chapter 2|P")
   expect all.map(page => page.name) == ["chapter-1.html", "chapter-2.html", "index.html"]
-  expect all.all(page => page.html.contains(signature))
-  expect all.map(page => page.html.contains("End of the sample")) == [false, true, false]
-  expect between(all[0].html, "<title>", "</title>") == "Chapter 1 · Home | The Light"
-  expect between(all[0].html, "<nav>", "</nav>") == """
+  expect all.all(page => page.html().contains(signature))
+  expect all.map(page => page.html().contains("End of the sample")) == [false, true, false]
+  expect between(all[0].html(), "<title>", "</title>") == "Chapter 1 · Home | The Light"
+  expect between(all[0].html(), "<nav>", "</nav>") == """
     <a href="./index.html">Contents</a>
     <a rel="next" href="./chapter-2.html">Next</a>
     """
 
-  expect between(all[1].html, "<nav>", "</nav>") == """
+  expect between(all[1].html(), "<nav>", "</nav>") == """
     <a rel="prev" href="./chapter-1.html">Previous</a>
     <a href="./index.html">Contents</a>
     """
 
-  expect between(all[2].html, "<main>", "</main>") == """
+  expect between(all[2].html(), "<main>", "</main>") == """
     <h1>The Light</h1>
     <ol>
     <li><a href="./chapter-1.html">Chapter 1 · <em>Home</em></a></li>
@@ -52,12 +52,12 @@ test "the pages link to each other, and the last says that it's the end" {
 }
 
 test "a story with no title or heading still has an index" {
-  index = rendered("P")[1].html
+  index = rendered("P")[1].html()
   expect index.contains("<h1>Sample chapters</h1>") and index.contains(">Opening</a>")
 }
 
 test "her text can't act as markup" {
   all = rendered("^+&lt;script&gt;|/^Chapter 1: &lt;script&gt;|She typed &lt;script&gt; &amp; ran.")
-  expect all.all(page => not page.html.contains("<script"))
-  expect all[0].html.contains("She typed &lt;script&gt; &amp; ran.")
+  expect all.all(page => not page.html().contains("<script"))
+  expect all[0].html().contains("She typed &lt;script&gt; &amp; ran.")
 }

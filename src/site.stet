@@ -31,7 +31,7 @@ pub fn publish(folder: Path, all: [Page]) {
     if is_generated(path) { io.remove(path) }
   }
 
-  for page in all { io.save_new("{folder}/{page.name}", page.html) }
+  for page in all { io.save_new("{folder}/{page.name}", page.html()) }
 }
 
 // The names in the folder that a page could have, in the order that pages are written.

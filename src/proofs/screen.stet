@@ -40,6 +40,13 @@ pub proof fn framed(before: [u8], html: [u8], after: [u8]) {
   joined(before + html, after)
 }
 
+pub proof fn silent(tag: [u8]) {
+  require tag.size > 5, tag[0] == '<', tag.last() == '>', not tag[..tag.size - 1].has('>')
+  claim shows(tag, [])
+
+  one_token(tag, false)
+}
+
 pub proof fn emphasized(html: [u8], text: [u8]) {
   require spells(html, text)
   claim shows("<em>".bytes + html + "</em>".bytes, marks(text, true))
