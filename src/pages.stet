@@ -42,6 +42,28 @@ spec fn chapter_text(chapter: [Block], number: Int, count: Int) -> [Mark] {
     + on_own_lines(navigation_text(number, count))
 }
 
+// The headings that a chapter begins with, or a stand-in.
+spec fn label_text(chapter: [Block]) -> [Mark] {
+  size = chapter.find_where(block => block.kind != :heading and block.kind != :subtitle)
+    else chapter.size
+  if size == 0 { return roman("Opening") }
+  lettered(chapter[0].glyphs)
+    + chapter[1..size].flat_map(block => roman(" · ") + lettered(block.glyphs))
+}
+
+spec fn title_text(title: [Glyph]) -> [Mark] {
+  if title.size == 0 { roman("Sample chapters") } else { lettered(title) }
+}
+
+spec fn entries_text(all: [List<Block>]) -> [Mark] {
+  all.flat_map(chapter => label_text(chapter) + roman("\n"))
+}
+
+// All that's on the index.
+spec fn index_text(title: [Glyph], all: [List<Block>]) -> [Mark] {
+  on_own_lines(title_text(title) + roman("\n") + on_own_lines(entries_text(all)))
+}
+
 // Returns the chapters' pages in order, and then the index.
 pub fn render(sample: Excerpt) -> List<Page> {
   // Each chapter's page shows its paragraphs, and no other words but those of the footer.
@@ -52,9 +74,16 @@ pub fn render(sample: Excerpt) -> List<Page> {
     }
   }
 
+  // The index shows the title and those chapters' headings, and nothing else of hers.
+  claim if chapters(sample.blocks) returns all {
+    result.last() is some(index)
+      and index.name == "index.html"
+      and shows(index.body.text(), index_text(sample.title, all))
+  }
+
   all = chapters(sample.blocks)
-  title = if sample.title.is_empty() { "Sample chapters" } else { one_line(sample.title) }
-  var pages = List<Page>(), entries = List<Html>()
+  title = if sample.title.is_empty() { "{untitled_label}" } else { one_line(sample.title) }
+  var pages = List<Page>()
   for at, chapter in all {
     invariant pages.size == at and every i in 0..at {
       pages[i].name == "chapter-{i + 1}.html"
@@ -64,12 +93,9 @@ pub fn render(sample: Excerpt) -> List<Page> {
     name = chapter_name(at + 1)
     body = chapter_html(chapter, at + 1, all.size)
     pages.push(Page { name, title: "{chapter_label(chapter)} | {title}", body })
-    entries.push("<li><a href=\"./{name}\">{label_html(chapter)}</a></li>\n")
   }
 
-  heading: Html = if sample.title.is_empty() { "{title}" } else { glyphs_html(sample.title, false) }
-  contents: Html = "<main>\n<h1>{heading}</h1>\n<ol>\n{entries}</ol>\n</main>\n"
-  pages.push(Page { name: index_name, title, body: contents })
+  pages.push(Page { name: index_name, title, body: index_html(sample.title, all) })
   pages
 }
 
@@ -100,6 +126,7 @@ fn heading_of(chapter: [Block]) -> [Block] {
   chapter[..chapter.find_where(block => block.kind is not :heading | :subtitle) else chapter.size]
 }
 
+const untitled_label = "Sample chapters"
 const unheaded_label = "Opening"
 
 pub fn chapter_label(chapter: [Block]) -> Text {
@@ -108,10 +135,46 @@ pub fn chapter_label(chapter: [Block]) -> Text {
   heading.map(block => one_line(block.glyphs)).join(" · ")
 }
 
+fn index_html(title: [Glyph], all: [List<Block>]) -> Html {
+  claim shows(result.text(), index_text(title, all))
+
+  heading = if title.is_empty() { text_html(untitled_label) } else { glyphs_html(title, false) }
+  var html = enclose("<h1>", heading, "</h1>\n")
+  append(edit html, enclose("<ol>\n", entries_html(all), "</ol>\n"))
+  enclose("<main>\n", html, "</main>\n")
+}
+
+fn entries_html(all: [List<Block>]) -> Html {
+  claim shows(result.text(), entries_text(all))
+
+  var html: Html = ""
+  for at, chapter in all {
+    invariant shows(html.text(), entries_text(all[..at]))
+
+    entry = enclose(link_tag(chapter_name(at + 1)), label_html(chapter), "</a>")
+    append(edit html, enclose("<li>", entry, "</li>\n"))
+  }
+
+  html
+}
+
 fn label_html(chapter: [Block]) -> Html {
-  [first, ..] = heading_of(chapter) else return "{unheaded_label}"
-  var html = glyphs_html(first.glyphs, false)
-  for block in heading_of(chapter)[1..] { html.add(" · {glyphs_html(block.glyphs, false)}") }
+  claim shows(result.text(), label_text(chapter))
+
+  heading = heading_of(chapter)
+  if heading.is_empty() { return text_html(unheaded_label) }
+  var html = glyphs_html(heading[0].glyphs, false)
+  for at in 1..heading.size {
+    invariant shows(
+      html.text(),
+      lettered(heading[0].glyphs)
+        + heading[1..at].flat_map(block => roman(" · ") + lettered(block.glyphs)),
+    )
+
+    append(edit html, text_html(" · "))
+    append(edit html, glyphs_html(heading[at].glyphs, false))
+  }
+
   html
 }
 
@@ -193,7 +256,7 @@ fn link(name: Str, label: Str, rel: Str? = none) -> Html {
   enclose(link_tag(name, rel), text_html(label), "</a>\n")
 }
 
-fn link_tag(name: Str, rel: Str?) -> Html {
+fn link_tag(name: Str, rel: Str? = none) -> Html {
   claim shows(result.text(), [])
 
   tag: Html = if rel is some(kind) {
