@@ -2,6 +2,7 @@
 import markup
 import ./book { Block }
 import ./excerpt { Excerpt }
+import ./lettering { append, enclose, glyphs_html, lettered, text_html }
 import ./paragraphs { Glyph }
 import ./screen { Mark, roman, shows }
 
@@ -292,99 +293,4 @@ fn paragraph_tag(kind: book.Kind) -> Html {
   tag: Html = "<p class=\"{kind.name}\">"
   proof screen.silent(tag.text())
   tag
-}
-
-fn append(edit html: Html, more: Html) {
-  proved require screen.is_closed(html.text()), screen.is_closed(more.text())
-  claim shows(html.text(), screen.shown((old html).text()) + screen.shown(more.text()))
-
-  proof screen.joined(html.text(), more.text())
-  html.add(more)
-}
-
-fn enclose(before: Html, inside: Html, after: Html) -> Html {
-  proved require screen.is_closed(before.text()),
-    screen.is_closed(inside.text()),
-    screen.is_closed(after.text())
-  claim shows(
-    result.text(),
-    screen.shown(before.text()) + screen.shown(inside.text()) + screen.shown(after.text()),
-  )
-
-  proof screen.framed(before.text(), inside.text(), after.text())
-  "{before}{inside}{after}"
-}
-
-// Each character in order, and italic just if it's meant to be.
-spec fn lettered(glyphs: [Glyph]) -> [Mark] {
-  glyphs.flat_map(glyph => screen.marks("{glyph.char}".bytes, glyph.is_italic))
-}
-
-proof fn lettered_alike(run: [Glyph], is_italic: Bool) {
-  require every glyph in run { glyph.is_italic == is_italic }
-  claim lettered(run) == screen.marks(run.flat_map(glyph => "{glyph.char}".bytes), is_italic)
-
-  if run.size > 0 { lettered_alike(run[..run.size - 1], is_italic) }
-}
-
-fn glyphs_html(glyphs: [Glyph], shows_bold: Bool) -> Html {
-  claim shows(result.text(), lettered(glyphs))
-
-  var html: Html = ""
-  runs = glyphs.chunks_by(glyph => (glyph.is_italic, glyph.is_bold and shows_bold))
-  for at, run in runs {
-    invariant shows(html.text(), lettered(runs[..at].flat_map(done => done)))
-
-    part = run_html(run, run[0].is_italic, run[0].is_bold and shows_bold)
-    proof screen.joined(html.text(), part.text())
-    html.add(part)
-  }
-
-  html
-}
-
-fn run_html(run: [Glyph], is_italic: Bool, is_bold: Bool) -> Html {
-  proved require every glyph in run { glyph.is_italic == is_italic }
-  claim shows(result.text(), lettered(run))
-
-  text = paragraphs.plain_text(run)
-  var html = text_html(text)
-  proof lettered_alike(run, is_italic)
-  if is_italic {
-    proof screen.emphasized(html.text(), text)
-    html = "<em>{html}</em>"
-  }
-
-  if is_bold {
-    proof screen.framed("<strong>", html.text(), "</strong>")
-    html = "<strong>{html}</strong>"
-  }
-
-  html
-}
-
-fn text_html(text: Str) -> Html {
-  claim screen.spells(result.text(), text)
-
-  var html: Html = ""
-  lines = text.split('\n').list()
-  spec var done: [u8] = []
-  for at, line in lines {
-    invariant done == lines[..at].map(earlier => earlier.bytes).join("\n".bytes)
-    invariant screen.spells(html.text(), done)
-
-    if at > 0 {
-      proof screen.spells_more(html.text(), done, "<br>\n", "\n")
-      html.add("<br>\n")
-      spec done = done + "\n".bytes
-    }
-
-    proof screen.escaped(line)
-    proof screen.spells_more(html.text(), done, line.html_escaped(), line)
-    html.add("{line}")
-    spec done = done + line.bytes
-  }
-
-  proof parts_rejoin(text, text.parts('\n'), "\n")
-  html
 }
