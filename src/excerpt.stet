@@ -32,7 +32,7 @@ spec fn total_words(title: [Glyph], blocks: [Block]) -> Int {
 }
 
 // Whether the first `size` blocks end with a scene's or a chapter's last paragraph.
-spec fn ends_at_boundary(story: [Block], size: Int) -> Bool {
+pub spec fn ends_at_boundary(story: [Block], size: Int) -> Bool {
   0 < size <= story.size
     and story[size - 1].kind != :heading
     and story[size - 1].kind != :subtitle

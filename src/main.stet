@@ -38,6 +38,15 @@ Options is cli.Cli {
 }
 
 fn read_book(options: Options) -> Book {
+  // Paragraphs are made only of what's left once the edits are settled by her options.
+  claim before paragraphs.gather(kept) {
+    last edits.settle(_, given) returned left
+      and identical(kept, left)
+      and given.accepted == options.accept
+      and given.rejected == options.reject
+      and given.others == options.edits
+  }
+
   directions = Directions {
     accepted: options.accept,
     rejected: options.reject,
@@ -61,7 +70,23 @@ fn check_review_path(path: Path, options: Options) {
   }
 }
 
+// Nothing is written but the pages and the review, and only `run` publishes.
+claim never uses files except [files.read, site.publish, io.save_or_print]
+claim never uses site.publish except [run]
+
 fn run(options: Options) {
+  // What's published is the pages of an excerpt of her book, within the allowance that she gave.
+  claim before site.publish(_, published) {
+    last pages.render(rendered) returned all
+      and identical(all, published)
+      and rendered.word_count <= options.words
+      and any read_book(_) returned found {
+        rendered.title == found.title
+          and rendered.blocks.is_prefix_of(found.blocks)
+          and excerpt.ends_at_boundary(found.blocks, rendered.blocks.size)
+      }
+  }
+
   review_path = options.review?.path()
   if review_path is some(path) { check_review_path(path, options) }
 

@@ -17,21 +17,34 @@ pub fn publish(folder: Path, all: [Page]) {
   claim before io.remove(removed, _) { last is_generated(removed) returned true }
   claim never uses files except [files.read, io.make_folders, io.lock, io.remove, io.save_new]
 
+  // Every page is saved whole under its own name, and nothing else is saved.
+  claim before io.save_new(path, contents, _) {
+    any page in all {
+      path == page_path(folder, page.name) and contents == page.html().bytes
+    }
+  }
+
+  claim if succeeds {
+    every page in all {
+      any io.save_new(path, _, _) returned _ { path == page_path(folder, page.name) }
+    }
+  }
+
   io.make_folders(folder)
   _lock = io.lock("{folder}/")
   present = page_names(folder)
   for page in all {
-    if present.has(page.name) and not is_generated("{folder}/{page.name}") {
+    if present.has(page.name) and not is_generated(page_path(folder, page.name)) {
       fail InTheWay { name: page.name }
     }
   }
 
   for name in reverse present {
-    path: Path = "{folder}/{name}"
+    path = page_path(folder, name)
     if is_generated(path) { io.remove(path) }
   }
 
-  for page in all { io.save_new("{folder}/{page.name}", page.html()) }
+  for page in all { io.save_new(page_path(folder, page.name), page.html()) }
 }
 
 // The names in the folder that a page could have, in the order that pages are written.
@@ -50,3 +63,5 @@ fn position(name: Str) -> Int? {
 fn is_generated(path: Path) -> Bool {
   io.stat(path)?.kind == :file and io.read(path).contains(pages.signature)
 }
+
+fn page_path(folder: Path, name: Str) -> Path { "{folder}/{name}" }
