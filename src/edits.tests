@@ -98,6 +98,28 @@ test "text that one person added and another deleted needs both to be settled it
   expect settled(stacked, Directions { accepted: ["Ed"], rejected: ["Bo"] }) == "ab"
 }
 
+test "it doesn't matter which of a region's two changes is listed first" {
+  stacked =
+    region("x", change("insertion", "Ed") + change("deletion", "Bo", p("b"))) + p("a{mark("x")}")
+  expect both_ways(stacked) == ("a", "a")
+  expect settled(stacked, Directions { accepted: ["Ed"], rejected: ["Bo"] }) == "ab"
+}
+
+test "restored words have the italics of the paragraph or heading that they were cut from" {
+  tag = each("text:p", "text:h")
+  cut = removed("<{tag} text:style-name='italic'>b</{tag}>")
+  expect both_ways(cut + p("a{mark("old")}c")) == ("ac", "aBc")
+  expect both_ways(removed("<{tag}>b</{tag}>") + styled("italic", "a{mark("old")}c"))
+    == ("AC", "ABC")
+}
+
+test "a remark on a restored paragraph is neither published nor listed" {
+  all = pieces.of_document(Document.parse(file(removed(p("a")) + mark("old"))))
+  [restored] =
+    paragraphs.gather(settle(all, Directions { others: :reject })) else panic("one paragraph")
+  expect shown(restored) == "a" and restored.losses == []
+}
+
 test "marks count even where the text is left out, and deleted text stays left out there" {
   note = "<text:note>{p("{start("new")}x{mark("old")}")}</text:note>"
   expect both_ways(added() + removed(p("y") + p("z")) + p("a{note}b{end("new")}")) == ("ab", "a")

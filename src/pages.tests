@@ -51,6 +51,11 @@ test "the pages link to each other, and the last says that it's the end" {
     """
 }
 
+test "a line break in the title or a heading is a space in the browser's tab" {
+  all = rendered("^+The<text:line-break/>Light|/^Chapter 1<text:line-break/>Home|P")
+  expect all.map(page => page.title) == ["Chapter 1 Home | The Light", "The Light"]
+}
+
 test "a story with no title or heading still has an index" {
   index = rendered("P")[1].html()
   expect index.contains("<h1>Sample chapters</h1>") and index.contains(">Opening</a>")

@@ -61,6 +61,9 @@ test "what isn't the story is left out, and remembered" {
     ("<draw:frame><draw:text-box>{p("secret")}</draw:text-box></draw:frame>", Loss.picture),
     ("<draw:frame><draw:image/></draw:frame>", Loss.picture),
     ("<text:script>secret</text:script>", Loss.other_text),
+    ("<text:execute-macro>secret</text:execute-macro>", Loss.other_text),
+    ("<text:ruby-text>secret</text:ruby-text>", Loss.other_text),
+    ("<text:index-body>{p("secret")}</text:index-body>", Loss.other_text),
     ("<x:memo xmlns:x='urn:x'>secret</x:memo>", Loss.other_text),
   )
 
@@ -76,9 +79,15 @@ test "text in a content control is part of the story" {
 test "hidden sections and paragraphs are left out whole" {
   hidden = each(
     "<text:section text:display='none'>{p("secret")}{p("")}</text:section>",
+    "<text:section text:display='condition'>{p("secret")}</text:section>",
+    p("secret<text:hidden-paragraph/>"),
     p("secret{span("i", "<text:hidden-paragraph text:is-hidden='true'/>")}"),
   )
 
   expect texts(p("a") + hidden + p("b")) == ["a", "b"]
   expect read_body(p("a") + hidden + p("b"))[1].losses == [:hidden_text]
+}
+
+test "a paragraph that could be hidden, but isn't, is part of the story" {
+  expect texts(p("a<text:hidden-paragraph text:is-hidden='false'/>")) == ["a"]
 }

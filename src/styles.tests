@@ -2,6 +2,13 @@ import ./fodt { file }
 
 const named = """
   <style:default-style style:family="paragraph"><style:text-properties fo:font-size="10pt"/></style:default-style>
+  <style:default-style style:family="text"><style:text-properties fo:font-style="italic"/></style:default-style>
+  <style:style style:name="Column" style:family="paragraph" style:master-page-name="">
+    <style:paragraph-properties fo:break-before="column" fo:text-align="justify"/>
+  </style:style>
+  <style:style style:name="Draft" style:family="paragraph">
+    <style:text-properties text:display="condition"/>
+  </style:style>
   <style:style style:name="Title" style:family="paragraph" style:master-page-name="First">
     <style:paragraph-properties fo:text-align="center" fo:break-after="page"/>
     <style:text-properties fo:font-size="200%" fo:font-weight="700" fo:font-style="oblique"/>
@@ -34,6 +41,14 @@ test "a style inherits what it doesn't set" {
 test "a change of page style starts a page" {
   expect sample().layout("Title")
     == Layout { align: :center, starts_page: true, ends_page: true, is_title: true }
+}
+
+test "a column break or an empty page style doesn't start a page" {
+  expect sample().layout("Column") == Layout {}
+}
+
+test "text that's only shown on a condition is hidden" {
+  expect paragraph_format("Draft").is_hidden
 }
 
 test "a span changes the format around it" {

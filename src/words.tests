@@ -6,7 +6,10 @@ test counted {
   "It’s a well-worn path." => 4
   "one\ntwo\u{a0}three"    => 3
   "wait—no"                => 2
+  "wait–no"                => 2
   "wait——no"               => 2
   "wait – no"              => 3
   "吾輩は猫 cat"           => 5
+  "ネコ"                   => 2
+  "a猫b"                   => 3
 }
