@@ -2,7 +2,7 @@
 import server/scenarios {
   CommandResult, check_concurrent, read_file, run_command, set_disk_fault, write_file,
 }
-import ./fodt { change, comment, end, file, p, region, sketch, start, styled }
+import ./fodt { change, comment, end, file, p, region, sketch, span, start, styled }
 import ./model { Opening, Person, Step, View }
 
 // Runs a test's commands on a machine where book.fodt has this body.
@@ -55,6 +55,57 @@ test "a page of her own is neither replaced nor removed" with scenarios {
     )
 
     expect page("chapter-3") == "hers" and page("chapter-2") == before
+  })
+}
+
+test "a page of her own is kept, even if it looks like one of these" with scenarios {
+  with_book(three_chapters(), () => {
+    own = "<!doctype html>\n<meta name=\"generator\" content=\"hand\"><a href=\"sample-chapters\">"
+    write_file("site/chapter-3.html", own)
+    write_file("site/chapter-4.html/notes", "hers")
+    expect publish("--words 24 --edits reject").exit_code == 0
+
+    // She keeps a copy of a page, under a name that this command never gives one.
+    first = page("chapter-1")
+    name = each("chapter-01", "chapter-+1", "chapter-1-old", "1")
+    write_file("site/{name}.html", first)
+    expect publish("--words 14 --edits accept").exit_code == 0
+    expect page(name) == first and page("chapter-3") == own
+    expect read_file("site/chapter-4.html/notes") == "hers"
+  })
+}
+
+fn twelve_chapters() -> Text {
+  sketch(List.filled_by(12, at => "^Chapter {at + 1}|P").join("|"))
+}
+
+fn twelve_present() -> List<Bool> { List.filled_by(12, at => page("chapter-{at + 1}") != "") }
+
+// In a listing, chapter-10.html comes before chapter-2.html.
+test "a long excerpt is removed whole, and from its end" with scenarios {
+  with_book(twelve_chapters(), () => {
+    expect publish("--words 144").exit_code == 0 and not twelve_present().has(false)
+    set_disk_fault(:error_after(each(0..40)), optional: true)
+    _ = publish("--words 12")
+    set_disk_fault(:ok)
+    expect twelve_present().reversed().is_sorted()
+
+    expect publish("--words 12").exit_code == 0
+    expect twelve_present() == List.filled_by(12, at => at == 0)
+  })
+}
+
+test "a rejected change of formatting is only kept if she says so" with scenarios {
+  body = region("f", change("format-change", "Ed"))
+    + sketch("^Chapter 1|{start("f")}{span("i", "No.")}{end("f")}")
+
+  with_book(body, () => {
+    expect publish("--words 9 --reject Ed") == refusal(
+      "the file can't undo the formatting by Ed. Undo it by hand, or add --keep-formatting"
+    )
+
+    expect publish("--words 9 --reject Ed --keep-formatting").exit_code == 0
+    expect page("chapter-1").contains("<em>No.</em>")
   })
 }
 
