@@ -66,6 +66,8 @@ pub fn text_html(text: Str) -> Html {
     }
 
     proof screen.escaped(line)
+
+    // The escaped line spells itself, so it carries on from what's been spelled so far.
     proof screen.spells_more(html.text(), done, line.html_escaped(), line)
     html.add("{line}")
     spec done = done + line.bytes

@@ -32,14 +32,14 @@ pub fn plain_text(glyphs: [Glyph]) -> Text {
 
 // The words that these spell, with their italics, and with one space after each but an unfinished
 // last one. Invisible characters are left out.
-pub spec fn wording(glyphs: [Glyph]) -> [Glyph] {
+spec fn wording(glyphs: [Glyph]) -> [Glyph] {
   last = glyphs.last() else return []
   earlier = wording(glyphs[..glyphs.size - 1])
   if last.char.is_space() { return with_space(earlier) }
   if unicode.is_default_ignorable(last.char) { earlier } else { earlier + [last] }
 }
 
-pub spec fn with_space(words: [Glyph]) -> [Glyph] {
+spec fn with_space(words: [Glyph]) -> [Glyph] {
   if words.last() is some(last) and last.char != ' ' {
     words + [Glyph { char: ' ' }]
   } else {
@@ -48,7 +48,7 @@ pub spec fn with_space(words: [Glyph]) -> [Glyph] {
 }
 
 // Whether these differ only in how wide their spaces are, and in invisible characters.
-pub spec fn has_same_words(a: [Glyph], b: [Glyph]) -> Bool {
+spec fn has_same_words(a: [Glyph], b: [Glyph]) -> Bool {
   with_space(wording(a)) == with_space(wording(b))
 }
 
@@ -62,7 +62,7 @@ spec fn in_format(chars: [Char], format: Format) -> [Glyph] {
 }
 
 // What she typed in these pieces. A tab or a line break is a space.
-pub spec fn typed(all: [Piece]) -> [Glyph] {
+spec fn typed(all: [Piece]) -> [Glyph] {
   last = all.last() else return []
   earlier = typed(all[..all.size - 1])
   match last.content {
@@ -73,7 +73,7 @@ pub spec fn typed(all: [Piece]) -> [Glyph] {
 }
 
 // The pieces of each paragraph, up to and including its end.
-pub spec fn ended(all: [Piece]) -> [[Piece]] {
+spec fn ended(all: [Piece]) -> [[Piece]] {
   last = all.last() else return []
   earlier = all[..all.size - 1]
   if last.content is not :paragraph_end(_) { return ended(earlier) }
@@ -81,7 +81,7 @@ pub spec fn ended(all: [Piece]) -> [[Piece]] {
 }
 
 // The pieces after the last paragraph's end.
-pub spec fn unended(all: [Piece]) -> [Piece] {
+spec fn unended(all: [Piece]) -> [Piece] {
   last = all.last() else return []
   if last.content is :paragraph_end(_) { [] } else { unended(all[..all.size - 1]) + [last] }
 }
@@ -210,6 +210,7 @@ fn Paragraph.finished(take self) -> Paragraph {
   self
 }
 
+// Two texts that are worded alike still are after the same is added to both.
 proof fn same_start(a: [Glyph], b: [Glyph], more: [Glyph]) {
   require wording(a) == wording(b)
   claim wording(a + more) == wording(b + more)
