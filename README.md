@@ -41,19 +41,45 @@ The rule has two limits:
 - **A longer epigraph needs indenting,** or at 40 words it's taken for a scene. Indent the whole paragraph, and not just its first line. Follow it with blank lines, since a page break ends a scene even after indented text.
 
 ## What's proved
-- The excerpt's title and paragraphs never count to more than the allowance, and the count is never below the number of words between spaces.
-- The excerpt is the story's first paragraphs, unchanged and in order. It ends at the last boundary that was found and that fits, and it's only refused as too long if none fits. Dividing it into chapters keeps each paragraph once, in order.
-- Within the story, a scene of under 40 words is only ever ended by a line that was taken for an ornament or a heading, and never by blank lines or a page break alone. Recognizing those lines is only tested.
+Each of these holds for every manuscript. A proof is about one step, and [the next section](#whats-only-tested) says where they stop.
+
+**The allowance**
+- The excerpt's title and paragraphs never count to more than `--words`, and the count is never below the number of words between spaces.
+- A chapter's page shows exactly that chapter's part of the excerpt, with its scene breaks. Its only other words are Previous, Contents, Next and "End of the sample".
+- The index shows exactly the title and the published chapters' headings, with "Sample chapters" or "Opening" for one that's missing.
+- What's saved in the folder is those pages, each one whole, and a run that succeeds saves them all.
+
+**Where it stops**
+- The excerpt is the story's first paragraphs. It ends at the last boundary that was found and that fits, never on a heading, and it's only refused as too long if none fits.
+- Within the story, a scene or a chapter opens only at a line that was taken for a heading, after one that was taken for an ornament, or after a gap once the scene has 40 words. A heading or an ornament between two passages of text always opens one.
+- A gap is a page break, or more blank lines than were found to be usual. A paragraph that's recorded as having had text before settling isn't counted as a blank line.
+- A line is only taken for a heading if you made it one in your word processor, or if it has at most 12 words and was found to be centered, large, bold, labeled or on a new page. A line that has a letter or a digit is never taken for an ornament.
+
+**Comments and edits**
 - Once the file is parsed, no comment in the margin is left in it.
-- Settling keeps exactly the text that your directions keep, in order, and never settles an edit that they don't cover.
-- Reading typed emphasis removes nothing but asterisks and underscores, moves nothing, and loses no italics.
-- Writing the pages overwrites no file, and removes only files that passed the test for being a generated page.
+- Settling keeps exactly the text that your options keep, in order, and never settles an edit that they don't cover. Paragraphs are made only of what it kept.
+
+**Order and italics**
+- Each paragraph has the settled words that you typed in it, in order and with their italics. No word is split or joined to the next. Only spacing and invisible characters can change.
+- From the story's start, each paragraph that has text and isn't an ornament becomes one paragraph or heading, in order. The title has the words of one of your lines, unless you gave one.
+- Reading typed emphasis removes nothing but asterisks and underscores, moves nothing, and loses no italics. It leaves a paragraph alone if that has none of those and no underlining.
+- On the chapters' pages and the index, each character is in its place, and is italic just if it's italic in the excerpt. Nothing that you typed is read as markup.
+
+**Your files**
+- Writing the pages overwrites no file, and removes only files that passed the test for being a generated page. Nothing else is written but the list.
+
+What a page "shows" is worked out from the bytes of its body by a small model of a browser, in src/screen.stet. That knows tags, character references, `<em>` and `<hr>`. It knows nothing of attributes or the style sheet.
 
 ## What's only tested
-- Python's XML parsing, working out styles, and finding which text each tracked edit covers.
+- Python's XML parsing, and reading text out of the XML: its order, its styles and so its italics, whether a paragraph had text, and which text each tracked edit covers. So keeping a discarded edit off the pages is only proved from there on.
 - Leaving out hidden text, and remarks attached to tracked edits.
-- Inferring the headings, scene breaks and title page, which is guesswork, and assembling paragraphs.
+- The guesswork: how a line looks, which lines that could be headings or ornaments are, the usual spacing, where the story starts, and which line is the title.
 - That a gap does end a scene of 40 words or more, and that one which comes sooner is listed.
-- The HTML, its links, the list of decisions, and telling a generated page from one of yours.
+- Which asterisks and underscores are emphasis, that underlining becomes italics, and bold.
+- Counting both halves of `wait—no`, and each Chinese or Japanese character.
+- That the command hands each step the last one's result, from the file to settling and from the paragraphs to the chapters.
+- A page's head, including the title in the browser's tab, which tags mark its headings, and where its links lead.
+- The list of decisions, and keeping it out of the pages' folder.
+- Telling a generated page from one of yours, removing all of the earlier excerpt, and what a failed run or two at once leave behind.
 
-The whole command is compared with a plain model on generated manuscripts, and run on one of a million words, which takes about 2 seconds. The test manuscripts were written to the OpenDocument format by hand or by script, and none was saved by a word processor.
+The whole command is compared with a plain model on generated manuscripts, which reads back each page's text, italics, tab and links. Those manuscripts have title pages, deletions of both forms, edits on top of another person's, and comments, hidden text and edits in their titles and headings. It's also run on one of a million words, which takes 2 to 3 seconds. The test manuscripts were written to the OpenDocument format by hand or by script, and none was saved by a word processor. No test opens a page in a browser.
