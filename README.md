@@ -53,7 +53,7 @@ Each of these holds for every manuscript. A proof is about one step, and [the ne
 - The excerpt is the story's first paragraphs. It ends at the last boundary that was found and that fits, never on a heading, and it's only refused as too long if none fits.
 - Within the story, a scene or a chapter opens only at a line that was taken for a heading, after one that was taken for an ornament, or after a gap once the scene has 40 words. A heading or an ornament between two passages of text always opens one.
 - A gap is a page break, or more blank lines than were found to be usual. A paragraph that's recorded as having had text before settling isn't counted as a blank line.
-- A line is only taken for a heading if you made it one in your word processor, or if it has at most 12 words and was found to be centered, large, bold, labeled or on a new page. A line that has a letter or a digit is never taken for an ornament.
+- A line is only taken for a heading if you made it one in your word processor, or if it has at most 12 words and was found to stand out, to have a label or to start a page. A line that has a letter or a digit is never taken for an ornament.
 
 **Comments and edits**
 - Once the file is parsed, no comment in the margin is left in it.
@@ -61,7 +61,7 @@ Each of these holds for every manuscript. A proof is about one step, and [the ne
 
 **Order and italics**
 - Each paragraph has the settled words that you typed in it, in order and with their italics. No word is split or joined to the next. Only spacing and invisible characters can change.
-- From the story's start, each paragraph that has text and isn't an ornament becomes one paragraph or heading, in order. The title has the words of one of your lines, unless you gave one.
+- From the story's start, each paragraph that has text and isn't an ornament becomes one paragraph or heading, in order. A title that was found has the words of one of your lines.
 - Reading typed emphasis removes nothing but asterisks and underscores, moves nothing, and loses no italics. It leaves a paragraph alone if that has none of those and no underlining.
 - On the chapters' pages and the index, each character is in its place, and is italic just if it's italic in the excerpt. Nothing that you typed is read as markup.
 

@@ -45,6 +45,7 @@ fn read_book(options: Options) -> Book {
       and given.accepted == options.accept
       and given.rejected == options.reject
       and given.others == options.edits
+      and given.keeps_formatting == options.keep_formatting
   }
 
   directions = Directions {
@@ -86,6 +87,8 @@ fn run(options: Options) {
           and excerpt.ends_at_boundary(found.blocks, rendered.blocks.size)
       }
   }
+
+  claim if succeeds { site.publish returned _ }
 
   review_path = options.review?.path()
   if review_path is some(path) { check_review_path(path, options) }
