@@ -57,6 +57,8 @@ pub fn text_html(text: Str) -> Html {
   spec var done: [u8] = []
   for at, line in lines {
     invariant done == lines[..at].map(earlier => earlier.bytes).join("\n".bytes)
+
+    // The HTML so far spells the lines so far.
     invariant screen.spells(html.text(), done)
 
     if at > 0 {
