@@ -364,3 +364,12 @@ test "the pages are what a plain model says" (
     expect not everything.contains("Jane") and not everything.contains("Elm")
   })
 }
+
+test "the title page of a book in a series isn't a chapter" with scenarios {
+  title_page = "^+THE LIGHT|^Book One of the Harbor Trilogy|^by Jane Doe|12 Elm Street"
+  with_book(sketch("{title_page}|/^Chapter 1|P"), () => {
+    expect publish("--words 99").exit_code == 0
+    expect chapters_present() == [true, false, false]
+    expect not (page("chapter-1") + page("index")).contains("Elm")
+  })
+}
