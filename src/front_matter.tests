@@ -47,3 +47,39 @@ test "a manuscript with no prose is all story" {
   expect opening("one|two") == "- / one"
   expect opening("") == "- / -"
 }
+
+// The title, the series and the address can each resemble the start of a story.
+test "nothing on a title page or a contents page starts the story" {
+  name = each("The Light", "Seven", "Prologue to Murder")
+  series = each("", "|^Book One", "|^Part Two of the Harbor Trilogy")
+  heading = "^+{name}{each("{series}|^by Jane Doe", "|^by Jane Doe{series}")}"
+  address = "Jane Doe, 12 Elm Street, Apt 4, Portland, ME 04101, (207) 555 0100"
+  page = each("/{heading}", "/{heading}|12 Elm St.", "{address}||{heading}")
+  (story, first) = each(
+    ("^Chapter 1|P|/^Chapter 2|P", "Chapter 1"),
+    ("^+The Storm|P|/^+The Calm|P", "The Storm"),
+    ("^1|P|/^2|P", "1"),
+    ("^Part One|^All things pass.|/^Chapter 1|P", "Part One"),
+    ("Part I||Chapter I||Chapter II: Tom Dies|/^Part One|/^Chapter 1|P", "Part One"),
+    ("P|P", "P"),
+  )
+
+  expect opening("{page}|/{story}").ends_with(" / {first}")
+}
+
+test "a title page needs a byline or a page break, and not both" {
+  name = each("The Light", "Seven")
+  rest = each("Jane Doe|12 Elm St.|/", "^by Jane Doe|12 Elm St.|||")
+  expect opening("/^+{name}|^Book One|{rest}^Chapter 1|P") == "{name} / Chapter 1"
+}
+
+test "a first page that begins the story isn't a title page" {
+  expect opening("^Part One|^All things pass.|/^Chapter 1|P") == "- / Part One"
+  expect opening("^Part One|^+The Sea|/^Chapter 1|P") == "- / Part One"
+  expect opening("^1|rain again|and no boat|/^2|P") == "- / 1"
+  expect opening("^+The Light|^by Jane Doe||^Chapter 1|Rain.|/^Chapter 2|P")
+    == "The Light / Chapter 1"
+  expect opening("^+The Light|^by Jane Doe||^1|P|/^2|P") == "The Light / 1"
+  expect opening("^+The Light|^by Jane Doe||P|/P") == "The Light / P"
+  expect opening("^Chapter 1|^by Jane Doe|P|/^Chapter 2|P") == "- / Chapter 1"
+}
