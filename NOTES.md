@@ -29,6 +29,7 @@
 - A gap is only listed as coming before 40 words if nothing else kept it from ending the scene.
 - A heading that's only a guess, such as a short line on a new page, still ends a scene of any length. A plainly typed chapter title that's kept as text counts toward its scene's 40 words.
 - What comes before the first chapter is the title page, unless it has 100 words of prose, which are then published as an opening.
+- A first page of under 100 words is left out whole, even a "Book One" or "Part One" on it, if it has a title or a byline with no chapter and no sentence of 8 words under them.
 - Bold is kept outside headings, and `**this**` becomes bold. Underlining in a heading or a link isn't emphasis. An asterisk with no partner is published as typed.
 - A note typed into the text, as in [fix this] or TK, is published and listed.
 - A table's cells and a list's items are published as paragraphs.

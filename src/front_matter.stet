@@ -1,5 +1,6 @@
 // Finds where the story begins. What comes before may have her address and her agent's name, so
 // only the title is taken from it.
+import unicode
 import ./headings { Cast }
 import ./lines { Line }
 
@@ -13,14 +14,44 @@ const min_sentence_words = 8
 pub fn story_start(casts: [Cast]) -> Size {
   claim result <= casts.size
 
+  skipped = title_page_size(casts)
+  skipped + first_story_line(casts[skipped..])
+}
+
+// The first page is a title page if it has a title or a byline, and the story doesn't begin under
+// them. Returns 0 if it isn't one.
+fn title_page_size(casts: [Cast]) -> Size {
+  claim result <= casts.size
+
+  if casts.is_empty() { return 0 }
+  size = 1 + (casts[1..].find_where(cast => cast.line.starts_page) else return 0)
+  page = casts[..size]
+  if page.sum(cast => cast.line.word_count) >= min_opening_words { return 0 }
+
+  top = page.find_where(cast => cast.role != :text or could_be_title(cast.line)) else return 0
+  is_titled = could_be_title(page[top].line) or page.any(names_author)
+  has_story = page[top..].any(cast => is_sentence(cast) or is_surely_a_chapter(cast, casts[size..]))
+  if is_titled and not has_story { size } else { 0 }
+}
+
+// "Book One", "Seven" and "Prologue to Murder" have labels too, but could be on a title page.
+fn is_surely_a_chapter(cast: Cast, later: [Cast]) -> Bool {
+  label = cast.line.label else return false
+  cast.role == :chapter and match label.kind {
+    :chapter => true
+    :part => false
+    :named => label.tail != :run_on
+    :number =>
+      later.any(next => next.line.label?.kind == :number and next.line.look == cast.line.look)
+  }
+}
+
+fn first_story_line(casts: [Cast]) -> Size {
+  claim result <= casts.size
+
   if first_chapter(casts) is some(at) and prose_words(casts[..at]) < min_opening_words { return at }
 
-  var start = casts.find_where(
-    cast => is_prose(cast) and cast.line.word_count >= min_sentence_words
-  )
-    else casts.find_where(is_prose)
-    else return 0
-
+  var start = casts.find_where(is_sentence) else casts.find_where(is_prose) else return 0
   while start > 0 and is_prose(casts[start - 1]) and not casts[start].line.starts_page {
     start -= 1
   }
@@ -34,6 +65,15 @@ pub fn story_start(casts: [Cast]) -> Size {
 
 fn is_prose(cast: Cast) -> Bool { cast.role == :text and cast.line.is_prose() }
 
+fn is_sentence(cast: Cast) -> Bool {
+  is_prose(cast) and cast.line.word_count >= min_sentence_words
+}
+
+// A line of verse can begin with "by" too.
+fn names_author(cast: Cast) -> Bool {
+  cast.line.is_byline() and not unicode.is_lower(cast.line.text.chars.get("by ".size) else ' ')
+}
+
 fn prose_words(casts: [Cast]) -> Int {
   casts.sum(cast => if is_prose(cast) { cast.line.word_count } else { 0 })
 }
@@ -45,10 +85,13 @@ fn first_chapter(casts: [Cast]) -> Size? {
     if cast.role != :chapter { continue }
     rest = casts[at + 1..]
     own = rest[..rest.find_where(next => next.role == :chapter) else rest.size]
+    page = own[..own.find_where(next => next.line.starts_page) else own.size]
+    has_byline = page.any(names_author) and not page.any(is_sentence)
+    if has_byline and not is_surely_a_chapter(cast, rest) { continue }
+
     is_chapter = if cast.line.label is some(label) {
-      label.kind == :part or own.any(next => next.role == :text)
+      own.any(next => next.role == :text) or (label.kind == :part and not lists_chapters(rest))
     } else {
-      page = own[..own.find_where(next => next.line.starts_page) else own.size]
       page.any(is_prose) and (labeled is none or labeled?.line.look == cast.line.look)
     }
 
@@ -58,6 +101,12 @@ fn first_chapter(casts: [Cast]) -> Size? {
   }
 
   none
+}
+
+// Whether these begin with several chapters that have no text, as a table of contents does.
+fn lists_chapters(casts: [Cast]) -> Bool {
+  in_a_row = casts[..casts.find_where(cast => cast.role == :text) else casts.size]
+  in_a_row.count(cast => cast.line.label?.kind == :chapter) > 1
 }
 
 // The title has the word processor's style for one, or else is the largest line that stands out.

@@ -76,10 +76,16 @@ test "a title page needs a byline or a page break, and not both" {
 test "a first page that begins the story isn't a title page" {
   expect opening("^Part One|^All things pass.|/^Chapter 1|P") == "- / Part One"
   expect opening("^Part One|^+The Sea|/^Chapter 1|P") == "- / Part One"
+  expect opening("^+The Storm|she waits|by the door.|^+The Calm|P") == "- / The Storm"
   expect opening("^1|rain again|and no boat|/^2|P") == "- / 1"
   expect opening("^+The Light|^by Jane Doe||^Chapter 1|Rain.|/^Chapter 2|P")
     == "The Light / Chapter 1"
   expect opening("^+The Light|^by Jane Doe||^1|P|/^2|P") == "The Light / 1"
   expect opening("^+The Light|^by Jane Doe||P|/P") == "The Light / P"
   expect opening("^Chapter 1|^by Jane Doe|P|/^Chapter 2|P") == "- / Chapter 1"
+}
+
+test "a short titled verse on the first page can't be told from an address, and is left out" {
+  lines = each("Jane Doe|12 Elm St.", "she waits|by the door.")
+  expect opening("^+The Storm|{lines}|/^+The Calm|P") == "The Storm / The Calm"
 }
