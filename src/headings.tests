@@ -60,3 +60,19 @@ test "nothing in a table is a heading" {
   body = "<table:table>{sketch("^Chapter 1|^1")}</table:table>"
   expect cast(lines_of(body)).all(each => each.role == :text)
 }
+
+fn roles_of_words(outline: Str) -> List<Role> {
+  cast(lines_of(sketch(outline))).filter(each => each.line.has_words()).map(each => each.role)
+}
+
+test "ornaments around a heading don't change what any line is taken for" {
+  (first, second) = each(("1", "2"), ("One", "Two"), ("STORM", "CALM"), ("PART I", "PART II"))
+  signs = each("^", "^+", "^!", "!")
+  ornament = "{signs}{each("~", "* * *")}|"
+  (above, below) = each((ornament, ""), ("", ornament), (ornament, ornament))
+
+  plain = "{signs}{first}|P|{signs}{second}|P"
+  adorned = "{above}{signs}{first}|{below}P|{above}{signs}{second}|{below}P"
+  expect roles_of_words(plain) == [:chapter, :text, :chapter, :text]
+  expect roles_of_words(adorned) == roles_of_words(plain)
+}
