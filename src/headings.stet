@@ -68,10 +68,12 @@ fn begins_a_standout(all: [Line], at: Int) -> Bool {
   line.has_words() and (line.look.stands_out() or (line.is_short() and is_named(line)))
 }
 
-// As the lines of a verse or an address are.
+// As the lines of a verse or an address are. An ornament is no part of one, whatever its look.
 fn is_one_block(above: Line, below: Line) -> Bool {
   below.follows_closely()
     and above.look == below.look
+    and above.has_words()
+    and below.has_words()
     and not is_named(above)
     and not is_named(below)
     and above.label?.tail != :nothing
@@ -121,9 +123,9 @@ fn could_be_heading(all: [Line], at: Int) -> Bool {
     return stands_out or not line.is_prose() or (is_after_gap and line.label?.kind == :chapter)
   }
 
-  // The last line has nothing to head, as with THE END.
-  next = all.get(at + 1) else return false
-  if is_one_block(line, next) and stands_out { return false }
+  // The last words have nothing to head, as with THE END.
+  if not all[at + 1..].any(later => later.has_words()) { return false }
+  if is_one_block(line, all[at + 1]) and stands_out { return false }
   if at > 0 and is_one_block(all[at - 1], line) and stands_out { return false }
   if line.label?.tail == :nothing {
     return stands_out or (is_after_gap and line.text.chars.all(char => char.is_digit()))

@@ -35,6 +35,10 @@ test "lines that look alike are the headings of a manuscript without labels" {
 
 test "a line by itself is no habit" { expect roles("P|^NO ENTRY|P|^THE END") == ". .? . .?" }
 
+test "the last words head nothing, even if an ornament follows them" {
+  expect roles("^STORM|P|^CALM|P|^THE END|^# # #") == "C? . C? . .? ."
+}
+
 test "signs and verses aren't headings, even if they look like the numbered ones" {
   expect roles("^CHAPTER 1|P|^NO ENTRY|P|^WET PAINT|P") == "C . .? . .? ."
   expect roles("^The Storm|P|^Row the boat|^Row it home|P|^The Calm|P") == "C? . .? . . C? ."
