@@ -381,3 +381,9 @@ test "the sample doesn't end on a chapter's title that has an ornament under it"
     expect page("chapter-1").contains("<h1>THE STORM</h1>")
   })
 }
+
+test "she's told if the sample stops at a sign that reads like a label" with scenarios {
+  with_book(sketch("^CHAPTER 1|{boat}|^BOOK TWO NIGHTS, GET ONE FREE|{climb}"), () => {
+    expect publish("--words 30").stdout.contains("That break is a guess. [BOOK TWO NIGHTS")
+  })
+}
