@@ -80,3 +80,12 @@ test "ornaments around a heading don't change what any line is taken for" {
   expect roles_of_words(plain) == [:chapter, :text, :chapter, :text]
   expect roles_of_words(adorned) == roles_of_words(plain)
 }
+
+test "whatever a sign in the story is taken for, it's listed" {
+  (first, second) = each(("1", "2"), ("I", "II"), ("CHAPTER 1", "CHAPTER 2"), ("STORM", "CALM"))
+  label = each("", "CHAPTER ", "PART ", "BOOK ")
+  sign = each("{label}{each("11", "221", "TEN", "X", "2 NIGHTS", "ONE WAY")}", "PROLOGUE TO MURDER")
+  signs = each("^", "^+", "!")
+  casts = cast(lines_of(sketch("{signs}{first}|P|{signs}{sign}|P|{signs}{second}|P")))
+  expect casts[2].doubt is not none
+}
