@@ -45,7 +45,7 @@ pub fn cast(all: [Line]) -> List<Cast> {
     } else if casts.last() is some(above) and is_subtitle(line, above, habit) {
       (Role.subtitle, if above.line.label is none { Doubt.guessed_subtitle } else { none })
     } else {
-      judge(line, habit)
+      judge(line, habit, casts)
     }
 
     casts.push(Cast { line, role, doubt })
@@ -179,10 +179,22 @@ fn is_subtitle(line: Line, above: Cast, habit: Habit?) -> Bool {
   above.line.label is not none or line.look != habit?.look
 }
 
-fn judge(line: Line, habit: Habit?) -> (Role, Doubt?) {
+// A sign in the story can have a label too, as BOOK TWO NIGHTS and a door's number do. But it
+// seldom starts a page, or carries on from the last heading's number.
+fn could_be_a_sign(line: Line, earlier: [Cast]) -> Bool {
+  if line.starts_page or line.look.is_heading { return false }
+  label = line.label else return true
+  if label.tail == :run_on { return true }
+  number = label.number else return false
+  last = earlier.last_where(cast => cast.role != :text and cast.line.label?.kind == label.kind)
+  number != 1 + (last?.line.label?.number else 0)
+}
+
+fn judge(line: Line, habit: Habit?, earlier: [Cast]) -> (Role, Doubt?) {
   stands_out = line.look.stands_out()
+  is_sure = stands_out and not could_be_a_sign(line, earlier)
   if is_named(line) {
-    return (:chapter, if stands_out or line.starts_page { none } else { :guessed_chapter })
+    return (:chapter, if is_sure or line.starts_page { none } else { :guessed_chapter })
   }
 
   has_chapter_look = line.look == habit?.look
@@ -190,7 +202,7 @@ fn judge(line: Line, habit: Habit?) -> (Role, Doubt?) {
   if has_chapter_look and habit is some(usual) {
     if line.look.is_heading { return (:chapter, none) }
     if is_number and usual.group.chapter_labels == 0 {
-      return (:chapter, if stands_out { none } else { :guessed_chapter })
+      return (:chapter, if is_sure { none } else { :guessed_chapter })
     }
 
     // If she numbers her chapters, a line that's merely centered as they are is more likely a sign.

@@ -10,7 +10,7 @@ pub type Kind = chapter | part | named | number
 // punctuation before them, which may well be a sentence, as in "Chapter 11 was their only hope".
 pub type Tail = nothing | title | run_on
 
-pub data Label { kind: Kind, tail: Tail }
+pub data Label { kind: Kind, number: Int?, tail: Tail }
 
 table kind_of(word: Str) -> Kind? {
   "chapter" or "chap" or "ch"             => :chapter
@@ -31,11 +31,15 @@ const roman_numerals: List<Text> = [
   tens => ["", "i", "ii", "iii", "iv", "v", "vi", "vii", "viii", "ix"].map(ones => "{tens}{ones}")
 )
 
+fn spelled_number(word: Str) -> Int? {
+  place = 1 + try number_words.find(word)
+  if place <= 20 { place } else { 20 + (place - 20) * 10 }
+}
+
 // Four digits are more likely a year.
-fn is_number(word: Str) -> Bool {
-  if word.is_empty() { return false }
-  if word.parse_digits(10) is not none { return word.size <= 3 }
-  number_words.has(word) or roman_numerals.has(word)
+fn numeral(word: Str) -> Int? {
+  if word.is_empty() { return none }
+  if word.size <= 3 and word.to_int() is some(number) { number } else { roman_numerals.find(word) }
 }
 
 pub fn of_line(line: Str) -> Label? {
@@ -43,28 +47,33 @@ pub fn of_line(line: Str) -> Label? {
   text = unicode.trim_where(lower, char => char.is_space() or "*_~#=-–—".chars.has(char))
   (word, rest) = unicode.split_prefix_where(text, is_alphanumeric)
   kind = kind_of(word) else {
-    tail = tail_of(try after_number(text))
-    return if tail == :run_on { none } else { Label { kind: :number, tail } }
+    label = try numbered_label(:number, text)
+    return if label.tail == :run_on { none } else { label }
   }
 
-  if kind == :named { return Label { kind, tail: tail_of(rest) } }
+  if kind == :named { return Label { kind, number: none, tail: tail_of(rest) } }
   numbered =
     unicode.trim(if word.size < 4 or word == "chap" { rest.trim_prefix(".") } else { rest })
-  Label { kind, tail: tail_of(try after_number(numbered)) }
+  numbered_label(kind, numbered)
 }
 
-// Returns what follows the number that `text` begins with. "twenty-one" and "twenty one" are one.
-fn after_number(text: Str) -> Str? {
+// Reads the number that `text` begins with, and its tail. "twenty-one" and "twenty one" are
+// both 21.
+fn numbered_label(kind: Kind, text: Str) -> Label? {
   (first, after_first) = unicode.split_prefix_where(text, is_alphanumeric)
-  if not is_number(first) { return none }
-  var rest = after_first
-  while number_words.has(first) and rest.get(0) is some(' ' | '-') {
+  if numeral(first) is some(value) {
+    return Label { kind, number: value, tail: tail_of(after_first) }
+  }
+
+  var number = try spelled_number(first), rest = after_first
+  while rest.get(0) is some(' ' | '-') {
     (word, after) = unicode.split_prefix_where(rest[1..], is_alphanumeric)
-    if not number_words.has(word) { break }
+    more = spelled_number(word) else break
+    number = if more == 100 and number < 10 { number * more } else { number + more }
     rest = after
   }
 
-  rest
+  Label { kind, number, tail: tail_of(rest) }
 }
 
 fn tail_of(rest: Str) -> Tail {

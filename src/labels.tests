@@ -28,3 +28,15 @@ test described {
   "1984"                            => "-"
   ""                                => "-"
 }
+
+fn number_in(line: Str) -> Int? { of_line(line)?.number }
+
+test number_in {
+  "Chapter 007"                     => 7
+  "NINETEEN"                        => 19
+  "Part Twenty-One"                 => 21
+  "Chapter Two Hundred Ninety Nine" => 299
+  "Ch. XLIV."                       => 44
+  "CIX"                             => 109
+  "Prologue"                        => none
+}
