@@ -30,19 +30,18 @@ fn title_page_size(casts: [Cast]) -> Size {
 
   top = page.find_where(cast => cast.role != :text or could_be_title(cast.line)) else return 0
   is_titled = could_be_title(page[top].line) or page.any(names_author)
-  has_story = page[top..].any(cast => is_sentence(cast) or is_surely_a_chapter(cast, casts[size..]))
+  has_story = page[top..].any(cast => is_sentence(cast) or is_surely_a_chapter(cast))
   if is_titled and not has_story { size } else { 0 }
 }
 
 // "Book One", "Seven" and "Prologue to Murder" have labels too, but could be on a title page.
-fn is_surely_a_chapter(cast: Cast, later: [Cast]) -> Bool {
+fn is_surely_a_chapter(cast: Cast) -> Bool {
   label = cast.line.label else return false
   cast.role == :chapter and match label.kind {
     :chapter => true
     :part => false
     :named => label.tail != :run_on
-    :number =>
-      later.any(next => next.line.label?.kind == :number and next.line.look == cast.line.look)
+    :number => label.number == 1
   }
 }
 
@@ -87,7 +86,7 @@ fn first_chapter(casts: [Cast]) -> Size? {
     own = rest[..rest.find_where(next => next.role == :chapter) else rest.size]
     page = own[..own.find_where(next => next.line.starts_page) else own.size]
     has_byline = page.any(names_author) and not page.any(is_sentence)
-    if has_byline and not is_surely_a_chapter(cast, rest) { continue }
+    if has_byline and not is_surely_a_chapter(cast) { continue }
 
     is_chapter = if cast.line.label is some(label) {
       own.any(next => next.role == :text) or (label.kind == :part and not lists_chapters(rest))

@@ -59,6 +59,7 @@ test "nothing on a title page or a contents page starts the story" {
     ("^Chapter 1|P|/^Chapter 2|P", "Chapter 1"),
     ("^+The Storm|P|/^+The Calm|P", "The Storm"),
     ("^1|P|/^2|P", "1"),
+    ("^+One|P|/^+Two|P", "One"),
     ("^Part One|^All things pass.|/^Chapter 1|P", "Part One"),
     ("Part I||Chapter I||Chapter II: Tom Dies|/^Part One|/^Chapter 1|P", "Part One"),
     ("P|P", "P"),
