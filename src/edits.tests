@@ -162,3 +162,8 @@ test "deletions can't recurse without end" {
 
   expect both_ways(chain) fails :nested_too_deeply
 }
+
+test "a letter is all italic again if joining it to the paragraph above is rejected" {
+  body = removed(p("") + styled("italic", "dear tom, ")) + p("it came.{mark("old")}come home")
+  expect settled(body, Directions { others: :reject }) == "it came.|DEAR TOM, COME HOME"
+}
