@@ -167,3 +167,44 @@ test "a letter is all italic again if joining it to the paragraph above is rejec
   body = removed(p("") + styled("italic", "dear tom, ")) + p("it came.{mark("old")}come home")
   expect settled(body, Directions { others: :reject }) == "it came.|DEAR TOM, COME HOME"
 }
+
+type Face = roman | italic
+
+// A paragraph, whose last word may be in a span. A deletion may run from its end into the next one.
+data Written { face: Face, last_word: Face?, deleter: Deleter? }
+
+table Deleter | author: Str {
+  accepted    | "Al"
+  rejected    | "Bo"
+}
+
+test "words have the italics that they were typed in, however their paragraphs are joined" (
+  all: List<Written>,
+) {
+  var regions = "", body = "<text:p text:style-name='roman'>", expected = ""
+  var above = Written { face: :roman, last_word: none, deleter: :rejected }
+  for at, next in all {
+    last = if above.last_word is some(face) { span(face.span_style(), "z") } else { "z" }
+    if above.deleter is some(deleter) {
+      cut = styled(above.face.name, "y") + styled(next.face.name, "a")
+      regions.add(region("{at}", change("deletion", deleter.author, cut)))
+      body.add("{last}{mark("{at}")}b")
+    } else {
+      body.add("{last}y</text:p><text:p text:style-name='{next.face.name}'>ab")
+    }
+
+    expected.add((above.last_word else above.face).shows("z"))
+    if above.deleter != :accepted { expected.add(above.face.shows("y|") + next.face.shows("a")) }
+    expected.add(next.face.shows("b"))
+    above = next
+  }
+
+  directions = Directions { rejected: if all.is_empty() { [] } else { ["Bo"] }, others: :accept }
+  expect settled("{regions}{body}</text:p>", directions) == expected
+}
+
+fn Face.span_style(self) -> Str { if self == :italic { "i" } else { "roman" } }
+
+fn Face.shows(self, text: Str) -> Text {
+  if self == :italic { text.upper_ascii() } else { text }
+}
