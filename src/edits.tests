@@ -168,6 +168,12 @@ test "a letter is all italic again if joining it to the paragraph above is rejec
   expect settled(body, Directions { others: :reject }) == "it came.|DEAR TOM, COME HOME"
 }
 
+test "the words after a deletion keep their paragraph's italics if it gives them no others" {
+  expect both_ways(removed(p("b") + p("c")) + styled("italic", "a{mark("old")}d")).0 == "AD"
+  expect both_ways(removed(p("a") + styled("roman", "")) + styled("italic", "{mark("old")}b"))
+    == ("B", "a|B")
+}
+
 type Face = roman | italic
 
 // A paragraph, whose last word may be in a span. A deletion may run from its end into the next one.
@@ -203,7 +209,9 @@ test "words have the italics that they were typed in, however their paragraphs a
   expect settled("{regions}{body}</text:p>", directions) == expected
 }
 
-fn Face.span_style(self) -> Str { if self == :italic { "i" } else { "roman" } }
+fn Face.span_style(self) -> Str {
+  if self == :italic { "i" } else { "roman" }
+}
 
 fn Face.shows(self, text: Str) -> Text {
   if self == :italic { text.upper_ascii() } else { text }

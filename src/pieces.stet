@@ -4,7 +4,7 @@ import unicode
 import ./changes { Change, Tracker }
 import ./document { Document }
 import ./etree { Element }
-import ./styles { Format, Layout, Styles }
+import ./styles { Family, Format, Layout, Styles }
 
 // Something in the manuscript that the pages won't have. Only its kind is kept, never its text.
 pub type Loss =
@@ -42,7 +42,7 @@ const tab_columns = 5
 
 // What an element takes from the ones around it.
 type Scope {
-  format: Format,
+  styles: List<(Family, Text)> = [],  // those within the paragraph, outermost first
   layout: Layout = Layout {},
   is_in_paragraph: Bool = false,
   is_in_link: Bool = false,
@@ -53,15 +53,14 @@ type Reader {
   styles: Styles,
   tracker: Tracker,
   pieces: List<Piece> = [],
+  paragraph_format: Format = Format {},
   paragraph_has_text: Bool = false,
 }
 
 pub fn of_document(source: Document) -> List<Piece> {
   body = source.body()
   var reader = Reader { styles: Styles.of(source), tracker: Tracker.of(body) }
-  reader.read_children(body, Scope { format: reader.styles.default_format }) catch TooDeep(_) {
-    fail Damage.nested_too_deeply
-  }
+  reader.read_children(body, Scope {}) catch TooDeep(_) { fail Damage.nested_too_deeply }
 
   reader.tracker.finish()
   reader.pieces
@@ -91,7 +90,7 @@ fn Reader.read_element(edit self, element: Element, around: Scope) {
     "text:s" => @add(:spaces(space_count(element)), scope)
     "text:tab" => @add(:spaces(tab_columns), scope)
     "text:line-break" => @add(:line_break, scope)
-    "text:span" => scope.format = @styles.format(:text, style_name(element), scope.format)
+    "text:span" => scope.styles.push((:text, style_name(element)))
     "text:a" => scope.is_in_link = true
     "text:list-item" => @add(:loss(:list_marker), scope)
     "table:table" => scope.layout.is_in_table = true
@@ -105,7 +104,8 @@ fn Reader.read_paragraph(edit self, element: Element, around: Scope) {
   var scope = Scope { ..around, is_in_paragraph: true }
   if scope.left_out_as is none {
     name = style_name(element)
-    scope.format = @styles.format(:paragraph, name, @styles.default_format)
+    @paragraph_format = @styles.format(:paragraph, name, @styles.default_format)
+    scope.styles = []
     scope.layout = Layout {
       ..@styles.layout(name),
       is_heading: element.name == "text:h",
@@ -125,20 +125,33 @@ fn Reader.read_deletion(edit self, id: Str, scope: Scope) {
   if not scope.is_in_paragraph {
     @read_children(deleted, scope)
   } else if only_paragraph(deleted) is some(part) {
-    format = @styles.format(:paragraph, style_name(part), scope.format)
-    @read_children(part, Scope { ..scope, format })
+    var within = scope
+    within.styles.push((:paragraph, style_name(part)))
+    @read_children(part, within)
   } else {
-    // The first deleted paragraph continues the text before the mark, and the last runs on into
-    // the text after it.
-    first = @pieces.size
-    @read_children(deleted, Scope { ..scope, is_in_paragraph: false })
-    if edit @pieces[first..].last() is some(last) and last.content is :paragraph_end(had_text) {
-      @paragraph_has_text = had_text
-      last.content = :rejoin
-    }
+    @read_deleted_paragraphs(deleted, scope)
   }
 
   @tracker.end(id)
+}
+
+// The first continues the text before the mark, and the last runs on into the text after it.
+fn Reader.read_deleted_paragraphs(edit self, deleted: Element, scope: Scope) {
+  first = @pieces.size
+  joined_format = @paragraph_format
+  follows_text = @paragraph_has_text
+  @read_children(deleted, Scope { ..scope, is_in_paragraph: false })
+  if edit @pieces[first..].last() is some(last) and last.content is :paragraph_end(had_text) {
+    @paragraph_has_text = had_text
+    last.content = :rejoin
+  }
+
+  // The text after the mark has the last one's format, unless that names no style or the text is a
+  // whole paragraph by itself.
+  is_whole = not follows_text and not @paragraph_has_text
+  names_style = deleted.children.last_where(node => node is :element(_)) is some(:element(final))
+    and style_name(final) != ""
+  if is_whole or not names_style { @paragraph_format = joined_format }
 }
 
 // Returns the paragraph that holds a deletion's text, if it was all within one.
@@ -154,19 +167,26 @@ fn Reader.add(edit self, take content: Content, scope: Scope) {
   @pieces.push(Piece { content, layout: scope.layout, changes: @tracker.current() })
 }
 
+fn Reader.format(self, scope: Scope) -> Format {
+  var format = @paragraph_format
+  for (family, name) in scope.styles { format = @styles.format(family, name, format) }
+
+  // A link is underlined because it's a link, and not for emphasis.
+  if scope.is_in_link { format.is_underlined = false }
+  format
+}
+
 fn Reader.add_text(edit self, text: Str, scope: Scope) {
-  if not text.is_blank() and scope.text_loss() is some(loss) {
+  format = @format(scope)
+  if not text.is_blank() and (scope.left_out_as else loss_from(format)) is some(loss) {
     return @add(:loss(loss), Scope { ..scope, left_out_as: none })
   }
 
-  // A link is underlined because it's a link, and not for emphasis.
-  is_underlined = scope.format.is_underlined and not scope.is_in_link
-  @add(:text(text, Format { ..scope.format, is_underlined }), scope)
+  @add(:text(text, format), scope)
 }
 
-fn Scope.text_loss(self) -> Loss? {
-  if @left_out_as is some(loss) { return loss }
-  if @format.is_hidden { :hidden_text } else if @format.is_struck { :struck_text } else { none }
+fn loss_from(format: Format) -> Loss? {
+  if format.is_hidden { :hidden_text } else if format.is_struck { :struck_text } else { none }
 }
 
 // Only elements that are known to hold the story are read. Anything else might be private.
