@@ -8,6 +8,8 @@ import ./pieces
 // Every file has these automatic styles.
 const hand_formatting = """
   <style:style style:name="i" style:family="text"><style:text-properties fo:font-style="italic"/></style:style>
+  <style:style style:name="asian" style:family="text"><style:text-properties style:font-style-asian="italic"/></style:style>
+  <style:style style:name="complex" style:family="text"><style:text-properties style:font-style-complex="italic"/></style:style>
   <style:style style:name="roman" style:family="text"><style:text-properties fo:font-style="normal"/></style:style>
   <style:style style:name="b" style:family="text"><style:text-properties fo:font-weight="bold"/></style:style>
   <style:style style:name="u" style:family="text"><style:text-properties style:text-underline-style="solid"/></style:style>

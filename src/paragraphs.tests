@@ -91,3 +91,15 @@ test "hidden sections and paragraphs are left out whole" {
 test "a paragraph that could be hidden, but isn't, is part of the story" {
   expect texts(p("a<text:hidden-paragraph text:is-hidden='false'/>")) == ["a"]
 }
+
+test "a link has the italics of its style" {
+  expect texts(p("read <text:a text:style-name='i'>emma</text:a>")) == ["read EMMA"]
+}
+
+fn italic_part(content: Str) -> Text {
+  plain_text(read_body(p(content))[0].glyphs.filter(glyph => glyph.is_italic))
+}
+
+test "Hebrew has the italics that were set for its script" {
+  expect italic_part("He said {span("complex", "שלום")}.") == "שלום"
+}
