@@ -103,3 +103,31 @@ fn italic_part(content: Str) -> Text {
 test "Hebrew has the italics that were set for its script" {
   expect italic_part("He said {span("complex", "שלום")}.") == "שלום"
 }
+
+test "italics are kept in every script, however the file gives them" {
+  (words, own_style) = each(
+    ("so, go", "i"),
+    ("да, иди", "i"),
+    ("猫、ネコ", "asian"),
+    ("그래, 가", "asian"),
+    ("כן, לך", "complex"),
+    ("हाँ, जाओ", "complex"),
+  )
+
+  style = each("i", "asian", "complex")
+  tag = each("text:span", "text:a")
+  attribute = each("text:style-name='{style}'", "text:class-names='b {style}'")
+  glyphs = read_body(p("<{tag} {attribute}>{words}</{tag}>"))[0].glyphs
+
+  expect plain_text(glyphs) == words
+  expect glyphs.all(glyph => glyph.is_italic == (style == own_style or style == "i"))
+}
+
+test "a script's italics don't spread to the other scripts in its span" {
+  expect italic_part(span("asian", "a 猫 b שלום 犬")) == "猫 犬"
+}
+
+test "a paragraph can have a class too, and an element's own style overrides its classes" {
+  word = "<text:span text:class-names='i' text:style-name='roman'>b</text:span>"
+  expect texts("<text:p text:class-names='italic'>a {word}</text:p>") == ["A b"]
+}
