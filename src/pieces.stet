@@ -90,8 +90,11 @@ fn Reader.read_element(edit self, element: Element, around: Scope) {
     "text:s" => @add(:spaces(space_count(element)), scope)
     "text:tab" => @add(:spaces(tab_columns), scope)
     "text:line-break" => @add(:line_break, scope)
-    "text:span" => scope.styles.push((:text, style_name(element)))
-    "text:a" => scope.is_in_link = true
+    "text:span" => scope.styles.append(styles_of(element, :text))
+    "text:a" => {
+      scope.styles.append(styles_of(element, :text))
+      scope.is_in_link = true
+    }
     "text:list-item" => @add(:loss(:list_marker), scope)
     "table:table" => scope.layout.is_in_table = true
     else => if element.name.starts_with("draw:") { @add(:loss(:picture), around) }
@@ -103,11 +106,10 @@ fn Reader.read_element(edit self, element: Element, around: Scope) {
 fn Reader.read_paragraph(edit self, element: Element, around: Scope) {
   var scope = Scope { ..around, is_in_paragraph: true }
   if scope.left_out_as is none {
-    name = style_name(element)
-    @paragraph_format = @styles.format(:paragraph, name, @styles.default_format)
+    @paragraph_format = @in_styles(styles_of(element, :paragraph), @styles.default_format)
     scope.styles = []
     scope.layout = Layout {
-      ..@styles.layout(name),
+      ..@styles.layout(style_name(element)),
       is_heading: element.name == "text:h",
       is_in_table: around.layout.is_in_table,
     }
@@ -126,7 +128,7 @@ fn Reader.read_deletion(edit self, id: Str, scope: Scope) {
     @read_children(deleted, scope)
   } else if only_paragraph(deleted) is some(part) {
     var within = scope
-    within.styles.push((:paragraph, style_name(part)))
+    within.styles.append(styles_of(part, :paragraph))
     @read_children(part, within)
   } else {
     @read_deleted_paragraphs(deleted, scope)
@@ -167,9 +169,14 @@ fn Reader.add(edit self, take content: Content, scope: Scope) {
   @pieces.push(Piece { content, layout: scope.layout, changes: @tracker.current() })
 }
 
+fn Reader.in_styles(self, all: [(Family, Text)], around: Format) -> Format {
+  var format = around
+  for (family, name) in all { format = @styles.format(family, name, format) }
+  format
+}
+
 fn Reader.format(self, scope: Scope) -> Format {
-  var format = @paragraph_format
-  for (family, name) in scope.styles { format = @styles.format(family, name, format) }
+  var format = @in_styles(scope.styles, @paragraph_format)
 
   // A link is underlined because it's a link, and not for emphasis.
   if scope.is_in_link { format.is_underlined = false }
@@ -182,7 +189,7 @@ fn Reader.add_text(edit self, text: Str, scope: Scope) {
     return @add(:loss(loss), Scope { ..scope, left_out_as: none })
   }
 
-  @add(:text(text, format), scope)
+  for (stretch, own) in format.stretches(text) { @add(:text(stretch, own), scope) }
 }
 
 fn loss_from(format: Format) -> Loss? {
@@ -213,6 +220,12 @@ fn is_visible(char: Char) -> Bool {
 }
 
 fn style_name(element: Element) -> Str { element.attribute("text:style-name") else "" }
+
+// An element's own style overrides those that it names as classes.
+fn styles_of(element: Element, family: Family) -> List<(Family, Text)> {
+  classes = element.attribute("text:class-names") else ""
+  (classes.words().list() + [style_name(element)]).map(name => (family, "{name}"))
+}
 
 fn change_id(mark: Element) -> Str { mark.attribute("text:change-id") else "" }
 

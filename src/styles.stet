@@ -1,15 +1,44 @@
 // Works out how text looks from the styles that it names and the ones that those inherit from.
+import unicode
 import ./document { Document }
 import ./etree { Element }
 
 // How a stretch of characters looks.
 pub data Format {
   is_italic: Bool = false,
+  is_asian_italic: Bool = false,
+  is_complex_italic: Bool = false,
   is_bold: Bool = false,
   is_underlined: Bool = false,
   is_struck: Bool = false,
   is_hidden: Bool = false,
   points: Int = 12,
+}
+
+// Asian and complex scripts each have a setting for italics. This splits the text where those take
+// effect, so that each stretch's `is_italic` says how it looks.
+pub fn Format.stretches(self, text: Str) -> List<(Text, Format)> {
+  if @is_italic or not (@is_asian_italic or @is_complex_italic) { return [(text, self)] }
+
+  var stretches = List<(Text, Format)>(), stretch = "", format = self
+  for char in text.chars {
+    is_italic = match unicode.script(char) {
+      :common | :inherited | :unknown => format.is_italic  // as for the letter before it
+      :latin | :greek | :coptic | :cyrillic | :armenian | :georgian => false
+      :han | :hiragana | :katakana | :hangul | :bopomofo | :yi => @is_asian_italic
+      else => @is_complex_italic
+    }
+
+    if is_italic != format.is_italic {
+      stretches.push((replace(edit stretch, ""), format))
+      format.is_italic = is_italic
+    }
+
+    stretch.push_char(char)
+  }
+
+  stretches.push((stretch, format))
+  stretches
 }
 
 pub type Align = start | center | end
@@ -114,6 +143,8 @@ fn Style.change_format(self, edit format: Format) {
   for name, value in @properties {
     match name {
       "fo:font-style" => format.is_italic = value != "normal"
+      "style:font-style-asian" => format.is_asian_italic = value != "normal"
+      "style:font-style-complex" => format.is_complex_italic = value != "normal"
       "fo:font-weight" => format.is_bold = value is "bold" | "600" | "700" | "800" | "900"
       "style:text-underline-style" => format.is_underlined = value != "none"
       "style:text-line-through-style" => format.is_struck = value != "none"
