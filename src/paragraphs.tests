@@ -131,3 +131,12 @@ test "a paragraph can have a class too, and an element's own style overrides its
   word = "<text:span text:class-names='i' text:style-name='roman'>b</text:span>"
   expect texts("<text:p text:class-names='italic'>a {word}</text:p>") == ["A b"]
 }
+
+test "a hidden note's spaces and line breaks go with it" {
+  note = span("hidden", "Fix. <text:s/>Ask Ed.<text:line-break/>Soon.")
+  expect texts(p("a goat{note}.")) == ["a goat."]
+}
+
+test "a hidden note in a field isn't published" {
+  expect texts(p("a<text:variable-set text:display='none'>secret</text:variable-set>")) == ["a"]
+}
