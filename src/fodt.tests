@@ -17,6 +17,7 @@ const hand_formatting = """
   <style:style style:name="hidden" style:family="text"><style:text-properties text:display="none"/></style:style>
   <style:style style:name="large" style:family="text"><style:text-properties fo:font-size="150%"/></style:style>
   <style:style style:name="italic" style:family="paragraph"><style:text-properties fo:font-style="italic"/></style:style>
+  <style:style style:name="unseen" style:family="paragraph"><style:text-properties text:display="none"/></style:style>
   <style:style style:name="center" style:family="paragraph"><style:paragraph-properties fo:text-align="center"/></style:style>
   <style:style style:name="right" style:family="paragraph"><style:paragraph-properties fo:text-align="end"/></style:style>
   <style:style style:name="inset" style:family="paragraph"><style:paragraph-properties fo:margin-left="0.5in"/></style:style>

@@ -38,3 +38,36 @@ test "prose is long, or ends as a sentence does" {
   all = lines_of(sketch("“Run!”|*No.*|{"word ".repeat(13)}|Jane Doe|^For my mother."))
   expect all.map(line => line.is_prose()) == [true, true, true, false, false]
 }
+
+fn outward(body: Str) -> List<(Text, Look, Size)> {
+  lines_of(body).map(line => (line.text, line.look, line.blanks_before))
+}
+
+test "a paragraph reads as if what's left out of it had never been typed" {
+  spacing = each(" ", "<text:s/>", "<text:tab/>".repeat(3), "<text:line-break/>")
+  note = each("secret{spacing}note", "{spacing}{span("i", "secret")}{spacing}")
+  aside = each(
+    span("hidden", note),
+    span("struck", note),
+    "<text:note>{p(note)}</text:note>",
+    "<text:user-field-get text:display='none'>{note}</text:user-field-get>",
+  )
+
+  (before, after) = each(("", "Goats."), ("Goat", "s."), ("Goats.", ""))
+  expect outward(p(before + aside + after)) == outward(p("Goats."))
+}
+
+test "the gaps are as if hidden paragraphs had never been typed" {
+  notes = p("secret") + p("") + p("secret")
+  hidden = each(
+    styled("unseen", "secret") + styled("unseen", "") + styled("unseen", "secret"),
+    p("secret<text:hidden-paragraph/>"),
+    "<text:section text:display='none'>{notes}</text:section>",
+    "<draw:frame>{notes}</draw:frame>",
+    "<table:table><table:covered-table-cell>{notes}</table:covered-table-cell></table:table>",
+  )
+
+  above = p("Above.") + p("").repeat(each(0..3))
+  below = p("").repeat(each(0..3)) + p("Below.")
+  expect outward(above + hidden + below) == outward(above + below)
+}
