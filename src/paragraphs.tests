@@ -84,7 +84,7 @@ test "hidden sections and paragraphs are left out whole" {
     p("secret{span("i", "<text:hidden-paragraph text:is-hidden='true'/>")}"),
   )
 
-  expect texts(p("a") + hidden + p("b")) == ["a", "b"]
+  expect texts(p("a") + hidden + p("b")) == ["a", "", "b"]
   expect read_body(p("a") + hidden + p("b"))[1].losses == [:hidden_text]
 }
 

@@ -72,7 +72,15 @@ fn Reader.read_children(edit self, parent: Element, scope: Scope) {
   for node in parent.children {
     match node {
       :text(text) => if scope.is_in_paragraph { @add_text(text, scope) }
-      :element(element) => @read_element(element, scope)
+      :element(element) => {
+        size = @pieces.size
+        @read_element(element, scope)
+
+        // What's left out between paragraphs is one by itself, or it would fill a blank line.
+        if not scope.is_in_paragraph and @pieces[size..].last()?.content is some(:loss(_)) {
+          @add(:paragraph_end(false), scope)
+        }
+      }
     }
   }
 }
@@ -87,9 +95,9 @@ fn Reader.read_element(edit self, element: Element, around: Scope) {
     "text:change-start" => @tracker.start(change_id(element))
     "text:change-end" => @tracker.end(change_id(element))
     "text:change" => @read_deletion(change_id(element), scope)
-    "text:s" => @add(:spaces(space_count(element)), scope)
-    "text:tab" => @add(:spaces(tab_columns), scope)
-    "text:line-break" => @add(:line_break, scope)
+    "text:s" => @add_spacing(:spaces(space_count(element)), scope)
+    "text:tab" => @add_spacing(:spaces(tab_columns), scope)
+    "text:line-break" => @add_spacing(:line_break, scope)
     "text:span" => scope.styles.append(styles_of(element, :text))
     "text:a" => {
       scope.styles.append(styles_of(element, :text))
@@ -117,6 +125,7 @@ fn Reader.read_paragraph(edit self, element: Element, around: Scope) {
 
   @read_children(element, scope)
   if scope.left_out_as is none {
+    if @paragraph_format.is_hidden and not @paragraph_has_text { @add(:loss(:hidden_text), scope) }
     @add(:paragraph_end(replace(edit @paragraph_has_text, false)), scope)
   }
 }
@@ -183,12 +192,18 @@ fn Reader.format(self, scope: Scope) -> Format {
   format
 }
 
+fn Reader.add_spacing(edit self, take spacing: Content, scope: Scope) {
+  @add(if loss_from(@format(scope)) is some(loss) { :loss(loss) } else { spacing }, scope)
+}
+
 fn Reader.add_text(edit self, text: Str, scope: Scope) {
-  format = @format(scope)
-  if not text.is_blank() and (scope.left_out_as else loss_from(format)) is some(loss) {
-    return @add(:loss(loss), Scope { ..scope, left_out_as: none })
+  if scope.left_out_as is some(loss) {
+    if not text.is_blank() { @add(:loss(loss), Scope { ..scope, left_out_as: none }) }
+    return
   }
 
+  format = @format(scope)
+  if loss_from(format) is some(loss) { return @add(:loss(loss), scope) }
   for (stretch, own) in format.stretches(text) { @add(:text(stretch, own), scope) }
 }
 
@@ -200,7 +215,8 @@ fn loss_from(format: Format) -> Loss? {
 fn reason_to_leave_out(element: Element) -> Loss? {
   match element.name {
     "text:note" => :footnote
-    "text:hidden-text" => :hidden_text
+    "text:hidden-text" | "table:covered-table-cell" => :hidden_text
+    _ if element.attribute("text:display") == "none" => :hidden_text
     "text:section" if (element.attribute("text:display") else "true") != "true" => :hidden_text
     "text:p" | "text:h" if element.encloses(hides_its_paragraph) => :hidden_text
     "text:index-body" | "text:script" | "text:execute-macro" | "text:ruby-text" => :other_text
