@@ -387,3 +387,9 @@ test "she's told if the sample stops at a sign that reads like a label" with sce
     expect publish("--words 30").stdout.contains("That break is a guess. [BOOK TWO NIGHTS")
   })
 }
+
+test "a struck-through paragraph at the sample's end is listed" with scenarios {
+  with_book(sketch("^Chapter 1|P|{span("struck", "I love him.")}|^Chapter 2|P"), () => {
+    expect publish("--words 15").stdout.contains("struck-through text was left out")
+  })
+}
