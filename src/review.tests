@@ -1,4 +1,4 @@
-import ./fodt { book_of, sketch }
+import ./fodt { book_of, sketch, span }
 
 fn reviewed(outline: Str, allowance: Int) -> Text {
   whole = book_of(sketch(outline))
@@ -41,4 +41,18 @@ test "she's told if the whole manuscript fits, and how its blank lines were read
       Most paragraphs have 1 blank line between them, so only a longer gap ends a scene
 
     """
+}
+
+test "whatever is left out of the title or the excerpt is listed once, wherever it was" {
+  (aside, message) = each(
+    (span("struck", "x"), "struck-through text was left out"),
+    (span("hidden", "x"), "hidden text was left out"),
+    ("<draw:frame/>", "a picture or a text box was left out"),
+  )
+
+  var outline: List<Text> = ["^+The Light", "/^Chapter 1", "One.", "^* * *", "Two."]
+  at = each(0..outline.size)
+  outline[at].add(each(aside, "|{aside}"))
+  rest = each("", "|^# # #", "|^* * *|P", "|^Chapter 2|P")
+  expect reviewed(outline.join("|") + rest, 6).count(message) == 1
 }
