@@ -18,6 +18,7 @@ pub data Block { kind: Kind, opens: Opening, glyphs: List<Glyph>, doubts: List<D
 pub data Book {
   title: List<Glyph>,  // It's empty if there's none.
   is_title_guessed: Bool,
+  front_doubts: List<Doubt>,    // about what was left out of the lines before the story
   left_out: List<List<Glyph>>,  // the other lines that came before the story
   usual_blanks: Size,           // between paragraphs of one scene
   blocks: List<Block>,
@@ -54,6 +55,7 @@ pub fn Book.of(all: [Line], given_title: Str? = none) -> Book {
   Book {
     title,
     is_title_guessed: found is not none,
+    front_doubts: losses_of(casts[..start]),
     left_out: all[..start].filter(line => line != found).map(line => line.paragraph.glyphs),
     usual_blanks,
     blocks: blocks_of(casts[start..], usual_blanks),
@@ -162,7 +164,10 @@ fn blocks_of(story: [Cast], usual_blanks: Int) -> List<Block> {
       block.doubts.push(:table_cell)
     }
 
-    for skipped in ornaments { block.doubts.append(skipped.line.losses.map(doubts.of_loss)) }
+    block.doubts.append(losses_of(ornaments))
+    rest = story[at + 1..]
+    if rest.all(later => breaks.is_ornament(later.line)) { block.doubts.append(losses_of(rest)) }
+
     if block.opens != :nothing { scene_words = 0 }
 
     // The allowance counts what's published, which can have fewer words than the line as typed.
@@ -171,6 +176,10 @@ fn blocks_of(story: [Cast], usual_blanks: Int) -> List<Block> {
   }
 
   blocks
+}
+
+fn losses_of(casts: [Cast]) -> List<Doubt> {
+  Set.of(casts.flat_map(cast => cast.line.losses)).keys().map(doubts.of_loss)
 }
 
 // Whether the headings that `rest` begins with include a chapter's.

@@ -38,6 +38,11 @@ pub fn Doubt.withheld_a_break(self) -> Bool {
     | :emptied_paragraph
 }
 
+// Whether what was left out may have been a paragraph of its own, which is recorded with the next.
+pub fn Doubt.may_come_before(self) -> Bool {
+  self is :picture | :hidden_text | :struck_text | :other_text
+}
+
 pub table of_loss(loss: Loss) -> Doubt {
   :footnote          => :footnote
   :picture           => :picture

@@ -18,6 +18,7 @@ pub fn write(whole: Book, sample: Excerpt) -> Text {
     sections.push(Section { heading: pages.chapter_label(chapter), notes: block_notes(chapter) })
   }
 
+  sections.push(Section { heading: "Where the excerpt ends", notes: ending_notes(whole, sample) })
   sections.push(Section {
     heading: "After the excerpt, where a break may have been missed",
     notes: missed_break_notes(whole, sample),
@@ -64,6 +65,8 @@ fn front_notes(whole: Book) -> List<Text> {
     notes.insert(0, note(whole.title, "taken as the title. --title sets another"))
   }
 
+  for doubt in whole.front_doubts { notes.push("The title page: {doubt.message}") }
+
   if whole.blocks.first() is some(first) and first.kind != :heading {
     notes.push(note(first.glyphs, "taken as the start of the story, though it has no heading"))
   }
@@ -78,6 +81,13 @@ fn front_notes(whole: Book) -> List<Text> {
 
 fn block_notes(blocks: [Block]) -> List<Text> {
   blocks.flat_map(block => block.doubts.map(doubt => note(block.glyphs, doubt.message)))
+}
+
+fn ending_notes(whole: Book, sample: Excerpt) -> List<Text> {
+  next = whole.blocks.get(sample.blocks.size) else return []
+  next.doubts
+    .filter(doubt => doubt.may_come_before())
+    .map(doubt => note(next.glyphs, doubt.message))
 }
 
 // Had one of these been a break, the excerpt would have been longer.
