@@ -393,3 +393,10 @@ test "a struck-through paragraph at the sample's end is listed" with scenarios {
     expect publish("--words 15").stdout.contains("struck-through text was left out")
   })
 }
+
+test "words joined by a typist's dash all count toward the allowance" with scenarios {
+  with_book(sketch("^Chapter 1|Wait--no--stop."), () => {
+    expect publish("--words 3")
+      == refusal("the allowance is too small. It takes 5 words to reach the end of the first scene")
+  })
+}
