@@ -13,3 +13,11 @@ test counted {
   "ネコ"                   => 2
   "a猫b"                   => 3
 }
+
+test "a pause parts two words however it's typed, and a hyphen or a period doesn't" {
+  (first, second) = each(("wait", "no"), ("well-worn", "o’clock"), ("“3.5?”", "“a.m.”"))
+  pause = each(" ", "–", "—", "―", "--", "---", "…", "...", "....", "… ", "-- ", "…—")
+  expect counted("{first}{pause}{second}{pause}{first}") == 3
+}
+
+test "an ellipsis at a word's edge adds no word" { expect counted("“…and then...”") == 2 }
