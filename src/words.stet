@@ -1,5 +1,6 @@
 // Counts words. Word processors disagree on what one is, so this takes the higher count.
 import unicode
+import ./emphasis { is_alphanumeric }
 import ./paragraphs { Glyph }
 
 fn is_dash(char: Char) -> Bool { char is '–' | '—' }
@@ -19,6 +20,21 @@ fn starts_word(before: Char, char: Char) -> Bool {
     or is_a_word_alone(char)
 }
 
+// These part two words as a dash does, but aren't counted at a word's edge.
+const pauses: List<Text> = ["--", "―", "...", "…"]
+
+// Whether these end with a word and a pause, so that a letter after them would start another.
+fn ends_with_pause(glyphs: [Glyph]) -> Bool {
+  last = glyphs.find_last_where(
+    glyph => is_alphanumeric(glyph.char) or glyph.char.is_space() or is_dash(glyph.char)
+  ) else return false
+
+  marks = glyphs[last + 1..]
+  if marks.is_empty() or not is_alphanumeric(glyphs[last].char) { return false }
+  text = paragraphs.plain_text(marks)
+  pauses.any(pause => text.contains(pause))
+}
+
 // How many runs of characters there are between the spaces.
 spec fn spaced_words(glyphs: [Glyph]) -> Int {
   range_list(0, glyphs.size).count(at => {
@@ -33,7 +49,8 @@ pub fn count(glyphs: [Glyph]) -> Size {
   var total = 0
   for at, glyph in glyphs {
     before = if at == 0 { ' ' } else { glyphs[at - 1].char }
-    if starts_word(before, glyph.char) { total += 1 }
+    resumes = is_alphanumeric(glyph.char) and ends_with_pause(glyphs[..at])
+    if starts_word(before, glyph.char) or resumes { total += 1 }
   }
 
   total
