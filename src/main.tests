@@ -400,3 +400,13 @@ test "words joined by a typist's dash all count toward the allowance" with scena
       == refusal("the allowance is too small. It takes 5 words to reach the end of the first scene")
   })
 }
+
+test "a foreword that she made from a copy of a page is kept" with scenarios {
+  with_book(three_chapters(), () => {
+    expect publish("--words 24 --edits reject").exit_code == 0
+    foreword = page("chapter-1").replace("Chapter 1", "Foreword")
+    write_file("site/chapter-0.html", foreword)
+    expect publish("--words 24 --edits reject").exit_code == 0
+    expect page("chapter-0") == foreword
+  })
+}
