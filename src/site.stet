@@ -55,6 +55,10 @@ fn page_names(folder: Path) -> List<Text> {
 
 // Returns none if no page has this name.
 fn position(name: Str) -> Int? {
+  claim if result is some(place) {
+    name == "index.html" or (place >= 1 and name == "chapter-{place}.html")
+  }
+
   if name == pages.index_name { return Int.max_value() }
   number = try name.trim_prefix("chapter-").trim_suffix(".html").to_int()
   if pages.chapter_name(number) == name { number } else { none }
