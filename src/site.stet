@@ -61,7 +61,7 @@ fn position(name: Str) -> Int? {
 
   if name == pages.index_name { return Int.max_value() }
   number = try name.trim_prefix("chapter-").trim_suffix(".html").to_int()
-  if pages.chapter_name(number) == name { number } else { none }
+  if number >= 1 and pages.chapter_name(number) == name { number } else { none }
 }
 
 fn is_generated(path: Path) -> Bool {
