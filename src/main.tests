@@ -1,7 +1,9 @@
 // These tests run the real main on a simulated machine.
 import server/scenarios {
-  CommandResult, check_concurrent, read_file, run_command, set_disk_fault, write_file,
+  CommandResult, check_concurrent, count_files_containing, read_file, run_command, set_disk_fault,
+  start_command, write_file,
 }
+import tasks
 import ./fodt { change, comment, end, file, p, region, sketch, span, start, styled }
 import ./model { Opening, Person, Step, View }
 
@@ -408,5 +410,19 @@ test "a foreword that she made from a copy of a page is kept" with scenarios {
     write_file("site/chapter-0.html", foreword)
     expect publish("--words 24 --edits reject").exit_code == 0
     expect page("chapter-0") == foreword
+  })
+}
+
+test "whenever a run is killed, the next leaves nothing of its excerpt" with scenarios {
+  with_book(three_chapters(), () => {
+    set_disk_fault(:slow(1s))
+    first = start_command("book.fodt --out site --words 38 --accept Ed")
+    _ = tasks.sleep(500ms + 1s * each(0..10))
+    first.signal(:kill)
+    expect first.wait_for_exit(5s) is not none
+    set_disk_fault(:ok)
+
+    expect publish("--words 12 --reject Ed").exit_code == 0
+    expect count_files_containing("<!doctype html>") == 2
   })
 }
