@@ -1,4 +1,5 @@
 // Puts the pages in a folder, in place of any that an earlier run left there.
+import file_changes
 import io
 import ./pages { Page }
 
@@ -13,9 +14,17 @@ pub InTheWay is Shown {
 // The old pages go from last to first, and then the new ones arrive from first to last. So if a run
 // is cut short, the folder has the first chapters of one excerpt, and never a mixture of two.
 pub fn publish(folder: Path, all: [Page]) {
-  // No file is overwritten, and none is removed unless it was found to be one of these pages.
+  // No file is overwritten, and none is removed unless it was found to be one of these pages or
+  // is left from an unfinished save.
   claim before io.remove(removed, _) { last is_generated(removed) returned true }
-  claim never uses files except [files.read, io.make_folders, io.lock, io.remove, io.save_new]
+  claim never uses files except [
+    files.read,
+    io.make_folders,
+    io.lock,
+    io.remove,
+    io.save_new,
+    file_changes.remove_temps,
+  ]
 
   // Every page is saved whole under its own name, and nothing else is saved.
   claim before io.save_new(path, contents, _) {
@@ -38,6 +47,9 @@ pub fn publish(folder: Path, all: [Page]) {
       fail InTheWay { name: page.name }
     }
   }
+
+  // A run that was killed may have left a page in a hidden file.
+  _ = file_changes.remove_temps(folder)
 
   for name in reverse present {
     path = page_path(folder, name)
