@@ -20,19 +20,9 @@ fn starts_word(before: Char, char: Char) -> Bool {
     or is_a_word_alone(char)
 }
 
-// These part two words as a dash does, but aren't counted at a word's edge.
-const pauses: List<Text> = ["--", "―", "...", "…"]
-
-// Whether these end with a word and a pause, so that a letter after them would start another.
-fn ends_with_pause(glyphs: [Glyph]) -> Bool {
-  last = glyphs.find_last_where(
-    glyph => is_alphanumeric(glyph.char) or glyph.char.is_space() or is_dash(glyph.char)
-  ) else return false
-
-  marks = glyphs[last + 1..]
-  if marks.is_empty() or not is_alphanumeric(glyphs[last].char) { return false }
-  text = paragraphs.plain_text(marks)
-  pauses.any(pause => text.contains(pause))
+// Two hyphens, a bar or an ellipsis part two words as a dash does, but add none at a word's edge.
+fn is_pause(before: Char, char: Char) -> Bool {
+  char is '―' | '…' or (char is '-' | '.' and before == char)
 }
 
 // How many runs of characters there are between the spaces.
@@ -46,11 +36,18 @@ pub fn count(glyphs: [Glyph]) -> Size {
   // A publisher who counts by the spaces never finds more.
   claim result >= spaced_words(glyphs)
 
-  var total = 0
+  var total = 0, has_letter = false, is_paused = false
   for at, glyph in glyphs {
     before = if at == 0 { ' ' } else { glyphs[at - 1].char }
-    resumes = is_alphanumeric(glyph.char) and ends_with_pause(glyphs[..at])
-    if starts_word(before, glyph.char) or resumes { total += 1 }
+    is_letter = is_alphanumeric(glyph.char)
+    if starts_word(before, glyph.char) or (is_paused and is_letter) {
+      total += 1
+      has_letter = false
+      is_paused = false
+    }
+
+    if is_letter { has_letter = true }
+    if has_letter and is_pause(before, glyph.char) { is_paused = true }
   }
 
   total
