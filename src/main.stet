@@ -48,6 +48,24 @@ fn read_book(options: Options) -> Book {
       and given.keeps_formatting == options.keep_formatting
   }
 
+  // What's settled is the parsed file, once its comments are cut out.
+  claim before edits.settle(all, _) {
+    last pieces.of_document(source) returned found
+      and identical(all, found)
+      and last Document.parse(_) returned parsed
+      and identical(source, parsed)
+  }
+
+  // The book is made of those paragraphs and no others.
+  claim if succeeds {
+    last Book.of(all, _) returned made
+      and identical(result, made)
+      and last lines.describe(given) returned described
+      and identical(all, described)
+      and last paragraphs.gather(_) returned gathered
+      and identical(given, gathered)
+  }
+
   directions = Directions {
     accepted: options.accept,
     rejected: options.reject,
