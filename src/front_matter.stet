@@ -37,7 +37,7 @@ fn title_page_size(casts: [Cast]) -> Size {
 // "Book One", "Seven" and "Prologue to Murder" have labels too, but could be on a title page.
 fn is_surely_a_chapter(cast: Cast) -> Bool {
   label = cast.line.label else return false
-  cast.role == :chapter and match label.kind {
+  cast.role != :text and match label.kind {
     :chapter => true
     :part => false
     :named => label.tail != :run_on

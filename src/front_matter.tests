@@ -78,6 +78,7 @@ test "a first page that begins the story isn't a title page" {
   expect opening("^Part One|^All things pass.|/^Chapter 1|P") == "- / Part One"
   expect opening("^Part One|^+The Sea|/^Chapter 1|P") == "- / Part One"
   expect opening("^+The Storm|she waits|by the door.|^+The Calm|P") == "- / The Storm"
+  expect opening("^1|/^The Storm|P") == "- / 1"
   expect opening("^1|rain again|and no boat|/^2|P") == "- / 1"
   expect opening("^+The Light|^by Jane Doe||^Chapter 1|Rain.|/^Chapter 2|P")
     == "The Light / Chapter 1"
