@@ -140,3 +140,7 @@ test "a hidden note's spaces and line breaks go with it" {
 test "a hidden note in a field isn't published" {
   expect texts(p("a<text:variable-set text:display='none'>secret</text:variable-set>")) == ["a"]
 }
+
+test "a hidden paragraph in a footnote doesn't hide the story's" {
+  expect texts(p("a<text:note>{p("secret<text:hidden-paragraph/>")}</text:note>")) == ["a"]
+}
