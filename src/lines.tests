@@ -46,10 +46,12 @@ fn outward(body: Str) -> List<(Text, Look, Size)> {
 test "a paragraph reads as if what's left out of it had never been typed" {
   spacing = each(" ", "<text:s/>", "<text:tab/>".repeat(3), "<text:line-break/>")
   note = each("secret{spacing}note", "{spacing}{span("i", "secret")}{spacing}")
+  inner = p(note + each("", "<text:hidden-paragraph/>"))
   aside = each(
     span("hidden", note),
     span("struck", note),
-    "<text:note>{p(note)}</text:note>",
+    "<text:note>{inner}</text:note>",
+    "<draw:frame><draw:text-box>{inner}</draw:text-box></draw:frame>",
     "<text:user-field-get text:display='none'>{note}</text:user-field-get>",
   )
 
