@@ -31,12 +31,3 @@ pub fn Element.text(self) -> Text {
 
   text
 }
-
-// Whether an element at any depth inside this one passes the test.
-pub fn Element.encloses(self, is_wanted: fn(Element) -> Bool) -> Bool {
-  for node in @children {
-    if node is :element(child) and (is_wanted(child) or child.encloses(is_wanted)) { return true }
-  }
-
-  false
-}

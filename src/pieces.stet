@@ -218,7 +218,7 @@ fn reason_to_leave_out(element: Element) -> Loss? {
     "text:hidden-text" | "table:covered-table-cell" => :hidden_text
     _ if element.attribute("text:display") == "none" => :hidden_text
     "text:section" if (element.attribute("text:display") else "true") != "true" => :hidden_text
-    "text:p" | "text:h" if element.encloses(hides_its_paragraph) => :hidden_text
+    "text:p" | "text:h" if has_hiding_field(element) => :hidden_text
     "text:index-body" | "text:script" | "text:execute-macro" | "text:ruby-text" => :other_text
     "loext:content-control" => none
     _ if element.name.starts_with("draw:") => :picture
@@ -227,8 +227,20 @@ fn reason_to_leave_out(element: Element) -> Loss? {
   }
 }
 
-fn hides_its_paragraph(field: Element) -> Bool {
-  field.name == "text:hidden-paragraph" and field.attribute("text:is-hidden") != "false"
+// Such a field hides only the nearest paragraph around it, which may be a footnote's.
+fn has_hiding_field(parent: Element) -> Bool {
+  for node in parent.children {
+    :element(child) = node else continue
+    hides = match child.name {
+      "text:hidden-paragraph" => child.attribute("text:is-hidden") != "false"
+      "text:p" | "text:h" => false
+      else => has_hiding_field(child)
+    }
+
+    if hides { return true }
+  }
+
+  false
 }
 
 fn is_visible(char: Char) -> Bool {
