@@ -144,3 +144,7 @@ test "a hidden note in a field isn't published" {
 test "a hidden paragraph in a footnote doesn't hide the story's" {
   expect texts(p("a<text:note>{p("secret<text:hidden-paragraph/>")}</text:note>")) == ["a"]
 }
+
+test "a heading's automatic number isn't joined to its first word" {
+  expect texts("<text:h><text:number>3</text:number>Home</text:h>") == ["3 Home"]
+}
