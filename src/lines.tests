@@ -73,3 +73,10 @@ test "the gaps are as if hidden paragraphs had never been typed" {
   below = p("").repeat(each(0..3)) + p("Below.")
   expect outward(above + hidden + below) == outward(above + below)
 }
+
+test "an automatic number reads as it would if she had typed it" {
+  number = each("3", "IV.", "Chapter 3", "Chapter 3: ")
+  title = each("", "Home", " Home", span("i", "Home"))
+  expect lines_of("<text:h><text:number>{number}</text:number>{title}</text:h>")
+    == lines_of("<text:h>{number} {title}</text:h>")
+}
