@@ -109,6 +109,9 @@ fn Reader.read_element(edit self, element: Element, around: Scope) {
   }
 
   @read_children(element, scope)
+
+  // The file leaves out the space after an automatic number.
+  if element.name == "text:number" and scope.is_in_paragraph { @add_text(" ", scope) }
 }
 
 fn Reader.read_paragraph(edit self, element: Element, around: Scope) {
