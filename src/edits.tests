@@ -174,6 +174,14 @@ test "the words after a deletion keep their paragraph's italics if it gives them
     == ("B", "a|B")
 }
 
+test "the words of a hidden paragraph stay hidden after a deletion" {
+  cut = removed(styled("unseen", "") + styled("italic", ""))
+  expect both_ways(cut + styled("unseen", "secret{mark("old")}secret")) == ("", "|")
+
+  longer = removed(styled("unseen", "") + styled("italic", "a"))
+  expect both_ways(longer + styled("unseen", "secret{mark("old")}secret")) == ("", "|A")
+}
+
 type Face = roman | italic
 
 // A paragraph, whose last word may be in a span. A deletion may run from its end into the next one.

@@ -161,11 +161,13 @@ fn Reader.read_deleted_paragraphs(edit self, deleted: Element, scope: Scope) {
   }
 
   // The text after the mark has the last one's format, unless that names no style or the text is a
-  // whole paragraph by itself.
+  // whole paragraph by itself. If it's hidden or struck through, it stays so.
   is_whole = not follows_text and not @paragraph_has_text
   names_style = deleted.children.last_where(node => node is :element(_)) is some(:element(final))
     and style_name(final) != ""
-  if is_whole or not names_style { @paragraph_format = joined_format }
+  if is_whole or not names_style or loss_from(joined_format) is not none {
+    @paragraph_format = joined_format
+  }
 }
 
 // Returns the paragraph that holds a deletion's text, if it was all within one.
