@@ -1,6 +1,13 @@
 # Notes
 
 ## Open questions
+- **Should a note typed into the text stop the run?** A note such as [fix this] or TK is published and listed, since brackets can be part of a story. If those are private comments too, the command should refuse until she has seen them.
+- **Should she be able to say where the story starts?** A cover letter or a synopsis of 100 words is published as an opening, with any address after it. If the story has no heading, so is a sentence under the title, such as one naming her agent. The list says where it started, but only after publishing.
+- **Should a page that she has edited be protected?** Any index.html or chapter-N.html with the generator's tag is replaced or removed, even a chapter-9.html that she wrote in a copy of a page. A checksum in each page would let the command refuse.
+- **Should the excerpt stop only at a break that's certain?** It may stop at a guess, such as one blank line or a centered sign, and so in the middle of a scene. The list then says so at its top.
+- **Should a part's epigraph count as a chapter?** The next heading ends it, so the excerpt can close with just "Part Two" and its epigraph, and the list doesn't call that a guess.
+- **Should a label make a heading of a line over 12 words?** "Chapter 2: In Which…" is then kept as text and listed. Its chapter runs on, and if an ornament follows, the excerpt can end on that line.
+- **How should Thai, Lao and Khmer be counted?** They're counted by their spaces, so a whole sentence can be one word, far below a publisher's count.
 - **Should indenting also protect a long epigraph that has a page to itself?** Indenting only keeps blank lines from ending a scene. A page break after 40 words or more still ends one, so the excerpt can stop after such an epigraph, and the list then calls that break a guess.
 
 ## Rules that must always hold
@@ -13,12 +20,13 @@
 7. Blank lines or a page break alone never end a scene of under 40 words.
 
 ## Other rules
-- Words are counted on the high side. The title and the headings count toward the allowance, and so do both halves of `wait—no` and each Chinese or Japanese character. A title or a heading counts once, though the index and the browser's tab repeat it. Ornaments and the links between pages don't count.
-- The excerpt may stop at a break that's only a guess, such as one blank line. The list then says so at its top.
-- Text that she struck through by hand is left out and listed, even where it's meant as an effect.
+- Words are counted on the high side. The title and the headings count toward the allowance, and so do both halves of `wait—no`, `wait--no` or `wait…no`, and each Chinese or Japanese character. A title or a heading counts once, though the index and the browser's tab repeat it. Ornaments and the links between pages don't count.
+- A labeled heading is listed as a guess if its number isn't the next one, or words run on from it, unless it starts a page or is the word processor's own heading.
+- Text that she struck through by hand is left out and listed, even where it's meant as an effect. Spaces and line breaks that are struck through or hidden are left out too.
 - If the whole manuscript fits the allowance, all of it is published, and the list says so.
-- A name after `--accept` or `--reject` has to be spelled exactly as the file has it, and has to have edits. Edits with no author belong to "Unknown Author".
+- A name after `--accept` or `--reject` has to be spelled exactly as the file has it, and has to have edits. A comment isn't one. Edits with no author belong to "Unknown Author".
 - Text that one person inserted and another deleted is published only if the insertion is accepted and the deletion is rejected.
+- When a deletion joins two paragraphs, each one's words keep their italics, however it's settled.
 - A paragraph that's left empty by settling, or by leaving out its text, isn't a blank line.
 - A file is refused as damaged if its change marks don't match, or its elements nest more than 100 deep.
 - Labels are recognized in English. Headings in other languages are found by their look, and the pages' own words are English.
@@ -26,12 +34,12 @@
 - If chapters are labeled, a bare number between them heads a scene, and a line that's merely centered stays text.
 - Three tabs or 15 spaces before a line of up to 12 words center it.
 - Blank lines don't end a scene if they're beside centered or indented text, or in the middle of a sentence. They're ordinary spacing if at least three gaps, and more than half of them, have the same number.
+- Line breaks within a paragraph never end a scene. A heading that has only an automatic number is a blank line, unless the file spells the number out.
 - A gap is only listed as coming before 40 words if nothing else kept it from ending the scene.
 - A heading that's only a guess, such as a short line on a new page, still ends a scene of any length. A plainly typed chapter title that's kept as text counts toward its scene's 40 words.
 - What comes before the first chapter is the title page, unless it has 100 words of prose, which are then published as an opening.
 - A first page of under 100 words is left out whole, even a "Book One" or "Part One" on it, if it has a title or a byline with no chapter and no sentence of 8 words under them.
-- Bold is kept outside headings, and `**this**` becomes bold. Underlining in a heading or a link isn't emphasis. An asterisk with no partner is published as typed.
-- A note typed into the text, as in [fix this] or TK, is published and listed.
+- Bold is kept outside headings, and `**this**` becomes bold. Underlining in a heading or a link isn't emphasis. An asterisk with no partner is published as typed. Two short blanks in a paragraph, as in `___shire` and `18___`, can be read as a pair, which is listed.
 - A table's cells and a list's items are published as paragraphs.
-- The list covers the title page, the excerpt, and breaks that may have been missed between its end and the allowance.
+- The list covers the title page, the excerpt, what was left out just after it, and breaks that may have been missed between its end and the allowance.
 - If a page's name is taken by a file that this command didn't write, nothing is changed. A run that fails while writing may leave only the first chapters of the old excerpt or the new one, with no index.

@@ -21,9 +21,9 @@ That writes index.html, chapter-1.html and chapter-2.html to tmp/site, and print
 | `--edits accept`, `--edits reject` | Settles everyone else's. If any edit is left unsettled, nothing is published. |
 | `--keep-formatting` | Keeps tracked changes of formatting. The file can't undo those, so rejecting one is an error. |
 | `--title TITLE` | Sets the title, in place of the one found on the title page. |
-| `--review FILE` | Saves the list instead of printing it. It's private, so it can't go in the pages' folder. |
+| `--review FILE` | Saves the list instead of printing it. It replaces any file of that name. It's private, so it can't go in the pages' folder. |
 
-It exits with 0 if it published, 2 for a mistake in the options, and 1 for any other failure.
+It exits with 0 if it published, 2 for a mistake in the options, and 1 for any other failure. The list is written last, so if only that fails, the new pages are already in place.
 
 ## How it reads a manuscript
 - **Chapters** start at a label such as "Chapter One", "Part II" or "Prologue", or at short lines that share the look of the manuscript's headings: centered, large, bold or on a new page.
@@ -50,13 +50,13 @@ Each of these holds for every manuscript. A proof is about one step, and [the ne
 - What's saved in the folder is those pages, each one whole, and a run that succeeds saves them all.
 
 **Where it stops**
-- The excerpt is the story's first paragraphs. It ends at the last boundary that was found and that fits, never on a heading, and it's only refused as too long if none fits.
+- The excerpt is the story's first paragraphs. It ends at the last boundary that was found and that fits, never on a line that was taken for a heading, and it's only refused as too long if none fits.
 - Within the story, a scene or a chapter opens only at a line that was taken for a heading, after one that was taken for an ornament, or after a gap once the scene has 40 words. A heading or an ornament between two passages of text always opens one.
 - A gap is a page break, or more blank lines than were found to be usual. A paragraph that's recorded as having had text before settling isn't counted as a blank line.
 - A line is only taken for a heading if you made it one in your word processor, or if it has at most 12 words and was found to stand out, to have a label or to start a page. A line that has a letter or a digit is never taken for an ornament.
 
 **Comments and edits**
-- Once the file is parsed, no comment in the margin is left in it.
+- Once the file is parsed, no comment in the margin is left in it, and the chapters are made only from what is.
 - Settling keeps exactly the text that your options keep, in order, and never settles an edit that they don't cover. Paragraphs are made only of what it kept.
 
 **Order and italics**
@@ -66,7 +66,7 @@ Each of these holds for every manuscript. A proof is about one step, and [the ne
 - On the chapters' pages and the index, each character is in its place, and is italic just if it's italic in the excerpt. Nothing that you typed is read as markup.
 
 **Your files**
-- Writing the pages overwrites no file, and removes only files that passed the test for being a generated page. Nothing else is written but the list.
+- Writing the pages overwrites no file, and removes only files that passed the test for being a generated page, and the hidden files of unfinished saves. Nothing else is written but the list.
 
 What a page "shows" is worked out from the bytes of its body by a small model of a browser, in src/screen.stet. That knows tags, character references, `<em>` and `<hr>`. It knows nothing of attributes or the style sheet.
 
@@ -76,10 +76,11 @@ What a page "shows" is worked out from the bytes of its body by a small model of
 - The guesswork: how a line looks, which lines that could be headings or ornaments are, the usual spacing, where the story starts, and which line is the title.
 - That a gap does end a scene of 40 words or more, and that one which comes sooner is listed.
 - Which asterisks and underscores are emphasis, that underlining becomes italics, and bold.
-- Counting both halves of `wait—no`, and each Chinese or Japanese character.
-- That the command hands each step the last one's result, from the file to settling and from the paragraphs to the chapters.
+- Counting both halves of `wait—no`, `wait--no` or `wait…no`, and each Chinese or Japanese character, and that the count isn't too high.
+- That settling succeeds when your options cover every edit. That's only proved for a plain `--edits accept`.
+- That a chapter's heading starts a new page, and not just a new scene.
 - A page's head, including the title in the browser's tab, which tags mark its headings, and where its links lead.
 - The list of decisions, and keeping it out of the pages' folder.
-- Telling a generated page from one of yours, removing all of the earlier excerpt, and what a failed run or two at once leave behind.
+- Telling a generated page from one of yours, removing all of the earlier excerpt, and what a failed run, a killed one or two at once leave behind.
 
 The whole command is compared with a plain model on generated manuscripts, which reads back each page's text, italics, tab and links. Those manuscripts have title pages, deletions of both forms, edits on top of another person's, and comments, hidden text and edits in their titles and headings. It's also run on one of a million words, which takes 2 to 3 seconds. The test manuscripts were written to the OpenDocument format by hand or by script, and none was saved by a word processor. No test opens a page in a browser.
