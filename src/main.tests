@@ -426,3 +426,62 @@ test "whenever a run is killed, the next leaves nothing of its excerpt" with sce
     expect count_files_containing("<!doctype html>") == 2
   })
 }
+
+const epigraph = "The sea has no memory of the ships it takes."  // ten words
+
+const ends_with_chapter_one = """
+  Published 42 of the 60 words allowed, in 1 chapter.
+  It stops at the end of a chapter: [… door, and found that nobody was at home.]
+
+  0 decisions to check.
+
+  """
+
+fn book_with_part(text: Str) -> Text {
+  sketch("/^Chapter One|{boat}|{climb}|/^Part Two|{text}|/^Chapter Two|{ship}")
+}
+
+test "the sample doesn't end on a part's epigraph" with scenarios {
+  with_book(book_with_part(span("i", epigraph)), () => {
+    expect publish("--words 60") == CommandResult { stdout: ends_with_chapter_one }
+    expect chapters_present() == [true, false, false]
+  })
+}
+
+test "a sample that goes past a part's epigraph publishes its page" with scenarios {
+  with_book(book_with_part(span("i", epigraph)), () => {
+    expected = """
+      Published 76 of the 76 words allowed, in 3 chapters.
+      It stops at the end of the manuscript: [… the rocks below the tower where she stood.]
+
+      0 decisions to check.
+
+      """
+
+    expect publish("--words 76") == CommandResult { stdout: expected }
+    expect page("chapter-2").contains("<h1>Part Two</h1>\n<p class=\"prose\"><em>{epigraph}</em>")
+  })
+}
+
+test "a part's epigraph isn't a first scene" with scenarios {
+  outline = "/^Part One|{span("i", epigraph)}|/^Chapter One|{boat}|{climb}|/^Chapter Two|{ship}"
+  with_book(sketch(outline), () => {
+    expect publish("--words 30") == refusal(
+      "the allowance is too small. It takes 54 words to reach the end of the first scene"
+    )
+  })
+}
+
+test "a part's page of 100 words is an ordinary chapter" with scenarios {
+  with_book(book_with_part("{boat}|{climb}|{boat}|{climb}|{ship}"), () => {
+    expected = """
+      Published 144 of the 150 words allowed, in 2 chapters.
+      It stops at the end of a chapter: [… the rocks below the tower where she stood.]
+
+      0 decisions to check.
+
+      """
+
+    expect publish("--words 150") == CommandResult { stdout: expected }
+  })
+}
