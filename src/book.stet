@@ -5,6 +5,7 @@ import ./doubts { Doubt }
 import ./emphasis
 import ./front_matter
 import ./headings { Cast }
+import ./labels
 import ./lines { Line }
 import ./paragraphs { Glyph }
 import ./words
@@ -13,7 +14,13 @@ pub type Kind = heading | subtitle | prose | centered | flush_right | inset
 pub type Opening = nothing | scene | chapter
 
 // One paragraph as it will be published. Ornaments and blank lines have become `opens`.
-pub data Block { kind: Kind, opens: Opening, glyphs: List<Glyph>, doubts: List<Doubt> = [] }
+pub data Block {
+  kind: Kind,
+  opens: Opening,
+  label: labels.Kind?,  // Text can begin with one too.
+  glyphs: List<Glyph>,
+  doubts: List<Doubt> = [],
+}
 
 pub data Book {
   title: List<Glyph>,  // It's empty if there's none.
@@ -66,10 +73,11 @@ spec fn without_ornaments(story: [Cast]) -> [Cast] {
   story.filter(cast => not breaks.is_ornament(cast.line))
 }
 
-// Whether each block has its own line's words and italics, and is a heading just if that line is.
+// Whether each block has its line's words, italics and label, and is a heading just if the line is.
 spec fn has_own_words(blocks: [Block], published: [Cast]) -> Bool {
   blocks.size == published.size and every at, block in blocks {
     emphasis.keeps_words(block.glyphs, published[at].line.paragraph.glyphs)
+      and block.label == published[at].line.label?.kind
       and (block.kind is :heading | :subtitle) == (published[at].role != :text)
   }
 }
@@ -203,7 +211,7 @@ fn block_of(cast: Cast) -> Block {
   if may_have_note(cast.line.text) { found.push(:note_to_self) }
 
   kind: Kind = if is_text { text_kind(cast.line.look) } else { :heading }
-  Block { kind, opens: :nothing, glyphs, doubts: found }
+  Block { kind, opens: :nothing, label: cast.line.label?.kind, glyphs, doubts: found }
 }
 
 fn text_kind(look: lines.Look) -> Kind {

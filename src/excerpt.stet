@@ -39,13 +39,35 @@ pub spec fn ends_at_boundary(story: [Block], size: Int) -> Bool {
     and (size == story.size or story[size].opens == :scene or story[size].opens == :chapter)
 }
 
+// All of the page that the block at this position is on.
+spec fn page_around(story: [Block], at: Int) -> [Block] {
+  block = story.get(at) else return []
+  if at > 0 and block.opens != :chapter { return page_around(story, at - 1) }
+  more = story[at + 1..].find_where(later => later.opens == :chapter) else return story[at..]
+  story[at..at + 1 + more]
+}
+
+// Whether the first `size` blocks end on a part's page of under 100 words, with more to come.
+pub spec fn ends_on_short_part(story: [Block], size: Int) -> Bool {
+  page = page_around(story, size - 1)
+  headings = page.filter(block => block.kind is :heading | :subtitle)
+  text = page.filter(block => block.kind is not :heading | :subtitle)
+  size < story.size
+    and headings.any(heading => heading.label == :part)
+    and headings.all(heading => heading.label is none | some(:part))
+    and text.sum(block => words.count(block.glyphs)) < 100
+}
+
 spec fn is_allowed(title: [Glyph], story: [Block], size: Int, allowance: Int) -> Bool {
-  ends_at_boundary(story, size) and total_words(title, story[..size]) <= allowance
+  ends_at_boundary(story, size)
+    and not ends_on_short_part(story, size)
+    and total_words(title, story[..size]) <= allowance
 }
 
 pub fn Excerpt.of(title: [Glyph], story: [Block], allowance: Allowance) -> Excerpt {
   claim if succeeds { result.allowance == allowance and result.title == title }
   claim if succeeds { ends_at_boundary(story, result.blocks.size) }
+  claim if succeeds { not ends_on_short_part(story, result.blocks.size) }
 
   // It's the story from its start, with nothing skipped, moved or changed.
   claim if succeeds { result.blocks == story[..result.blocks.size] }

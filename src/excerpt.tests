@@ -22,3 +22,36 @@ test "it never ends with a heading" {
   expect cut("^Chapter 1|P|^Chapter 2", 100) == (2, 12)
   expect cut(each("^Chapter 1", "^***", ""), 100) fails :no_text
 }
+
+// Whether the excerpt stops at the ornament on a page, and at the page's end, if each just fits.
+fn stops_on(heading: Str, size: Int, rest: Str) -> (Bool, Bool) {
+  first = "^Chapter 1|P|/{heading}|P"
+  whole = "{first}|^* * *|Go{" on".repeat(size - 11)}."
+  outline = whole + rest
+  (stops_after(first, outline), stops_after(whole, outline))
+}
+
+fn stops_after(start: Str, outline: Str) -> Bool {
+  all = cut(start, 1000)
+  cut(outline, all.1) == all
+}
+
+test "it only stops on a part's page if that has 100 words, or at the manuscript's end" {
+  label = each("^Part Two", "BOOK II", "!*Part 2: The Sea*", "%Book Two of the Harbor Trilogy")
+  heading = each("{label}", "{label}|^The Sea", "^The Sea|{label}")
+  (size, rest) = (each(11, 99, 100), each("", "|/^Chapter 2|P", "|/^Part Three|P"))
+  expect stops_on(heading, size, rest) == (size == 100, size == 100 or rest == "")
+}
+
+test "a page with no part's label, or with another too, is a chapter of any length" {
+  other = each("^Chapter 2", "^Interlude", "^7")
+  heading = each("^The Sea", "{other}", "^Part Two|/{other}", "{other}|^Part Two")
+  expect stops_on(heading, 11, "|/^Chapter 3|P") == (true, true)
+}
+
+test "a scene's heading is one of its page's, and a sentence's label isn't" {
+  expect stops_on("^Part Two|P|^1", 11, "|/^Chapter 2|P") == (true, true)
+  expect stops_on("^Part Two|P|%At Noon", 89, "|/^Chapter 2|P") == (false, false)
+  expect stops_on("^Part Two|Chapter 11 was their hope.", 11, "|/^Chapter 2|P") == (false, false)
+  expect stops_on("^The Sea|Part two was harder.", 11, "|/^Chapter 2|P") == (true, true)
+}

@@ -103,6 +103,7 @@ fn run(options: Options) {
         rendered.title == found.title
           and rendered.blocks.is_prefix_of(found.blocks)
           and excerpt.ends_at_boundary(found.blocks, rendered.blocks.size)
+          and not excerpt.ends_on_short_part(found.blocks, rendered.blocks.size)
       }
   }
 

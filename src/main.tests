@@ -348,7 +348,7 @@ test "the pages are what a plain model says" (
 ) with scenarios {
   draft = model.write(opening, steps, accepted)
   allowance = 1 + (draft.title.size + draft.tokens.size) * share / 100
-  expected = draft.views(model.excerpt(draft.tokens, allowance - draft.title.size))
+  expected = draft.views(draft.excerpt(allowance))
   directions = draft.editors.map(person => {
     "--{if accepted.has(person) { "accept" } else { "reject" }} '{person.full_name}'"
   })

@@ -25,10 +25,10 @@ pub type Lettering = roman | italic | asterisks | underlined
 pub type Aside = nothing | comment | hidden
 pub type Phrase = List<(Aside, Lettering, Edit)> where it.size <= 3
 
-// The label comes after "Chapter" and its number. A subtitle has a line to itself.
+// The label comes after "Chapter" or "Part" and its number. A subtitle has a line to itself.
 pub data Heading { label: Phrase, subtitle: Phrase? }
 pub data Opening { title: Phrase?, heading: Heading }
-pub type Divider = paragraph | ornament | blank_line | page_break | chapter(Heading)
+pub type Divider = paragraph | ornament | blank_line | page_break | chapter(Heading) | part(Heading)
 
 // A passage is this many plain words, so that scenes fall on both sides of 40.
 pub type Length = Int where 1 <= it <= 45
@@ -61,7 +61,7 @@ pub fn write(opening: Opening, steps: [Step], accepted: [Person]) -> Manuscript 
     body.add(styled("center", "by Jane Doe") + styled("page", ""))
   }
 
-  body.add(draft.begin_chapter(opening.heading, "h", accepted, is_published: true))
+  body.add(draft.begin_chapter("Chapter", opening.heading, "h", accepted, is_published: true))
   body.add("<text:p>First")
   draft.tokens.push(:word("First"))
   for at, step in steps { body.add(draft.take_step(step, "w{at}", accepted)) }
@@ -92,6 +92,7 @@ fn Manuscript.phrase(
 
 fn Manuscript.begin_chapter(
   edit self,
+  kind: Str,
   heading: Heading,
   name: Str,
   accepted: [Person],
@@ -99,8 +100,8 @@ fn Manuscript.begin_chapter(
 ) -> Text {
   number = "{@headings.size + 1}"
   (label_xml, label) = @phrase(heading.label, name, accepted)
-  var xml = styled("center", "Chapter {number}{label_xml}")
-  var lines: List<List<Token>> = [[Token.word("Chapter"), Token.word(number)] + label]
+  var xml = styled("center", "{kind} {number}{label_xml}")
+  var lines: List<List<Token>> = [[Token.word(kind), Token.word(number)] + label]
   if heading.subtitle is some(phrase) {
     (subtitle_xml, subtitle) = @phrase(phrase, "{name}s", accepted)
     xml.add(styled("center", subtitle_xml))
@@ -244,7 +245,8 @@ fn Manuscript.divide(
     :ornament => (styled("center", "* * *"), [:scene])
     :blank_line => (p("") + p("Later.") + p("Still."), gap)
     :page_break => (styled("page", "Later.") + p("Still."), gap)
-    :chapter(heading) => return @begin_chapter(heading, name, accepted, is_published)
+    :chapter(heading) => return @begin_chapter("Chapter", heading, name, accepted, is_published)
+    :part(heading) => return @begin_chapter("Part", heading, name, accepted, is_published)
   }
 
   if is_published { @tokens.append(tokens) }
@@ -260,17 +262,30 @@ fn Manuscript.scene_length(self) -> Int {
   @tokens[opening + 1..].size - heading_words
 }
 
-// The longest run of whole scenes that's within the allowance.
-pub fn excerpt(tokens: [Token], allowance: Int) -> [Token] {
-  for size in reverse 1..=tokens.size {
-    is_boundary = tokens.get(size) is not some(:word(_))
-    if is_boundary and tokens[..size].count(token => token is :word(_)) <= allowance {
-      return tokens[..size]
-    }
+// The longest run of whole scenes that's within the allowance, and doesn't break off on a short
+// part's page.
+pub fn Manuscript.excerpt(self, allowance: Int) -> [Token] {
+  for size in reverse 1..=@tokens.size {
+    if @tokens.get(size) is some(:word(_)) { continue }
+    sample = @tokens[..size]
+    last_page = sample.count(token => token == :chapter) - 1
+    if size < @tokens.size and @is_short_part(last_page) { continue }
+    if @title.size + word_count(sample) <= allowance { return sample }
   }
 
   []
 }
+
+fn Manuscript.is_short_part(self, at: Int) -> Bool {
+  page = pages_of(@tokens)[at]
+  page[0] == :word("Part") and word_count(page) - @headings[at].sum(line => line.size) < 100
+}
+
+fn pages_of(tokens: [Token]) -> List<List<Token>> {
+  tokens.split_where(token => token == :chapter)[1..].map(page => copy page)
+}
+
+fn word_count(tokens: [Token]) -> Int { tokens.count(token => token is :word(_)) }
 
 pub fn words_of(text: Str) -> List<Token> { text.words().map(word => Token.word(word)) }
 
@@ -290,7 +305,7 @@ pub data View { tab: List<Token>, main: List<Token>, footer: List<Token>, links:
 
 // The page of each chapter in an excerpt, and then the index.
 pub fn Manuscript.views(self, published: [Token]) -> List<View> {
-  chapters = published.split_where(token => token == :chapter)[1..]
+  chapters = pages_of(published)
   if chapters.is_empty() { return [] }
 
   var views = List<View>()
