@@ -1,23 +1,24 @@
 # Notes
 
 ## Open questions
+- **May the excerpt stop at an ornament on a short part's page, if that's the manuscript's last page?** It doesn't. It stops on such a page only at the manuscript's very end, so the page is published whole or not at all.
 - **Should a note typed into the text stop the run?** A note such as [fix this] or TK is published and listed, since brackets can be part of a story. If those are private comments too, the command should refuse until she has seen them.
 - **Should she be able to say where the story starts?** A cover letter or a synopsis of 100 words is published as an opening, with any address after it. If the story has no heading, so is a sentence under the title, such as one naming her agent. The list says where it started, but only after publishing.
 - **Should a page that she has edited be protected?** Any index.html or chapter-N.html with the generator's tag is replaced or removed, even a chapter-9.html that she wrote in a copy of a page. A checksum in each page would let the command refuse.
 - **Should the excerpt stop only at a break that's certain?** It may stop at a guess, such as one blank line or a centered sign, and so in the middle of a scene. The list then says so at its top.
-- **Should a part's epigraph count as a chapter?** The next heading ends it, so the excerpt can close with just "Part Two" and its epigraph, and the list doesn't call that a guess.
 - **Should a label make a heading of a line over 12 words?** "Chapter 2: In Which…" is then kept as text and listed. Its chapter runs on, and if an ornament follows, the excerpt can end on that line.
 - **How should Thai, Lao and Khmer be counted?** They're counted by their spaces, so a whole sentence can be one word, far below a publisher's count.
 - **Should indenting also protect a long epigraph that has a page to itself?** Indenting only keeps blank lines from ending a scene. A page break after 40 words or more still ends one, so the excerpt can stop after such an epigraph, and the list then calls that break a guess.
 
 ## Rules that must always hold
 1. The excerpt never has more words than my publisher allows.
-2. The excerpt always ends where a scene or a chapter ends.
+2. The excerpt always ends where a scene or a chapter ends, at the last such place that is permitted and within the allowance.
 3. My private comments never reach the pages.
 4. An edit that I discarded never reaches the pages, and no edit is settled without my say.
 5. Published words keep their order and their italics.
 6. Publishing again leaves nothing of the earlier excerpt, and never harms a file of my own.
 7. Blank lines or a page break alone never end a scene of under 40 words.
+8. The excerpt never ends on a part's page of under 100 words, unless the manuscript does.
 
 ## Other rules
 - Words are counted on the high side. The title and the headings count toward the allowance, and so do both halves of `wait—no`, `wait--no` or `wait…no`, and each Chinese or Japanese character. A title or a heading counts once, though the index and the browser's tab repeat it. Ornaments and the links between pages don't count.
@@ -31,6 +32,7 @@
 - A file is refused as damaged if its change marks don't match, or its elements nest more than 100 deep.
 - Labels are recognized in English. Headings in other languages are found by their look, and the pages' own words are English.
 - Headings in a row, such as a part's and its first chapter's, head one page. Pages are numbered by position, so a prologue is chapter-1.html.
+- In telling a part's page, all of its headings count, even a scene's, and a heading's label is the one that it begins with. A manuscript that has only short parts' pages and then an empty chapter is refused as having no text.
 - If chapters are labeled, a bare number between them heads a scene, and a line that's merely centered stays text.
 - Three tabs or 15 spaces before a line of up to 12 words center it.
 - Blank lines don't end a scene if they're beside centered or indented text, or in the middle of a sentence. They're ordinary spacing if at least three gaps, and more than half of them, have the same number.

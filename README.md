@@ -40,6 +40,9 @@ The rule has two limits:
 - **A shorter scene needs an ornament** after it, or it runs on into the next.
 - **A longer epigraph needs indenting,** or at 40 words it's taken for a scene. Indent the whole paragraph, and not just its first line. Follow it with blank lines, since a page break ends a scene even after indented text.
 
+### A part's page
+A part's page has a Part or Book label in its headings, and no other label or bare number. If it has **under 100 words**, counted as for the allowance but without its headings, the sample doesn't stop on it, even at an ornament, except at the manuscript's end. It stops at the boundary before, or is refused if there's none. A sample that goes further publishes the page. With 100 words or more it's an ordinary chapter, even if it's all epigraph.
+
 ## What's proved
 Each of these holds for every manuscript. A proof is about one step, and [the next section](#whats-only-tested) says where they stop.
 
@@ -50,7 +53,8 @@ Each of these holds for every manuscript. A proof is about one step, and [the ne
 - What's saved in the folder is those pages, each one whole, and a run that succeeds saves them all.
 
 **Where it stops**
-- The excerpt is the story's first paragraphs. It ends at the last boundary that was found and that fits, never on a line that was taken for a heading, and it's only refused as too long if none fits.
+- The excerpt is the story's first paragraphs. It ends at the last permitted boundary that was found and that fits, never on a line that was taken for a heading, and it's only refused as too long if none fits.
+- A boundary is permitted unless it's on a part's page of under 100 words, and isn't the manuscript's end. That goes by the headings and labels that were found.
 - Within the story, a scene or a chapter opens only at a line that was taken for a heading, after one that was taken for an ornament, or after a gap once the scene has 40 words. A heading or an ornament between two passages of text always opens one.
 - A gap is a page break, or more blank lines than were found to be usual. A paragraph that's recorded as having had text before settling isn't counted as a blank line.
 - A line is only taken for a heading if you made it one in your word processor, or if it has at most 12 words and was found to stand out, to have a label or to start a page. A line that has a letter or a digit is never taken for an ornament.
@@ -73,7 +77,7 @@ What a page "shows" is worked out from the bytes of its body by a small model of
 ## What's only tested
 - Python's XML parsing, and reading text out of the XML: its order, its styles and so its italics, whether a paragraph had text, and which text each tracked edit covers. So keeping a discarded edit off the pages is only proved from there on.
 - Leaving out hidden text, and remarks attached to tracked edits.
-- The guesswork: how a line looks, which lines that could be headings or ornaments are, the usual spacing, where the story starts, and which line is the title.
+- The guesswork: how a line looks, what label it has, which lines that could be headings or ornaments are, the usual spacing, where the story starts, and which line is the title.
 - That a gap does end a scene of 40 words or more, and that one which comes sooner is listed.
 - Which asterisks and underscores are emphasis, that underlining becomes italics, and bold.
 - Counting both halves of `wait—no`, `wait--no` or `wait…no`, and each Chinese or Japanese character, and that the count isn't too high.

@@ -5,6 +5,9 @@ import ./words
 
 pub type Allowance = Int where it >= 1, "has to be at least 1"
 
+// A part's page with less than this may have just an epigraph, so it's no place to stop.
+const min_part_words = 100
+
 // The pages are made from this and nothing else.
 pub type Excerpt {
   pub readonly title: List<Glyph>,
@@ -47,15 +50,17 @@ spec fn page_around(story: [Block], at: Int) -> [Block] {
   story[at..at + 1 + more]
 }
 
-// Whether the first `size` blocks end on a part's page of under 100 words, with more to come.
+spec fn is_heading(block: Block) -> Bool { block.kind is :heading | :subtitle }
+
+spec fn is_part_under_100_words(page: [Block]) -> Bool {
+  (any block in page { is_heading(block) and block.label == :part })
+    and (every block in page { not is_heading(block) or block.label is none | some(:part) })
+    and page.sum(block => if is_heading(block) { 0 } else { words.count(block.glyphs) }) < 100
+}
+
+// Whether the first `size` blocks end on such a page, with more of the story to come.
 pub spec fn ends_on_short_part(story: [Block], size: Int) -> Bool {
-  page = page_around(story, size - 1)
-  headings = page.filter(block => block.kind is :heading | :subtitle)
-  text = page.filter(block => block.kind is not :heading | :subtitle)
-  size < story.size
-    and headings.any(heading => heading.label == :part)
-    and headings.all(heading => heading.label is none | some(:part))
-    and text.sum(block => words.count(block.glyphs)) < 100
+  size < story.size and is_part_under_100_words(page_around(story, size - 1))
 }
 
 spec fn is_allowed(title: [Glyph], story: [Block], size: Int, allowance: Int) -> Bool {
@@ -84,6 +89,7 @@ pub fn Excerpt.of(title: [Glyph], story: [Block], allowance: Allowance) -> Excer
   }
 
   var total: Int = words.count(title), stop = 0, word_count = 0, needed: Int? = none
+  var is_on_short_part = false
   for at, block in story {
     invariant total == total_words(title, story[..at])
     invariant if stop > 0 {
@@ -91,9 +97,15 @@ pub fn Excerpt.of(title: [Glyph], story: [Block], allowance: Allowance) -> Excer
     }
 
     invariant every size in stop + 1..=at { not is_allowed(title, story, size, allowance) }
+    invariant if at > 0 {
+      is_on_short_part == is_part_under_100_words(page_around(story, at - 1))
+    }
 
     total += words.count(block.glyphs)
-    if not is_pause(block, story.get(at + 1)) { continue }
+    if at == 0 or block.opens == :chapter { is_on_short_part = is_short_part(page_from(story, at)) }
+
+    next = story.get(at + 1)
+    if not is_pause(block, next) or (is_on_short_part and next is not none) { continue }
     if total <= allowance {
       stop = at + 1
       word_count = total
@@ -111,6 +123,31 @@ pub fn Excerpt.of(title: [Glyph], story: [Block], allowance: Allowance) -> Excer
   }
 
   Excerpt { title, blocks: story[..stop], word_count, allowance }
+}
+
+fn page_from(story: [Block], start: Int) -> [Block] {
+  rest = story[start + 1..]
+  size = 1 + (rest.find_where(block => block.opens == :chapter) else rest.size)
+  story[start..start + size]
+}
+
+fn is_short_part(page: [Block]) -> Bool {
+  claim result == is_part_under_100_words(page)
+
+  var has_part_label = false
+  for at, block in page {
+    invariant has_part_label == page[..at].any(done => is_heading(done) and done.label == :part)
+
+    if block.kind is not :heading | :subtitle or block.label is none { continue }
+    if block.label != :part { return false }
+    has_part_label = true
+  }
+
+  has_part_label and page.sum(text_words) < min_part_words
+}
+
+fn text_words(block: Block) -> Int {
+  if block.kind is :heading | :subtitle { 0 } else { words.count(block.glyphs) }
 }
 
 fn is_pause(last: Block, next: read Block?) -> Bool {
