@@ -485,3 +485,29 @@ test "a part's page of 100 words is an ordinary chapter" with scenarios {
     expect publish("--words 150") == CommandResult { stdout: expected }
   })
 }
+
+test "the sample doesn't end on a long chapter title" with scenarios {
+  title = "Chapter Two: In Which Ida Lights the Lamp and a Ship Comes Too Near"
+  with_book(sketch("/^Chapter One|{boat}|{climb}|^{title}|^* * *|{ship}"), () => {
+    expect publish("--words 60") == CommandResult { stdout: ends_with_chapter_one }
+    expect publish("--words 76").exit_code == 0 and page("chapter-2").contains("<h1>{title}</h1>")
+  })
+}
+
+test "a short first chapter with a long title isn't the title page" with scenarios {
+  title = "Chapter One: In Which Ida Comes Ashore and Finds That Nobody Is at Home"
+  with_book(sketch("^The Unlit Lamp|/^{title}|{boat}|{climb}|/^Chapter Two|{ship}"), () => {
+    expected = """
+      Published 79 of the 100 words allowed, in 2 chapters.
+      It stops at the end of the manuscript: [… the rocks below the tower where she stood.]
+
+      1 decision to check.
+
+      Before the story
+        [The Unlit Lamp]: taken as the title. --title sets another
+
+      """
+
+    expect publish("--words 100") == CommandResult { stdout: expected }
+  })
+}
