@@ -148,3 +148,66 @@ test "a gap ends a scene just if it has 40 words, and she's told either way" (
     at += 3
   }
 }
+
+table Labeling | text: Str {
+  first        | "Chapter One"
+  second       | "Ch. II"
+  part         | "Part 1"
+  named        | "Interlude"
+}
+
+table Separator | text: Str {
+  colon         | ": "
+  period        | ". "
+  dash          | "—"
+  line_break    | "<text:line-break/>"
+}
+
+table Display | signs: Str {
+  centered    | "^"
+  large       | "+"
+  bold        | "!"
+  new_page    | "/"
+}
+
+// With its label, the line has 13 to 40 words.
+type TitleLength = Int where 12 <= it <= 38
+type Entry = titled(Display, Labeling, Separator, TitleLength) | other(Styling, Fragment) | prose
+
+fn Entry.outline(self, is_shortened: Bool) -> Text {
+  match self {
+    :titled(display, label, separator, length) => {
+      more = " on".repeat(if is_shortened { 1 } else { length - 1 })
+      "{display.signs}{label.text}{separator.text}Sailing{more}"
+    }
+    :other(styling, fragment) => "{styling.signs}{fragment.outline}"
+    :prose => "P"
+  }
+}
+
+fn reading(entries: [Entry], is_shortened: Bool) -> (Size, List<Block>) {
+  outline = entries.map(entry => entry.outline(is_shortened)).join("|")
+
+  // A line is only large or bold if most of the text isn't.
+  prologue = "{prose} ".repeat(1 + 4 * entries.size)
+  found = book_of(sketch("^Prologue|{prologue}|{outline}"))
+  (found.usual_blanks, found.blocks.map(block => Block { ..block, glyphs: [] }))
+}
+
+test "wherever a long title is displayed, it's read and listed as a short one is" (
+  entries: List<Entry>,
+) {
+  expect reading(entries, is_shortened: false) == reading(entries, is_shortened: true)
+}
+
+test "a long line needs a label that's set off, a display and at most 40 words to be a heading" {
+  (signs, is_displayed) = each((each(Display.all).signs, true), (each("", ":", ">"), false))
+  (label, is_set_off) = each(
+    ("Chapter 2{each(Separator.all).text}", true),
+    ("{each("Chapter 2 ", "Chapter 2, ", "Twenty One: ", "The Sea: ")}", false),
+  )
+
+  size = each(13, 40, 41)
+  found = book_of(sketch("^Chapter 1|{"P|".repeat(5)}|{signs}{label}Go{" on".repeat(size - 3)}|P"))
+  expect (found.blocks[6].kind == :heading) == (is_displayed and is_set_off and size <= 40)
+}

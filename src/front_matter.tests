@@ -91,3 +91,12 @@ test "a short titled verse on the first page can't be told from an address, and 
   lines = each("Jane Doe|12 Elm St.", "she waits|by the door.")
   expect opening("^+The Storm|{lines}|/^+The Calm|P") == "The Storm / The Calm"
 }
+
+test "a table of contents is passed over, however long its titles are" {
+  name = "In Which Ida Comes Ashore and Finds That Nobody Is at Home"
+  (signs, count) = each(("", 3), (each("^", "!"), each(3, 9)))
+  entries = List.filled_by(count, at => "{signs}Chapter {at + 1}: {name}")
+  contents = entries.join(each("|", "||"))
+  story = "^Chapter One: {name}{"|P".repeat(20)}"
+  expect opening("^+The Light|/{contents}|/{story}") == "The Light / Chapter One: {name}"
+}
