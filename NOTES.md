@@ -6,7 +6,6 @@
 - **Should she be able to say where the story starts?** A cover letter or a synopsis of 100 words is published as an opening, with any address after it. If the story has no heading, so is a sentence under the title, such as one naming her agent. The list says where it started, but only after publishing.
 - **Should a page that she has edited be protected?** Any index.html or chapter-N.html with the generator's tag is replaced or removed, even a chapter-9.html that she wrote in a copy of a page. A checksum in each page would let the command refuse.
 - **Should the excerpt stop only at a break that's certain?** It may stop at a guess, such as one blank line or a centered sign, and so in the middle of a scene. The list then says so at its top.
-- **Should a label make a heading of a line over 12 words?** "Chapter 2: In Which…" is then kept as text and listed. Its chapter runs on, and if an ornament follows, the excerpt can end on that line.
 - **How should Thai, Lao and Khmer be counted?** They're counted by their spaces, so a whole sentence can be one word, far below a publisher's count.
 - **Should indenting also protect a long epigraph that has a page to itself?** Indenting only keeps blank lines from ending a scene. A page break after 40 words or more still ends one, so the excerpt can stop after such an epigraph, and the list then calls that break a guess.
 
@@ -34,7 +33,8 @@
 - Headings in a row, such as a part's and its first chapter's, head one page. Pages are numbered by position, so a prologue is chapter-1.html.
 - In telling a part's page, all of its headings count, even a scene's, and a heading's label is the one that it begins with. A manuscript that has only short parts' pages and then an empty chapter is refused as having no text.
 - If chapters are labeled, a bare number between them heads a scene, and a line that's merely centered stays text.
-- Three tabs or 15 spaces before a line of up to 12 words center it.
+- Three tabs or 15 spaces before a line of up to 12 words center it. They only indent a longer one, even a labeled title.
+- Plainly typed long chapter titles in a row on one page are a table of contents, even with blank lines between them.
 - Blank lines don't end a scene if they're beside centered or indented text, or in the middle of a sentence. They're ordinary spacing if at least three gaps, and more than half of them, have the same number.
 - Line breaks within a paragraph never end a scene. A heading that has only an automatic number is a blank line, unless the file spells the number out.
 - A gap is only listed as coming before 40 words if nothing else kept it from ending the scene.

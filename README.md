@@ -33,6 +33,9 @@ It exits with 0 if it published, 2 for a mistake in the options, and 1 for any o
 
 To correct a guess, make the manuscript plainer: center a "Chapter 3", or type `* * *` at a scene break.
 
+### Long titles
+A line of **13 to 40 words** is a heading if it begins with a label other than a bare number, a colon, period, dash or line break sets the label off from its title, and it's centered, large or bold, or starts a page. It's then treated and listed as a shorter heading is. Tabs don't center a line that long. Any other line of over 12 words is text, unless you make it a heading in your word processor. So a plainly typed table of contents can be published, if its long entries come to 100 words, or it mixes short and long ones with blank lines between them.
+
 ### Datelines, epigraphs and short scenes
 The 40 words are counted as for the allowance, from the scene's start, without the book's title or any heading. A gap that comes sooner, as under a dateline or a narrator's name, draws no scene break and doesn't restart the count. The text before it is published as ordinary paragraphs, and the gap is listed. An ornament, a heading or the manuscript's end ends a scene of any length.
 
@@ -57,7 +60,7 @@ Each of these holds for every manuscript. A proof is about one step, and [the ne
 - A boundary is permitted unless it's on a part's page of under 100 words, and isn't the manuscript's end. That goes by the headings and labels that were found.
 - Within the story, a scene or a chapter opens only at a line that was taken for a heading, after one that was taken for an ornament, or after a gap once the scene has 40 words. A heading or an ornament between two passages of text always opens one.
 - A gap is a page break, or more blank lines than were found to be usual. A paragraph that's recorded as having had text before settling isn't counted as a blank line.
-- A line is only taken for a heading if you made it one in your word processor, or if it has at most 12 words and was found to stand out, to have a label or to start a page. A line that has a letter or a digit is never taken for an ornament.
+- A line is only taken for a heading if you made it one in your word processor, or if it has at most 12 words and was found to stand out, to have a label or to start a page. The one exception is a line of at most 40 words that was found to have a label other than a bare number, set off from a title, and to stand out or start a page. A line that has a letter or a digit is never taken for an ornament.
 
 **Comments and edits**
 - Once the file is parsed, no comment in the margin is left in it, and the chapters are made only from what is.
@@ -78,6 +81,7 @@ What a page "shows" is worked out from the bytes of its body by a small model of
 - Python's XML parsing, and reading text out of the XML: its order, its styles and so its italics, whether a paragraph had text, and which text each tracked edit covers. So keeping a discarded edit off the pages is only proved from there on.
 - Leaving out hidden text, and remarks attached to tracked edits.
 - The guesswork: how a line looks, what label it has, which lines that could be headings or ornaments are, the usual spacing, where the story starts, and which line is the title.
+- That a long title is taken for a heading, and is read and listed as a short one is.
 - That a gap does end a scene of 40 words or more, and that one which comes sooner is listed.
 - Which asterisks and underscores are emphasis, that underlining becomes italics, and bold.
 - Counting both halves of `wait—no`, `wait--no` or `wait…no`, and each Chinese or Japanese character, and that the count isn't too high.

@@ -191,7 +191,18 @@ fn reading(entries: [Entry], is_shortened: Bool) -> (Size, List<Block>) {
   // A line is only large or bold if most of the text isn't.
   prologue = "{prose} ".repeat(1 + 4 * entries.size)
   found = book_of(sketch("^Prologue|{prologue}|{outline}"))
-  (found.usual_blanks, found.blocks.map(block => Block { ..block, glyphs: [] }))
+  (found.usual_blanks, found.blocks.map(without_lengths))
+}
+
+// A title in a table of contents is text, so its length can decide whether a gap ends the scene.
+fn without_lengths(block: Block) -> Block {
+  var bare = Block { ..block, glyphs: [] }
+  if bare.doubts.first() is some(:blank_break | :page_break) {
+    bare.opens = :nothing
+    bare.doubts[0] = :gap_in_short_scene
+  }
+
+  bare
 }
 
 test "wherever a long title is displayed, it's read and listed as a short one is" (

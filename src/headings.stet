@@ -17,17 +17,20 @@ type Group {
 
 type Habit { look: Look, group: Group }
 
-// Whether she made it a heading, or it's short and something sets it apart from the prose.
+// Whether she made it a heading, or it's short and something sets it apart from the prose, or it's
+// a label and its title on display.
 spec fn is_set_apart(line: Line) -> Bool {
   look = line.look
-  has_sign = look.align == :center
+  is_on_display = look.align == :center
     or look.larger_points is not none
     or look.is_bold
     or look.is_heading
-    or line.label is not none
     or line.starts_page
 
-  line.paragraph.layout.is_heading or (line.word_count <= 12 and has_sign)
+  is_titled = line.label is some(label) and label.kind != :number and label.tail == :title
+  line.paragraph.layout.is_heading
+    or (line.word_count <= 12 and (is_on_display or line.label is not none))
+    or (line.word_count <= 40 and is_on_display and is_titled)
 }
 
 pub fn cast(all: [Line]) -> List<Cast> {
@@ -65,7 +68,8 @@ pub fn is_named(line: Line) -> Bool {
 fn begins_a_standout(all: [Line], at: Int) -> Bool {
   line = all[at]
   if at > 0 and is_one_block(all[at - 1], line) { return false }
-  line.has_words() and (line.look.stands_out() or (line.is_short() and is_named(line)))
+  line.has_words()
+    and (line.look.stands_out() or line.is_long_heading() or (line.is_short() and is_named(line)))
 }
 
 // As the lines of a verse or an address are. An ornament is no part of one, whatever its look.
@@ -101,11 +105,15 @@ fn find_candidates(all: [Line]) -> List<Bool> {
 }
 
 fn is_listed_after(above: Line, below: Line) -> Bool {
+  // Blank lines don't part these, or an entry that starts the page would head the rest as its text.
+  are_long_entries = is_plain_long_title(above) and is_plain_long_title(below)
   above.label is not none
     and below.label is not none
-    and below.follows_closely()
+    and (below.follows_closely() or (are_long_entries and not below.starts_page))
     and above.look.align == below.look.align
 }
+
+fn is_plain_long_title(line: Line) -> Bool { line.has_long_title() and not line.look.stands_out() }
 
 fn could_be_heading(all: [Line], at: Int) -> Bool {
   claim if result { is_set_apart(all[at]) }
@@ -113,7 +121,7 @@ fn could_be_heading(all: [Line], at: Int) -> Bool {
   line = all[at]
   layout = line.paragraph.layout
   if not line.has_words() or layout.is_in_table or layout.is_title { return false }
-  if layout.is_heading { return true }
+  if layout.is_heading or line.is_long_heading() { return true }
   if not line.is_short() or line.is_byline() { return false }
 
   stands_out = line.look.stands_out()

@@ -30,6 +30,7 @@ pub data Line {
 }
 
 const max_short_words = 12
+const max_titled_words = 40
 const min_centering_columns = 15  // Three tabs push a short line toward the middle.
 
 pub fn Look.stands_out(self) -> Bool {
@@ -41,13 +42,26 @@ pub fn Look.is_displayed(self) -> Bool { @align != :start or @is_inset }
 pub fn Line.is_short(self) -> Bool { @word_count <= max_short_words }
 pub fn Line.has_words(self) -> Bool { @text.chars.any(is_alphanumeric) }
 
+// As in "Chapter Two: In Which Ida Lights the Lamp and a Ship Comes Too Near".
+pub fn Line.has_long_title(self) -> Bool {
+  max_short_words < @word_count <= max_titled_words
+    and @label is some(label)
+    and label.kind != :number
+    and label.tail == :title
+}
+
+pub fn Line.is_long_heading(self) -> Bool {
+  @has_long_title() and (@look.stands_out() or @starts_page)
+}
+
 // The last character that isn't a closing quote, a bracket or a marker of emphasis.
 pub fn Line.ending(self) -> Char? {
   @paragraph.glyphs.last_where(glyph => not "\"'”’»)]*_".chars.has(glyph.char))?.char
 }
 
 pub fn Line.is_prose(self) -> Bool {
-  @look.align == :start and (not @is_short() or @ending() is some('.' | '?' | '!' | '…' | '—'))
+  is_long = not @is_short() and not @is_long_heading()
+  @look.align == :start and (is_long or @ending() is some('.' | '?' | '!' | '…' | '—'))
 }
 
 pub fn Line.is_byline(self) -> Bool { @text.starts_with("by ") or @text == "by" }
