@@ -511,3 +511,40 @@ test "a short first chapter with a long title isn't the title page" with scenari
     expect publish("--words 100") == CommandResult { stdout: expected }
   })
 }
+
+fn in_the_way(names: Str) -> CommandResult {
+  refusal(
+    "the folder has its own {names}, which won't be replaced. Give the pages a folder to themselves,"
+      + " or move or delete each file named. A page counts as your own if it was changed or renamed,"
+      + " or is too old to be checked"
+  )
+}
+
+test "her bonus scene and her link in the index are kept" with scenarios {
+  with_book(three_chapters(), () => {
+    expect publish("--words 24 --edits reject").exit_code == 0
+    bonus = page("chapter-1").replace("Chapter 1", "Bonus")
+    index = page("index").replace("</ol>", "<li><a href=\"chapter-9.html\">Bonus</a></li></ol>")
+    write_file("site/chapter-9.html", bonus)
+    write_file("site/index.html", index)
+
+    outcome = publish("--words 12 --edits reject --review list.txt")
+    expect page("chapter-9") == bonus and page("index") == index
+    expect outcome == in_the_way("chapter-9.html, index.html")
+    expect chapters_present() == [true, true, false] and read_file("list.txt") is none
+  })
+}
+
+test "a page that can't be checked is kept" with scenarios {
+  bonus = """
+    <!DOCTYPE html>
+    <html><head><meta name="generator" content="sample-chapters"><title>Bonus</title></head><body><p>A bonus scene that I wrote in a copy of a page.</p></body></html>
+
+    """
+
+  with_book(sketch("/^Chapter One|{boat}|{climb}|/^Chapter Two|{ship}"), () => {
+    write_file("site/chapter-9.html", bonus)
+    expect publish("--words 100") == in_the_way("chapter-9.html")
+    expect page("chapter-9") == bonus and count_files_containing("<html>") == 1
+  })
+}
