@@ -1,7 +1,7 @@
 // These tests run the real main on a simulated machine.
 import server/scenarios {
-  CommandResult, check_concurrent, count_files_containing, read_file, run_command, set_disk_fault,
-  start_command, write_file,
+  CommandResult, check_concurrent, count_files_containing, read_file, read_file_bytes, remove_file,
+  run_command, set_disk_fault, start_command, write_file,
 }
 import tasks
 import ./fodt { change, comment, end, file, p, region, sketch, span, start, styled }
@@ -546,5 +546,82 @@ test "a page that can't be checked is kept" with scenarios {
     write_file("site/chapter-9.html", bonus)
     expect publish("--words 100") == in_the_way("chapter-9.html")
     expect page("chapter-9") == bonus and count_files_containing("<html>") == 1
+  })
+}
+
+// The files that she works on, in the order that pages are written. A run that publishes at least
+// `needed_from` chapters writes a page of that name.
+table Slot | file_name: Str   | needed_from: Int {
+  first    | "chapter-1.html" | 1
+  second   | "chapter-2.html" | 2
+  third    | "chapter-3.html" | 3
+  bonus    | "chapter-9.html" | 9
+  index    | "index.html"     | 1
+}
+
+fn Slot.path(self) -> Text { "site/{@file_name}" }
+
+type ChapterCount = Int where 1 <= it <= 3
+type Handiwork = delete | copy_to(Slot) | rename_to(Slot) | insert(u16, u8) | flip(u16) | cut(u16)
+
+fn Handiwork.apply(self, slot: Slot) {
+  var bytes = read_file_bytes(slot.path()) else return
+  remove_file(slot.path())
+  match self {
+    :delete => return
+    :rename_to(other) => return write_file(other.path(), bytes)
+    :copy_to(other) => write_file(other.path(), bytes)
+    :insert(back, byte) => bytes.insert(bytes.size - back % (bytes.size + 1), byte)
+    :flip(at) => bytes[at % bytes.size] ^= 1
+    :cut(at) => bytes.truncate(1 + at % bytes.size)
+  }
+
+  write_file(slot.path(), bytes)
+}
+
+fn slot_files() -> List<(Slot, List<u8>)> {
+  Slot.all.filter_map(slot => (slot, try read_file_bytes(slot.path())))
+}
+
+test "whatever she does between runs, only untouched pages are replaced or removed" (
+  rounds: List<(ChapterCount, List<(Slot, Handiwork)>)>,
+) with scenarios {
+  with_book(three_chapters(), () => {
+    expect publish("--words 36 --edits reject").exit_code == 0
+    var written = slot_files()
+    for (count, changes) in rounds {
+      for (slot, handiwork) in changes { handiwork.apply(slot) }
+      before = slot_files()
+      hers = before.filter(found => not written.has(found))
+      at_risk = hers.filter(((slot, bytes)) => {
+        slot.needed_from <= count
+          or bytes.contains(`<meta name="generator" content="sample-chapters">`)
+      })
+
+      outcome = publish("--words {12 * count} --edits reject")
+      after = slot_files()
+      expect hers.all(found => after.has(found))
+      if at_risk.is_empty() {
+        fresh = after.filter(found => not hers.has(found))
+        expect outcome.exit_code == 0
+        expect fresh.map(((slot, _)) => slot) == Slot.all.filter(slot => slot.needed_from <= count)
+        written.extend(fresh)
+      } else {
+        expect outcome == in_the_way(at_risk.map(((slot, _)) => slot.file_name).join(", "))
+        expect after == before
+      }
+    }
+  })
+}
+
+test "untouched pages are replaced after she moves the folder and deletes some" with scenarios {
+  with_book(three_chapters(), () => {
+    expect run_command("book.fodt --out draft --words 38 --accept Ed").exit_code == 0
+    for name in ["chapter-1.html", "chapter-3.html"] {
+      write_file("site/{name}", read_file("draft/{name}") else panic("it was published"))
+    }
+
+    expect publish("--words 24 --reject Ed").exit_code == 0
+    expect chapters_present() == [true, true, false] and not page("chapter-1").contains("s words.")
   })
 }
