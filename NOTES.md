@@ -4,7 +4,6 @@
 - **May the excerpt stop at an ornament on a short part's page, if that's the manuscript's last page?** It doesn't. It stops on such a page only at the manuscript's very end, so the page is published whole or not at all.
 - **Should a note typed into the text stop the run?** A note such as [fix this] or TK is published and listed, since brackets can be part of a story. If those are private comments too, the command should refuse until she has seen them.
 - **Should she be able to say where the story starts?** A cover letter or a synopsis of 100 words is published as an opening, with any address after it. If the story has no heading, so is a sentence under the title, such as one naming her agent. The list says where it started, but only after publishing.
-- **Should a page that she has edited be protected?** Any index.html or chapter-N.html with the generator's tag is replaced or removed, even a chapter-9.html that she wrote in a copy of a page. A checksum in each page would let the command refuse.
 - **Should the excerpt stop only at a break that's certain?** It may stop at a guess, such as one blank line or a centered sign, and so in the middle of a scene. The list then says so at its top.
 - **How should Thai, Lao and Khmer be counted?** They're counted by their spaces, so a whole sentence can be one word, far below a publisher's count.
 - **Should indenting also protect a long epigraph that has a page to itself?** Indenting only keeps blank lines from ending a scene. A page break after 40 words or more still ends one, so the excerpt can stop after such an epigraph, and the list then calls that break a guess.
@@ -18,6 +17,7 @@
 6. Publishing again leaves nothing of the earlier excerpt, and never harms a file of my own.
 7. Blank lines or a page break alone never end a scene of under 40 words.
 8. The excerpt never ends on a part's page of under 100 words, unless the manuscript does.
+9. Publishing never replaces or removes a page that I've changed or renamed.
 
 ## Other rules
 - Words are counted on the high side. The title and the headings count toward the allowance, and so do both halves of `wait—no`, `wait--no` or `wait…no`, and each Chinese or Japanese character. A title or a heading counts once, though the index and the browser's tab repeat it. Ornaments and the links between pages don't count.
@@ -44,4 +44,5 @@
 - Bold is kept outside headings, and `**this**` becomes bold. Underlining in a heading or a link isn't emphasis. An asterisk with no partner is published as typed. Two short blanks in a paragraph, as in `___shire` and `18___`, can be read as a pair, which is listed.
 - A table's cells and a list's items are published as paragraphs.
 - The list covers the title page, the excerpt, what was left out just after it, and breaks that may have been missed between its end and the allowance.
-- If a page's name is taken by a file that this command didn't write, nothing is changed. A run that fails while writing may leave only the first chapters of the old excerpt or the new one, with no index.
+- If a name that the run needs is taken by a file without the generator's tag, nothing is changed, and the file is named along with any changed pages. Under a name that it doesn't need, that file is left alone.
+- A run that fails while writing may leave only the first chapters of the old excerpt or the new one, with no index.

@@ -16,7 +16,7 @@ That writes index.html, chapter-1.html and chapter-2.html to tmp/site, and print
 | Option | What it does |
 |-|-|
 | `--words N` | Sets the allowance. It's required. |
-| `--out FOLDER` | Says where the pages go. It's required. An earlier run's pages are replaced, even if you've edited them. |
+| `--out FOLDER` | Says where the pages go. It's required. An earlier run's pages are replaced, unless you've changed them. |
 | `--accept NAME`, `--reject NAME` | Settles one person's tracked edits. Each can be repeated. |
 | `--edits accept`, `--edits reject` | Settles everyone else's. If any edit is left unsettled, nothing is published. |
 | `--keep-formatting` | Keeps tracked changes of formatting. The file can't undo those, so rejecting one is an error. |
@@ -24,6 +24,9 @@ That writes index.html, chapter-1.html and chapter-2.html to tmp/site, and print
 | `--review FILE` | Saves the list instead of printing it. It replaces any file of that name. It's private, so it can't go in the pages' folder. |
 
 It exits with 0 if it published, 2 for a mistake in the options, and 1 for any other failure. The list is written last, so if only that fails, the new pages are already in place.
+
+### Publishing again
+Each page ends with a checksum of its name and its contents. If a page that the run would replace or remove isn't byte for byte what the command wrote under that name, nothing in the folder changes, no list is written, and it exits with 1. The message names each such file, for you to move or delete. Pages from a version that wrote no checksums are refused too, and so are those whose line endings another program has changed. You can move the folder or delete pages freely. To keep a page of your own beside them, give it a name other than index.html or chapter-N.html.
 
 ## How it reads a manuscript
 - **Chapters** start at a label such as "Chapter One", "Part II" or "Prologue", or at short lines that share the look of the manuscript's headings: centered, large, bold or on a new page.
@@ -53,7 +56,7 @@ Each of these holds for every manuscript. A proof is about one step, and [the ne
 - The excerpt's title and paragraphs never count to more than `--words`, and the count is never below the number of words between spaces.
 - A chapter's page shows exactly that chapter's part of the excerpt, with its scene breaks. Its only other words are Previous, Contents, Next and "End of the sample".
 - The index shows exactly the title and the published chapters' headings, with "Sample chapters" or "Opening" for one that's missing.
-- What's saved in the folder is those pages, each one whole, and a run that succeeds saves them all.
+- What's saved in the folder is those pages, each one whole and followed by its checksum, and a run that succeeds saves them all.
 
 **Where it stops**
 - The excerpt is the story's first paragraphs. It ends at the last permitted boundary that was found and that fits, never on a line that was taken for a heading, and it's only refused as too long if none fits.
@@ -73,7 +76,8 @@ Each of these holds for every manuscript. A proof is about one step, and [the ne
 - On the chapters' pages and the index, each character is in its place, and is italic just if it's italic in the excerpt. Nothing that you typed is read as markup.
 
 **Your files**
-- Writing the pages overwrites no file, and removes only files that passed the test for being a generated page, and the hidden files of unfinished saves. Nothing else is written but the list.
+- Writing the pages overwrites no file, and removes only files that have just been read and passed the checksum's test under their own names, and the hidden files of unfinished saves. Nothing else is written but the list.
+- A run that's refused for a file in the way saves and removes nothing in the folder.
 
 What a page "shows" is worked out from the bytes of its body by a small model of a browser, in src/screen.stet. That knows tags, character references, `<em>` and `<hr>`. It knows nothing of attributes or the style sheet.
 
@@ -89,6 +93,7 @@ What a page "shows" is worked out from the bytes of its body by a small model of
 - That a chapter's heading starts a new page, and not just a new scene.
 - A page's head, including the title in the browser's tab, which tags mark its headings, and where its links lead.
 - The list of decisions, and keeping it out of the pages' folder.
-- Telling a generated page from one of yours, removing all of the earlier excerpt, and what a failed run, a killed one or two at once leave behind.
+- That the checksum's test passes an untouched page and fails any other, and that each page that fails it is named and stops the run.
+- Removing all of the earlier excerpt, and what a failed run, a killed one or two at once leave behind.
 
 The whole command is compared with a plain model on generated manuscripts, which reads back each page's text, italics, tab and links. Those manuscripts have title pages, deletions of both forms, edits on top of another person's, and comments, hidden text and edits in their titles and headings. It's also run on one of a million words, which takes 2 to 3 seconds. The test manuscripts were written to the OpenDocument format by hand or by script, and none was saved by a word processor. No test opens a page in a browser.

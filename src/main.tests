@@ -52,10 +52,7 @@ test "a page of her own is neither replaced nor removed" with scenarios {
     expect publish("--words 24 --edits reject").exit_code == 0
     before = page("chapter-2")
 
-    expect publish("--words 99 --edits reject") == refusal(
-      "the folder has its own chapter-3.html, which won't be replaced. Give the pages a folder to themselves"
-    )
-
+    expect publish("--words 99 --edits reject") == in_the_way("chapter-3.html")
     expect page("chapter-3") == "hers" and page("chapter-2") == before
   })
 }

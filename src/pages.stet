@@ -1,5 +1,7 @@
 // Lays an excerpt out as linked web pages: one for each chapter, and an index.
+import codec
 import markup
+import sha256
 import ./book { Block }
 import ./excerpt { Excerpt }
 import ./lettering { append, enclose, glyphs_html, lettered, text_html }
@@ -182,6 +184,24 @@ fn label_html(chapter: [Block]) -> Html {
 fn one_line(glyphs: [Glyph]) -> Text { paragraphs.plain_text(glyphs).replace("\n", " ") }
 
 // The whole file.
+pub fn Page.contents(self) -> List<u8> {
+  claim result == @html().bytes + seal(@name, @html()).bytes
+
+  html = @html()
+  concat([html, seal(@name, html)])
+}
+
+// A page's last line. It covers the name too, so that a copy under another name doesn't pass.
+fn seal(name: Str, html: [u8]) -> Text {
+  "<!-- checksum {codec.hex(sha256.sha256(concat([name, "\n", html])))} -->\n"
+}
+
+// Whether a file is byte for byte a page that was written under this name.
+pub fn is_untouched(name: Str, contents: [u8]) -> Bool {
+  size = contents.size - seal(name, "").size
+  size >= 0 and contents[size..] == seal(name, contents[..size]).bytes
+}
+
 pub fn Page.html(self) -> Text {
   claim result.bytes
     == head(@title).text().bytes

@@ -66,3 +66,14 @@ test "her text can't act as markup" {
   expect all.all(page => not page.html().contains("<script"))
   expect all[0].html().contains("She typed &lt;script&gt; &amp; ran.")
 }
+
+test "a page is only untouched under its own name, with every byte as it was" {
+  page = rendered("^Chapter 1|P")[each(0, 1)]
+  contents = page.contents()
+  expect is_untouched(page.name, contents) and not is_untouched("chapter-2.html", contents)
+  for at in 0..contents.size {
+    expect not is_untouched(page.name, contents[..at])
+    expect not is_untouched(page.name, concat([contents[..at], "~", contents[at + 1..]]))
+    expect not is_untouched(page.name, concat([contents[..=at], "\n", contents[at + 1..]]))
+  }
+}

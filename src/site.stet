@@ -3,20 +3,31 @@ import file_changes
 import io
 import ./pages { Page }
 
-pub data InTheWay { name: Text }
+pub data InTheWay { names: List<Text> }
 
 pub InTheWay is Shown {
   fn text(self) -> LogLine {
-    "the folder has its own {@name}, which won't be replaced. Give the pages a folder to themselves"
+    var line: LogLine = "the folder has its own"
+    for name in @names { line.add(" {name},") }
+    line.add(" which won't be replaced.")
+    line.add(" Give the pages a folder to themselves, or move or delete each file named.")
+    line.add(" A page counts as your own if it was changed or renamed, or is too old to be checked")
+    line
   }
 }
+
+// What a file with a page's name is. A page that has no checksum counts as changed.
+type Found = untouched_page | changed_page | other_file
 
 // The old pages go from last to first, and then the new ones arrive from first to last. So if a run
 // is cut short, the folder has the first chapters of one excerpt, and never a mixture of two.
 pub fn publish(folder: Path, all: [Page]) {
-  // No file is overwritten, and none is removed unless it was found to be one of these pages or
+  // No file is overwritten, and none is removed unless it was found to be an untouched page or
   // is left from an unfinished save.
-  claim before io.remove(removed, _) { last is_generated(removed) returned true }
+  claim before io.remove(removed, _) {
+    last examine(within, name) returned :untouched_page and removed == page_path(within, name)
+  }
+
   claim never uses files except [
     files.read,
     io.make_folders,
@@ -26,10 +37,15 @@ pub fn publish(folder: Path, all: [Page]) {
     file_changes.remove_temps,
   ]
 
+  // If anything is in the way, no file is touched.
+  claim if fails InTheWay(_) {
+    io.remove never called and io.save_new never called and file_changes.remove_temps never called
+  }
+
   // Every page is saved whole under its own name, and nothing else is saved.
   claim before io.save_new(path, contents, _) {
     any page in all {
-      path == page_path(folder, page.name) and contents == page.html().bytes
+      path == page_path(folder, page.name) and contents == page.contents()
     }
   }
 
@@ -42,21 +58,22 @@ pub fn publish(folder: Path, all: [Page]) {
   io.make_folders(folder)
   _lock = io.lock("{folder}/")
   present = page_names(folder)
-  for page in all {
-    if present.has(page.name) and not is_generated(page_path(folder, page.name)) {
-      fail InTheWay { name: page.name }
-    }
-  }
+  in_the_way = present.filter(name => match examine(folder, name) {
+    :untouched_page => false
+    :changed_page => true
+    :other_file => all.any(page => page.name == name)
+  })
+
+  if not in_the_way.is_empty() { fail InTheWay { names: in_the_way } }
 
   // A run that was killed may have left a page in a hidden file.
   _ = file_changes.remove_temps(folder)
 
   for name in reverse present {
-    path = page_path(folder, name)
-    if is_generated(path) { io.remove(path) }
+    if examine(folder, name) == :untouched_page { io.remove(page_path(folder, name)) }
   }
 
-  for page in all { io.save_new(page_path(folder, page.name), page.html()) }
+  for page in all { io.save_new(page_path(folder, page.name), page.contents()) }
 }
 
 // The names in the folder that a page could have, in the order that pages are written.
@@ -76,8 +93,18 @@ fn position(name: Str) -> Int? {
   if number >= 1 and pages.chapter_name(number) == name { number } else { none }
 }
 
-fn is_generated(path: Path) -> Bool {
-  io.stat(path)?.kind == :file and io.read(path).contains(pages.signature)
+fn examine(folder: Path, name: Str) -> Found {
+  claim if succeeds and result == :untouched_page {
+    last io.read(from, _) returned held
+      and from == page_path(folder, name)
+      and pages.is_untouched(name, held)
+  }
+
+  path = page_path(folder, name)
+  if io.stat(path)?.kind != :file { return :other_file }
+  contents = io.read(path)
+  if not contents.contains(pages.signature) { return :other_file }
+  if pages.is_untouched(name, contents) { :untouched_page } else { :changed_page }
 }
 
 fn page_path(folder: Path, name: Str) -> Path { "{folder}/{name}" }
