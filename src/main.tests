@@ -622,3 +622,17 @@ test "untouched pages are replaced after she moves the folder and deletes some" 
     expect chapters_present() == [true, true, false] and not page("chapter-1").contains("s words.")
   })
 }
+
+test "each Thai character counts toward the allowance" with scenarios {
+  with_book(sketch("^Chapter One|ทะเลงาม|^Chapter Two|ลมแรง"), () => {
+    expected = """
+      Published 9 of the 12 words allowed, in 1 chapter.
+      It stops at the end of a chapter: [ทะเลงาม]
+
+      0 decisions to check.
+
+      """
+
+    expect publish("--words 12") == CommandResult { stdout: expected }
+  })
+}
