@@ -32,9 +32,17 @@ spec fn spaced_words(glyphs: [Glyph]) -> Int {
   })
 }
 
+spec fn is_in_unspaced_script(char: Char) -> Bool {
+  not char.is_space()
+    and unicode.script(char) is :han | :hiragana | :katakana | :thai | :lao | :khmer | :myanmar
+}
+
 pub fn count(glyphs: [Glyph]) -> Size {
   // A publisher who counts by the spaces never finds more.
   claim result >= spaced_words(glyphs)
+
+  // Nor does one who parts text that has no spaces into words, however short they are.
+  claim result >= glyphs.count(glyph => is_in_unspaced_script(glyph.char))
 
   var total = 0, has_letter = false, is_paused = false
   for at, glyph in glyphs {

@@ -21,3 +21,10 @@ test "a pause parts two words however it's typed, and a hyphen or a period doesn
 }
 
 test "an ellipsis at a word's edge adds no word" { expect counted("“…and then...”") == 2 }
+
+test "Thai, Lao, Khmer and Burmese count as Chinese does, with their marks and digits" {
+  text = each("น้ำทะเลใส๑๒", "ສະບາຍດີ໑", "សួស្តី១។", "မင်္ဂလာပါ၁။")
+  (before, after) = each(("", ""), ("a", "b"), ("“", "”"), ("wait… ", "—no"))
+  expect counted(text) == text.char_count()
+  expect counted(before + text + after) == counted(before + "猫".repeat(text.char_count()) + after)
+}
