@@ -1,11 +1,11 @@
 # Notes
 
 ## Open questions
+- **Should Thai, Lao, Khmer and Burmese characters count as words in the other limits too?** They do, just as Chinese ones do. So a title or an unlabeled heading of 13 characters is no longer found, and a title page whose longer lines come to 100 characters is published as an opening, with any address on it.
 - **May the excerpt stop at an ornament on a short part's page, if that's the manuscript's last page?** It doesn't. It stops on such a page only at the manuscript's very end, so the page is published whole or not at all.
 - **Should a note typed into the text stop the run?** A note such as [fix this] or TK is published and listed, since brackets can be part of a story. If those are private comments too, the command should refuse until she has seen them.
 - **Should she be able to say where the story starts?** A cover letter or a synopsis of 100 words is published as an opening, with any address after it. If the story has no heading, so is a sentence under the title, such as one naming her agent. The list says where it started, but only after publishing.
 - **Should the excerpt stop only at a break that's certain?** It may stop at a guess, such as one blank line or a centered sign, and so in the middle of a scene. The list then says so at its top.
-- **How should Thai, Lao and Khmer be counted?** They're counted by their spaces, so a whole sentence can be one word, far below a publisher's count.
 - **Should indenting also protect a long epigraph that has a page to itself?** Indenting only keeps blank lines from ending a scene. A page break after 40 words or more still ends one, so the excerpt can stop after such an epigraph, and the list then calls that break a guess.
 
 ## Rules that must always hold
@@ -20,7 +20,7 @@
 9. Publishing never replaces or removes a page that I've changed or renamed.
 
 ## Other rules
-- Words are counted on the high side. The title and the headings count toward the allowance, and so do both halves of `wait—no`, `wait--no` or `wait…no`, and each Chinese or Japanese character. A title or a heading counts once, though the index and the browser's tab repeat it. Ornaments and the links between pages don't count.
+- Words are counted on the high side. The title and the headings count toward the allowance, and so do both halves of `wait—no`, `wait--no` or `wait…no`, and each Chinese, Japanese, Thai, Lao, Khmer or Burmese character, even a vowel sign or a tone mark. A title or a heading counts once, though the index and the browser's tab repeat it. Ornaments and the links between pages don't count.
 - A labeled heading is listed as a guess if its number isn't the next one, or words run on from it, unless it starts a page or is the word processor's own heading.
 - Text that she struck through by hand is left out and listed, even where it's meant as an effect. Spaces and line breaks that are struck through or hidden are left out too.
 - If the whole manuscript fits the allowance, all of it is published, and the list says so.

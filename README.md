@@ -49,11 +49,14 @@ The rule has two limits:
 ### A part's page
 A part's page has a Part or Book label in its headings, and no other label or bare number. If it has **under 100 words**, counted as for the allowance but without its headings, the sample doesn't stop on it, even at an ornament, except at the manuscript's end. It stops at the boundary before, or is refused if there's none. A sample that goes further publishes the page. With 100 words or more it's an ordinary chapter, even if it's all epigraph.
 
+### Scripts without spaces
+Each Chinese, Japanese, Thai, Lao, Khmer or Burmese character counts as a word. For the last four, that's **several times a publisher's count**, so the sample is shorter than it could be. Every limit on this page is counted that way. So a title of over 12 characters needs `--title`, an unlabeled heading that long needs your word processor's heading style, and an address of 100 characters can be published as the opening.
+
 ## What's proved
 Each of these holds for every manuscript. A proof is about one step, and [the next section](#whats-only-tested) says where they stop.
 
 **The allowance**
-- The excerpt's title and paragraphs never count to more than `--words`, and the count is never below the number of words between spaces.
+- The excerpt's title and paragraphs never count to more than `--words`, and the count is never below the number of words between spaces, or the number of Chinese, Japanese, Thai, Lao, Khmer and Burmese characters.
 - A chapter's page shows exactly that chapter's part of the excerpt, with its scene breaks. Its only other words are Previous, Contents, Next and "End of the sample".
 - The index shows exactly the title and the published chapters' headings, with "Sample chapters" or "Opening" for one that's missing.
 - What's saved in the folder is those pages, each one whole and followed by its checksum, and a run that succeeds saves them all.
@@ -88,7 +91,7 @@ What a page "shows" is worked out from the bytes of its body by a small model of
 - That a long title is taken for a heading, and is read and listed as a short one is.
 - That a gap does end a scene of 40 words or more, and that one which comes sooner is listed.
 - Which asterisks and underscores are emphasis, that underlining becomes italics, and bold.
-- Counting both halves of `wait—no`, `wait--no` or `wait…no`, and each Chinese or Japanese character, and that the count isn't too high.
+- Counting both halves of `wait—no`, `wait--no` or `wait…no`, and the other words in a line that has a script without spaces, and that the count isn't too high.
 - That settling succeeds when your options cover every edit. That's only proved for a plain `--edits accept`.
 - That a chapter's heading starts a new page, and not just a new scene.
 - A page's head, including the title in the browser's tab, which tags mark its headings, and where its links lead.

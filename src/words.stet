@@ -5,9 +5,10 @@ import ./paragraphs { Glyph }
 
 fn is_dash(char: Char) -> Bool { char is '–' | '—' }
 
-// Chinese and Japanese have no spaces, and each of their characters is counted as a word.
+// These scripts have no spaces between words, and each of their characters is counted as one.
 fn is_a_word_alone(char: Char) -> Bool {
-  not char.is_space() and unicode.script(char) is :han | :hiragana | :katakana
+  not char.is_space()
+    and unicode.script(char) is :han | :hiragana | :katakana | :thai | :lao | :khmer | :myanmar
 }
 
 fn starts_word(before: Char, char: Char) -> Bool {
@@ -46,6 +47,9 @@ pub fn count(glyphs: [Glyph]) -> Size {
 
   var total = 0, has_letter = false, is_paused = false
   for at, glyph in glyphs {
+    invariant total >= spaced_words(glyphs[..at])
+    invariant total >= glyphs[..at].count(done => is_in_unspaced_script(done.char))
+
     before = if at == 0 { ' ' } else { glyphs[at - 1].char }
     is_letter = is_alphanumeric(glyph.char)
     if starts_word(before, glyph.char) or (is_paused and is_letter) {
