@@ -31,7 +31,7 @@
 - A file is refused as damaged if its change marks don't match, or its elements nest more than 100 deep.
 - Labels are recognized in English. Headings in other languages are found by their look, and the pages' own words are English.
 - Headings in a row, such as a part's and its first chapter's, head one page. Pages are numbered by position, so a prologue is chapter-1.html.
-- In telling a part's page, all of its headings count, even a scene's, and a heading's label is the one that it begins with. A manuscript that has only short parts' pages and then an empty chapter is refused as having no text.
+- In telling a part's page, all of its headings count, even a scene's, and a heading's label is the one that it begins with. A manuscript that has only short parts' pages and then an empty chapter is refused, since it has nowhere to stop.
 - If chapters are labeled, a bare number between them heads a scene, and a line that's merely centered stays text.
 - Three tabs or 15 spaces before a line of up to 12 words center it. They only indent a longer one, even a labeled title.
 - Plainly typed long chapter titles in a row on one page are a table of contents, even with blank lines between them.

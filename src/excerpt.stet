@@ -18,12 +18,13 @@ pub type Excerpt {
   claim @word_count == total_words(@title, @blocks)
   claim @word_count <= @allowance
 
-pub type NoExcerpt = no_text | first_scene_too_long(words: Int)
+pub type NoExcerpt = no_text | only_short_parts | first_scene_too_long(words: Int)
 
 pub NoExcerpt is Shown {
   fn text(self) -> LogLine {
     match self {
       :no_text => "the manuscript has no text to publish"
+      :only_short_parts => "there's nowhere to stop but on a part's page of under 100 words"
       :first_scene_too_long(needed) =>
         "the allowance is too small. It takes {needed} words to reach the end of the first scene"
     }
@@ -117,6 +118,8 @@ pub fn Excerpt.of(title: [Glyph], story: [Block], allowance: Allowance) -> Excer
   if stop == 0 {
     fail if needed is some(count) {
       NoExcerpt.first_scene_too_long(count)
+    } else if story.any(block => text_words(block) > 0) {
+      NoExcerpt.only_short_parts
     } else {
       NoExcerpt.no_text
     }

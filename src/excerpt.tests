@@ -55,3 +55,7 @@ test "a scene's heading is one of its page's, and a sentence's label isn't" {
   expect stops_on("^Part Two|Chapter 11 was their hope.", 11, "|/^Chapter 2|P") == (false, false)
   expect stops_on("^The Sea|Part two was harder.", 11, "|/^Chapter 2|P") == (true, true)
 }
+
+test "she's told if all of the text is on a part's page, before an empty chapter" {
+  expect cut("^Part One|P|/^Chapter 1", 100) fails :only_short_parts
+}
