@@ -3,10 +3,6 @@
 ## Open questions
 - **Should Thai, Lao, Khmer and Burmese characters count as words in the other limits too?** They do, just as Chinese ones do. So a title or an unlabeled heading of 13 characters is no longer found, and a title page whose longer lines come to 100 characters is published as an opening, with any address on it.
 - **May the excerpt stop at an ornament on a short part's page, if that's the manuscript's last page?** It doesn't. It stops on such a page only at the manuscript's very end, so the page is published whole or not at all.
-- **Should a note typed into the text stop the run?** A note such as [fix this] or TK is published and listed, since brackets can be part of a story. If those are private comments too, the command should refuse until she has seen them.
-- **Should she be able to say where the story starts?** A cover letter or a synopsis of 100 words is published as an opening, with any address after it. If the story has no heading, so is a sentence under the title, such as one naming her agent. The list says where it started, but only after publishing.
-- **Should the excerpt stop only at a break that's certain?** It may stop at a guess, such as one blank line or a centered sign, and so in the middle of a scene. The list then says so at its top.
-- **Should indenting also protect a long epigraph that has a page to itself?** Indenting only keeps blank lines from ending a scene. A page break after 40 words or more still ends one, so the excerpt can stop after such an epigraph, and the list then calls that break a guess.
 
 ## Rules that must always hold
 1. The excerpt never has more words than my publisher allows.

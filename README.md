@@ -52,6 +52,13 @@ A part's page has a Part or Book label in its headings, and no other label or ba
 ### Scripts without spaces
 Each Chinese, Japanese, Thai, Lao, Khmer or Burmese character counts as a word. For the last four, that's **several times a publisher's count**, so the sample is shorter than it could be. Every limit on this page is counted that way. So a title of over 12 characters needs `--title`, an unlabeled heading that long needs your word processor's heading style, and an address of 100 characters can be published as the opening.
 
+### Other limits
+Read the list before you upload the pages, since it's written after them.
+- **A typed note is published and listed,** such as [fix this] or TK, since brackets can be part of a story. Keep private notes in comments.
+- **A long cover letter is taken for the opening.** With 100 words of prose, it or a synopsis is published, along with any address after it. If the story has no heading, so is a sentence under the title, such as one that names your agent.
+- **The sample may stop at a guess,** such as one blank line or a centered sign, and so in the middle of a scene. The list then says so at its top.
+- **A page break ends a scene after a chapter's epigraph of 40 words or more,** even an indented one. The sample can stop there, and the list calls that a guess.
+
 ## What's proved
 Each of these holds for every manuscript. A proof is about one step, and [the next section](#whats-only-tested) says where they stop.
 
@@ -99,4 +106,4 @@ What a page "shows" is worked out from the bytes of its body by a small model of
 - That the checksum's test passes an untouched page and fails any other, and that each page that fails it is named and stops the run.
 - Removing all of the earlier excerpt, and what a failed run, a killed one or two at once leave behind.
 
-The whole command is compared with a plain model on generated manuscripts, which reads back each page's text, italics, tab and links. Those manuscripts have title pages, deletions of both forms, edits on top of another person's, and comments, hidden text and edits in their titles and headings. It's also run on one of a million words, which takes 2 to 3 seconds. The test manuscripts were written to the OpenDocument format by hand or by script, and none was saved by a word processor. No test opens a page in a browser.
+The whole command is compared with a plain model on generated manuscripts, which reads back each page's text, italics, tab and links. Those manuscripts have title pages, parts, deletions of both forms, edits on top of another person's, and comments, hidden text and edits in their titles and headings. It's also run on one of a million words, which takes 2 to 3 seconds. The test manuscripts were written to the OpenDocument format by hand or by script, and none was saved by a word processor. No test opens a page in a browser.
