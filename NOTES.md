@@ -1,8 +1,8 @@
 # Notes
 
 ## Open questions
-- **Should Thai, Lao, Khmer and Burmese characters count as words in the other limits too?** They do, just as Chinese ones do. So a title or an unlabeled heading of 13 characters is no longer found, and a title page whose longer lines come to 100 characters is published as an opening, with any address on it.
-- **May the excerpt stop at an ornament on a short part's page, if that's the manuscript's last page?** It doesn't. It stops on such a page only at the manuscript's very end, so the page is published whole or not at all.
+- **Does `[* * *]` quote nothing?** Asterisks are ignored, so it's refused, and `same scene` on the next paragraph undoes that break. But a quotation from the list has to match. So it's accepted if the manuscript has such a line where the list can quote it, on the title page or in a table, and then it matches every line that has only asterisks and underscores.
+- **What does a subtitle head, once the chapter's heading above it is omitted or made text?** It's still a heading, so it heads that chapter's page, until it's corrected too.
 
 ## Rules that must always hold
 1. The excerpt never has more words than my publisher allows.
@@ -14,6 +14,8 @@
 7. Blank lines or a page break alone never end a scene of under 40 words.
 8. The excerpt never ends on a part's page of under 100 words, unless the manuscript does.
 9. Publishing never replaces or removes a page that I've changed or renamed.
+10. Every correction is obeyed on just the paragraphs that it names, or nothing is published.
+11. Nothing that I omit reaches the pages, nor anything before my start but the title.
 
 ## Other rules
 - Words are counted on the high side. The title and the headings count toward the allowance, and so do both halves of `wait—no`, `wait--no` or `wait…no`, and each Chinese, Japanese, Thai, Lao, Khmer or Burmese character, even a vowel sign or a tone mark. A title or a heading counts once, though the index and the browser's tab repeat it. Ornaments and the links between pages don't count.
@@ -42,3 +44,11 @@
 - The list covers the title page, the excerpt, what was left out just after it, and breaks that may have been missed between its end and the allowance.
 - If a name that the run needs is taken by a file without the generator's tag, nothing is changed, and the file is named along with any changed pages. Under a name that it doesn't need, that file is left alone.
 - A run that fails while writing may leave only the first chapters of the old excerpt or the new one, with no index.
+- The rules above on headings, ornaments, gaps and the title page are guesses, which a correction overrules.
+- A line of corrections begins with its `[`, and its other words are in lowercase. The file may have a byte-order mark, and any system's line endings.
+- A quotation that ends with ` …` also matches a paragraph that has just those words. The list's � stands for the control character or direction mark that it replaced.
+- The same correction twice is two corrections, and `all: start` with several matches is two starts. Each line in a clash is named. While a `start` finds no paragraph, no line is blamed for coming before it.
+- A `start` on an ornament or an omitted paragraph starts the story at whatever is published next. A line that's corrected to an ornament can't be the title.
+- The usual spacing is found from the corrected story, without the gaps beside a line that's corrected to a heading or an ornament.
+- `chapter`, `scene` and `same scene` settle every guess about the gap before them, even an emptied paragraph. `text` settles only what the line is, and `start` doesn't settle that.
+- A footnote or anything else that was left out of an omitted paragraph isn't listed. What was left out beside it still is.

@@ -47,10 +47,10 @@ The rule has two limits:
 - **A longer epigraph needs indenting,** or at 40 words it's taken for a scene. Indent the whole paragraph, and not just its first line. Follow it with blank lines, since a page break ends a scene even after indented text.
 
 ### A part's page
-A part's page has a Part or Book label in its headings, and no other label or bare number. If it has **under 100 words**, counted as for the allowance but without its headings, the sample doesn't stop on it, even at an ornament, except at the manuscript's end. It stops at the boundary before, or is refused if there's none. A sample that goes further publishes the page. With 100 words or more it's an ordinary chapter, even if it's all epigraph.
+A part's page has a Part or Book label in its headings, and no other label or bare number. If it has **under 100 words**, counted as for the allowance but without its headings, the sample doesn't stop on it, even at an ornament, except at the manuscript's very end. So even as the manuscript's last page, it's published whole or not at all. The sample stops at the boundary before, or is refused if there's none. A sample that goes further publishes the page. With 100 words or more it's an ordinary chapter, even if it's all epigraph.
 
 ### Scripts without spaces
-Each Chinese, Japanese, Thai, Lao, Khmer or Burmese character counts as a word. For the last four, that's **several times a publisher's count**, so the sample is shorter than it could be. Every limit on this page is counted that way. So a title of over 12 characters needs `--title`, an unlabeled heading that long needs your word processor's heading style, and an address of 100 characters can be published as the opening.
+Each Chinese, Japanese, Thai, Lao, Khmer or Burmese character counts as a word. For the last four, that's **several times a publisher's count**, so the sample is shorter than it could be. Every limit on this page is counted that way. So a title of over 12 characters needs `--title`, an unlabeled heading that long needs your word processor's heading style, and a title page whose longer lines come to 100 characters is published as the opening, with any address on it.
 
 ### Other limits
 Read the list before you upload the pages, since it's written after them.
