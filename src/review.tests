@@ -1,4 +1,6 @@
+import ./emphasis
 import ./fodt { book_of, sketch, span }
+import ./quotations { Quotation, Wording }
 
 fn reviewed(outline: Str, allowance: Int) -> Text {
   whole = book_of(sketch(outline))
@@ -55,4 +57,26 @@ test "whatever is left out of the title or the excerpt is listed once, wherever 
   outline[at].add(each(aside, "|{aside}"))
   rest = each("", "|^# # #", "|^* * *|P", "|^Chapter 2|P")
   expect reviewed(outline.join("|") + rest, 6).count(message) == 1
+}
+
+table Scrap  | text: Str {
+  word       | "Ida"
+  spaced     | " and so on"
+  space      | " "
+  wide_space | "\u{a0}"
+  line_break | "\n"
+  asterisk   | "*"
+  underscore | "_"
+  ellipsis   | "…"
+  bracket    | "]"
+  direction  | "\u{200f}"
+  hyphen     | "\u{ad}"
+}
+
+test "the list's quotation of a paragraph matches it" (before: [Scrap; 3], after: List<Scrap>) {
+  typed = before.map(scrap => scrap.text).join("") + "Go" + after.map(scrap => scrap.text).join("")
+  glyphs = emphasis.infer(typed.char_list().map(char => Glyph { char }), false)
+  listed = printf.replace_control_chars(first_words(glyphs))
+  expect Quotation.of(listed[1..listed.size - 1]) is some(quotation)
+    and quotation.matches(Wording.of(typed))
 }
