@@ -1,0 +1,80 @@
+// Works out which correction each of the manuscript's lines gets, or else refuses them all.
+import ./breaks
+import ./lines { Line }
+import ./quotations { Wording }
+import ./requests { Correction, Faults, Problem, Request }
+
+pub data Corrections { by_position: Map<Int, Correction> = Map() }
+
+pub data Refused { faults: Faults }
+
+// Returns a line of text for each faulty line of the file.
+pub fn Refused.reasons(self) -> List<Text> {
+  @faults.entry_list()
+    .sorted_by(fault => fault.key)
+    .map(fault => "line {fault.key}: {fault.value.reason()}")
+}
+
+pub fn Corrections.of(file: Str, all: [Line], guessed_start: Int) -> Corrections {
+  var faults: Faults = Map()
+  asked = requests.parse(file, edit faults)
+  wordings: List<Wording> = if asked.is_empty() {
+    []
+  } else {
+    all.map(line => Wording.of(line.text))
+  }
+
+  for request in asked {
+    if quotes_nothing(request, all, wordings, guessed_start) {
+      faults[request.line_number] = :quotes_nothing
+    }
+  }
+
+  by_position = assign(asked, wordings, guessed_start, edit faults)
+  if not faults.is_empty() { fail Refused { faults } }
+  Corrections { by_position }
+}
+
+// Nothing is left of "* * *" to compare. But the list quotes such a line if it's on the title page
+// or in a table, and the list's quotations have to match.
+fn quotes_nothing(request: Request, all: [Line], wordings: [Wording], guessed_start: Int) -> Bool {
+  if not request.quotation.words.is_empty() { return false }
+  for at, wording in wordings {
+    is_quotable = at < guessed_start or not breaks.is_ornament(all[at])
+    if is_quotable and request.quotation.matches(wording) { return false }
+  }
+
+  true
+}
+
+fn assign(
+  asked: [Request],
+  all: [Wording],
+  story_start: Int,
+  edit faults: Faults,
+) -> Map<Int, Correction> {
+  var by_position = Map<Int, Correction>(), line_numbers = Map<Int, Int>()
+  for request in asked {
+    positions = request.find(all) catch problem {
+      blame(edit faults, request.line_number, problem)
+      continue
+    }
+
+    for at in positions {
+      if at < story_start { blame(edit faults, request.line_number, :before_start) }
+      if line_numbers.get(at) is some(other) {
+        blame(edit faults, other, :second_correction(request.line_number))
+        blame(edit faults, request.line_number, :second_correction(other))
+      }
+
+      by_position[at] = request.correction
+      line_numbers[at] = request.line_number
+    }
+  }
+
+  by_position
+}
+
+fn blame(edit faults: Faults, line_number: Int, problem: Problem) {
+  if not faults.has(line_number) { faults[line_number] = problem }
+}
