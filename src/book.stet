@@ -1,6 +1,7 @@
 // Puts the decisions about each line together into chapters and scenes.
 import unicode
 import ./breaks { Decision }
+import ./corrections { Corrections }
 import ./doubts { Doubt }
 import ./emphasis
 import ./front_matter
@@ -31,26 +32,35 @@ pub data Book {
   blocks: List<Block>,
 }
 
-pub fn Book.of(all: [Line], given_title: Str? = none) -> Book {
-  // The blocks are the story's lines, from where it was found to start.
-  claim if headings.cast(all) returns casts {
-    has_own_words(result.blocks, without_ornaments(casts[front_matter.story_start(casts)..]))
-  }
-
-  claim if headings.cast(all) returns casts {
-    opens_at_pauses(result.blocks, casts[front_matter.story_start(casts)..], result.usual_blanks)
+pub fn Book.of(all: [Line], given_title: Str? = none, corrections_file: Str = "") -> Book {
+  // The blocks are the story's lines as they're corrected, from where it was found to start.
+  claim if succeeds and headings.cast(all) returns guessed {
+    last Corrections.apply(_, given) returned casts
+      and identical(given, guessed)
+      and has_own_words(
+        result.blocks,
+        without_ornaments(casts[front_matter.story_start(guessed)..]),
+      )
+      and opens_at_pauses(
+        result.blocks,
+        casts[front_matter.story_start(guessed)..],
+        result.usual_blanks,
+      )
   }
 
   // The title is the one that she gave, or else has the words of one of her lines.
-  claim if given_title is some(given) {
-    result.title.map(glyph => glyph.char) == given.chars.remaining()
-  } else {
-    result.title.size == 0
-      or any line in all { emphasis.keeps_words(result.title, line.paragraph.glyphs) }
+  claim if succeeds {
+    if given_title is some(given) {
+      result.title.map(glyph => glyph.char) == given.chars.remaining()
+    } else {
+      result.title.size == 0
+        or any line in all { emphasis.keeps_words(result.title, line.paragraph.glyphs) }
+    }
   }
 
-  casts = headings.cast(all)
-  start = front_matter.story_start(casts)
+  guesses = headings.cast(all)
+  start = front_matter.story_start(guesses)
+  casts = Corrections.of(corrections_file, all, start).apply(guesses)
   found = if given_title is none { front_matter.title(casts[..start]) } else { none }
   title: List<Glyph> = if found is some(line) {
     emphasis.infer(line.paragraph.glyphs, underlining_is_emphasis: false)
@@ -58,7 +68,7 @@ pub fn Book.of(all: [Line], given_title: Str? = none) -> Book {
     (given_title else "").char_list().map(char => Glyph { char })
   }
 
-  usual_blanks = breaks.usual_gap(all[start..])
+  usual_blanks = breaks.usual_gap(casts[start..])
   Book {
     title,
     is_title_guessed: found is not none,
@@ -172,6 +182,11 @@ fn blocks_of(story: [Cast], usual_blanks: Int) -> List<Block> {
       block.doubts.push(:table_cell)
     }
 
+    // A correction took away the heading above it.
+    if block.opens != :nothing and cast.doubt == :guessed_subtitle {
+      block.doubts[0] = :guessed_chapter
+    }
+
     block.doubts.append(losses_of(ornaments))
     rest = story[at + 1..]
     if rest.all(later => breaks.is_ornament(later.line)) { block.doubts.append(losses_of(rest)) }
@@ -190,9 +205,12 @@ fn losses_of(casts: [Cast]) -> List<Doubt> {
   Set.of(casts.flat_map(cast => cast.line.losses)).keys().map(doubts.of_loss)
 }
 
-// Whether the headings that `rest` begins with include a chapter's.
+// Whether the headings that `rest` begins with include a chapter's, or what's left of one. An
+// ornament among them only hides one that's a guess.
 fn leads_to_chapter(rest: [Cast]) -> Bool {
-  rest.first_where(cast => cast.role is :chapter | :text)?.role == :chapter
+  size = rest.find_where(cast => cast.role == :text and not breaks.is_ornament(cast.line))
+  rest[..size else rest.size].any(cast => cast.line.correction == :chapter)
+    or rest.first_where(cast => cast.role != :scene_heading)?.role is some(:chapter | :subtitle)
 }
 
 fn block_of(cast: Cast) -> Block {

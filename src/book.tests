@@ -222,3 +222,49 @@ test "a long line needs a label that's set off, a display and at most 40 words t
   found = book_of(sketch("^Chapter 1|{"P|".repeat(5)}|{signs}{label}Go{" on".repeat(size - 3)}|P"))
   expect (found.blocks[6].kind == :heading) == (is_displayed and is_set_off and size <= 40)
 }
+
+fn corrected(outline: Str, file: Str) -> Book { Book.of(lines_of(sketch(outline)), none, file) }
+
+// The shape, with a ? for each doubt.
+fn corrected_shape(outline: Str, file: Str) -> Text {
+  corrected(outline, file).blocks
+    .map(block => "{sign(block.opens)}{block.kind.name}{"?".repeat(block.doubts.size)}")
+    .join(" ")
+}
+
+test "a corrected chapter's heading can have any length or look" {
+  line = each("Go on.", "^Go on.", "^Go", "/^Go", "%Go", "|Go {"on ".repeat(50)}.")
+  expect corrected_shape("^Chapter 1|P|{line}|P", "[Go …]: chapter")
+    == "#heading prose #heading prose"
+
+  expect corrected_shape("^Chapter 1|P|^???|P", "[???]: chapter") == "#heading prose #heading prose"
+}
+
+test "it heads one page with the headings beside it" {
+  expect corrected_shape("^Chapter 1|Landfall|P", "[Landfall]: chapter")
+    == "#heading subtitle prose"
+  expect corrected_shape("^Chapter 1|P|^7|{each("", "^* * *|")}Landfall|P", "[Landfall]: chapter")
+    == "#heading prose #heading? subtitle prose"
+}
+
+test "a gap beside corrected text is read as for any text" {
+  file = "[Chapter 2]: text"
+  expect corrected_shape("^Chapter 1|P|P|P|P||Chapter 2|P", file)
+    == "#heading prose prose prose prose ~prose? prose"
+
+  expect corrected_shape("^Chapter 1|P|P|P|P||^Chapter 2||P", file)
+    == "#heading prose prose prose prose centered? prose?"
+}
+
+test "a subtitle heads the chapter if the heading above it is text" {
+  expect corrected_shape("^Chapter 1|P|^Chapter 2|^Home|P", "[Chapter 2]: text")
+    == "#heading prose centered #heading prose"
+
+  expect corrected("^+Storm|P|^+Calm|^Fall|P", "[Calm]: text").blocks[3].doubts
+    == [:guessed_chapter]
+}
+
+test "the gaps beside a corrected heading aren't her usual spacing" {
+  expect corrected("P||P||Land.||P", "").usual_blanks == 1
+  expect corrected("P||P||Land.||P", "[Land.]: chapter").usual_blanks == 0
+}

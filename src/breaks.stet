@@ -1,6 +1,7 @@
 // Decides where one scene ends and the next begins.
 import unicode
 import ./doubts { Doubt }
+import ./headings { Cast }
 import ./lines { Line }
 
 pub data Decision { is_break: Bool, doubt: Doubt? = none }
@@ -18,6 +19,7 @@ pub fn is_ornament(line: Line) -> Bool {
     every char in line.text.chars { not unicode.is_letter(char) and not unicode.is_digit(char) }
   }
 
+  if line.correction is not none { return false }
   if line.has_words() or line.paragraph.layout.is_in_table { return false }
   line.look.align == :center or (is_usual_ornament(line) and line.text is not "-" | "–" | "—")
 }
@@ -28,11 +30,11 @@ fn is_usual_ornament(line: Line) -> Bool {
 
 // Some writers leave blank lines between all of their paragraphs. Returns how many, if most
 // paragraphs of prose have the same number before them.
-pub fn usual_gap(all: [Line]) -> Size {
+pub fn usual_gap(story: [Cast]) -> Size {
   var tally = Map<Size, Int>(), total = 0
-  for at in 1..all.size {
-    if all[at - 1..=at].any(line => not line.is_prose() or is_displayed(line)) { continue }
-    tally.increment(all[at].blanks_before)
+  for at in 1..story.size {
+    if not story[at - 1..=at].all(cast => is_plain_prose(cast.line)) { continue }
+    tally.increment(story[at].line.blanks_before)
     total += 1
   }
 
@@ -41,6 +43,10 @@ pub fn usual_gap(all: [Line]) -> Size {
   }
 
   0
+}
+
+fn is_plain_prose(line: Line) -> Bool {
+  line.is_prose() and not is_displayed(line) and line.correction != :chapter
 }
 
 pub fn at_ornament(ornament: Line) -> Decision {

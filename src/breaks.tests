@@ -9,9 +9,11 @@ test "what counts as an ornament" {
   expect at_ornament(line_of("^. . .")) == Decision { is_break: true, doubt: :odd_ornament }
 }
 
+fn usual(outline: Str) -> Int { usual_gap(headings.cast(lines_of(sketch(outline)))) }
+
 test "blank lines are only a habit if most paragraphs have them" {
-  expect usual_gap(lines_of(sketch("P||P||P||P||||P"))) == 1
-  expect usual_gap(lines_of(sketch(each("P||P||P", "P|P||P|P||P|P||P", "P", "")))) == 0
+  expect usual("P||P||P||P||||P") == 1
+  expect usual(each("P||P||P", "P|P||P|P||P|P||P", "P", "")) == 0
 }
 
 fn decided(outline: Str, usual_blanks: Int = 0, scene_words: Int = 40) -> Decision {

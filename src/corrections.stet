@@ -1,5 +1,6 @@
 // Works out which correction each of the manuscript's lines gets, or else refuses them all.
 import ./breaks
+import ./headings { Cast }
 import ./lines { Line }
 import ./quotations { Wording }
 import ./requests { Correction, Faults, Problem, Request }
@@ -77,4 +78,16 @@ fn assign(
 
 fn blame(edit faults: Faults, line_number: Int, problem: Problem) {
   if not faults.has(line_number) { faults[line_number] = problem }
+}
+
+// The guesses are all made first, so that correcting one line can't change another's.
+pub fn Corrections.apply(self, take casts: List<Cast>) -> List<Cast> {
+  for at, edit cast in casts {
+    correction = @by_position.get(at) else continue
+    cast.line.correction = correction
+    cast.role = if correction == :chapter { :chapter } else { :text }
+    cast.doubt = none
+  }
+
+  casts
 }

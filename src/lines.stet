@@ -4,6 +4,7 @@ import ./emphasis { is_alphanumeric }
 import ./labels { Label }
 import ./paragraphs { Paragraph }
 import ./pieces { Loss }
+import ./requests { Correction }
 import ./styles { Align }
 import ./words
 
@@ -27,6 +28,7 @@ pub data Line {
   blanks_before: Size,
   starts_page: Bool,
   losses: List<Loss>,  // its own, and those of the empty paragraphs before it
+  correction: Correction? = none,
 }
 
 const max_short_words = 12

@@ -3,6 +3,7 @@ import cli
 import error
 import io
 import ./book { Book }
+import ./corrections { Refused }
 import ./document { Document }
 import ./edits { Directions, Verdict }
 import ./excerpt { Allowance, Excerpt }
@@ -16,14 +17,15 @@ import ./site
 // Publishes the opening of a manuscript (.fodt) as web pages, ending at a scene or chapter break.
 data Options {
   manuscript: cli.File,
-  words: Allowance,       // the most words that may be published
-  out: cli.File,          // the folder for the pages
-  review: cli.File?,      // save the list of uncertain decisions here, and don't print it
-  title: Text?,           // the book's title, in place of the one on its title page
-  edits: Verdict?,        // what to do with the tracked edits of anyone who isn't named
-  accept: List<Text>,     // accept this person's tracked edits
-  reject: List<Text>,     // reject this person's tracked edits
-  keep_formatting: Bool,  // keep tracked changes of formatting, whoever made them
+  words: Allowance,        // the most words that may be published
+  out: cli.File,           // the folder for the pages
+  review: cli.File?,       // save the list of uncertain decisions here, and don't print it
+  corrections: cli.File?,  // a file of corrections that overrule the guesses
+  title: Text?,            // the book's title, in place of the one on its title page
+  edits: Verdict?,         // what to do with the tracked edits of anyone who isn't named
+  accept: List<Text>,      // accept this person's tracked edits
+  reject: List<Text>,      // reject this person's tracked edits
+  keep_formatting: Bool,   // keep tracked changes of formatting, whoever made them
 }
 
 Options is cli.Cli {
@@ -31,6 +33,7 @@ Options is cli.Cli {
   words as "--words N",
   out as "--out FOLDER",
   review as "--review FILE",
+  corrections as "--corrections FILE",
   title as "--title TITLE",
   edits as "--edits CHOICE",
   accept as "--accept NAME",
@@ -58,7 +61,7 @@ fn read_book(options: Options) -> Book {
 
   // The book is made of those paragraphs and no others.
   claim if succeeds {
-    last Book.of(all, _) returned made
+    last Book.of(all, _, _) returned made
       and identical(result, made)
       and last lines.describe(given) returned described
       and identical(all, described)
@@ -73,9 +76,10 @@ fn read_book(options: Options) -> Book {
     keeps_formatting: options.keep_formatting,
   }
 
+  corrections_file = if options.corrections is some(file) { io.read_text(file.path()) } else { "" }
   source = Document.parse(io.read(options.manuscript.path()))
   settled = edits.settle(pieces.of_document(source), directions)
-  Book.of(lines.describe(paragraphs.gather(settled)), options.title)
+  Book.of(lines.describe(paragraphs.gather(settled)), options.title, corrections_file)
 }
 
 // The review quotes her title page and unpublished text, so it mustn't be uploaded with the pages.
@@ -86,6 +90,17 @@ fn check_review_path(path: Path, options: Options) {
 
   if io.is_same_file(path, options.manuscript.path()) {
     fail error.other("--review would replace the manuscript")
+  }
+}
+
+// The corrections quote what she omits, and she keeps them between drafts.
+fn check_corrections_path(path: Path, options: Options) {
+  if io.is_within(path, options.out.path()) {
+    fail error.other("--corrections is private, so it can't be in the folder for the pages")
+  }
+
+  if options.review is some(list) and io.is_same_file(list.path(), path) {
+    fail error.other("--review would replace the corrections")
   }
 }
 
@@ -111,6 +126,7 @@ fn run(options: Options) {
 
   review_path = options.review?.path()
   if review_path is some(path) { check_review_path(path, options) }
+  if options.corrections is some(file) { check_corrections_path(file.path(), options) }
 
   whole = read_book(options)
   sample = Excerpt.of(whole.title, whole.blocks, options.words)
@@ -120,6 +136,11 @@ fn run(options: Options) {
 
 fn main() -> u8 {
   options = cli.read<Options>("sample-chapters") catch e { return cli.report(e) }
-  run(options) catch e { return io.report(1, "sample-chapters: {e}") }
+  run(options) catch e {
+    Refused(refused) = e else return io.report(1, "sample-chapters: {e}")
+    for reason in refused.reasons() { io.print_error("sample-chapters: corrections, {reason}") }
+    return 1
+  }
+
   0
 }

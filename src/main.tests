@@ -636,3 +636,49 @@ test "each Thai character counts toward the allowance" with scenarios {
     expect publish("--words 12") == CommandResult { stdout: expected }
   })
 }
+
+fn publish_corrected(fixes: Str, options: Str) -> CommandResult {
+  write_file("fixes.txt", fixes)
+  publish("{options} --corrections fixes.txt")
+}
+
+fn listed(summary: Str, stop: Str, decisions: Str = "0 decisions to check.") -> CommandResult {
+  CommandResult { stdout: "Published {summary}.\nIt stops at the end of {stop}\n\n{decisions}\n" }
+}
+
+test "a number and a row of question marks are published as text" with scenarios {
+  outline = "/^Chapter One|{boat}|The timer read:|^10|{climb}|^???|{ship}|/^Chapter Two|{boat}"
+  with_book(sketch(outline), () => {
+    expect publish_corrected("[10]: text\n[???]: text\n", "--words 70") == listed(
+      "67 of the 70 words allowed, in 1 chapter",
+      "a chapter: [… the rocks below the tower where she stood.]",
+    )
+
+    expect page("chapter-1").contains("<p class=\"centered\">???</p>")
+    expect not page("chapter-1").contains("<hr")
+  })
+}
+
+test "corrections that can't be read or kept safe change nothing" with scenarios {
+  with_book(sketch("^Chapter 1|P|^Chapter 2|P"), () => {
+    expect publish("--words 12").exit_code == 0
+    before = slot_files()
+    fixes = "[Chapter 2]: text"
+    write_file("site/fixes.txt", fixes)
+    write_file("latin.txt", [u8('#'), 0xe9])
+
+    expect publish("--words 99 --corrections none.txt")
+      == refusal("\"none.txt\": no such file or folder")
+
+    expect publish("--words 99 --corrections latin.txt")
+      == refusal("\"latin.txt\": it isn't UTF-8 text")
+
+    expect publish("--words 99 --corrections site/fixes.txt")
+      == refusal("--corrections is private, so it can't be in the folder for the pages")
+
+    expect publish_corrected(fixes, "--words 99 --review ./fixes.txt")
+      == refusal("--review would replace the corrections")
+
+    expect slot_files() == before and read_file("fixes.txt") == fixes
+  })
+}
