@@ -92,13 +92,18 @@ spec fn has_own_words(blocks: [Block], published: [Cast]) -> Bool {
   }
 }
 
-// For each line that's published, whether it's a heading or comes just after an ornament.
+// For each line that's published, whether it's a heading, or she says that it starts a scene, or it
+// comes just after an ornament and she doesn't say otherwise.
 spec fn marked_starts(story: [Cast]) -> [Bool] {
   last = story.last() else return []
   earlier = story[..story.size - 1]
   if breaks.is_ornament(last.line) { return marked_starts(earlier) }
   follows_ornament = earlier.last() is some(above) and breaks.is_ornament(above.line)
-  marked_starts(earlier) + [last.role != :text or follows_ornament]
+  marked_starts(earlier) + [
+    last.role != :text
+      or last.line.correction == :scene
+      or (follows_ornament and last.line.correction != :same_scene),
+  ]
 }
 
 // How many words the scene that these blocks end with has, without its headings.
@@ -114,7 +119,8 @@ spec fn opens_at_pauses(blocks: [Block], story: [Cast], usual_blanks: Int) -> Bo
   is_marked = marked_starts(story)
   blocks.size == published.size and blocks.size == is_marked.size and every at in 1..blocks.size {
     line = published[at].line
-    follows_gap = line.starts_page or line.blanks_before > usual_blanks
+    follows_gap =
+      (line.starts_page or line.blanks_before > usual_blanks) and line.correction != :same_scene
     follows_text = published[at - 1].role == :text
     match blocks[at].opens {
       :chapter => follows_text and published[at].role != :text
@@ -129,7 +135,8 @@ fn blocks_of(story: [Cast], usual_blanks: Int) -> List<Block> {
   claim has_own_words(result, without_ornaments(story))
   claim opens_at_pauses(result, story, usual_blanks)
 
-  // Within the story, nothing but an ornament or a heading ends a scene of under 40 words.
+  // Within the story, nothing but an ornament, a heading or a correction ends a scene of under 40
+  // words.
   claim every at in 1..result.size {
     if result[at].opens != :nothing {
       marked_starts(story)[at] or last_scene_words(result[..at]) >= 40
@@ -168,12 +175,7 @@ fn blocks_of(story: [Cast], usual_blanks: Int) -> List<Block> {
     } else if cast.role != :text {
       block.opens = if leads_to_chapter(story[at..]) { :chapter } else { :scene }
     } else {
-      decision = if ornaments.first() is some(ornament) {
-        breaks.at_ornament(ornament.line)
-      } else {
-        breaks.between(previous.line, cast.line, usual_blanks, scene_words)
-      }
-
+      decision = breaks.decide(previous.line, ornaments, cast.line, usual_blanks, scene_words)
       if decision.is_break { block.opens = :scene }
       if decision.doubt is some(doubt) { block.doubts.insert(0, doubt) }
     }
@@ -190,6 +192,11 @@ fn blocks_of(story: [Cast], usual_blanks: Int) -> List<Block> {
     block.doubts.append(losses_of(ornaments))
     rest = story[at + 1..]
     if rest.all(later => breaks.is_ornament(later.line)) { block.doubts.append(losses_of(rest)) }
+
+    // These say whether there's a break, whatever an emptied paragraph may have meant.
+    if cast.line.correction is some(:chapter | :scene | :same_scene) {
+      block.doubts.retain(doubt => doubt != :emptied_paragraph)
+    }
 
     if block.opens != :nothing { scene_words = 0 }
 

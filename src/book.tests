@@ -268,3 +268,53 @@ test "the gaps beside a corrected heading aren't her usual spacing" {
   expect corrected("P||P||Land.||P", "").usual_blanks == 1
   expect corrected("P||P||Land.||P", "[Land.]: chapter").usual_blanks == 0
 }
+
+test "her word on a scene holds whatever comes before it, and isn't a guess" {
+  above = each("Stop.", "It said:", "{prose} ".repeat(4))
+  join = each("|", "||", "|/", "|^* * *|", "||^. . .||", "|^***|^#|/")
+  (line, kind) =
+    each(("Go on.", "prose"), (":Go on.", "inset"), ("^Go on", "centered"), ("%Go", "prose"))
+  outline = "^Chapter 1|{above}{join}{line}|P"
+  expect corrected_shape(outline, "[Go …]: scene") == "#heading prose ~{kind} prose"
+  expect corrected_shape(outline, "[Go …]: same scene") == "#heading prose {kind} prose"
+}
+
+test "there's no break to add or remove under a heading or at the story's start" {
+  file = "[Go.]: {each("scene", "same scene")}"
+  expect corrected_shape("^Chapter 1|{each("", "^* * *|")}Go.", file) == "#heading prose"
+  expect corrected_shape("Go.|P", file) == "#prose prose"
+}
+
+test "a corrected scene restarts the 40 words, and the same scene doesn't" {
+  outline = "P|P|P|^* * *|Go.|P||P"
+  expect corrected_shape(outline, "[Go.]: scene") == "#prose prose prose ~prose prose prose?"
+  expect corrected_shape(outline, "[Go.]: same scene") == "#prose prose prose prose prose ~prose?"
+}
+
+test "her word on a break settles what an emptied paragraph meant" {
+  var all = lines_of(sketch("P|Go."))
+  all[1].losses = [:emptied_paragraph, :picture]
+  file = "[Go.]: {each("chapter", "scene", "same scene")}"
+  expect Book.of(all, none, file).blocks[1].doubts == [:picture]
+  expect Book.of(all, none, "[Go.]: text").blocks[1].doubts == [:emptied_paragraph, :picture]
+}
+
+test "a corrected ornament is read as three asterisks are" {
+  line = each("^oOo", "oOo .", "/%oOo", "^oOo|^#")
+  outline = each(
+    "^Chapter 1|P|{line}|P",
+    "^Chapter 1|P|^Chapter 2|{line}|P",
+    "^Chapter 1|P||P||{line}||P||P",
+    "^Chapter 1|P|{line}",
+  )
+  (found, starred) = (
+    corrected(outline, "[oOo …]: ornament"),
+    book_of(sketch(outline.replace("oOo .", "***").replace("oOo", "***"))),
+  )
+  expect found == starred
+}
+
+test "a corrected ornament makes a break certain, and isn't the title" {
+  expect corrected_shape("P|^. . .|oOo|P", "[oOo]: ornament") == "#prose ~prose"
+  expect corrected("^+oOo|/^Chapter 1|P", "[oOo]: ornament").title == []
+}

@@ -14,12 +14,12 @@ const min_scene_words = 40
 
 // A line such as "* * *". One that has only "…" or a dash is speech, unless it's centered.
 pub fn is_ornament(line: Line) -> Bool {
-  // An ornament isn't published, so it mustn't have a word in it.
-  claim if result {
+  // An ornament isn't published, so it mustn't have a word in it, unless she says that it's one.
+  claim if result and line.correction != :ornament {
     every char in line.text.chars { not unicode.is_letter(char) and not unicode.is_digit(char) }
   }
 
-  if line.correction is not none { return false }
+  if line.correction is some(correction) { return correction == :ornament }
   if line.has_words() or line.paragraph.layout.is_in_table { return false }
   line.look.align == :center or (is_usual_ornament(line) and line.text is not "-" | "–" | "—")
 }
@@ -46,16 +46,33 @@ pub fn usual_gap(story: [Cast]) -> Size {
 }
 
 fn is_plain_prose(line: Line) -> Bool {
-  line.is_prose() and not is_displayed(line) and line.correction != :chapter
+  line.is_prose() and not is_displayed(line) and line.correction is not some(:chapter | :ornament)
 }
 
-pub fn at_ornament(ornament: Line) -> Decision {
+// For two lines of text that have at most ornaments between them.
+pub fn decide(
+  above: Line,
+  ornaments: [Cast],
+  below: Line,
+  usual_blanks: Int,
+  scene_words: Int,
+) -> Decision {
+  if below.correction == :same_scene { return Decision { is_break: false } }
+  if below.correction == :scene or ornaments.any(cast => cast.line.correction == :ornament) {
+    return Decision { is_break: true }
+  }
+
+  first = ornaments.first() else return between(above, below, usual_blanks, scene_words)
+  at_ornament(first.line)
+}
+
+fn at_ornament(ornament: Line) -> Decision {
   Decision { is_break: true, doubt: if is_usual_ornament(ornament) { none } else { :odd_ornament } }
 }
 
 // For two lines of text with no ornament between them. The scene has `scene_words` by the end of
 // the first.
-pub fn between(above: Line, below: Line, usual_blanks: Int, scene_words: Int) -> Decision {
+fn between(above: Line, below: Line, usual_blanks: Int, scene_words: Int) -> Decision {
   claim if result.is_break { below.starts_page or below.blanks_before > usual_blanks }
 
   // Only an ornament or a heading is certain, so she's told of every other break.

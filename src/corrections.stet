@@ -62,7 +62,10 @@ fn assign(
     }
 
     for at in positions {
-      if at < story_start { blame(edit faults, request.line_number, :before_start) }
+      if at < story_start and request.correction.is_only_for_story {
+        blame(edit faults, request.line_number, :before_start)
+      }
+
       if line_numbers.get(at) is some(other) {
         blame(edit faults, other, :second_correction(request.line_number))
         blame(edit faults, request.line_number, :second_correction(other))

@@ -682,3 +682,49 @@ test "corrections that can't be read or kept safe change nothing" with scenarios
     expect slot_files() == before and read_file("fixes.txt") == fixes
   })
 }
+
+test "a letter is part of its scene" with scenarios {
+  letter = "She unfolded the letter.||_Dear Ida,_ do not light the lamp, whatever you hear."
+  fixes = "# The letter is part of the scene.\n\n"
+    + "  [Dear Ida, do not light the lamp, whatever …]: same scene\n"
+
+  with_book(sketch("/^Chapter One|{boat}|^* * *|{climb}|{ship}|{letter}"), () => {
+    expect publish_corrected(fixes, "--words 70") == listed(
+      "22 of the 70 words allowed, in 1 chapter",
+      "a scene: [… goat, and turned back before she could wave.]",
+    )
+  })
+}
+
+test "an ornament can have letters, and a scene can follow a short one" with scenarios {
+  outline = "/^Chapter One|{boat}|^oOo|{climb}|^oOo|{ship}|Morning came.|Morning came again."
+  with_book(sketch(outline), () => {
+    expect publish_corrected("[Morning came.]: scene\n[oOo] all: ornament\n", "--words 62")
+      == listed(
+        "62 of the 62 words allowed, in 1 chapter",
+        "a scene: [… the rocks below the tower where she stood.]",
+      )
+
+    expect page("chapter-1").count("<hr") == 2 and not page("chapter-1").contains("oOo")
+  })
+}
+
+fn publish_with_part() -> CommandResult {
+  part = "/^Part Two|The sea has no memory.|It keeps no list of ships."
+  write_file(
+    "book.fodt",
+    file(sketch("/^Chapter One|{boat}|Landfall|{climb}|{part}|/^Chapter Two|{ship}")),
+  )
+  publish_corrected("[Landfall]: chapter\n[It keeps no list of ships.]: scene\n", "--words 60")
+}
+
+test "the sample doesn't stop at a corrected scene on a short part's page" with scenarios {
+  with_book("", () => {
+    expect publish_with_part() == listed(
+      "43 of the 60 words allowed, in 2 chapters",
+      "a chapter: [… door, and found that nobody was at home.]",
+    )
+
+    expect page("chapter-2").contains("<h1>Landfall</h1>")
+  })
+}

@@ -2,9 +2,12 @@
 import unicode
 import ./quotations { Quotation, Wording }
 
-pub table Correction | spelling: Str {
-  chapter            | "chapter"
-  text               | "text"
+pub table Correction | spelling: Str | is_only_for_story: Bool {
+  chapter            | "chapter"     | true
+  text               | "text"        | true
+  scene              | "scene"       | true
+  same_scene         | "same scene"  | true
+  ornament           | "ornament"    | false
 }
 
 // Which of the matches are meant. A line that doesn't say means 1 of 1.
