@@ -37,15 +37,10 @@ pub fn Book.of(all: [Line], given_title: Str? = none, corrections_file: Str = ""
   claim if succeeds and headings.cast(all) returns guessed {
     last Corrections.apply(_, given) returned casts
       and identical(given, guessed)
-      and has_own_words(
-        result.blocks,
-        without_ornaments(casts[front_matter.story_start(guessed)..]),
-      )
-      and opens_at_pauses(
-        result.blocks,
-        casts[front_matter.story_start(guessed)..],
-        result.usual_blanks,
-      )
+      and last corrections.without_omitted(rest) returned kept
+      and identical(rest, casts[front_matter.story_start(guessed)..])
+      and has_own_words(result.blocks, without_ornaments(kept))
+      and opens_at_pauses(result.blocks, kept, result.usual_blanks)
   }
 
   // The title is the one that she gave, or else has the words of one of her lines.
@@ -60,22 +55,25 @@ pub fn Book.of(all: [Line], given_title: Str? = none, corrections_file: Str = ""
 
   guesses = headings.cast(all)
   start = front_matter.story_start(guesses)
-  casts = Corrections.of(corrections_file, all, start).apply(guesses)
-  found = if given_title is none { front_matter.title(casts[..start]) } else { none }
+  var front = Corrections.of(corrections_file, all, start).apply(guesses)
+  story = corrections.without_omitted(front.split_off(start))
+  found = if given_title is none { front_matter.title(front) } else { none }
   title: List<Glyph> = if found is some(line) {
     emphasis.infer(line.paragraph.glyphs, underlining_is_emphasis: false)
   } else {
     (given_title else "").char_list().map(char => Glyph { char })
   }
 
-  usual_blanks = breaks.usual_gap(casts[start..])
+  usual_blanks = breaks.usual_gap(story)
   Book {
     title,
     is_title_guessed: found is not none,
-    front_doubts: losses_of(casts[..start]),
-    left_out: all[..start].filter(line => line != found).map(line => line.paragraph.glyphs),
+    front_doubts: losses_of(front),
+    left_out: front
+      .filter(cast => cast.line != found and cast.line.correction != :omit)
+      .map(cast => cast.line.paragraph.glyphs),
     usual_blanks,
-    blocks: blocks_of(casts[start..], usual_blanks),
+    blocks: blocks_of(story, usual_blanks),
   }
 }
 
@@ -209,7 +207,7 @@ fn blocks_of(story: [Cast], usual_blanks: Int) -> List<Block> {
 }
 
 fn losses_of(casts: [Cast]) -> List<Doubt> {
-  Set.of(casts.flat_map(cast => cast.line.losses)).keys().map(doubts.of_loss)
+  Set.of(casts.flat_map(cast => cast.line.losses())).keys().map(doubts.of_loss)
 }
 
 // Whether the headings that `rest` begins with include a chapter's, or what's left of one. An
@@ -227,7 +225,7 @@ fn block_of(cast: Cast) -> Block {
   is_text = cast.role == :text
   glyphs = emphasis.infer(typed, underlining_is_emphasis: is_text)
 
-  var found = cast.line.losses.map(doubts.of_loss)
+  var found = cast.line.losses().map(doubts.of_loss)
   if cast.doubt is some(doubt) { found.insert(0, doubt) }
   if glyphs.size < typed.size { found.push(:typed_emphasis) }
   if glyphs.any(glyph => emphasis.is_marker(glyph.char)) { found.push(:stray_marker) }

@@ -293,7 +293,7 @@ test "a corrected scene restarts the 40 words, and the same scene doesn't" {
 
 test "her word on a break settles what an emptied paragraph meant" {
   var all = lines_of(sketch("P|Go."))
-  all[1].losses = [:emptied_paragraph, :picture]
+  all[1].losses_before = [:emptied_paragraph, :picture]
   file = "[Go.]: {each("chapter", "scene", "same scene")}"
   expect Book.of(all, none, file).blocks[1].doubts == [:picture]
   expect Book.of(all, none, "[Go.]: text").blocks[1].doubts == [:emptied_paragraph, :picture]
@@ -317,4 +317,47 @@ test "a corrected ornament is read as three asterisks are" {
 test "a corrected ornament makes a break certain, and isn't the title" {
   expect corrected_shape("P|^. . .|oOo|P", "[oOo]: ornament") == "#prose ~prose"
   expect corrected("^+oOo|/^Chapter 1|P", "[oOo]: ornament").title == []
+}
+
+test "only the longer gap beside omitted lines counts" {
+  (before, among, after) = (each(0..3), each(0..3), each(0..3))
+  note = "{"|".repeat(before)}|Note.{"|".repeat(among)}|Note.{"|".repeat(after)}"
+  habit = each("P|P|P|P", "P||P||P||P")
+  expect corrected("{habit}{note}|P", "[Note.] all: omit")
+    == book_of(sketch("{habit}{"|".repeat(max(before, max(among, after)))}|P"))
+}
+
+test "a page break or an ornament beside an omitted line stays" {
+  file = "[Note.]: omit"
+  expect corrected("P|P|P|P|{each("/Note.|P", "Note.|/P")}", file).blocks[4].doubts == [:page_break]
+  expect corrected_shape("P|{each("^***|Note.", "Note.|^***")}|P", file) == "#prose ~prose"
+}
+
+test "an omitted line doesn't count toward its scene's 40 words" {
+  expect corrected_shape("P|P|P|Go{" on".repeat(9)}.||P", "[Go …]: omit")
+    == "#prose prose prose prose?"
+}
+
+test "an omitted line is neither the title nor listed, and the story starts where it did" {
+  found =
+    corrected("Jane Doe|^+DRAFT||^The Light|/^Chapter 1|Go.|P", "[DRAFT]: omit\n[Chapter 1]: omit")
+  expect paragraphs.plain_text(found.title) == "The Light"
+  expect found.left_out.map(glyphs => paragraphs.plain_text(glyphs)) == ["Jane Doe"]
+  expect found.blocks.map(block => paragraphs.plain_text(block.glyphs)) == ["Go.", prose]
+}
+
+test "omitting a line doesn't make a heading of the next, or unmake one" {
+  expect corrected_shape("^Chapter 1|P|^Row|^Home|P", "[Row]: omit")
+    == "#heading prose centered prose"
+  expect corrected_shape("^Chapter 1|P|^Chapter 2|^Home|P", "[Chapter 2]: omit")
+    == "#heading prose #heading prose"
+}
+
+test "what was left out beside an omitted line is listed, and what was left out of it isn't" {
+  (struck, note) = (span("struck", "x"), "Note.<draw:frame/>{each("", span("struck", "x"))}")
+  outline =
+    each("P|{struck}|{note}|P", "P|{note}|{struck}|P", "P|P|{struck}|{note}", "P|P|{note}|{struck}")
+  expect corrected(outline, "[Note.]: omit").blocks.map(block => block.doubts)
+    == [[], [:struck_text]]
+  expect corrected("{struck}|{note}|/^Chapter 1|P", "[Note.]: omit").front_doubts == [:struck_text]
 }

@@ -2,6 +2,7 @@
 import ./breaks
 import ./headings { Cast }
 import ./lines { Line }
+import ./pieces { Loss }
 import ./quotations { Wording }
 import ./requests { Correction, Faults, Problem, Request }
 
@@ -93,4 +94,26 @@ pub fn Corrections.apply(self, take casts: List<Cast>) -> List<Cast> {
   }
 
   casts
+}
+
+// An omitted line leaves behind the longer of its two runs of blank lines, and any page break.
+pub fn without_omitted(take story: List<Cast>) -> List<Cast> {
+  var kept = List<Cast>(), blanks: Size = 0, starts_page = false, losses = List<Loss>()
+  for cast in take story {
+    blanks = max(blanks, cast.line.blanks_before)
+    if cast.line.starts_page { starts_page = true }
+    if cast.line.correction == :omit {
+      losses.append(cast.line.losses())
+      continue
+    }
+
+    var joined = cast
+    joined.line.blanks_before = replace(edit blanks, 0)
+    joined.line.starts_page = replace(edit starts_page, false)
+    joined.line.losses_before = replace(edit losses, []) + joined.line.losses_before
+    kept.push(joined)
+  }
+
+  if edit kept.last() is some(last) { last.line.losses_after.append(losses) }
+  kept
 }

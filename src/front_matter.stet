@@ -114,7 +114,7 @@ pub fn title(front: [Cast]) -> Line? {
     any cast in front { cast.line == line }
   }
 
-  all = front.map(cast => cast.line).filter(line => line.correction != :ornament)
+  all = front.map(cast => cast.line).filter(line => line.correction is not some(:ornament | :omit))
   if all.first_where(line => line.paragraph.layout.is_title) is some(line) { return line }
   all.filter(could_be_title).min_by(line => -(line.look.larger_points else 0))
 }

@@ -27,7 +27,8 @@ pub data Line {
   label: Label?,
   blanks_before: Size,
   starts_page: Bool,
-  losses: List<Loss>,  // its own, and those of the empty paragraphs before it
+  losses_before: List<Loss>,      // those of the empty paragraphs before it
+  losses_after: List<Loss> = [],  // and of those after it, if it's the last line
   correction: Correction? = none,
 }
 
@@ -70,6 +71,12 @@ pub fn Line.is_byline(self) -> Bool { @text.starts_with("by ") or @text == "by" 
 
 // Whether nothing comes between this line and the one before it.
 pub fn Line.follows_closely(self) -> Bool { @blanks_before == 0 and not @starts_page }
+
+// What was left out of it or beside it. What an omitted paragraph lost is no matter.
+pub fn Line.losses(self) -> List<Loss> {
+  own: [Loss] = if @correction == :omit { [] } else { @paragraph.losses }
+  Set.of(@losses_before + own + @losses_after).keys()
+}
 
 spec data Gap { blanks: Int, has_page_break: Bool }
 
@@ -118,7 +125,7 @@ pub fn describe(all: [Paragraph]) -> List<Line> {
     invariant gap_after(all[..at]) == Gap { blanks: blanks_before, has_page_break: starts_page }
 
     if paragraph.layout.starts_page { starts_page = true }
-    for loss in paragraph.losses { _ = losses.push_unique(loss) }
+    if paragraph.glyphs.is_empty() { losses.extend(paragraph.losses) }
 
     if not paragraph.glyphs.is_empty() {
       text = paragraphs.plain_text(paragraph.glyphs)
@@ -131,7 +138,7 @@ pub fn describe(all: [Paragraph]) -> List<Line> {
         label: labels.of_line(text),
         blanks_before: replace(edit blanks_before, 0),
         starts_page: replace(edit starts_page, false),
-        losses: replace(edit losses, []),
+        losses_before: replace(edit losses, []),
       })
     } else if paragraph.losses.is_empty() and not paragraph.layout.is_in_table {
       // A paragraph whose text was all left out wasn't meant as a gap.
@@ -141,9 +148,7 @@ pub fn describe(all: [Paragraph]) -> List<Line> {
     if paragraph.layout.ends_page { starts_page = true }
   }
 
-  if edit lines.last() is some(last) {
-    for loss in losses { _ = last.losses.push_unique(loss) }
-  }
+  if edit lines.last() is some(last) { last.losses_after = losses }
 
   lines
 }

@@ -31,7 +31,7 @@ test "blank paragraphs and page breaks belong to the next line" {
 
 test "a paragraph that was left out isn't a gap, and isn't forgotten" {
   all = lines_of(p("a") + p(span("struck", "x")) + p("b") + p(span("hidden", "y")))
-  expect all[1].blanks_before == 0 and all[1].losses == [:struck_text, :hidden_text]
+  expect all[1].blanks_before == 0 and all[1].losses() == [:struck_text, :hidden_text]
 }
 
 test "prose is long, or ends as a sentence does" {

@@ -728,3 +728,26 @@ test "the sample doesn't stop at a corrected scene on a short part's page" with 
     expect page("chapter-2").contains("<h1>Landfall</h1>")
   })
 }
+
+test "an omitted note leaves no gap and isn't counted" with scenarios {
+  note = "[NOTE TO SELF: Tom is the killer, so plant a clue here.]"
+  outline = "/^Chapter One|{boat}||{climb}||{note}||{ship}||She lit the lamp.||It was too late."
+  with_book(sketch(outline), () => {
+    expect publish_corrected("[[NOTE TO SELF: Tom is the killer, so …]: omit\n", "--words 70")
+      == listed(
+        "70 of the 70 words allowed, in 1 chapter",
+        "the manuscript: [It was too late.]",
+        "1 decision to check.\n\nBefore the story\n"
+          + "  Most paragraphs have 1 blank line between them, so only a longer gap ends a scene",
+      )
+
+    expect not page("chapter-1").contains("killer") and not page("chapter-1").contains("<hr")
+  })
+}
+
+test "omitting the whole story leaves nothing to publish" with scenarios {
+  with_book(sketch("Go.|Go."), () => {
+    expect publish_corrected("[Go.] all: omit", "--words 9")
+      == refusal("the manuscript has no text to publish")
+  })
+}

@@ -8,6 +8,7 @@ pub table Correction | spelling: Str | is_only_for_story: Bool {
   scene              | "scene"       | true
   same_scene         | "same scene"  | true
   ornament           | "ornament"    | false
+  omit               | "omit"        | false
 }
 
 // Which of the matches are meant. A line that doesn't say means 1 of 1.
