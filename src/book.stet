@@ -26,6 +26,7 @@ pub data Block {
 pub data Book {
   title: List<Glyph>,  // It's empty if there's none.
   is_title_guessed: Bool,
+  is_start_guessed: Bool,
   front_doubts: List<Doubt>,    // about what was left out of the lines before the story
   left_out: List<List<Glyph>>,  // the other lines that came before the story
   usual_blanks: Size,           // between paragraphs of one scene
@@ -33,20 +34,20 @@ pub data Book {
 }
 
 pub fn Book.of(all: [Line], given_title: Str? = none, corrections_file: Str = "") -> Book {
-  // The blocks are the story's lines as they're corrected, from where it was found to start.
+  // The blocks are the story's lines as they're corrected, from her start or else the guessed one.
   claim if succeeds and headings.cast(all) returns guessed {
-    last Corrections.apply(_, given) returned casts
-      and identical(given, guessed)
+    last Corrections.apply(applied, original) returned casts
+      and identical(original, guessed)
       and last corrections.without_omitted(rest) returned kept
-      and identical(rest, casts[front_matter.story_start(guessed)..])
+      and identical(rest, casts[applied.start else front_matter.story_start(guessed)..])
       and has_own_words(result.blocks, without_ornaments(kept))
       and opens_at_pauses(result.blocks, kept, result.usual_blanks)
   }
 
   // The title is the one that she gave, or else has the words of one of her lines.
   claim if succeeds {
-    if given_title is some(given) {
-      result.title.map(glyph => glyph.char) == given.chars.remaining()
+    if given_title is some(typed) {
+      result.title.map(glyph => glyph.char) == typed.chars.remaining()
     } else {
       result.title.size == 0
         or any line in all { emphasis.keeps_words(result.title, line.paragraph.glyphs) }
@@ -54,9 +55,10 @@ pub fn Book.of(all: [Line], given_title: Str? = none, corrections_file: Str = ""
   }
 
   guesses = headings.cast(all)
-  start = front_matter.story_start(guesses)
-  var front = Corrections.of(corrections_file, all, start).apply(guesses)
-  story = corrections.without_omitted(front.split_off(start))
+  guessed_start = front_matter.story_start(guesses)
+  given = Corrections.of(corrections_file, all, guessed_start)
+  var front = given.apply(guesses)
+  story = corrections.without_omitted(front.split_off(given.start else guessed_start))
   found = if given_title is none { front_matter.title(front) } else { none }
   title: List<Glyph> = if found is some(line) {
     emphasis.infer(line.paragraph.glyphs, underlining_is_emphasis: false)
@@ -68,6 +70,7 @@ pub fn Book.of(all: [Line], given_title: Str? = none, corrections_file: Str = ""
   Book {
     title,
     is_title_guessed: found is not none,
+    is_start_guessed: given.start is none,
     front_doubts: losses_of(front),
     left_out: front
       .filter(cast => cast.line != found and cast.line.correction != :omit)

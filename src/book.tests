@@ -361,3 +361,8 @@ test "what was left out beside an omitted line is listed, and what was left out 
     == [[], [:struck_text]]
   expect corrected("{struck}|{note}|/^Chapter 1|P", "[Note.]: omit").front_doubts == [:struck_text]
 }
+
+test "a start on a line that isn't published starts the story at the next" {
+  file = "[Go.]: start\n[Go.]: {each("omit", "ornament")}"
+  expect corrected_shape("^Chapter 1|P|Go.|P", file) == "#prose"
+}

@@ -6,7 +6,8 @@ import ./pieces { Loss }
 import ./quotations { Wording }
 import ./requests { Correction, Faults, Problem, Request }
 
-pub data Corrections { by_position: Map<Int, Correction> = Map() }
+// The start is kept apart, since its line can have another correction too.
+pub data Corrections { start: Int?, by_position: Map<Int, Correction> }
 
 pub data Refused { faults: Faults }
 
@@ -32,9 +33,10 @@ pub fn Corrections.of(file: Str, all: [Line], guessed_start: Int) -> Corrections
     }
   }
 
-  by_position = assign(asked, wordings, guessed_start, edit faults)
+  start = find_start(asked, wordings, edit faults)
+  by_position = assign(asked, wordings, start else guessed_start, edit faults)
   if not faults.is_empty() { fail Refused { faults } }
-  Corrections { by_position }
+  Corrections { start, by_position }
 }
 
 // Nothing is left of "* * *" to compare. But the list quotes such a line if it's on the title page
@@ -49,6 +51,27 @@ fn quotes_nothing(request: Request, all: [Line], wordings: [Wording], guessed_st
   true
 }
 
+// If the start is in doubt, this returns the earliest that it could be, so that no other line is
+// blamed for coming before it.
+fn find_start(asked: [Request], all: [Wording], edit faults: Faults) -> Int? {
+  starts = asked.filter(request => request.correction == :start)
+  var possible = List<Int>()
+  for request in starts {
+    positions = request.find(all) catch problem {
+      blame(edit faults, request.line_number, problem)
+      [0]
+    }
+
+    if starts.size > 1 or positions.size > 1 {
+      blame(edit faults, request.line_number, :second_start)
+    }
+
+    possible.append(positions)
+  }
+
+  possible.min()
+}
+
 fn assign(
   asked: [Request],
   all: [Wording],
@@ -57,6 +80,7 @@ fn assign(
 ) -> Map<Int, Correction> {
   var by_position = Map<Int, Correction>(), line_numbers = Map<Int, Int>()
   for request in asked {
+    if request.correction == :start { continue }
     positions = request.find(all) catch problem {
       blame(edit faults, request.line_number, problem)
       continue
@@ -87,6 +111,9 @@ fn blame(edit faults: Faults, line_number: Int, problem: Problem) {
 // The guesses are all made first, so that correcting one line can't change another's.
 pub fn Corrections.apply(self, take casts: List<Cast>) -> List<Cast> {
   for at, edit cast in casts {
+    // What was left out before her start is part of the title page.
+    if at == @start { cast.line.losses_before = [] }
+
     correction = @by_position.get(at) else continue
     cast.line.correction = correction
     cast.role = if correction == :chapter { :chapter } else { :text }

@@ -55,3 +55,30 @@ test "asterisks alone quote nothing, unless the list could have quoted them" {
   expect found_in(in_table, "[* * *]: text").by_position.keys() == [3]
   expect found_in(sketch("a|^* * *|b|^***"), "[* * *] 2 of 2: text").by_position.keys() == [3]
 }
+
+test "her start decides which lines are before the story" {
+  correction = each(Correction.all[1..])
+  expect reasons("[Go on.]: {correction.spelling}\n[Stop.]: start")
+    == if correction is :ornament | :omit {
+      []
+    } else {
+      ["line 1: it names a paragraph before the story's start"]
+    }
+
+  found = found_in(sketch(draft), "[The Light]: {correction.spelling}\n[The Light] all: start")
+  expect found == Corrections { start: 0, by_position: Map.of_pairs([(0, correction)]) }
+}
+
+test "there's only one start" {
+  twice = "the story can't have two starts"
+  expect reasons("[Go.] all: start") == ["line 1: {twice}"]
+  expect reasons("[Stop.]: start\n[{each("Stop.", "Go on.")}]: start")
+    == ["line 1: {twice}", "line 2: {twice}"]
+  expect reasons("[Stop.]: start\n[Go.]: start")
+    == ["line 1: {twice}", "line 2: it has 3 matches, and needs exactly 1"]
+}
+
+test "a line is only blamed for coming before a start that was found" {
+  expect reasons("[The Light]: text\n[Gone.]: start")
+    == ["line 2: it has 0 matches, and needs exactly 1"]
+}

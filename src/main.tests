@@ -751,3 +751,57 @@ test "omitting the whole story leaves nothing to publish" with scenarios {
       == refusal("the manuscript has no text to publish")
   })
 }
+
+const just_the_title = """
+  1 decision to check.
+
+  Before the story
+    [The Unlit Lamp]: taken as the title. --title sets another
+  """
+
+test "a later start keeps her synopsis off the pages" with scenarios {
+  spoiler = "Tom is the killer, and Ida only finds it out on the night that the lamp fails for the last time."
+  front = "^The Unlit Lamp|12 Harbor St.|/^Synopsis|{spoiler}|{"{climb}|".repeat(4)}/^Contents|Chapter One|Chapter Two"
+  with_book(sketch("{front}|/^Chapter One|{boat}|/^Chapter Two|{ship}"), () => {
+    expect publish_corrected("[Chapter One] 2 of 2: start\n", "--words 30") == listed(
+      "25 of the 30 words allowed, in 1 chapter",
+      "a chapter: [… goat, and turned back before she could wave.]",
+      just_the_title,
+    )
+
+    expect View.of(page("chapter-1")).main == model.words_of("Chapter One {boat}")
+    expect View.of(page("index")).main == model.words_of("The Unlit Lamp Chapter One")
+  })
+}
+
+test "an earlier start publishes a short opening" with scenarios {
+  opening = "The night the lamp went out I was nine years old."
+  with_book(sketch("^The Unlit Lamp|/{opening}|/^Chapter One|{boat}"), () => {
+    expect publish_corrected("[The night the lamp …]: start\n", "--words 50") == listed(
+      "36 of the 50 words allowed, in 2 chapters",
+      "the manuscript: [… goat, and turned back before she could wave.]",
+      just_the_title,
+    )
+
+    expect page("chapter-1").contains(opening)
+  })
+}
+
+test "stale corrections are all named, and leave the last pages and list alone" with scenarios {
+  with_book("", () => {
+    expect publish_with_part().exit_code == 0
+    before = slot_files()
+    write_file("list.txt", "the last list")
+    write_file("book.fodt", file(sketch("/^Chapter One|{boat}|^oOo|{climb}|^oOo|{ship}")))
+    fixes = "[Chapter One]: start\n[Landfall]: chapter\n[oOo]: ornament\n"
+    stderr = """
+      sample-chapters: corrections, line 2: it has 0 matches, and needs exactly 1
+      sample-chapters: corrections, line 3: it has 2 matches, and needs exactly 1
+
+      """
+
+    expect publish_corrected(fixes, "--words 99 {each("", "--review list.txt")}")
+      == CommandResult { exit_code: 1, stderr }
+    expect slot_files() == before and read_file("list.txt") == "the last list"
+  })
+}

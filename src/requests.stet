@@ -3,6 +3,7 @@ import unicode
 import ./quotations { Quotation, Wording }
 
 pub table Correction | spelling: Str | is_only_for_story: Bool {
+  start              | "start"       | false
   chapter            | "chapter"     | true
   text               | "text"        | true
   scene              | "scene"       | true
@@ -23,6 +24,7 @@ pub type Problem =
   | quotes_nothing
   | wrong_count(found: Int, pick: Pick)
   | second_correction(other_line: Int)
+  | second_start
   | before_start
 
 // The first problem with each faulty line, by its number.
@@ -41,6 +43,7 @@ pub fn Problem.reason(self) -> Text {
       "it has {found.with_noun("match", "matches")}, and needs {needed}"
     }
     :second_correction(other_line) => "it names a paragraph that line {other_line} corrects too"
+    :second_start => "the story can't have two starts"
     :before_start => "it names a paragraph before the story's start"
   }
 }

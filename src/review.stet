@@ -60,20 +60,27 @@ fn summary(whole: Book, sample: Excerpt) -> Text {
 }
 
 fn front_notes(whole: Book) -> List<Text> {
-  var notes = whole.left_out.map(glyphs => note(glyphs, "left out, as part of the title page"))
+  var notes = List<Text>()
   if whole.is_title_guessed {
-    notes.insert(0, note(whole.title, "taken as the title. --title sets another"))
+    notes.push(note(whole.title, "taken as the title. --title sets another"))
   }
 
-  for doubt in whole.front_doubts { notes.push("The title page: {doubt.message}") }
-
-  if whole.blocks.first() is some(first) and first.kind != :heading {
-    notes.push(note(first.glyphs, "taken as the start of the story, though it has no heading"))
-  }
+  if whole.is_start_guessed { notes.append(start_notes(whole)) }
 
   if whole.usual_blanks > 0 {
     gap = whole.usual_blanks.with_noun("blank line", "blank lines")
     notes.push("Most paragraphs have {gap} between them, so only a longer gap ends a scene")
+  }
+
+  notes
+}
+
+fn start_notes(whole: Book) -> List<Text> {
+  var notes = whole.left_out.map(glyphs => note(glyphs, "left out, as part of the title page"))
+  for doubt in whole.front_doubts { notes.push("The title page: {doubt.message}") }
+
+  if whole.blocks.first() is some(first) and first.kind != :heading {
+    notes.push(note(first.glyphs, "taken as the start of the story, though it has no heading"))
   }
 
   notes

@@ -80,3 +80,22 @@ test "the list's quotation of a paragraph matches it" (before: [Scrap; 3], after
   expect Quotation.of(listed[1..listed.size - 1]) is some(quotation)
     and quotation.matches(Wording.of(typed))
 }
+
+test "with her start, nothing before it is listed but the title" {
+  aside = span("struck", "x")
+  outline = "Jane Doe{aside}|^+The Light|/^Chapter 1|P|{aside}|Go.<draw:frame/>"
+  whole = Book.of(fodt.lines_of(sketch(outline)), none, "[Go.]: start")
+  expect write(whole, Excerpt.of(whole.title, whole.blocks, 9)) == """
+    Published 3 of the 9 words allowed, in 1 chapter.
+    It stops at the end of the manuscript: [Go.]
+
+    2 decisions to check.
+
+    Before the story
+      [The Light]: taken as the title. --title sets another
+
+    Opening
+      [Go.]: a picture or a text box was left out, here or just before
+
+    """
+}
