@@ -351,7 +351,13 @@ test "the pages are what a plain model says" (
   })
 
   with_book(draft.body, () => {
-    outcome = publish("--words {allowance} {directions.join(" ")}")
+    options = "--words {allowance} {directions.join(" ")}"
+    outcome = if draft.corrections.is_empty() {
+      publish(options)
+    } else {
+      publish_corrected(draft.corrections.reversed().join("\n"), options)
+    }
+
     expect outcome.exit_code == if expected.is_empty() { 1 } else { 0 }
 
     names = List.filled_by(steps.size + 1, at => "chapter-{at + 1}") + ["index"]

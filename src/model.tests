@@ -27,8 +27,14 @@ pub type Phrase = List<(Aside, Lettering, Edit)> where it.size <= 3
 
 // The label comes after "Chapter" or "Part" and its number. A subtitle has a line to itself.
 pub data Heading { label: Phrase, subtitle: Phrase? }
-pub data Opening { title: Phrase?, heading: Heading }
-pub type Divider = paragraph | ornament | blank_line | page_break | chapter(Heading) | part(Heading)
+
+// A synopsis would be taken for the story, so she corrects the start.
+pub data Opening { title: Phrase?, has_synopsis: Bool, heading: Heading }
+pub type Divider = pause(Pause) | chapter(Heading) | part(Heading) | corrected(Pause, Fix)
+pub type Pause = paragraph | ornament | blank_line | page_break
+
+// What she says of a line that comes after a pause. An omitted one has another pause after it.
+pub type Fix = chapter | text | scene | same_scene | ornament | omit(Pause)
 
 // A passage is this many plain words, so that scenes fall on both sides of 40.
 pub type Length = Int where 1 <= it <= 45
@@ -50,6 +56,7 @@ pub data Manuscript {
   headings: List<List<List<Token>>> = [],  // the lines of each chapter's
   editors: Set<Person> = Set(),
   regions: List<Text> = [],
+  corrections: List<Text> = [],
 }
 
 pub fn write(opening: Opening, steps: [Step], accepted: [Person]) -> Manuscript {
@@ -59,6 +66,11 @@ pub fn write(opening: Opening, steps: [Step], accepted: [Person]) -> Manuscript 
     draft.title = words
     body.add(p("Jane Doe") + p("12 Elm St.") + styled("center", span("large", xml)))
     body.add(styled("center", "by Jane Doe") + styled("page", ""))
+  }
+
+  if opening.has_synopsis {
+    body.add(p("It's a secret. ".repeat(40)) + styled("page", ""))
+    draft.corrections.push("[Chapter 1 …]: start")
   }
 
   body.add(draft.begin_chapter("Chapter", opening.heading, "h", accepted, is_published: true))
@@ -230,7 +242,6 @@ fn aside_xml(aside: Aside) -> Text {
   }
 }
 
-// Two paragraphs follow a blank line, so that blank lines don't become this writer's habit.
 fn Manuscript.divide(
   edit self,
   divider: Divider,
@@ -238,19 +249,62 @@ fn Manuscript.divide(
   accepted: [Person],
   is_published: Bool,
 ) -> Text {
-  after_gap: List<Token> = [:word("Later."), :word("Still.")]
-  gap = if @scene_length() < 40 { after_gap } else { [Token.scene] + after_gap }
+  // Two paragraphs follow a blank line, so that blank lines don't become this writer's habit.
   (xml, tokens): (Text, List<Token>) = match divider {
-    :paragraph => ("", [])
-    :ornament => (styled("center", "* * *"), [:scene])
-    :blank_line => (p("") + p("Later.") + p("Still."), gap)
-    :page_break => (styled("page", "Later.") + p("Still."), gap)
+    :pause(:paragraph) => ("", [])
+    :pause(:ornament) => (styled("center", "* * *"), [:scene])
+    :pause(gap) =>
+      (after_pause(gap, "Later.") + p("Still."), @break_at([gap]) + words_of("Later. Still."))
     :chapter(heading) => return @begin_chapter("Chapter", heading, name, accepted, is_published)
     :part(heading) => return @begin_chapter("Part", heading, name, accepted, is_published)
+    :corrected(pause, fix) => @correct(pause, fix, name, is_published)
   }
 
   if is_published { @tokens.append(tokens) }
   xml
+}
+
+fn after_pause(pause: Pause, text: Str) -> Text {
+  match pause {
+    :paragraph => p(text)
+    :ornament => styled("center", "* * *") + p(text)
+    :blank_line => p("") + p(text)
+    :page_break => styled("page", text)
+  }
+}
+
+// The break that these make between two paragraphs of text, if any.
+fn Manuscript.break_at(self, pauses: [Pause]) -> List<Token> {
+  has_gap = pauses.any(pause => pause != :paragraph)
+  if pauses.has(:ornament) or (has_gap and @scene_length() >= 40) { [:scene] } else { [] }
+}
+
+// Returns the XML and the tokens of a corrected line and two paragraphs after it. Left alone, a
+// line that begins with "Interlude" is a heading, and any other is text.
+fn Manuscript.correct(
+  edit self,
+  pause: Pause,
+  fix: Fix,
+  name: Str,
+  is_published: Bool,
+) -> (Text, List<Token>) {
+  (plain, labeled) = ("Land {name}.", "Interlude: A{name}")
+  (line, correction, tokens): (Text, Str, List<Token>) = match fix {
+    :chapter => (plain, "chapter", [Token.chapter] + words_of(plain))
+    :text => (labeled, "text", @break_at([pause]) + words_of(labeled))
+    :scene => (plain, "scene", [Token.scene] + words_of(plain))
+    :same_scene => (labeled, "same scene", words_of(labeled))
+    :ornament => ("oOo {name}", "ornament", [:scene])
+    :omit(after) => ("Interlude: secret {name}", "omit", @break_at([pause, after]))
+  }
+
+  if is_published {
+    @corrections.push("[{line}]: {correction}")
+    if fix == :chapter { @headings.push([words_of(line)]) }
+  }
+
+  next = after_pause(if fix is :omit(after) { after } else { :paragraph }, "Later.")
+  (after_pause(pause, line) + next + p("Still."), tokens + words_of("Later. Still."))
 }
 
 // The words since the last scene or chapter began, without those of a chapter's heading.

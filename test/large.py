@@ -1,5 +1,6 @@
 #!/usr/bin/env python3
-"""Publishes most of a million-word manuscript, and reads the pages back with Python's HTML parser."""
+"""Publishes most of a million-word manuscript, without corrections and then with thousands, and reads
+the pages back with Python's HTML parser."""
 import os
 import subprocess
 from html.parser import HTMLParser
@@ -40,9 +41,6 @@ Path("large.fodt").write_text(f"""<office:document {declarations}><office:automa
 <text:tracked-changes>{"".join(regions)}</text:tracked-changes>{"".join(body)}
 </office:text></office:body></office:document>""")
 
-command = [os.environ["PROGRAM"], "large.fodt", "--words", str(ALLOWANCE), "--out", "site", "--edits", "accept"]
-subprocess.run(command, check=True, stdout=subprocess.DEVNULL)
-
 
 class Page(HTMLParser):
     def __init__(self, name):
@@ -63,16 +61,32 @@ class Page(HTMLParser):
             self.words += [(word, "em" in self.open) for word in data.split()]
 
 
-expected = []
-for scene in scenes:
-    if len(expected) + len(scene) > ALLOWANCE:
-        break
-    expected += scene
+def check(scenes, *options):
+    command = [os.environ["PROGRAM"], "large.fodt", "--words", str(ALLOWANCE), "--out", "site", "--edits", "accept"]
+    subprocess.run([*command, *options], check=True, stdout=subprocess.DEVNULL)
 
-published, name = [], "chapter-1.html"
-while name:
-    page = Page(name)
-    published += page.words
-    name = page.next
+    expected = []
+    for scene in scenes:
+        if len(expected) + len(scene) > ALLOWANCE:
+            break
+        expected += scene
 
-assert published == expected, f"published {len(published)} words, and expected {len(expected)}"
+    published, name = [], "chapter-1.html"
+    while name:
+        page = Page(name)
+        published += page.words
+        name = page.next
+
+    assert published == expected, f"published {len(published)} words, and expected {len(expected)}"
+
+
+check(scenes)
+
+# She starts at the second chapter, omits each scene's last paragraph, and starts a scene at the one before.
+corrections, corrected = ["[Chapter 2]: start"], []
+for scene in scenes[SCENES:]:
+    corrections += [f"[{scene[-WORDS][0]} …]: omit", f"[{scene[-2 * WORDS][0]} …]: scene"]
+    corrected += [scene[: -2 * WORDS], scene[-2 * WORDS : -WORDS]]
+
+Path("corrections.txt").write_text("\n".join(corrections), encoding="utf-8")
+check(corrected, "--corrections", "corrections.txt")
