@@ -36,21 +36,38 @@ pub data Book {
 pub fn Book.of(all: [Line], given_title: Str? = none, corrections_file: Str = "") -> Book {
   // The blocks are the story's lines as they're corrected, from her start or else the guessed one.
   claim if succeeds and headings.cast(all) returns guessed {
-    last Corrections.apply(applied, original) returned casts
+    last Corrections.of(file, searched, found_start) returned asked
+      and found_start == front_matter.story_start(guessed)
+      and file == corrections_file
+      and identical(searched, all)
+      and last Corrections.apply(applied, original) returned casts
+      and identical(applied, asked)
       and identical(original, guessed)
       and last corrections.without_omitted(rest) returned kept
-      and identical(rest, casts[applied.start else front_matter.story_start(guessed)..])
+      and identical(rest, casts[asked.start else found_start..])
       and has_own_words(result.blocks, without_ornaments(kept))
       and opens_at_pauses(result.blocks, kept, result.usual_blanks)
   }
 
-  // The title is the one that she gave, or else has the words of one of her lines.
+  // The harm: something that she omits, or that comes before her start, could be published.
+  claim if succeeds {
+    last Corrections.of(_, _, _) returned asked and every block in result.blocks {
+      any at, line in all {
+        asked.may_publish(at) and emphasis.keeps_words(block.glyphs, line.paragraph.glyphs)
+      }
+    }
+  }
+
+  // The title is the one that she gave, or else has the words of a line that she doesn't omit.
   claim if succeeds {
     if given_title is some(typed) {
       result.title.map(glyph => glyph.char) == typed.chars.remaining()
     } else {
       result.title.size == 0
-        or any line in all { emphasis.keeps_words(result.title, line.paragraph.glyphs) }
+        or (last Corrections.of(_, _, _) returned asked and any at, line in all {
+          asked.by_position.get(at) != :omit
+            and emphasis.keeps_words(result.title, line.paragraph.glyphs)
+        })
     }
   }
 
@@ -64,6 +81,18 @@ pub fn Book.of(all: [Line], given_title: Str? = none, corrections_file: Str = ""
     emphasis.infer(line.paragraph.glyphs, underlining_is_emphasis: false)
   } else {
     (given_title else "").char_list().map(char => Glyph { char })
+  }
+
+  prove every cast in story {
+    any at, line in all {
+      given.may_publish(at) and cast.line.paragraph == line.paragraph
+    }
+  }
+
+  prove every cast in without_ornaments(story) {
+    any at, line in all {
+      given.may_publish(at) and cast.line.paragraph == line.paragraph
+    }
   }
 
   usual_blanks = breaks.usual_gap(story)

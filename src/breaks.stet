@@ -19,6 +19,9 @@ pub fn is_ornament(line: Line) -> Bool {
     every char in line.text.chars { not unicode.is_letter(char) and not unicode.is_digit(char) }
   }
 
+  // Her word on a line is final.
+  claim if line.correction is not none { result == (line.correction == :ornament) }
+
   if line.correction is some(correction) { return correction == :ornament }
   if line.has_words() or line.paragraph.layout.is_in_table { return false }
   line.look.align == :center or (is_usual_ornament(line) and line.text is not "-" | "–" | "—")

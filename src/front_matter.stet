@@ -111,7 +111,7 @@ fn lists_chapters(casts: [Cast]) -> Bool {
 // The title has the word processor's style for one, or else is the largest line that stands out.
 pub fn title(front: [Cast]) -> Line? {
   claim if result is some(line) {
-    any cast in front { cast.line == line }
+    line.correction is not some(:ornament | :omit) and any cast in front { cast.line == line }
   }
 
   all = front.map(cast => cast.line).filter(line => line.correction is not some(:ornament | :omit))

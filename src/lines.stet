@@ -78,7 +78,7 @@ pub fn Line.losses(self) -> List<Loss> {
   Set.of(@losses_before + own + @losses_after).keys()
 }
 
-spec data Gap { blanks: Int, has_page_break: Bool }
+pub spec data Gap { blanks: Int, has_page_break: Bool }
 
 // What comes after the last of these paragraphs that has text.
 spec fn gap_after(all: [Paragraph]) -> Gap {
@@ -105,6 +105,7 @@ spec fn gaps(all: [Paragraph]) -> [Gap] {
 spec fn describes(line: Line, gap: Gap) -> Bool {
   line.text.chars.remaining() == line.paragraph.glyphs.map(glyph => glyph.char)
     and line.word_count == words.count(line.paragraph.glyphs)
+    and line.correction is none
     and line.blanks_before == gap.blanks
     and line.starts_page == (gap.has_page_break or line.paragraph.layout.starts_page)
 }

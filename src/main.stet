@@ -69,6 +69,15 @@ fn read_book(options: Options) -> Book {
       and identical(given, gathered)
   }
 
+  // It's corrected by all of her file, and by nothing if she gave none.
+  claim before Book.of(_, _, fixes) {
+    if options.corrections is some(named) {
+      last io.read_text(path, _) returned held and path == named.path() and fixes == held
+    } else {
+      fixes == ""
+    }
+  }
+
   directions = Directions {
     accepted: options.accept,
     rejected: options.reject,

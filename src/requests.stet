@@ -91,10 +91,28 @@ fn Pick.of(text: Str) -> Pick? {
   }
 }
 
-// Returns the positions of the paragraphs that it names, in order.
+spec fn Request.matching(self, all: [Wording]) -> [Int] {
+  last = all.last() else return []
+  earlier = @matching(all[..all.size - 1])
+  if @quotation.matches(last) { earlier + [all.size - 1] } else { earlier }
+}
+
+// The positions of the paragraphs that it names. It names none if it has the wrong count of
+// matches.
+pub spec fn Request.named(self, all: [Wording]) -> [Int] {
+  matches = @matching(all)
+  :one(place, count) = @pick else return matches
+  if matches.size == count and 1 <= place <= count { [matches[place - 1]] } else { [] }
+}
+
 pub fn Request.find(self, all: [Wording]) -> List<Int> {
+  claim fails == (@named(all).size == 0)
+  claim if succeeds { result == @named(all) }
+
   var matches = List<Int>()
   for at, wording in all {
+    invariant matches == @matching(all[..at])
+
     if @quotation.matches(wording) { matches.push(at) }
   }
 
