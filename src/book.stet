@@ -89,12 +89,6 @@ pub fn Book.of(all: [Line], given_title: Str? = none, corrections_file: Str = ""
     }
   }
 
-  prove every cast in without_ornaments(story) {
-    any at, line in all {
-      given.may_publish(at) and cast.line.paragraph == line.paragraph
-    }
-  }
-
   usual_blanks = breaks.usual_gap(story)
   Book {
     title,

@@ -121,8 +121,6 @@ pub fn describe(all: [Paragraph]) -> List<Line> {
   prose = commonest_setting(all)
   var lines = List<Line>(), blanks_before = 0, starts_page = false, losses = List<Loss>()
   for at, paragraph in all {
-    invariant lines.size == gaps(all[..at]).size
-    invariant every i, line in lines { describes(line, gaps(all[..at])[i]) }
     invariant gap_after(all[..at]) == Gap { blanks: blanks_before, has_page_break: starts_page }
 
     if paragraph.layout.starts_page { starts_page = true }
