@@ -49,6 +49,8 @@ pub fn Book.of(all: [Line], given_title: Str? = none, corrections_file: Str = ""
       and opens_at_pauses(result.blocks, kept, result.usual_blanks)
   }
 
+  claim if corrections_file == "" { succeeds }
+
   // The harm: something that she omits, or that comes before her start, could be published.
   claim if succeeds {
     last Corrections.of(_, _, _) returned asked and every block in result.blocks {
