@@ -44,10 +44,10 @@
 - The list covers the title page, the excerpt, what was left out just after it, and breaks that may have been missed between its end and the allowance.
 - If a name that the run needs is taken by a file without the generator's tag, nothing is changed, and the file is named along with any changed pages. Under a name that it doesn't need, that file is left alone.
 - A run that fails while writing may leave only the first chapters of the old excerpt or the new one, with no index.
-- The rules above on headings, ornaments, gaps and the title page are guesses, which a correction overrules.
+- A correction overrules the guesses above on headings, ornaments, gaps and the story's start.
 - A line of corrections begins with its `[`, and its other words are in lowercase. The file may have a byte-order mark, and any system's line endings.
 - A quotation that ends with ` …` also matches a paragraph that has just those words. The list's � stands for the control character or direction mark that it replaced.
-- The same correction twice is two corrections, and `all: start` with several matches is two starts. Each line in a clash is named. While a `start` finds no paragraph, no line is blamed for coming before it.
+- The same correction twice is two corrections, and `all: start` with several matches is two starts. Each line in a clash is named, and a line with several faults is given one reason. While a `start` finds no paragraph, no line is blamed for coming before it.
 - A `start` on an ornament or an omitted paragraph starts the story at whatever is published next. A line that's corrected to an ornament can't be the title.
 - The usual spacing is found from the corrected story, without the gaps beside a line that's corrected to a heading or an ornament.
 - `chapter`, `scene` and `same scene` settle every guess about the gap before them, even an emptied paragraph. `text` settles only what the line is, and `start` doesn't settle that.

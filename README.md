@@ -21,6 +21,7 @@ That writes index.html, chapter-1.html and chapter-2.html to tmp/site, and print
 | `--edits accept`, `--edits reject` | Settles everyone else's. If any edit is left unsettled, nothing is published. |
 | `--keep-formatting` | Keeps tracked changes of formatting. The file can't undo those, so rejecting one is an error. |
 | `--title TITLE` | Sets the title, in place of the one found on the title page. |
+| `--corrections FILE` | Overrules the guesses, as [described below](#correcting-the-guesses). |
 | `--review FILE` | Saves the list instead of printing it. It replaces any file of that name. It's private, so it can't go in the pages' folder. |
 
 It exits with 0 if it published, 2 for a mistake in the options, and 1 for any other failure. The list is written last, so if only that fails, the new pages are already in place.
@@ -34,7 +35,7 @@ Each page ends with a checksum of its name and its contents. If a page that the 
 - **Italics** come from italic type, underlining, `*asterisks*` and `_underscores_`.
 - **Left out** are comments, the title page apart from its title, hidden or struck-through text, footnotes and pictures.
 
-To correct a guess, make the manuscript plainer: center a "Chapter 3", or type `* * *` at a scene break.
+All of this section is about the guesses. To overrule one, [write a correction](#correcting-the-guesses), or make the manuscript plainer: center a "Chapter 3", or type `* * *` at a scene break. The allowance and the rule for a part's page still apply.
 
 ### Long titles
 A line of **13 to 40 words** is a heading if it begins with a label other than a bare number, a colon, period, dash or line break sets the label off from its title, and it's centered, large or bold, or starts a page. It's then treated and listed as a shorter heading is. Tabs don't center a line that long. Any other line of over 12 words is text, unless you make it a heading in your word processor. So a plainly typed table of contents can be published, if its long entries come to 100 words, or it mixes short and long ones with blank lines between them.
@@ -54,10 +55,39 @@ Each Chinese, Japanese, Thai, Lao, Khmer or Burmese character counts as a word. 
 
 ### Other limits
 Read the list before you upload the pages, since it's written after them.
-- **A typed note is published and listed,** such as [fix this] or TK, since brackets can be part of a story. Keep private notes in comments.
-- **A long cover letter is taken for the opening.** With 100 words of prose, it or a synopsis is published, along with any address after it. If the story has no heading, so is a sentence under the title, such as one that names your agent.
+- **A typed note is published and listed,** such as [fix this] or TK, since brackets can be part of a story. Keep private notes in comments, or `omit` them.
+- **A long cover letter is taken for the opening.** With 100 words of prose, it or a synopsis is published, along with any address after it. If the story has no heading, so is a sentence under the title, such as one that names your agent. A `start` prevents both.
 - **The sample may stop at a guess,** such as one blank line or a centered sign, and so in the middle of a scene. The list then says so at its top.
 - **A page break ends a scene after a chapter's epigraph of 40 words or more,** even an indented one. The sample can stop there, and the list calls that a guess.
+
+## Correcting the guesses
+`--corrections FILE` reads a UTF-8 file that you keep between drafts. Its lines can come in any order. Spaces around a line, blank lines and lines that begin with `#` are ignored.
+
+    [Chapter One] 2 of 2: start
+    [Dear Ida, do not light the lamp, whatever …]: same scene
+    [oOo] all: ornament
+
+The quotation runs from the first `[` to the last `]`, and you can copy it from the list's decisions. It's a whole paragraph, or its first whole words if it ends with ` …`. It's compared exactly, apart from asterisks, underscores and the width of spaces, with the whole manuscript as settled, without comments or hidden or struck text. It has to match one paragraph. `2 of 3` picks the second of exactly three matches, and `all` takes every match, and needs at least one.
+
+| Correction | What it means |
+|-|-|
+| `start` | The story starts here. All before it is the title page, of which only the title is published or listed. |
+| `chapter` | It's a chapter's heading, of any length or look. Headings in a row still head one page. |
+| `text` | It's text, and not a heading or an ornament. Gaps beside it are read as for any text. |
+| `scene` | It's text, and starts a scene, however short the last one was. Under a heading or at the story's start, there's no break to add. |
+| `same scene` | It's text, and no gap or ornament before it makes a break or restarts the 40 words. That ornament isn't published. |
+| `ornament` | It's read as `* * *` would be, even if it has letters. |
+| `omit` | It's left out, isn't counted or listed, and can't be the title. Only the longer run of blank lines on its two sides counts. A page break or an ornament beside it stays. |
+
+Corrections never change which other lines are headings or ornaments, and only `start` moves the story's start. The list drops each guess that a correction settles.
+
+It exits with 1, changes no file and gives no list if any of these is so. The message names every faulty line, with a reason.
+- A line is malformed, quotes nothing, or has the wrong number of matches, even beyond the sample's end.
+- There are two starts, or a paragraph has two corrections besides `start`.
+- `chapter`, `text`, `scene` or `same scene` names a paragraph before the story's start.
+- The file can't be read, is in the pages' folder, or would be replaced by `--review`.
+
+Since asterisks are ignored, **`[* * *]` quotes nothing,** unless there's such a line on the title page or in a table. To undo that break, put `same scene` on the paragraph after it. A paragraph whose first eight words are all asterisks or underscores has to be quoted by its other words.
 
 ## What's proved
 Each of these holds for every manuscript. A proof is about one step, and [the next section](#whats-only-tested) says where they stop.
@@ -71,9 +101,15 @@ Each of these holds for every manuscript. A proof is about one step, and [the ne
 **Where it stops**
 - The excerpt is the story's first paragraphs. It ends at the last permitted boundary that was found and that fits, never on a line that was taken for a heading, and it's only refused as too long if none fits.
 - A boundary is permitted unless it's on a part's page of under 100 words, and isn't the manuscript's end. That goes by the headings and labels that were found.
-- Within the story, a scene or a chapter opens only at a line that was taken for a heading, after one that was taken for an ornament, or after a gap once the scene has 40 words. A heading or an ornament between two passages of text always opens one.
+- Within the story, a scene or a chapter opens only at a line that was taken for a heading or corrected with `scene`, after one that was taken for an ornament, or after a gap once the scene has 40 words. Between two passages of text, a heading, a `scene` or an ornament always opens one. The exception is a line corrected with `same scene`, where none ever opens.
 - A gap is a page break, or more blank lines than were found to be usual. A paragraph that's recorded as having had text before settling isn't counted as a blank line.
-- A line is only taken for a heading if you made it one in your word processor, or if it has at most 12 words and was found to stand out, to have a label or to start a page. The one exception is a line of at most 40 words that was found to have a label other than a bare number, set off from a title, and to stand out or start a page. A line that has a letter or a digit is never taken for an ornament.
+- Unless you correct it, a line is only taken for a heading if you made it one in your word processor, or if it has at most 12 words and was found to stand out, to have a label or to start a page. The one exception is a line of at most 40 words that was found to have a label other than a bare number, set off from a title, and to stand out or start a page. A line that has a letter or a digit is never taken for an ornament, unless you correct it to one.
+
+**Corrections**
+- Each correction that was read from your file goes to just the paragraphs that it picks from its matches, or nothing is published. So nothing is published if one has the wrong number of matches, if two name different starts or different corrections for a paragraph, or if one that needs the story names a paragraph before it. Reading the file's lines and comparing a quotation with a paragraph are only tested.
+- A paragraph corrected with `chapter` is a heading, one with `ornament` is an ornament, and one with `text`, `scene` or `same scene` is neither. Every other line is what it was guessed to be, and the story starts at your `start`, or else where it was guessed to.
+- No paragraph or heading comes from one that you omit or that's before your start, and a title that was found never comes from one that you omit.
+- Omitted paragraphs leave just the longest run of blank lines beside them, and any page break.
 
 **Comments and edits**
 - Once the file is parsed, no comment in the margin is left in it, and the chapters are made only from what is.
@@ -81,7 +117,7 @@ Each of these holds for every manuscript. A proof is about one step, and [the ne
 
 **Order and italics**
 - Each paragraph has the settled words that you typed in it, in order and with their italics. No word is split or joined to the next. Only spacing and invisible characters can change.
-- From the story's start, each paragraph that has text and isn't an ornament becomes one paragraph or heading, in order. A title that was found has the words of one of your lines.
+- From the story's start, each paragraph that has text and isn't an ornament or omitted becomes one paragraph or heading, in order. A title that was found has the words of one of your lines.
 - Reading typed emphasis removes nothing but asterisks and underscores, moves nothing, and loses no italics. It leaves a paragraph alone if that has none of those and no underlining.
 - On the chapters' pages and the index, each character is in its place, and is italic just if it's italic in the excerpt. Nothing that you typed is read as markup.
 
@@ -100,10 +136,12 @@ What a page "shows" is worked out from the bytes of its body by a small model of
 - Which asterisks and underscores are emphasis, that underlining becomes italics, and bold.
 - Counting both halves of `wait—no`, `wait--no` or `wait…no`, and the other words in a line that has a script without spaces, and that the count isn't too high.
 - That settling succeeds when your options cover every edit. That's only proved for a plain `--edits accept`.
-- That a chapter's heading starts a new page, and not just a new scene.
+- That a chapter's heading, guessed or corrected, starts a new page, and not just a new scene.
+- Reading the file of corrections, which paragraphs a quotation matches, and that the list's own quotations do. So obeying a correction is only proved from there on.
+- That sound corrections are accepted, that a repeated one is refused, that every faulty line is named, and keeping the file out of the pages' folder and safe from `--review`.
 - A page's head, including the title in the browser's tab, which tags mark its headings, and where its links lead.
 - The list of decisions, and keeping it out of the pages' folder.
 - That the checksum's test passes an untouched page and fails any other, and that each page that fails it is named and stops the run.
 - Removing all of the earlier excerpt, and what a failed run, a killed one or two at once leave behind.
 
-The whole command is compared with a plain model on generated manuscripts, which reads back each page's text, italics, tab and links. Those manuscripts have title pages, parts, deletions of both forms, edits on top of another person's, and comments, hidden text and edits in their titles and headings. It's also run on one of a million words, which takes 2 to 3 seconds. The test manuscripts were written to the OpenDocument format by hand or by script, and none was saved by a word processor. No test opens a page in a browser.
+The whole command is compared with a plain model on generated manuscripts, which reads back each page's text, italics, tab and links. Those manuscripts have title pages, parts, corrections of each kind, deletions of both forms, edits on top of another person's, and comments, hidden text and edits in their titles and headings. It's also run on one of a million words, which takes 2 to 3 seconds, with no corrections or with 2,000. The test manuscripts were written to the OpenDocument format by hand or by script, and none was saved by a word processor. No test opens a page in a browser.
