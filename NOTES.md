@@ -1,11 +1,10 @@
 # Notes
 
 ## Open questions
-- **Does `[* * *]` quote nothing?** Asterisks are ignored, so it's refused, and `same scene` on the next paragraph undoes that break. But a quotation from the list has to match. So it's accepted if the manuscript has such a line where the list can quote it, on the title page or in a table, and then it matches every line that has only asterisks and underscores.
-- **What does a subtitle head, once the chapter's heading above it is omitted or made text?** It's still a heading, so it heads that chapter's page, until it's corrected too.
+- **Do the next chapter's headings count toward the allowance when the link to the shop names them?** They're words of the manuscript, so they do, and rule 1 outranks the ticket. If they don't all fit in what the excerpt leaves, the link reads "Buy the book", even at a chapter's end. The excerpt is never shortened to make room. If they're named, the list's "Published" count includes them.
 
 ## Rules that must always hold
-1. The excerpt never has more words than my publisher allows.
+1. The excerpt never has more words than my publisher allows, even with the headings that the link to the shop names.
 2. The excerpt always ends where a scene or a chapter ends, at the last such place that is permitted and within the allowance.
 3. My private comments never reach the pages.
 4. An edit that I discarded never reaches the pages, and no edit is settled without my say.
@@ -16,9 +15,11 @@
 9. Publishing never replaces or removes a page that I've changed or renamed.
 10. Every correction is obeyed on just the paragraphs that it names, or nothing is published.
 11. Nothing that I omit reaches the pages, nor anything before my start but the title.
+12. Both links to the shop lead to exactly the address that I gave, and nothing in it is read as markup.
+13. Without `--buy`, no page links to a shop or names a chapter beyond the excerpt, and the list has no line on it.
 
 ## Other rules
-- Words are counted on the high side. The title and the headings count toward the allowance, and so do both halves of `wait—no`, `wait--no` or `wait…no`, and each Chinese, Japanese, Thai, Lao, Khmer or Burmese character, even a vowel sign or a tone mark. A title or a heading counts once, though the index and the browser's tab repeat it. Ornaments and the links between pages don't count.
+- Words are counted on the high side. The title and the headings count toward the allowance, and so do both halves of `wait—no`, `wait--no` or `wait…no`, and each Chinese, Japanese, Thai, Lao, Khmer or Burmese character, even a vowel sign or a tone mark. A title or a heading counts once, though the index and the browser's tab repeat it. Ornaments, the links between pages, "Continue with" and "Buy the book" don't count.
 - A labeled heading is listed as a guess if its number isn't the next one, or words run on from it, unless it starts a page or is the word processor's own heading.
 - Text that she struck through by hand is left out and listed, even where it's meant as an effect. Spaces and line breaks that are struck through or hidden are left out too.
 - If the whole manuscript fits the allowance, all of it is published, and the list says so.
@@ -52,3 +53,6 @@
 - The usual spacing is found from the corrected story, without the gaps beside a line that's corrected to a heading or an ornament.
 - `chapter`, `scene` and `same scene` settle every guess about the gap before them, even an emptied paragraph. `text` settles only what the line is, and `start` doesn't settle that.
 - A footnote or anything else that was left out of an omitted paragraph isn't listed. What was left out beside it still is.
+- The shop's address begins with `https://` or `http://` in lowercase. Any of Unicode's spaces or control characters is refused, and so are bytes that aren't UTF-8, which no page could hold. Nothing else about it is checked or tidied.
+- The link to the shop names the headings of whatever page would come next, even a part's, or a chapter's that has no text yet. It never names a scene's heading in the middle of a chapter.
+- The list gives the link's wording on one line, with a space for a line break. The guesses about the headings that it names aren't among the decisions.

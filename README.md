@@ -87,7 +87,9 @@ It exits with 1, changes no file and gives no list if any of these is so. The me
 - `chapter`, `text`, `scene` or `same scene` names a paragraph before the story's start.
 - The file can't be read, is in the pages' folder, or would be replaced by `--review`.
 
-Since asterisks are ignored, **`[* * *]` quotes nothing,** unless there's such a line on the title page or in a table. To undo that break, put `same scene` on the paragraph after it. A paragraph whose first eight words are all asterisks or underscores has to be quoted by its other words.
+Corrections have two limits:
+- **`[* * *]` quotes nothing,** since asterisks are ignored. To undo that break, put `same scene` on the paragraph after it. The exception is a manuscript with such a line on the title page or in a table, where the list can quote it. Then it matches every line that has only asterisks and underscores. A paragraph whose first eight words are all asterisks or underscores has to be quoted by its other words.
+- **A subtitle is still a heading** once the chapter's heading above it is omitted or made text. It heads that chapter's page, until you correct it too.
 
 ## What's proved
 Each of these holds for every manuscript. A proof is about one step, and [the next section](#whats-only-tested) says where they stop.
