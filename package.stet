@@ -4,5 +4,6 @@ stet 55 sha384:26ddffcae810c9e652173bd82c143449b901fbec22662ef3d37be99e9c436ea6b
 limits src/main.stet
   may read $1, $--corrections
   may edit $--out, $--review
+  only src/shop may use markup.any_html
 
 foreign src/etree sandboxed

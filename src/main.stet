@@ -12,6 +12,7 @@ import ./pages
 import ./paragraphs
 import ./pieces
 import ./review
+import ./shop { Address }
 import ./site
 
 // Publishes the opening of a manuscript (.fodt) as web pages, ending at a scene or chapter break.
@@ -22,6 +23,7 @@ data Options {
   review: cli.File?,       // save the list of uncertain decisions here, and don't print it
   corrections: cli.File?,  // a file of corrections that overrule the guesses
   title: Text?,            // the book's title, in place of the one on its title page
+  buy: Address?,           // end the sample with a link to this page in a shop
   edits: Verdict?,         // what to do with the tracked edits of anyone who isn't named
   accept: List<Text>,      // accept this person's tracked edits
   reject: List<Text>,      // reject this person's tracked edits
@@ -35,6 +37,7 @@ Options is cli.Cli {
   review as "--review FILE",
   corrections as "--corrections FILE",
   title as "--title TITLE",
+  buy as "--buy ADDRESS",
   edits as "--edits CHOICE",
   accept as "--accept NAME",
   reject as "--reject NAME"
@@ -120,8 +123,9 @@ claim never uses site.publish except [run]
 fn run(options: Options) {
   // What's published is the pages of an excerpt of her book, within the allowance that she gave.
   claim before site.publish(_, published) {
-    last pages.render(rendered) returned all
+    last pages.render(rendered, address) returned all
       and identical(all, published)
+      and address == options.buy
       and rendered.word_count <= options.words
       and any read_book(_) returned found {
         rendered.title == found.title
@@ -139,8 +143,11 @@ fn run(options: Options) {
 
   whole = read_book(options)
   sample = Excerpt.of(whole.title, whole.blocks, options.words)
-  site.publish(options.out.path(), pages.render(sample))
-  io.save_or_print(review_path, add => add(review.write(whole, sample)))
+  site.publish(options.out.path(), pages.render(sample, options.buy))
+  io.save_or_print(
+    review_path,
+    add => add(review.write(whole, sample, has_shop_link: options.buy is not none)),
+  )
 }
 
 fn main() -> u8 {

@@ -811,3 +811,75 @@ test "stale corrections are all named, and leave the last pages and list alone" 
     expect slot_files() == before and read_file("list.txt") == "the last list"
   })
 }
+
+const shop_address = "https://shop.example/unlit-lamp"
+
+fn two_scenes() -> Text { sketch("/^Chapter One|{boat}|{climb}|^* * *|{ship}") }
+
+fn shop_link(href: Str, wording: Str = "Buy the book") -> Text {
+  "<p class=\"centered\"><a href=\"{href}\">{wording}</a></p>\n"
+}
+
+test "a sample that stops within a chapter ends with a link to buy the book" with scenarios {
+  with_book(two_scenes(), () => {
+    expected = """
+      Published 42 of the 55 words allowed, in 1 chapter.
+      It stops at the end of a scene: [… door, and found that nobody was at home.]
+      The link to the shop reads: Buy the book
+
+      0 decisions to check.
+
+      """
+
+    expect publish("--words 55 --buy {shop_address}") == CommandResult { stdout: expected }
+    expect page("chapter-1").contains("End of the sample</p>\n{shop_link(shop_address)}<nav>")
+    expect page("index").contains("</ol>\n{shop_link(shop_address)}</main>")
+  })
+}
+
+test "so does one that has the whole manuscript" with scenarios {
+  with_book(two_scenes(), () => {
+    expected = """
+      Published 62 of the 500 words allowed, in 1 chapter.
+      It stops at the end of the manuscript: [… the rocks below the tower where she stood.]
+      The link to the shop reads: Buy the book
+
+      0 decisions to check.
+
+      """
+
+    expect publish("--words 500 --buy http://shop.example") == CommandResult { stdout: expected }
+    expect page("chapter-1").contains(shop_link("http://shop.example"))
+  })
+}
+
+test "both links have the whole address, and the wording is listed after a guess" with scenarios {
+  with_book(sketch("/^Chapter One|{boat}|{climb}||{ship}"), () => {
+    expected = """
+      Published 42 of the 55 words allowed, in 1 chapter.
+      It stops at the end of a scene: [… door, and found that nobody was at home.]
+      That break is a guess. [At midnight there was a ship, and it …]: taken as the start of a scene, since blank lines come before it
+      The link to the shop reads: Buy the book
+
+      0 decisions to check.
+
+      """
+
+    expect publish(`--words 55 --buy 'https://shop.example/find?title="Lamp"&copy=1'`)
+      == CommandResult { stdout: expected }
+
+    link = shop_link("https://shop.example/find?title=&quot;Lamp&quot;&amp;copy=1")
+    expect page("chapter-1").contains(link) and page("index").contains(link)
+  })
+}
+
+test "a mistake in the address changes no file" with scenarios {
+  with_book(two_scenes(), () => {
+    expect publish("--words 99").exit_code == 0
+    before = slot_files()
+    address = each("shop.example/unlit-lamp", "https://", "https://shop.example/unlit lamp", "")
+    outcome = publish("--words 55 --review list.txt --buy '{address}'")
+    expect outcome.exit_code == 2 and outcome.stdout == "" and outcome.stderr.contains("--buy")
+    expect slot_files() == before and read_file("list.txt") is none
+  })
+}

@@ -7,6 +7,7 @@ import ./excerpt { Excerpt }
 import ./lettering { append, enclose, glyphs_html, lettered, text_html }
 import ./paragraphs { Glyph }
 import ./screen { Mark, roman, shows }
+import ./shop { Address }
 
 // The title is for the browser's tab.
 pub data Page { name: Text, title: Text, body: Html }
@@ -32,16 +33,20 @@ spec fn navigation_text(number: Int, count: Int) -> [Mark] {
     + roman(if number < count { "Next\n" } else { "" })
 }
 
-spec fn ending_text(is_last: Bool) -> [Mark] {
-  roman(if is_last { "End of the sample\n" } else { "" })
+spec fn offer_text(buy: Address?) -> [Mark] {
+  roman(if buy is none { "" } else { "Buy the book\n" })
+}
+
+spec fn ending_text(is_last: Bool, buy: Address?) -> [Mark] {
+  if is_last { roman("End of the sample\n") + offer_text(buy) } else { [] }
 }
 
 spec fn on_own_lines(text: [Mark]) -> [Mark] { roman("\n") + text + roman("\n") }
 
 // All that's on a chapter's page.
-spec fn chapter_text(chapter: [Block], number: Int, count: Int) -> [Mark] {
+spec fn chapter_text(chapter: [Block], number: Int, count: Int, buy: Address?) -> [Mark] {
   on_own_lines(chapter.flat_map(block => block_text(block)))
-    + ending_text(number == count)
+    + ending_text(number == count, buy)
     + on_own_lines(navigation_text(number, count))
 }
 
@@ -63,17 +68,17 @@ spec fn entries_text(all: [List<Block>]) -> [Mark] {
 }
 
 // All that's on the index.
-spec fn index_text(title: [Glyph], all: [List<Block>]) -> [Mark] {
-  on_own_lines(title_text(title) + roman("\n") + on_own_lines(entries_text(all)))
+spec fn index_text(title: [Glyph], all: [List<Block>], buy: Address?) -> [Mark] {
+  on_own_lines(title_text(title) + roman("\n") + on_own_lines(entries_text(all)) + offer_text(buy))
 }
 
 // Returns the chapters' pages in order, and then the index.
-pub fn render(sample: Excerpt) -> List<Page> {
+pub fn render(sample: Excerpt, buy: Address? = none) -> List<Page> {
   // Each chapter's page shows its paragraphs, and no other words but those of the footer.
   claim if chapters(sample.blocks) returns all {
     result.size == all.size + 1 and every at, chapter in all {
       result[at].name == "chapter-{at + 1}.html"
-        and shows(result[at].body.text(), chapter_text(chapter, at + 1, all.size))
+        and shows(result[at].body.text(), chapter_text(chapter, at + 1, all.size, buy))
     }
   }
 
@@ -81,7 +86,7 @@ pub fn render(sample: Excerpt) -> List<Page> {
   claim if chapters(sample.blocks) returns all {
     result.last() is some(index)
       and index.name == "index.html"
-      and shows(index.body.text(), index_text(sample.title, all))
+      and shows(index.body.text(), index_text(sample.title, all, buy))
   }
 
   all = chapters(sample.blocks)
@@ -90,15 +95,15 @@ pub fn render(sample: Excerpt) -> List<Page> {
   for at, chapter in all {
     invariant pages.size == at and every i in 0..at {
       pages[i].name == "chapter-{i + 1}.html"
-        and shows(pages[i].body.text(), chapter_text(all[i], i + 1, all.size))
+        and shows(pages[i].body.text(), chapter_text(all[i], i + 1, all.size, buy))
     }
 
     name = chapter_name(at + 1)
-    body = chapter_html(chapter, at + 1, all.size)
+    body = chapter_html(chapter, at + 1, all.size, buy)
     pages.push(Page { name, title: "{chapter_label(chapter)} | {title}", body })
   }
 
-  pages.push(Page { name: index_name, title, body: index_html(sample.title, all) })
+  pages.push(Page { name: index_name, title, body: index_html(sample.title, all, buy) })
   pages
 }
 
@@ -131,6 +136,7 @@ fn heading_of(chapter: [Block]) -> [Block] {
 
 const untitled_label = "Sample chapters"
 const unheaded_label = "Opening"
+pub const buy_label = "Buy the book"
 
 pub fn chapter_label(chapter: [Block]) -> Text {
   heading = heading_of(chapter)
@@ -138,12 +144,13 @@ pub fn chapter_label(chapter: [Block]) -> Text {
   heading.map(block => one_line(block.glyphs)).join(" · ")
 }
 
-fn index_html(title: [Glyph], all: [List<Block>]) -> Html {
-  claim shows(result.text(), index_text(title, all))
+fn index_html(title: [Glyph], all: [List<Block>], buy: Address?) -> Html {
+  claim shows(result.text(), index_text(title, all, buy))
 
   heading = if title.is_empty() { text_html(untitled_label) } else { glyphs_html(title, false) }
   var html = enclose("<h1>", heading, "</h1>\n")
   append(edit html, enclose("<ol>\n", entries_html(all), "</ol>\n"))
+  append(edit html, offer(buy))
   enclose("<main>\n", html, "</main>\n")
 }
 
@@ -227,11 +234,11 @@ fn head(title: Str) -> Html {
     """
 }
 
-fn chapter_html(chapter: [Block], number: Int, count: Int) -> Html {
-  claim shows(result.text(), chapter_text(chapter, number, count))
+fn chapter_html(chapter: [Block], number: Int, count: Int, buy: Address?) -> Html {
+  claim shows(result.text(), chapter_text(chapter, number, count, buy))
 
   var html = enclose("<main>\n", blocks_html(chapter), "</main>\n")
-  append(edit html, ending(number == count))
+  append(edit html, ending(number == count, buy))
   append(edit html, enclose("<nav>\n", navigation(number, count), "</nav>\n"))
   html
 }
@@ -249,10 +256,22 @@ fn blocks_html(blocks: [Block]) -> Html {
   html
 }
 
-fn ending(is_last: Bool) -> Html {
-  claim shows(result.text(), ending_text(is_last))
+fn ending(is_last: Bool, buy: Address?) -> Html {
+  claim shows(result.text(), ending_text(is_last, buy))
 
-  if is_last { "<p class=\"end\">End of the sample</p>\n" } else { "" }
+  if not is_last { return "" }
+  var html: Html = "<p class=\"end\">End of the sample</p>\n"
+  append(edit html, offer(buy))
+  html
+}
+
+// The link to the shop, if she gave one.
+fn offer(buy: Address?) -> Html {
+  claim shows(result.text(), offer_text(buy))
+
+  address = buy else return ""
+  anchor = enclose(shop.link_tag(address), text_html(buy_label), "</a>")
+  enclose("<p class=\"centered\">", anchor, "</p>\n")
 }
 
 fn navigation(number: Int, count: Int) -> Html {

@@ -12,7 +12,7 @@ const quoted_words = 8
 
 type Section { heading: Text, notes: List<Text> }
 
-pub fn write(whole: Book, sample: Excerpt) -> Text {
+pub fn write(whole: Book, sample: Excerpt, has_shop_link: Bool = false) -> Text {
   var sections: List<Section> = [Section { heading: "Before the story", notes: front_notes(whole) }]
   for chapter in pages.chapters(sample.blocks) {
     sections.push(Section { heading: pages.chapter_label(chapter), notes: block_notes(chapter) })
@@ -26,7 +26,8 @@ pub fn write(whole: Book, sample: Excerpt) -> Text {
 
   sections.retain(section => not section.notes.is_empty())
   count = sections.sum(section => section.notes.size)
-  var text = summary(whole, sample) + "\n{count.with_noun("decision", "decisions")} to check.\n"
+  var text = summary(whole, sample, has_shop_link)
+    + "\n{count.with_noun("decision", "decisions")} to check.\n"
   for section in sections {
     text.add("\n{printf.replace_control_chars(section.heading)}\n")
     for note in section.notes { text.add("  {printf.replace_control_chars(note)}\n") }
@@ -35,7 +36,7 @@ pub fn write(whole: Book, sample: Excerpt) -> Text {
   text
 }
 
-fn summary(whole: Book, sample: Excerpt) -> Text {
+fn summary(whole: Book, sample: Excerpt, has_shop_link: Bool) -> Text {
   last = sample.blocks.last() else panic("an excerpt ends with a paragraph")
   next = whole.blocks.get(sample.blocks.size)
   place = match next?.opens {
@@ -55,6 +56,8 @@ fn summary(whole: Book, sample: Excerpt) -> Text {
       "That break is a guess. {printf.replace_control_chars(note(block.glyphs, doubt.message))}\n"
     )
   }
+
+  if has_shop_link { text.add("The link to the shop reads: {pages.buy_label}\n") }
 
   text
 }
