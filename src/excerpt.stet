@@ -13,10 +13,12 @@ pub type Excerpt {
   pub readonly title: List<Glyph>,
   pub readonly blocks: List<Block>,
   pub readonly word_count: Int,
+  pub readonly next_headings: List<Block>,  // those that the link to the shop may name
   pub readonly allowance: Allowance,
 }
   claim @word_count == total_words(@title, @blocks)
   claim @word_count <= @allowance
+  claim total_words(@title, @blocks + @next_headings) <= @allowance
 
 pub type NoExcerpt = no_text | only_short_parts | first_scene_too_long(words: Int)
 
@@ -31,7 +33,7 @@ pub NoExcerpt is Shown {
   }
 }
 
-spec fn total_words(title: [Glyph], blocks: [Block]) -> Int {
+pub spec fn total_words(title: [Glyph], blocks: [Block]) -> Int {
   words.count(title) + blocks.sum(block => words.count(block.glyphs))
 }
 
@@ -70,6 +72,13 @@ spec fn is_allowed(title: [Glyph], story: [Block], size: Int, allowance: Int) ->
     and total_words(title, story[..size]) <= allowance
 }
 
+// The headings of the chapter that opens just after the first `size` blocks, if one does.
+pub spec fn headings_after(story: [Block], size: Int) -> [Block] {
+  if story.get(size)?.opens != :chapter { return [] }
+  page = page_around(story, size)
+  page[..page.find_where(block => not is_heading(block)) else page.size]
+}
+
 pub fn Excerpt.of(title: [Glyph], story: [Block], allowance: Allowance) -> Excerpt {
   claim if succeeds { result.allowance == allowance and result.title == title }
   claim if succeeds { ends_at_boundary(story, result.blocks.size) }
@@ -83,6 +92,13 @@ pub fn Excerpt.of(title: [Glyph], story: [Block], allowance: Allowance) -> Excer
     every size in result.blocks.size + 1..=story.size {
       not is_allowed(title, story, size, allowance)
     }
+  }
+
+  // It names all of the next chapter's headings if they fit too, and otherwise none.
+  claim if succeeds {
+    next = headings_after(story, result.blocks.size)
+    fits = total_words(title, result.blocks + next) <= allowance
+    result.next_headings == if fits { next } else { [] }
   }
 
   claim if fails {
@@ -125,8 +141,22 @@ pub fn Excerpt.of(title: [Glyph], story: [Block], allowance: Allowance) -> Excer
     }
   }
 
-  Excerpt { title, blocks: story[..stop], word_count, allowance }
+  next_headings = headings_to_name(story, stop, spare_words: allowance - word_count)
+  Excerpt { title, blocks: story[..stop], word_count, next_headings, allowance }
 }
+
+// The next chapter's headings are her words too, so they have to fit in what the excerpt leaves.
+fn headings_to_name(story: [Block], stop: Int, spare_words: Int) -> [Block] {
+  if story.get(stop)?.opens != :chapter { return [] }
+  headings = heading_of(page_from(story, stop))
+  if words_in(headings) <= spare_words { headings } else { [] }
+}
+
+pub fn heading_of(chapter: [Block]) -> [Block] {
+  chapter[..chapter.find_where(block => block.kind is not :heading | :subtitle) else chapter.size]
+}
+
+pub fn words_in(blocks: [Block]) -> Int { blocks.sum(block => words.count(block.glyphs)) }
 
 fn page_from(story: [Block], start: Int) -> [Block] {
   rest = story[start + 1..]

@@ -59,3 +59,25 @@ test "a scene's heading is one of its page's, and a sentence's label isn't" {
 test "she's told if all of the text is on a part's page, before an empty chapter" {
   expect cut("^Part One|P|/^Chapter 1", 100) fails :only_short_parts
 }
+
+fn named(outline: Str, allowance: Allowance) -> List<Text> {
+  found = book_of(sketch(outline))
+  chosen = Excerpt.of(found.title, found.blocks, allowance)
+  chosen.next_headings.map(block => paragraphs.plain_text(block.glyphs))
+}
+
+test "the next chapter's headings are named if they fit beside the title and the excerpt" {
+  expect named(story, 33) == [] and named(story, each(34, 43)) == ["Chapter 2"]
+  expect named("^+The Light|{story}", 35) == [] and named("^+The Light|{story}", 36).size == 1
+}
+
+test "none is named within a chapter, even at a scene's heading, or at the manuscript's end" {
+  expect named(story, each(31, 99)) == []
+  expect named("^Chapter 1|P|^2|P|^Chapter 2|P", 20) == []
+}
+
+test "those that are named are all that head the next page, and no later ones" {
+  expect named("^Chapter 1|P|/^Part Two|/^Chapter 2|P|^2|P", 20) == ["Part Two", "Chapter 2"]
+  expect named("^Chapter 1|P|/^Part Two|P|/^Chapter 2|P", 30) == ["Part Two"]
+  expect named("^Chapter 1|P|^Chapter 2", 99) == ["Chapter 2"]
+}

@@ -127,9 +127,14 @@ fn run(options: Options) {
       and identical(all, published)
       and address == options.buy
       and rendered.word_count <= options.words
+      and excerpt.total_words(rendered.title, rendered.blocks + rendered.next_headings)
+        <= options.words
       and any read_book(_) returned found {
         rendered.title == found.title
           and rendered.blocks.is_prefix_of(found.blocks)
+          and rendered.next_headings.is_prefix_of(
+            excerpt.headings_after(found.blocks, rendered.blocks.size)
+          )
           and excerpt.ends_at_boundary(found.blocks, rendered.blocks.size)
           and not excerpt.ends_on_short_part(found.blocks, rendered.blocks.size)
       }

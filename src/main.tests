@@ -883,3 +883,73 @@ test "a mistake in the address changes no file" with scenarios {
     expect slot_files() == before and read_file("list.txt") is none
   })
 }
+
+// The first chapter has 42 words, and the second's headings have four.
+fn book_with_subtitle(
+  subtitle: Str = `The <text:span text:style-name="i">Ship</text:span>`,
+) -> Text {
+  sketch("/^Chapter One|{boat}|{climb}|/^Chapter Two|^{subtitle}|{ship}|{climb}")
+}
+
+fn listed_with_link(word_count: Int, allowance: Int, wording: Str) -> Text {
+  """
+    Published {word_count} of the {allowance} words allowed, in 1 chapter.
+    It stops at the end of a chapter: [… door, and found that nobody was at home.]
+    The link to the shop reads: {wording}
+
+    0 decisions to check.
+
+    """
+}
+
+test "the link names the next chapter, and is gone after a run without --buy" with scenarios {
+  with_book(book_with_subtitle(), () => {
+    expect publish("--words 70 --buy {shop_address} --review list.txt") == CommandResult {}
+    expect read_file("list.txt") == listed_with_link(46, 70, "Continue with Chapter Two · The Ship")
+    expect page("chapter-1")
+      .contains(shop_link(shop_address, "Continue with Chapter Two · The <em>Ship</em>"))
+
+    expect page("index").contains(shop_link(shop_address)) and not page("index").contains("Two")
+    expect chapters_present() == [true, false, false]
+
+    expect publish("--words 70") == listed(
+      "42 of the 70 words allowed, in 1 chapter",
+      "a chapter: [… door, and found that nobody was at home.]",
+    )
+
+    both = page("chapter-1") + page("index")
+    expect not both.contains("shop.example") and not both.contains("Ship")
+  })
+}
+
+test "the link names no heading unless the allowance has room for them all" with scenarios {
+  with_book(book_with_subtitle(), () => {
+    expect publish("--words 46 --buy {shop_address}").stdout
+      == listed_with_link(46, 46, "Continue with Chapter Two · The Ship")
+
+    allowance = each(42, 44, 45)
+    expect publish("--words {allowance} --buy {shop_address}").stdout
+      == listed_with_link(42, allowance, "Buy the book")
+
+    expect page("chapter-1").contains(shop_link(shop_address))
+    expect not (page("chapter-1") + page("index")).contains("Two")
+  })
+}
+
+test "the link doesn't name a heading that she omits" with scenarios {
+  with_book(book_with_subtitle("Tom Dies"), () => {
+    expect publish_corrected("[Tom Dies]: omit", "--words 70 --buy {shop_address}").stdout
+      == listed_with_link(44, 70, "Continue with Chapter Two")
+
+    expect not page("chapter-1").contains("Tom")
+  })
+}
+
+test "a heading is safe in the link, and takes one line of the list" with scenarios {
+  with_book(book_with_subtitle("&lt;b&gt;Ship<text:line-break/>Ahoy\u{202e}"), () => {
+    expect publish("--words 70 --buy {shop_address}").stdout
+      == listed_with_link(46, 70, "Continue with Chapter Two · <b>Ship Ahoy\u{fffd}")
+
+    expect page("chapter-1").contains("Chapter Two · &lt;b&gt;Ship<br>\nAhoy\u{202e}</a>")
+  })
+}

@@ -3,7 +3,7 @@ import codec
 import markup
 import sha256
 import ./book { Block }
-import ./excerpt { Excerpt }
+import ./excerpt { Excerpt, heading_of }
 import ./lettering { append, enclose, glyphs_html, lettered, text_html }
 import ./paragraphs { Glyph }
 import ./screen { Mark, roman, shows }
@@ -33,20 +33,28 @@ spec fn navigation_text(number: Int, count: Int) -> [Mark] {
     + roman(if number < count { "Next\n" } else { "" })
 }
 
-spec fn offer_text(buy: Address?) -> [Mark] {
-  roman(if buy is none { "" } else { "Buy the book\n" })
+spec fn offer_text(buy: Address?, next: [Block]) -> [Mark] {
+  if buy is none { return [] }
+  if next.size == 0 { return roman("Buy the book") + roman("\n") }
+  roman("Continue with ") + label_text(next) + roman("\n")
 }
 
-spec fn ending_text(is_last: Bool, buy: Address?) -> [Mark] {
-  if is_last { roman("End of the sample\n") + offer_text(buy) } else { [] }
+spec fn ending_text(is_last: Bool, buy: Address?, next: [Block]) -> [Mark] {
+  if is_last { roman("End of the sample\n") + offer_text(buy, next) } else { [] }
 }
 
 spec fn on_own_lines(text: [Mark]) -> [Mark] { roman("\n") + text + roman("\n") }
 
 // All that's on a chapter's page.
-spec fn chapter_text(chapter: [Block], number: Int, count: Int, buy: Address?) -> [Mark] {
+spec fn chapter_text(
+  chapter: [Block],
+  number: Int,
+  count: Int,
+  buy: Address?,
+  next: [Block],
+) -> [Mark] {
   on_own_lines(chapter.flat_map(block => block_text(block)))
-    + ending_text(number == count, buy)
+    + ending_text(number == count, buy, next)
     + on_own_lines(navigation_text(number, count))
 }
 
@@ -69,7 +77,9 @@ spec fn entries_text(all: [List<Block>]) -> [Mark] {
 
 // All that's on the index.
 spec fn index_text(title: [Glyph], all: [List<Block>], buy: Address?) -> [Mark] {
-  on_own_lines(title_text(title) + roman("\n") + on_own_lines(entries_text(all)) + offer_text(buy))
+  on_own_lines(
+    title_text(title) + roman("\n") + on_own_lines(entries_text(all)) + offer_text(buy, [])
+  )
 }
 
 // Returns the chapters' pages in order, and then the index.
@@ -78,7 +88,10 @@ pub fn render(sample: Excerpt, buy: Address? = none) -> List<Page> {
   claim if chapters(sample.blocks) returns all {
     result.size == all.size + 1 and every at, chapter in all {
       result[at].name == "chapter-{at + 1}.html"
-        and shows(result[at].body.text(), chapter_text(chapter, at + 1, all.size, buy))
+        and shows(
+          result[at].body.text(),
+          chapter_text(chapter, at + 1, all.size, buy, sample.next_headings),
+        )
     }
   }
 
@@ -95,11 +108,14 @@ pub fn render(sample: Excerpt, buy: Address? = none) -> List<Page> {
   for at, chapter in all {
     invariant pages.size == at and every i in 0..at {
       pages[i].name == "chapter-{i + 1}.html"
-        and shows(pages[i].body.text(), chapter_text(all[i], i + 1, all.size, buy))
+        and shows(
+          pages[i].body.text(),
+          chapter_text(all[i], i + 1, all.size, buy, sample.next_headings),
+        )
     }
 
     name = chapter_name(at + 1)
-    body = chapter_html(chapter, at + 1, all.size, buy)
+    body = chapter_html(chapter, at + 1, all.size, buy, sample.next_headings)
     pages.push(Page { name, title: "{chapter_label(chapter)} | {title}", body })
   }
 
@@ -130,18 +146,19 @@ pub fn chapters(blocks: [Block]) -> List<List<Block>> {
   all
 }
 
-fn heading_of(chapter: [Block]) -> [Block] {
-  chapter[..chapter.find_where(block => block.kind is not :heading | :subtitle) else chapter.size]
-}
-
 const untitled_label = "Sample chapters"
 const unheaded_label = "Opening"
-pub const buy_label = "Buy the book"
+const buy_label = "Buy the book"
+const continue_label = "Continue with "
 
 pub fn chapter_label(chapter: [Block]) -> Text {
   heading = heading_of(chapter)
   if heading.is_empty() { return unheaded_label }
   heading.map(block => one_line(block.glyphs)).join(" · ")
+}
+
+pub fn offer_label(next: [Block]) -> Text {
+  if next.is_empty() { buy_label } else { continue_label + chapter_label(next) }
 }
 
 fn index_html(title: [Glyph], all: [List<Block>], buy: Address?) -> Html {
@@ -150,7 +167,7 @@ fn index_html(title: [Glyph], all: [List<Block>], buy: Address?) -> Html {
   heading = if title.is_empty() { text_html(untitled_label) } else { glyphs_html(title, false) }
   var html = enclose("<h1>", heading, "</h1>\n")
   append(edit html, enclose("<ol>\n", entries_html(all), "</ol>\n"))
-  append(edit html, offer(buy))
+  append(edit html, offer(buy, next: []))
   enclose("<main>\n", html, "</main>\n")
 }
 
@@ -234,11 +251,11 @@ fn head(title: Str) -> Html {
     """
 }
 
-fn chapter_html(chapter: [Block], number: Int, count: Int, buy: Address?) -> Html {
-  claim shows(result.text(), chapter_text(chapter, number, count, buy))
+fn chapter_html(chapter: [Block], number: Int, count: Int, buy: Address?, next: [Block]) -> Html {
+  claim shows(result.text(), chapter_text(chapter, number, count, buy, next))
 
   var html = enclose("<main>\n", blocks_html(chapter), "</main>\n")
-  append(edit html, ending(number == count, buy))
+  append(edit html, ending(number == count, buy, next))
   append(edit html, enclose("<nav>\n", navigation(number, count), "</nav>\n"))
   html
 }
@@ -256,21 +273,23 @@ fn blocks_html(blocks: [Block]) -> Html {
   html
 }
 
-fn ending(is_last: Bool, buy: Address?) -> Html {
-  claim shows(result.text(), ending_text(is_last, buy))
+fn ending(is_last: Bool, buy: Address?, next: [Block]) -> Html {
+  claim shows(result.text(), ending_text(is_last, buy, next))
 
   if not is_last { return "" }
   var html: Html = "<p class=\"end\">End of the sample</p>\n"
-  append(edit html, offer(buy))
+  append(edit html, offer(buy, next))
   html
 }
 
-// The link to the shop, if she gave one.
-fn offer(buy: Address?) -> Html {
-  claim shows(result.text(), offer_text(buy))
+// The link to the shop, if she gave one. It names the `next` headings, if there are any.
+fn offer(buy: Address?, next: [Block]) -> Html {
+  claim shows(result.text(), offer_text(buy, next))
 
   address = buy else return ""
-  anchor = enclose(shop.link_tag(address), text_html(buy_label), "</a>")
+  var label = text_html(if next.is_empty() { buy_label } else { continue_label })
+  if not next.is_empty() { append(edit label, label_html(next)) }
+  anchor = enclose(shop.link_tag(address), label, "</a>")
   enclose("<p class=\"centered\">", anchor, "</p>\n")
 }
 

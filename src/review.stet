@@ -46,7 +46,9 @@ fn summary(whole: Book, sample: Excerpt, has_shop_link: Bool) -> Text {
   }
 
   chapter_count = pages.chapters(sample.blocks).size
-  var text = "Published {sample.word_count.with_commas()} of the {sample.allowance.with_commas()}"
+  named_words = if has_shop_link { excerpt.words_in(sample.next_headings) } else { 0 }
+  word_count = sample.word_count + named_words
+  var text = "Published {word_count.with_commas()} of the {sample.allowance.with_commas()}"
     + " words allowed, in {chapter_count.with_noun("chapter", "chapters")}.\n"
     + "It stops at the end of {place}: {printf.replace_control_chars(last_words(last.glyphs))}\n"
 
@@ -57,7 +59,10 @@ fn summary(whole: Book, sample: Excerpt, has_shop_link: Bool) -> Text {
     )
   }
 
-  if has_shop_link { text.add("The link to the shop reads: {pages.buy_label}\n") }
+  if has_shop_link {
+    wording = printf.replace_control_chars(pages.offer_label(sample.next_headings))
+    text.add("The link to the shop reads: {wording}\n")
+  }
 
   text
 }
