@@ -342,16 +342,25 @@ test "the pages are what a plain model says" (
   steps: List<Step>,
   accepted: List<Person>,
   share: Percent,
+  is_for_sale: Bool,
 ) with scenarios {
   draft = model.write(opening, steps, accepted)
   allowance = 1 + (draft.title.size + draft.tokens.size) * share / 100
-  expected = draft.views(draft.excerpt(allowance))
+  sample = draft.excerpt(allowance)
+  offer: model.Offer? = if is_for_sale {
+    draft.offer(sample, allowance, shop_address)
+  } else {
+    none
+  }
+
+  expected = draft.views(sample, offer)
   directions = draft.editors.map(person => {
     "--{if accepted.has(person) { "accept" } else { "reject" }} '{person.full_name}'"
   })
 
   with_book(draft.body, () => {
-    options = "--words {allowance} {directions.join(" ")}"
+    buy = if is_for_sale { "--buy {shop_address}" } else { "" }
+    options = "--words {allowance} {directions.join(" ")} {buy}"
     outcome = if draft.corrections.is_empty() {
       publish(options)
     } else {
@@ -363,6 +372,14 @@ test "the pages are what a plain model says" (
     names = List.filled_by(steps.size + 1, at => "chapter-{at + 1}") + ["index"]
     published = names.filter_map(name => read_file("site/{name}.html"))
     expect published.map(html => View.of(html)) == expected
+
+    expect outcome.stdout.contains("The link") == (is_for_sale and not expected.is_empty())
+    if offer is some(link) and not expected.is_empty() {
+      summary = outcome.stdout.cut_text("\n\n").0
+      expect summary.starts_with("Published {link.word_count.with_commas()} of")
+      expect model.words_of(summary.cut_last('\n').1 else "")
+        == model.words_of("The link to the shop reads:") + model.in_roman(link.wording)
+    }
 
     everything = published.join("")
     expect not (everything + outcome.stdout + outcome.stderr).contains("secret")

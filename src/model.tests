@@ -349,8 +349,33 @@ fn Manuscript.shown_title(self) -> List<Token> {
 
 fn Manuscript.label(self, chapter: Int) -> List<Token> { @headings[chapter].join(words_of("·")) }
 
-// A browser's tab has no italics.
-fn in_roman(tokens: [Token]) -> List<Token> {
+// The lines that head the next chapter, if the excerpt ends just before it and they'd still fit.
+fn Manuscript.named_lines(self, published: [Token], allowance: Int) -> [List<Token>] {
+  if @tokens.get(published.size) != :chapter { return [] }
+  lines = @headings[published.count(token => token == :chapter)]
+  total = @title.size + word_count(published) + lines.sum(line => line.size)
+  if total <= allowance { lines } else { [] }
+}
+
+// The last page's link to the shop, and how many of her words are published with it.
+pub data Offer { address: Text, wording: List<Token>, word_count: Int }
+
+pub fn Manuscript.offer(self, published: [Token], allowance: Int, address: Str) -> Offer {
+  lines = @named_lines(published, allowance)
+  named = lines.join(words_of("·"))
+  Offer {
+    address,
+    wording: if named.is_empty() {
+      words_of("Buy the book")
+    } else {
+      words_of("Continue with") + named
+    },
+    word_count: @title.size + word_count(published) + lines.sum(line => line.size),
+  }
+}
+
+// A browser's tab has no italics, and nor has the list.
+pub fn in_roman(tokens: [Token]) -> List<Token> {
   tokens.map(token => if token is :word(word) { :word(word.trim_prefix("/")) } else { token })
 }
 
@@ -358,7 +383,7 @@ fn in_roman(tokens: [Token]) -> List<Token> {
 pub data View { tab: List<Token>, main: List<Token>, footer: List<Token>, links: List<Text> }
 
 // The page of each chapter in an excerpt, and then the index.
-pub fn Manuscript.views(self, published: [Token]) -> List<View> {
+pub fn Manuscript.views(self, published: [Token], offer: Offer?) -> List<View> {
   chapters = pages_of(published)
   if chapters.is_empty() { return [] }
 
@@ -366,21 +391,31 @@ pub fn Manuscript.views(self, published: [Token]) -> List<View> {
   var index = View { tab: in_roman(@shown_title()), main: @shown_title(), footer: [], links: [] }
   for at, chapter in chapters {
     is_last = at + 1 == chapters.size
-    var footer = if is_last { "End of the sample" } else { "" }, links = List<Text>()
+    var footer = words_of(if is_last { "End of the sample" } else { "" }), links = List<Text>()
+    if is_last and offer is some(link) {
+      footer.extend(link.wording)
+      links.push(link.address)
+    }
+
     for (is_there, text, name) in [
       (at > 0, "Previous", "chapter-{at}"),
       (true, "Contents", "index"),
       (not is_last, "Next", "chapter-{at + 2}"),
     ] {
       if not is_there { continue }
-      footer.add(" {text}")
+      footer.push(:word(text))
       links.push("./{name}.html")
     }
 
     tab = in_roman(@label(at) + words_of("|") + @shown_title())
-    views.push(View { tab, main: chapter, footer: words_of(footer), links })
+    views.push(View { tab, main: chapter, footer, links })
     index.main.append(@label(at))
     index.links.push("./chapter-{at + 1}.html")
+  }
+
+  if offer is some(link) {
+    index.main.append(words_of("Buy the book"))
+    index.links.push(link.address)
   }
 
   views + [index]

@@ -1,7 +1,8 @@
 #!/usr/bin/env python3
 """Publishes most of a million-word manuscript, without corrections and then with thousands, and reads
-the pages back with Python's HTML parser."""
+the pages back with Python's HTML parser. Then it adds a link to a shop, with a long and awkward address."""
 import os
+import string
 import subprocess
 from html.parser import HTMLParser
 from pathlib import Path
@@ -46,10 +47,13 @@ class Page(HTMLParser):
     def __init__(self, name):
         super().__init__()
         self.words, self.next, self.open = [], None, set()
+        self.links = []  # each one's address and wording
         self.feed(Path("site", name).read_text(encoding="utf-8"))
 
     def handle_starttag(self, tag, attributes):
         self.open.add(tag)
+        if tag == "a":
+            self.links.append([dict(attributes)["href"], ""])
         if ("rel", "next") in attributes:
             self.next = dict(attributes)["href"]
 
@@ -57,17 +61,19 @@ class Page(HTMLParser):
         self.open.discard(tag)
 
     def handle_data(self, data):
+        if "a" in self.open:
+            self.links[-1][1] += data
         if "main" in self.open:
             self.words += [(word, "em" in self.open) for word in data.split()]
 
 
-def check(scenes, *options):
-    command = [os.environ["PROGRAM"], "large.fodt", "--words", str(ALLOWANCE), "--out", "site", "--edits", "accept"]
+def check(scenes, *options, allowance=ALLOWANCE):
+    command = [os.environ["PROGRAM"], "large.fodt", "--words", str(allowance), "--out", "site", "--edits", "accept"]
     subprocess.run([*command, *options], check=True, stdout=subprocess.DEVNULL)
 
     expected = []
     for scene in scenes:
-        if len(expected) + len(scene) > ALLOWANCE:
+        if len(expected) + len(scene) > allowance:
             break
         expected += scene
 
@@ -90,3 +96,9 @@ for scene in scenes[SCENES:]:
 
 Path("corrections.txt").write_text("\n".join(corrections), encoding="utf-8")
 check(corrected, "--corrections", "corrections.txt")
+
+# There's just room for all but the last chapter, and for that one's heading.
+address = "https://ida@shop.example/" + string.punctuation * 3000 + "é灯&copy=1&amp;</a><script>"
+check(scenes, "--buy", address, allowance=sum(map(len, scenes[:-SCENES])) + 2)
+for name, wording in [(f"chapter-{CHAPTERS - 1}.html", f"Continue with Chapter {CHAPTERS}"), ("index.html", "Buy the book")]:
+    assert [link for link in Page(name).links if not link[0].startswith("./")] == [[address, wording]], name
