@@ -33,10 +33,12 @@ spec fn navigation_text(number: Int, count: Int) -> [Mark] {
     + roman(if number < count { "Next\n" } else { "" })
 }
 
+spec fn wording_text(next: [Block]) -> [Mark] {
+  if next.size == 0 { roman("Buy the book") } else { roman("Continue with ") + label_text(next) }
+}
+
 spec fn offer_text(buy: Address?, next: [Block]) -> [Mark] {
-  if buy is none { return [] }
-  if next.size == 0 { return roman("Buy the book") + roman("\n") }
-  roman("Continue with ") + label_text(next) + roman("\n")
+  if buy is none { [] } else { wording_text(next) + roman("\n") }
 }
 
 spec fn ending_text(is_last: Bool, buy: Address?, next: [Block]) -> [Mark] {
@@ -157,7 +159,7 @@ pub fn chapter_label(chapter: [Block]) -> Text {
   heading.map(block => one_line(block.glyphs)).join(" · ")
 }
 
-pub fn offer_label(next: [Block]) -> Text {
+pub fn offer_wording(next: [Block]) -> Text {
   if next.is_empty() { buy_label } else { continue_label + chapter_label(next) }
 }
 
@@ -278,6 +280,7 @@ fn ending(is_last: Bool, buy: Address?, next: [Block]) -> Html {
 
   if not is_last { return "" }
   var html: Html = "<p class=\"end\">End of the sample</p>\n"
+  prove shows(html.text(), roman("End of the sample\n"))
   append(edit html, offer(buy, next))
   html
 }
@@ -287,10 +290,17 @@ fn offer(buy: Address?, next: [Block]) -> Html {
   claim shows(result.text(), offer_text(buy, next))
 
   address = buy else return ""
-  var label = text_html(if next.is_empty() { buy_label } else { continue_label })
-  if not next.is_empty() { append(edit label, label_html(next)) }
-  anchor = enclose(shop.link_tag(address), label, "</a>")
-  enclose("<p class=\"centered\">", anchor, "</p>\n")
+  anchor = enclose(shop.link_tag(address), wording_html(next), "</a>")
+  enclose(paragraph_tag(:centered), anchor, "</p>\n")
+}
+
+fn wording_html(next: [Block]) -> Html {
+  claim shows(result.text(), wording_text(next))
+
+  if next.is_empty() { return text_html(buy_label) }
+  var html = text_html(continue_label)
+  append(edit html, label_html(next))
+  html
 }
 
 fn navigation(number: Int, count: Int) -> Html {

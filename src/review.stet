@@ -60,7 +60,7 @@ fn summary(whole: Book, sample: Excerpt, has_shop_link: Bool) -> Text {
   }
 
   if has_shop_link {
-    wording = printf.replace_control_chars(pages.offer_label(sample.next_headings))
+    wording = printf.replace_control_chars(pages.offer_wording(sample.next_headings))
     text.add("The link to the shop reads: {wording}\n")
   }
 

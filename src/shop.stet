@@ -8,21 +8,45 @@ pub type Address = Text
     "has to be https:// or http:// and the rest of an address, with no spaces or control characters"
 
 fn is_address(text: Str) -> Bool {
+  // A browser would change a NUL.
+  claim if result { not text.has(0) }
+
+  proof nul_is_a_char(text)
   rest = (text.strip_prefix("https://") else text.strip_prefix("http://")) else return false
   is_utf8 = system.raw_name_bytes(text) == text.bytes
   is_utf8
     and not rest.is_empty()
-    and not rest.has_controls()
-    and not rest.chars.any(char => char.is_space())
+    and not text.has_controls()
+    and not text.chars.any(char => char.is_space())
+}
+
+// Whether this is a link's opening tag with one attribute, which decodes to exactly the address.
+pub spec fn is_link_to(tag: [u8], address: [u8]) -> Bool {
+  quoted = tag.strip_prefix("<a href=\"") else return false
+  value = quoted.strip_suffix("\">") else return false
+  not value.has('"') and value.html_decoded() == some(address)
 }
 
 // A template would put about:invalid in place of some addresses, such as one with a user name or a
 // backslash, so this escapes the address itself.
 pub fn link_tag(address: Address) -> Html {
   claim shows(result.text(), [])
+  claim is_link_to(result.text(), address)
 
   var tag = "<a href=\""
   tag.add_html_escaped(address)
   tag.add("\">")
+  proof html_reads_back(address)
+  proof screen.silent(tag)
   markup.any_html(tag)
+}
+
+proof fn nul_is_a_char(text: [u8]) {
+  require is_utf8(text)
+  claim if text.has(0) { utf8_chars(text).has(0) }
+
+  if text.find(0) is some(at) {
+    utf8_chars_around(text, at, _ => false)
+    utf8_chars_join(text[..at], text[at..])
+  }
 }
