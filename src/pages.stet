@@ -7,7 +7,7 @@ import ./excerpt { Excerpt, heading_of }
 import ./lettering { append, enclose, glyphs_html, lettered, text_html }
 import ./paragraphs { Glyph }
 import ./screen { Mark, roman, shows }
-import ./shop { Address }
+import ./shop { Address, has_link }
 
 // The title is for the browser's tab.
 pub data Page { name: Text, title: Text, body: Html }
@@ -104,6 +104,9 @@ pub fn render(sample: Excerpt, buy: Address? = none) -> List<Page> {
       and shows(index.body.text(), index_text(sample.title, all, buy))
   }
 
+  // The last chapter's page and the index both link to her address.
+  claim every page in result.last_items(2) { has_link(page.body.text(), buy) }
+
   all = chapters(sample.blocks)
   title = if sample.title.is_empty() { "{untitled_label}" } else { one_line(sample.title) }
   var pages = List<Page>()
@@ -115,6 +118,8 @@ pub fn render(sample: Excerpt, buy: Address? = none) -> List<Page> {
           chapter_text(all[i], i + 1, all.size, buy, sample.next_headings),
         )
     }
+
+    invariant if at == all.size and at > 0 { has_link(pages[at - 1].body.text(), buy) }
 
     name = chapter_name(at + 1)
     body = chapter_html(chapter, at + 1, all.size, buy, sample.next_headings)
@@ -165,6 +170,7 @@ pub fn offer_wording(next: [Block]) -> Text {
 
 fn index_html(title: [Glyph], all: [List<Block>], buy: Address?) -> Html {
   claim shows(result.text(), index_text(title, all, buy))
+  claim has_link(result.text(), buy)
 
   heading = if title.is_empty() { text_html(untitled_label) } else { glyphs_html(title, false) }
   var html = enclose("<h1>", heading, "</h1>\n")
@@ -255,6 +261,7 @@ fn head(title: Str) -> Html {
 
 fn chapter_html(chapter: [Block], number: Int, count: Int, buy: Address?, next: [Block]) -> Html {
   claim shows(result.text(), chapter_text(chapter, number, count, buy, next))
+  claim if number == count { has_link(result.text(), buy) }
 
   var html = enclose("<main>\n", blocks_html(chapter), "</main>\n")
   append(edit html, ending(number == count, buy, next))
@@ -277,6 +284,7 @@ fn blocks_html(blocks: [Block]) -> Html {
 
 fn ending(is_last: Bool, buy: Address?, next: [Block]) -> Html {
   claim shows(result.text(), ending_text(is_last, buy, next))
+  claim if is_last { has_link(result.text(), buy) }
 
   if not is_last { return "" }
   var html: Html = "<p class=\"end\">End of the sample</p>\n"
@@ -288,6 +296,7 @@ fn ending(is_last: Bool, buy: Address?, next: [Block]) -> Html {
 // The link to the shop, if she gave one. It names the `next` headings, if there are any.
 fn offer(buy: Address?, next: [Block]) -> Html {
   claim shows(result.text(), offer_text(buy, next))
+  claim has_link(result.text(), buy)
 
   address = buy else return ""
   anchor = enclose(shop.link_tag(address), wording_html(next), "</a>")

@@ -21,17 +21,24 @@ fn is_address(text: Str) -> Bool {
 }
 
 // Whether this is a link's opening tag with one attribute, which decodes to exactly the address.
-pub spec fn is_link_to(tag: [u8], address: [u8]) -> Bool {
+spec fn is_link_to(tag: [u8], address: [u8]) -> Bool {
   quoted = tag.strip_prefix("<a href=\"") else return false
   value = quoted.strip_suffix("\">") else return false
   not value.has('"') and value.html_decoded() == some(address)
+}
+
+spec fn tag_for(address: [u8]) -> [u8] { "<a href=\"".bytes + address.html_escaped() + "\">".bytes }
+
+// Whether the HTML has that tag for the address that she gave, if she gave one.
+pub spec fn has_link(html: [u8], buy: Address?) -> Bool {
+  if buy is some(address) { html.contains(tag_for(address)) } else { true }
 }
 
 // A template would put about:invalid in place of some addresses, such as one with a user name or a
 // backslash, so this escapes the address itself.
 pub fn link_tag(address: Address) -> Html {
   claim shows(result.text(), [])
-  claim is_link_to(result.text(), address)
+  claim result.text() == tag_for(address) and is_link_to(result.text(), address)
 
   var tag = "<a href=\""
   tag.add_html_escaped(address)
