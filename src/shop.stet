@@ -11,7 +11,6 @@ fn is_address(text: Str) -> Bool {
   // A browser would change a NUL.
   claim if result { not text.has(0) }
 
-  proof nul_is_a_char(text)
   rest = (text.strip_prefix("https://") else text.strip_prefix("http://")) else return false
   is_utf8 = system.raw_name_bytes(text) == text.bytes
   is_utf8
@@ -43,17 +42,6 @@ pub fn link_tag(address: Address) -> Html {
   var tag = "<a href=\""
   tag.add_html_escaped(address)
   tag.add("\">")
-  proof html_reads_back(address)
   proof screen.silent(tag)
   markup.any_html(tag)
-}
-
-proof fn nul_is_a_char(text: [u8]) {
-  require is_utf8(text)
-  claim if text.has(0) { utf8_chars(text).has(0) }
-
-  if text.find(0) is some(at) {
-    utf8_chars_around(text, at, _ => false)
-    utf8_chars_join(text[..at], text[at..])
-  }
 }
