@@ -2,6 +2,7 @@
 
 ## Open questions
 - **Do the next chapter's headings count toward the allowance when the link to the shop names them?** They're words of the manuscript, so they do, and rule 1 outranks the ticket. If they don't all fit in what the excerpt leaves, the link reads "Buy the book", even at a chapter's end. The excerpt is never shortened to make room. If they're named, the list's "Published" count includes them.
+- **Should a paragraph's style make a span italic?** The ticket wants "Ship" in italics in its case 3, but that file declares the span's style with `style:family="paragraph"`. A span only takes a text style, so the index has always shown that "Ship" in roman, and the link does too. Reading it as italic would change pages without `--buy`, against rule 13. With `style:family="text"`, it's italic in the link.
 
 ## Rules that must always hold
 1. The excerpt never has more words than my publisher allows, even with the headings that the link to the shop names.
@@ -16,7 +17,7 @@
 10. Every correction is obeyed on just the paragraphs that it names, or nothing is published.
 11. Nothing that I omit reaches the pages, nor anything before my start but the title.
 12. Both links to the shop lead to exactly the address that I gave, and nothing in it is read as markup.
-13. Without `--buy`, no page links to a shop or names a chapter beyond the excerpt, and the list has no line on it.
+13. Without `--buy`, the pages and the list are as they were before that option: nothing in them links to a shop or comes from the link.
 
 ## Other rules
 - Words are counted on the high side. The title and the headings count toward the allowance, and so do both halves of `wait—no`, `wait--no` or `wait…no`, and each Chinese, Japanese, Thai, Lao, Khmer or Burmese character, even a vowel sign or a tone mark. A title or a heading counts once, though the index and the browser's tab repeat it. Ornaments, the links between pages, "Continue with" and "Buy the book" don't count.

@@ -970,3 +970,14 @@ test "a heading is safe in the link, and takes one line of the list" with scenar
     expect page("chapter-1").contains("Chapter Two · &lt;b&gt;Ship<br>\nAhoy\u{202e}</a>")
   })
 }
+
+// The style "italic" is a paragraph's, so it does nothing for a span.
+test "the link has just the italics that the index would give that chapter" with scenarios {
+  (style, ship_html) = each(("i", "<em>Ship</em>"), ("italic", "Ship"))
+  with_book(book_with_subtitle("The {span(style, "Ship")}"), () => {
+    expect publish("--words 99").exit_code == 0
+    expect page("index").contains(">Chapter Two · The {ship_html}</a>")
+    expect publish("--words 70 --buy {shop_address}").exit_code == 0
+    expect page("chapter-1").contains(">Continue with Chapter Two · The {ship_html}</a>")
+  })
+}
