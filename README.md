@@ -21,10 +21,20 @@ That writes index.html, chapter-1.html and chapter-2.html to tmp/site, and print
 | `--edits accept`, `--edits reject` | Settles everyone else's. If any edit is left unsettled, nothing is published. |
 | `--keep-formatting` | Keeps tracked changes of formatting. The file can't undo those, so rejecting one is an error. |
 | `--title TITLE` | Sets the title, in place of the one found on the title page. |
+| `--buy ADDRESS` | Ends the sample with [a link to the book's page in a shop](#linking-to-a-shop). |
 | `--corrections FILE` | Overrules the guesses, as [described below](#correcting-the-guesses). |
 | `--review FILE` | Saves the list instead of printing it. It replaces any file of that name. It's private, so it can't go in the pages' folder. |
 
 It exits with 0 if it published, 2 for a mistake in the options, and 1 for any other failure. The list is written last, so if only that fails, the new pages are already in place.
+
+### Linking to a shop
+With `--buy ADDRESS`, the last chapter's page has a link under "End of the sample", and the index has a "Buy the book" link under its chapters. The address begins with `https://` or `http://`, goes on after that, and has no spaces or control characters. It isn't visited or changed.
+
+If the sample stops at a chapter's end, the last page's link names the next chapter's headings, as the index would show them. Otherwise it reads "Buy the book". The list gives its wording:
+
+    The link to the shop reads: Continue with Chapter Two · The Ship
+
+**Those headings count toward the allowance,** and are in the list's count. If they don't all fit in what the excerpt leaves, the link reads "Buy the book". The excerpt stops in the same place either way. Read that line before you upload, since it's all that the list says of those headings, even if one is a guess or has a typed note.
 
 ### Publishing again
 Each page ends with a checksum of its name and its contents. If a page that the run would replace or remove isn't byte for byte what the command wrote under that name, nothing in the folder changes, no list is written, and it exits with 1. The message names each such file, for you to move or delete. Pages from a version that wrote no checksums are refused too, and so are those whose line endings another program has changed. You can move the folder or delete pages freely. To keep a page of your own beside them, give it a name other than index.html or chapter-N.html.
@@ -95,9 +105,9 @@ Corrections have two limits:
 Each of these holds for every manuscript. A proof is about one step, and [the next section](#whats-only-tested) says where they stop.
 
 **The allowance**
-- The excerpt's title and paragraphs never count to more than `--words`, and the count is never below the number of words between spaces, or the number of Chinese, Japanese, Thai, Lao, Khmer and Burmese characters.
-- A chapter's page shows exactly that chapter's part of the excerpt, with its scene breaks. Its only other words are Previous, Contents, Next and "End of the sample".
-- The index shows exactly the title and the published chapters' headings, with "Sample chapters" or "Opening" for one that's missing.
+- The excerpt's title and paragraphs, with any headings that the link to the shop names, never count to more than `--words`, and the count is never below the number of words between spaces, or the number of Chinese, Japanese, Thai, Lao, Khmer and Burmese characters.
+- A chapter's page shows exactly that chapter's part of the excerpt, with its scene breaks. Its only other words are Previous, Contents, Next, "End of the sample" and, with `--buy`, the last page's link to the shop.
+- The index shows exactly the title and the published chapters' headings, with "Sample chapters" or "Opening" for one that's missing, and then "Buy the book" if you gave `--buy`.
 - What's saved in the folder is those pages, each one whole and followed by its checksum, and a run that succeeds saves them all.
 
 **Where it stops**
@@ -106,6 +116,10 @@ Each of these holds for every manuscript. A proof is about one step, and [the ne
 - Within the story, a scene or a chapter opens only at a line that was taken for a heading or corrected with `scene`, after one that was taken for an ornament, or after a gap once the scene has 40 words. Between two passages of text, a heading, a `scene` or an ornament always opens one. The exception is a line corrected with `same scene`, where none ever opens.
 - A gap is a page break, or more blank lines than were found to be usual. A paragraph that's recorded as having had text before settling isn't counted as a blank line.
 - Unless you correct it, a line is only taken for a heading if you made it one in your word processor, or if it has at most 12 words and was found to stand out, to have a label or to start a page. The one exception is a line of at most 40 words that was found to have a label other than a bare number, set off from a title, and to stand out or start a page. A line that has a letter or a digit is never taken for an ornament, unless you correct it to one.
+
+**The link to the shop**
+- The last page's link reads "Continue with " and all of the next chapter's headings, with their italics, just if a chapter was found to open where the excerpt ends, and its headings fit the allowance. Otherwise it reads "Buy the book". Without `--buy`, no page shows either.
+- The last chapter's page and the index each hold a link's tag whose one attribute decodes to exactly your address, and nothing in the address shows on the page or ends that tag. That the wording is inside that link, and that there's no other, are only tested.
 
 **Corrections**
 - Each correction that was read from your file goes to just the paragraphs that it picks from its matches, or nothing is published. So nothing is published if one has the wrong number of matches, if two name different starts or different corrections for a paragraph, or if one that needs the story names a paragraph before it. Reading the file's lines and comparing a quotation with a paragraph are only tested.
@@ -127,7 +141,7 @@ Each of these holds for every manuscript. A proof is about one step, and [the ne
 - Writing the pages overwrites no file, and removes only files that have just been read and passed the checksum's test under their own names, and the hidden files of unfinished saves. Nothing else is written but the list.
 - A run that's refused for a file in the way saves and removes nothing in the folder.
 
-What a page "shows" is worked out from the bytes of its body by a small model of a browser, in src/screen.stet. That knows tags, character references, `<em>` and `<hr>`. It knows nothing of attributes or the style sheet.
+What a page "shows" is worked out from the bytes of its body by a small model of a browser, in src/screen.stet. That knows tags, character references, `<em>` and `<hr>`. It knows nothing of attributes or the style sheet. The shop's address is decoded by the standard library's model of a quoted attribute.
 
 ## What's only tested
 - Python's XML parsing, and reading text out of the XML: its order, its styles and so its italics, whether a paragraph had text, and which text each tracked edit covers. So keeping a discarded edit off the pages is only proved from there on.
@@ -141,9 +155,10 @@ What a page "shows" is worked out from the bytes of its body by a small model of
 - That a chapter's heading, guessed or corrected, starts a new page, and not just a new scene.
 - Reading the file of corrections, which paragraphs a quotation matches, and that the list's own quotations do. So obeying a correction is only proved from there on.
 - That sound corrections are accepted, that a repeated one is refused, that every faulty line is named, and keeping the file out of the pages' folder and safe from `--review`.
-- A page's head, including the title in the browser's tab, which tags mark its headings, and where its links lead.
-- The list of decisions, and keeping it out of the pages' folder.
+- A page's head, including the title in the browser's tab, which tags mark its headings, and where the links between pages lead.
+- Which addresses `--buy` accepts, and that without it the pages have no tag for the shop.
+- The list of decisions, with its count and its line on the link, and keeping it out of the pages' folder.
 - That the checksum's test passes an untouched page and fails any other, and that each page that fails it is named and stops the run.
 - Removing all of the earlier excerpt, and what a failed run, a killed one or two at once leave behind.
 
-The whole command is compared with a plain model on generated manuscripts, which reads back each page's text, italics, tab and links. Those manuscripts have title pages, parts, corrections of each kind, deletions of both forms, edits on top of another person's, and comments, hidden text and edits in their titles and headings. It's also run on one of a million words, which takes 2 to 3 seconds, with no corrections or with 2,000. The test manuscripts were written to the OpenDocument format by hand or by script, and none was saved by a word processor. No test opens a page in a browser.
+The whole command is compared with a plain model on generated manuscripts, which reads back each page's text, italics, tab and links, with and without `--buy`. Those manuscripts have title pages, parts, corrections of each kind, deletions of both forms, edits on top of another person's, and comments, hidden text and edits in their titles and headings. It's also run on one of a million words, which takes 2 to 3 seconds, with no corrections or with 2,000. Python's HTML parser reads those pages back, and a shop's address that has every punctuation mark. The test manuscripts were written to the OpenDocument format by hand or by script, and none was saved by a word processor. No test opens a page in a browser.
