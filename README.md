@@ -102,43 +102,54 @@ Corrections have two limits:
 - **A subtitle is still a heading** once the chapter's heading above it is omitted or made text. It heads that chapter's page, until you correct it too.
 
 ## What's proved
-Each of these holds for every manuscript. A proof is about one step, and [the next section](#whats-only-tested) says where they stop.
+Each rule below holds for every manuscript. Three gaps apply to many of them, and [the next section](#whats-only-tested) lists all that's only tested.
+- **Reading the file is only tested.** The proofs start from the text, italics and tracked edits that were read from it.
+- **No guess is proved right.** Here a heading, an ornament, a label or a boundary is whatever was taken for one, and the story starts where it was taken to. So it isn't proved that the sample ends where you meant a scene to, that a line dropped as an ornament was one, or, without a `start`, that your title page and address stay off the pages.
+- **The rules on pages cover the body of each page that this run writes.** They don't cover the browser's tab, or anything else in the folder, such as a chapter left from an earlier run.
 
 **The allowance**
-- The excerpt's title and paragraphs, with any headings that the link to the shop names, never count to more than `--words`, and the count is never below the number of words between spaces, or the number of Chinese, Japanese, Thai, Lao, Khmer and Burmese characters.
+- The excerpt never counts to more than `--words`. That includes its title, its headings, and any that the link to the shop names.
+- That count is never below the number of words between spaces, or the number of Chinese, Japanese, Thai, Lao, Khmer and Burmese characters.
 - A chapter's page shows exactly that chapter's part of the excerpt, with its scene breaks. Its only other words are Previous, Contents, Next, "End of the sample" and, with `--buy`, the last page's link to the shop.
 - The index shows exactly the title and the published chapters' headings, with "Sample chapters" or "Opening" for one that's missing, and then "Buy the book" if you gave `--buy`.
-- What's saved in the folder is those pages, each one whole and followed by its checksum, and a run that succeeds saves them all.
+- A run that succeeds saves all of those pages, each one whole and followed by its checksum.
 
 **Where it stops**
-- The excerpt is the story's first paragraphs. It ends at the last permitted boundary that was found and that fits, never on a line that was taken for a heading, and it's only refused as too long if none fits.
-- A boundary is permitted unless it's on a part's page of under 100 words, and isn't the manuscript's end. That goes by the headings and labels that were found.
-- Within the story, a scene or a chapter opens only at a line that was taken for a heading or corrected with `scene`, after one that was taken for an ornament, or after a gap once the scene has 40 words. Between two passages of text, a heading, a `scene` or an ornament always opens one. The exception is a line corrected with `same scene`, where none ever opens.
-- A gap is a page break, or more blank lines than were found to be usual. A paragraph that's recorded as having had text before settling isn't counted as a blank line.
-- Unless you correct it, a line is only taken for a heading if you made it one in your word processor, or if it has at most 12 words and was found to stand out, to have a label or to start a page. The one exception is a line of at most 40 words that was found to have a label other than a bare number, set off from a title, and to stand out or start a page. A line that has a letter or a digit is never taken for an ornament, unless you correct it to one.
+- The excerpt is the story's first paragraphs. It ends at a scene or chapter boundary, and never on a heading.
+- It never ends on a part's page of under 100 words, unless the manuscript does.
+- Of the boundaries that are left, it ends at the last that fits the allowance, and it's only refused as too long if none fits. That this choice is given the whole book and all of your `--words` is only tested.
+- Between two passages of text, a heading, an ornament or a `scene` correction always starts a scene or a chapter. Nothing else can, except a gap once the scene has 40 words. But none ever starts at a line corrected with `same scene`.
+- A gap is a page break, or more blank lines than were found to be usual. A paragraph that settling emptied isn't a blank line.
+- Unless you correct it, a line is only taken for a heading in these cases:
+  - You made it one in your word processor.
+  - It has at most 12 words, and stands out, has a label or starts a page.
+  - It has at most 40 words, stands out or starts a page, and has a label set off from a title. A bare number won't do as that label.
+- Unless you correct it, a line that has a letter or a digit is never taken for an ornament.
 
 **The link to the shop**
-- The last page's link reads "Continue with " and all of the next chapter's headings, with their italics, just if a chapter was found to open where the excerpt ends, and its headings fit the allowance. Otherwise it reads "Buy the book". Without `--buy`, no page shows either.
-- The last chapter's page and the index each hold a link's tag whose one attribute decodes to exactly your address, and nothing in the address shows on the page or ends that tag. That the wording is inside that link, and that there's no other, are only tested.
+- If the excerpt ends just before a chapter whose headings fit the allowance too, the last page's link reads "Continue with " and all of those headings, with their italics. Otherwise it reads "Buy the book". Without `--buy`, no page shows either.
+- The last chapter's page and the index each have a link to exactly your address. Nothing in the address shows on the page or is read as markup. That the wording is inside that link, and that there's no other link to the shop, are only tested.
 
 **Corrections**
-- Each correction that was read from your file goes to just the paragraphs that it picks from its matches, or nothing is published. So nothing is published if one has the wrong number of matches, if two name different starts or different corrections for a paragraph, or if one that needs the story names a paragraph before it. Reading the file's lines and comparing a quotation with a paragraph are only tested.
+- Each correction goes to just the paragraphs that it names, or nothing is published. Reading the file's lines and comparing a quotation with a paragraph are only tested.
+- Nothing is published if a correction has the wrong number of matches, if there are two different starts, or if a paragraph has two different corrections besides `start`. Nor is it if `chapter`, `text`, `scene` or `same scene` names a paragraph before the story's start.
 - A paragraph corrected with `chapter` is a heading, one with `ornament` is an ornament, and one with `text`, `scene` or `same scene` is neither. Every other line is what it was guessed to be, and the story starts at your `start`, or else where it was guessed to.
-- No paragraph or heading comes from one that you omit or that's before your start, and a title that was found never comes from one that you omit.
+- A paragraph that you omit is never published, even as the title. Nothing before your start is published but the title.
 - Omitted paragraphs leave just the longest run of blank lines beside them, and any page break.
 
 **Comments and edits**
-- Once the file is parsed, no comment in the margin is left in it, and the chapters are made only from what is.
+- Every comment in the margin is cut out before the chapters are made. A note typed into the text isn't a comment.
 - Settling keeps exactly the text that your options keep, in order, and never settles an edit that they don't cover. Paragraphs are made only of what it kept.
 
 **Order and italics**
-- Each paragraph has the settled words that you typed in it, in order and with their italics. No word is split or joined to the next. Only spacing and invisible characters can change.
+- Each paragraph has the words that settling kept in it, in order and with their italics. No word is split or joined to the next. Only spacing and invisible characters can change.
 - From the story's start, each paragraph that has text and isn't an ornament or omitted becomes one paragraph or heading, in order. A title that was found has the words of one of your lines.
-- Reading typed emphasis removes nothing but asterisks and underscores, moves nothing, and loses no italics. It leaves a paragraph alone if that has none of those and no underlining.
+- Reading typed emphasis removes nothing but asterisks and underscores, moves nothing, and loses no italic type. A paragraph with no asterisk, underscore or underlining is left alone.
 - On the chapters' pages and the index, each character is in its place, and is italic just if it's italic in the excerpt. Nothing that you typed is read as markup.
 
 **Your files**
-- Writing the pages overwrites no file, and removes only files that have just been read and passed the checksum's test under their own names, and the hidden files of unfinished saves. Nothing else is written but the list.
+- Writing the pages overwrites no file. It removes only old pages that have just passed the checksum's test, and the hidden files of unfinished saves. That a changed page fails that test is only tested.
+- Nothing else is written but the list, which replaces any file that `--review` names. That the list never replaces your manuscript, or goes in the pages' folder, is only tested.
 - A run that's refused for a file in the way saves and removes nothing in the folder.
 
 What a page "shows" is worked out from the bytes of its body by a small model of a browser, in src/screen.stet. That knows tags, character references, `<em>` and `<hr>`. It knows nothing of attributes or the style sheet. The shop's address is decoded by the standard library's model of a quoted attribute.
@@ -157,7 +168,7 @@ What a page "shows" is worked out from the bytes of its body by a small model of
 - That sound corrections are accepted, that a repeated one is refused, that every faulty line is named, and keeping the file out of the pages' folder and safe from `--review`.
 - A page's head, including the title in the browser's tab, which tags mark its headings, and where the links between pages lead.
 - Which addresses `--buy` accepts, and that without it the pages have no tag for the shop.
-- The list of decisions, with its count and its line on the link, and keeping it out of the pages' folder.
+- The list of decisions, with its count and its line on the link, and where it's saved.
 - That the checksum's test passes an untouched page and fails any other, and that each page that fails it is named and stops the run.
 - Removing all of the earlier excerpt, and what a failed run, a killed one or two at once leave behind.
 
