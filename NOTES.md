@@ -1,8 +1,7 @@
 # Notes
 
 ## Open questions
-- **Do the next chapter's headings count toward the allowance when the link to the shop names them?** They're words of the manuscript, so they do, and rule 1 outranks the ticket. If they don't all fit in what the excerpt leaves, the link reads "Buy the book", even at a chapter's end. The excerpt is never shortened to make room. If they're named, the list's "Published" count includes them.
-- **Should a paragraph's style make a span italic?** The ticket wants "Ship" in italics in its case 3, but that file declares the span's style with `style:family="paragraph"`. A span only takes a text style, so the index has always shown that "Ship" in roman, and the link does too. Reading it as italic would change pages without `--buy`, against rule 13. With `style:family="text"`, it's italic in the link.
+None.
 
 ## Rules that must always hold
 1. The excerpt never has more words than my publisher allows, even with the headings that the link to the shop names.
@@ -42,6 +41,7 @@
 - What comes before the first chapter is the title page, unless it has 100 words of prose, which are then published as an opening.
 - A first page of under 100 words is left out whole, even a "Book One" or "Part One" on it, if it has a title or a byline with no chapter and no sentence of 8 words under them.
 - Bold is kept outside headings, and `**this**` becomes bold. Underlining in a heading or a link isn't emphasis. An asterisk with no partner is published as typed. Two short blanks in a paragraph, as in `___shire` and `18___`, can be read as a pair, which is listed.
+- A span takes only a text style, so a paragraph's style doesn't make it italic.
 - A table's cells and a list's items are published as paragraphs.
 - The list covers the title page, the excerpt, what was left out just after it, and breaks that may have been missed between its end and the allowance.
 - If a name that the run needs is taken by a file without the generator's tag, nothing is changed, and the file is named along with any changed pages. Under a name that it doesn't need, that file is left alone.
