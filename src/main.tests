@@ -981,3 +981,38 @@ test "the link has just the italics that the index would give that chapter" with
     expect page("chapter-1").contains(">Continue with Chapter Two · The {ship_html}</a>")
   })
 }
+
+test "a second file of corrections is refused, and doesn't replace the first" with scenarios {
+  with_book(sketch("/^Chapter One|{boat}|Tom is the killer.|Fix this."), () => {
+    write_file("a.txt", "[Tom is the killer.]: omit\n")
+    write_file("b.txt", "[Fix this.]: omit\n")
+    outcome = publish("--words 100 --corrections a.txt --corrections b.txt")
+    expect not page("chapter-1").contains("killer")
+    expect outcome.exit_code == 2 and outcome.stdout == ""
+    expect outcome.stderr.contains("--corrections")
+  })
+}
+
+test "only --accept, --reject and a flag can be repeated" with scenarios {
+  with_book(three_chapters(), () => {
+    write_file("fixes.txt", "")
+    values = [
+      ("--words", "14"),
+      ("--out", "site"),
+      ("--review", "list.txt"),
+      ("--corrections", "fixes.txt"),
+      ("--title", "Lamp"),
+      ("--buy", shop_address),
+      ("--edits", "reject"),
+    ]
+
+    command = "book.fodt " + values.map(((name, value)) => "{name} {value}").join(" ")
+    (name, value) = each(each(values), ("--edits", "accept"))
+    outcome = run_command("{command} {name}{each(" ", "=")}{value}")
+    expect outcome.exit_code == 2 and outcome.stderr.contains(name)
+    expect slot_files() == [] and read_file("list.txt") is none
+
+    again = each("--accept Ed", "--reject Ed", "--keep-formatting")
+    expect run_command("{command} {again} {again}") == CommandResult {}
+  })
+}
