@@ -25,7 +25,7 @@ That writes index.html, chapter-1.html and chapter-2.html to tmp/site, and print
 | `--corrections FILE` | Overrules the guesses, as [described below](#correcting-the-guesses). |
 | `--review FILE` | Saves the list instead of printing it. It replaces any file of that name. It's private, so it can't go in the pages' folder. |
 
-It exits with 0 if it published, 2 for a mistake in the options, and 1 for any other failure. The list is written last, so if only that fails, the new pages are already in place.
+It exits with 0 if it published, 2 for a mistake in the options, and 1 for any other failure. Repeating an option that takes a value, other than `--accept` and `--reject`, is a mistake, even with the same value. The list is written last, so if only that fails, the new pages are already in place.
 
 ### Linking to a shop
 With `--buy ADDRESS`, the last chapter's page has a link under "End of the sample", and the index has a "Buy the book" link under its chapters. The address begins with `https://` or `http://`, goes on after that, and has no spaces or control characters. It isn't visited or changed.
@@ -167,6 +167,7 @@ What a page "shows" is worked out from the bytes of its body by a small model of
 - Reading the file of corrections, which paragraphs a quotation matches, and that the list's own quotations do. So obeying a correction is only proved from there on.
 - That sound corrections are accepted, that a repeated one is refused, that every faulty line is named, and keeping the file out of the pages' folder and safe from `--review`.
 - A page's head, including the title in the browser's tab, which tags mark its headings, and where the links between pages lead.
+- That a repeated option is refused.
 - Which addresses `--buy` accepts, and that without it the pages have no tag for the shop.
 - The list of decisions, with its count and its line on the link, and where it's saved.
 - That the checksum's test passes an untouched page and fails any other, and that each page that fails it is named and stops the run.

@@ -156,7 +156,10 @@ fn run(options: Options) {
 }
 
 fn main() -> u8 {
-  options = cli.read<Options>("sample-chapters") catch e { return cli.report(e) }
+  options = cli.read<Options>("sample-chapters", reject_repeats: true) catch e {
+    return cli.report(e)
+  }
+
   run(options) catch e {
     Refused(refused) = e else return io.report(1, "sample-chapters: {e}")
     for reason in refused.reasons() { io.print_error("sample-chapters: corrections, {reason}") }

@@ -997,7 +997,7 @@ test "only --accept, --reject and a flag can be repeated" with scenarios {
   with_book(three_chapters(), () => {
     write_file("fixes.txt", "")
     values = [
-      ("--words", "14"),
+      ("--words", "15"),
       ("--out", "site"),
       ("--review", "list.txt"),
       ("--corrections", "fixes.txt"),
