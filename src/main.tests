@@ -1016,3 +1016,74 @@ test "only --accept, --reject and a flag can be repeated" with scenarios {
     expect run_command("{command} {again} {again}") == CommandResult {}
   })
 }
+
+const address_line = "12 Harbor St."
+
+// The list's decisions on a title page that has these lines under its title, and on what follows.
+fn title_page_decisions(left_out: [Str], guessed_chapters: [Str] = []) -> Text {
+  var text = "{1 + left_out.size + guessed_chapters.size} decisions to check.\n\nBefore the story\n"
+    + "  [The Unlit Lamp]: taken as the title. --title sets another"
+
+  for line in left_out {
+    text.add("\n  [{line}]: left out, as part of the title page")
+  }
+
+  for line in guessed_chapters {
+    text.add("\n\n{line}\n  [{line}]: taken as a chapter's heading, from how it looks")
+  }
+
+  text
+}
+
+const ends_with_ship = "the manuscript: [… the rocks below the tower where she stood.]"
+
+test "\"Book One\" under the title doesn't publish her address" with scenarios {
+  title_page = "^+The Unlit Lamp|^Book One||^By Nora Vale|{address_line}|||||"
+  with_book(sketch("{title_page}|^Chapter One|{ship}"), () => {
+    expect publish("--words 100")
+      == listed("25 of the 100 words allowed, in 1 chapter", ends_with_ship, title_page_decisions([
+        "Book One",
+        "By Nora Vale",
+        address_line,
+      ]))
+
+    expect count_files_containing("Harbor") == 1  // the manuscript
+  })
+}
+
+test "nor does a name that begins like a number" with scenarios {
+  title_page = "^+The Unlit Lamp|^I. M. Vale|{address_line}"
+  with_book(sketch("{title_page}|/^Landfall|{boat}|{climb}|/^The Ship|{ship}"), () => {
+    expect publish("--words 100") == listed(
+      "66 of the 100 words allowed, in 2 chapters",
+      ends_with_ship,
+      title_page_decisions(["I. M. Vale", address_line], ["Landfall", "The Ship"]),
+    )
+  })
+}
+
+test "nor does an EPILOGUE at the book's end" with scenarios {
+  agent = "Represented by Jane Doe of the Smith Agency, New York."
+  text = "{boat}|{climb}|{ship}"
+  story = "/^Landfall|{text}|/^The Ship|{text}|/^EPILOGUE|{boat}"
+  with_book(sketch("^+The Unlit Lamp|{agent}|{address_line}|{story}"), () => {
+    expect publish("--words 130") == listed(
+      "126 of the 130 words allowed, in 2 chapters",
+      "a chapter: [… the rocks below the tower where she stood.]",
+      title_page_decisions(
+        ["Represented by Jane Doe of the Smith Agency, …", address_line],
+        ["Landfall", "The Ship"],
+      ),
+    )
+  })
+}
+
+test "a \"Book One\" that starts a page is published, with its epigraph" with scenarios {
+  outline = "^+The Unlit Lamp|{address_line}|/^Book One|{epigraph}|/^Chapter One|{ship}"
+  with_book(sketch(outline), () => {
+    expect publish("--words 100")
+      == listed("37 of the 100 words allowed, in 2 chapters", ends_with_ship, title_page_decisions([
+        address_line,
+      ]))
+  })
+}
