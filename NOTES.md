@@ -1,7 +1,7 @@
 # Notes
 
 ## Open questions
-None.
+- **Does the manuscript's very first line start a page?** Only if it has a page break or a page style of its own, as any other line would need. That's where a title stands, and a title that looks like the chapters' headings would otherwise publish the address under it. The cost is that a first chapter of under 100 words, at the very top and with no label but a number, is left out until she gives a `start`.
 
 ## Rules that must always hold
 1. The excerpt never has more words than my publisher allows, even with the headings that the link to the shop names.
@@ -17,6 +17,7 @@ None.
 11. Nothing that I omit reaches the pages, nor anything before my start but the title.
 12. Both links to the shop lead to exactly the address that I gave, and nothing in it is read as markup.
 13. Without `--buy`, the pages and the list are as they were before that option: nothing in them links to a shop or comes from the link.
+14. Without a `start`, the sample never opens with a short page that the title page's rule in README.md leaves out.
 
 ## Other rules
 - Words are counted on the high side. The title and the headings count toward the allowance, and so do both halves of `wait—no`, `wait--no` or `wait…no`, and each Chinese, Japanese, Thai, Lao, Khmer or Burmese character, even a vowel sign or a tone mark. A title or a heading counts once, though the index and the browser's tab repeat it. Ornaments, the links between pages, "Continue with" and "Buy the book" don't count.
@@ -40,6 +41,7 @@ None.
 - A heading that's only a guess, such as a short line on a new page, still ends a scene of any length. A plainly typed chapter title that's kept as text counts toward its scene's 40 words.
 - What comes before the first chapter is the title page, unless it has 100 words of prose, which are then published as an opening.
 - A first page of under 100 words is left out whole, even a "Book One" or "Part One" on it, if it has a title or a byline with no chapter and no sentence of 8 words under them.
+- In telling a short first page from the title page, all of its headings count, even a scene's. An empty last chapter isn't a page that follows it, and nor is a short part's page before one, since no allowance would publish them.
 - Bold is kept outside headings, and `**this**` becomes bold. Underlining in a heading or a link isn't emphasis. An asterisk with no partner is published as typed. Two short blanks in a paragraph, as in `___shire` and `18___`, can be read as a pair, which is listed.
 - A span takes only a text style, so a paragraph's style doesn't make it italic.
 - A table's cells and a list's items are published as paragraphs.

@@ -47,6 +47,16 @@ Each page ends with a checksum of its name and its contents. If a page that the 
 
 All of this section is about the guesses. To overrule one, [write a correction](#correcting-the-guesses), or make the manuscript plainer: center a "Chapter 3", or type `* * *` at a scene break. The allowance and the rule for a part's page still apply.
 
+### The title page
+If the sample's first page would have **under 100 words**, counted as for [a part's page](#a-parts-page), it belongs to the title page, and the story starts at the next page's first heading. It stays in any of these cases:
+- One of its headings has a Chapter, Part, Prologue, Epilogue or Interlude label. Book or a bare number won't do.
+- Its first heading starts a page of the manuscript, by a page break or a page style.
+- No allowance would publish a page after it.
+
+This is decided once, before any correction, and a `start` overrules it. The lines that it leaves out are listed. It's a guess, with two limits:
+- **A real first chapter that short is left out,** if it has no such label and no page break before it, even at the very top of the manuscript. Its heading may then be taken for the title. Give it a `start`.
+- **A title page can still be published,** with your address, if it has 100 words or is one of those cases. "Part One" under the title is enough, and so is a page break before a title that's taken for a heading. If it would fill two of the sample's pages, only the first is left out. Give a `start` then too.
+
 ### Long titles
 A line of **13 to 40 words** is a heading if it begins with a label other than a bare number, a colon, period, dash or line break sets the label off from its title, and it's centered, large or bold, or starts a page. It's then treated and listed as a shorter heading is. Tabs don't center a line that long. Any other line of over 12 words is text, unless you make it a heading in your word processor. So a plainly typed table of contents can be published, if its long entries come to 100 words, or it mixes short and long ones with blank lines between them.
 

@@ -4,6 +4,7 @@ import ./breaks { Decision }
 import ./corrections { Corrections }
 import ./doubts { Doubt }
 import ./emphasis
+import ./first_page
 import ./front_matter
 import ./headings { Cast }
 import ./labels
@@ -37,7 +38,7 @@ pub fn Book.of(all: [Line], given_title: Str? = none, corrections_file: Str = ""
   // The blocks are the story's lines as they're corrected, from her start or else the guessed one.
   claim if succeeds and headings.cast(all) returns guessed {
     last Corrections.of(file, searched, found_start) returned asked
-      and found_start == front_matter.story_start(guessed)
+      and found_start == first_page.story_start(guessed)
       and file == corrections_file
       and identical(searched, all)
       and last Corrections.apply(applied, original) returned casts
@@ -74,7 +75,7 @@ pub fn Book.of(all: [Line], given_title: Str? = none, corrections_file: Str = ""
   }
 
   guesses = headings.cast(all)
-  guessed_start = front_matter.story_start(guesses)
+  guessed_start = first_page.story_start(guesses)
   given = Corrections.of(corrections_file, all, guessed_start)
   var front = given.apply(guesses)
   story = corrections.without_omitted(front.split_off(given.start else guessed_start))
@@ -157,7 +158,7 @@ spec fn opens_at_pauses(blocks: [Block], story: [Cast], usual_blanks: Int) -> Bo
   }
 }
 
-fn blocks_of(story: [Cast], usual_blanks: Int) -> List<Block> {
+pub fn blocks_of(story: [Cast], usual_blanks: Int) -> List<Block> {
   claim has_own_words(result, without_ornaments(story))
   claim opens_at_pauses(result, story, usual_blanks)
 
@@ -236,6 +237,20 @@ fn blocks_of(story: [Cast], usual_blanks: Int) -> List<Block> {
 
 fn losses_of(casts: [Cast]) -> List<Doubt> {
   Set.of(casts.flat_map(cast => cast.line.losses())).keys().map(doubts.of_loss)
+}
+
+// How many lines come before the first heading of the story's second page.
+pub fn first_page_size(story: [Cast]) -> Size {
+  claim result <= story.size
+
+  var follows_text = false
+  for at, cast in story {
+    if breaks.is_ornament(cast.line) { continue }
+    if follows_text and cast.role != :text and leads_to_chapter(story[at..]) { return at }
+    follows_text = cast.role == :text
+  }
+
+  story.size
 }
 
 // Whether the headings that `rest` begins with include a chapter's, or what's left of one. An

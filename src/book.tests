@@ -16,7 +16,7 @@ test shape {
   "P|:P|^A sign.|>Tom"                      => "#prose inset centered flush_right"
   "^Part One|/^Chapter 1|^Home||P"          => "#heading subtitle subtitle prose"
   "^Chapter 1|P|^2|P"                       => "#heading prose ~heading prose"
-  "^1||^+Home|P|^2||^+Away|P"               => "#heading subtitle prose #heading subtitle prose"
+  "/^1||^+Home|P|^2||^+Away|P"              => "#heading subtitle prose #heading subtitle prose"
 }
 
 test "an ornament that's not between two scenes opens nothing" {
@@ -260,7 +260,7 @@ test "a subtitle heads the chapter if the heading above it is text" {
   expect corrected_shape("^Chapter 1|P|^Chapter 2|^Home|P", "[Chapter 2]: text")
     == "#heading prose centered #heading prose"
 
-  expect corrected("^+Storm|P|^+Calm|^Fall|P", "[Calm]: text").blocks[3].doubts
+  expect corrected("/^+Storm|P|^+Calm|^Fall|P", "[Calm]: text").blocks[3].doubts
     == [:guessed_chapter]
 }
 

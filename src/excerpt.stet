@@ -5,8 +5,8 @@ import ./words
 
 pub type Allowance = Int where it >= 1, "has to be at least 1"
 
-// A part's page with less than this may have just an epigraph, so it's no place to stop.
-const min_part_words = 100
+// A page with less than this may have just an epigraph, or her name and address.
+const min_page_words = 100
 
 // The pages are made from this and nothing else.
 pub type Excerpt {
@@ -176,8 +176,10 @@ fn is_short_part(page: [Block]) -> Bool {
     has_part_label = true
   }
 
-  has_part_label and page.sum(text_words) < min_part_words
+  has_part_label and is_short(page)
 }
+
+pub fn is_short(page: [Block]) -> Bool { page.sum(text_words) < min_page_words }
 
 fn text_words(block: Block) -> Int {
   if block.kind is :heading | :subtitle { 0 } else { words.count(block.glyphs) }

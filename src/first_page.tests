@@ -59,7 +59,7 @@ fn check_opening(written: [(Item, Bool)]) {
   outline =
     written.map(((item, starts_page)) => (if starts_page { "/" } else { "" }) + item.outline)
   all = lines_of(sketch(outline.join("|")))
-  at = front_matter.story_start(headings.cast(all))
+  at = front_matter.first_guess(headings.cast(all))
   story = all[at..]
   first = story.find_where(line => line.has_words()) else return
 

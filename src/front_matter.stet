@@ -10,8 +10,8 @@ const min_opening_words = 100
 // A title page's lines can end with a period too, but they're shorter than this.
 const min_sentence_words = 8
 
-// Returns the position of the story's first line.
-pub fn story_start(casts: [Cast]) -> Size {
+// Returns the position of the line that seems to start the story. See first_page.stet too.
+pub fn first_guess(casts: [Cast]) -> Size {
   claim result <= casts.size
 
   skipped = title_page_size(casts)

@@ -1,9 +1,9 @@
 import ./fodt { lines_of, prose, sketch }
 
-// The title, and the story's first line.
+// The title, and the first guess at the story's first line.
 fn opening(outline: Str) -> Text {
   casts = headings.cast(lines_of(sketch(outline)))
-  start = story_start(casts)
+  start = first_guess(casts)
   first = casts.get(start)?.line.text else "-"
   "{title(casts[..start])?.text else "-"} / {if first == prose { "P" } else { first }}"
 }

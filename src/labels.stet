@@ -10,7 +10,12 @@ pub type Kind = chapter | part | named | number
 // punctuation before them, which may well be a sentence, as in "Chapter 11 was their only hope".
 pub type Tail = nothing | title | run_on
 
-pub data Label { kind: Kind, number: Int?, tail: Tail }
+pub data Label {
+  kind: Kind,
+  number: Int?,
+  tail: Tail,
+  is_book: Bool = false,  // "Book One" is a part's label, but may give a novel's place in a series.
+}
 
 table kind_of(word: Str) -> Kind? {
   "chapter" or "chap" or "ch"             => :chapter
@@ -54,7 +59,7 @@ pub fn of_line(line: Str) -> Label? {
   if kind == :named { return Label { kind, number: none, tail: tail_of(rest) } }
   numbered =
     unicode.trim(if word.size < 4 or word == "chap" { rest.trim_prefix(".") } else { rest })
-  numbered_label(kind, numbered)
+  Label { ..try numbered_label(kind, numbered), is_book: word == "book" }
 }
 
 // Reads the number that `text` begins with, and its tail. "twenty-one" and "twenty one" are

@@ -397,7 +397,7 @@ test "the title page of a book in a series isn't a chapter" with scenarios {
 }
 
 test "the sample doesn't end on a chapter's title that has an ornament under it" with scenarios {
-  with_book(sketch("^THE STORM|^~|{boat}|/^THE CALM|^~|{ship}"), () => {
+  with_book(sketch("/^THE STORM|^~|{boat}|/^THE CALM|^~|{ship}"), () => {
     outcome = publish("--words 30")
     expect outcome.stdout.contains("a chapter: [… goat, and turned back before she could wave.]")
     expect page("chapter-1").contains("<h1>THE STORM</h1>")
