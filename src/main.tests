@@ -1,8 +1,10 @@
 // These tests run the real main on a simulated machine.
+import file_details
 import server/scenarios {
   CommandResult, check_concurrent, count_files_containing, read_file, read_file_bytes, remove_file,
   run_command, set_disk_fault, start_command, write_file,
 }
+import system
 import tasks
 import ./fodt { change, comment, end, file, p, region, sketch, span, start, styled }
 import ./model { Opening, Person, Step, View }
@@ -1085,5 +1087,25 @@ test "a \"Book One\" that starts a page is published, with its epigraph" with sc
       == listed("37 of the 100 words allowed, in 2 chapters", ends_with_ship, title_page_decisions([
         address_line,
       ]))
+  })
+}
+
+fn make_link(target: Str, at: Str) {
+  scenarios.main_host().edit_disk(disk => {
+    with Fs, Disk, FileInfo, FileControl = edit disk {
+      file_details.make_symlink(system.any_path(target), system.any_path(at)) catch e {
+        panic("the name is free: {e}")
+      }
+    }
+  })
+}
+
+test "the list isn't saved among the pages by a link that leads nowhere yet" with scenarios {
+  (target, link, list) = each(("new", "www", "www/list.txt"), ("new/index.html", "list", "list"))
+  with_book(sketch("{address_line}|/^Chapter 1|P"), () => {
+    make_link(target, link)
+    outcome = run_command("book.fodt --words 99 --out new --review {list}")
+    expect count_files_containing("Harbor") == 1  // the manuscript
+    expect outcome.exit_code == 1 and count_files_containing("<html>") == 0
   })
 }
