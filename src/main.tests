@@ -1109,3 +1109,44 @@ test "the list isn't saved among the pages by a link that leads nowhere yet" wit
     expect outcome.exit_code == 1 and count_files_containing("<html>") == 0
   })
 }
+
+// Every file on the machine, and whether each of the folders for the pages is there.
+fn disk_contents() -> (Map<Text, List<u8>>, List<Bool>) {
+  scenarios.main_host().edit_disk(disk => {
+    (copy disk.files, ["web", "web/pages"].map(name => disk.is_folder(name)))
+  })
+}
+
+// Returns another name for the path, in which a chain of links stands for its first few names.
+fn by_links(path: Str, names: Int, links: Int) -> Text {
+  parts = path.split('/').list()
+  var start = parts[..names].join("/")
+  for at in 0..links {
+    make_link(start, "link{at}")
+    start = "link{at}"
+  }
+
+  ([start[..]] + parts[names..]).join("/")
+}
+
+test "by any route, the list is saved away from the pages or nothing is written" with scenarios {
+  out = each("web/pages", "./web//pages/")
+  list = each("web/pages/list.txt", "web/pages/index.html", "web/list.txt", "web/pages.txt")
+  (names, links) = each((1, 0), (each(1..=list.count("/") + 1), each(1, 2)))
+  existing = each("", "web", "web/pages")
+  with_book(sketch("{address_line}|/^Chapter 1|P"), () => {
+    if existing != "" { write_file("{existing}/cover.png", "hers") }
+    route = by_links(list, names, links)
+    before = disk_contents()
+    outcome = run_command("book.fodt --words 99 --out {out} --review {route}")
+
+    target = list.split('/').list()[..names].join("/")
+    leads_nowhere = links > 0 and not existing.starts_with(target)
+    if list.starts_with("web/pages/") or leads_nowhere {
+      expect outcome.exit_code == 1 and disk_contents() == before
+    } else {
+      expect outcome == CommandResult {} and (read_file(list) else "").contains(address_line)
+      expect count_files_containing("Harbor") == 2
+    }
+  })
+}
