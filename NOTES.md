@@ -18,6 +18,7 @@
 12. Both links to the shop lead to exactly the address that I gave, and nothing in it is read as markup.
 13. Without `--buy`, the pages and the list are as they were before that option: nothing in them links to a shop or comes from the link.
 14. Without a `start`, the sample never opens with a short page that the title page's rule in README.md leaves out.
+15. The list is never saved among the pages.
 
 ## Other rules
 - Words are counted on the high side. The title and the headings count toward the allowance, and so do both halves of `wait—no`, `wait--no` or `wait…no`, and each Chinese, Japanese, Thai, Lao, Khmer or Burmese character, even a vowel sign or a tone mark. A title or a heading counts once, though the index and the browser's tab repeat it. Ornaments, the links between pages, "Continue with" and "Buy the book" don't count.
@@ -47,6 +48,7 @@
 - A table's cells and a list's items are published as paragraphs.
 - The list covers the title page, the excerpt, what was left out just after it, and breaks that may have been missed between its end and the allowance.
 - If a name that the run needs is taken by a file without the generator's tag, nothing is changed, and the file is named along with any changed pages. Under a name that it doesn't need, that file is left alone.
+- While the pages' folder doesn't exist, the list's own folder has to, unless it's above the pages' folder and spelled as in `--out`. Any other missing folder is refused before anything is written, since it could be a link to the new one.
 - A run that fails while writing may leave only the first chapters of the old excerpt or the new one, with no index.
 - A correction overrules the guesses above on headings, ornaments, gaps and the story's start.
 - A line of corrections begins with its `[`, and its other words are in lowercase. The file may have a byte-order mark, and any system's line endings.

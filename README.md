@@ -23,7 +23,7 @@ That writes index.html, chapter-1.html and chapter-2.html to tmp/site, and print
 | `--title TITLE` | Sets the title, in place of the one found on the title page. |
 | `--buy ADDRESS` | Ends the sample with [a link to the book's page in a shop](#linking-to-a-shop). |
 | `--corrections FILE` | Overrules the guesses, as [described below](#correcting-the-guesses). |
-| `--review FILE` | Saves the list instead of printing it. It replaces any file of that name. It's private, so it can't go in the pages' folder. |
+| `--review FILE` | Saves the list instead of printing it. It replaces any file of that name. It's private, so it can't go in the pages' folder by any route. A link that leads nowhere yet is refused. |
 
 It exits with 0 if it published, 2 for a mistake in the options, and 1 for any other failure. Repeating an option that takes a value, other than `--accept` and `--reject`, is a mistake, even with the same value. The list is written last, so if only that fails, the new pages are already in place.
 

@@ -12,6 +12,7 @@ import ./pages
 import ./paragraphs
 import ./pieces
 import ./review
+import ./routes
 import ./shop { Address }
 import ./site
 
@@ -98,6 +99,10 @@ fn read_book(options: Options) -> Book {
 fn check_review_path(path: Path, options: Options) {
   if io.is_within(path, options.out.path()) {
     fail error.other("--review is private, so it can't be in the folder for the pages")
+  }
+
+  if routes.could_end_up_in(path, options.out.path()) {
+    fail error.other("--review goes through a missing folder, or a link that leads nowhere yet")
   }
 
   if io.is_same_file(path, options.manuscript.path()) {
