@@ -1150,3 +1150,43 @@ test "by any route, the list is saved away from the pages or nothing is written"
     }
   })
 }
+
+const sos = "· · · — — — · · ·"
+const after_colon = "kept as text, since a colon comes before it"
+
+test "the sample doesn't end on the words that introduce a signal" with scenarios {
+  outline = "/^Chapter One|{boat}|^* * *|{climb}|The lamp blinked out its message:|{sos}|{ship}"
+  with_book(sketch(outline), () => {
+    expect publish("--words 60") == listed(
+      "22 of the 60 words allowed, in 1 chapter",
+      "a scene: [… goat, and turned back before she could wave.]",
+      "1 decision to check.\n\nAfter the excerpt, where a break may have been missed\n"
+        + "  [· · · — — — · · …]: {after_colon}",
+    )
+  })
+}
+
+test "a signal, a number and a rule are text after a colon, and asterisks aren't" with scenarios {
+  shown = "The lamp blinked out its message:|{sos}|The timer read:|^10"
+    + "|She wrote out the rules:|!1. Never light the lamp"
+
+  ending = "All that she could think was this:|^* * *|{ship}"
+  with_book(sketch("/^Chapter One|{boat}|{shown}|{climb}|{ending}"), () => {
+    decisions = """
+      3 decisions to check.
+
+      Chapter One
+        [· · · — — — · · …]: {after_colon}
+        [10]: {after_colon}
+        [1. Never light the lamp]: {after_colon}
+      """
+
+    expect publish("--words 90") == listed(
+      "78 of the 90 words allowed, in 1 chapter",
+      "a scene: [All that she could think was this:]",
+      decisions,
+    )
+
+    expect page("chapter-1").contains("<p class=\"prose\">{sos}</p>")
+  })
+}
