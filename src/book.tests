@@ -366,3 +366,47 @@ test "a start on a line that isn't published starts the story at the next" {
   file = "[Go.]: start\n[Go.]: {each("omit", "ornament")}"
   expect corrected_shape("^Chapter 1|P|Go.|P", file) == "#prose"
 }
+
+// What may come after a colon, and whether it means a break even there.
+table Shown | outline: Str    | is_plainly_a_break: Bool = false {
+  sentence  | "Go on."
+  name      | "The Storm"
+  number    | "10"
+  rule      | "1. Never go"
+  prologue  | "Prologue"
+  signal    | "· — ·"
+  blank     | "______"
+  questions | "???"
+  chapter   | "Chapter 2"     | true
+  part      | "Part Two"      | true
+  series    | "BOOK II: Home" | true
+  stars     | "* * *"         | true
+  hash      | "#"             | true
+}
+
+fn outline_of(found: Book) -> List<(Opening, Kind, List<Str>)> {
+  found.blocks.map(block => (block.opens, block.kind, block.doubts.map(doubt => doubt.message)))
+}
+
+// A semicolon is read as a colon is, apart from this rule.
+test "after a colon, a line is read as if she'd corrected it to text, and she's told" {
+  (styling, shown) = (each(Styling.all), each(Shown.all))
+  heading = each("/^Chapter 1", "/^Landfall")
+  (opening, closing) = each(("", "|"), ("", "||"), ("*", "*|"), ("“", "”|"))
+  rest = "{closing}{styling.signs}{shown.outline}|P|{heading}|P"
+  outline = "{heading}|P|{opening}It read:{rest}"
+  unintroduced = book_of(sketch("{heading}|P|{opening}It read;{rest}"))
+
+  was_text = unintroduced.blocks.size == 7 and unintroduced.blocks[3].opens == :nothing
+  is_exempt = styling is :new_page | :heading or shown.is_plainly_a_break
+  var expected = outline_of(unintroduced)
+  if not was_text and not is_exempt {
+    expected = outline_of(corrected(outline, "[{shown.outline}]: text"))
+    expected[3].2.insert(
+      if closing == "||" { 1 } else { 0 },
+      "kept as text, since a colon comes before it",
+    )
+  }
+
+  expect outline_of(book_of(sketch(outline))) == expected
+}
