@@ -50,6 +50,7 @@
 - If a name that the run needs is taken by a file without the generator's tag, nothing is changed, and the file is named along with any changed pages. Under a name that it doesn't need, that file is left alone.
 - While the pages' folder doesn't exist, the list's own folder has to, unless it's above the pages' folder and spelled as in `--out`. Any other missing folder is refused before anything is written, since it could be a link to the new one.
 - A run that fails while writing may leave only the first chapters of the old excerpt or the new one, with no index.
+- The rule on a colon goes by the uncorrected manuscript, so omitting or correcting the paragraph with the colon doesn't change the next line. A line that it keeps as text has no subtitle, and can end with a colon itself.
 - A correction overrules the guesses above on headings, ornaments, gaps and the story's start.
 - A line of corrections begins with its `[`, and its other words are in lowercase. The file may have a byte-order mark, and any system's line endings.
 - A quotation that ends with ` …` also matches a paragraph that has just those words. The list's � stands for the control character or direction mark that it replaced.

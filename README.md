@@ -57,6 +57,16 @@ This is decided once, before any correction, and a `start` overrules it. The lin
 - **A real first chapter that short is left out,** if it has no such label and no page break before it, even at the very top of the manuscript. Its heading may then be taken for the title. Give it a `start`.
 - **A title page can still be published,** with your address, if it has 100 words or is one of those cases. "Part One" under the title is enough, and so is a page break before a title that's taken for a heading. If it would fill two of the sample's pages, only the first is left out. Give a `start` then too.
 
+### After a colon
+After a paragraph of text that ends with a colon, the next line is text, and not a heading or an ornament, even with blank lines between them. If it would have been one, it's listed:
+
+    [10]: kept as text, since a colon comes before it
+
+The exceptions are a line that starts a page, is your word processor's own heading, has a Chapter, Part or Book label, or has only asterisks or `#`. The guess has three limits:
+- **A real break after a colon is missed** unless it's one of those, even `~ ~ ~`, "Prologue" or a numbered chapter. The scene then runs on. Correct the line with `ornament` or `chapter`.
+- **One of the exceptions can still end the sample on the colon,** even if it's only a sign in the story. Correct it with `text` or `same scene`.
+- **Only the next line is covered, and only after `:`,** which closing quotes, brackets or emphasis may follow. The second line of a signal, or a line after "The timer read—", is guessed as any other is.
+
 ### Long titles
 A line of **13 to 40 words** is a heading if it begins with a label other than a bare number, a colon, period, dash or line break sets the label off from its title, and it's centered, large or bold, or starts a page. It's then treated and listed as a shorter heading is. Tabs don't center a line that long. Any other line of over 12 words is text, unless you make it a heading in your word processor. So a plainly typed table of contents can be published, if its long entries come to 100 words, or it mixes short and long ones with blank lines between them.
 
@@ -108,7 +118,7 @@ It exits with 1, changes no file and gives no list if any of these is so. The me
 - The file can't be read, is in the pages' folder, or would be replaced by `--review`.
 
 Corrections have two limits:
-- **`[* * *]` quotes nothing,** since asterisks are ignored. To undo that break, put `same scene` on the paragraph after it. The exception is a manuscript with such a line on the title page or in a table, where the list can quote it. Then it matches every line that has only asterisks and underscores. A paragraph whose first eight words are all asterisks or underscores has to be quoted by its other words.
+- **`[* * *]` quotes nothing,** since asterisks are ignored. To undo that break, put `same scene` on the paragraph after it. The exception is a manuscript with such a line on the title page, in a table or kept as text after a colon, where the list can quote it. Then it matches every line that has only asterisks and underscores. A paragraph whose first eight words are all asterisks or underscores has to be quoted by its other words.
 - **A subtitle is still a heading** once the chapter's heading above it is omitted or made text. It heads that chapter's page, until you correct it too.
 
 ## What's proved

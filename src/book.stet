@@ -40,7 +40,7 @@ pub fn Book.of(all: [Line], given_title: Str? = none, corrections_file: Str = ""
     last Corrections.of(file, searched, found_start) returned asked
       and found_start == first_page.story_start(guessed)
       and file == corrections_file
-      and identical(searched, all)
+      and identical(searched, guessed)
       and last Corrections.apply(applied, original) returned casts
       and identical(applied, asked)
       and identical(original, guessed)
@@ -76,7 +76,7 @@ pub fn Book.of(all: [Line], given_title: Str? = none, corrections_file: Str = ""
 
   guesses = headings.cast(all)
   guessed_start = first_page.story_start(guesses)
-  given = Corrections.of(corrections_file, all, guessed_start)
+  given = Corrections.of(corrections_file, guesses, guessed_start)
   var front = given.apply(guesses)
   story = corrections.without_omitted(front.split_off(given.start else guessed_start))
   found = if given_title is none { front_matter.title(front) } else { none }
@@ -107,7 +107,7 @@ pub fn Book.of(all: [Line], given_title: Str? = none, corrections_file: Str = ""
 }
 
 spec fn without_ornaments(story: [Cast]) -> [Cast] {
-  story.filter(cast => not breaks.is_ornament(cast.line))
+  story.filter(cast => not breaks.is_ornament(cast))
 }
 
 // Whether each block has its line's words, italics and label, and is a heading just if the line is.
@@ -124,8 +124,8 @@ spec fn has_own_words(blocks: [Block], published: [Cast]) -> Bool {
 spec fn marked_starts(story: [Cast]) -> [Bool] {
   last = story.last() else return []
   earlier = story[..story.size - 1]
-  if breaks.is_ornament(last.line) { return marked_starts(earlier) }
-  follows_ornament = earlier.last() is some(above) and breaks.is_ornament(above.line)
+  if breaks.is_ornament(last) { return marked_starts(earlier) }
+  follows_ornament = earlier.last() is some(above) and breaks.is_ornament(above)
   marked_starts(earlier) + [
     last.role != :text
       or last.line.correction == :scene
@@ -179,8 +179,8 @@ pub fn blocks_of(story: [Cast], usual_blanks: Int) -> List<Block> {
       identical(without_ornaments(story[..at])[blocks.size - 1], story[after_last - 1])
     }
 
-    invariant if after_last == at and at > 0 { not breaks.is_ornament(story[at - 1].line) }
-    invariant after_last == at or breaks.is_ornament(story[at - 1].line)
+    invariant if after_last == at and at > 0 { not breaks.is_ornament(story[at - 1]) }
+    invariant after_last == at or breaks.is_ornament(story[at - 1])
     invariant scene_words == last_scene_words(blocks)
     invariant every i in 1..blocks.size {
       if blocks[i].opens != :nothing {
@@ -188,7 +188,7 @@ pub fn blocks_of(story: [Cast], usual_blanks: Int) -> List<Block> {
       }
     }
 
-    if breaks.is_ornament(cast.line) { continue }
+    if breaks.is_ornament(cast) { continue }
     above = story.get(after_last - 1)
     ornaments = story[after_last..at]
     after_last = at + 1
@@ -218,7 +218,7 @@ pub fn blocks_of(story: [Cast], usual_blanks: Int) -> List<Block> {
 
     block.doubts.append(losses_of(ornaments))
     rest = story[at + 1..]
-    if rest.all(later => breaks.is_ornament(later.line)) { block.doubts.append(losses_of(rest)) }
+    if rest.all(later => breaks.is_ornament(later)) { block.doubts.append(losses_of(rest)) }
 
     // These say whether there's a break, whatever an emptied paragraph may have meant.
     if cast.line.correction is some(:chapter | :scene | :same_scene) {
@@ -245,7 +245,7 @@ pub fn first_page_size(story: [Cast]) -> Size {
 
   var follows_text = false
   for at, cast in story {
-    if breaks.is_ornament(cast.line) { continue }
+    if breaks.is_ornament(cast) { continue }
     if follows_text and cast.role != :text and leads_to_chapter(story[at..]) { return at }
     follows_text = cast.role == :text
   }
@@ -256,7 +256,7 @@ pub fn first_page_size(story: [Cast]) -> Size {
 // Whether the headings that `rest` begins with include a chapter's, or what's left of one. An
 // ornament among them only hides one that's a guess.
 fn leads_to_chapter(rest: [Cast]) -> Bool {
-  size = rest.find_where(cast => cast.role == :text and not breaks.is_ornament(cast.line))
+  size = rest.find_where(cast => cast.role == :text and not breaks.is_ornament(cast))
   rest[..size else rest.size].any(cast => cast.line.correction == :chapter)
     or rest.first_where(cast => cast.role != :scene_heading)?.role is some(:chapter | :subtitle)
 }

@@ -275,8 +275,9 @@ test "her word on a scene holds whatever comes before it, and isn't a guess" {
   (line, kind) =
     each(("Go on.", "prose"), (":Go on.", "inset"), ("^Go on", "centered"), ("%Go", "prose"))
   outline = "^Chapter 1|{above}{join}{line}|P"
-  expect corrected_shape(outline, "[Go …]: scene") == "#heading prose ~{kind} prose"
-  expect corrected_shape(outline, "[Go …]: same scene") == "#heading prose {kind} prose"
+  first = if outline.contains(":||^. . .") { "#heading prose centered??" } else { "#heading prose" }
+  expect corrected_shape(outline, "[Go …]: scene") == "{first} ~{kind} prose"
+  expect corrected_shape(outline, "[Go …]: same scene") == "{first} {kind} prose"
 }
 
 test "there's no break to add or remove under a heading or at the story's start" {
@@ -409,4 +410,26 @@ test "after a colon, a line is read as if she'd corrected it to text, and she's 
   }
 
   expect outline_of(book_of(sketch(outline))) == expected
+}
+
+test "a colon only counts at the end of a paragraph of text" {
+  expect shape("^Chapter 1|P|{each("^:::", "It read: go.")}|^10|P").ends_with("~heading prose")
+  expect shape("^Chapter 1:|^Home|P") == "#heading subtitle prose"
+}
+
+test "a line that's kept as text can introduce the next, and has no subtitle" {
+  expect corrected_shape("^Chapter 1|It read:|^Prologue:|^10|P", "")
+    == "#heading prose centered? centered? prose"
+
+  expect corrected_shape("^Chapter 1|It read:|^Prologue|^Home|P", "")
+    == "#heading prose centered? centered? prose"
+}
+
+test "a correction overrules the colon, for just the line that it names" {
+  outline = "^Chapter 1|Sign here:|{each("______", "^10")}|P"
+  quoted = if outline.contains("_") { "[______]" } else { "[10]" }
+  expect corrected_shape(outline, "{quoted}: ornament") == "#heading prose ~prose"
+  expect corrected_shape(outline, "{quoted}: chapter").starts_with("#heading prose #heading")
+  expect not corrected(outline, "{quoted}: text").blocks[2].doubts.has(:after_colon)
+  expect corrected(outline, "[Sign here:]: omit").blocks[1].doubts.has(:after_colon)
 }

@@ -13,16 +13,20 @@ const min_gaps_for_a_habit = 3
 const min_scene_words = 40
 
 // A line such as "* * *". One that has only "…" or a dash is speech, unless it's centered.
-pub fn is_ornament(line: Line) -> Bool {
+pub fn is_ornament(cast: Cast) -> Bool {
   // An ornament isn't published, so it mustn't have a word in it, unless she says that it's one.
-  claim if result and line.correction != :ornament {
-    every char in line.text.chars { not unicode.is_letter(char) and not unicode.is_digit(char) }
+  claim if result and cast.line.correction != :ornament {
+    every char in cast.line.text.chars {
+      not unicode.is_letter(char) and not unicode.is_digit(char)
+    }
   }
 
   // Her word on a line is final.
-  claim if line.correction is not none { result == (line.correction == :ornament) }
+  claim if cast.line.correction is not none { result == (cast.line.correction == :ornament) }
 
+  line = cast.line
   if line.correction is some(correction) { return correction == :ornament }
+  if cast.doubt == :after_colon { return false }
   if line.has_words() or line.paragraph.layout.is_in_table { return false }
   line.look.align == :center or (is_usual_ornament(line) and line.text is not "-" | "–" | "—")
 }

@@ -51,13 +51,13 @@ spec fn are_in_story(by_position: Map<Int, Correction>, start: Int) -> Bool {
   every at, correction in by_position { at >= start or correction is :ornament | :omit }
 }
 
-pub fn Corrections.of(file: Str, all: [Line], guessed_start: Int) -> Corrections {
+pub fn Corrections.of(file: Str, all: [Cast], guessed_start: Int) -> Corrections {
   // Every correction is given to just the lines that it names, or they're all refused.
   claim if succeeds {
     last requests.parse(text, _) returned found
       and text == file
-      and assigns(result.by_position, found, all.map(line => Wording.of(line.text)))
-      and is_asked_start(result.start, found, all.map(line => Wording.of(line.text)))
+      and assigns(result.by_position, found, all.map(cast => Wording.of(cast.line.text)))
+      and is_asked_start(result.start, found, all.map(cast => Wording.of(cast.line.text)))
   }
 
   // None is lost on the title page, where it would have no effect.
@@ -70,7 +70,7 @@ pub fn Corrections.of(file: Str, all: [Line], guessed_start: Int) -> Corrections
   wordings: List<Wording> = if asked.is_empty() {
     []
   } else {
-    all.map(line => Wording.of(line.text))
+    all.map(cast => Wording.of(cast.line.text))
   }
 
   for request in asked {
@@ -85,9 +85,9 @@ pub fn Corrections.of(file: Str, all: [Line], guessed_start: Int) -> Corrections
   Corrections { start, by_position }
 }
 
-// Nothing is left of "* * *" to compare. But the list quotes such a line if it's on the title page
-// or in a table, and the list's quotations have to match.
-fn quotes_nothing(request: Request, all: [Line], wordings: [Wording], guessed_start: Int) -> Bool {
+// Nothing is left of "* * *" to compare. But the list quotes such a line if it's on the title page,
+// in a table or kept as text after a colon, and the list's quotations have to match.
+fn quotes_nothing(request: Request, all: [Cast], wordings: [Wording], guessed_start: Int) -> Bool {
   if not request.quotation.words.is_empty() { return false }
   for at, wording in wordings {
     is_quotable = at < guessed_start or not breaks.is_ornament(all[at])
@@ -250,6 +250,7 @@ spec fn is_kept_from(cast: Cast, story: [Cast], at: Int) -> Bool {
   original = story.get(at) else return false
   gap = joined_gap(story[..at + 1])
   cast.role == original.role
+    and cast.doubt == original.doubt
     and cast.line.paragraph == original.line.paragraph
     and cast.line.text == original.line.text
     and cast.line.look == original.line.look

@@ -6,6 +6,7 @@ pub table Doubt         | message: Str {
   guessed_scene_heading | "taken as the heading of a scene, since it doesn't look like a chapter's"
   guessed_subtitle      | "taken as part of the heading above it"
   not_a_heading         | "kept as text, though it could be a heading"
+  after_colon           | "kept as text, since a colon comes before it"
   blank_break           | "taken as the start of a scene, since blank lines come before it"
   page_break            | "taken as the start of a scene, since a page break comes before it"
   odd_ornament          | "taken as the start of a scene, since an unusual ornament comes before it"
@@ -34,7 +35,7 @@ pub fn Doubt.made_a_break(self) -> Bool {
 
 // Whether deciding otherwise would have made one.
 pub fn Doubt.withheld_a_break(self) -> Bool {
-  self is :not_a_heading | :gap_at_display | :gap_in_sentence | :gap_in_short_scene
+  self is :not_a_heading | :after_colon | :gap_at_display | :gap_in_sentence | :gap_in_short_scene
     | :emptied_paragraph
 }
 

@@ -1,5 +1,6 @@
 // Finds the headings. Lines that could be one are grouped by their look, and the likeliest group
 // shows what this manuscript's chapter headings look like.
+import ./breaks
 import ./doubts { Doubt }
 import ./lines { Line, Look }
 
@@ -39,6 +40,13 @@ pub fn cast(all: [Line]) -> List<Cast> {
   // The harm: the excerpt could stop before an ordinary paragraph that was taken for a heading.
   claim every cast in result { cast.role == :text or is_set_apart(cast.line) }
 
+  // Or it could stop on a colon, or drop what that introduces.
+  claim every at in 1..result.size {
+    if introduces(result[at - 1], all[at]) and all[at].correction is none {
+      result[at].role == :text and not breaks.is_ornament(result[at])
+    }
+  }
+
   candidates = find_candidates(all)
   habit = chapter_habit(all, candidates)
   var casts = List<Cast>()
@@ -51,10 +59,31 @@ pub fn cast(all: [Line]) -> List<Cast> {
       judge(line, habit, casts)
     }
 
-    casts.push(Cast { line, role, doubt })
+    guess = Cast { line, role, doubt }
+    is_break = role != :text or breaks.is_ornament(guess)
+    if is_break and casts.last() is some(above) and introduces(above, line) {
+      casts.push(Cast { line, role: :text, doubt: :after_colon })
+    } else {
+      casts.push(guess)
+    }
   }
 
   casts
+}
+
+// Whether the line is what a colon leads up to, as a signal, a timer or a list of rules is.
+fn introduces(above: Cast, line: Line) -> Bool {
+  above.role == :text
+    and above.line.ending() == ':'
+    and not breaks.is_ornament(above)
+    and not is_plainly_a_break(line)
+}
+
+fn is_plainly_a_break(line: Line) -> Bool {
+  line.starts_page
+    or line.paragraph.layout.is_heading
+    or line.label?.kind is some(:chapter | :part)
+    or line.text.chars.all(char => char is '*' | '#' or char.is_space())
 }
 
 // Whether the line has a label such as "Chapter 1", "Part Two" or "Prologue", and not just a
