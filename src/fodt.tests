@@ -13,6 +13,8 @@ const hand_formatting = """
   <style:style style:name="roman" style:family="text"><style:text-properties fo:font-style="normal"/></style:style>
   <style:style style:name="b" style:family="text"><style:text-properties fo:font-weight="bold"/></style:style>
   <style:style style:name="u" style:family="text"><style:text-properties style:text-underline-style="solid"/></style:style>
+  <style:style style:name="up" style:family="text"><style:text-properties style:text-position="super 58%"/></style:style>
+  <style:style style:name="down" style:family="text"><style:text-properties style:text-position="-33% 58%"/></style:style>
   <style:style style:name="struck" style:family="text"><style:text-properties style:text-line-through-style="solid"/></style:style>
   <style:style style:name="hidden" style:family="text"><style:text-properties text:display="none"/></style:style>
   <style:style style:name="large" style:family="text"><style:text-properties fo:font-size="150%"/></style:style>

@@ -1190,3 +1190,15 @@ test "a signal, a number and a rule are text after a colon, and asterisks aren't
     expect page("chapter-1").contains("<p class=\"prose\">{sos}</p>")
   })
 }
+
+test "a raised or lowered figure stays so on the page, and is plain in the list" with scenarios {
+  odds = "The odds of CO{span("down", "2")} were one in 10{span("up", "6")}."
+  with_book(sketch("/^Chapter One|{boat}|{odds}"), () => {
+    expect publish("--words 100") == listed(
+      "30 of the 100 words allowed, in 1 chapter",
+      "the manuscript: [The odds of CO2 were one in 106.]",
+    )
+
+    expect page("chapter-1").contains("The odds of CO<sub>2</sub> were one in 10<sup>6</sup>.")
+  })
+}
