@@ -19,7 +19,15 @@ pub type Edit =
   | deleted(Person, Marking)
   | overruled(inserter: Person, deleter: Person, Marking, Listing)
 
-pub type Lettering = roman | italic | asterisks | underlined
+pub type Emphasis = roman | italic | asterisks | underlined
+
+pub table Height | style: Str | sign: Str {
+  level          | ""         | ""
+  raised         | "up"       | "^"
+  lowered        | "down"     | ","
+}
+
+pub data Lettering { emphasis: Emphasis, height: Height }
 
 // What a title or a heading is made of. A comment or hidden text may come before each word.
 pub type Aside = nothing | comment | hidden
@@ -46,7 +54,8 @@ pub type Step =
   | divider(Divider, Edit)
   | aside(Aside)
 
-// A word, with / before it if it's italic, or else the start of a scene or a chapter.
+// A word, after its height's sign and a / if it's italic, or else the start of a scene or a
+// chapter.
 pub type Token = word(Text) | scene | chapter
 
 pub data Manuscript {
@@ -95,7 +104,7 @@ fn Manuscript.phrase(
     word = "{name}p{at}"
     xml.add(@track_words(tracking, aside_xml(aside) + " " + word_xml(word, lettering)))
     if is_kept(tracking, accepted) {
-      words.push(:word(if lettering is :italic | :asterisks { "/{word}" } else { word }))
+      words.push(token_for(word, lettering.emphasis is :italic | :asterisks, lettering.height))
     }
   }
 
@@ -135,7 +144,7 @@ fn Manuscript.take_step(edit self, step: Step, name: Str, accepted: [Person]) ->
     :aside(aside) => aside_xml(aside)
     :word(lettering, tracking) => {
       if is_kept(tracking, accepted) {
-        @tokens.push(:word(if lettering == :roman { name } else { "/{name}" }))
+        @tokens.push(token_for(name, lettering.emphasis != :roman, lettering.height))
       }
 
       @track_words(tracking, " " + word_xml(name, lettering))
@@ -225,13 +234,19 @@ fn is_kept(tracking: Edit, accepted: [Person]) -> Bool {
   }
 }
 
+fn token_for(word: Str, is_italic: Bool, height: Height) -> Token {
+  :word("{height.sign}{if is_italic { "/" } else { "" }}{word}")
+}
+
 fn word_xml(word: Str, lettering: Lettering) -> Text {
-  match lettering {
+  xml: Text = match lettering.emphasis {
     :roman => word
     :italic => span("i", word)
     :asterisks => "*{word}*"
     :underlined => span("u", word)
   }
+
+  if lettering.height == :level { xml } else { span(lettering.height.style, xml) }
 }
 
 fn aside_xml(aside: Aside) -> Text {
@@ -374,9 +389,11 @@ pub fn Manuscript.offer(self, published: [Token], allowance: Int, address: Str) 
   }
 }
 
-// A browser's tab has no italics, and nor has the list.
+const signs = ascii_set("^,/")
+
+// A browser's tab has no italics and nothing raised or lowered, and nor has the list.
 pub fn in_roman(tokens: [Token]) -> List<Token> {
-  tokens.map(token => if token is :word(word) { :word(word.trim_prefix("/")) } else { token })
+  tokens.map(token => if token is :word(word) { :word(word[word.skip(0, signs)..]) } else { token })
 }
 
 // All that's on one page.
@@ -438,14 +455,20 @@ fn between(page: Str, start: Str, end: Str) -> Str {
 
 fn tokens_in(html: Str) -> List<Token> {
   parts = html.split('<').list()
-  var tokens = words_of(parts[0]), is_italic = false
+  var tokens = words_of(parts[0]), is_italic = false, height = Height.level
   for part in parts[1..] {
     (tag, text) = part.cut('>')
     if tag == "hr" { tokens.push(:scene) }
     if tag is "em" | "/em" { is_italic = tag == "em" }
-    for word in (text else "").words() {
-      tokens.push(:word(if is_italic { "/{word}" } else { word }))
+    if tag is "sup" | "/sup" {
+      height = if tag == "sup" { :raised } else { :level }
     }
+
+    if tag is "sub" | "/sub" {
+      height = if tag == "sub" { :lowered } else { :level }
+    }
+
+    for word in (text else "").words() { tokens.push(token_for(word, is_italic, height)) }
   }
 
   tokens
