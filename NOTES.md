@@ -8,7 +8,7 @@
 2. The excerpt always ends where a scene or a chapter ends, at the last such place that is permitted and within the allowance.
 3. My private comments never reach the pages.
 4. An edit that I discarded never reaches the pages, and no edit is settled without my say.
-5. Published words keep their order and their italics.
+5. Published words keep their order and their italics, and stay raised or lowered.
 6. Publishing again leaves nothing of the earlier excerpt, and never harms a file of my own.
 7. Blank lines or a page break alone never end a scene of under 40 words.
 8. The excerpt never ends on a part's page of under 100 words, unless the manuscript does.
@@ -44,6 +44,7 @@
 - A first page of under 100 words is left out whole, even a "Book One" or "Part One" on it, if it has a title or a byline with no chapter and no sentence of 8 words under them.
 - In telling a short first page from the title page, all of its headings count, even a scene's. An empty last chapter isn't a page that follows it, and nor is a short part's page before one, since no allowance would publish them.
 - Bold is kept outside headings, and `**this**` becomes bold. Underlining in a heading or a link isn't emphasis. An asterisk with no partner is published as typed. Two short blanks in a paragraph, as in `___shire` and `18___`, can be read as a pair, which is listed.
+- Raised or lowered text has the browser's usual height and size, whatever percentage the file gives. The browser's tab has it level.
 - A span takes only a text style, so a paragraph's style doesn't make it italic.
 - A table's cells and a list's items are published as paragraphs.
 - The list covers the title page, the excerpt, what was left out just after it, and breaks that may have been missed between its end and the allowance.

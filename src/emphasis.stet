@@ -14,10 +14,12 @@ spec fn without_markers(glyphs: [Glyph]) -> [Glyph] {
   glyphs.filter(glyph => glyph.char != '*' and glyph.char != '_')
 }
 
-// Whether these have the same characters in the same order, and no italics were lost.
+// Whether these have the same characters in the same order and positions, and no italics were lost.
 spec fn is_faithful(after: [Glyph], before: [Glyph]) -> Bool {
   after.size == before.size and every i in 0..before.size {
-    after[i].char == before[i].char and (after[i].is_italic or not before[i].is_italic)
+    after[i].char == before[i].char
+      and after[i].position == before[i].position
+      and (after[i].is_italic or not before[i].is_italic)
   }
 }
 
@@ -49,6 +51,7 @@ pub fn infer(glyphs: [Glyph], underlining_is_emphasis: Bool) -> List<Glyph> {
       char: glyph.char,
       is_italic: glyph.is_italic or meaning.is_italic or is_underlined,
       is_bold: glyph.is_bold or meaning.is_bold,
+      position: glyph.position,
     })
   }
 

@@ -1,44 +1,60 @@
-// Turns text into HTML that shows it with its italics, and joins such pieces of HTML.
+// Turns text into HTML that shows it with its italics, raised or lowered, and joins such HTML.
 import markup
 import ./paragraphs { Glyph }
-import ./screen { Mark, shows }
+import ./screen { Face, Mark, shows }
+import ./styles { Position }
 
-// Each character in order, and italic just if it's meant to be.
-pub spec fn lettered(glyphs: [Glyph]) -> [Mark] {
-  glyphs.flat_map(glyph => screen.marks("{glyph.char}".bytes, glyph.is_italic))
+spec fn face_of(glyph: Glyph) -> Face {
+  Face { is_italic: glyph.is_italic, position: glyph.position }
 }
 
-proof fn lettered_alike(run: [Glyph], is_italic: Bool) {
-  require every glyph in run { glyph.is_italic == is_italic }
-  claim lettered(run) == screen.marks(run.flat_map(glyph => "{glyph.char}".bytes), is_italic)
+// Each character in order, and italic, raised or lowered just if it's meant to be.
+pub spec fn lettered(glyphs: [Glyph]) -> [Mark] {
+  glyphs.flat_map(glyph => screen.marks("{glyph.char}".bytes, face_of(glyph)))
+}
 
-  if run.size > 0 { lettered_alike(run[..run.size - 1], is_italic) }
+proof fn lettered_alike(run: [Glyph], face: Face) {
+  require every glyph in run { face_of(glyph) == face }
+  claim lettered(run) == screen.marks(run.flat_map(glyph => "{glyph.char}".bytes), face)
+
+  if run.size > 0 { lettered_alike(run[..run.size - 1], face) }
 }
 
 pub fn glyphs_html(glyphs: [Glyph], shows_bold: Bool) -> Html {
   claim shows(result.text(), lettered(glyphs))
 
   var html: Html = ""
-  runs = glyphs.chunks_by(glyph => (glyph.is_italic, glyph.is_bold and shows_bold))
+  runs = glyphs.chunks_by(glyph => (glyph.is_italic, glyph.position, glyph.is_bold and shows_bold))
   for at, run in runs {
     invariant shows(html.text(), lettered(runs[..at].flat_map(done => done)))
 
-    append(edit html, run_html(run, run[0].is_italic, run[0].is_bold and shows_bold))
+    append(
+      edit html,
+      run_html(run, run[0].is_italic, run[0].position, run[0].is_bold and shows_bold),
+    )
   }
 
   html
 }
 
-fn run_html(run: [Glyph], is_italic: Bool, is_bold: Bool) -> Html {
-  proved require every glyph in run { glyph.is_italic == is_italic }
+fn run_html(run: [Glyph], is_italic: Bool, position: Position, is_bold: Bool) -> Html {
+  proved require every glyph in run { glyph.is_italic == is_italic and glyph.position == position }
   claim shows(result.text(), lettered(run))
 
   text = paragraphs.plain_text(run)
   var html = text_html(text)
-  proof lettered_alike(run, is_italic)
+  proof lettered_alike(run, Face { is_italic, position })
+  prove screen.draws(html.text(), Face { is_italic, position }, lettered(run))
   if is_italic {
-    proof screen.emphasized(html.text(), text)
+    proof screen.emphasized(html.text(), position, lettered(run))
     html = "<em>{html}</em>"
+  }
+
+  proof screen.shifted(html.text(), position, lettered(run))
+  match position {
+    :level => {}
+    :raised => html = "<sup>{html}</sup>"
+    :lowered => html = "<sub>{html}</sub>"
   }
 
   if is_bold {

@@ -1,7 +1,7 @@
 // Gathers pieces into paragraphs, and tidies the spaces in them.
 import unicode
 import ./pieces { Loss, Piece }
-import ./styles { Format, Layout }
+import ./styles { Format, Layout, Position }
 
 // A line break is '\n'.
 pub data Glyph {
@@ -9,6 +9,7 @@ pub data Glyph {
   is_italic: Bool = false,
   is_bold: Bool = false,
   is_underlined: Bool = false,
+  position: Position = :level,
 }
 
 pub data Paragraph {
@@ -58,6 +59,7 @@ spec fn in_format(chars: [Char], format: Format) -> [Glyph] {
     is_italic: format.is_italic,
     is_bold: format.is_bold,
     is_underlined: format.is_underlined,
+    position: format.position,
   })
 }
 
@@ -94,8 +96,8 @@ spec fn adds_no_gap(paragraph: Paragraph, own: [Piece]) -> Bool {
 }
 
 pub fn gather(all: [Piece]) -> List<Paragraph> {
-  // Each paragraph has the words that she typed in it, in order and with their italics. No word is
-  // split in two or joined to the next.
+  // Each paragraph has the words that she typed in it, in order and with their italics and
+  // positions. No word is split in two or joined to the next.
   claim ended(all).size <= result.size <= ended(all).size + 1
   claim every at, own in ended(all) { has_same_words(result[at].glyphs, typed(own)) }
 
@@ -155,7 +157,7 @@ pub fn gather(all: [Piece]) -> List<Paragraph> {
 fn Paragraph.add_text(edit self, text: Str, format: Format) {
   claim wording(@glyphs) == wording(old @glyphs + in_format(text.chars.remaining(), format))
 
-  Format { is_italic, is_bold, is_underlined, .. } = format
+  Format { is_italic, is_bold, is_underlined, position, .. } = format
   spec var done: [Char] = []
   for char in text.chars {
     invariant done + _rest.chars.remaining() == text.chars.remaining()
@@ -163,7 +165,7 @@ fn Paragraph.add_text(edit self, text: Str, format: Format) {
 
     spec done = done + [char]
 
-    glyph = Glyph { char, is_italic, is_bold, is_underlined }
+    glyph = Glyph { char, is_italic, is_bold, is_underlined, position }
     if char is ' ' | '\t' | '\r' | '\n' {
       // In OpenDocument, any run of these is one space, and it doesn't indent a paragraph.
       @add_space(Glyph { ..glyph, char: ' ' }, 0)

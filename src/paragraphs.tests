@@ -148,3 +148,14 @@ test "a hidden paragraph in a footnote doesn't hide the story's" {
 test "a heading's automatic number isn't joined to its first word" {
   expect texts("<text:h><text:number>3</text:number>Home</text:h>") == ["3 Home"]
 }
+
+test "a position is inherited until a style sets another, and leaves the text's size alone" {
+  level = `<style:style style:name="level" style:family="text">`
+    + `<style:text-properties style:text-position="0% 100%"/></style:style>`
+
+  body = p(span("up", "a{span("i", "b")}{span("down", "c")}{span("level", "d")}") + "e")
+  [found] =
+    gather(pieces.of_document(Document.parse(file(body, level)))) else panic("one paragraph")
+  expect found.glyphs.map(glyph => glyph.position) == [:raised, :raised, :lowered, :level, :level]
+  expect found.points == 12
+}

@@ -3,6 +3,8 @@ import unicode
 import ./document { Document }
 import ./etree { Element }
 
+pub type Position = level | raised | lowered
+
 // How a stretch of characters looks.
 pub data Format {
   is_italic: Bool = false,
@@ -10,6 +12,7 @@ pub data Format {
   is_complex_italic: Bool = false,
   is_bold: Bool = false,
   is_underlined: Bool = false,
+  position: Position = :level,
   is_struck: Bool = false,
   is_hidden: Bool = false,
   points: Int = 12,
@@ -148,6 +151,7 @@ fn Style.change_format(self, edit format: Format) {
       "fo:font-weight" => format.is_bold = value is "bold" | "600" | "700" | "800" | "900"
       "style:text-underline-style" => format.is_underlined = value != "none"
       "style:text-line-through-style" => format.is_struck = value != "none"
+      "style:text-position" => if position(value) is some(found) { format.position = found }
       "text:display" => format.is_hidden = value != "true"
       "fo:font-size" => if font_size(value, format.points) is some(size) { format.points = size }
       else => {}
@@ -165,6 +169,15 @@ fn Style.change_layout(self, edit layout: Layout) {
       else => {}
     }
   }
+}
+
+// As in "super 58%" or "-33% 58%", whose second part is only the text's size.
+fn position(value: Str) -> Position? {
+  height = try value.words().first()
+  if height == "super" { return :raised }
+  if height == "sub" { return :lowered }
+  percent = try (try height.strip_suffix("%")).to_float()
+  if percent > 0 { :raised } else if percent < 0 { :lowered } else { :level }
 }
 
 table alignment(value: Str) -> Align {

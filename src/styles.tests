@@ -69,3 +69,16 @@ test "a missing style, a cycle and an odd size do no harm" {
 
 expect length("0.5in") == 36 and length("-3pt") == -3
 expect length("100%") is none and length("in") is none
+
+test position {
+  "super 58%" => :raised
+  "super"     => :raised
+  "33% 100%"  => :raised
+  "+0.5%"     => :raised
+  "sub 58%"   => :lowered
+  "-33% 58%"  => :lowered
+  "0% 58%"    => :level
+  "-0.0%"     => :level
+  "high"      => none
+  ""          => none
+}

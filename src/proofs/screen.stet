@@ -8,20 +8,20 @@ proof fn reads_on(start: Place, a: [u8], b: [u8]) {
   if b.size > 0 { reads_on(start, a, b[..b.size - 1]) }
 }
 
-proof fn unfinished(token: [u8], size: Int, is_italic: Bool) {
+proof fn unfinished(token: [u8], size: Int, face: Face) {
   require 0 <= size <= token.size, every end in 1..=size { not is_whole(token[..end]) }
-  claim place_after(outside(is_italic), token[..size]) == Place { markup: token[..size], is_italic }
-  claim seen(outside(is_italic), token[..size]).size == 0
+  claim place_after(outside(face), token[..size]) == Place { markup: token[..size], face }
+  claim seen(outside(face), token[..size]).size == 0
 
-  if size > 0 { unfinished(token, size - 1, is_italic) }
+  if size > 0 { unfinished(token, size - 1, face) }
 }
 
-proof fn one_token(token: [u8], is_italic: Bool) {
+proof fn one_token(token: [u8], face: Face) {
   require token.size > 0, is_whole(token), every end in 1..token.size { not is_whole(token[..end]) }
-  claim place_after(outside(is_italic), token) == after_token(token, is_italic)
-  claim seen(outside(is_italic), token) == marks(meaning(token), is_italic)
+  claim place_after(outside(face), token) == after_token(token, face)
+  claim seen(outside(face), token) == marks(meaning(token), face)
 
-  unfinished(token, token.size - 1, is_italic)
+  unfinished(token, token.size - 1, face)
 }
 
 pub proof fn joined(a: [u8], b: [u8]) {
@@ -29,7 +29,7 @@ pub proof fn joined(a: [u8], b: [u8]) {
     is_closed(a + b) == is_closed(b) and shown(a + b) == shown(a) + shown(b)
   }
 
-  reads_on(outside(false), a, b)
+  reads_on(outside(Face {}), a, b)
 }
 
 pub proof fn framed(before: [u8], html: [u8], after: [u8]) {
@@ -44,25 +44,51 @@ pub proof fn silent(tag: [u8]) {
   require tag.size > 5, tag[0] == '<', tag.last() == '>', not tag[..tag.size - 1].has('>')
   claim shows(tag, [])
 
-  one_token(tag, false)
+  one_token(tag, Face {})
 }
 
-pub proof fn emphasized(html: [u8], text: [u8]) {
-  require spells(html, text)
-  claim shows("<em>".bytes + html + "</em>".bytes, marks(text, true))
+proof fn tagged(open: [u8], html: [u8], close: [u8], around: Face, within: Face, expected: [Mark]) {
+  require draws(html, within, expected)
+  require place_after(outside(around), open) == outside(within),
+    seen(outside(around), open).size == 0
+  require place_after(outside(within), close) == outside(around),
+    seen(outside(within), close).size == 0
+  claim draws(open + html + close, around, expected)
 
-  one_token("<em>", false)
-  one_token("</em>", true)
-  reads_on(outside(false), "<em>", html)
-  reads_on(outside(false), "<em>".bytes + html, "</em>")
+  reads_on(outside(around), open, html)
+  reads_on(outside(around), open + html, close)
+}
+
+pub proof fn emphasized(html: [u8], position: Position, expected: [Mark]) {
+  require draws(html, Face { is_italic: true, position }, expected)
+  claim draws("<em>".bytes + html + "</em>".bytes, Face { position }, expected)
+
+  one_token("<em>", Face { position })
+  one_token("</em>", Face { is_italic: true, position })
+  tagged("<em>", html, "</em>", Face { position }, Face { is_italic: true, position }, expected)
+}
+
+pub proof fn shifted(html: [u8], position: Position, expected: [Mark]) {
+  require draws(html, Face { position }, expected)
+  claim if position == :raised { shows("<sup>".bytes + html + "</sup>".bytes, expected) }
+  claim if position == :lowered { shows("<sub>".bytes + html + "</sub>".bytes, expected) }
+
+  if position == :level { return }
+  open: [u8] = if position == :raised { "<sup>" } else { "<sub>" }
+  close: [u8] = if position == :raised { "</sup>" } else { "</sub>" }
+  one_token(open, Face {})
+  one_token(close, Face { position })
+  tagged(open, html, close, Face {}, Face { position }, expected)
 }
 
 pub proof fn spells_more(html: [u8], text: [u8], more_html: [u8], more_text: [u8]) {
   require spells(html, text), spells(more_html, more_text)
   claim spells(html + more_html, text + more_text)
 
-  reads_on(outside(false), html, more_html)
-  reads_on(outside(true), html, more_html)
+  reads_on(outside(Face {}), html, more_html)
+  prove every face: Face { draws(html + more_html, face, marks(text + more_text, face)) } by {
+    reads_on(outside(face), html, more_html)
+  }
 }
 
 pub proof fn escaped(text: [u8]) {
@@ -94,6 +120,6 @@ proof fn escaped_byte(byte: u8) {
     else => [byte]
   }
 
-  one_token(token, false)
-  one_token(token, true)
+  one_token(token, Face {})
+  prove every face: Face { draws(token, face, marks([byte], face)) } by { one_token(token, face) }
 }
