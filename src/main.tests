@@ -1202,3 +1202,17 @@ test "a raised or lowered figure stays so on the page, and is plain in the list"
     expect page("chapter-1").contains("The odds of CO<sub>2</sub> were one in 10<sup>6</sup>.")
   })
 }
+
+test "striking a word with both its spaces doesn't join its neighbors" with scenarios {
+  odds = "The odds of CO{span("down", "2")} were one in 10{span("up", "6")}."
+  with_book(sketch("/^Chapter One|{boat}|She saw the{span("struck", " big ")}dog.|{odds}"), () => {
+    expect publish("--words 100") == listed(
+      "34 of the 100 words allowed, in 1 chapter",
+      "the manuscript: [The odds of CO2 were one in 106.]",
+      "1 decision to check.\n\nChapter One\n"
+        + "  [She saw the dog.]: struck-through text was left out, here or just before",
+    )
+
+    expect page("chapter-1").contains("She saw the dog.")
+  })
+}
