@@ -23,7 +23,8 @@
 ## Other rules
 - Words are counted on the high side. The title and the headings count toward the allowance, and so do both halves of `wait—no`, `wait--no` or `wait…no`, and each Chinese, Japanese, Thai, Lao, Khmer or Burmese character, even a vowel sign or a tone mark. A title or a heading counts once, though the index and the browser's tab repeat it. Ornaments, the links between pages, "Continue with" and "Buy the book" don't count.
 - A labeled heading is listed as a guess if its number isn't the next one, or words run on from it, unless it starts a page or is the word processor's own heading.
-- Text that she struck through by hand is left out and listed, even where it's meant as an effect. Spaces and line breaks that are struck through or hidden are left out too.
+- Text that she struck through by hand is left out and listed, even where it's meant as an effect. Spaces and line breaks that are struck through or hidden are left out too, with the one exception in README.md.
+- In that exception, a tab or a line break is a space, any other character makes a word, and an accent goes with its letter. It looks at the text once the edits are settled, and past anything else that's left out.
 - If the whole manuscript fits the allowance, all of it is published, and the list says so.
 - A name after `--accept` or `--reject` has to be spelled exactly as the file has it, and has to have edits. A comment isn't one. Edits with no author belong to "Unknown Author".
 - Text that one person inserted and another deleted is published only if the insertion is accepted and the deletion is rejected.

@@ -44,7 +44,7 @@ Each page ends with a checksum of its name and its contents. If a page that the 
 - **Scenes** start after an ornament such as `* * *` or `#`, a page break, or more blank lines than you usually leave. Blank lines or a page break end a scene only if it has at least 40 words.
 - **Italics** come from italic type, underlining, `*asterisks*` and `_underscores_`.
 - **Raised and lowered text** stays so on the pages, in the index and in the link to the shop. Counts, quotations and the list read it as ordinary text, so 10⁶ typed that way is quoted as `106`.
-- **Left out** are comments, the title page apart from its title, hidden or struck-through text, footnotes and pictures.
+- **Left out** are comments, the title page apart from its title, hidden or struck-through text, footnotes and pictures. Struck-through words with a space at each end leave one space, if a letter or a digit is directly on each side.
 
 All of this section is about the guesses. To overrule one, [write a correction](#correcting-the-guesses), or make the manuscript plainer: center a "Chapter 3", or type `* * *` at a scene break. The allowance and the rule for a part's page still apply.
 

@@ -4,6 +4,7 @@ import ./document { Document }
 import ./lines { Line }
 import ./paragraphs
 import ./pieces
+import ./strikes
 
 // Every file has these automatic styles.
 const hand_formatting = """
@@ -101,7 +102,8 @@ fn style_for(signs: Str) -> Str {
 }
 
 pub fn lines_of(body: Str) -> List<Line> {
-  lines.describe(paragraphs.gather(pieces.of_document(Document.parse(file(body)))))
+  all = pieces.of_document(Document.parse(file(body)))
+  lines.describe(paragraphs.gather(strikes.part_words(all)))
 }
 
 pub fn book_of(body: Str) -> Book { Book.of(lines_of(body)) }

@@ -15,6 +15,7 @@ import ./review
 import ./routes
 import ./shop { Address }
 import ./site
+import ./strikes
 
 // Publishes the opening of a manuscript (.fodt) as web pages, ending at a scene or chapter break.
 data Options {
@@ -47,6 +48,10 @@ Options is cli.Cli {
 fn read_book(options: Options) -> Book {
   // Paragraphs are made only of what's left once the edits are settled by her options.
   claim before paragraphs.gather(kept) {
+    last strikes.part_words(_) returned parted and identical(kept, parted)
+  }
+
+  claim before strikes.part_words(kept) {
     last edits.settle(_, given) returned left
       and identical(kept, left)
       and given.accepted == options.accept
@@ -92,7 +97,11 @@ fn read_book(options: Options) -> Book {
   corrections_file = if options.corrections is some(file) { io.read_text(file.path()) } else { "" }
   source = Document.parse(io.read(options.manuscript.path()))
   settled = edits.settle(pieces.of_document(source), directions)
-  Book.of(lines.describe(paragraphs.gather(settled)), options.title, corrections_file)
+  Book.of(
+    lines.describe(paragraphs.gather(strikes.part_words(settled))),
+    options.title,
+    corrections_file,
+  )
 }
 
 // The review quotes her title page and unpublished text, so it mustn't be uploaded with the pages.

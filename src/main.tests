@@ -1216,3 +1216,12 @@ test "striking a word with both its spaces doesn't join its neighbors" with scen
     expect page("chapter-1").contains("She saw the dog.")
   })
 }
+
+test "whether struck words leave a space depends on the settled text" with scenarios {
+  inserted = "{start("new")}{each("old ", span("struck", "old"))}{end("new")}"
+  text = "She saw the{span("struck", " big ")}{inserted}dog."
+  with_book(region("new", change("insertion", "Ed")) + sketch("^Chapter 1|{text}"), () => {
+    expect publish("--words 9 --reject Ed").exit_code == 0
+    expect page("chapter-1").contains(">She saw the dog.<")
+  })
+}

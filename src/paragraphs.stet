@@ -70,7 +70,7 @@ spec fn typed(all: [Piece]) -> [Glyph] {
   match last.content {
     :text(text, format) => earlier + in_format(text.chars.remaining(), format)
     :spaces(_) | :line_break => earlier + [Glyph { char: ' ' }]
-    :loss(_) | :rejoin | :paragraph_end(_) => earlier
+    :loss(_) | :struck_space | :rejoin | :paragraph_end(_) => earlier
   }
 }
 
@@ -141,6 +141,7 @@ pub fn gather(all: [Piece]) -> List<Paragraph> {
       :spaces(columns) => open.add_space(Glyph { char: ' ' }, columns)
       :line_break => open.add_line_break()
       :loss(loss) => _ = open.losses.push_unique(loss)
+      :struck_space => _ = open.losses.push_unique(:struck_text)
       :rejoin => is_rejoined = true
       :paragraph_end(had_text) => {
         if had_text and open.glyphs.is_empty() { open.losses.push(:emptied_paragraph) }

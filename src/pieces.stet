@@ -23,6 +23,7 @@ pub type Content =
   | paragraph_end(had_text: Bool)  // before any edits were settled
   | rejoin  // Deleted paragraphs end here, and what follows belongs to the last of them.
   | loss(Loss)
+  | struck_space  // It's lost as struck words are, unless two other words need it between them.
 
 // `layout` is that of the paragraph in which the piece was written.
 pub data Piece { content: Content, layout: Layout, changes: List<Change> }
@@ -77,7 +78,8 @@ fn Reader.read_children(edit self, parent: Element, scope: Scope) {
         @read_element(element, scope)
 
         // What's left out between paragraphs is one by itself, or it would fill a blank line.
-        if not scope.is_in_paragraph and @pieces[size..].last()?.content is some(:loss(_)) {
+        if not scope.is_in_paragraph
+            and @pieces[size..].last()?.content is some(:loss(_) | :struck_space) {
           @add(:paragraph_end(false), scope)
         }
       }
@@ -198,7 +200,11 @@ fn Reader.format(self, scope: Scope) -> Format {
 }
 
 fn Reader.add_spacing(edit self, take spacing: Content, scope: Scope) {
-  @add(if loss_from(@format(scope)) is some(loss) { :loss(loss) } else { spacing }, scope)
+  match loss_from(@format(scope)) {
+    none => @add(spacing, scope)
+    some(:struck_text) => @add(:struck_space, scope)
+    some(loss) => @add(:loss(loss), scope)
+  }
 }
 
 fn Reader.add_text(edit self, text: Str, scope: Scope) {
@@ -208,8 +214,18 @@ fn Reader.add_text(edit self, text: Str, scope: Scope) {
   }
 
   format = @format(scope)
-  if loss_from(format) is some(loss) { return @add(:loss(loss), scope) }
-  for (stretch, own) in format.stretches(text) { @add(:text(stretch, own), scope) }
+  match loss_from(format) {
+    none => for (stretch, own) in format.stretches(text) { @add(:text(stretch, own), scope) }
+    some(:struck_text) => @add_struck_text(text, scope)
+    some(loss) => @add(:loss(loss), scope)
+  }
+}
+
+fn Reader.add_struck_text(edit self, text: Str, scope: Scope) {
+  if text.chars.first()?.is_space() == true { @add(:struck_space, scope) }
+  if text.chars.all(char => char.is_space()) { return }
+  @add(:loss(:struck_text), scope)
+  if text.chars.last()?.is_space() == true { @add(:struck_space, scope) }
 }
 
 fn loss_from(format: Format) -> Loss? {
