@@ -65,6 +65,8 @@ pub fn Corrections.of(file: Str, all: [Cast], guessed_start: Int) -> Corrections
     are_in_story(result.by_position, result.start else guessed_start)
   }
 
+  claim if file == "" { succeeds }
+
   var faults: Faults = Map()
   asked = requests.parse(file, edit faults)
   wordings: List<Wording> = if asked.is_empty() {

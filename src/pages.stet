@@ -174,8 +174,12 @@ fn index_html(title: [Glyph], all: [List<Block>], buy: Address?) -> Html {
 
   heading = if title.is_empty() { text_html(untitled_label) } else { glyphs_html(title, false) }
   var html = enclose("<h1>", heading, "</h1>\n")
-  append(edit html, enclose("<ol>\n", entries_html(all), "</ol>\n"))
+  prove shows(html.text(), title_text(title) + roman("\n"))
+  entries = enclose("<ol>\n", entries_html(all), "</ol>\n")
+  prove shows(entries.text(), on_own_lines(entries_text(all)))
+  append(edit html, entries)
   append(edit html, offer(buy, next: []))
+  prove shows("<main>\n", roman("\n")) and shows("</main>\n", roman("\n"))
   enclose("<main>\n", html, "</main>\n")
 }
 

@@ -7,16 +7,23 @@ import ./pieces { Piece }
 // How much of a word, a struck space, struck words and another struck space has just gone by.
 type Stage = nothing | word | first_space | struck_words | last_space(at: Int)
 
+spec fn only_restores_spaces(after: [Piece], before: [Piece]) -> Bool {
+  after.size == before.size and every at, piece in before {
+    identical(after[at], piece)
+      or (piece.content == :struck_space
+        and identical(after[at], Piece { ..piece, content: :spaces(1) }))
+  }
+}
+
 pub fn part_words(take all: List<Piece>) -> List<Piece> {
   // Nothing changes, except that a struck space may be published.
-  claim result.size == (old all).size and every at, piece in old all {
-    identical(result[at], piece)
-      or (piece.content == :struck_space
-        and identical(result[at], Piece { ..piece, content: :spaces(1) }))
-  }
+  claim only_restores_spaces(result, old all)
 
   var stage = Stage.nothing
   for at in 0..all.size {
+    invariant only_restores_spaces(all, old all)
+    invariant if stage is :last_space(i) { 0 <= i < at and (old all)[i].content == :struck_space }
+
     if stage is :last_space(space)
         and all[at].content is :text(text, _)
         and text.chars.first() is some(first)
