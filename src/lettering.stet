@@ -44,7 +44,6 @@ fn run_html(run: [Glyph], is_italic: Bool, position: Position, is_bold: Bool) ->
   text = paragraphs.plain_text(run)
   var html = text_html(text)
   proof lettered_alike(run, Face { is_italic, position })
-  prove screen.draws(html.text(), Face { is_italic, position }, lettered(run))
   if is_italic {
     proof screen.emphasized(html.text(), position, lettered(run))
     html = "<em>{html}</em>"

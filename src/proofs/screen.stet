@@ -63,8 +63,6 @@ pub proof fn emphasized(html: [u8], position: Position, expected: [Mark]) {
   require draws(html, Face { is_italic: true, position }, expected)
   claim draws("<em>".bytes + html + "</em>".bytes, Face { position }, expected)
 
-  one_token("<em>", Face { position })
-  one_token("</em>", Face { is_italic: true, position })
   tagged("<em>", html, "</em>", Face { position }, Face { is_italic: true, position }, expected)
 }
 
@@ -77,7 +75,6 @@ pub proof fn shifted(html: [u8], position: Position, expected: [Mark]) {
   open: [u8] = if position == :raised { "<sup>" } else { "<sub>" }
   close: [u8] = if position == :raised { "</sup>" } else { "</sub>" }
   one_token(open, Face {})
-  one_token(close, Face { position })
   tagged(open, html, close, Face {}, Face { position }, expected)
 }
 
@@ -85,7 +82,6 @@ pub proof fn spells_more(html: [u8], text: [u8], more_html: [u8], more_text: [u8
   require spells(html, text), spells(more_html, more_text)
   claim spells(html + more_html, text + more_text)
 
-  reads_on(outside(Face {}), html, more_html)
   prove every face: Face { draws(html + more_html, face, marks(text + more_text, face)) } by {
     reads_on(outside(face), html, more_html)
   }
@@ -120,6 +116,5 @@ proof fn escaped_byte(byte: u8) {
     else => [byte]
   }
 
-  one_token(token, Face {})
   prove every face: Face { draws(token, face, marks([byte], face)) } by { one_token(token, face) }
 }
