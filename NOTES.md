@@ -16,7 +16,7 @@
 10. Every correction is obeyed on just the paragraphs that it names, or nothing is published.
 11. Nothing that I omit reaches the pages, nor anything before my start but the title.
 12. Both links to the shop lead to exactly the address that I gave, and nothing in it is read as markup.
-13. Without `--buy`, the pages and the list are as they were before that option: nothing in them links to a shop or comes from the link.
+13. Without `--buy`, the pages and the list are as they'd be if there were no such option: nothing in them links to a shop or comes from the link.
 14. Without a `start`, the sample never opens with a short page that the title page's rule in README.md leaves out.
 15. The list is never saved among the pages.
 

@@ -23,7 +23,7 @@ That writes index.html, chapter-1.html and chapter-2.html to tmp/site, and print
 | `--title TITLE` | Sets the title, in place of the one found on the title page. |
 | `--buy ADDRESS` | Ends the sample with [a link to the book's page in a shop](#linking-to-a-shop). |
 | `--corrections FILE` | Overrules the guesses, as [described below](#correcting-the-guesses). |
-| `--review FILE` | Saves the list instead of printing it. It replaces any file of that name. It's private, so it can't go in the pages' folder by any route. A link that leads nowhere yet is refused. |
+| `--review FILE` | Saves the list instead of printing it. It replaces any file of that name. It's private, so it can't go in the pages' folder by any route. A link that leads nowhere yet is refused. Where your shell redirects a printed list isn't checked. |
 
 It exits with 0 if it published, 2 for a mistake in the options, and 1 for any other failure. Repeating an option that takes a value, other than `--accept` and `--reject`, is a mistake, even with the same value. The list is written last, so if only that fails, the new pages are already in place.
 
@@ -124,7 +124,7 @@ Corrections have two limits:
 
 ## What's proved
 Each rule below holds for every manuscript. Three gaps apply to many of them, and [the next section](#whats-only-tested) lists all that's only tested.
-- **Reading the file is only tested.** The proofs start from the text, italics and tracked edits that were read from it.
+- **Reading the file is only tested.** The proofs start from the text, its italics and positions, and the tracked edits that were read from it.
 - **No guess is proved right.** Here a heading, an ornament, a label or a boundary is whatever was taken for one, and the story starts where it was taken to. So it isn't proved that the sample ends where you meant a scene to, that a line dropped as an ornament was one, or, without a `start`, that your title page and address stay off the pages.
 - **The rules on pages cover the body of each page that this run writes.** They don't cover the browser's tab, or anything else in the folder, such as a chapter left from an earlier run.
 
@@ -146,9 +146,10 @@ Each rule below holds for every manuscript. Three gaps apply to many of them, an
   - It has at most 12 words, and stands out, has a label or starts a page.
   - It has at most 40 words, stands out or starts a page, and has a label set off from a title. A bare number won't do as that label.
 - Unless you correct it, a line that has a letter or a digit is never taken for an ornament.
+- A line that a colon was found to introduce is never guessed to be a heading or an ornament. Finding those lines is only tested.
 
 **The link to the shop**
-- If the excerpt ends just before a chapter whose headings fit the allowance too, the last page's link reads "Continue with " and all of those headings, with their italics. Otherwise it reads "Buy the book". Without `--buy`, no page shows either.
+- If the excerpt ends just before a chapter whose headings fit the allowance too, the last page's link reads "Continue with " and all of those headings, with their italics and any raised or lowered text. Otherwise it reads "Buy the book". Without `--buy`, no page shows either.
 - The last chapter's page and the index each have a link to exactly your address. Nothing in the address shows on the page or is read as markup. That the wording is inside that link, and that there's no other link to the shop, are only tested.
 
 **Corrections**
@@ -162,23 +163,25 @@ Each rule below holds for every manuscript. Three gaps apply to many of them, an
 - Every comment in the margin is cut out before the chapters are made. A note typed into the text isn't a comment.
 - Settling keeps exactly the text that your options keep, in order, and never settles an edit that they don't cover. Paragraphs are made only of what it kept.
 
-**Order and italics**
-- Each paragraph has the words that settling kept in it, in order and with their italics. No word is split or joined to the next. Only spacing and invisible characters can change.
+**Order, italics, and raised or lowered text**
+- Each paragraph has the words that settling kept in it, in order, with their italics, and raised or lowered as they were. No word is split or joined to the next. Only spacing and invisible characters can change.
+- Of struck-through text, nothing but a space is ever put back. When one is, and so that words aren't split or joined there, is only tested.
 - From the story's start, each paragraph that has text and isn't an ornament or omitted becomes one paragraph or heading, in order. A title that was found has the words of one of your lines.
-- Reading typed emphasis removes nothing but asterisks and underscores, moves nothing, and loses no italic type. A paragraph with no asterisk, underscore or underlining is left alone.
-- On the chapters' pages and the index, each character is in its place, and is italic just if it's italic in the excerpt. Nothing that you typed is read as markup.
+- Reading typed emphasis removes nothing but asterisks and underscores, moves nothing, loses no italic type, and doesn't change what's raised or lowered. A paragraph with no asterisk, underscore or underlining is left alone.
+- On the chapters' pages and the index, each character is in its place, and is italic, raised or lowered just if it's so in the excerpt. Nothing that you typed is read as markup.
 
 **Your files**
 - Writing the pages overwrites no file. It removes only old pages that have just passed the checksum's test, and the hidden files of unfinished saves. That a changed page fails that test is only tested.
 - Nothing else is written but the list, which replaces any file that `--review` names. That the list never replaces your manuscript, or goes in the pages' folder, is only tested.
 - A run that's refused for a file in the way saves and removes nothing in the folder.
 
-What a page "shows" is worked out from the bytes of its body by a small model of a browser, in src/screen.stet. That knows tags, character references, `<em>` and `<hr>`. It knows nothing of attributes or the style sheet. The shop's address is decoded by the standard library's model of a quoted attribute.
+What a page "shows" is worked out from the bytes of its body by a small model of a browser, in src/screen.stet. That knows tags, character references, `<em>`, `<sup>`, `<sub>` and `<hr>`. It knows nothing of attributes or the style sheet. The shop's address is decoded by the standard library's model of a quoted attribute.
 
 ## What's only tested
-- Python's XML parsing, and reading text out of the XML: its order, its styles and so its italics, whether a paragraph had text, and which text each tracked edit covers. So keeping a discarded edit off the pages is only proved from there on.
-- Leaving out hidden text, and remarks attached to tracked edits.
+- Python's XML parsing, and reading text out of the XML: its order, its styles and so what's italic, raised or lowered, whether a paragraph had text, and which text each tracked edit covers. So keeping a discarded edit off the pages is only proved from there on.
+- Leaving out hidden or struck-through text, and remarks attached to tracked edits.
 - The guesswork: how a line looks, what label it has, which lines that could be headings or ornaments are, the usual spacing, where the story starts, and which line is the title.
+- That a short first page is left out as the title page, with each exception, and that a line kept as text after a colon is listed.
 - That a long title is taken for a heading, and is read and listed as a short one is.
 - That a gap does end a scene of 40 words or more, and that one which comes sooner is listed.
 - Which asterisks and underscores are emphasis, that underlining becomes italics, and bold.
@@ -194,4 +197,4 @@ What a page "shows" is worked out from the bytes of its body by a small model of
 - That the checksum's test passes an untouched page and fails any other, and that each page that fails it is named and stops the run.
 - Removing all of the earlier excerpt, and what a failed run, a killed one or two at once leave behind.
 
-The whole command is compared with a plain model on generated manuscripts, which reads back each page's text, italics, tab and links, with and without `--buy`. Those manuscripts have title pages, parts, corrections of each kind, deletions of both forms, edits on top of another person's, and comments, hidden text and edits in their titles and headings. It's also run on one of a million words, which takes 2 to 3 seconds, with no corrections or with 2,000. Python's HTML parser reads those pages back, and a shop's address that has every punctuation mark. The test manuscripts were written to the OpenDocument format by hand or by script, and none was saved by a word processor. No test opens a page in a browser.
+The whole command is compared with a plain model on generated manuscripts, which reads back each page's text, italics, raised and lowered words, tab and links, with and without `--buy`. Those manuscripts have title pages, parts, corrections of each kind, deletions of both forms, edits on top of another person's, and comments, hidden text and edits in their titles and headings. It's also run on one of a million words, which takes 2 to 3 seconds, with no corrections or with 2,000. Python's HTML parser reads those pages back, and a shop's address that has every punctuation mark. The test manuscripts were written to the OpenDocument format by hand or by script, and none was saved by a word processor. No test opens a page in a browser.
