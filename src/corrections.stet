@@ -106,6 +106,8 @@ fn find_start(asked: [Request], all: [Wording], edit faults: Faults) -> Int? {
     (old faults).is_empty() and is_asked_start(result, asked, all)
   }
 
+  claim if asked.size == 0 { identical(faults, old faults) }
+
   starts = asked.filter(request => request.correction == :start)
   var possible = List<Int>()
   for done, request in starts {
@@ -140,6 +142,8 @@ fn assign(
   claim if faults.is_empty() {
     (old faults).is_empty() and assigns(result, asked, all) and are_in_story(result, story_start)
   }
+
+  claim if asked.size == 0 { identical(faults, old faults) }
 
   var by_position = Map<Int, Correction>(), line_numbers = Map<Int, Int>()
   for done, request in asked {

@@ -364,7 +364,10 @@ fn block_html(block: Block) -> Html {
   }
 
   var html: Html = if block.opens == :scene { "<hr>\n" } else { "" }
-  append(edit html, enclose(paragraph_tag(block.kind), text, "</p>\n"))
+  prove shows(html.text(), roman(if block.opens == :scene { "* * *\n" } else { "" }))
+  paragraph = enclose(paragraph_tag(block.kind), text, "</p>\n")
+  prove shows(paragraph.text(), lettered(block.glyphs) + roman("\n"))
+  append(edit html, paragraph)
   html
 }
 

@@ -49,6 +49,8 @@ pub fn Problem.reason(self) -> Text {
 }
 
 pub fn parse(file: Str, edit faults: Faults) -> List<Request> {
+  claim if file == "" { result.size == 0 and identical(faults, old faults) }
+
   // If a carriage return didn't end a line, a comment could swallow the corrections after it.
   text = file.replace("\r\n", "\n").replace("\r", "\n")
   var requests = List<Request>()
