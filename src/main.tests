@@ -1225,3 +1225,148 @@ test "whether struck words leave a space depends on the settled text" with scena
     expect page("chapter-1").contains(">She saw the dog.<")
   })
 }
+
+// Ed has inserted "great ", and Ann has deleted " at once".
+fn book_with_two_editors() -> Text {
+  edited = "She lit the {start("a")}great {end("a")}lamp{fodt.mark("b")}{comment("Too flat?")}."
+  region("a", change("insertion", "Ed"))
+    + region("b", change("deletion", "Ann", p("<text:s/>at once")))
+    + sketch("/^Chapter One|{boat}|{edited}")
+}
+
+test "one editor's edits are accepted and another's rejected, without the comment" with scenarios {
+  with_book(book_with_two_editors(), () => {
+    expect publish("--words 100 --accept Ed --reject Ann") == listed(
+      "29 of the 100 words allowed, in 1 chapter",
+      "the manuscript: [She lit the great lamp at once.]",
+    )
+
+    expect page("chapter-1").contains(">She lit the great lamp at once.</p>")
+    expect not page("chapter-1").contains("flat")
+  })
+}
+
+test "nothing is written while one editor's edits are unsettled" with scenarios {
+  with_book(book_with_two_editors(), () => {
+    before = disk_contents()
+    expect publish("--words 100 --accept Ed") == refusal(
+      "\"Ann\" has tracked edits. Settle them with --accept NAME, --reject NAME or --edits"
+    )
+
+    expect disk_contents() == before
+  })
+}
+
+test "emphasis, a stray asterisk, a typed note and a footnote are each listed" with scenarios {
+  footnote = "<text:note><text:note-body>{p("A net.")}</text:note-body></text:note>"
+  text = "It was *late*.|She would {span("u", "not")}.|The inn had 5*.|Oil cost TK."
+  with_book(sketch("/^Chapter One|{boat}|{text}|The goat ate.{footnote}"), () => {
+    decisions = """
+      5 decisions to check.
+
+      Chapter One
+        [It was late.]: asterisks or underscores were taken as emphasis
+        [She would not.]: underlining was taken as italics
+        [The inn had 5*.]: an asterisk or an underscore has no partner, and was kept as typed
+        [Oil cost TK.]: published as written, though it has brackets, TK or TODO, as a note to yourself might
+        [The goat ate.]: a footnote was left out
+      """
+
+    expect publish("--words 100") == listed(
+      "38 of the 100 words allowed, in 1 chapter",
+      "the manuscript: [The goat ate.]",
+      decisions,
+    )
+
+    html = page("chapter-1")
+    expect html.contains("<em>late</em>") and html.contains("<em>not</em>")
+    expect not html.contains("A net.")
+  })
+}
+
+test "an unusual ornament, a table and a stop at a scene's number are listed" with scenarios {
+  cells = ["Oil", "Wicks"].map(text => "<table:table-cell>{p(text)}</table:table-cell>").join("")
+  body = sketch("/^Chapter One|{boat}|^☙|{climb}")
+    + "<table:table><table:table-row>{cells}</table:table-row></table:table>"
+    + sketch("^2|{ship}")
+
+  with_book(body, () => {
+    expected = """
+      Published 44 of the 60 words allowed, in 1 chapter.
+      It stops at the end of a scene: [Wicks]
+      That break is a guess. [2]: taken as the heading of a scene, since it doesn't look like a chapter's
+
+      2 decisions to check.
+
+      Chapter One
+        [She climbed the path to the lighthouse, knocked …]: taken as the start of a scene, since an unusual ornament comes before it
+        [Oil]: a table starts here, and its cells were published as paragraphs
+
+      """
+
+    expect publish("--words 60") == CommandResult { stdout: expected }
+  })
+}
+
+test "a subtitle heads its chapter once the heading above it is omitted" with scenarios {
+  with_book(sketch("/^+Landfall|^Spring|{boat}|/^+Tom Dies|^Autumn|{ship}"), () => {
+    decisions = """
+      3 decisions to check.
+
+      Landfall · Spring
+        [Landfall]: taken as a chapter's heading, from how it looks
+        [Spring]: taken as part of the heading above it
+
+      Autumn
+        [Autumn]: taken as a chapter's heading, from how it looks
+      """
+
+    expect publish_corrected("[Tom Dies]: omit\n", "--words 100")
+      == listed("43 of the 100 words allowed, in 2 chapters", ends_with_ship, decisions)
+
+    expect not (page("chapter-1") + page("chapter-2") + page("index")).contains("Tom Dies")
+  })
+}
+
+test "an emptied paragraph is listed, unless a correction settles the gap" with scenarios {
+  (rain, snow) = ("{start("a")}It rained.{end("a")}", "{start("b")}It snowed.{end("b")}")
+  body = region("a", change("insertion", "Ed"))
+    + region("b", change("insertion", "Ed"))
+    + sketch("/^Chapter One|{boat}|{rain}|{climb}|{snow}|{ship}")
+
+  with_book(body, () => {
+    decisions = """
+      1 decision to check.
+
+      Chapter One
+        [At midnight there was a ship, and it …]: settling the edits emptied the paragraph before this, which wasn't taken as a gap
+      """
+
+    expect publish_corrected("[She climbed the path …]: same scene\n", "--words 100 --edits reject")
+      == listed("62 of the 100 words allowed, in 1 chapter", ends_with_ship, decisions)
+  })
+}
+
+test "a title that she gives can leave the link no room for the next heading" with scenarios {
+  with_book(sketch("/^Chapter One|{boat}|{climb}|/^Chapter Two|{ship}"), () => {
+    expect publish("--words 46 --title 'The Unlit Lamp' --buy {shop_address}")
+      == CommandResult { stdout: listed_with_link(45, 46, "Buy the book") }
+
+    expect not (page("chapter-1") + page("index")).contains("Chapter Two")
+  })
+}
+
+test "the manuscript's first line doesn't start a page without a page break" with scenarios {
+  with_book(sketch("^1|{boat}|/^2|{ship}"), () => {
+    decisions = """
+      2 decisions to check.
+
+      Before the story
+        [1]: left out, as part of the title page
+        [The boat put Ida ashore at dusk, with …]: left out, as part of the title page
+      """
+
+    expect publish("--words 100 --title 'The Unlit Lamp'")
+      == listed("24 of the 100 words allowed, in 1 chapter", ends_with_ship, decisions)
+  })
+}
