@@ -6,7 +6,7 @@ import ./doubts { Doubt }
 import ./emphasis
 import ./first_page
 import ./front_matter
-import ./headings { Cast }
+import ./roles { Cast }
 import ./labels
 import ./lines { Line }
 import ./paragraphs { Glyph }
@@ -36,7 +36,7 @@ pub data Book {
 
 pub fn Book.of(all: [Line], given_title: Str? = none, corrections_file: Str = "") -> Book {
   // The blocks are the story's lines as they're corrected, from her start or else the guessed one.
-  claim if succeeds and headings.cast(all) returns guessed {
+  claim if succeeds and roles.cast(all) returns guessed {
     last Corrections.of(file, searched, found_start) returned asked
       and found_start == first_page.story_start(guessed)
       and file == corrections_file
@@ -74,7 +74,7 @@ pub fn Book.of(all: [Line], given_title: Str? = none, corrections_file: Str = ""
     }
   }
 
-  guesses = headings.cast(all)
+  guesses = roles.cast(all)
   guessed_start = first_page.story_start(guesses)
   given = Corrections.of(corrections_file, guesses, guessed_start)
   var front = given.apply(guesses)

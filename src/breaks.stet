@@ -1,7 +1,7 @@
 // Decides where one scene ends and the next begins.
 import unicode
 import ./doubts { Doubt }
-import ./headings { Cast }
+import ./roles { Cast }
 import ./lines { Line }
 
 pub data Decision { is_break: Bool, doubt: Doubt? = none }

@@ -10,7 +10,7 @@ test "what counts as an ornament" {
   expect at_ornament(line_of("^. . .")) == Decision { is_break: true, doubt: :odd_ornament }
 }
 
-fn usual(outline: Str) -> Int { usual_gap(headings.cast(lines_of(sketch(outline)))) }
+fn usual(outline: Str) -> Int { usual_gap(roles.cast(lines_of(sketch(outline)))) }
 
 test "blank lines are only a habit if most paragraphs have them" {
   expect usual("P||P||P||P||||P") == 1

@@ -1,6 +1,6 @@
 // Works out which correction each of the manuscript's lines gets, or else refuses them all.
 import ./breaks
-import ./headings { Cast }
+import ./roles { Cast }
 import ./lines { Gap, Line }
 import ./pieces { Loss }
 import ./quotations { Wording }

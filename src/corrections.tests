@@ -4,7 +4,7 @@ import ./fodt { comment, lines_of, p, sketch, span }
 const draft = "^The Light|Go.|/^Chapter 1|Go.|Go on.|^* * *|Go.|Stop."
 
 fn found_in(body: Str, file: Str) -> Corrections {
-  Corrections.of(file, headings.cast(lines_of(body)), 2)
+  Corrections.of(file, roles.cast(lines_of(body)), 2)
 }
 
 fn named(file: Str) -> List<Int> { found_in(sketch(draft), file).by_position.keys().sorted() }

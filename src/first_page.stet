@@ -3,7 +3,7 @@
 import ./book
 import ./excerpt { Excerpt }
 import ./front_matter
-import ./headings { Cast }
+import ./roles { Cast }
 
 // Returns the position of the story's first line, unless she corrects it.
 pub fn story_start(guesses: [Cast]) -> Size {

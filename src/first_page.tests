@@ -2,7 +2,7 @@ import ./book { Block, Book }
 import ./excerpt { Excerpt }
 import ./fodt { lines_of, sketch }
 import ./front_matter
-import ./headings
+import ./roles
 import ./lines { Line }
 import ./pages
 import ./paragraphs
@@ -59,7 +59,7 @@ fn check_opening(written: [(Item, Bool)]) {
   outline =
     written.map(((item, starts_page)) => (if starts_page { "/" } else { "" }) + item.outline)
   all = lines_of(sketch(outline.join("|")))
-  at = front_matter.first_guess(headings.cast(all))
+  at = front_matter.first_guess(roles.cast(all))
   story = all[at..]
   first = story.find_where(line => line.has_words()) else return
 

@@ -1,7 +1,7 @@
 // Finds where the story begins. What comes before may have her address and her agent's name, so
 // only the title is taken from it.
 import unicode
-import ./headings { Cast }
+import ./roles { Cast }
 import ./lines { Line }
 
 // This much prose before the first heading is the story's opening, and not a dedication.
@@ -124,7 +124,7 @@ fn could_be_title(line: Line) -> Bool {
     and line.is_short()
     and line.has_words()
     and not line.is_byline()
-    and not headings.is_named(line)
+    and not roles.is_named(line)
     and line.ending() != '.'
     and not line.text.has('@')
 }

@@ -2,7 +2,7 @@ import ./fodt { lines_of, prose, sketch }
 
 // The title, and the first guess at the story's first line.
 fn opening(outline: Str) -> Text {
-  casts = headings.cast(lines_of(sketch(outline)))
+  casts = roles.cast(lines_of(sketch(outline)))
   start = first_guess(casts)
   first = casts.get(start)?.line.text else "-"
   "{title(casts[..start])?.text else "-"} / {if first == prose { "P" } else { first }}"
@@ -26,7 +26,7 @@ test "the largest line is the title, unless one has the title's style" {
   expect opening("^Jane Doe||^+The Light|/^Chapter 1|P") == "The Light / Chapter 1"
   expect opening("^jane@example.com|/^Chapter 1|P") == "- / Chapter 1"
 
-  var casts = headings.cast(lines_of(sketch("The Light|^+Jane Doe")))
+  var casts = roles.cast(lines_of(sketch("The Light|^+Jane Doe")))
   casts[0].line.paragraph.layout.is_title = true
   expect title(casts)?.text == "The Light"
 }
