@@ -106,9 +106,7 @@ pub fn Book.of(all: [Line], given_title: Str? = none, corrections_file: Str = ""
   }
 }
 
-spec fn without_ornaments(story: [Cast]) -> [Cast] {
-  story.filter(cast => not breaks.is_ornament(cast))
-}
+spec fn without_ornaments(story: [Cast]) -> [Cast] { story.filter(cast => cast.role != :ornament) }
 
 // Whether each block has its line's words, italics and label, and is a heading just if the line is.
 spec fn has_own_words(blocks: [Block], published: [Cast]) -> Bool {
@@ -124,8 +122,8 @@ spec fn has_own_words(blocks: [Block], published: [Cast]) -> Bool {
 spec fn marked_starts(story: [Cast]) -> [Bool] {
   last = story.last() else return []
   earlier = story[..story.size - 1]
-  if breaks.is_ornament(last) { return marked_starts(earlier) }
-  follows_ornament = earlier.last() is some(above) and breaks.is_ornament(above)
+  if last.role == :ornament { return marked_starts(earlier) }
+  follows_ornament = earlier.last()?.role == :ornament
   marked_starts(earlier) + [
     last.role != :text
       or last.line.correction == :scene
@@ -179,8 +177,8 @@ pub fn blocks_of(story: [Cast], usual_blanks: Int) -> List<Block> {
       identical(without_ornaments(story[..at])[blocks.size - 1], story[after_last - 1])
     }
 
-    invariant if after_last == at and at > 0 { not breaks.is_ornament(story[at - 1]) }
-    invariant after_last == at or breaks.is_ornament(story[at - 1])
+    invariant if after_last == at and at > 0 { story[at - 1].role != :ornament }
+    invariant after_last == at or story[at - 1].role == :ornament
     invariant scene_words == last_scene_words(blocks)
     invariant every i in 1..blocks.size {
       if blocks[i].opens != :nothing {
@@ -188,7 +186,7 @@ pub fn blocks_of(story: [Cast], usual_blanks: Int) -> List<Block> {
       }
     }
 
-    if breaks.is_ornament(cast) { continue }
+    if cast.role == :ornament { continue }
     above = story.get(after_last - 1)
     ornaments = story[after_last..at]
     after_last = at + 1
@@ -218,7 +216,7 @@ pub fn blocks_of(story: [Cast], usual_blanks: Int) -> List<Block> {
 
     block.doubts.append(losses_of(ornaments))
     rest = story[at + 1..]
-    if rest.all(later => breaks.is_ornament(later)) { block.doubts.append(losses_of(rest)) }
+    if rest.all(later => later.role == :ornament) { block.doubts.append(losses_of(rest)) }
 
     // These say whether there's a break, whatever an emptied paragraph may have meant.
     if cast.line.correction is some(:chapter | :scene | :same_scene) {
@@ -245,7 +243,7 @@ pub fn first_page_size(story: [Cast]) -> Size {
 
   var follows_text = false
   for at, cast in story {
-    if breaks.is_ornament(cast) { continue }
+    if cast.role == :ornament { continue }
     if follows_text and cast.role != :text and leads_to_chapter(story[at..]) { return at }
     follows_text = cast.role == :text
   }
@@ -256,7 +254,7 @@ pub fn first_page_size(story: [Cast]) -> Size {
 // Whether the headings that `rest` begins with include a chapter's, or what's left of one. An
 // ornament among them only hides one that's a guess.
 fn leads_to_chapter(rest: [Cast]) -> Bool {
-  size = rest.find_where(cast => cast.role == :text and not breaks.is_ornament(cast))
+  size = rest.find_where(cast => cast.role == :text)
   rest[..size else rest.size].any(cast => cast.line.correction == :chapter)
     or rest.first_where(cast => cast.role != :scene_heading)?.role is some(:chapter | :subtitle)
 }

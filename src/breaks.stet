@@ -3,37 +3,14 @@ import unicode
 import ./doubts { Doubt }
 import ./roles { Cast }
 import ./lines { Line }
+import ./ornaments { is_usual }
 
 pub data Decision { is_break: Bool, doubt: Doubt? = none }
 
-const ornament_chars = "*#~-–—_=+•·§⁂⁎∗＊✱✦◆◇❖❦❧"
 const min_gaps_for_a_habit = 3
 
 // Less than this before a gap may be just a dateline, a narrator's name or an epigraph.
 const min_scene_words = 40
-
-// A line such as "* * *". One that has only "…" or a dash is speech, unless it's centered.
-pub fn is_ornament(cast: Cast) -> Bool {
-  // An ornament isn't published, so it mustn't have a word in it, unless she says that it's one.
-  claim if result and cast.line.correction != :ornament {
-    every char in cast.line.text.chars {
-      not unicode.is_letter(char) and not unicode.is_digit(char)
-    }
-  }
-
-  // Her word on a line is final.
-  claim if cast.line.correction is not none { result == (cast.line.correction == :ornament) }
-
-  line = cast.line
-  if line.correction is some(correction) { return correction == :ornament }
-  if cast.doubt == :after_colon { return false }
-  if line.has_words() or line.paragraph.layout.is_in_table { return false }
-  line.look.align == :center or (is_usual_ornament(line) and line.text is not "-" | "–" | "—")
-}
-
-fn is_usual_ornament(line: Line) -> Bool {
-  line.text.chars.all(char => char.is_space() or ornament_chars.chars.has(char))
-}
 
 // Some writers leave blank lines between all of their paragraphs. Returns how many, if most
 // paragraphs of prose have the same number before them.
@@ -74,7 +51,7 @@ pub fn decide(
 }
 
 fn at_ornament(ornament: Line) -> Decision {
-  Decision { is_break: true, doubt: if is_usual_ornament(ornament) { none } else { :odd_ornament } }
+  Decision { is_break: true, doubt: if is_usual(ornament) { none } else { :odd_ornament } }
 }
 
 // For two lines of text with no ornament between them. The scene has `scene_words` by the end of

@@ -1,11 +1,8 @@
 import ./fodt { lines_of, sketch }
 
 fn line_of(outline: Str) -> Line { lines_of(sketch(outline))[0] }
-fn cast_of(outline: Str) -> Cast { Cast { line: line_of(outline), role: :text } }
 
-test "what counts as an ornament" {
-  expect is_ornament(cast_of(each("* * *", "#", "^***", "---", "~ ⁂ ~", "^. . .", "^☙")))
-  expect not is_ornament(cast_of(each("…", "“?”", "—", "😀", "^*a*", "^7")))
+test "a break at an unusual ornament is a guess" {
   expect at_ornament(line_of("^* * *")) == Decision { is_break: true }
   expect at_ornament(line_of("^. . .")) == Decision { is_break: true, doubt: :odd_ornament }
 }

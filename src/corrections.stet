@@ -1,6 +1,5 @@
 // Works out which correction each of the manuscript's lines gets, or else refuses them all.
-import ./breaks
-import ./roles { Cast }
+import ./roles { Cast, Role }
 import ./lines { Gap, Line }
 import ./pieces { Loss }
 import ./quotations { Wording }
@@ -92,7 +91,7 @@ pub fn Corrections.of(file: Str, all: [Cast], guessed_start: Int) -> Corrections
 fn quotes_nothing(request: Request, all: [Cast], wordings: [Wording], guessed_start: Int) -> Bool {
   if not request.quotation.words.is_empty() { return false }
   for at, wording in wordings {
-    is_quotable = at < guessed_start or not breaks.is_ornament(all[at])
+    is_quotable = at < guessed_start or all[at].role != :ornament
     if is_quotable and request.quotation.matches(wording) { return false }
   }
 
@@ -207,6 +206,7 @@ spec fn is_corrected(cast: Cast, guess: Cast, correction: Correction?) -> Bool {
     and match correction {
       none => cast.role == guess.role and cast.doubt == guess.doubt
       some(:chapter) => cast.role == :chapter and cast.doubt is none
+      some(:ornament) => cast.role == :ornament and cast.doubt is none
       some(_) => cast.role == :text and cast.doubt is none
     }
 }
@@ -222,11 +222,17 @@ pub fn Corrections.apply(self, take casts: List<Cast>) -> List<Cast> {
 
     correction = @by_position.get(at) else continue
     cast.line.correction = correction
-    cast.role = if correction == :chapter { :chapter } else { :text }
+    cast.role = role_given_by(correction)
     cast.doubt = none
   }
 
   casts
+}
+
+table role_given_by(correction: Correction) -> Role {
+  :chapter  => :chapter
+  :ornament => :ornament
+  else      => :text
 }
 
 // The gap before the last of these lines, along with those of any omitted lines just above it.

@@ -20,7 +20,7 @@ pub fn story_start(guesses: [Cast]) -> Size {
 
 // Blank lines only part scenes, so her usual spacing doesn't matter to either of these.
 fn could_be_title_page(page: [Cast]) -> Bool {
-  page.first_where(cast => cast.role != :text)?.line.starts_page != true
+  page.first_where(cast => cast.role.is_heading())?.line.starts_page != true
     and not page.any(has_story_label)
     and excerpt.is_short(book.blocks_of(page, usual_blanks: 0))
 }
@@ -35,7 +35,7 @@ fn has_a_page(rest: [Cast]) -> Bool {
 }
 
 fn has_story_label(cast: Cast) -> Bool {
-  cast.role != :text
+  cast.role.is_heading()
     and cast.line.label is some(label)
     and label.kind != :number
     and not label.is_book

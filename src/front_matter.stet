@@ -28,7 +28,7 @@ fn title_page_size(casts: [Cast]) -> Size {
   page = casts[..size]
   if page.sum(cast => cast.line.word_count) >= min_opening_words { return 0 }
 
-  top = page.find_where(cast => cast.role != :text or could_be_title(cast.line)) else return 0
+  top = page.find_where(cast => cast.role.is_heading() or could_be_title(cast.line)) else return 0
   is_titled = could_be_title(page[top].line) or page.any(names_author)
   has_story = page[top..].any(cast => is_sentence(cast) or is_surely_a_chapter(cast))
   if is_titled and not has_story { size } else { 0 }
@@ -37,7 +37,7 @@ fn title_page_size(casts: [Cast]) -> Size {
 // "Book One", "Seven" and "Prologue to Murder" have labels too, but could be on a title page.
 fn is_surely_a_chapter(cast: Cast) -> Bool {
   label = cast.line.label else return false
-  cast.role != :text and match label.kind {
+  cast.role.is_heading() and match label.kind {
     :chapter => true
     :part => false
     :named => label.tail != :run_on
@@ -55,14 +55,15 @@ fn first_story_line(casts: [Cast]) -> Size {
     start -= 1
   }
 
-  while start > 0 and casts[start - 1].role != :text and not casts[start].line.starts_page {
+  while start > 0 and casts[start - 1].role.is_heading() and not casts[start].line.starts_page {
     start -= 1
   }
 
   start
 }
 
-fn is_prose(cast: Cast) -> Bool { cast.role == :text and cast.line.is_prose() }
+// An ornament can pass too, as a row of dashes does.
+fn is_prose(cast: Cast) -> Bool { not cast.role.is_heading() and cast.line.is_prose() }
 
 fn is_sentence(cast: Cast) -> Bool {
   is_prose(cast) and cast.line.word_count >= min_sentence_words
@@ -89,7 +90,8 @@ fn first_chapter(casts: [Cast]) -> Size? {
     if has_byline and not is_surely_a_chapter(cast) { continue }
 
     is_chapter = if cast.line.label is some(label) {
-      own.any(next => next.role == :text) or (label.kind == :part and not lists_chapters(rest))
+      own.any(next => not next.role.is_heading())
+        or (label.kind == :part and not lists_chapters(rest))
     } else {
       page.any(is_prose) and (labeled is none or labeled?.line.look == cast.line.look)
     }
@@ -104,7 +106,7 @@ fn first_chapter(casts: [Cast]) -> Size? {
 
 // Whether these begin with several chapters that have no text, as a table of contents does.
 fn lists_chapters(casts: [Cast]) -> Bool {
-  in_a_row = casts[..casts.find_where(cast => cast.role == :text) else casts.size]
+  in_a_row = casts[..casts.find_where(cast => not cast.role.is_heading()) else casts.size]
   in_a_row.count(cast => cast.line.label?.kind == :chapter) > 1
 }
 

@@ -1,11 +1,15 @@
-// Finds the headings. Lines that could be one are grouped by their look, and the likeliest group
-// shows what this manuscript's chapter headings look like.
-import ./breaks
+// Guesses what each line is: a heading, an ornament or text. Lines that could be headings are
+// grouped by their look, and the likeliest group shows what this manuscript's chapters begin with.
+import unicode
 import ./doubts { Doubt }
 import ./lines { Line, Look }
+import ./ornaments
 
-pub type Role = chapter | subtitle | scene_heading | text
+pub type Role = chapter | subtitle | scene_heading | ornament | text
 
+pub fn Role.is_heading(self) -> Bool { self is :chapter | :subtitle | :scene_heading }
+
+// A line and its role. The doubt is only for the list, and decides nothing.
 pub data Cast { line: Line, role: Role, doubt: Doubt? = none }
 
 // The lines that have one look and could be headings.
@@ -38,12 +42,17 @@ pub fn cast(all: [Line]) -> List<Cast> {
   claim result.map(cast => cast.line) == all
 
   // The harm: the excerpt could stop before an ordinary paragraph that was taken for a heading.
-  claim every cast in result { cast.role == :text or is_set_apart(cast.line) }
+  claim every cast in result { cast.role is :text | :ornament or is_set_apart(cast.line) }
 
   // Or it could stop on a colon, or drop what that introduces.
   claim every at in 1..result.size {
-    if introduces(result[at - 1], all[at]) and all[at].correction is none {
-      result[at].role == :text and not breaks.is_ornament(result[at])
+    if introduces(result[at - 1], all[at]) { result[at].role == :text }
+  }
+
+  // An ornament isn't published, so it mustn't have a word in it.
+  claim every cast in result {
+    cast.role != :ornament or every char in cast.line.text.chars {
+      not unicode.is_letter(char) and not unicode.is_digit(char)
     }
   }
 
@@ -51,20 +60,20 @@ pub fn cast(all: [Line]) -> List<Cast> {
   habit = chapter_habit(all, candidates)
   var casts = List<Cast>()
   for at, line in all {
-    (role, doubt) = if not candidates[at] {
-      (Role.text, if begins_a_standout(all, at) { Doubt.not_a_heading } else { none })
+    (role, doubt): (Role, Doubt?) = if ornaments.looks_like_one(line) {
+      (:ornament, none)
+    } else if not candidates[at] {
+      (:text, if begins_a_standout(all, at) { :not_a_heading } else { none })
     } else if casts.last() is some(above) and is_subtitle(line, above, habit) {
-      (Role.subtitle, if above.line.label is none { Doubt.guessed_subtitle } else { none })
+      (:subtitle, if above.line.label is none { :guessed_subtitle } else { none })
     } else {
       judge(line, habit, casts)
     }
 
-    guess = Cast { line, role, doubt }
-    is_break = role != :text or breaks.is_ornament(guess)
-    if is_break and casts.last() is some(above) and introduces(above, line) {
+    if role != :text and casts.last() is some(above) and introduces(above, line) {
       casts.push(Cast { line, role: :text, doubt: :after_colon })
     } else {
-      casts.push(guess)
+      casts.push(Cast { line, role, doubt })
     }
   }
 
@@ -73,10 +82,7 @@ pub fn cast(all: [Line]) -> List<Cast> {
 
 // Whether the line is what a colon leads up to, as a signal, a timer or a list of rules is.
 fn introduces(above: Cast, line: Line) -> Bool {
-  above.role == :text
-    and above.line.ending() == ':'
-    and not breaks.is_ornament(above)
-    and not is_plainly_a_break(line)
+  above.role == :text and above.line.ending() == ':' and not is_plainly_a_break(line)
 }
 
 fn is_plainly_a_break(line: Line) -> Bool {
@@ -223,7 +229,7 @@ fn could_be_a_sign(line: Line, earlier: [Cast]) -> Bool {
   label = line.label else return true
   if label.tail == :run_on { return true }
   number = label.number else return false
-  last = earlier.last_where(cast => cast.role != :text and cast.line.label?.kind == label.kind)
+  last = earlier.last_where(cast => cast.role.is_heading() and cast.line.label?.kind == label.kind)
   number != 1 + (last?.line.label?.number else 0)
 }
 

@@ -4,6 +4,7 @@ table letter(role: Role) -> Str {
   :chapter       => "C"
   :subtitle      => "s"
   :scene_heading => "h"
+  :ornament      => "~"
   :text          => "."
 }
 
@@ -17,6 +18,11 @@ test "a label makes a heading, unless it's part of a sentence" {
   expect roles("^Prologue|P|^CHAPTER ONE|P|!Chapter 2: Home|P") == "C . C . C ."
   expect roles("Chapter 1|P||Chapter 2.|P") == "C? . C? ."
   expect roles("P|Chapter 11 was their only hope.|P|Part two.|P") == ". . . .? ."
+}
+
+test "what counts as an ornament" {
+  expect roles(each("* * *", "#", "^***", "---", "~ ⁂ ~", "^. . .", "^☙")) == "~"
+  expect not roles(each("…", "“?”", "—", "😀", "^*a*", "^7")).has('~')
 }
 
 test "a line under a heading is its subtitle" {
@@ -36,7 +42,7 @@ test "lines that look alike are the headings of a manuscript without labels" {
 test "a line by itself is no habit" { expect roles("P|^NO ENTRY|P|^THE END") == ". .? . .?" }
 
 test "the last words head nothing, even if an ornament follows them" {
-  expect roles("^STORM|P|^CALM|P|^THE END|^# # #") == "C? . C? . .? ."
+  expect roles("^STORM|P|^CALM|P|^THE END|^# # #") == "C? . C? . .? ~"
 }
 
 test "signs and verses aren't headings, even if they look like the numbered ones" {
