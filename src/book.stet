@@ -1,11 +1,12 @@
 // Puts the decisions about each line together into chapters and scenes.
-import unicode
+import ./block_doubts
 import ./breaks { Decision }
 import ./corrections { Corrections }
 import ./doubts { Doubt }
 import ./emphasis
 import ./first_page
 import ./front_matter
+import ./places { Place }
 import ./roles { Cast }
 import ./labels
 import ./lines { Line }
@@ -13,12 +14,11 @@ import ./paragraphs { Glyph }
 import ./words
 
 pub type Kind = heading | subtitle | prose | centered | flush_right | inset
-pub type Opening = nothing | scene | chapter
 
 // One paragraph as it will be published. Ornaments and blank lines have become `opens`.
 pub data Block {
   kind: Kind,
-  opens: Opening,
+  opens: breaks.Opening,
   label: labels.Kind?,  // Text can begin with one too.
   glyphs: List<Glyph>,
   doubts: List<Doubt> = [],
@@ -97,7 +97,7 @@ pub fn Book.of(all: [Line], given_title: Str? = none, corrections_file: Str = ""
     title,
     is_title_guessed: found is not none,
     is_start_guessed: given.start is none,
-    front_doubts: losses_of(front),
+    front_doubts: block_doubts.losses_of(front),
     left_out: front
       .filter(cast => cast.line != found and cast.line.correction != :omit)
       .map(cast => cast.line.paragraph.glyphs),
@@ -160,69 +160,21 @@ pub fn blocks_of(story: [Cast], usual_blanks: Int) -> List<Block> {
   claim has_own_words(result, without_ornaments(story))
   claim opens_at_pauses(result, story, usual_blanks)
 
-  // Within the story, nothing but an ornament, a heading or a correction ends a scene of under 40
-  // words.
-  claim every at in 1..result.size {
-    if result[at].opens != :nothing {
-      marked_starts(story)[at] or last_scene_words(result[..at]) >= 40
-    }
-  }
-
-  var blocks = List<Block>(), after_last = 0, scene_words = 0
+  var blocks = List<Block>(), scene_words = 0
   for at, cast in story {
     invariant has_own_words(blocks, without_ornaments(story[..at]))
     invariant opens_at_pauses(blocks, story[..at], usual_blanks)
-    invariant (after_last == 0) == (blocks.size == 0)
-    invariant if after_last > 0 {
-      identical(without_ornaments(story[..at])[blocks.size - 1], story[after_last - 1])
+    invariant if story[..at].find_last_where(done => done.role != :ornament) is some(last) {
+      blocks.size > 0 and identical(without_ornaments(story[..at])[blocks.size - 1], story[last])
+    } else {
+      blocks.size == 0
     }
 
-    invariant if after_last == at and at > 0 { story[at - 1].role != :ornament }
-    invariant after_last == at or story[at - 1].role == :ornament
     invariant scene_words == last_scene_words(blocks)
-    invariant every i in 1..blocks.size {
-      if blocks[i].opens != :nothing {
-        marked_starts(story[..at])[i] or last_scene_words(blocks[..i]) >= 40
-      }
-    }
 
     if cast.role == :ornament { continue }
-    above = story.get(after_last - 1)
-    ornaments = story[after_last..at]
-    after_last = at + 1
-
-    var block = block_of(cast)
-    if above is not some(previous) {
-      block.opens = :chapter
-    } else if previous.role != :text {
-      // Headings in a row are one heading, and their text follows with no pause.
-      if cast.role != :text { block.kind = :subtitle }
-    } else if cast.role != :text {
-      block.opens = if leads_to_chapter(story[at..]) { :chapter } else { :scene }
-    } else {
-      decision = breaks.decide(previous.line, ornaments, cast.line, usual_blanks, scene_words)
-      if decision.is_break { block.opens = :scene }
-      if decision.doubt is some(doubt) { block.doubts.insert(0, doubt) }
-    }
-
-    if cast.line.paragraph.layout.is_in_table and above?.line.paragraph.layout.is_in_table != true {
-      block.doubts.push(:table_cell)
-    }
-
-    // A correction took away the heading above it.
-    if block.opens != :nothing and cast.doubt == :guessed_subtitle {
-      block.doubts[0] = :guessed_chapter
-    }
-
-    block.doubts.append(losses_of(ornaments))
-    rest = story[at + 1..]
-    if rest.all(later => later.role == :ornament) { block.doubts.append(losses_of(rest)) }
-
-    // These say whether there's a break, whatever an emptied paragraph may have meant.
-    if cast.line.correction is some(:chapter | :scene | :same_scene) {
-      block.doubts.retain(doubt => doubt != :emptied_paragraph)
-    }
-
+    place = Place.of(story, at)
+    block = block_of(place, breaks.decide(place, usual_blanks, scene_words))
     if block.opens != :nothing { scene_words = 0 }
 
     // The allowance counts what's published, which can have fewer words than the line as typed.
@@ -233,63 +185,35 @@ pub fn blocks_of(story: [Cast], usual_blanks: Int) -> List<Block> {
   blocks
 }
 
-fn losses_of(casts: [Cast]) -> List<Doubt> {
-  Set.of(casts.flat_map(cast => cast.line.losses())).keys().map(doubts.of_loss)
-}
-
 // How many lines come before the first heading of the story's second page.
 pub fn first_page_size(story: [Cast]) -> Size {
   claim result <= story.size
 
-  var follows_text = false
   for at, cast in story {
-    if cast.role == :ornament { continue }
-    if follows_text and cast.role != :text and leads_to_chapter(story[at..]) { return at }
-    follows_text = cast.role == :text
+    if cast.role != :ornament and Place.of(story, at).turns_page() { return at }
   }
 
   story.size
 }
 
-// Whether the headings that `rest` begins with include a chapter's, or what's left of one. An
-// ornament among them only hides one that's a guess.
-fn leads_to_chapter(rest: [Cast]) -> Bool {
-  size = rest.find_where(cast => cast.role == :text)
-  rest[..size else rest.size].any(cast => cast.line.correction == :chapter)
-    or rest.first_where(cast => cast.role != :scene_heading)?.role is some(:chapter | :subtitle)
+fn block_of(place: Place, decision: Decision) -> Block {
+  claim emphasis.keeps_words(result.glyphs, place.cast.line.paragraph.glyphs)
+
+  line = place.cast.line
+  glyphs = emphasis.infer(line.paragraph.glyphs, underlining_is_emphasis: place.cast.role == :text)
+  doubts = block_doubts.gather(place, decision, glyphs)
+  Block { kind: kind_of(place), opens: decision.opens, label: line.label?.kind, glyphs, doubts }
 }
 
-fn block_of(cast: Cast) -> Block {
-  claim emphasis.keeps_words(result.glyphs, cast.line.paragraph.glyphs)
+fn kind_of(place: Place) -> Kind {
+  if place.cast.role.is_heading() {
+    return if place.above is some(above) and above.role.is_heading() { :subtitle } else { :heading }
+  }
 
-  typed = cast.line.paragraph.glyphs
-  is_text = cast.role == :text
-  glyphs = emphasis.infer(typed, underlining_is_emphasis: is_text)
-
-  var found = cast.line.losses().map(doubts.of_loss)
-  if cast.doubt is some(doubt) { found.insert(0, doubt) }
-  if glyphs.size < typed.size { found.push(:typed_emphasis) }
-  if glyphs.any(glyph => emphasis.is_marker(glyph.char)) { found.push(:stray_marker) }
-  if is_text and typed.any(glyph => glyph.is_underlined) { found.push(:underlining) }
-  if cast.line.paragraph.is_reformatted { found.push(:reformatted) }
-  if may_have_note(cast.line.text) { found.push(:note_to_self) }
-
-  kind: Kind = if is_text { text_kind(cast.line.look) } else { :heading }
-  Block { kind, opens: :nothing, label: cast.line.label?.kind, glyphs, doubts: found }
-}
-
-fn text_kind(look: lines.Look) -> Kind {
+  look = place.cast.line.look
   match look.align {
     :center => :centered
     :end => :flush_right
     :start => if look.is_inset { :inset } else { :prose }
   }
-}
-
-fn may_have_note(text: Str) -> Bool {
-  text.has('[')
-    or text.has('{')
-    or unicode
-      .split_where(text, char => not unicode.is_letter(char))
-      .any(word => word is "TK" | "TODO")
 }

@@ -1,6 +1,6 @@
 import ./fodt { book_of, change, end, lines_of, p, prose, region, sketch, span, start }
 
-table sign(opening: Opening) -> Str {
+table sign(opening: breaks.Opening) -> Str {
   :nothing => ""
   :scene   => "~"
   :chapter => "#"
@@ -102,14 +102,14 @@ test "however it's formatted, no line is lost or moved, and no heading ends a sc
 }
 
 // What can come between two passages of prose.
-table Join      | outline: Str          | marks: Opening | guess: Doubt? {
-  nothing       | "|"                   | :nothing       | none
-  blank_line    | "||"                  | :nothing       | :blank_break
-  blank_lines   | "||||"                | :nothing       | :blank_break
-  page_break    | "|/"                  | :nothing       | :page_break
-  ornament      | "||^* * *||"          | :scene         | none
-  scene_heading | "|^7||"               | :scene         | none
-  chapter       | "|^Chapter 2|^Home||" | :chapter       | none
+table Join      | outline: Str          | marks: breaks.Opening | guess: Doubt? {
+  nothing       | "|"                   | :nothing              | none
+  blank_line    | "||"                  | :nothing              | :blank_break
+  blank_lines   | "||||"                | :nothing              | :blank_break
+  page_break    | "|/"                  | :nothing              | :page_break
+  ornament      | "||^* * *||"          | :scene                | none
+  scene_heading | "|^7||"               | :scene                | none
+  chapter       | "|^Chapter 2|^Home||" | :chapter              | none
 }
 
 // These often add up to 39, 40 or 41.
@@ -385,7 +385,7 @@ table Shown | outline: Str    | is_plainly_a_break: Bool = false {
   hash      | "#"             | true
 }
 
-fn outline_of(found: Book) -> List<(Opening, Kind, List<Str>)> {
+fn outline_of(found: Book) -> List<(breaks.Opening, Kind, List<Str>)> {
   found.blocks.map(block => (block.opens, block.kind, block.doubts.map(doubt => doubt.message)))
 }
 

@@ -1,11 +1,13 @@
-// Decides where one scene ends and the next begins.
+// Decides where one scene or chapter ends and the next begins.
 import unicode
 import ./doubts { Doubt }
+import ./places { Place }
 import ./roles { Cast }
 import ./lines { Line }
 import ./ornaments { is_usual }
 
-pub data Decision { is_break: Bool, doubt: Doubt? = none }
+pub type Opening = nothing | scene | chapter
+pub data Decision { opens: Opening, doubt: Doubt? = none }
 
 const min_gaps_for_a_habit = 3
 
@@ -33,50 +35,52 @@ fn is_plain_prose(line: Line) -> Bool {
   line.is_prose() and not is_displayed(line) and line.correction is not some(:chapter | :ornament)
 }
 
-// For two lines of text that have at most ornaments between them.
-pub fn decide(
-  above: Line,
-  ornaments: [Cast],
-  below: Line,
-  usual_blanks: Int,
-  scene_words: Int,
-) -> Decision {
-  if below.correction == :same_scene { return Decision { is_break: false } }
-  if below.correction == :scene or ornaments.any(cast => cast.line.correction == :ornament) {
-    return Decision { is_break: true }
+// What opens at this line. The scene so far has `scene_words`.
+pub fn decide(place: Place, usual_blanks: Int, scene_words: Int) -> Decision {
+  above = place.above else return Decision { opens: :chapter }
+  if place.turns_page() { return Decision { opens: :chapter } }
+
+  // Headings in a row are one heading, and their text follows with no pause.
+  if above.role.is_heading() { return Decision { opens: :nothing } }
+  if place.cast.role.is_heading() { return Decision { opens: :scene } }
+
+  below = place.cast.line
+  if below.correction == :same_scene { return Decision { opens: :nothing } }
+  if below.correction == :scene or place.ornaments.any(cast => cast.line.correction == :ornament) {
+    return Decision { opens: :scene }
   }
 
-  first = ornaments.first() else return between(above, below, usual_blanks, scene_words)
+  first = place.ornaments.first() else return between(above.line, below, usual_blanks, scene_words)
   at_ornament(first.line)
 }
 
 fn at_ornament(ornament: Line) -> Decision {
-  Decision { is_break: true, doubt: if is_usual(ornament) { none } else { :odd_ornament } }
+  Decision { opens: :scene, doubt: if is_usual(ornament) { none } else { :odd_ornament } }
 }
 
 // For two lines of text with no ornament between them. The scene has `scene_words` by the end of
 // the first.
 fn between(above: Line, below: Line, usual_blanks: Int, scene_words: Int) -> Decision {
-  claim if result.is_break { below.starts_page or below.blanks_before > usual_blanks }
+  claim if result.opens != :nothing { below.starts_page or below.blanks_before > usual_blanks }
 
   // Only an ornament or a heading is certain, so she's told of every other break.
-  claim if result.is_break { result.doubt is not none }
+  claim if result.opens != :nothing { result.doubt is not none }
 
   if not below.starts_page and below.blanks_before <= usual_blanks {
-    return Decision { is_break: false }
+    return Decision { opens: :nothing }
   }
 
-  if is_mid_sentence(above, below) { return Decision { is_break: false, doubt: :gap_in_sentence } }
+  if is_mid_sentence(above, below) { return Decision { opens: :nothing, doubt: :gap_in_sentence } }
   if not below.starts_page and (is_displayed(above) or is_displayed(below)) {
-    return Decision { is_break: false, doubt: :gap_at_display }
+    return Decision { opens: :nothing, doubt: :gap_at_display }
   }
 
   // This comes last, since she's only given this reason if there's no other.
   if scene_words < min_scene_words {
-    return Decision { is_break: false, doubt: :gap_in_short_scene }
+    return Decision { opens: :nothing, doubt: :gap_in_short_scene }
   }
 
-  Decision { is_break: true, doubt: if below.starts_page { :page_break } else { :blank_break } }
+  Decision { opens: :scene, doubt: if below.starts_page { :page_break } else { :blank_break } }
 }
 
 fn is_displayed(line: Line) -> Bool {

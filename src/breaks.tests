@@ -3,8 +3,8 @@ import ./fodt { lines_of, sketch }
 fn line_of(outline: Str) -> Line { lines_of(sketch(outline))[0] }
 
 test "a break at an unusual ornament is a guess" {
-  expect at_ornament(line_of("^* * *")) == Decision { is_break: true }
-  expect at_ornament(line_of("^. . .")) == Decision { is_break: true, doubt: :odd_ornament }
+  expect at_ornament(line_of("^* * *")) == Decision { opens: :scene }
+  expect at_ornament(line_of("^. . .")) == Decision { opens: :scene, doubt: :odd_ornament }
 }
 
 fn usual(outline: Str) -> Int { usual_gap(roles.cast(lines_of(sketch(outline)))) }
@@ -20,31 +20,31 @@ fn decided(outline: Str, usual_blanks: Int = 0, scene_words: Int = 40) -> Decisi
 }
 
 test "an unusual gap or a page break ends a scene" {
-  expect decided("P|P") == Decision { is_break: false }
-  expect decided("P||P") == Decision { is_break: true, doubt: :blank_break }
-  expect decided("P||P", 1) == Decision { is_break: false }
-  expect decided("P|||P", 1) == Decision { is_break: true, doubt: :blank_break }
-  expect decided(each("P|/P", ":Yours.|/P")) == Decision { is_break: true, doubt: :page_break }
+  expect decided("P|P") == Decision { opens: :nothing }
+  expect decided("P||P") == Decision { opens: :scene, doubt: :blank_break }
+  expect decided("P||P", 1) == Decision { opens: :nothing }
+  expect decided("P|||P", 1) == Decision { opens: :scene, doubt: :blank_break }
+  expect decided(each("P|/P", ":Yours.|/P")) == Decision { opens: :scene, doubt: :page_break }
 }
 
 test "a gap around a letter or a verse doesn't" {
   expect decided(
     each("P||:Dear Tom.", ":Yours.||P", "P||^Row the boat."),
     scene_words: each(39, 40),
-  ) == Decision { is_break: false, doubt: :gap_at_display }
+  ) == Decision { opens: :nothing, doubt: :gap_at_display }
 }
 
 test "nor does a gap inside a sentence" {
   expect decided(
     each("The note said:||P", "“Listen,”||P", "She ran to|/the door."),
     scene_words: each(39, 40),
-  ) == Decision { is_break: false, doubt: :gap_in_sentence }
+  ) == Decision { opens: :nothing, doubt: :gap_in_sentence }
 }
 
 test "nor does a gap in a scene of under 40 words" {
   expect decided(each("P||P", "P|/P", ":Yours.|/P"), scene_words: 39)
-    == Decision { is_break: false, doubt: :gap_in_short_scene }
+    == Decision { opens: :nothing, doubt: :gap_in_short_scene }
 
   // Her usual spacing isn't a gap, so there's nothing to list.
-  expect decided("P||P", 1, scene_words: 39) == Decision { is_break: false }
+  expect decided("P||P", 1, scene_words: 39) == Decision { opens: :nothing }
 }
