@@ -4,7 +4,6 @@ import ./breaks { Decision }
 import ./corrections { Corrections }
 import ./doubts { Doubt }
 import ./emphasis
-import ./first_page
 import ./front_matter
 import ./places { Place }
 import ./roles { Cast }
@@ -38,7 +37,7 @@ pub fn Book.of(all: [Line], given_title: Str? = none, corrections_file: Str = ""
   // The blocks are the story's lines as they're corrected, from her start or else the guessed one.
   claim if succeeds and roles.cast(all) returns guessed {
     last Corrections.of(file, searched, found_start) returned asked
-      and found_start == first_page.story_start(guessed)
+      and found_start == front_matter.story_start(guessed)
       and file == corrections_file
       and identical(searched, guessed)
       and last Corrections.apply(applied, original) returned casts
@@ -75,7 +74,7 @@ pub fn Book.of(all: [Line], given_title: Str? = none, corrections_file: Str = ""
   }
 
   guesses = roles.cast(all)
-  guessed_start = first_page.story_start(guesses)
+  guessed_start = front_matter.story_start(guesses)
   given = Corrections.of(corrections_file, guesses, guessed_start)
   var front = given.apply(guesses)
   story = corrections.without_omitted(front.split_off(given.start else guessed_start))
@@ -156,7 +155,7 @@ spec fn opens_at_pauses(blocks: [Block], story: [Cast], usual_blanks: Int) -> Bo
   }
 }
 
-pub fn blocks_of(story: [Cast], usual_blanks: Int) -> List<Block> {
+fn blocks_of(story: [Cast], usual_blanks: Int) -> List<Block> {
   claim has_own_words(result, without_ornaments(story))
   claim opens_at_pauses(result, story, usual_blanks)
 
@@ -185,24 +184,18 @@ pub fn blocks_of(story: [Cast], usual_blanks: Int) -> List<Block> {
   blocks
 }
 
-// How many lines come before the first heading of the story's second page.
-pub fn first_page_size(story: [Cast]) -> Size {
-  claim result <= story.size
-
-  for at, cast in story {
-    if cast.role != :ornament and Place.of(story, at).turns_page() { return at }
-  }
-
-  story.size
-}
-
 fn block_of(place: Place, decision: Decision) -> Block {
   claim emphasis.keeps_words(result.glyphs, place.cast.line.paragraph.glyphs)
 
-  line = place.cast.line
-  glyphs = emphasis.infer(line.paragraph.glyphs, underlining_is_emphasis: place.cast.role == :text)
+  glyphs = place.cast.published_glyphs()
   doubts = block_doubts.gather(place, decision, glyphs)
-  Block { kind: kind_of(place), opens: decision.opens, label: line.label?.kind, glyphs, doubts }
+  Block {
+    kind: kind_of(place),
+    opens: decision.opens,
+    label: place.cast.line.label?.kind,
+    glyphs,
+    doubts,
+  }
 }
 
 fn kind_of(place: Place) -> Kind {

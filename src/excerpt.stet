@@ -1,12 +1,10 @@
 // Picks the stopping point: the last pause in the story that's within the word allowance.
 import ./book { Block }
 import ./paragraphs { Glyph }
+import ./short_pages
 import ./words
 
 pub type Allowance = Int where it >= 1, "has to be at least 1"
-
-// A page with less than this may have just an epigraph, or her name and address.
-const min_page_words = 100
 
 // The pages are made from this and nothing else.
 pub type Excerpt {
@@ -167,19 +165,10 @@ fn page_from(story: [Block], start: Int) -> [Block] {
 fn is_short_part(page: [Block]) -> Bool {
   claim result == is_part_under_100_words(page)
 
-  var has_part_label = false
-  for at, block in page {
-    invariant has_part_label == page[..at].any(done => is_heading(done) and done.label == :part)
-
-    if block.kind is not :heading | :subtitle or block.label is none { continue }
-    if block.label != :part { return false }
-    has_part_label = true
-  }
-
-  has_part_label and is_short(page)
+  found =
+    page.filter_map(block => if block.kind is :heading | :subtitle { block.label } else { none })
+  short_pages.is_for_part(found) and short_pages.is_short(page.sum(text_words))
 }
-
-pub fn is_short(page: [Block]) -> Bool { page.sum(text_words) < min_page_words }
 
 fn text_words(block: Block) -> Int {
   if block.kind is :heading | :subtitle { 0 } else { words.count(block.glyphs) }

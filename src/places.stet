@@ -36,3 +36,14 @@ fn leads_to_chapter(rest: [Cast]) -> Bool {
   rest[..size else rest.size].any(cast => cast.line.correction == :chapter)
     or rest.first_where(cast => cast.role != :scene_heading)?.role is some(:chapter | :subtitle)
 }
+
+// How many lines come before the first heading of the story's second page.
+pub fn first_page_size(story: [Cast]) -> Size {
+  claim result <= story.size
+
+  for at, cast in story {
+    if cast.role != :ornament and Place.of(story, at).turns_page() { return at }
+  }
+
+  story.size
+}

@@ -2,8 +2,10 @@
 // grouped by their look, and the likeliest group shows what this manuscript's chapters begin with.
 import unicode
 import ./doubts { Doubt }
+import ./emphasis
 import ./lines { Line, Look }
 import ./ornaments
+import ./paragraphs { Glyph }
 
 pub type Role = chapter | subtitle | scene_heading | ornament | text
 
@@ -11,6 +13,10 @@ pub fn Role.is_heading(self) -> Bool { self is :chapter | :subtitle | :scene_hea
 
 // A line and its role. The doubt is only for the list, and decides nothing.
 pub data Cast { line: Line, role: Role, doubt: Doubt? = none }
+
+pub fn Cast.published_glyphs(self) -> List<Glyph> {
+  emphasis.infer(@line.paragraph.glyphs, underlining_is_emphasis: @role == :text)
+}
 
 // The lines that have one look and could be headings.
 type Group {
