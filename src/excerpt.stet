@@ -1,6 +1,7 @@
 // Picks the stopping point: the last pause in the story that's within the word allowance.
 import ./book { Block }
 import ./paragraphs { Glyph }
+import ./shop { Address, Link }
 import ./short_pages
 import ./words
 
@@ -10,13 +11,12 @@ pub type Allowance = Int where it >= 1, "has to be at least 1"
 pub type Excerpt {
   pub readonly title: List<Glyph>,
   pub readonly blocks: List<Block>,
-  pub readonly word_count: Int,
-  pub readonly next_headings: List<Block>,  // those that the link to the shop may name
+  pub readonly link: Link?,      // to the shop, if she gave an address
+  pub readonly word_count: Int,  // of all that's published, even in the link
   pub readonly allowance: Allowance,
 }
-  claim @word_count == total_words(@title, @blocks)
+  claim @word_count == total_words(@title, @blocks + named_by(@link))
   claim @word_count <= @allowance
-  claim total_words(@title, @blocks + @next_headings) <= @allowance
 
 pub type NoExcerpt = no_text | only_short_parts | first_scene_too_long(words: Int)
 
@@ -33,6 +33,10 @@ pub NoExcerpt is Shown {
 
 pub spec fn total_words(title: [Glyph], blocks: [Block]) -> Int {
   words.count(title) + blocks.sum(block => words.count(block.glyphs))
+}
+
+pub spec fn named_by(link: Link?) -> [Block] {
+  if link is some(given) { given.headings } else { [] }
 }
 
 // Whether the first `size` blocks end with a scene's or a chapter's last paragraph.
@@ -77,7 +81,12 @@ pub spec fn headings_after(story: [Block], size: Int) -> [Block] {
   page[..page.find_where(block => not is_heading(block)) else page.size]
 }
 
-pub fn Excerpt.of(title: [Glyph], story: [Block], allowance: Allowance) -> Excerpt {
+pub fn Excerpt.of(
+  title: [Glyph],
+  story: [Block],
+  allowance: Allowance,
+  buy: Address? = none,
+) -> Excerpt {
   claim if succeeds { result.allowance == allowance and result.title == title }
   claim if succeeds { ends_at_boundary(story, result.blocks.size) }
   claim if succeeds { not ends_on_short_part(story, result.blocks.size) }
@@ -92,11 +101,14 @@ pub fn Excerpt.of(title: [Glyph], story: [Block], allowance: Allowance) -> Excer
     }
   }
 
-  // It names all of the next chapter's headings if they fit too, and otherwise none.
-  claim if succeeds {
+  // It has a link just if she gave an address, and to that one.
+  claim if succeeds { result.link?.address == buy }
+
+  // That names all of the next chapter's headings if they fit too, and otherwise none.
+  claim if succeeds and result.link is some(link) {
     next = headings_after(story, result.blocks.size)
     fits = total_words(title, result.blocks + next) <= allowance
-    result.next_headings == if fits { next } else { [] }
+    link.headings == if fits { next } else { [] }
   }
 
   claim if fails {
@@ -139,8 +151,25 @@ pub fn Excerpt.of(title: [Glyph], story: [Block], allowance: Allowance) -> Excer
     }
   }
 
-  next_headings = headings_to_name(story, stop, spare_words: allowance - word_count)
-  Excerpt { title, blocks: story[..stop], word_count, next_headings, allowance }
+  link = buy.map(address => Link {
+    address,
+    headings: headings_to_name(story, stop, spare_words: allowance - word_count),
+  })
+
+  Excerpt {
+    title,
+    blocks: story[..stop],
+    link,
+    word_count: word_count + words_in_link(link),
+    allowance,
+  }
+}
+
+// What the title and the blocks count to. A longer excerpt would have gone on from this.
+pub fn Excerpt.words_before_link(self) -> Int { @word_count - words_in_link(@link) }
+
+fn words_in_link(link: Link?) -> Int {
+  if link is some(given) { words_in(given.headings) } else { 0 }
 }
 
 // The next chapter's headings are her words too, so they have to fit in what the excerpt leaves.
@@ -154,7 +183,7 @@ pub fn heading_of(chapter: [Block]) -> [Block] {
   chapter[..chapter.find_where(block => block.kind is not :heading | :subtitle) else chapter.size]
 }
 
-pub fn words_in(blocks: [Block]) -> Int { blocks.sum(block => words.count(block.glyphs)) }
+fn words_in(blocks: [Block]) -> Int { blocks.sum(block => words.count(block.glyphs)) }
 
 fn page_from(story: [Block], start: Int) -> [Block] {
   rest = story[start + 1..]

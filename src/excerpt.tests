@@ -62,13 +62,21 @@ test "she's told if all of the text is on a part's page, before an empty chapter
 
 fn named(outline: Str, allowance: Allowance) -> List<Text> {
   found = book_of(sketch(outline))
-  chosen = Excerpt.of(found.title, found.blocks, allowance)
-  chosen.next_headings.map(block => paragraphs.plain_text(block.glyphs))
+  chosen = Excerpt.of(found.title, found.blocks, allowance, "https://shop.example")
+  link = chosen.link else panic("she gave an address")
+  link.headings.map(block => paragraphs.plain_text(block.glyphs))
 }
 
 test "the next chapter's headings are named if they fit beside the title and the excerpt" {
   expect named(story, 33) == [] and named(story, each(34, 43)) == ["Chapter 2"]
   expect named("^+The Light|{story}", 35) == [] and named("^+The Light|{story}", 36).size == 1
+}
+
+test "the count has the headings that the link names, and none if there's no link" {
+  found = book_of(sketch(story))
+  linked = Excerpt.of(found.title, found.blocks, 34, "https://shop.example")
+  expect linked.word_count == 34 and linked.words_before_link() == 32
+  expect cut(story, 34) == (4, 32)
 }
 
 test "none is named within a chapter, even at a scene's heading, or at the manuscript's end" {

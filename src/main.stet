@@ -137,18 +137,17 @@ claim never uses site.publish except [run]
 fn run(options: Options) {
   // What's published is the pages of an excerpt of her book, within the allowance that she gave.
   claim before site.publish(_, published) {
-    last pages.render(rendered, address) returned all
+    last pages.render(rendered) returned all
       and identical(all, published)
-      and address == options.buy
+      and rendered.link?.address == options.buy
       and rendered.word_count <= options.words
-      and excerpt.total_words(rendered.title, rendered.blocks + rendered.next_headings)
+      and excerpt.total_words(rendered.title, rendered.blocks + excerpt.named_by(rendered.link))
         <= options.words
       and any read_book(_) returned found {
         rendered.title == found.title
           and rendered.blocks.is_prefix_of(found.blocks)
-          and rendered.next_headings.is_prefix_of(
-            excerpt.headings_after(found.blocks, rendered.blocks.size)
-          )
+          and excerpt.named_by(rendered.link)
+            .is_prefix_of(excerpt.headings_after(found.blocks, rendered.blocks.size))
           and excerpt.ends_at_boundary(found.blocks, rendered.blocks.size)
           and not excerpt.ends_on_short_part(found.blocks, rendered.blocks.size)
       }
@@ -161,12 +160,9 @@ fn run(options: Options) {
   if options.corrections is some(file) { check_corrections_path(file.path(), options) }
 
   whole = read_book(options)
-  sample = Excerpt.of(whole.title, whole.blocks, options.words)
-  site.publish(options.out.path(), pages.render(sample, options.buy))
-  io.save_or_print(
-    review_path,
-    add => add(review.write(whole, sample, has_shop_link: options.buy is not none)),
-  )
+  sample = Excerpt.of(whole.title, whole.blocks, options.words, options.buy)
+  site.publish(options.out.path(), pages.render(sample))
+  io.save_or_print(review_path, add => add(review.write(whole, sample)))
 }
 
 fn main() -> u8 {

@@ -7,7 +7,7 @@ import ./excerpt { Excerpt, heading_of }
 import ./lettering { append, enclose, glyphs_html, lettered, text_html }
 import ./paragraphs { Glyph }
 import ./screen { Mark, roman, shows }
-import ./shop { Address, has_link }
+import ./shop { Link, has_link }
 
 // The title is for the browser's tab.
 pub data Page { name: Text, title: Text, body: Html }
@@ -37,26 +37,20 @@ spec fn wording_text(next: [Block]) -> [Mark] {
   if next.size == 0 { roman("Buy the book") } else { roman("Continue with ") + label_text(next) }
 }
 
-spec fn offer_text(buy: Address?, next: [Block]) -> [Mark] {
-  if buy is none { [] } else { wording_text(next) + roman("\n") }
+spec fn offer_text(link: Link?) -> [Mark] {
+  if link is some(given) { wording_text(given.headings) + roman("\n") } else { [] }
 }
 
-spec fn ending_text(is_last: Bool, buy: Address?, next: [Block]) -> [Mark] {
-  if is_last { roman("End of the sample\n") + offer_text(buy, next) } else { [] }
+spec fn ending_text(is_last: Bool, link: Link?) -> [Mark] {
+  if is_last { roman("End of the sample\n") + offer_text(link) } else { [] }
 }
 
 spec fn on_own_lines(text: [Mark]) -> [Mark] { roman("\n") + text + roman("\n") }
 
 // All that's on a chapter's page.
-spec fn chapter_text(
-  chapter: [Block],
-  number: Int,
-  count: Int,
-  buy: Address?,
-  next: [Block],
-) -> [Mark] {
+spec fn chapter_text(chapter: [Block], number: Int, count: Int, link: Link?) -> [Mark] {
   on_own_lines(chapter.flat_map(block => block_text(block)))
-    + ending_text(number == count, buy, next)
+    + ending_text(number == count, link)
     + on_own_lines(navigation_text(number, count))
 }
 
@@ -78,22 +72,18 @@ spec fn entries_text(all: [List<Block>]) -> [Mark] {
 }
 
 // All that's on the index.
-spec fn index_text(title: [Glyph], all: [List<Block>], buy: Address?) -> [Mark] {
-  on_own_lines(
-    title_text(title) + roman("\n") + on_own_lines(entries_text(all)) + offer_text(buy, [])
-  )
+spec fn index_text(title: [Glyph], all: [List<Block>], link: Link?) -> [Mark] {
+  to_buy: [Mark] = if link is none { [] } else { roman("Buy the book") + roman("\n") }
+  on_own_lines(title_text(title) + roman("\n") + on_own_lines(entries_text(all)) + to_buy)
 }
 
 // Returns the chapters' pages in order, and then the index.
-pub fn render(sample: Excerpt, buy: Address? = none) -> List<Page> {
+pub fn render(sample: Excerpt) -> List<Page> {
   // Each chapter's page shows its paragraphs, and no other words but those of the footer.
   claim if chapters(sample.blocks) returns all {
     result.size == all.size + 1 and every at, chapter in all {
       result[at].name == "chapter-{at + 1}.html"
-        and shows(
-          result[at].body.text(),
-          chapter_text(chapter, at + 1, all.size, buy, sample.next_headings),
-        )
+        and shows(result[at].body.text(), chapter_text(chapter, at + 1, all.size, sample.link))
     }
   }
 
@@ -101,11 +91,11 @@ pub fn render(sample: Excerpt, buy: Address? = none) -> List<Page> {
   claim if chapters(sample.blocks) returns all {
     result.last() is some(index)
       and index.name == "index.html"
-      and shows(index.body.text(), index_text(sample.title, all, buy))
+      and shows(index.body.text(), index_text(sample.title, all, sample.link))
   }
 
   // The last chapter's page and the index both link to her address.
-  claim every page in result.last_items(2) { has_link(page.body.text(), buy) }
+  claim every page in result.last_items(2) { has_link(page.body.text(), sample.link) }
 
   all = chapters(sample.blocks)
   title = if sample.title.is_empty() { "{untitled_label}" } else { one_line(sample.title) }
@@ -113,20 +103,17 @@ pub fn render(sample: Excerpt, buy: Address? = none) -> List<Page> {
   for at, chapter in all {
     invariant pages.size == at and every i in 0..at {
       pages[i].name == "chapter-{i + 1}.html"
-        and shows(
-          pages[i].body.text(),
-          chapter_text(all[i], i + 1, all.size, buy, sample.next_headings),
-        )
+        and shows(pages[i].body.text(), chapter_text(all[i], i + 1, all.size, sample.link))
     }
 
-    invariant if at == all.size and at > 0 { has_link(pages[at - 1].body.text(), buy) }
+    invariant if at == all.size and at > 0 { has_link(pages[at - 1].body.text(), sample.link) }
 
     name = chapter_name(at + 1)
-    body = chapter_html(chapter, at + 1, all.size, buy, sample.next_headings)
+    body = chapter_html(chapter, at + 1, all.size, sample.link)
     pages.push(Page { name, title: "{chapter_label(chapter)} | {title}", body })
   }
 
-  pages.push(Page { name: index_name, title, body: index_html(sample.title, all, buy) })
+  pages.push(Page { name: index_name, title, body: index_html(sample.title, all, sample.link) })
   pages
 }
 
@@ -164,13 +151,13 @@ pub fn chapter_label(chapter: [Block]) -> Text {
   heading.map(block => one_line(block.glyphs)).join(" · ")
 }
 
-pub fn offer_wording(next: [Block]) -> Text {
-  if next.is_empty() { buy_label } else { continue_label + chapter_label(next) }
+pub fn offer_wording(link: Link) -> Text {
+  if link.headings.is_empty() { buy_label } else { continue_label + chapter_label(link.headings) }
 }
 
-fn index_html(title: [Glyph], all: [List<Block>], buy: Address?) -> Html {
-  claim shows(result.text(), index_text(title, all, buy))
-  claim has_link(result.text(), buy)
+fn index_html(title: [Glyph], all: [List<Block>], link: Link?) -> Html {
+  claim shows(result.text(), index_text(title, all, link))
+  claim has_link(result.text(), link)
 
   heading = if title.is_empty() { text_html(untitled_label) } else { glyphs_html(title, false) }
   var html = enclose("<h1>", heading, "</h1>\n")
@@ -178,7 +165,9 @@ fn index_html(title: [Glyph], all: [List<Block>], buy: Address?) -> Html {
   entries = enclose("<ol>\n", entries_html(all), "</ol>\n")
   prove shows(entries.text(), on_own_lines(entries_text(all)))
   append(edit html, entries)
-  append(edit html, offer(buy, next: []))
+
+  // Only the last chapter's page names the next one.
+  append(edit html, offer(link.map(given => Link { address: given.address })))
   prove shows("<main>\n", roman("\n")) and shows("</main>\n", roman("\n"))
   enclose("<main>\n", html, "</main>\n")
 }
@@ -263,12 +252,12 @@ fn head(title: Str) -> Html {
     """
 }
 
-fn chapter_html(chapter: [Block], number: Int, count: Int, buy: Address?, next: [Block]) -> Html {
-  claim shows(result.text(), chapter_text(chapter, number, count, buy, next))
-  claim if number == count { has_link(result.text(), buy) }
+fn chapter_html(chapter: [Block], number: Int, count: Int, link: Link?) -> Html {
+  claim shows(result.text(), chapter_text(chapter, number, count, link))
+  claim if number == count { has_link(result.text(), link) }
 
   var html = enclose("<main>\n", blocks_html(chapter), "</main>\n")
-  append(edit html, ending(number == count, buy, next))
+  append(edit html, ending(number == count, link))
   append(edit html, enclose("<nav>\n", navigation(number, count), "</nav>\n"))
   html
 }
@@ -286,24 +275,24 @@ fn blocks_html(blocks: [Block]) -> Html {
   html
 }
 
-fn ending(is_last: Bool, buy: Address?, next: [Block]) -> Html {
-  claim shows(result.text(), ending_text(is_last, buy, next))
-  claim if is_last { has_link(result.text(), buy) }
+fn ending(is_last: Bool, link: Link?) -> Html {
+  claim shows(result.text(), ending_text(is_last, link))
+  claim if is_last { has_link(result.text(), link) }
 
   if not is_last { return "" }
   var html: Html = "<p class=\"end\">End of the sample</p>\n"
   prove shows(html.text(), roman("End of the sample\n"))
-  append(edit html, offer(buy, next))
+  append(edit html, offer(link))
   html
 }
 
-// The link to the shop, if she gave one. It names the `next` headings, if there are any.
-fn offer(buy: Address?, next: [Block]) -> Html {
-  claim shows(result.text(), offer_text(buy, next))
-  claim has_link(result.text(), buy)
+// The link to the shop, if there is one.
+fn offer(link: Link?) -> Html {
+  claim shows(result.text(), offer_text(link))
+  claim has_link(result.text(), link)
 
-  address = buy else return ""
-  anchor = enclose(shop.link_tag(address), wording_html(next), "</a>")
+  given = link else return ""
+  anchor = enclose(shop.link_tag(given.address), wording_html(given.headings), "</a>")
   enclose(paragraph_tag(:centered), anchor, "</p>\n")
 }
 
@@ -321,18 +310,18 @@ fn navigation(number: Int, count: Int) -> Html {
 
   var html: Html = ""
   if number > 1 {
-    append(edit html, link(chapter_name(number - 1), "Previous", rel: "prev"))
+    append(edit html, nav_link(chapter_name(number - 1), "Previous", rel: "prev"))
   }
 
-  append(edit html, link(index_name, "Contents"))
+  append(edit html, nav_link(index_name, "Contents"))
   if number < count {
-    append(edit html, link(chapter_name(number + 1), "Next", rel: "next"))
+    append(edit html, nav_link(chapter_name(number + 1), "Next", rel: "next"))
   }
 
   html
 }
 
-fn link(name: Str, label: Str, rel: Str? = none) -> Html {
+fn nav_link(name: Str, label: Str, rel: Str? = none) -> Html {
   claim shows(result.text(), roman(label) + roman("\n"))
 
   enclose(link_tag(name, rel), text_html(label), "</a>\n")

@@ -12,7 +12,7 @@ const quoted_words = 8
 
 type Section { heading: Text, notes: List<Text> }
 
-pub fn write(whole: Book, sample: Excerpt, has_shop_link: Bool = false) -> Text {
+pub fn write(whole: Book, sample: Excerpt) -> Text {
   var sections: List<Section> = [Section { heading: "Before the story", notes: front_notes(whole) }]
   for chapter in pages.chapters(sample.blocks) {
     sections.push(Section { heading: pages.chapter_label(chapter), notes: block_notes(chapter) })
@@ -26,8 +26,7 @@ pub fn write(whole: Book, sample: Excerpt, has_shop_link: Bool = false) -> Text 
 
   sections.retain(section => not section.notes.is_empty())
   count = sections.sum(section => section.notes.size)
-  var text = summary(whole, sample, has_shop_link)
-    + "\n{count.with_noun("decision", "decisions")} to check.\n"
+  var text = summary(whole, sample) + "\n{count.with_noun("decision", "decisions")} to check.\n"
   for section in sections {
     text.add("\n{printf.replace_control_chars(section.heading)}\n")
     for note in section.notes { text.add("  {printf.replace_control_chars(note)}\n") }
@@ -36,7 +35,7 @@ pub fn write(whole: Book, sample: Excerpt, has_shop_link: Bool = false) -> Text 
   text
 }
 
-fn summary(whole: Book, sample: Excerpt, has_shop_link: Bool) -> Text {
+fn summary(whole: Book, sample: Excerpt) -> Text {
   last = sample.blocks.last() else panic("an excerpt ends with a paragraph")
   next = whole.blocks.get(sample.blocks.size)
   place = match next?.opens {
@@ -46,9 +45,7 @@ fn summary(whole: Book, sample: Excerpt, has_shop_link: Bool) -> Text {
   }
 
   chapter_count = pages.chapters(sample.blocks).size
-  named_words = if has_shop_link { excerpt.words_in(sample.next_headings) } else { 0 }
-  word_count = sample.word_count + named_words
-  var text = "Published {word_count.with_commas()} of the {sample.allowance.with_commas()}"
+  var text = "Published {sample.word_count.with_commas()} of the {sample.allowance.with_commas()}"
     + " words allowed, in {chapter_count.with_noun("chapter", "chapters")}.\n"
     + "It stops at the end of {place}: {printf.replace_control_chars(last_words(last.glyphs))}\n"
 
@@ -59,8 +56,8 @@ fn summary(whole: Book, sample: Excerpt, has_shop_link: Bool) -> Text {
     )
   }
 
-  if has_shop_link {
-    wording = printf.replace_control_chars(pages.offer_wording(sample.next_headings))
+  if sample.link is some(link) {
+    wording = printf.replace_control_chars(pages.offer_wording(link))
     text.add("The link to the shop reads: {wording}\n")
   }
 
@@ -107,7 +104,7 @@ fn ending_notes(whole: Book, sample: Excerpt) -> List<Text> {
 
 // Had one of these been a break, the excerpt would have been longer.
 fn missed_break_notes(whole: Book, sample: Excerpt) -> List<Text> {
-  var notes = List<Text>(), total = sample.word_count
+  var notes = List<Text>(), total = sample.words_before_link()
   for block in whole.blocks[sample.blocks.size..] {
     if total > sample.allowance { break }
     total += words.count(block.glyphs)

@@ -99,3 +99,10 @@ test "with her start, nothing before it is listed but the title" {
 
     """
 }
+
+// A longer sample would have had those headings anyway, so they aren't counted twice.
+test "the headings in the link don't hide a break that may have been missed" {
+  whole = book_of(sketch("^Chapter 1|P|^Chapter 2|P||P"))
+  sample = Excerpt.of(whole.title, whole.blocks, 24, "https://shop.example")
+  expect write(whole, sample).contains("where a break may have been missed")
+}

@@ -1,11 +1,15 @@
-// The address of the book's page in a shop, and the tag that links to it.
+// The link to the book's page in a shop: its address, the headings that it names, and its tag.
 import markup
 import system
+import ./book { Block }
 import ./screen { shows }
 
 pub type Address = Text
   where is_address(it),
     "has to be https:// or http:// and the rest of an address, with no spaces or control characters"
+
+// It reads "Continue with" and the next chapter's headings, or "Buy the book" if it has none.
+pub data Link { address: Address, headings: List<Block> = [] }
 
 fn is_address(text: Str) -> Bool {
   // A browser would change a NUL.
@@ -29,8 +33,8 @@ spec fn is_link_to(tag: [u8], address: [u8]) -> Bool {
 spec fn tag_for(address: [u8]) -> [u8] { "<a href=\"".bytes + address.html_escaped() + "\">".bytes }
 
 // Whether the HTML has that tag for the address that she gave, if she gave one.
-pub spec fn has_link(html: [u8], buy: Address?) -> Bool {
-  if buy is some(address) { html.contains(tag_for(address)) } else { true }
+pub spec fn has_link(html: [u8], link: Link?) -> Bool {
+  if link is some(given) { html.contains(tag_for(given.address)) } else { true }
 }
 
 // A template would put about:invalid in place of some addresses, such as one with a user name or a
