@@ -1,11 +1,11 @@
 // Gathers what the list should say about one published paragraph.
 import unicode
+import ./breaks { Decision }
 import ./doubts { Doubt }
 import ./emphasis
 import ./paragraphs { Glyph }
 import ./places { Place }
 import ./roles { Cast }
-import ./breaks { Decision }
 
 // Returns them in the order that they're listed. The line is `published` with these glyphs.
 pub fn gather(place: Place, decision: Decision, published: [Glyph]) -> List<Doubt> {

@@ -5,14 +5,16 @@ import ./corrections { Corrections }
 import ./doubts { Doubt }
 import ./emphasis
 import ./front_matter
-import ./places { Place }
-import ./roles { Cast }
 import ./labels
 import ./lines { Line }
 import ./paragraphs { Glyph }
+import ./places { Place }
+import ./roles { Cast }
 import ./words
 
 pub type Kind = heading | subtitle | prose | centered | flush_right | inset
+
+pub fn Kind.is_heading(self) -> Bool { self is :heading | :subtitle }
 
 // One paragraph as it will be published. Ornaments and blank lines have become `opens`.
 pub data Block {

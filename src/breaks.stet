@@ -1,10 +1,10 @@
 // Decides where one scene or chapter ends and the next begins.
 import unicode
 import ./doubts { Doubt }
-import ./places { Place }
-import ./roles { Cast }
 import ./lines { Line }
 import ./ornaments { is_usual }
+import ./places { Place }
+import ./roles { Cast }
 
 pub type Opening = nothing | scene | chapter
 pub data Decision { opens: Opening, doubt: Doubt? = none }

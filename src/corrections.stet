@@ -1,9 +1,9 @@
 // Works out which correction each of the manuscript's lines gets, or else refuses them all.
-import ./roles { Cast, Role }
 import ./lines { Gap, Line }
 import ./pieces { Loss }
 import ./quotations { Wording }
 import ./requests { Correction, Faults, Problem, Request }
+import ./roles { Cast, Role }
 
 // The start is kept apart, since its line can have another correction too.
 pub data Corrections { start: Int?, by_position: Map<Int, Correction> }

@@ -1,11 +1,10 @@
 // Turns the typist's signs of emphasis into italics and bold: *this*, _this_, **this** and
 // underlining.
 import unicode
+import ./characters { is_alphanumeric }
 import ./paragraphs { Glyph }
 
 pub fn is_marker(char: Char) -> Bool { char == '*' or char == '_' }
-
-pub fn is_alphanumeric(char: Char) -> Bool { unicode.is_letter(char) or unicode.is_digit(char) }
 
 // What the markers in a paragraph mean for one of its glyphs.
 type Meaning { is_paired: Bool = false, is_italic: Bool = false, is_bold: Bool = false }

@@ -132,7 +132,7 @@ pub fn Excerpt.of(
     if at == 0 or block.opens == :chapter { is_on_short_part = is_short_part(page_from(story, at)) }
 
     next = story.get(at + 1)
-    if not is_pause(block, next) or (is_on_short_part and next is not none) { continue }
+    if not is_boundary(block, next) or (is_on_short_part and next is not none) { continue }
     if total <= allowance {
       stop = at + 1
       word_count = total
@@ -180,7 +180,7 @@ fn headings_to_name(story: [Block], stop: Int, spare_words: Int) -> [Block] {
 }
 
 pub fn heading_of(chapter: [Block]) -> [Block] {
-  chapter[..chapter.find_where(block => block.kind is not :heading | :subtitle) else chapter.size]
+  chapter[..chapter.find_where(block => not block.kind.is_heading()) else chapter.size]
 }
 
 fn words_in(blocks: [Block]) -> Int { blocks.sum(block => words.count(block.glyphs)) }
@@ -194,15 +194,14 @@ fn page_from(story: [Block], start: Int) -> [Block] {
 fn is_short_part(page: [Block]) -> Bool {
   claim result == is_part_under_100_words(page)
 
-  found =
-    page.filter_map(block => if block.kind is :heading | :subtitle { block.label } else { none })
+  found = page.filter_map(block => if block.kind.is_heading() { block.label } else { none })
   short_pages.is_for_part(found) and short_pages.is_short(page.sum(text_words))
 }
 
 fn text_words(block: Block) -> Int {
-  if block.kind is :heading | :subtitle { 0 } else { words.count(block.glyphs) }
+  if block.kind.is_heading() { 0 } else { words.count(block.glyphs) }
 }
 
-fn is_pause(last: Block, next: read Block?) -> Bool {
-  last.kind is not :heading | :subtitle and next?.opens != :nothing
+fn is_boundary(last: Block, next: read Block?) -> Bool {
+  not last.kind.is_heading() and next?.opens != :nothing
 }

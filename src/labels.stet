@@ -1,6 +1,6 @@
 // Recognizes the words that novelists put at the head of a chapter, such as "Chapter Twenty-One".
 import unicode
-import ./emphasis { is_alphanumeric }
+import ./characters { is_alphanumeric }
 
 // `named` is a chapter with a name in place of a number, such as a prologue. `number` has no word
 // before it.

@@ -1,6 +1,6 @@
 // Describes each paragraph that has text by how it differs from the manuscript's ordinary prose.
 import unicode
-import ./emphasis { is_alphanumeric }
+import ./characters { is_alphanumeric }
 import ./labels { Label }
 import ./paragraphs { Paragraph }
 import ./pieces { Loss }

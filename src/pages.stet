@@ -15,7 +15,7 @@ pub data Page { name: Text, title: Text, body: Html }
 pub const index_name = "index.html"
 
 // Every page has this, which is how a later run tells these pages from the novelist's own.
-pub const signature = `<meta name="generator" content="sample-chapters">`
+pub const signature: Html = "<meta name=\"generator\" content=\"sample-chapters\">"
 
 const style: Html = embed "style.html"
 
@@ -244,7 +244,7 @@ fn head(title: Str) -> Html {
     <html>
     <head>
     <meta charset="utf-8">
-    <meta name="generator" content="sample-chapters">
+    {signature}
     <meta name="viewport" content="width=device-width, initial-scale=1">
     <title>{title}</title>
     {style}</head>
@@ -343,7 +343,7 @@ fn link_tag(name: Str, rel: Str? = none) -> Html {
 fn block_html(block: Block) -> Html {
   claim shows(result.text(), block_text(block))
 
-  text = glyphs_html(block.glyphs, shows_bold: block.kind is not :heading | :subtitle)
+  text = glyphs_html(block.glyphs, shows_bold: not block.kind.is_heading())
   if block.kind == :heading {
     return if block.opens == :chapter {
       enclose("<h1>", text, "</h1>\n")

@@ -29,7 +29,7 @@ test "a chapter's page has its headings, scenes and emphasis" {
 test "the pages link to each other, and the last says that it's the end" {
   all = rendered("^+The Light|/^Chapter 1|^*Home*|P|^Chapter 2|P")
   expect all.map(page => page.name) == ["chapter-1.html", "chapter-2.html", "index.html"]
-  expect all.all(page => page.html().contains(signature))
+  expect all.all(page => page.html().contains(signature.text()))
   expect all.map(page => page.html().contains("End of the sample")) == [false, true, false]
   expect between(all[0].html(), "<title>", "</title>") == "Chapter 1 · Home | The Light"
   expect between(all[0].html(), "<nav>", "</nav>") == """

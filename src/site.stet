@@ -69,6 +69,8 @@ pub fn publish(folder: Path, all: [Page]) {
   // A run that was killed may have left a page in a hidden file.
   _ = file_changes.remove_temps(folder)
 
+  // The first look let it refuse before it touched anything. But the lock only keeps other runs
+  // out, and she may have saved a page since, so each is examined again just before it's removed.
   for name in reverse present {
     if examine(folder, name) == :untouched_page { io.remove(page_path(folder, name)) }
   }
@@ -103,7 +105,7 @@ fn examine(folder: Path, name: Str) -> Found {
   path = page_path(folder, name)
   if io.stat(path)?.kind != :file { return :other_file }
   contents = io.read(path)
-  if not contents.contains(pages.signature) { return :other_file }
+  if not contents.contains(pages.signature.text()) { return :other_file }
   if pages.is_untouched(name, contents) { :untouched_page } else { :changed_page }
 }
 

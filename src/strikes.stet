@@ -1,7 +1,7 @@
 // Keeps two words apart if she struck through all that was between them, with both spaces. The
 // struck text may be in many pieces, and which of them are left depends on her edits.
 import unicode
-import ./emphasis { is_alphanumeric }
+import ./characters { is_alphanumeric }
 import ./pieces { Piece }
 
 // How much of a word, a struck space, struck words and another struck space has just gone by.

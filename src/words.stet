@@ -1,6 +1,6 @@
 // Counts words. Word processors disagree on what one is, so this takes the higher count.
 import unicode
-import ./emphasis { is_alphanumeric }
+import ./characters { is_alphanumeric }
 import ./paragraphs { Glyph }
 
 fn is_dash(char: Char) -> Bool { char is '–' | '—' }
@@ -22,7 +22,7 @@ fn starts_word(before: Char, char: Char) -> Bool {
 }
 
 // Two hyphens, a bar or an ellipsis part two words as a dash does, but add none at a word's edge.
-fn is_pause(before: Char, char: Char) -> Bool {
+fn parts_like_a_dash(before: Char, char: Char) -> Bool {
   char is '―' | '…' or (char is '-' | '.' and before == char)
 }
 
@@ -45,21 +45,21 @@ pub fn count(glyphs: [Glyph]) -> Size {
   // Nor does one who parts text that has no spaces into words, however short they are.
   claim result >= glyphs.count(glyph => is_in_unspaced_script(glyph.char))
 
-  var total = 0, has_letter = false, is_paused = false
+  var total = 0, has_letter = false, is_parted = false
   for at, glyph in glyphs {
     invariant total >= spaced_words(glyphs[..at])
     invariant total >= glyphs[..at].count(done => is_in_unspaced_script(done.char))
 
     before = if at == 0 { ' ' } else { glyphs[at - 1].char }
     is_letter = is_alphanumeric(glyph.char)
-    if starts_word(before, glyph.char) or (is_paused and is_letter) {
+    if starts_word(before, glyph.char) or (is_parted and is_letter) {
       total += 1
       has_letter = false
-      is_paused = false
+      is_parted = false
     }
 
     if is_letter { has_letter = true }
-    if has_letter and is_pause(before, glyph.char) { is_paused = true }
+    if has_letter and parts_like_a_dash(before, glyph.char) { is_parted = true }
   }
 
   total
