@@ -134,19 +134,16 @@ test "a refusal says why, and writes nothing" with scenarios {
 
 test "the review is printed, or saved away from the pages and the manuscript" with scenarios {
   with_book(three_chapters(), () => {
-    expected = """
-      Published 14 of the 20 words allowed, in 1 chapter.
-      It stops at the end of a chapter: [… had not let up for a week now.]
-
-      0 decisions to check.
-
-      """
+    expected = listed(
+      "14 of the 20 words allowed, in 1 chapter",
+      "a chapter: [… had not let up for a week now.]",
+    )
 
     options = "--words 20 --edits reject --title 'The Light'"
-    expect publish(options) == CommandResult { stdout: expected }
+    expect publish(options) == expected
     expect page("index").contains("<h1>The Light</h1>")
     expect publish("{options} --review list.txt") == CommandResult {}
-    expect read_file("list.txt") == expected
+    expect read_file("list.txt") == expected.stdout
 
     expect publish("{options} --review site/list.txt")
       == refusal("--review is private, so it can't be in the folder for the pages")
@@ -197,18 +194,10 @@ fn book_with_dateline() -> Text {
 
 test "the sample doesn't end on a chapter's dateline" with scenarios {
   with_book(book_with_dateline(), () => {
-    expected = """
-      Published 42 of the 50 words allowed, in 1 chapter.
-      It stops at the end of a chapter: [… door, and found that nobody was at home.]
-
-      1 decision to check.
-
-      After the excerpt, where a break may have been missed
-        [At midnight there was a ship, and it …]: {too_short}
-
-      """
-
-    expect publish("--words 50") == CommandResult { stdout: expected }
+    expect publish("--words 50")
+      == listed("42 of the 50 words allowed, in 1 chapter", "a chapter: {climb_end}", [
+        (after_excerpt, "{ship_start}: {too_short}"),
+      ])
     expect chapters_present() == [true, false, false]
   })
 }
@@ -236,53 +225,30 @@ test "a plainly typed chapter title isn't a first scene" with scenarios {
 
 test "the gap under a narrator's name is listed with its chapter" with scenarios {
   with_book(sketch("^Chapter One|IDA||{boat}|{climb}|^Chapter Two|TOM||{ship}"), () => {
-    expected = """
-      Published 66 of the 100 words allowed, in 2 chapters.
-      It stops at the end of the manuscript: [… the rocks below the tower where she stood.]
-
-      2 decisions to check.
-
-      Chapter One
-        [The boat put Ida ashore at dusk, with …]: {too_short}
-
-      Chapter Two
-        [At midnight there was a ship, and it …]: {too_short}
-
-      """
-
-    expect publish("--words 100") == CommandResult { stdout: expected }
+    expect publish("--words 100")
+      == listed("66 of the 100 words allowed, in 2 chapters", "the manuscript: {ship_end}", [
+        ("Chapter One", "{boat_start}: {too_short}"),
+        ("Chapter Two", "{ship_start}: {too_short}"),
+      ])
   })
 }
 
 test "an ornament ends a short scene, and a name after it isn't another" with scenarios {
   with_book(sketch("^Chapter One|{boat}|^* * *|TOM||{ship}"), () => {
-    expected = """
-      Published 22 of the 30 words allowed, in 1 chapter.
-      It stops at the end of a scene: [… goat, and turned back before she could wave.]
-
-      1 decision to check.
-
-      After the excerpt, where a break may have been missed
-        [At midnight there was a ship, and it …]: {too_short}
-
-      """
-
-    expect publish("--words 30") == CommandResult { stdout: expected }
+    expect publish("--words 30")
+      == listed("22 of the 30 words allowed, in 1 chapter", "a scene: {boat_end}", [
+        (after_excerpt, "{ship_start}: {too_short}"),
+      ])
   })
 }
 
 test "a blank line ends a scene of 40 words" with scenarios {
   with_book(sketch("^Chapter One|{boat}|{climb}||{ship}"), () => {
-    expected = """
-      Published 42 of the 50 words allowed, in 1 chapter.
-      It stops at the end of a scene: [… door, and found that nobody was at home.]
-      That break is a guess. [At midnight there was a ship, and it …]: taken as the start of a scene, since blank lines come before it
-
-      0 decisions to check.
-
-      """
-
-    expect publish("--words 50") == CommandResult { stdout: expected }
+    expect publish("--words 50") == listed(
+      "42 of the 50 words allowed, in 1 chapter",
+      "a scene: {climb_end}",
+      guess: "{ship_start}: {after_blanks}",
+    )
   })
 }
 
@@ -299,19 +265,12 @@ test "a gap that ends no scene doesn't restart the count" with scenarios {
   body =
     sketch("^Chapter One") + styled("italic", "London, 1941") + sketch("|{boat}|{shorter}||{ship}")
   with_book(body, () => {
-    expected = """
-      Published 42 of the 50 words allowed, in 1 chapter.
-      It stops at the end of a scene: [… door, and found that nobody was at home.]
-      That break is a guess. [At midnight there was a ship, and it …]: taken as the start of a scene, since blank lines come before it
-
-      1 decision to check.
-
-      Chapter One
-        [The boat put Ida ashore at dusk, with …]: {too_short}
-
-      """
-
-    expect publish("--words 50") == CommandResult { stdout: expected }
+    expect publish("--words 50") == listed(
+      "42 of the 50 words allowed, in 1 chapter",
+      "a scene: {climb_end}",
+      [("Chapter One", "{boat_start}: {too_short}")],
+      guess: "{ship_start}: {after_blanks}",
+    )
   })
 }
 
@@ -321,18 +280,10 @@ test "the sample doesn't end at a page break after a short epigraph" with scenar
     + styled("page", ship)
 
   with_book(body, () => {
-    expected = """
-      Published 22 of the 40 words allowed, in 1 chapter.
-      It stops at the end of a chapter: [… goat, and turned back before she could wave.]
-
-      1 decision to check.
-
-      After the excerpt, where a break may have been missed
-        [At midnight there was a ship, and it …]: {too_short}
-
-      """
-
-    expect publish("--words 40") == CommandResult { stdout: expected }
+    expect publish("--words 40")
+      == listed("22 of the 40 words allowed, in 1 chapter", "a chapter: {boat_end}", [
+        (after_excerpt, "{ship_start}: {too_short}"),
+      ])
   })
 }
 
@@ -401,7 +352,7 @@ test "the title page of a book in a series isn't a chapter" with scenarios {
 test "the sample doesn't end on a chapter's title that has an ornament under it" with scenarios {
   with_book(sketch("/^THE STORM|^~|{boat}|/^THE CALM|^~|{ship}"), () => {
     outcome = publish("--words 30")
-    expect outcome.stdout.contains("a chapter: [… goat, and turned back before she could wave.]")
+    expect outcome.stdout.contains("a chapter: {boat_end}")
     expect page("chapter-1").contains("<h1>THE STORM</h1>")
   })
 }
@@ -451,36 +402,22 @@ test "whenever a run is killed, the next leaves nothing of its excerpt" with sce
 
 const epigraph = "The sea has no memory of the ships it takes."  // ten words
 
-const ends_with_chapter_one = """
-  Published 42 of the 60 words allowed, in 1 chapter.
-  It stops at the end of a chapter: [… door, and found that nobody was at home.]
-
-  0 decisions to check.
-
-  """
-
 fn book_with_part(text: Str) -> Text {
   sketch("/^Chapter One|{boat}|{climb}|/^Part Two|{text}|/^Chapter Two|{ship}")
 }
 
 test "the sample doesn't end on a part's epigraph" with scenarios {
   with_book(book_with_part(span("i", epigraph)), () => {
-    expect publish("--words 60") == CommandResult { stdout: ends_with_chapter_one }
+    expect publish("--words 60")
+      == listed("42 of the 60 words allowed, in 1 chapter", "a chapter: {climb_end}")
     expect chapters_present() == [true, false, false]
   })
 }
 
 test "a sample that goes past a part's epigraph publishes its page" with scenarios {
   with_book(book_with_part(span("i", epigraph)), () => {
-    expected = """
-      Published 76 of the 76 words allowed, in 3 chapters.
-      It stops at the end of the manuscript: [… the rocks below the tower where she stood.]
-
-      0 decisions to check.
-
-      """
-
-    expect publish("--words 76") == CommandResult { stdout: expected }
+    expect publish("--words 76")
+      == listed("76 of the 76 words allowed, in 3 chapters", "the manuscript: {ship_end}")
     expect page("chapter-2").contains("<h1>Part Two</h1>\n<p class=\"prose\"><em>{epigraph}</em>")
   })
 }
@@ -496,22 +433,16 @@ test "a part's epigraph isn't a first scene" with scenarios {
 
 test "a part's page of 100 words is an ordinary chapter" with scenarios {
   with_book(book_with_part("{boat}|{climb}|{boat}|{climb}|{ship}"), () => {
-    expected = """
-      Published 144 of the 150 words allowed, in 2 chapters.
-      It stops at the end of a chapter: [… the rocks below the tower where she stood.]
-
-      0 decisions to check.
-
-      """
-
-    expect publish("--words 150") == CommandResult { stdout: expected }
+    expect publish("--words 150")
+      == listed("144 of the 150 words allowed, in 2 chapters", "a chapter: {ship_end}")
   })
 }
 
 test "the sample doesn't end on a long chapter title" with scenarios {
   title = "Chapter Two: In Which Ida Lights the Lamp and a Ship Comes Too Near"
   with_book(sketch("/^Chapter One|{boat}|{climb}|^{title}|^* * *|{ship}"), () => {
-    expect publish("--words 60") == CommandResult { stdout: ends_with_chapter_one }
+    expect publish("--words 60")
+      == listed("42 of the 60 words allowed, in 1 chapter", "a chapter: {climb_end}")
     expect publish("--words 76").exit_code == 0 and page("chapter-2").contains("<h1>{title}</h1>")
   })
 }
@@ -519,18 +450,10 @@ test "the sample doesn't end on a long chapter title" with scenarios {
 test "a short first chapter with a long title isn't the title page" with scenarios {
   title = "Chapter One: In Which Ida Comes Ashore and Finds That Nobody Is at Home"
   with_book(sketch("^The Unlit Lamp|/^{title}|{boat}|{climb}|/^Chapter Two|{ship}"), () => {
-    expected = """
-      Published 79 of the 100 words allowed, in 2 chapters.
-      It stops at the end of the manuscript: [… the rocks below the tower where she stood.]
-
-      1 decision to check.
-
-      Before the story
-        [The Unlit Lamp]: taken as the title. --title sets another
-
-      """
-
-    expect publish("--words 100") == CommandResult { stdout: expected }
+    expect publish("--words 100")
+      == listed("79 of the 100 words allowed, in 2 chapters", "the manuscript: {ship_end}", [
+        (before_story, "[The Unlit Lamp]: {as_title}"),
+      ])
   })
 }
 
@@ -650,15 +573,8 @@ test "untouched pages are replaced after she moves the folder and deletes some" 
 
 test "each Thai character counts toward the allowance" with scenarios {
   with_book(sketch("^Chapter One|ทะเลงาม|^Chapter Two|ลมแรง"), () => {
-    expected = """
-      Published 9 of the 12 words allowed, in 1 chapter.
-      It stops at the end of a chapter: [ทะเลงาม]
-
-      0 decisions to check.
-
-      """
-
-    expect publish("--words 12") == CommandResult { stdout: expected }
+    expect publish("--words 12")
+      == listed("9 of the 12 words allowed, in 1 chapter", "a chapter: [ทะเลงาม]")
   })
 }
 
@@ -667,17 +583,50 @@ fn publish_corrected(fixes: Str, options: Str) -> CommandResult {
   publish("{options} --corrections fixes.txt")
 }
 
-fn listed(summary: Str, stop: Str, decisions: Str = "0 decisions to check.") -> CommandResult {
-  CommandResult { stdout: "Published {summary}.\nIt stops at the end of {stop}\n\n{decisions}\n" }
+// What a run gives if it publishes and prints its list. Each decision is a heading and a note.
+fn listed(
+  summary: Str,
+  stop: Str,
+  decisions: [(Str, Str)] = [],
+  guess: Str? = none,
+  link: Str? = none,
+) -> CommandResult {
+  var text = "Published {summary}.\nIt stops at the end of {stop}\n"
+  if guess is some(note) { text.add("That break is a guess. {note}\n") }
+  if link is some(wording) { text.add("The link to the shop reads: {wording}\n") }
+  text.add(
+    "\n{decisions.size} {if decisions.size == 1 { "decision" } else { "decisions" }} to check.\n"
+  )
+  for at, (heading, note) in decisions {
+    if at == 0 or decisions[at - 1].0 != heading { text.add("\n{heading}\n") }
+    text.add("  {note}\n")
+  }
+
+  CommandResult { stdout: text }
 }
+
+// The list's own headings.
+const before_story = "Before the story"
+const after_excerpt = "After the excerpt, where a break may have been missed"
+
+// Its commonest reasons.
+const as_title = "taken as the title. --title sets another"
+const left_out = "left out, as part of the title page"
+const by_look = "taken as a chapter's heading, from how it looks"
+const after_blanks = "taken as the start of a scene, since blank lines come before it"
+
+// How it quotes the ends of those three sentences.
+const boat_start = "[The boat put Ida ashore at dusk, with …]"
+const boat_end = "[… goat, and turned back before she could wave.]"
+const climb_end = "[… door, and found that nobody was at home.]"
+const ship_start = "[At midnight there was a ship, and it …]"
+const ship_end = "[… the rocks below the tower where she stood.]"
 
 test "a number and a row of question marks are published as text" with scenarios {
   outline = "/^Chapter One|{boat}|The timer read:|^10|{climb}|^???|{ship}|/^Chapter Two|{boat}"
   with_book(sketch(outline), () => {
-    expect publish_corrected("[10]: text\n[???]: text\n", "--words 70") == listed(
-      "67 of the 70 words allowed, in 1 chapter",
-      "a chapter: [… the rocks below the tower where she stood.]",
-    )
+    expect publish_corrected("[10]: text\n[???]: text\n", "--words 70")
+      == listed("67 of the 70 words allowed, in 1 chapter", "a chapter: {ship_end}")
 
     expect page("chapter-1").contains("<p class=\"centered\">???</p>")
     expect not page("chapter-1").contains("<hr")
@@ -714,10 +663,8 @@ test "a letter is part of its scene" with scenarios {
     + "  [Dear Ida, do not light the lamp, whatever …]: same scene\n"
 
   with_book(sketch("/^Chapter One|{boat}|^* * *|{climb}|{ship}|{letter}"), () => {
-    expect publish_corrected(fixes, "--words 70") == listed(
-      "22 of the 70 words allowed, in 1 chapter",
-      "a scene: [… goat, and turned back before she could wave.]",
-    )
+    expect publish_corrected(fixes, "--words 70")
+      == listed("22 of the 70 words allowed, in 1 chapter", "a scene: {boat_end}")
   })
 }
 
@@ -725,10 +672,7 @@ test "an ornament can have letters, and a scene can follow a short one" with sce
   outline = "/^Chapter One|{boat}|^oOo|{climb}|^oOo|{ship}|Morning came.|Morning came again."
   with_book(sketch(outline), () => {
     expect publish_corrected("[Morning came.]: scene\n[oOo] all: ornament\n", "--words 62")
-      == listed(
-        "62 of the 62 words allowed, in 1 chapter",
-        "a scene: [… the rocks below the tower where she stood.]",
-      )
+      == listed("62 of the 62 words allowed, in 1 chapter", "a scene: {ship_end}")
 
     expect page("chapter-1").count("<hr") == 2 and not page("chapter-1").contains("oOo")
   })
@@ -745,10 +689,8 @@ fn publish_with_part() -> CommandResult {
 
 test "the sample doesn't stop at a corrected scene on a short part's page" with scenarios {
   with_book("", () => {
-    expect publish_with_part() == listed(
-      "43 of the 60 words allowed, in 2 chapters",
-      "a chapter: [… door, and found that nobody was at home.]",
-    )
+    expect publish_with_part()
+      == listed("43 of the 60 words allowed, in 2 chapters", "a chapter: {climb_end}")
 
     expect page("chapter-2").contains("<h1>Landfall</h1>")
   })
@@ -759,12 +701,12 @@ test "an omitted note leaves no gap and isn't counted" with scenarios {
   outline = "/^Chapter One|{boat}||{climb}||{note}||{ship}||She lit the lamp.||It was too late."
   with_book(sketch(outline), () => {
     expect publish_corrected("[[NOTE TO SELF: Tom is the killer, so …]: omit\n", "--words 70")
-      == listed(
-        "70 of the 70 words allowed, in 1 chapter",
-        "the manuscript: [It was too late.]",
-        "1 decision to check.\n\nBefore the story\n"
-          + "  Most paragraphs have 1 blank line between them, so only a longer gap ends a scene",
-      )
+      == listed("70 of the 70 words allowed, in 1 chapter", "the manuscript: [It was too late.]", [
+        (
+          before_story,
+          "Most paragraphs have 1 blank line between them, so only a longer gap ends a scene",
+        ),
+      ])
 
     expect not page("chapter-1").contains("killer") and not page("chapter-1").contains("<hr")
   })
@@ -777,22 +719,14 @@ test "omitting the whole story leaves nothing to publish" with scenarios {
   })
 }
 
-const just_the_title = """
-  1 decision to check.
-
-  Before the story
-    [The Unlit Lamp]: taken as the title. --title sets another
-  """
-
 test "a later start keeps her synopsis off the pages" with scenarios {
   spoiler = "Tom is the killer, and Ida only finds it out on the night that the lamp fails for the last time."
   front = "^The Unlit Lamp|12 Harbor St.|/^Synopsis|{spoiler}|{"{climb}|".repeat(4)}/^Contents|Chapter One|Chapter Two"
   with_book(sketch("{front}|/^Chapter One|{boat}|/^Chapter Two|{ship}"), () => {
-    expect publish_corrected("[Chapter One] 2 of 2: start\n", "--words 30") == listed(
-      "25 of the 30 words allowed, in 1 chapter",
-      "a chapter: [… goat, and turned back before she could wave.]",
-      just_the_title,
-    )
+    expect publish_corrected("[Chapter One] 2 of 2: start\n", "--words 30")
+      == listed("25 of the 30 words allowed, in 1 chapter", "a chapter: {boat_end}", [
+        (before_story, "[The Unlit Lamp]: {as_title}"),
+      ])
 
     expect View.of(page("chapter-1")).main == model.words_of("Chapter One {boat}")
     expect View.of(page("index")).main == model.words_of("The Unlit Lamp Chapter One")
@@ -802,11 +736,10 @@ test "a later start keeps her synopsis off the pages" with scenarios {
 test "an earlier start publishes a short opening" with scenarios {
   opening = "The night the lamp went out I was nine years old."
   with_book(sketch("^The Unlit Lamp|/{opening}|/^Chapter One|{boat}"), () => {
-    expect publish_corrected("[The night the lamp …]: start\n", "--words 50") == listed(
-      "36 of the 50 words allowed, in 2 chapters",
-      "the manuscript: [… goat, and turned back before she could wave.]",
-      just_the_title,
-    )
+    expect publish_corrected("[The night the lamp …]: start\n", "--words 50")
+      == listed("36 of the 50 words allowed, in 2 chapters", "the manuscript: {boat_end}", [
+        (before_story, "[The Unlit Lamp]: {as_title}"),
+      ])
 
     expect page("chapter-1").contains(opening)
   })
@@ -841,16 +774,11 @@ fn shop_link(href: Str, wording: Str = "Buy the book") -> Text {
 
 test "a sample that stops within a chapter ends with a link to buy the book" with scenarios {
   with_book(two_scenes(), () => {
-    expected = """
-      Published 42 of the 55 words allowed, in 1 chapter.
-      It stops at the end of a scene: [… door, and found that nobody was at home.]
-      The link to the shop reads: Buy the book
-
-      0 decisions to check.
-
-      """
-
-    expect publish("--words 55 --buy {shop_address}") == CommandResult { stdout: expected }
+    expect publish("--words 55 --buy {shop_address}") == listed(
+      "42 of the 55 words allowed, in 1 chapter",
+      "a scene: {climb_end}",
+      link: "Buy the book",
+    )
     expect page("chapter-1").contains("End of the sample</p>\n{shop_link(shop_address)}<nav>")
     expect page("index").contains("</ol>\n{shop_link(shop_address)}</main>")
   })
@@ -858,34 +786,23 @@ test "a sample that stops within a chapter ends with a link to buy the book" wit
 
 test "so does one that has the whole manuscript" with scenarios {
   with_book(two_scenes(), () => {
-    expected = """
-      Published 62 of the 500 words allowed, in 1 chapter.
-      It stops at the end of the manuscript: [… the rocks below the tower where she stood.]
-      The link to the shop reads: Buy the book
-
-      0 decisions to check.
-
-      """
-
-    expect publish("--words 500 --buy http://shop.example") == CommandResult { stdout: expected }
+    expect publish("--words 500 --buy http://shop.example") == listed(
+      "62 of the 500 words allowed, in 1 chapter",
+      "the manuscript: {ship_end}",
+      link: "Buy the book",
+    )
     expect page("chapter-1").contains(shop_link("http://shop.example"))
   })
 }
 
 test "both links have the whole address, and the wording is listed after a guess" with scenarios {
   with_book(sketch("/^Chapter One|{boat}|{climb}||{ship}"), () => {
-    expected = """
-      Published 42 of the 55 words allowed, in 1 chapter.
-      It stops at the end of a scene: [… door, and found that nobody was at home.]
-      That break is a guess. [At midnight there was a ship, and it …]: taken as the start of a scene, since blank lines come before it
-      The link to the shop reads: Buy the book
-
-      0 decisions to check.
-
-      """
-
-    expect publish(`--words 55 --buy 'https://shop.example/find?title="Lamp"&copy=1'`)
-      == CommandResult { stdout: expected }
+    expect publish(`--words 55 --buy 'https://shop.example/find?title="Lamp"&copy=1'`) == listed(
+      "42 of the 55 words allowed, in 1 chapter",
+      "a scene: {climb_end}",
+      guess: "{ship_start}: {after_blanks}",
+      link: "Buy the book",
+    )
 
     link = shop_link("https://shop.example/find?title=&quot;Lamp&quot;&amp;copy=1")
     expect page("chapter-1").contains(link) and page("index").contains(link)
@@ -910,31 +827,24 @@ fn book_with_subtitle(
   sketch("/^Chapter One|{boat}|{climb}|/^Chapter Two|^{subtitle}|{ship}|{climb}")
 }
 
-fn listed_with_link(word_count: Int, allowance: Int, wording: Str) -> Text {
-  """
-    Published {word_count} of the {allowance} words allowed, in 1 chapter.
-    It stops at the end of a chapter: [… door, and found that nobody was at home.]
-    The link to the shop reads: {wording}
-
-    0 decisions to check.
-
-    """
-}
-
 test "the link names the next chapter, and is gone after a run without --buy" with scenarios {
   with_book(book_with_subtitle(), () => {
     expect publish("--words 70 --buy {shop_address} --review list.txt") == CommandResult {}
-    expect read_file("list.txt") == listed_with_link(46, 70, "Continue with Chapter Two · The Ship")
+    expect read_file("list.txt")
+      == listed(
+        "46 of the 70 words allowed, in 1 chapter",
+        "a chapter: {climb_end}",
+        link: "Continue with Chapter Two · The Ship",
+      ).stdout
+
     expect page("chapter-1")
       .contains(shop_link(shop_address, "Continue with Chapter Two · The <em>Ship</em>"))
 
     expect page("index").contains(shop_link(shop_address)) and not page("index").contains("Two")
     expect chapters_present() == [true, false, false]
 
-    expect publish("--words 70") == listed(
-      "42 of the 70 words allowed, in 1 chapter",
-      "a chapter: [… door, and found that nobody was at home.]",
-    )
+    expect publish("--words 70")
+      == listed("42 of the 70 words allowed, in 1 chapter", "a chapter: {climb_end}")
 
     both = page("chapter-1") + page("index")
     expect not both.contains("shop.example") and not both.contains("Ship")
@@ -943,12 +853,18 @@ test "the link names the next chapter, and is gone after a run without --buy" wi
 
 test "the link names no heading unless the allowance has room for them all" with scenarios {
   with_book(book_with_subtitle(), () => {
-    expect publish("--words 46 --buy {shop_address}").stdout
-      == listed_with_link(46, 46, "Continue with Chapter Two · The Ship")
+    expect publish("--words 46 --buy {shop_address}") == listed(
+      "46 of the 46 words allowed, in 1 chapter",
+      "a chapter: {climb_end}",
+      link: "Continue with Chapter Two · The Ship",
+    )
 
     allowance = each(42, 44, 45)
-    expect publish("--words {allowance} --buy {shop_address}").stdout
-      == listed_with_link(42, allowance, "Buy the book")
+    expect publish("--words {allowance} --buy {shop_address}") == listed(
+      "42 of the {allowance} words allowed, in 1 chapter",
+      "a chapter: {climb_end}",
+      link: "Buy the book",
+    )
 
     expect page("chapter-1").contains(shop_link(shop_address))
     expect not (page("chapter-1") + page("index")).contains("Two")
@@ -957,8 +873,11 @@ test "the link names no heading unless the allowance has room for them all" with
 
 test "the link doesn't name a heading that she omits" with scenarios {
   with_book(book_with_subtitle("Tom Dies"), () => {
-    expect publish_corrected("[Tom Dies]: omit", "--words 70 --buy {shop_address}").stdout
-      == listed_with_link(44, 70, "Continue with Chapter Two")
+    expect publish_corrected("[Tom Dies]: omit", "--words 70 --buy {shop_address}") == listed(
+      "44 of the 70 words allowed, in 1 chapter",
+      "a chapter: {climb_end}",
+      link: "Continue with Chapter Two",
+    )
 
     expect not page("chapter-1").contains("Tom")
   })
@@ -966,8 +885,11 @@ test "the link doesn't name a heading that she omits" with scenarios {
 
 test "a heading is safe in the link, and takes one line of the list" with scenarios {
   with_book(book_with_subtitle("&lt;b&gt;Ship<text:line-break/>Ahoy\u{202e}"), () => {
-    expect publish("--words 70 --buy {shop_address}").stdout
-      == listed_with_link(46, 70, "Continue with Chapter Two · <b>Ship Ahoy\u{fffd}")
+    expect publish("--words 70 --buy {shop_address}") == listed(
+      "46 of the 70 words allowed, in 1 chapter",
+      "a chapter: {climb_end}",
+      link: "Continue with Chapter Two · <b>Ship Ahoy\u{fffd}",
+    )
 
     expect page("chapter-1").contains("Chapter Two · &lt;b&gt;Ship<br>\nAhoy\u{202e}</a>")
   })
@@ -1021,33 +943,16 @@ test "only --accept, --reject and a flag can be repeated" with scenarios {
 
 const address_line = "12 Harbor St."
 
-// The list's decisions on a title page that has these lines under its title, and on what follows.
-fn title_page_decisions(left_out: [Str], guessed_chapters: [Str] = []) -> Text {
-  var text = "{1 + left_out.size + guessed_chapters.size} decisions to check.\n\nBefore the story\n"
-    + "  [The Unlit Lamp]: taken as the title. --title sets another"
-
-  for line in left_out {
-    text.add("\n  [{line}]: left out, as part of the title page")
-  }
-
-  for line in guessed_chapters {
-    text.add("\n\n{line}\n  [{line}]: taken as a chapter's heading, from how it looks")
-  }
-
-  text
-}
-
-const ends_with_ship = "the manuscript: [… the rocks below the tower where she stood.]"
-
 test "\"Book One\" under the title doesn't publish her address" with scenarios {
   title_page = "^+The Unlit Lamp|^Book One||^By Nora Vale|{address_line}|||||"
   with_book(sketch("{title_page}|^Chapter One|{ship}"), () => {
     expect publish("--words 100")
-      == listed("25 of the 100 words allowed, in 1 chapter", ends_with_ship, title_page_decisions([
-        "Book One",
-        "By Nora Vale",
-        address_line,
-      ]))
+      == listed("25 of the 100 words allowed, in 1 chapter", "the manuscript: {ship_end}", [
+        (before_story, "[The Unlit Lamp]: {as_title}"),
+        (before_story, "[Book One]: {left_out}"),
+        (before_story, "[By Nora Vale]: {left_out}"),
+        (before_story, "[{address_line}]: {left_out}"),
+      ])
 
     expect count_files_containing("Harbor") == 1  // the manuscript
   })
@@ -1056,11 +961,14 @@ test "\"Book One\" under the title doesn't publish her address" with scenarios {
 test "nor does a name that begins like a number" with scenarios {
   title_page = "^+The Unlit Lamp|^I. M. Vale|{address_line}"
   with_book(sketch("{title_page}|/^Landfall|{boat}|{climb}|/^The Ship|{ship}"), () => {
-    expect publish("--words 100") == listed(
-      "66 of the 100 words allowed, in 2 chapters",
-      ends_with_ship,
-      title_page_decisions(["I. M. Vale", address_line], ["Landfall", "The Ship"]),
-    )
+    expect publish("--words 100")
+      == listed("66 of the 100 words allowed, in 2 chapters", "the manuscript: {ship_end}", [
+        (before_story, "[The Unlit Lamp]: {as_title}"),
+        (before_story, "[I. M. Vale]: {left_out}"),
+        (before_story, "[{address_line}]: {left_out}"),
+        ("Landfall", "[Landfall]: {by_look}"),
+        ("The Ship", "[The Ship]: {by_look}"),
+      ])
   })
 }
 
@@ -1069,14 +977,14 @@ test "nor does an EPILOGUE at the book's end" with scenarios {
   text = "{boat}|{climb}|{ship}"
   story = "/^Landfall|{text}|/^The Ship|{text}|/^EPILOGUE|{boat}"
   with_book(sketch("^+The Unlit Lamp|{agent}|{address_line}|{story}"), () => {
-    expect publish("--words 130") == listed(
-      "126 of the 130 words allowed, in 2 chapters",
-      "a chapter: [… the rocks below the tower where she stood.]",
-      title_page_decisions(
-        ["Represented by Jane Doe of the Smith Agency, …", address_line],
-        ["Landfall", "The Ship"],
-      ),
-    )
+    expect publish("--words 130")
+      == listed("126 of the 130 words allowed, in 2 chapters", "a chapter: {ship_end}", [
+        (before_story, "[The Unlit Lamp]: {as_title}"),
+        (before_story, "[Represented by Jane Doe of the Smith Agency, …]: {left_out}"),
+        (before_story, "[{address_line}]: {left_out}"),
+        ("Landfall", "[Landfall]: {by_look}"),
+        ("The Ship", "[The Ship]: {by_look}"),
+      ])
   })
 }
 
@@ -1084,9 +992,10 @@ test "a \"Book One\" that starts a page is published, with its epigraph" with sc
   outline = "^+The Unlit Lamp|{address_line}|/^Book One|{epigraph}|/^Chapter One|{ship}"
   with_book(sketch(outline), () => {
     expect publish("--words 100")
-      == listed("37 of the 100 words allowed, in 2 chapters", ends_with_ship, title_page_decisions([
-        address_line,
-      ]))
+      == listed("37 of the 100 words allowed, in 2 chapters", "the manuscript: {ship_end}", [
+        (before_story, "[The Unlit Lamp]: {as_title}"),
+        (before_story, "[{address_line}]: {left_out}"),
+      ])
   })
 }
 
@@ -1157,12 +1066,10 @@ const after_colon = "kept as text, since a colon comes before it"
 test "the sample doesn't end on the words that introduce a signal" with scenarios {
   outline = "/^Chapter One|{boat}|^* * *|{climb}|The lamp blinked out its message:|{sos}|{ship}"
   with_book(sketch(outline), () => {
-    expect publish("--words 60") == listed(
-      "22 of the 60 words allowed, in 1 chapter",
-      "a scene: [… goat, and turned back before she could wave.]",
-      "1 decision to check.\n\nAfter the excerpt, where a break may have been missed\n"
-        + "  [· · · — — — · · …]: {after_colon}",
-    )
+    expect publish("--words 60")
+      == listed("22 of the 60 words allowed, in 1 chapter", "a scene: {boat_end}", [
+        (after_excerpt, "[· · · — — — · · …]: {after_colon}"),
+      ])
   })
 }
 
@@ -1172,20 +1079,16 @@ test "a signal, a number and a rule are text after a colon, and asterisks aren't
 
   ending = "All that she could think was this:|^* * *|{ship}"
   with_book(sketch("/^Chapter One|{boat}|{shown}|{climb}|{ending}"), () => {
-    decisions = """
-      3 decisions to check.
-
-      Chapter One
-        [· · · — — — · · …]: {after_colon}
-        [10]: {after_colon}
-        [1. Never light the lamp]: {after_colon}
-      """
-
-    expect publish("--words 90") == listed(
-      "78 of the 90 words allowed, in 1 chapter",
-      "a scene: [All that she could think was this:]",
-      decisions,
-    )
+    expect publish("--words 90")
+      == listed(
+        "78 of the 90 words allowed, in 1 chapter",
+        "a scene: [All that she could think was this:]",
+        [
+          ("Chapter One", "[· · · — — — · · …]: {after_colon}"),
+          ("Chapter One", "[10]: {after_colon}"),
+          ("Chapter One", "[1. Never light the lamp]: {after_colon}"),
+        ],
+      )
 
     expect page("chapter-1").contains("<p class=\"prose\">{sos}</p>")
   })
@@ -1206,12 +1109,17 @@ test "a raised or lowered figure stays so on the page, and is plain in the list"
 test "striking a word with both its spaces doesn't join its neighbors" with scenarios {
   odds = "The odds of CO{span("down", "2")} were one in 10{span("up", "6")}."
   with_book(sketch("/^Chapter One|{boat}|She saw the{span("struck", " big ")}dog.|{odds}"), () => {
-    expect publish("--words 100") == listed(
-      "34 of the 100 words allowed, in 1 chapter",
-      "the manuscript: [The odds of CO2 were one in 106.]",
-      "1 decision to check.\n\nChapter One\n"
-        + "  [She saw the dog.]: struck-through text was left out, here or just before",
-    )
+    expect publish("--words 100")
+      == listed(
+        "34 of the 100 words allowed, in 1 chapter",
+        "the manuscript: [The odds of CO2 were one in 106.]",
+        [
+          (
+            "Chapter One",
+            "[She saw the dog.]: struck-through text was left out, here or just before",
+          ),
+        ],
+      )
 
     expect page("chapter-1").contains("She saw the dog.")
   })
@@ -1261,22 +1169,20 @@ test "emphasis, a stray asterisk, a typed note and a footnote are each listed" w
   footnote = "<text:note><text:note-body>{p("A net.")}</text:note-body></text:note>"
   text = "It was *late*.|She would {span("u", "not")}.|The inn had 5*.|Oil cost TK."
   with_book(sketch("/^Chapter One|{boat}|{text}|The goat ate.{footnote}"), () => {
-    decisions = """
-      5 decisions to check.
-
-      Chapter One
-        [It was late.]: asterisks or underscores were taken as emphasis
-        [She would not.]: underlining was taken as italics
-        [The inn had 5*.]: an asterisk or an underscore has no partner, and was kept as typed
-        [Oil cost TK.]: published as written, though it has brackets, TK or TODO, as a note to yourself might
-        [The goat ate.]: a footnote was left out
-      """
-
-    expect publish("--words 100") == listed(
-      "38 of the 100 words allowed, in 1 chapter",
-      "the manuscript: [The goat ate.]",
-      decisions,
-    )
+    expect publish("--words 100")
+      == listed("38 of the 100 words allowed, in 1 chapter", "the manuscript: [The goat ate.]", [
+        ("Chapter One", "[It was late.]: asterisks or underscores were taken as emphasis"),
+        ("Chapter One", "[She would not.]: underlining was taken as italics"),
+        (
+          "Chapter One",
+          "[The inn had 5*.]: an asterisk or an underscore has no partner, and was kept as typed",
+        ),
+        (
+          "Chapter One",
+          "[Oil cost TK.]: published as written, though it has brackets, TK or TODO, as a note to yourself might",
+        ),
+        ("Chapter One", "[The goat ate.]: a footnote was left out"),
+      ])
 
     html = page("chapter-1")
     expect html.contains("<em>late</em>") and html.contains("<em>not</em>")
@@ -1291,38 +1197,29 @@ test "an unusual ornament, a table and a stop at a scene's number are listed" wi
     + sketch("^2|{ship}")
 
   with_book(body, () => {
-    expected = """
-      Published 44 of the 60 words allowed, in 1 chapter.
-      It stops at the end of a scene: [Wicks]
-      That break is a guess. [2]: taken as the heading of a scene, since it doesn't look like a chapter's
-
-      2 decisions to check.
-
-      Chapter One
-        [She climbed the path to the lighthouse, knocked …]: taken as the start of a scene, since an unusual ornament comes before it
-        [Oil]: a table starts here, and its cells were published as paragraphs
-
-      """
-
-    expect publish("--words 60") == CommandResult { stdout: expected }
+    expect publish("--words 60") == listed(
+      "44 of the 60 words allowed, in 1 chapter",
+      "a scene: [Wicks]",
+      [
+        (
+          "Chapter One",
+          "[She climbed the path to the lighthouse, knocked …]: taken as the start of a scene, since an unusual ornament comes before it",
+        ),
+        ("Chapter One", "[Oil]: a table starts here, and its cells were published as paragraphs"),
+      ],
+      guess: "[2]: taken as the heading of a scene, since it doesn't look like a chapter's",
+    )
   })
 }
 
 test "a subtitle heads its chapter once the heading above it is omitted" with scenarios {
   with_book(sketch("/^+Landfall|^Spring|{boat}|/^+Tom Dies|^Autumn|{ship}"), () => {
-    decisions = """
-      3 decisions to check.
-
-      Landfall · Spring
-        [Landfall]: taken as a chapter's heading, from how it looks
-        [Spring]: taken as part of the heading above it
-
-      Autumn
-        [Autumn]: taken as a chapter's heading, from how it looks
-      """
-
     expect publish_corrected("[Tom Dies]: omit\n", "--words 100")
-      == listed("43 of the 100 words allowed, in 2 chapters", ends_with_ship, decisions)
+      == listed("43 of the 100 words allowed, in 2 chapters", "the manuscript: {ship_end}", [
+        ("Landfall · Spring", "[Landfall]: {by_look}"),
+        ("Landfall · Spring", "[Spring]: taken as part of the heading above it"),
+        ("Autumn", "[Autumn]: {by_look}"),
+      ])
 
     expect not (page("chapter-1") + page("chapter-2") + page("index")).contains("Tom Dies")
   })
@@ -1335,22 +1232,23 @@ test "an emptied paragraph is listed, unless a correction settles the gap" with 
     + sketch("/^Chapter One|{boat}|{rain}|{climb}|{snow}|{ship}")
 
   with_book(body, () => {
-    decisions = """
-      1 decision to check.
-
-      Chapter One
-        [At midnight there was a ship, and it …]: settling the edits emptied the paragraph before this, which wasn't taken as a gap
-      """
-
     expect publish_corrected("[She climbed the path …]: same scene\n", "--words 100 --edits reject")
-      == listed("62 of the 100 words allowed, in 1 chapter", ends_with_ship, decisions)
+      == listed("62 of the 100 words allowed, in 1 chapter", "the manuscript: {ship_end}", [
+        (
+          "Chapter One",
+          "{ship_start}: settling the edits emptied the paragraph before this, which wasn't taken as a gap",
+        ),
+      ])
   })
 }
 
 test "a title that she gives can leave the link no room for the next heading" with scenarios {
   with_book(sketch("/^Chapter One|{boat}|{climb}|/^Chapter Two|{ship}"), () => {
-    expect publish("--words 46 --title 'The Unlit Lamp' --buy {shop_address}")
-      == CommandResult { stdout: listed_with_link(45, 46, "Buy the book") }
+    expect publish("--words 46 --title 'The Unlit Lamp' --buy {shop_address}") == listed(
+      "45 of the 46 words allowed, in 1 chapter",
+      "a chapter: {climb_end}",
+      link: "Buy the book",
+    )
 
     expect not (page("chapter-1") + page("index")).contains("Chapter Two")
   })
@@ -1358,15 +1256,10 @@ test "a title that she gives can leave the link no room for the next heading" wi
 
 test "the manuscript's first line doesn't start a page without a page break" with scenarios {
   with_book(sketch("^1|{boat}|/^2|{ship}"), () => {
-    decisions = """
-      2 decisions to check.
-
-      Before the story
-        [1]: left out, as part of the title page
-        [The boat put Ida ashore at dusk, with …]: left out, as part of the title page
-      """
-
     expect publish("--words 100 --title 'The Unlit Lamp'")
-      == listed("24 of the 100 words allowed, in 1 chapter", ends_with_ship, decisions)
+      == listed("24 of the 100 words allowed, in 1 chapter", "the manuscript: {ship_end}", [
+        (before_story, "[1]: {left_out}"),
+        (before_story, "{boat_start}: {left_out}"),
+      ])
   })
 }
