@@ -240,7 +240,7 @@ test "a corrected chapter's heading can have any length or look" {
   expect corrected_shape("^Chapter 1|P|^???|P", "[???]: chapter") == "#heading prose #heading prose"
 }
 
-test "it heads one page with the headings beside it" {
+test "a corrected heading heads one page with the headings beside it" {
   expect corrected_shape("^Chapter 1|Landfall|P", "[Landfall]: chapter")
     == "#heading subtitle prose"
   expect corrected_shape("^Chapter 1|P|^7|{each("", "^* * *|")}Landfall|P", "[Landfall]: chapter")

@@ -27,21 +27,21 @@ test "an unusual gap or a page break ends a scene" {
   expect decided(each("P|/P", ":Yours.|/P")) == Decision { opens: :scene, doubt: :page_break }
 }
 
-test "a gap around a letter or a verse doesn't" {
+test "a gap around a letter or a verse doesn't end a scene" {
   expect decided(
     each("P||:Dear Tom.", ":Yours.||P", "P||^Row the boat."),
     scene_words: each(39, 40),
   ) == Decision { opens: :nothing, doubt: :gap_at_display }
 }
 
-test "nor does a gap inside a sentence" {
+test "a gap inside a sentence doesn't end a scene" {
   expect decided(
     each("The note said:||P", "“Listen,”||P", "She ran to|/the door."),
     scene_words: each(39, 40),
   ) == Decision { opens: :nothing, doubt: :gap_in_sentence }
 }
 
-test "nor does a gap in a scene of under 40 words" {
+test "a gap doesn't end a scene of under 40 words" {
   expect decided(each("P||P", "P|/P", ":Yours.|/P"), scene_words: 39)
     == Decision { opens: :nothing, doubt: :gap_in_short_scene }
 

@@ -16,9 +16,9 @@ test "the excerpt stops at the last pause that fits" {
   expect cut(story, each(44, Int.max_value())) == (6, 44)
 }
 
-test "the title counts" { expect cut("^+The Light|{story}", 33) == (3, 24) }
+test "the title counts toward the allowance" { expect cut("^+The Light|{story}", 33) == (3, 24) }
 
-test "it never ends with a heading" {
+test "the excerpt never ends with a heading" {
   expect cut("^Chapter 1|P|^Chapter 2", 100) == (2, 12)
   expect cut(each("^Chapter 1", "^***", ""), 100) fails :no_text
 }
@@ -36,7 +36,7 @@ fn stops_after(start: Str, outline: Str) -> Bool {
   cut(outline, all.1) == all
 }
 
-test "it only stops on a part's page if that has 100 words, or at the manuscript's end" {
+test "the excerpt only stops on a part's page of 100 words, or at the manuscript's end" {
   label = each("^Part Two", "BOOK II", "!*Part 2: The Sea*", "%Book Two of the Harbor Trilogy")
   heading = each("{label}", "{label}|^The Sea", "^The Sea|{label}")
   (size, rest) = (each(11, 99, 100), each("", "|/^Chapter 2|P", "|/^Part Three|P"))
@@ -79,12 +79,12 @@ test "the count has the headings that the link names, and none if there's no lin
   expect cut(story, 34) == (4, 32)
 }
 
-test "none is named within a chapter, even at a scene's heading, or at the manuscript's end" {
+test "the link names no heading within a chapter, even a scene's, or at the manuscript's end" {
   expect named(story, each(31, 99)) == []
   expect named("^Chapter 1|P|^2|P|^Chapter 2|P", 20) == []
 }
 
-test "those that are named are all that head the next page, and no later ones" {
+test "the link names all the headings of the next page, and no later ones" {
   expect named("^Chapter 1|P|/^Part Two|/^Chapter 2|P|^2|P", 20) == ["Part Two", "Chapter 2"]
   expect named("^Chapter 1|P|/^Part Two|P|/^Chapter 2|P", 30) == ["Part Two"]
   expect named("^Chapter 1|P|^Chapter 2", 99) == ["Chapter 2"]

@@ -622,7 +622,7 @@ const climb_end = "[… door, and found that nobody was at home.]"
 const ship_start = "[At midnight there was a ship, and it …]"
 const ship_end = "[… the rocks below the tower where she stood.]"
 
-test "a number and a row of question marks are published as text" with scenarios {
+test "a number and a row of question marks can be corrected to text" with scenarios {
   outline = "/^Chapter One|{boat}|The timer read:|^10|{climb}|^???|{ship}|/^Chapter Two|{boat}"
   with_book(sketch(outline), () => {
     expect publish_corrected("[10]: text\n[???]: text\n", "--words 70")
@@ -657,7 +657,7 @@ test "corrections that can't be read or kept safe change nothing" with scenarios
   })
 }
 
-test "a letter is part of its scene" with scenarios {
+test "a letter that's corrected to the same scene is part of it" with scenarios {
   letter = "She unfolded the letter.||_Dear Ida,_ do not light the lamp, whatever you hear."
   fixes = "# The letter is part of the scene.\n\n"
     + "  [Dear Ida, do not light the lamp, whatever …]: same scene\n"
@@ -678,18 +678,16 @@ test "an ornament can have letters, and a scene can follow a short one" with sce
   })
 }
 
-fn publish_with_part() -> CommandResult {
+fn book_with_plain_heading() -> Text {
   part = "/^Part Two|The sea has no memory.|It keeps no list of ships."
-  write_file(
-    "book.fodt",
-    file(sketch("/^Chapter One|{boat}|Landfall|{climb}|{part}|/^Chapter Two|{ship}")),
-  )
-  publish_corrected("[Landfall]: chapter\n[It keeps no list of ships.]: scene\n", "--words 60")
+  sketch("/^Chapter One|{boat}|Landfall|{climb}|{part}|/^Chapter Two|{ship}")
 }
 
+const heading_and_scene = "[Landfall]: chapter\n[It keeps no list of ships.]: scene\n"
+
 test "the sample doesn't stop at a corrected scene on a short part's page" with scenarios {
-  with_book("", () => {
-    expect publish_with_part()
+  with_book(book_with_plain_heading(), () => {
+    expect publish_corrected(heading_and_scene, "--words 60")
       == listed("43 of the 60 words allowed, in 2 chapters", "a chapter: {climb_end}")
 
     expect page("chapter-2").contains("<h1>Landfall</h1>")
@@ -746,8 +744,8 @@ test "an earlier start publishes a short opening" with scenarios {
 }
 
 test "stale corrections are all named, and leave the last pages and list alone" with scenarios {
-  with_book("", () => {
-    expect publish_with_part().exit_code == 0
+  with_book(book_with_plain_heading(), () => {
+    expect publish_corrected(heading_and_scene, "--words 60").exit_code == 0
     before = slot_files()
     write_file("list.txt", "the last list")
     write_file("book.fodt", file(sketch("/^Chapter One|{boat}|^oOo|{climb}|^oOo|{ship}")))
@@ -784,7 +782,7 @@ test "a sample that stops within a chapter ends with a link to buy the book" wit
   })
 }
 
-test "so does one that has the whole manuscript" with scenarios {
+test "a sample of the whole manuscript ends with a link to buy the book" with scenarios {
   with_book(two_scenes(), () => {
     expect publish("--words 500 --buy http://shop.example") == listed(
       "62 of the 500 words allowed, in 1 chapter",
@@ -958,7 +956,7 @@ test "\"Book One\" under the title doesn't publish her address" with scenarios {
   })
 }
 
-test "nor does a name that begins like a number" with scenarios {
+test "a name that begins like a number doesn't publish her address" with scenarios {
   title_page = "^+The Unlit Lamp|^I. M. Vale|{address_line}"
   with_book(sketch("{title_page}|/^Landfall|{boat}|{climb}|/^The Ship|{ship}"), () => {
     expect publish("--words 100")
@@ -972,7 +970,7 @@ test "nor does a name that begins like a number" with scenarios {
   })
 }
 
-test "nor does an EPILOGUE at the book's end" with scenarios {
+test "an EPILOGUE at the book's end doesn't publish her address" with scenarios {
   agent = "Represented by Jane Doe of the Smith Agency, New York."
   text = "{boat}|{climb}|{ship}"
   story = "/^Landfall|{text}|/^The Ship|{text}|/^EPILOGUE|{boat}"

@@ -4,7 +4,7 @@ test "an address is http or https and then more" {
   expect not is_address(scheme) and not is_address(" {scheme}a")
 }
 
-test "no other scheme will do" {
+test "an address with any other scheme is refused" {
   start = each("", "//", "https:/", "https:", "HTTPS://", "ftp://", "javascript:http://")
   expect not is_address("{start}shop.example")
 }
