@@ -6,16 +6,21 @@ table sign(opening: breaks.Opening) -> Str {
   :chapter => "#"
 }
 
-fn shape(outline: Str) -> Text {
-  book_of(sketch(outline)).blocks.map(block => "{sign(block.opens)}{block.kind.name}").join(" ")
+fn corrected(outline: Str, file: Str) -> Book { Book.of(lines_of(sketch(outline)), none, file) }
+
+// What each block opens and its kind, with a ? for each doubt.
+fn shape(outline: Str, file: Str = "") -> Text {
+  corrected(outline, file).blocks
+    .map(block => "{sign(block.opens)}{block.kind.name}{"?".repeat(block.doubts.size)}")
+    .join(" ")
 }
 
 test shape {
-  "^Chapter 1|P|P|^* * *|P||P|^Chapter 2|P" => "#heading prose prose ~prose prose #heading prose"
-  "P|^* * *|P|P|P|P||P"                     => "#prose ~prose prose prose prose ~prose"
-  "P|:P|^A sign.|>Tom"                      => "#prose inset centered flush_right"
+  "^Chapter 1|P|P|^* * *|P||P|^Chapter 2|P" => "#heading prose prose ~prose prose? #heading prose"
+  "P|^* * *|P|P|P|P||P"                     => "#prose ~prose prose prose prose ~prose?"
+  "P|:P|^A sign.|>Tom"                      => "#prose inset centered? flush_right"
   "^Part One|/^Chapter 1|^Home||P"          => "#heading subtitle subtitle prose"
-  "^Chapter 1|P|^2|P"                       => "#heading prose ~heading prose"
+  "^Chapter 1|P|^2|P"                       => "#heading prose ~heading? prose"
   "/^1||^+Home|P|^2||^+Away|P"              => "#heading subtitle prose #heading subtitle prose"
 }
 
@@ -26,9 +31,9 @@ test "an ornament that's not between two scenes opens nothing" {
 
 test "a scene's words are counted as they're published" {
   expect shape("P|P|P|He had a thing to say, but said wait—no.||P")
-    == "#prose prose prose prose ~prose"
+    == "#prose prose prose prose ~prose?"
   expect shape("P|P|P|He had a thing to say, but said *wait—*||P")
-    == "#prose prose prose prose prose"
+    == "#prose prose prose prose? prose?"
 }
 
 test "the title is kept apart from the story" {
@@ -223,41 +228,30 @@ test "a long line needs a label that's set off, a display and at most 40 words t
   expect (found.blocks[6].kind == :heading) == (is_displayed and is_set_off and size <= 40)
 }
 
-fn corrected(outline: Str, file: Str) -> Book { Book.of(lines_of(sketch(outline)), none, file) }
-
-// The shape, with a ? for each doubt.
-fn corrected_shape(outline: Str, file: Str) -> Text {
-  corrected(outline, file).blocks
-    .map(block => "{sign(block.opens)}{block.kind.name}{"?".repeat(block.doubts.size)}")
-    .join(" ")
-}
-
 test "a corrected chapter's heading can have any length or look" {
   line = each("Go on.", "^Go on.", "^Go", "/^Go", "%Go", "|Go {"on ".repeat(50)}.")
-  expect corrected_shape("^Chapter 1|P|{line}|P", "[Go …]: chapter")
-    == "#heading prose #heading prose"
+  expect shape("^Chapter 1|P|{line}|P", "[Go …]: chapter") == "#heading prose #heading prose"
 
-  expect corrected_shape("^Chapter 1|P|^???|P", "[???]: chapter") == "#heading prose #heading prose"
+  expect shape("^Chapter 1|P|^???|P", "[???]: chapter") == "#heading prose #heading prose"
 }
 
 test "a corrected heading heads one page with the headings beside it" {
-  expect corrected_shape("^Chapter 1|Landfall|P", "[Landfall]: chapter")
-    == "#heading subtitle prose"
-  expect corrected_shape("^Chapter 1|P|^7|{each("", "^* * *|")}Landfall|P", "[Landfall]: chapter")
+  expect shape("^Chapter 1|Landfall|P", "[Landfall]: chapter") == "#heading subtitle prose"
+  expect shape("^Chapter 1|P|^7|{each("", "^* * *|")}Landfall|P", "[Landfall]: chapter")
     == "#heading prose #heading? subtitle prose"
 }
 
 test "a gap beside corrected text is read as for any text" {
   file = "[Chapter 2]: text"
-  expect corrected_shape("^Chapter 1|P|P|P|P||Chapter 2|P", file)
+  expect shape("^Chapter 1|P|P|P|P||Chapter 2|P", file)
     == "#heading prose prose prose prose ~prose? prose"
 
-  expect corrected_shape("^Chapter 1|P|P|P|P||^Chapter 2||P", file)
+  expect shape("^Chapter 1|P|P|P|P||^Chapter 2||P", file)
     == "#heading prose prose prose prose centered? prose?"
 }
 
 test "a subtitle heads the chapter if the heading above it is text" {
-  expect corrected_shape("^Chapter 1|P|^Chapter 2|^Home|P", "[Chapter 2]: text")
+  expect shape("^Chapter 1|P|^Chapter 2|^Home|P", "[Chapter 2]: text")
     == "#heading prose centered #heading prose"
 
   expect corrected("/^+Storm|P|^+Calm|^Fall|P", "[Calm]: text").blocks[3].doubts
@@ -276,20 +270,20 @@ test "her word on a scene holds whatever comes before it, and isn't a guess" {
     each(("Go on.", "prose"), (":Go on.", "inset"), ("^Go on", "centered"), ("%Go", "prose"))
   outline = "^Chapter 1|{above}{join}{line}|P"
   first = if outline.contains(":||^. . .") { "#heading prose centered??" } else { "#heading prose" }
-  expect corrected_shape(outline, "[Go …]: scene") == "{first} ~{kind} prose"
-  expect corrected_shape(outline, "[Go …]: same scene") == "{first} {kind} prose"
+  expect shape(outline, "[Go …]: scene") == "{first} ~{kind} prose"
+  expect shape(outline, "[Go …]: same scene") == "{first} {kind} prose"
 }
 
 test "there's no break to add or remove under a heading or at the story's start" {
   file = "[Go.]: {each("scene", "same scene")}"
-  expect corrected_shape("^Chapter 1|{each("", "^* * *|")}Go.", file) == "#heading prose"
-  expect corrected_shape("Go.|P", file) == "#prose prose"
+  expect shape("^Chapter 1|{each("", "^* * *|")}Go.", file) == "#heading prose"
+  expect shape("Go.|P", file) == "#prose prose"
 }
 
 test "a corrected scene restarts the 40 words, and the same scene doesn't" {
   outline = "P|P|P|^* * *|Go.|P||P"
-  expect corrected_shape(outline, "[Go.]: scene") == "#prose prose prose ~prose prose prose?"
-  expect corrected_shape(outline, "[Go.]: same scene") == "#prose prose prose prose prose ~prose?"
+  expect shape(outline, "[Go.]: scene") == "#prose prose prose ~prose prose prose?"
+  expect shape(outline, "[Go.]: same scene") == "#prose prose prose prose prose ~prose?"
 }
 
 test "her word on a break settles what an emptied paragraph meant" {
@@ -316,7 +310,7 @@ test "a corrected ornament is read as three asterisks are" {
 }
 
 test "a corrected ornament makes a break certain, and isn't the title" {
-  expect corrected_shape("P|^. . .|oOo|P", "[oOo]: ornament") == "#prose ~prose"
+  expect shape("P|^. . .|oOo|P", "[oOo]: ornament") == "#prose ~prose"
   expect corrected("^+oOo|/^Chapter 1|P", "[oOo]: ornament").title == []
 }
 
@@ -331,12 +325,11 @@ test "only the longer gap beside omitted lines counts" {
 test "a page break or an ornament beside an omitted line stays" {
   file = "[Note.]: omit"
   expect corrected("P|P|P|P|{each("/Note.|P", "Note.|/P")}", file).blocks[4].doubts == [:page_break]
-  expect corrected_shape("P|{each("^***|Note.", "Note.|^***")}|P", file) == "#prose ~prose"
+  expect shape("P|{each("^***|Note.", "Note.|^***")}|P", file) == "#prose ~prose"
 }
 
 test "an omitted line doesn't count toward its scene's 40 words" {
-  expect corrected_shape("P|P|P|Go{" on".repeat(9)}.||P", "[Go …]: omit")
-    == "#prose prose prose prose?"
+  expect shape("P|P|P|Go{" on".repeat(9)}.||P", "[Go …]: omit") == "#prose prose prose prose?"
 }
 
 test "an omitted line is neither the title nor listed, and the story starts where it did" {
@@ -348,9 +341,8 @@ test "an omitted line is neither the title nor listed, and the story starts wher
 }
 
 test "omitting a line doesn't make a heading of the next, or unmake one" {
-  expect corrected_shape("^Chapter 1|P|^Row|^Home|P", "[Row]: omit")
-    == "#heading prose centered prose"
-  expect corrected_shape("^Chapter 1|P|^Chapter 2|^Home|P", "[Chapter 2]: omit")
+  expect shape("^Chapter 1|P|^Row|^Home|P", "[Row]: omit") == "#heading prose centered prose"
+  expect shape("^Chapter 1|P|^Chapter 2|^Home|P", "[Chapter 2]: omit")
     == "#heading prose #heading prose"
 }
 
@@ -365,7 +357,7 @@ test "what was left out beside an omitted line is listed, and what was left out 
 
 test "a start on a line that isn't published starts the story at the next" {
   file = "[Go.]: start\n[Go.]: {each("omit", "ornament")}"
-  expect corrected_shape("^Chapter 1|P|Go.|P", file) == "#prose"
+  expect shape("^Chapter 1|P|Go.|P", file) == "#prose"
 }
 
 // What may come after a colon, and whether it means a break even there.
@@ -413,23 +405,22 @@ test "after a colon, a line is read as if she'd corrected it to text, and she's 
 }
 
 test "a colon only counts at the end of a paragraph of text" {
-  expect shape("^Chapter 1|P|{each("^:::", "It read: go.")}|^10|P").ends_with("~heading prose")
+  expect shape("^Chapter 1|P|{each("^:::", "It read: go.")}|^10|P").ends_with("~heading? prose")
   expect shape("^Chapter 1:|^Home|P") == "#heading subtitle prose"
 }
 
 test "a line that's kept as text can introduce the next, and has no subtitle" {
-  expect corrected_shape("^Chapter 1|It read:|^Prologue:|^10|P", "")
-    == "#heading prose centered? centered? prose"
+  expect shape("^Chapter 1|It read:|^Prologue:|^10|P") == "#heading prose centered? centered? prose"
 
-  expect corrected_shape("^Chapter 1|It read:|^Prologue|^Home|P", "")
+  expect shape("^Chapter 1|It read:|^Prologue|^Home|P")
     == "#heading prose centered? centered? prose"
 }
 
 test "a correction overrules the colon, for just the line that it names" {
   outline = "^Chapter 1|Sign here:|{each("______", "^10")}|P"
   quoted = if outline.contains("_") { "[______]" } else { "[10]" }
-  expect corrected_shape(outline, "{quoted}: ornament") == "#heading prose ~prose"
-  expect corrected_shape(outline, "{quoted}: chapter").starts_with("#heading prose #heading")
+  expect shape(outline, "{quoted}: ornament") == "#heading prose ~prose"
+  expect shape(outline, "{quoted}: chapter").starts_with("#heading prose #heading")
   expect not corrected(outline, "{quoted}: text").blocks[2].doubts.has(:after_colon)
   expect corrected(outline, "[Sign here:]: omit").blocks[1].doubts.has(:after_colon)
 }

@@ -1,18 +1,14 @@
-import unicode
 import ./changes { BadMark }
 import ./document { Document }
 import ./fodt { change, end, file, mark, p, region, span, start, styled }
 import ./lines
 import ./paragraphs { Paragraph }
+import ./readings { italics_in_capitals }
 
 // Italic letters are in capitals, and a centered paragraph begins with ^.
 fn shown(paragraph: Paragraph) -> Text {
-  var text = if paragraph.layout.align == :center { "^" } else { "" }
-  for glyph in paragraph.glyphs {
-    text.push_char(if glyph.is_italic { unicode.upper_char(glyph.char) } else { glyph.char })
-  }
-
-  text
+  sign = if paragraph.layout.align == :center { "^" } else { "" }
+  sign + italics_in_capitals(paragraph.glyphs)
 }
 
 fn settled(body: Str, directions: Directions) -> Text {

@@ -1,6 +1,5 @@
 // Turns the typist's signs of emphasis into italics and bold: *this*, _this_, **this** and
 // underlining.
-import unicode
 import ./characters { is_alphanumeric }
 import ./paragraphs { Glyph }
 

@@ -1,12 +1,10 @@
+import ./readings { italics_in_capitals }
+
 // Italic letters come out in capitals, and bold ones with a ! after them.
 fn emphasized(typed: Str) -> Text {
-  var text = ""
-  for glyph in infer(typed.char_list().map(char => Glyph { char }), true) {
-    text.push_char(if glyph.is_italic { unicode.upper_char(glyph.char) } else { glyph.char })
-    if glyph.is_bold { text.add("!") }
-  }
-
-  text
+  infer(typed.char_list().map(char => Glyph { char }), true)
+    .map(glyph => italics_in_capitals([glyph]) + if glyph.is_bold { "!" } else { "" })
+    .join("")
 }
 
 test emphasized {

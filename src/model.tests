@@ -1,6 +1,7 @@
 // Writes a manuscript from generated steps, and works out from those steps alone what a reader
 // should see. Every word is different, so one that's out of place is noticed.
 import ./fodt { change, comment, end, mark, p, region, span, start, styled }
+import ./readings { between }
 
 pub table Person | full_name: Str {
   editor         | "Ed Itor"
@@ -446,11 +447,6 @@ pub fn View.of(page: Str) -> View {
     footer: tokens_in(between(page, "</main>", "</html>")),
     links: page.split_text("href=\"").list()[1..].map(rest => "{rest.cut('"').0}"),
   }
-}
-
-fn between(page: Str, start: Str, end: Str) -> Str {
-  (_, some(rest)) = page.cut_text(start) else panic("a page has {start}")
-  rest.cut_text(end).0
 }
 
 fn tokens_in(html: Str) -> List<Token> {

@@ -1,13 +1,9 @@
 import ./fodt { book_of, prose, sketch, span }
+import ./readings { between }
 
 fn rendered(outline: Str) -> List<Page> {
   found = book_of(sketch(outline))
   render(Excerpt.of(found.title, found.blocks, 1000))
-}
-
-fn between(html: Str, start: Str, end: Str) -> Str {
-  (_, some(rest)) = html.cut_text(start) else panic("no {start}")
-  rest.cut_text(end).0.trim()
 }
 
 test "a chapter's page has its headings, scenes and emphasis" {

@@ -1,5 +1,6 @@
 import ./document { Document }
 import ./fodt { comment, file, p, span, styled }
+import ./readings { italics_in_capitals }
 
 fn read_body(body: Str) -> List<Paragraph> {
   gather(pieces.of_document(Document.parse(file(body))))
@@ -7,9 +8,7 @@ fn read_body(body: Str) -> List<Paragraph> {
 
 // Each paragraph's text, with its italic letters in capitals.
 fn texts(body: Str) -> List<Text> {
-  read_body(body).map(paragraph => plain_text(paragraph.glyphs.map(glyph => {
-    Glyph { char: if glyph.is_italic { unicode.upper_char(glyph.char) } else { glyph.char } }
-  })))
+  read_body(body).map(paragraph => italics_in_capitals(paragraph.glyphs))
 }
 
 test "italics come from spans and from paragraphs" {

@@ -10,7 +10,7 @@ test "a quotation is a whole paragraph, exactly" {
   expect not names("It's late.", "It’s late.") and not names("…", "… and so on")
 }
 
-test "one that ends with a space and an ellipsis is the first whole words" {
+test "a quotation that ends with a space and an ellipsis is the first whole words" {
   expect names("Dear Ida, …", each("Dear Ida, come.", "Dear Ida,", "Dear Ida, …"))
   expect not names(each("Dear Id …", "Dear Ida …", "Ida, …", "Dear Ida,…"), "Dear Ida, come.")
 }
@@ -31,7 +31,7 @@ test "a quotation needs more than spaces" {
   expect Quotation.of(each("", " ", " …", "\u{a0} …")) is none
 }
 
-test "one of only asterisks names no paragraph that has anything else" {
+test "a quotation of only asterisks names no paragraph that has anything else" {
   expect not names(each("* * *", "* …"), each("* Dear Ida", "#"))
 }
 
