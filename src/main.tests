@@ -1,40 +1,68 @@
-// These tests run the real main on a simulated machine.
+// Runs the real main on a simulated machine, for the tests here and those in command/.
 import file_details
+import system
+import tasks
 import server/scenarios {
   CommandResult, check_concurrent, count_files_containing, read_file, read_file_bytes, remove_file,
   run_command, set_disk_fault, start_command, write_file,
 }
-import system
-import tasks
-import ./fodt { change, comment, end, file, p, region, sketch, span, start, styled }
+import ./command/books {
+  address_line, boat, boat_end, boat_start, climb, climb_end, epigraph, ship, ship_end, ship_start,
+  shop_address, three_chapters,
+}
+import ./command/lists {
+  after_blanks, after_colon, after_excerpt, as_title, before_story, by_look, left_out, listed,
+  too_short,
+}
+import ./fodt { change, comment, end, file, mark, p, region, sketch, span, start, styled }
 import ./model { Opening, Person, Step, View }
 
 // Runs a test's commands on a machine where book.fodt has this body.
-fn with_book(body: Str, scene: fn()) {
+pub fn with_book(body: Str, scene: fn()) {
   source = file(body)
   files: List<(Str, [u8])> = [("book.fodt", source), ("other", "<a/>"), ("site/cover.png", "hers")]
   scenarios.run(main, autostart: false, files: files, scene)
 }
 
-// Each chapter has 12 words, and the first has two more if Ed's edit is accepted.
-fn three_chapters() -> Text {
-  region("new", change("insertion", "Ed"))
-    + sketch("^Chapter 1|P")
-    + p("{start("new")}Ed's words.{end("new")}{comment("Too flat?")}")
-    + sketch("^Chapter 2|P|^Chapter 3|P")
+pub fn publish(options: Str) -> CommandResult { run_command("book.fodt --out site {options}") }
+
+pub fn publish_corrected(fixes: Str, options: Str) -> CommandResult {
+  write_file("fixes.txt", fixes)
+  publish("{options} --corrections fixes.txt")
 }
 
-fn publish(options: Str) -> CommandResult { run_command("book.fodt --out site {options}") }
-
-fn refusal(message: Str) -> CommandResult {
+pub fn refusal(message: Str) -> CommandResult {
   CommandResult { exit_code: 1, stderr: "sample-chapters: {message}\n" }
 }
 
-fn chapters_present() -> List<Bool> {
+pub fn page(name: Str) -> Text { read_file("site/{name}.html") else "" }
+
+pub fn chapters_present() -> List<Bool> {
   [1, 2, 3].map(number => read_file("site/chapter-{number}.html") is not none)
 }
 
-fn page(name: Str) -> Text { read_file("site/{name}.html") else "" }
+// The files that she works on, in the order that pages are written. A run that publishes at least
+// `needed_from` chapters writes a page of that name.
+pub table Slot | file_name: Str   | needed_from: Int {
+  first        | "chapter-1.html" | 1
+  second       | "chapter-2.html" | 2
+  third        | "chapter-3.html" | 3
+  bonus        | "chapter-9.html" | 9
+  index        | "index.html"     | 1
+}
+
+pub fn Slot.path(self) -> Text { "site/{@file_name}" }
+
+pub fn slot_files() -> List<(Slot, List<u8>)> {
+  Slot.all.filter_map(slot => (slot, try read_file_bytes(slot.path())))
+}
+
+// Every file on the machine, and whether each of the folders for the pages is there.
+pub fn disk_contents() -> (Map<Text, List<u8>>, List<Bool>) {
+  scenarios.main_host().edit_disk(disk => {
+    (copy disk.files, ["web", "web/pages"].map(name => disk.is_folder(name)))
+  })
+}
 
 test "publishing again leaves nothing of the earlier excerpt" with scenarios {
   with_book(three_chapters(), () => {
@@ -178,13 +206,6 @@ test "two runs at once act as if one ran after the other" with scenarios {
     ),
   )
 }
-
-// These have 20 words each.
-const boat = "The boat put Ida ashore at dusk, with one trunk and a goat, and turned back before she could wave."
-const climb = "She climbed the path to the lighthouse, knocked twice on the salt-stained door, and found that nobody was at home."
-const ship = "At midnight there was a ship, and it was making straight for the rocks below the tower where she stood."
-
-const too_short = "not taken as a new scene, since the scene before it would have under 40 words"
 
 fn book_with_dateline() -> Text {
   sketch("^Chapter One|{boat}|{climb}|^Chapter Two")
@@ -400,8 +421,6 @@ test "whenever a run is killed, the next leaves nothing of its excerpt" with sce
   })
 }
 
-const epigraph = "The sea has no memory of the ships it takes."  // ten words
-
 fn book_with_part(text: Str) -> Text {
   sketch("/^Chapter One|{boat}|{climb}|/^Part Two|{text}|/^Chapter Two|{ship}")
 }
@@ -494,18 +513,6 @@ test "a page that can't be checked is kept" with scenarios {
   })
 }
 
-// The files that she works on, in the order that pages are written. A run that publishes at least
-// `needed_from` chapters writes a page of that name.
-table Slot | file_name: Str   | needed_from: Int {
-  first    | "chapter-1.html" | 1
-  second   | "chapter-2.html" | 2
-  third    | "chapter-3.html" | 3
-  bonus    | "chapter-9.html" | 9
-  index    | "index.html"     | 1
-}
-
-fn Slot.path(self) -> Text { "site/{@file_name}" }
-
 type ChapterCount = Int where 1 <= it <= 3
 type Handiwork = delete | copy_to(Slot) | rename_to(Slot) | insert(u16, u8) | flip(u16) | cut(u16)
 
@@ -522,10 +529,6 @@ fn Handiwork.apply(self, slot: Slot) {
   }
 
   write_file(slot.path(), bytes)
-}
-
-fn slot_files() -> List<(Slot, List<u8>)> {
-  Slot.all.filter_map(slot => (slot, try read_file_bytes(slot.path())))
 }
 
 test "whatever she does between runs, only untouched pages are replaced or removed" (
@@ -577,50 +580,6 @@ test "each Thai character counts toward the allowance" with scenarios {
       == listed("9 of the 12 words allowed, in 1 chapter", "a chapter: [ทะเลงาม]")
   })
 }
-
-fn publish_corrected(fixes: Str, options: Str) -> CommandResult {
-  write_file("fixes.txt", fixes)
-  publish("{options} --corrections fixes.txt")
-}
-
-// What a run gives if it publishes and prints its list. Each decision is a heading and a note.
-fn listed(
-  summary: Str,
-  stop: Str,
-  decisions: [(Str, Str)] = [],
-  guess: Str? = none,
-  link: Str? = none,
-) -> CommandResult {
-  var text = "Published {summary}.\nIt stops at the end of {stop}\n"
-  if guess is some(note) { text.add("That break is a guess. {note}\n") }
-  if link is some(wording) { text.add("The link to the shop reads: {wording}\n") }
-  text.add(
-    "\n{decisions.size} {if decisions.size == 1 { "decision" } else { "decisions" }} to check.\n"
-  )
-  for at, (heading, note) in decisions {
-    if at == 0 or decisions[at - 1].0 != heading { text.add("\n{heading}\n") }
-    text.add("  {note}\n")
-  }
-
-  CommandResult { stdout: text }
-}
-
-// The list's own headings.
-const before_story = "Before the story"
-const after_excerpt = "After the excerpt, where a break may have been missed"
-
-// Its commonest reasons.
-const as_title = "taken as the title. --title sets another"
-const left_out = "left out, as part of the title page"
-const by_look = "taken as a chapter's heading, from how it looks"
-const after_blanks = "taken as the start of a scene, since blank lines come before it"
-
-// How it quotes the ends of those three sentences.
-const boat_start = "[The boat put Ida ashore at dusk, with …]"
-const boat_end = "[… goat, and turned back before she could wave.]"
-const climb_end = "[… door, and found that nobody was at home.]"
-const ship_start = "[At midnight there was a ship, and it …]"
-const ship_end = "[… the rocks below the tower where she stood.]"
 
 test "a number and a row of question marks can be corrected to text" with scenarios {
   outline = "/^Chapter One|{boat}|The timer read:|^10|{climb}|^???|{ship}|/^Chapter Two|{boat}"
@@ -761,8 +720,6 @@ test "stale corrections are all named, and leave the last pages and list alone" 
     expect slot_files() == before and read_file("list.txt") == "the last list"
   })
 }
-
-const shop_address = "https://shop.example/unlit-lamp"
 
 fn two_scenes() -> Text { sketch("/^Chapter One|{boat}|{climb}|^* * *|{ship}") }
 
@@ -939,8 +896,6 @@ test "only --accept, --reject and a flag can be repeated" with scenarios {
   })
 }
 
-const address_line = "12 Harbor St."
-
 test "\"Book One\" under the title doesn't publish her address" with scenarios {
   title_page = "^+The Unlit Lamp|^Book One||^By Nora Vale|{address_line}|||||"
   with_book(sketch("{title_page}|^Chapter One|{ship}"), () => {
@@ -1017,13 +972,6 @@ test "the list isn't saved among the pages by a link that leads nowhere yet" wit
   })
 }
 
-// Every file on the machine, and whether each of the folders for the pages is there.
-fn disk_contents() -> (Map<Text, List<u8>>, List<Bool>) {
-  scenarios.main_host().edit_disk(disk => {
-    (copy disk.files, ["web", "web/pages"].map(name => disk.is_folder(name)))
-  })
-}
-
 // Returns another name for the path, in which a chain of links stands for its first few names.
 fn by_links(path: Str, names: Int, links: Int) -> Text {
   parts = path.split('/').list()
@@ -1059,7 +1007,6 @@ test "by any route, the list is saved away from the pages or nothing is written"
 }
 
 const sos = "· · · — — — · · ·"
-const after_colon = "kept as text, since a colon comes before it"
 
 test "the sample doesn't end on the words that introduce a signal" with scenarios {
   outline = "/^Chapter One|{boat}|^* * *|{climb}|The lamp blinked out its message:|{sos}|{ship}"
@@ -1134,7 +1081,7 @@ test "whether struck words leave a space depends on the settled text" with scena
 
 // Ed has inserted "great ", and Ann has deleted " at once".
 fn book_with_two_editors() -> Text {
-  edited = "She lit the {start("a")}great {end("a")}lamp{fodt.mark("b")}{comment("Too flat?")}."
+  edited = "She lit the {start("a")}great {end("a")}lamp{mark("b")}{comment("Too flat?")}."
   region("a", change("insertion", "Ed"))
     + region("b", change("deletion", "Ann", p("<text:s/>at once")))
     + sketch("/^Chapter One|{boat}|{edited}")
