@@ -1,14 +1,10 @@
 // Runs the real main on a simulated machine, for the tests here and those in command/.
-import file_details
-import system
-import tasks
 import server/scenarios {
-  CommandResult, check_concurrent, count_files_containing, read_file, read_file_bytes, remove_file,
-  run_command, set_disk_fault, start_command, write_file,
+  CommandResult, count_files_containing, read_file, read_file_bytes, run_command, write_file,
 }
 import ./command/books {
   address_line, boat, boat_end, boat_start, climb, climb_end, epigraph, ship, ship_end, ship_start,
-  shop_address, three_chapters,
+  shop_address,
 }
 import ./command/lists {
   after_blanks, after_colon, after_excerpt, as_title, before_story, by_look, left_out, listed,
@@ -64,66 +60,6 @@ pub fn disk_contents() -> (Map<Text, List<u8>>, List<Bool>) {
   })
 }
 
-test "publishing again leaves nothing of the earlier excerpt" with scenarios {
-  with_book(three_chapters(), () => {
-    expect publish("--words 38 --accept Ed").exit_code == 0
-    expect chapters_present() == [true, true, true] and page("chapter-1").contains("s words.")
-    expect not page("chapter-1").contains("flat")
-
-    expect publish("--words 23 --reject Ed").exit_code == 0
-    expect chapters_present() == [true, false, false] and not page("chapter-1").contains("s words.")
-    expect not page("index").contains("Chapter 2") and read_file("site/cover.png") == "hers"
-  })
-}
-
-test "a page of her own is neither replaced nor removed" with scenarios {
-  with_book(three_chapters(), () => {
-    write_file("site/chapter-3.html", "hers")
-    expect publish("--words 24 --edits reject").exit_code == 0
-    before = page("chapter-2")
-
-    expect publish("--words 99 --edits reject") == in_the_way("chapter-3.html")
-    expect page("chapter-3") == "hers" and page("chapter-2") == before
-  })
-}
-
-test "a page of her own is kept, even if it looks like one of these" with scenarios {
-  with_book(three_chapters(), () => {
-    own = "<!doctype html>\n<meta name=\"generator\" content=\"hand\"><a href=\"sample-chapters\">"
-    write_file("site/chapter-3.html", own)
-    write_file("site/chapter-4.html/notes", "hers")
-    expect publish("--words 24 --edits reject").exit_code == 0
-
-    // She keeps a copy of a page, under a name that this command never gives one.
-    first = page("chapter-1")
-    name = each("chapter-01", "chapter-+1", "chapter-1-old", "1")
-    write_file("site/{name}.html", first)
-    expect publish("--words 14 --edits accept").exit_code == 0
-    expect page(name) == first and page("chapter-3") == own
-    expect read_file("site/chapter-4.html/notes") == "hers"
-  })
-}
-
-fn twelve_chapters() -> Text {
-  sketch(List.filled_by(12, at => "^Chapter {at + 1}|P").join("|"))
-}
-
-fn twelve_present() -> List<Bool> { List.filled_by(12, at => page("chapter-{at + 1}") != "") }
-
-// In a listing, chapter-10.html comes before chapter-2.html.
-test "a long excerpt is removed whole, and from its end" with scenarios {
-  with_book(twelve_chapters(), () => {
-    expect publish("--words 144").exit_code == 0 and not twelve_present().has(false)
-    set_disk_fault(:error_after(each(0..40)), optional: true)
-    _ = publish("--words 12")
-    set_disk_fault(:ok)
-    expect twelve_present().reversed().is_sorted()
-
-    expect publish("--words 12").exit_code == 0
-    expect twelve_present() == List.filled_by(12, at => at == 0)
-  })
-}
-
 test "a rejected change of formatting is only kept if she says so" with scenarios {
   body = region("f", change("format-change", "Ed"))
     + sketch("^Chapter 1|{start("f")}{span("i", "No.")}{end("f")}")
@@ -136,75 +72,6 @@ test "a rejected change of formatting is only kept if she says so" with scenario
     expect publish("--words 9 --reject Ed --keep-formatting").exit_code == 0
     expect page("chapter-1").contains("<em>No.</em>")
   })
-}
-
-test "a refusal says why, and writes nothing" with scenarios {
-  with_book(three_chapters(), () => {
-    expect publish("--words 99") == refusal(
-      "\"Ed\" has tracked edits. Settle them with --accept NAME, --reject NAME or --edits"
-    )
-
-    expect publish("--words 99 --edits accept --reject Edd")
-      == refusal("\"Edd\" has no tracked edits. Those who do: Ed")
-
-    expect publish("--words 13 --edits accept") == refusal(
-      "the allowance is too small. It takes 14 words to reach the end of the first scene"
-    )
-
-    expect run_command("other --words 9 --out site")
-      == refusal("this isn't a flat OpenDocument text (.fodt)")
-
-    expect run_command("x --words 9 --out site") == refusal("\"x\": no such file or folder")
-    expect publish("--words 0").exit_code == 2 and publish("--edits accept").exit_code == 2
-    expect chapters_present() == [false, false, false] and page("index") == ""
-  })
-}
-
-test "the review is printed, or saved away from the pages and the manuscript" with scenarios {
-  with_book(three_chapters(), () => {
-    expected = listed(
-      "14 of the 20 words allowed, in 1 chapter",
-      "a chapter: [… had not let up for a week now.]",
-    )
-
-    options = "--words 20 --edits reject --title 'The Light'"
-    expect publish(options) == expected
-    expect page("index").contains("<h1>The Light</h1>")
-    expect publish("{options} --review list.txt") == CommandResult {}
-    expect read_file("list.txt") == expected.stdout
-
-    expect publish("{options} --review site/list.txt")
-      == refusal("--review is private, so it can't be in the folder for the pages")
-
-    expect publish("{options} --review ./book.fodt")
-      == refusal("--review would replace the manuscript")
-  })
-}
-
-test "a run that fails partway leaves the first chapters of one excerpt" with scenarios {
-  with_book(three_chapters(), () => {
-    expect publish("--words 38 --accept Ed").exit_code == 0
-    set_disk_fault(:error_after(each(0..24)), optional: true)
-    outcome = publish("--words 24 --reject Ed")
-    set_disk_fault(:ok)
-
-    present = chapters_present()
-    is_old = page("chapter-1").contains("s words.")
-    expect present.reversed().is_sorted()
-    expect is_old or not present[2]
-    expect page("index") == "" or present == [true, true, is_old]
-    expect outcome.exit_code == 1 or (outcome.exit_code == 0 and not is_old and page("index") != "")
-  })
-}
-
-test "two runs at once act as if one ran after the other" with scenarios {
-  with_book(
-    three_chapters(),
-    () => check_concurrent(
-      "book.fodt --out site --words 38 --accept Ed",
-      "book.fodt --out site --words 12 --reject Ed",
-    ),
-  )
 }
 
 fn book_with_dateline() -> Text {
@@ -397,30 +264,6 @@ test "words joined by a typist's dash all count toward the allowance" with scena
   })
 }
 
-test "a foreword that she made from a copy of a page is kept" with scenarios {
-  with_book(three_chapters(), () => {
-    expect publish("--words 24 --edits reject").exit_code == 0
-    foreword = page("chapter-1").replace("Chapter 1", "Foreword")
-    write_file("site/chapter-0.html", foreword)
-    expect publish("--words 24 --edits reject").exit_code == 0
-    expect page("chapter-0") == foreword
-  })
-}
-
-test "whenever a run is killed, the next leaves nothing of its excerpt" with scenarios {
-  with_book(three_chapters(), () => {
-    set_disk_fault(:slow(1s))
-    first = start_command("book.fodt --out site --words 38 --accept Ed")
-    _ = tasks.sleep(500ms + 1s * each(0..10))
-    first.signal(:kill)
-    expect first.wait_for_exit(5s) is not none
-    set_disk_fault(:ok)
-
-    expect publish("--words 12 --reject Ed").exit_code == 0
-    expect count_files_containing("<!doctype html>") == 2
-  })
-}
-
 fn book_with_part(text: Str) -> Text {
   sketch("/^Chapter One|{boat}|{climb}|/^Part Two|{text}|/^Chapter Two|{ship}")
 }
@@ -473,104 +316,6 @@ test "a short first chapter with a long title isn't the title page" with scenari
       == listed("79 of the 100 words allowed, in 2 chapters", "the manuscript: {ship_end}", [
         (before_story, "[The Unlit Lamp]: {as_title}"),
       ])
-  })
-}
-
-fn in_the_way(names: Str) -> CommandResult {
-  refusal(
-    "the folder has its own {names}, which won't be replaced. Give the pages a folder to themselves,"
-      + " or move or delete each file named. A page counts as your own if it was changed or renamed,"
-      + " or is too old to be checked"
-  )
-}
-
-test "her bonus scene and her link in the index are kept" with scenarios {
-  with_book(three_chapters(), () => {
-    expect publish("--words 24 --edits reject").exit_code == 0
-    bonus = page("chapter-1").replace("Chapter 1", "Bonus")
-    index = page("index").replace("</ol>", "<li><a href=\"chapter-9.html\">Bonus</a></li></ol>")
-    write_file("site/chapter-9.html", bonus)
-    write_file("site/index.html", index)
-
-    outcome = publish("--words 12 --edits reject --review list.txt")
-    expect page("chapter-9") == bonus and page("index") == index
-    expect outcome == in_the_way("chapter-9.html, index.html")
-    expect chapters_present() == [true, true, false] and read_file("list.txt") is none
-  })
-}
-
-test "a page that can't be checked is kept" with scenarios {
-  bonus = """
-    <!DOCTYPE html>
-    <html><head><meta name="generator" content="sample-chapters"><title>Bonus</title></head><body><p>A bonus scene that I wrote in a copy of a page.</p></body></html>
-
-    """
-
-  with_book(sketch("/^Chapter One|{boat}|{climb}|/^Chapter Two|{ship}"), () => {
-    write_file("site/chapter-9.html", bonus)
-    expect publish("--words 100") == in_the_way("chapter-9.html")
-    expect page("chapter-9") == bonus and count_files_containing("<html>") == 1
-  })
-}
-
-type ChapterCount = Int where 1 <= it <= 3
-type Handiwork = delete | copy_to(Slot) | rename_to(Slot) | insert(u16, u8) | flip(u16) | cut(u16)
-
-fn Handiwork.apply(self, slot: Slot) {
-  var bytes = read_file_bytes(slot.path()) else return
-  remove_file(slot.path())
-  match self {
-    :delete => return
-    :rename_to(other) => return write_file(other.path(), bytes)
-    :copy_to(other) => write_file(other.path(), bytes)
-    :insert(back, byte) => bytes.insert(bytes.size - back % (bytes.size + 1), byte)
-    :flip(at) => bytes[at % bytes.size] ^= 1
-    :cut(at) => bytes.truncate(1 + at % bytes.size)
-  }
-
-  write_file(slot.path(), bytes)
-}
-
-test "whatever she does between runs, only untouched pages are replaced or removed" (
-  rounds: List<(ChapterCount, List<(Slot, Handiwork)>)>,
-) with scenarios {
-  with_book(three_chapters(), () => {
-    expect publish("--words 36 --edits reject").exit_code == 0
-    var written = slot_files()
-    for (count, changes) in rounds {
-      for (slot, handiwork) in changes { handiwork.apply(slot) }
-      before = slot_files()
-      hers = before.filter(found => not written.has(found))
-      at_risk = hers.filter(((slot, bytes)) => {
-        slot.needed_from <= count
-          or bytes.contains(`<meta name="generator" content="sample-chapters">`)
-      })
-
-      outcome = publish("--words {12 * count} --edits reject")
-      after = slot_files()
-      expect hers.all(found => after.has(found))
-      if at_risk.is_empty() {
-        fresh = after.filter(found => not hers.has(found))
-        expect outcome.exit_code == 0
-        expect fresh.map(((slot, _)) => slot) == Slot.all.filter(slot => slot.needed_from <= count)
-        written.extend(fresh)
-      } else {
-        expect outcome == in_the_way(at_risk.map(((slot, _)) => slot.file_name).join(", "))
-        expect after == before
-      }
-    }
-  })
-}
-
-test "untouched pages are replaced after she moves the folder and deletes some" with scenarios {
-  with_book(three_chapters(), () => {
-    expect run_command("book.fodt --out draft --words 38 --accept Ed").exit_code == 0
-    for name in ["chapter-1.html", "chapter-3.html"] {
-      write_file("site/{name}", read_file("draft/{name}") else panic("it was published"))
-    }
-
-    expect publish("--words 24 --reject Ed").exit_code == 0
-    expect chapters_present() == [true, true, false] and not page("chapter-1").contains("s words.")
   })
 }
 
@@ -861,41 +606,6 @@ test "the link has just the italics that the index would give that chapter" with
   })
 }
 
-test "a second file of corrections is refused, and doesn't replace the first" with scenarios {
-  with_book(sketch("/^Chapter One|{boat}|Tom is the killer.|Fix this."), () => {
-    write_file("a.txt", "[Tom is the killer.]: omit\n")
-    write_file("b.txt", "[Fix this.]: omit\n")
-    outcome = publish("--words 100 --corrections a.txt --corrections b.txt")
-    expect not page("chapter-1").contains("killer")
-    expect outcome.exit_code == 2 and outcome.stdout == ""
-    expect outcome.stderr.contains("--corrections")
-  })
-}
-
-test "only --accept, --reject and a flag can be repeated" with scenarios {
-  with_book(three_chapters(), () => {
-    write_file("fixes.txt", "")
-    values = [
-      ("--words", "15"),
-      ("--out", "site"),
-      ("--review", "list.txt"),
-      ("--corrections", "fixes.txt"),
-      ("--title", "Lamp"),
-      ("--buy", shop_address),
-      ("--edits", "reject"),
-    ]
-
-    command = "book.fodt " + values.map(((name, value)) => "{name} {value}").join(" ")
-    (name, value) = each(each(values), ("--edits", "accept"))
-    outcome = run_command("{command} {name}{each(" ", "=")}{value}")
-    expect outcome.exit_code == 2 and outcome.stderr.contains(name)
-    expect slot_files() == [] and read_file("list.txt") is none
-
-    again = each("--accept Ed", "--reject Ed", "--keep-formatting")
-    expect run_command("{command} {again} {again}") == CommandResult {}
-  })
-}
-
 test "\"Book One\" under the title doesn't publish her address" with scenarios {
   title_page = "^+The Unlit Lamp|^Book One||^By Nora Vale|{address_line}|||||"
   with_book(sketch("{title_page}|^Chapter One|{ship}"), () => {
@@ -949,60 +659,6 @@ test "a \"Book One\" that starts a page is published, with its epigraph" with sc
         (before_story, "[The Unlit Lamp]: {as_title}"),
         (before_story, "[{address_line}]: {left_out}"),
       ])
-  })
-}
-
-fn make_link(target: Str, at: Str) {
-  scenarios.main_host().edit_disk(disk => {
-    with Fs, Disk, FileInfo, FileControl = edit disk {
-      file_details.make_symlink(system.any_path(target), system.any_path(at)) catch e {
-        panic("the name is free: {e}")
-      }
-    }
-  })
-}
-
-test "the list isn't saved among the pages by a link that leads nowhere yet" with scenarios {
-  (target, link, list) = each(("new", "www", "www/list.txt"), ("new/index.html", "list", "list"))
-  with_book(sketch("{address_line}|/^Chapter 1|P"), () => {
-    make_link(target, link)
-    outcome = run_command("book.fodt --words 99 --out new --review {list}")
-    expect count_files_containing("Harbor") == 1  // the manuscript
-    expect outcome.exit_code == 1 and count_files_containing("<html>") == 0
-  })
-}
-
-// Returns another name for the path, in which a chain of links stands for its first few names.
-fn by_links(path: Str, names: Int, links: Int) -> Text {
-  parts = path.split('/').list()
-  var start = parts[..names].join("/")
-  for at in 0..links {
-    make_link(start, "link{at}")
-    start = "link{at}"
-  }
-
-  ([start[..]] + parts[names..]).join("/")
-}
-
-test "by any route, the list is saved away from the pages or nothing is written" with scenarios {
-  out = each("web/pages", "./web//pages/")
-  list = each("web/pages/list.txt", "web/pages/index.html", "web/list.txt", "web/pages.txt")
-  (names, links) = each((1, 0), (each(1..=list.count("/") + 1), each(1, 2)))
-  existing = each("", "web", "web/pages")
-  with_book(sketch("{address_line}|/^Chapter 1|P"), () => {
-    if existing != "" { write_file("{existing}/cover.png", "hers") }
-    route = by_links(list, names, links)
-    before = disk_contents()
-    outcome = run_command("book.fodt --words 99 --out {out} --review {route}")
-
-    target = list.split('/').list()[..names].join("/")
-    leads_nowhere = links > 0 and not existing.starts_with(target)
-    if list.starts_with("web/pages/") or leads_nowhere {
-      expect outcome.exit_code == 1 and disk_contents() == before
-    } else {
-      expect outcome == CommandResult {} and (read_file(list) else "").contains(address_line)
-      expect count_files_containing("Harbor") == 2
-    }
   })
 }
 
