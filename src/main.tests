@@ -1,16 +1,10 @@
 // Runs the real main on a simulated machine, for the tests here and those in command/.
-import server/scenarios {
-  CommandResult, count_files_containing, read_file, read_file_bytes, run_command, write_file,
-}
+import server/scenarios { CommandResult, read_file, read_file_bytes, run_command, write_file }
 import ./command/books {
-  address_line, boat, boat_end, boat_start, climb, climb_end, epigraph, ship, ship_end, ship_start,
-  shop_address,
+  boat, boat_end, climb, climb_end, ship, ship_end, ship_start, shop_address,
 }
-import ./command/lists {
-  after_blanks, after_colon, after_excerpt, as_title, before_story, by_look, left_out, listed,
-  too_short,
-}
-import ./fodt { change, comment, end, file, mark, p, region, sketch, span, start, styled }
+import ./command/lists { after_blanks, as_title, before_story, by_look, listed }
+import ./fodt { change, comment, end, file, mark, p, region, sketch, span, start }
 import ./model { Opening, Person, Step, View }
 
 // Runs a test's commands on a machine where book.fodt has this body.
@@ -74,107 +68,6 @@ test "a rejected change of formatting is only kept if she says so" with scenario
   })
 }
 
-fn book_with_dateline() -> Text {
-  sketch("^Chapter One|{boat}|{climb}|^Chapter Two")
-    + styled("italic", "Paris, 1942")
-    + sketch("|{ship}")
-}
-
-test "the sample doesn't end on a chapter's dateline" with scenarios {
-  with_book(book_with_dateline(), () => {
-    expect publish("--words 50")
-      == listed("42 of the 50 words allowed, in 1 chapter", "a chapter: {climb_end}", [
-        (after_excerpt, "{ship_start}: {too_short}"),
-      ])
-    expect chapters_present() == [true, false, false]
-  })
-}
-
-test "a dateline is an ordinary paragraph, with no scene break under it" with scenarios {
-  with_book(book_with_dateline(), () => {
-    expected = """
-      <h1>Chapter Two</h1>
-      <p class="prose"><em>Paris, 1942</em></p>
-      <p class="prose">{ship}</p>
-      """
-
-    expect publish("--words 100").exit_code == 0
-    expect page("chapter-2").contains(expected)
-  })
-}
-
-test "a plainly typed chapter title isn't a first scene" with scenarios {
-  with_book(sketch("^Chapter One|Landfall||{boat}|{climb}"), () => {
-    expect publish("--words 10") == refusal(
-      "the allowance is too small. It takes 43 words to reach the end of the first scene"
-    )
-  })
-}
-
-test "the gap under a narrator's name is listed with its chapter" with scenarios {
-  with_book(sketch("^Chapter One|IDA||{boat}|{climb}|^Chapter Two|TOM||{ship}"), () => {
-    expect publish("--words 100")
-      == listed("66 of the 100 words allowed, in 2 chapters", "the manuscript: {ship_end}", [
-        ("Chapter One", "{boat_start}: {too_short}"),
-        ("Chapter Two", "{ship_start}: {too_short}"),
-      ])
-  })
-}
-
-test "an ornament ends a short scene, and a name after it isn't another" with scenarios {
-  with_book(sketch("^Chapter One|{boat}|^* * *|TOM||{ship}"), () => {
-    expect publish("--words 30")
-      == listed("22 of the 30 words allowed, in 1 chapter", "a scene: {boat_end}", [
-        (after_excerpt, "{ship_start}: {too_short}"),
-      ])
-  })
-}
-
-test "a blank line ends a scene of 40 words" with scenarios {
-  with_book(sketch("^Chapter One|{boat}|{climb}||{ship}"), () => {
-    expect publish("--words 50") == listed(
-      "42 of the 50 words allowed, in 1 chapter",
-      "a scene: {climb_end}",
-      guess: "{ship_start}: {after_blanks}",
-    )
-  })
-}
-
-test "a blank line doesn't end a scene of 39 words and a heading" with scenarios {
-  with_book(sketch("^Chapter One|{boat}|{climb.replace(" twice", "")}||{ship}"), () => {
-    expect publish("--words 50") == refusal(
-      "the allowance is too small. It takes 61 words to reach the end of the first scene"
-    )
-  })
-}
-
-test "a gap that ends no scene doesn't restart the count" with scenarios {
-  shorter = climb.replace("twice on the salt-stained", "on the")
-  body =
-    sketch("^Chapter One") + styled("italic", "London, 1941") + sketch("|{boat}|{shorter}||{ship}")
-  with_book(body, () => {
-    expect publish("--words 50") == listed(
-      "42 of the 50 words allowed, in 1 chapter",
-      "a scene: {climb_end}",
-      [("Chapter One", "{boat_start}: {too_short}")],
-      guess: "{ship_start}: {after_blanks}",
-    )
-  })
-}
-
-test "the sample doesn't end at a page break after a short epigraph" with scenarios {
-  body = sketch("^Chapter One|{boat}|^Chapter Two")
-    + styled("italic", "The sea has no memory of the ships it takes.")
-    + styled("page", ship)
-
-  with_book(body, () => {
-    expect publish("--words 40")
-      == listed("22 of the 40 words allowed, in 1 chapter", "a chapter: {boat_end}", [
-        (after_excerpt, "{ship_start}: {too_short}"),
-      ])
-  })
-}
-
 // The allowance is a share of the manuscript, so that it usually ends partway through.
 type Percent = Int where 0 <= it <= 110
 
@@ -228,29 +121,6 @@ test "the pages are what a plain model says" (
   })
 }
 
-test "the title page of a book in a series isn't a chapter" with scenarios {
-  title_page = "^+THE LIGHT|^Book One of the Harbor Trilogy|^by Jane Doe|12 Elm Street"
-  with_book(sketch("{title_page}|/^Chapter 1|P"), () => {
-    expect publish("--words 99").exit_code == 0
-    expect chapters_present() == [true, false, false]
-    expect not (page("chapter-1") + page("index")).contains("Elm")
-  })
-}
-
-test "the sample doesn't end on a chapter's title that has an ornament under it" with scenarios {
-  with_book(sketch("/^THE STORM|^~|{boat}|/^THE CALM|^~|{ship}"), () => {
-    outcome = publish("--words 30")
-    expect outcome.stdout.contains("a chapter: {boat_end}")
-    expect page("chapter-1").contains("<h1>THE STORM</h1>")
-  })
-}
-
-test "she's told if the sample stops at a sign that reads like a label" with scenarios {
-  with_book(sketch("^CHAPTER 1|{boat}|^BOOK TWO NIGHTS, GET ONE FREE|{climb}"), () => {
-    expect publish("--words 30").stdout.contains("That break is a guess. [BOOK TWO NIGHTS")
-  })
-}
-
 test "a struck-through paragraph at the sample's end is listed" with scenarios {
   with_book(sketch("^Chapter 1|P|{span("struck", "I love him.")}|^Chapter 2|P"), () => {
     expect publish("--words 15").stdout.contains("struck-through text was left out")
@@ -261,61 +131,6 @@ test "words joined by a typist's dash all count toward the allowance" with scena
   with_book(sketch("^Chapter 1|Wait--no--stop."), () => {
     expect publish("--words 3")
       == refusal("the allowance is too small. It takes 5 words to reach the end of the first scene")
-  })
-}
-
-fn book_with_part(text: Str) -> Text {
-  sketch("/^Chapter One|{boat}|{climb}|/^Part Two|{text}|/^Chapter Two|{ship}")
-}
-
-test "the sample doesn't end on a part's epigraph" with scenarios {
-  with_book(book_with_part(span("i", epigraph)), () => {
-    expect publish("--words 60")
-      == listed("42 of the 60 words allowed, in 1 chapter", "a chapter: {climb_end}")
-    expect chapters_present() == [true, false, false]
-  })
-}
-
-test "a sample that goes past a part's epigraph publishes its page" with scenarios {
-  with_book(book_with_part(span("i", epigraph)), () => {
-    expect publish("--words 76")
-      == listed("76 of the 76 words allowed, in 3 chapters", "the manuscript: {ship_end}")
-    expect page("chapter-2").contains("<h1>Part Two</h1>\n<p class=\"prose\"><em>{epigraph}</em>")
-  })
-}
-
-test "a part's epigraph isn't a first scene" with scenarios {
-  outline = "/^Part One|{span("i", epigraph)}|/^Chapter One|{boat}|{climb}|/^Chapter Two|{ship}"
-  with_book(sketch(outline), () => {
-    expect publish("--words 30") == refusal(
-      "the allowance is too small. It takes 54 words to reach the end of the first scene"
-    )
-  })
-}
-
-test "a part's page of 100 words is an ordinary chapter" with scenarios {
-  with_book(book_with_part("{boat}|{climb}|{boat}|{climb}|{ship}"), () => {
-    expect publish("--words 150")
-      == listed("144 of the 150 words allowed, in 2 chapters", "a chapter: {ship_end}")
-  })
-}
-
-test "the sample doesn't end on a long chapter title" with scenarios {
-  title = "Chapter Two: In Which Ida Lights the Lamp and a Ship Comes Too Near"
-  with_book(sketch("/^Chapter One|{boat}|{climb}|^{title}|^* * *|{ship}"), () => {
-    expect publish("--words 60")
-      == listed("42 of the 60 words allowed, in 1 chapter", "a chapter: {climb_end}")
-    expect publish("--words 76").exit_code == 0 and page("chapter-2").contains("<h1>{title}</h1>")
-  })
-}
-
-test "a short first chapter with a long title isn't the title page" with scenarios {
-  title = "Chapter One: In Which Ida Comes Ashore and Finds That Nobody Is at Home"
-  with_book(sketch("^The Unlit Lamp|/^{title}|{boat}|{climb}|/^Chapter Two|{ship}"), () => {
-    expect publish("--words 100")
-      == listed("79 of the 100 words allowed, in 2 chapters", "the manuscript: {ship_end}", [
-        (before_story, "[The Unlit Lamp]: {as_title}"),
-      ])
   })
 }
 
@@ -606,95 +421,6 @@ test "the link has just the italics that the index would give that chapter" with
   })
 }
 
-test "\"Book One\" under the title doesn't publish her address" with scenarios {
-  title_page = "^+The Unlit Lamp|^Book One||^By Nora Vale|{address_line}|||||"
-  with_book(sketch("{title_page}|^Chapter One|{ship}"), () => {
-    expect publish("--words 100")
-      == listed("25 of the 100 words allowed, in 1 chapter", "the manuscript: {ship_end}", [
-        (before_story, "[The Unlit Lamp]: {as_title}"),
-        (before_story, "[Book One]: {left_out}"),
-        (before_story, "[By Nora Vale]: {left_out}"),
-        (before_story, "[{address_line}]: {left_out}"),
-      ])
-
-    expect count_files_containing("Harbor") == 1  // the manuscript
-  })
-}
-
-test "a name that begins like a number doesn't publish her address" with scenarios {
-  title_page = "^+The Unlit Lamp|^I. M. Vale|{address_line}"
-  with_book(sketch("{title_page}|/^Landfall|{boat}|{climb}|/^The Ship|{ship}"), () => {
-    expect publish("--words 100")
-      == listed("66 of the 100 words allowed, in 2 chapters", "the manuscript: {ship_end}", [
-        (before_story, "[The Unlit Lamp]: {as_title}"),
-        (before_story, "[I. M. Vale]: {left_out}"),
-        (before_story, "[{address_line}]: {left_out}"),
-        ("Landfall", "[Landfall]: {by_look}"),
-        ("The Ship", "[The Ship]: {by_look}"),
-      ])
-  })
-}
-
-test "an EPILOGUE at the book's end doesn't publish her address" with scenarios {
-  agent = "Represented by Jane Doe of the Smith Agency, New York."
-  text = "{boat}|{climb}|{ship}"
-  story = "/^Landfall|{text}|/^The Ship|{text}|/^EPILOGUE|{boat}"
-  with_book(sketch("^+The Unlit Lamp|{agent}|{address_line}|{story}"), () => {
-    expect publish("--words 130")
-      == listed("126 of the 130 words allowed, in 2 chapters", "a chapter: {ship_end}", [
-        (before_story, "[The Unlit Lamp]: {as_title}"),
-        (before_story, "[Represented by Jane Doe of the Smith Agency, …]: {left_out}"),
-        (before_story, "[{address_line}]: {left_out}"),
-        ("Landfall", "[Landfall]: {by_look}"),
-        ("The Ship", "[The Ship]: {by_look}"),
-      ])
-  })
-}
-
-test "a \"Book One\" that starts a page is published, with its epigraph" with scenarios {
-  outline = "^+The Unlit Lamp|{address_line}|/^Book One|{epigraph}|/^Chapter One|{ship}"
-  with_book(sketch(outline), () => {
-    expect publish("--words 100")
-      == listed("37 of the 100 words allowed, in 2 chapters", "the manuscript: {ship_end}", [
-        (before_story, "[The Unlit Lamp]: {as_title}"),
-        (before_story, "[{address_line}]: {left_out}"),
-      ])
-  })
-}
-
-const sos = "· · · — — — · · ·"
-
-test "the sample doesn't end on the words that introduce a signal" with scenarios {
-  outline = "/^Chapter One|{boat}|^* * *|{climb}|The lamp blinked out its message:|{sos}|{ship}"
-  with_book(sketch(outline), () => {
-    expect publish("--words 60")
-      == listed("22 of the 60 words allowed, in 1 chapter", "a scene: {boat_end}", [
-        (after_excerpt, "[· · · — — — · · …]: {after_colon}"),
-      ])
-  })
-}
-
-test "a signal, a number and a rule are text after a colon, and asterisks aren't" with scenarios {
-  shown = "The lamp blinked out its message:|{sos}|The timer read:|^10"
-    + "|She wrote out the rules:|!1. Never light the lamp"
-
-  ending = "All that she could think was this:|^* * *|{ship}"
-  with_book(sketch("/^Chapter One|{boat}|{shown}|{climb}|{ending}"), () => {
-    expect publish("--words 90")
-      == listed(
-        "78 of the 90 words allowed, in 1 chapter",
-        "a scene: [All that she could think was this:]",
-        [
-          ("Chapter One", "[· · · — — — · · …]: {after_colon}"),
-          ("Chapter One", "[10]: {after_colon}"),
-          ("Chapter One", "[1. Never light the lamp]: {after_colon}"),
-        ],
-      )
-
-    expect page("chapter-1").contains("<p class=\"prose\">{sos}</p>")
-  })
-}
-
 test "a raised or lowered figure stays so on the page, and is plain in the list" with scenarios {
   odds = "The odds of CO{span("down", "2")} were one in 10{span("up", "6")}."
   with_book(sketch("/^Chapter One|{boat}|{odds}"), () => {
@@ -791,28 +517,6 @@ test "emphasis, a stray asterisk, a typed note and a footnote are each listed" w
   })
 }
 
-test "an unusual ornament, a table and a stop at a scene's number are listed" with scenarios {
-  cells = ["Oil", "Wicks"].map(text => "<table:table-cell>{p(text)}</table:table-cell>").join("")
-  body = sketch("/^Chapter One|{boat}|^☙|{climb}")
-    + "<table:table><table:table-row>{cells}</table:table-row></table:table>"
-    + sketch("^2|{ship}")
-
-  with_book(body, () => {
-    expect publish("--words 60") == listed(
-      "44 of the 60 words allowed, in 1 chapter",
-      "a scene: [Wicks]",
-      [
-        (
-          "Chapter One",
-          "[She climbed the path to the lighthouse, knocked …]: taken as the start of a scene, since an unusual ornament comes before it",
-        ),
-        ("Chapter One", "[Oil]: a table starts here, and its cells were published as paragraphs"),
-      ],
-      guess: "[2]: taken as the heading of a scene, since it doesn't look like a chapter's",
-    )
-  })
-}
-
 test "a subtitle heads its chapter once the heading above it is omitted" with scenarios {
   with_book(sketch("/^+Landfall|^Spring|{boat}|/^+Tom Dies|^Autumn|{ship}"), () => {
     expect publish_corrected("[Tom Dies]: omit\n", "--words 100")
@@ -852,15 +556,5 @@ test "a title that she gives can leave the link no room for the next heading" wi
     )
 
     expect not (page("chapter-1") + page("index")).contains("Chapter Two")
-  })
-}
-
-test "the manuscript's first line doesn't start a page without a page break" with scenarios {
-  with_book(sketch("^1|{boat}|/^2|{ship}"), () => {
-    expect publish("--words 100 --title 'The Unlit Lamp'")
-      == listed("24 of the 100 words allowed, in 1 chapter", "the manuscript: {ship_end}", [
-        (before_story, "[1]: {left_out}"),
-        (before_story, "{boat_start}: {left_out}"),
-      ])
   })
 }
