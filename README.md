@@ -1,200 +1,165 @@
 # Manuscript to Sample Chapters
 
-Turns a novelist's hand-formatted manuscript into sample chapters for her website. It infers the chapters, scene breaks and emphasis, settles tracked edits, and stops at the last scene or chapter boundary within her publisher's word allowance. It writes linked web pages, and a list of the decisions that it wasn't sure of.
+This command turns the opening of your novel into web pages for your site. You give it the manuscript, and the number of words that your publisher allows. It works out the chapters, scene breaks and emphasis from your hand formatting, and stops at the last end of a scene or a chapter that fits. It also gives you a private list of the guesses that it wasn't sure of.
 
-## Running it
-Save the manuscript as a Flat XML ODF Text Document (.fodt), which LibreOffice can do. Building needs Python 3.11 or later and a C compiler, and the program needs the folder main.foreign beside it.
+## Try it
+You need Stet, a C compiler and Python 3.11 or later. From this folder, build the program and run it on the example:
 
     stet build
     tmp/main examples/lighthouse.fodt --words 120 --out tmp/site --edits accept --reject "Ed Marsh"
 
-That writes index.html, chapter-1.html and chapter-2.html to tmp/site, and prints the list, which begins:
+That rejects Ed Marsh's tracked edits and accepts everyone else's. It writes index.html, chapter-1.html and chapter-2.html to tmp/site, and prints the list, which begins:
 
     Published 94 of the 120 words allowed, in 2 chapters.
     It stops at the end of a scene: [Ida stood with the matches in her hand.]
 
+    6 decisions to check.
+
+    Before the story
+      [The Unlit Lamp]: taken as the title. --title sets another
+      [Nora Vale]: left out, as part of the title page
+
+For your own book, save it as a Flat XML ODF Text Document (.fodt), which LibreOffice can do. **Read the list and the pages before you upload them,** since the guesses have [limits](#limits). If one is wrong, [correct it](#corrections) and run the command again. If you move the program, keep the folder main.foreign beside it.
+
+## Options
 | Option | What it does |
 |-|-|
 | `--words N` | Sets the allowance. It's required. |
-| `--out FOLDER` | Says where the pages go. It's required. An earlier run's pages are replaced, unless you've changed them. |
+| `--out FOLDER` | Says where the pages go. It's required. |
 | `--accept NAME`, `--reject NAME` | Settles one person's tracked edits. Each can be repeated. |
 | `--edits accept`, `--edits reject` | Settles everyone else's. If any edit is left unsettled, nothing is published. |
 | `--keep-formatting` | Keeps tracked changes of formatting. The file can't undo those, so rejecting one is an error. |
-| `--title TITLE` | Sets the title, in place of the one found on the title page. |
-| `--buy ADDRESS` | Ends the sample with [a link to the book's page in a shop](#linking-to-a-shop). |
-| `--corrections FILE` | Overrules the guesses, as [described below](#correcting-the-guesses). |
-| `--review FILE` | Saves the list instead of printing it. It replaces any file of that name. It's private, so it can't go in the pages' folder by any route. A link that leads nowhere yet is refused. Where your shell redirects a printed list isn't checked. |
+| `--title TITLE` | Replaces the title that was found. |
+| `--buy ADDRESS` | Adds [a link to a shop](#the-link-to-a-shop). |
+| `--corrections FILE` | Overrules the guesses. |
+| `--review FILE` | Saves the list instead of printing it, and replaces any file of that name. It can't be the manuscript, be in the pages' folder, or go through a link that leads nowhere yet. |
 
-It exits with 0 if it published, 2 for a mistake in the options, and 1 for any other failure. Repeating an option that takes a value, other than `--accept` and `--reject`, is a mistake, even with the same value. The list is written last, so if only that fails, the new pages are already in place.
+The command exits with 0 if it published, 2 for a mistake in the options, and 1 for any other failure. Repeating any other option that takes a value is a mistake. The list is written last, so if only that fails, the new pages are already in place.
 
-### Linking to a shop
-With `--buy ADDRESS`, the last chapter's page has a link under "End of the sample", and the index has a "Buy the book" link under its chapters. The address begins with `https://` or `http://`, goes on after that, and has no spaces or control characters. It isn't visited or changed.
+## The rules
 
-If the sample stops at a chapter's end, the last page's link names the next chapter's headings, as the index would show them. Otherwise it reads "Buy the book". The list gives its wording:
+### What's published and counted
+Comments, hidden or struck-through text, footnotes and pictures are left out. Struck words with a space at each end leave one space, if a letter or a digit is directly on each side. Italics come from italic type, underlining, `*asterisks*` and `_underscores_`. Raised and lowered text stays so on the pages, but is counted and quoted as ordinary text, so 10⁶ is `106` in the list.
 
-    The link to the shop reads: Continue with Chapter Two · The Ship
+Words are counted on the high side. The title and the headings count, and so do both halves of `wait—no`, `wait--no` or `wait…no`. Each Chinese, Japanese, Thai, Lao, Khmer or Burmese character is a word, in every rule on this page.
 
-**Those headings count toward the allowance,** and are in the list's count. If they don't all fit in what the excerpt leaves, the link reads "Buy the book". The excerpt stops in the same place either way. Read that line before you upload, since it's all that the list says of those headings, even if one is a guess or has a typed note.
+### Chapters and scenes
+- **A chapter** starts at a label such as "Chapter One", "Part II" or "Prologue", or at a line of up to 12 words that shares the look of your headings: centered, large, bold or on a new page. Headings in a row head one page.
+- **A longer heading** needs your word processor's heading style. Or it can have up to 40 words and one of those looks, if it begins with a label other than a bare number, set off by a colon, period, dash or line break.
+- **A scene** ends at an ornament such as `* * *` or `#`, or at a heading. Once it has 40 words, without headings, it also ends at a gap, which is a page break or more blank lines than you usually leave. An earlier gap, as under a dateline, is listed, and doesn't restart the count.
+- **After a paragraph of text that ends with a colon,** the next line is text, even across blank lines, and is listed if it would have been a heading or an ornament. Closing quotes, brackets or emphasis may follow the colon. The exceptions are a line that starts a page, is your word processor's own heading, has a Chapter, Part or Book label, or has only asterisks or `#`.
+- **A part's page** has a Part or Book label in its headings, and no other label or bare number. If it has under 100 words without them, the sample doesn't stop anywhere on it, except at the manuscript's very end.
 
-### Publishing again
-Each page ends with a checksum of its name and its contents. If a page that the run would replace or remove isn't byte for byte what the command wrote under that name, nothing in the folder changes, no list is written, and it exits with 1. The message names each such file, for you to move or delete. Pages from a version that wrote no checksums are refused too, and so are those whose line endings another program has changed. You can move the folder or delete pages freely. To keep a page of your own beside them, give it a name other than index.html or chapter-N.html.
-
-## How it reads a manuscript
-- **Chapters** start at a label such as "Chapter One", "Part II" or "Prologue", or at short lines that share the look of the manuscript's headings: centered, large, bold or on a new page.
-- **Scenes** start after an ornament such as `* * *` or `#`, a page break, or more blank lines than you usually leave. Blank lines or a page break end a scene only if it has at least 40 words.
-- **Italics** come from italic type, underlining, `*asterisks*` and `_underscores_`.
-- **Raised and lowered text** stays so on the pages, in the index and in the link to the shop. Counts, quotations and the list read it as ordinary text, so 10⁶ typed that way is quoted as `106`.
-- **Left out** are comments, the title page apart from its title, hidden or struck-through text, footnotes and pictures. Struck-through words with a space at each end leave one space, if a letter or a digit is directly on each side.
-
-All of this section is about the guesses. To overrule one, [write a correction](#correcting-the-guesses), or make the manuscript plainer: center a "Chapter 3", or type `* * *` at a scene break. The allowance and the rule for a part's page still apply.
+If there's nowhere to stop within the allowance, nothing is published.
 
 ### The title page
-If the sample's first page would have **under 100 words**, counted as for [a part's page](#a-parts-page), it belongs to the title page, and the story starts at the next page's first heading. It stays in any of these cases:
+What comes before the first chapter is the title page, unless it has 100 words of prose, which are then published as an opening. Only its title is published, and the rest is listed.
+
+If the sample's first page would still have under 100 words without its headings, that belongs to the title page too. It stays in any of these cases:
 - One of its headings has a Chapter, Part, Prologue, Epilogue or Interlude label. Book or a bare number won't do.
-- Its first heading starts a page of the manuscript, by a page break or a page style.
+- Its first heading has a page break or a page style. Being the manuscript's first line isn't enough.
 - No allowance would publish a page after it.
 
-This is decided once, before any correction, and a `start` overrules it. The lines that it leaves out are listed. It's a guess, with two limits:
-- **A real first chapter that short is left out,** if it has no such label and no page break before it, even at the very top of the manuscript. Its heading may then be taken for the title. Give it a `start`.
-- **A title page can still be published,** with your address, if it has 100 words or is one of those cases. "Part One" under the title is enough, and so is a page break before a title that's taken for a heading. If it would fill two of the sample's pages, only the first is left out. Give a `start` then too.
+### The link to a shop
+With `--buy`, the last chapter's page and the index each end with a link that reads "Buy the book". The address begins with `https://` or `http://`, goes on after that, and has no spaces or control characters. It isn't visited or changed.
 
-### After a colon
-After a paragraph of text that ends with a colon, the next line is text, and not a heading or an ornament, even with blank lines between them. If it would have been one, it's listed:
+If the sample stops at a chapter's end, the last page's link names the next chapter's headings instead, as in "Continue with Chapter Two · The Ship". They count toward the allowance, and are only named if they all fit in what the excerpt leaves. The list gives the link's wording.
 
-    [10]: kept as text, since a colon comes before it
+### Publishing again
+A run replaces an earlier run's pages. Each page ends with a checksum of its name and contents. If one that would be replaced or removed isn't byte for byte as it was written, or has no checksum, the run names it, changes nothing and gives no list. You can move the folder or delete pages freely. Give a page of your own a name other than index.html or chapter-N.html.
 
-The exceptions are a line that starts a page, is your word processor's own heading, has a Chapter, Part or Book label, or has only asterisks or `#`. The guess has three limits:
-- **A real break after a colon is missed** unless it's one of those, even `~ ~ ~`, "Prologue" or a numbered chapter. The scene then runs on. Correct the line with `ornament` or `chapter`.
-- **One of the exceptions can still end the sample on the colon,** even if it's only a sign in the story. Correct it with `text` or `same scene`.
-- **Only the next line is covered, and only after `:`,** which closing quotes, brackets or emphasis may follow. The second line of a signal, or a line after "The timer read—", is guessed as any other is.
-
-### Long titles
-A line of **13 to 40 words** is a heading if it begins with a label other than a bare number, a colon, period, dash or line break sets the label off from its title, and it's centered, large or bold, or starts a page. It's then treated and listed as a shorter heading is. Tabs don't center a line that long. Any other line of over 12 words is text, unless you make it a heading in your word processor. So a plainly typed table of contents can be published, if its long entries come to 100 words, or it mixes short and long ones with blank lines between them.
-
-### Datelines, epigraphs and short scenes
-The 40 words are counted as for the allowance, from the scene's start, without the book's title or any heading. A gap that comes sooner, as under a dateline or a narrator's name, draws no scene break and doesn't restart the count. The text before it is published as ordinary paragraphs, and the gap is listed. An ornament, a heading or the manuscript's end ends a scene of any length.
-
-The rule has two limits:
-- **A shorter scene needs an ornament** after it, or it runs on into the next.
-- **A longer epigraph needs indenting,** or at 40 words it's taken for a scene. Indent the whole paragraph, and not just its first line. Follow it with blank lines, since a page break ends a scene even after indented text.
-
-### A part's page
-A part's page has a Part or Book label in its headings, and no other label or bare number. If it has **under 100 words**, counted as for the allowance but without its headings, the sample doesn't stop on it, even at an ornament, except at the manuscript's very end. So even as the manuscript's last page, it's published whole or not at all. The sample stops at the boundary before, or is refused if there's none. A sample that goes further publishes the page. With 100 words or more it's an ordinary chapter, even if it's all epigraph.
-
-### Scripts without spaces
-Each Chinese, Japanese, Thai, Lao, Khmer or Burmese character counts as a word. For the last four, that's **several times a publisher's count**, so the sample is shorter than it could be. Every limit on this page is counted that way. So a title of over 12 characters needs `--title`, an unlabeled heading that long needs your word processor's heading style, and a title page whose longer lines come to 100 characters is published as the opening, with any address on it.
-
-### Other limits
-Read the list before you upload the pages, since it's written after them.
-- **A typed note is published and listed,** such as [fix this] or TK, since brackets can be part of a story. Keep private notes in comments, or `omit` them.
-- **A long cover letter is taken for the opening.** With 100 words of prose, it or a synopsis is published, along with any address after it. If the story has no heading, so is a sentence under the title, such as one that names your agent. A `start` prevents both.
-- **The sample may stop at a guess,** such as one blank line or a centered sign, and so in the middle of a scene. The list then says so at its top.
-- **A page break ends a scene after a chapter's epigraph of 40 words or more,** even an indented one. The sample can stop there, and the list calls that a guess.
-
-## Correcting the guesses
-`--corrections FILE` reads a UTF-8 file that you keep between drafts. Its lines can come in any order. Spaces around a line, blank lines and lines that begin with `#` are ignored.
+### Corrections
+`--corrections` reads a UTF-8 file that you keep between drafts. Its lines can come in any order. Spaces around a line, blank lines and lines that begin with `#` are ignored.
 
     [Chapter One] 2 of 2: start
     [Dear Ida, do not light the lamp, whatever …]: same scene
     [oOo] all: ornament
 
-The quotation runs from the first `[` to the last `]`, and you can copy it from the list's decisions. It's a whole paragraph, or its first whole words if it ends with ` …`. It's compared exactly, apart from asterisks, underscores and the width of spaces, with the whole manuscript as settled, without comments or hidden or struck text. It has to match one paragraph. `2 of 3` picks the second of exactly three matches, and `all` takes every match, and needs at least one.
+The quotation runs from the first `[` to the last `]`, and you can copy it from the list's decisions. It's a whole paragraph, or its first whole words if it ends with ` …`. It's compared exactly, apart from asterisks, underscores and the width of spaces, with the whole manuscript as settled, without what's left out. It has to match one paragraph. `2 of 3` picks the second of exactly three matches, and `all` takes every match, and needs at least one.
 
 | Correction | What it means |
 |-|-|
-| `start` | The story starts here. All before it is the title page, of which only the title is published or listed. |
-| `chapter` | It's a chapter's heading, of any length or look. Headings in a row still head one page. |
-| `text` | It's text, and not a heading or an ornament. Gaps beside it are read as for any text. |
+| `start` | The story starts here. Of all before it, only the title is published or listed. |
+| `chapter` | It's a chapter's heading, of any length or look. |
+| `text` | It's text, and not a heading or an ornament. |
 | `scene` | It's text, and starts a scene, however short the last one was. Under a heading or at the story's start, there's no break to add. |
 | `same scene` | It's text, and no gap or ornament before it makes a break or restarts the 40 words. That ornament isn't published. |
 | `ornament` | It's read as `* * *` would be, even if it has letters. |
 | `omit` | It's left out, isn't counted or listed, and can't be the title. Only the longer run of blank lines on its two sides counts. A page break or an ornament beside it stays. |
 
-Corrections never change which other lines are headings or ornaments, and only `start` moves the story's start. The list drops each guess that a correction settles.
+The guesses are made first, so a correction never changes what another line is, and only `start` moves the story's start. A subtitle whose heading you omit therefore heads its page. The list drops each guess that a correction settles.
 
-It exits with 1, changes no file and gives no list if any of these is so. The message names every faulty line, with a reason.
+`[* * *]` quotes nothing, so to undo that break, put `same scene` on the next paragraph. The exception is a manuscript with such a line on the title page, in a table or kept as text after a colon. Then it matches every line that has only asterisks and underscores. If a paragraph's first eight words are all like that, quote its other words.
+
+The run changes no file, gives no list and names every faulty line if any of these is so:
 - A line is malformed, quotes nothing, or has the wrong number of matches, even beyond the sample's end.
 - There are two starts, or a paragraph has two corrections besides `start`.
 - `chapter`, `text`, `scene` or `same scene` names a paragraph before the story's start.
 - The file can't be read, is in the pages' folder, or would be replaced by `--review`.
 
-Corrections have two limits:
-- **`[* * *]` quotes nothing,** since asterisks are ignored. To undo that break, put `same scene` on the paragraph after it. The exception is a manuscript with such a line on the title page, in a table or kept as text after a colon, where the list can quote it. Then it matches every line that has only asterisks and underscores. A paragraph whose first eight words are all asterisks or underscores has to be quoted by its other words.
-- **A subtitle is still a heading** once the chapter's heading above it is omitted or made text. It heads that chapter's page, until you correct it too.
+## Limits
 
-## What's proved
-Each rule below holds for every manuscript. Three gaps apply to many of them, and [the next section](#whats-only-tested) lists all that's only tested.
-- **Reading the file is only tested.** The proofs start from the text, its italics and positions, and the tracked edits that were read from it.
-- **No guess is proved right.** Here a heading, an ornament, a label or a boundary is whatever was taken for one, and the story starts where it was taken to. So it isn't proved that the sample ends where you meant a scene to, that a line dropped as an ornament was one, or, without a `start`, that your title page and address stay off the pages.
-- **The rules on pages cover the body of each page that this run writes.** They don't cover the browser's tab, or anything else in the folder, such as a chapter left from an earlier run.
+### The list doesn't warn of these
+- White or blacked-out text is published, and so is an address under THE END.
+- `——` as an answer is taken for an ornament, and an ornament beside a heading is dropped.
+- A ruled line, extra space, an uncentered `★ ★ ★` or an automatic number makes no break.
+- The sample can end on a two-line title above an ornament, or on the epigraph of a "Volume Two" or a "Part the Second".
+- An old page whose generator's tag was reformatted stays in the folder. A manuscript in that folder isn't refused, and nor is a printed list that your shell redirects there.
+- The link can read "Continue with The End", or name a wrong guess or a typed note.
+- Right-to-left direction is lost.
+- **A title page can be published, with your address,** if it has 100 words, would fill two pages, or is one of the cases that stay, as with "Part One" under the title. So can a long cover letter or a synopsis, or any sentence under the title if the story has no heading. A `start` prevents all of these.
+- The sample can end on a colon, if one of that rule's exceptions follows it. The rule doesn't cover a signal's second line, or a line after a dash.
+- Thai, Lao, Khmer and Burmese count to several times a publisher's figure, so the sample is shorter than it could be. In a script without spaces, a title of over 12 characters needs `--title`.
 
-**The allowance**
-- The excerpt never counts to more than `--words`. That includes its title, its headings, and any that the link to the shop names.
-- That count is never below the number of words between spaces, or the number of Chinese, Japanese, Thai, Lao, Khmer and Burmese characters.
-- A chapter's page shows exactly that chapter's part of the excerpt, with its scene breaks. Its only other words are Previous, Contents, Next, "End of the sample" and, with `--buy`, the last page's link to the shop.
-- The index shows exactly the title and the published chapters' headings, with "Sample chapters" or "Opening" for one that's missing, and then "Buy the book" if you gave `--buy`.
-- A run that succeeds saves all of those pages, each one whole and followed by its checksum.
+### The list shows these
+- **A typed note is published,** such as [fix this] or TK. Keep private notes in comments, or `omit` them.
+- The sample can stop in mid-scene at a guess, such as one blank line, a centered sign, a typed page number, an epigraph's "—C. S. Lewis", or the blank lines around a struck-through paragraph.
+- An epigraph of 40 words is taken for a scene, unless the whole paragraph is indented and no page break follows it.
+- A scene of under 40 words runs on unless an ornament follows it, and a picture isn't one. A real break after a colon is missed, even `~ ~ ~` or "Prologue".
+- A first chapter can be left out as the title page if it's short and unlabeled, is in verse, or has three lines of heading. Give it a `start`.
+- A typed table of contents can be published, or its last entries, if they're long or have blank lines between them.
+- The wrong line can become the title, even your address, if the real one ends with a period or a later `start` skips a larger line.
+- Some chapters are missed: a plain `ONE` or `I`, two unlabeled lines that look alike, a name that ends with a period, "1942" or "SOS" among titles in lowercase, a label next to another line that begins with one, and a style based on Title.
+- Two short blanks, as in `___shire` and `18___`, can be read as emphasis. Emphasis within italics doesn't show.
 
-**Where it stops**
-- The excerpt is the story's first paragraphs. It ends at a scene or chapter boundary, and never on a heading.
-- It never ends on a part's page of under 100 words, unless the manuscript does.
-- Of the boundaries that are left, it ends at the last that fits the allowance, and it's only refused as too long if none fits. That this choice is given the whole book and all of your `--words` is only tested.
-- Between two passages of text, a heading, an ornament or a `scene` correction always starts a scene or a chapter. Nothing else can, except a gap once the scene has 40 words. But none ever starts at a line corrected with `same scene`.
-- A gap is a page break, or more blank lines than were found to be usual. A paragraph that settling emptied isn't a blank line.
-- Unless you correct it, a line is only taken for a heading in these cases:
-  - You made it one in your word processor.
-  - It has at most 12 words, and stands out, has a label or starts a page.
-  - It has at most 40 words, stands out or starts a page, and has a label set off from a title. A bare number won't do as that label.
-- Unless you correct it, a line that has a letter or a digit is never taken for an ornament.
-- A line that a colon was found to introduce is never guessed to be a heading or an ornament. Finding those lines is only tested.
+## What's proved and what's only tested
+What's proved holds for every manuscript, within three bounds:
+- **Reading the file is only tested.** That's the XML, its text and styles, which text each edit covers, and leaving out hidden or struck text and remarks on edits. The proofs start from what was read.
+- **No guess is proved right.** A heading, an ornament, a label, the usual spacing, the title and the story's start are whatever was taken for one, and those guesses are only tested. So it isn't proved that the sample ends where you meant a scene to or, without a `start`, that your address stays off the pages.
+- **A page means its body, as this run writes it.** What it shows is worked out by a small model of a browser, in src/screen.stet, which knows tags and character references, but no attributes or styles. The head, the headings' tags and the links between pages are only tested.
 
-**The link to the shop**
-- If the excerpt ends just before a chapter whose headings fit the allowance too, the last page's link reads "Continue with " and all of those headings, with their italics and any raised or lowered text. Otherwise it reads "Buy the book". Without `--buy`, no page shows either.
-- The last chapter's page and the index each have a link to exactly your address. Nothing in the address shows on the page or is read as markup. That the wording is inside that link, and that there's no other link to the shop, are only tested.
+### The allowance and the stop
+These are proved:
+- The excerpt never counts to more than `--words`, with its title, its headings and any that the link names. That count is never below the number of words between spaces, or of characters in the six scripts.
+- The excerpt is the story's first paragraphs, and ends at the last boundary that fits. That's never on a heading, or on a short part's page before the manuscript's end. It's only refused as too long if none fits.
+- Between two passages of text, a heading, an ornament or a `scene` correction always starts a scene or a chapter. Nothing else can but a gap after 40 words, and none starts at a `same scene`. A paragraph that settling emptied isn't a blank line.
+- Unless you correct it, a line is only a heading if it's your word processor's own, or has at most 12 words and a label or one of the looks, or meets the rule for a longer heading. It's never an ornament if it has a letter or a digit, and it's neither if a colon was found to introduce it.
 
-**Corrections**
-- Each correction goes to just the paragraphs that it names, or nothing is published. Reading the file's lines and comparing a quotation with a paragraph are only tested.
-- Nothing is published if a correction has the wrong number of matches, if there are two different starts, or if a paragraph has two different corrections besides `start`. Nor is it if `chapter`, `text`, `scene` or `same scene` names a paragraph before the story's start.
-- A paragraph corrected with `chapter` is a heading, one with `ornament` is an ornament, and one with `text`, `scene` or `same scene` is neither. Every other line is what it was guessed to be, and the story starts at your `start`, or else where it was guessed to.
-- A paragraph that you omit is never published, even as the title. Nothing before your start is published but the title.
-- Omitted paragraphs leave just the longest run of blank lines beside them, and any page break.
+The rest of the count is only tested. So is that the choice of a stop is given the whole book and all of `--words`, that a gap does end a scene of 40 words, and that a chapter's heading starts a new page.
 
-**Comments and edits**
-- Every comment in the margin is cut out before the chapters are made. A note typed into the text isn't a comment.
-- Settling keeps exactly the text that your options keep, in order, and never settles an edit that they don't cover. Paragraphs are made only of what it kept.
+### Your words
+These are proved:
+- Every comment in the margin is cut out. Settling keeps exactly the text that your options keep, and never settles an edit that they don't cover.
+- From the story's start, each paragraph that has text, and isn't an ornament or omitted, becomes one paragraph or heading, in order. It has the words that settling kept, with their italics, raised or lowered as they were, and none split or joined. Only spacing and invisible characters can change, and of struck text only a space is ever put back. A title that was found has the words of one of your lines.
+- Reading typed emphasis removes only asterisks and underscores, and leaves alone a paragraph that has neither and no underlining.
+- A chapter's page shows exactly its part of the excerpt, with its scene breaks, italics and raised or lowered text. Its only other words are Previous, Contents, Next, "End of the sample" and the link to the shop. The index shows exactly the title, the published chapters' headings and its own link to the shop, with "Sample chapters" or "Opening" for what's missing. Nothing that you typed is read as markup.
 
-**Order, italics, and raised or lowered text**
-- Each paragraph has the words that settling kept in it, in order, with their italics, and raised or lowered as they were. No word is split or joined to the next. Only spacing and invisible characters can change.
-- Of struck-through text, nothing but a space is ever put back. When one is, and so that words aren't split or joined there, is only tested.
-- From the story's start, each paragraph that has text and isn't an ornament or omitted becomes one paragraph or heading, in order. A title that was found has the words of one of your lines.
-- Reading typed emphasis removes nothing but asterisks and underscores, moves nothing, loses no italic type, and doesn't change what's raised or lowered. A paragraph with no asterisk, underscore or underlining is left alone.
-- On the chapters' pages and the index, each character is in its place, and is italic, raised or lowered just if it's so in the excerpt. Nothing that you typed is read as markup.
+Which marks are emphasis, bold, and when a struck space is put back are only tested. So is that settling succeeds when your options cover every edit, except for a plain `--edits accept`.
 
-**Your files**
-- Writing the pages overwrites no file. It removes only old pages that have just passed the checksum's test, and the hidden files of unfinished saves. That a changed page fails that test is only tested.
-- Nothing else is written but the list, which replaces any file that `--review` names. That the list never replaces your manuscript, or goes in the pages' folder, is only tested.
-- A run that's refused for a file in the way saves and removes nothing in the folder.
+### The link, corrections and your files
+These are proved:
+- The link's wording follows [its rule](#the-link-to-a-shop), and no page shows it without `--buy`. Both pages have a link to exactly your address, none of which shows or is read as markup.
+- Each correction goes to just the paragraphs that it names, and makes them what it says, or nothing is published. Nothing is with a wrong number of matches, two different starts, two different corrections of a paragraph, or one that can't apply before the start. Every other line stays as it was guessed.
+- Nothing that you omit is published, nor anything before your start but the title. Omitted paragraphs leave just the longest run of blank lines beside them, and any page break.
+- A run that succeeds saves every page whole, with its checksum. That overwrites no file, and removes only pages that have just passed the checksum's test, and the hidden files of unfinished saves. A run that's refused for a file in the way saves and removes nothing. Nothing else is written but the list.
 
-What a page "shows" is worked out from the bytes of its body by a small model of a browser, in src/screen.stet. That knows tags, character references, `<em>`, `<sup>`, `<sub>` and `<hr>`. It knows nothing of attributes or the style sheet. The shop's address is decoded by the standard library's model of a quoted attribute.
+These are only tested:
+- Which addresses are accepted, that the wording is inside the link, and that there's no other link to the shop.
+- Reading the corrections, matching their quotations, accepting sound ones, refusing a repeated one, and naming every faulty line.
+- That a changed page fails the checksum's test, that all of an earlier excerpt is removed, and what a failed run, a killed one or two at once leave behind.
+- All of the list, where it and the corrections may be kept, and refusing a repeated option.
 
-## What's only tested
-- Python's XML parsing, and reading text out of the XML: its order, its styles and so what's italic, raised or lowered, whether a paragraph had text, and which text each tracked edit covers. So keeping a discarded edit off the pages is only proved from there on.
-- Leaving out hidden or struck-through text, and remarks attached to tracked edits.
-- The guesswork: how a line looks, what label it has, which lines that could be headings or ornaments are, the usual spacing, where the story starts, and which line is the title.
-- That a short first page is left out as the title page, with each exception, and that a line kept as text after a colon is listed.
-- That a long title is taken for a heading, and is read and listed as a short one is.
-- That a gap does end a scene of 40 words or more, and that one which comes sooner is listed.
-- Which asterisks and underscores are emphasis, that underlining becomes italics, and bold.
-- Counting both halves of `wait—no`, `wait--no` or `wait…no`, and the other words in a line that has a script without spaces, and that the count isn't too high.
-- That settling succeeds when your options cover every edit. That's only proved for a plain `--edits accept`.
-- That a chapter's heading, guessed or corrected, starts a new page, and not just a new scene.
-- Reading the file of corrections, which paragraphs a quotation matches, and that the list's own quotations do. So obeying a correction is only proved from there on.
-- That sound corrections are accepted, that a repeated one is refused, that every faulty line is named, and keeping the file out of the pages' folder and safe from `--review`.
-- A page's head, including the title in the browser's tab, which tags mark its headings, and where the links between pages lead.
-- That a repeated option is refused.
-- Which addresses `--buy` accepts, and that without it the pages have no tag for the shop.
-- The list of decisions, with its count and its line on the link, and where it's saved.
-- That the checksum's test passes an untouched page and fails any other, and that each page that fails it is named and stops the run.
-- Removing all of the earlier excerpt, and what a failed run, a killed one or two at once leave behind.
+## For programmers
+`read_book` and `run` in src/main.stet show the stages in order, and NOTES.md has the finer rules. A change has to pass `stet prove --thorough`, and then `stet test --thorough --scripts`.
 
-The whole command is compared with a plain model on generated manuscripts, which reads back each page's text, italics, raised and lowered words, tab and links, with and without `--buy`. Those manuscripts have title pages, parts, corrections of each kind, deletions of both forms, edits on top of another person's, and comments, hidden text and edits in their titles and headings. It's also run on one of a million words, which takes 2 to 3 seconds, with no corrections or with 2,000. Python's HTML parser reads those pages back, and a shop's address that has every punctuation mark. The test manuscripts were written to the OpenDocument format by hand or by script, and none was saved by a word processor. No test opens a page in a browser.
+Each module's tests are beside it, and those of the whole command are in src/command, by subject. src/main.tests compares the command with a plain model on generated manuscripts. test/large.py publishes one of a million words, in about 2 seconds a run, and reads the pages back with Python's HTML parser. No test manuscript was saved by a word processor, and no test opens a page in a browser.
