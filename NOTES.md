@@ -44,7 +44,7 @@
 - A table's cells and a list's items are published as paragraphs.
 - The link to the shop names the headings of whatever page would come next, even a part's, or a chapter's that has no text yet. It never names a scene's heading in the middle of a chapter.
 - The shop's address has its `https://` or `http://` in lowercase, and is all UTF-8. Any of Unicode's spaces or control characters is refused.
-- If a name that the run needs is taken by a file without the generator's tag, nothing is changed, and the file is named along with any changed pages.
+- If a name that the run needs is taken by a file without the generator's tag, nothing is changed, and the file is named along with any changed pages. Under a name that it doesn't need, that file is left alone.
 - A run that fails while writing may leave only the first chapters of the old excerpt or the new one, with no index.
 
 ### The list

@@ -39,7 +39,7 @@ The command exits with 0 if it published, 2 for a mistake in the options, and 1 
 ## The rules
 
 ### What's published and counted
-Comments, hidden or struck-through text, footnotes and pictures are left out. Struck words with a space at each end leave one space, if a letter or a digit is directly on each side. Italics come from italic type, underlining, `*asterisks*` and `_underscores_`. Raised and lowered text stays so on the pages, but is counted and quoted as ordinary text, so 10⁶ is `106` in the list.
+Comments, hidden or struck-through text, footnotes and pictures are left out, and all but the comments are listed. Struck words with a space at each end leave one space, if a letter or a digit is directly on each side. Italics come from italic type, underlining, `*asterisks*` and `_underscores_`. Raised and lowered text stays so on the pages, but is counted and quoted as ordinary text, so 10⁶ is `106` in the list.
 
 Words are counted on the high side. The title and the headings count, and so do both halves of `wait—no`, `wait--no` or `wait…no`. Each Chinese, Japanese, Thai, Lao, Khmer or Burmese character is a word, in every rule on this page.
 
@@ -61,7 +61,7 @@ If the sample's first page would still have under 100 words without its headings
 - No allowance would publish a page after it.
 
 ### The link to a shop
-With `--buy`, the last chapter's page and the index each end with a link that reads "Buy the book". The address begins with `https://` or `http://`, goes on after that, and has no spaces or control characters. It isn't visited or changed.
+With `--buy`, the last chapter's page and the index each have a link that reads "Buy the book". The address begins with `https://` or `http://`, goes on after that, and has no spaces or control characters. It isn't visited or changed.
 
 If the sample stops at a chapter's end, the last page's link names the next chapter's headings instead, as in "Continue with Chapter Two · The Ship". They count toward the allowance, and are only named if they all fit in what the excerpt leaves. The list gives the link's wording.
 
@@ -131,7 +131,7 @@ What's proved holds for every manuscript, within three bounds:
 ### The allowance and the stop
 These are proved:
 - The excerpt never counts to more than `--words`, with its title, its headings and any that the link names. That count is never below the number of words between spaces, or of characters in the six scripts.
-- The excerpt is the story's first paragraphs, and ends at the last boundary that fits. That's never on a heading, or on a short part's page before the manuscript's end. It's only refused as too long if none fits.
+- The excerpt is the story's first paragraphs, and ends at a scene or chapter boundary. It never ends on a heading, or on a short part's page before the manuscript's end. Of the boundaries that are left, it takes the last that fits, and is only refused as too long if none does.
 - Between two passages of text, a heading, an ornament or a `scene` correction always starts a scene or a chapter. Nothing else can but a gap after 40 words, and none starts at a `same scene`. A paragraph that settling emptied isn't a blank line.
 - Unless you correct it, a line is only a heading if it's your word processor's own, or has at most 12 words and a label or one of the looks, or meets the rule for a longer heading. It's never an ornament if it has a letter or a digit, and it's neither if a colon was found to introduce it.
 
@@ -149,7 +149,7 @@ Which marks are emphasis, bold, and when a struck space is put back are only tes
 ### The link, corrections and your files
 These are proved:
 - The link's wording follows [its rule](#the-link-to-a-shop), and no page shows it without `--buy`. Both pages have a link to exactly your address, none of which shows or is read as markup.
-- Each correction goes to just the paragraphs that it names, and makes them what it says, or nothing is published. Nothing is with a wrong number of matches, two different starts, two different corrections of a paragraph, or one that can't apply before the start. Every other line stays as it was guessed.
+- Each correction goes to just the paragraphs that it names, and makes them what it says, or nothing is published. The run is refused for a wrong number of matches, two different starts, two different corrections of a paragraph besides `start`, or one that can't apply before the start. Every other line stays as it was guessed.
 - Nothing that you omit is published, nor anything before your start but the title. Omitted paragraphs leave just the longest run of blank lines beside them, and any page break.
 - A run that succeeds saves every page whole, with its checksum. That overwrites no file, and removes only pages that have just passed the checksum's test, and the hidden files of unfinished saves. A run that's refused for a file in the way saves and removes nothing. Nothing else is written but the list.
 
@@ -162,4 +162,4 @@ These are only tested:
 ## For programmers
 `read_book` and `run` in src/main.stet show the stages in order, and NOTES.md has the finer rules. A change has to pass `stet prove --thorough`, and then `stet test --thorough --scripts`.
 
-Each module's tests are beside it, and those of the whole command are in src/command, by subject. src/main.tests compares the command with a plain model on generated manuscripts. test/large.py publishes one of a million words, in about 2 seconds a run, and reads the pages back with Python's HTML parser. No test manuscript was saved by a word processor, and no test opens a page in a browser.
+A module's own tests are beside it, and those of the whole command are in src/command, by subject. src/main.tests compares the command with a plain model on generated manuscripts. test/large.py publishes one of a million words, in about 2 seconds a run, and reads the pages back with Python's HTML parser. No test manuscript was saved by a word processor, and no test opens a page in a browser.
